@@ -1,0 +1,84 @@
+// What can be measured, and how a measurement is read from what someone typed.
+import json { Json }
+import unicode
+
+// Measurements are exact decimals, so a billet that's just large enough isn't lost to rounding.
+pub type Number = Decimal(3)
+
+// The limit is ten meters or ten kilograms, which is far past any piece of an instrument.
+pub type Allowance = Number where 0 <= it <= 10_000
+pub type Reading = Number where 0 < it <= 10_000
+
+pub table Measure | label: Str        | unit: Str {
+  length          | "Billet length"   | "mm"
+  width           | "Billet width"    | "mm"
+  thick_edge      | "Thick edge"      | "mm"
+  thin_edge       | "Thin edge"       | "mm"
+  strip_length    | "Strip length"    | "mm"
+  strip_width     | "Strip width"     | "mm"
+  strip_thickness | "Strip thickness" | "mm"
+  strip_weight    | "Strip weight"    | "g"
+  strip_pitch     | "Ringing pitch"   | "Hz"
+  top_length      | "Top length"      | "mm"
+  top_width       | "Top width"       | "mm"
+  top_thickness   | "Top thickness"   | "mm"
+  top_weight      | "Top weight"      | "g"
+  density         | "Density"         | "kg/m³"
+  stiffness       | "Stiffness"       | "GPa"
+}
+
+pub Measure is Json
+
+// A measurement that hasn't been taken has no entry. There is no default for any of them.
+pub type Readings = Map<Measure, Reading>
+
+pub fn missing(readings: Readings, wanted: [Measure]) -> List<Measure> {
+  claim every measure: Measure {
+    result.has(measure) == (wanted.has(measure) and not readings.has(measure))
+  }
+
+  wanted.filter(measure => not readings.has(measure))
+}
+
+pub table Misreading | advice: Str {
+  not_a_number       | "Use a plain number with up to three decimals, such as 2.85."
+  unclear_comma      | "That comma could mean thousands or decimals. Use a point, or leave it out."
+  negative           | "It can't be negative."
+  zero               | "It has to be more than 0."
+  too_large          | "It can't be more than 10000."
+}
+
+// Takes a decimal point or a decimal comma.
+pub fn read_allowance(typed: Str) -> Allowance {
+  text = unicode.trim(typed)
+  number = Number.read(text.replace(",", ".")) else fail Misreading.not_a_number
+  if could_be_thousands(text) { fail Misreading.unclear_comma }
+  if number < 0 { fail Misreading.negative }
+  Allowance.of(number) else fail Misreading.too_large
+}
+
+fn could_be_thousands(text: Str) -> Bool {
+  (whole, some(rest)) = text.cut(',') else return false
+  rest.size == 3 and whole != "0"
+}
+
+pub fn read_required(typed: Str) -> Reading {
+  Reading.of(read_allowance(typed)) else fail Misreading.zero
+}
+
+// A blank stays blank, and anything else has to be a measurement.
+pub fn read_optional(typed: Str) -> Reading? {
+  claim if unicode.trim(typed).is_empty() { succeeds and result is none }
+  claim if succeeds and result is none { unicode.trim(typed).is_empty() }
+
+  if unicode.trim(typed).is_empty() { return none }
+  read_required(typed)
+}
+
+// Writes a number as a person would, without the zeros at the end of its decimals.
+pub fn plain(number: Number) -> Text {
+  var text = "{number}"
+  while text.ends_with("0") { text.truncate(text.size - 1) }
+  if text.ends_with(".") { text.truncate(text.size - 1) }
+  text
+}
