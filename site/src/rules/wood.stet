@@ -1,0 +1,107 @@
+// What a test strip says about its wood, and the top that the wood would make.
+import json { Json }
+import ./fit { Outline }
+import ./ranges { Range }
+import ./readings { Measure, Reading, Readings }
+
+// For a bar that's free at both ends, this is 48π² over the fourth power of 4.73004, which is the
+// root that gives its lowest note.
+const free_bar = 0.94642
+
+pub const strip_measures: List<Measure> = [
+  :strip_length, :strip_width, :strip_thickness, :strip_weight, :strip_pitch,
+]
+
+// How far off each tool may be, either way. The ruler measures a strip's length, and the calipers
+// its width and thickness.
+pub data Tools is Json { ruler: Reading, calipers: Reading, scale: Reading, tuner: Reading }
+
+// These are in millimeters, grams and hertz.
+pub data Strip { length: F64, width: F64, thickness: F64, weight: F64, pitch: F64 }
+
+pub fn strip_of(readings: Readings) -> Strip? {
+  claim (result is not none) == every measure in strip_measures { readings.has(measure) }
+
+  Strip {
+    length: F64(try readings.get(:strip_length)),
+    width: F64(try readings.get(:strip_width)),
+    thickness: F64(try readings.get(:strip_thickness)),
+    weight: F64(try readings.get(:strip_weight)),
+    pitch: F64(try readings.get(:strip_pitch)),
+  }
+}
+
+// Density is in kg/m³. Stiffness is Young's modulus along the grain, in GPa.
+pub data Wood { density: F64, stiffness: F64 }
+
+pub fn Strip.wood(self) -> Wood {
+  density = @weight / (@length * @width * @thickness) * 1e6
+  speed_squared = free_bar * (@pitch * @length * @length / @thickness / 1000.0).powi(2)
+  Wood { density, stiffness: density * speed_squared / 1e9 }
+}
+
+// The speed of sound along the grain, in meters a second.
+pub fn Wood.sound_speed(self) -> F64 { (@stiffness * 1e9 / @density).sqrt() }
+
+// These limits are well outside real spruce, so they catch a wrong unit or a pitch an octave out.
+pub fn Wood.is_like_spruce(self) -> Bool {
+  250.0 <= @density <= 650.0 and 3500.0 <= @sound_speed() <= 7200.0
+}
+
+// The favorite's top, in millimeters and grams.
+pub data Target { wood: Wood, length: F64, width: F64, thickness: F64, weight: F64 }
+
+// A plate's resistance to bending goes with its stiffness and the cube of its thickness.
+pub fn Target.thickness_in(self, wood: Wood) -> F64 {
+  @thickness * (@wood.stiffness / wood.stiffness).cbrt()
+}
+
+// The weight is scaled from that of the real top, so nothing is assumed about its shape.
+pub fn Target.weight_in(self, wood: Wood, outline: Outline) -> F64 {
+  area = F64(outline.length) * F64(outline.width) / (@length * @width)
+  @weight * area * (wood.density / @wood.density) * (@thickness_in(wood) / @thickness)
+}
+
+// `thickness` and `weight` are those of the matching top.
+pub data Estimate { density: Range, stiffness: Range, thickness: Range, weight: Range }
+
+pub fn Estimate.wood(self) -> Wood { Wood { density: @density.best, stiffness: @stiffness.best } }
+
+// Each range covers every reading being off by its tool's full error, in the worst direction.
+// Returns none if a tool's error is as large as what it measured, since that leaves no limit.
+pub fn estimate(strip: Strip, tools: Tools, target: Target, outline: Outline) -> Estimate? {
+  extremes = (try extreme_strips(strip, tools)).map(extreme => extreme.wood())
+  wood = strip.wood()
+  Estimate {
+    density: range_of(wood, extremes, it => it.density).widened_to(0),
+    stiffness: range_of(wood, extremes, it => it.stiffness).widened_to(1),
+    thickness: range_of(wood, extremes, it => target.thickness_in(it)).widened_to(2),
+    weight: range_of(wood, extremes, it => target.weight_in(it, outline)).widened_to(1),
+  }
+}
+
+fn range_of(wood: Wood, extremes: [Wood], figure: fn(Wood) -> F64) -> Range {
+  ranges.spanning(figure(wood), extremes.map(figure))
+}
+
+// All 32 ways for five readings to be at one limit or the other. Each figure only rises or only
+// falls with a reading, so its own limits are among these. Working from whole strips matters,
+// because a wrong thickness moves density and stiffness together, and cancels out of the weight.
+fn extreme_strips(strip: Strip, tools: Tools) -> List<Strip>? {
+  extremes = List.filled_by(32, way => Strip {
+    length: off_by(strip.length, tools.ruler, way & 1),
+    width: off_by(strip.width, tools.calipers, way & 2),
+    thickness: off_by(strip.thickness, tools.calipers, way & 4),
+    weight: off_by(strip.weight, tools.scale, way & 8),
+    pitch: off_by(strip.pitch, tools.tuner, way & 16),
+  })
+
+  least = extremes[0]
+  sizes = [least.length, least.width, least.thickness, least.weight, least.pitch]
+  if sizes.any(size => size <= 0.0) { return none }
+  extremes
+}
+
+fn off_by(reading: F64, error: Reading, bit: Int) -> F64 {
+  if bit == 0 { reading - F64(error) } else { reading + F64(error) }
+}
