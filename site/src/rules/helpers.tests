@@ -1,3 +1,31 @@
 import time { Date }
+import ./assessment { Request }
+import ./billets { Billet, billet_measures }
+import ./fit { Outline, Trim }
+import ./readings { Reading }
+import ./wood { Target, Tools, Wood }
+
+pub const request = Request {
+  outline: Outline { length: 356, width: 208, arch: 15.5, rim: 4 },
+  trim: Trim { ends: 10, edges: 3, faces: 1, kerf: 2 },
+  years: 5,
+  tools: Tools { ruler: 0.5, calipers: 0.05, scale: 0.05, tuner: 1 },
+}
+
+pub const target = Target {
+  wood: Wood { density: 400.0, stiffness: 12.0 },
+  length: 356.0,
+  width: 208.0,
+  thickness: 2.8,
+  weight: 64.0,
+}
 
 pub fn day(text: Str) -> Date { Date.parse(text) else panic("that isn't a date") }
+
+// A roomy, well seasoned wedge. With a strip of 9 g, its top would weigh 63.1 to 64.7 g.
+pub fn good_billet(name: Str, strip_weight: Reading = 9) -> Billet {
+  values: List<Reading> = [450, 125, 48, 22, 300, 25, 3, strip_weight, 188]
+  var billet = Billet { name, form: :wedge, cut_on: day("2015-01-01") }
+  for i, measure in billet_measures { billet.readings[measure] = values[i] }
+  billet
+}

@@ -1,14 +1,8 @@
-const violin = Outline { length: 356, width: 208, arch: 15.5, rim: 4 }
-const tools = Tools { ruler: 0.5, calipers: 0.05, scale: 0.05, tuner: 1 }
-const strip = Strip { length: 300.0, width: 25.0, thickness: 3.0, weight: 9.0, pitch: 188.0 }
+import ./helpers { request, target }
 
-const target = Target {
-  wood: Wood { density: 400.0, stiffness: 12.0 },
-  length: 356.0,
-  width: 208.0,
-  thickness: 2.8,
-  weight: 64.0,
-}
+const violin = request.outline
+const tools = request.tools
+const strip = Strip { length: 300.0, width: 25.0, thickness: 3.0, weight: 9.0, pitch: 188.0 }
 
 test "a steel bar's note gives the textbook stiffness of steel" {
   // A bar of 200 GPa and 7850 kg/m³ rings at 1.028 × 0.01 × 5047.5 / 0.25 = 207.55 Hz.

@@ -1,0 +1,47 @@
+import ./billets { Favorite }
+import ./helpers { day, good_billet, request, target }
+
+fn assessed(billet: Billet) -> Assessment { assess(billet, request, target, day("2026-06-15")) }
+
+test "a billet that fits, has seasoned and is fully measured is listed" {
+  expect assessed(good_billet("A")).standing() == :listed
+}
+
+test "any one missing measurement keeps a billet out, and is named" {
+  for measure in billet_measures {
+    var billet = good_billet("A")
+    _ = billet.readings.swap_remove(measure)
+    expect assessed(billet).standing() == :unmeasured and assessed(billet).missing == [measure]
+  }
+
+  expect assessed(Billet { ..good_billet("A"), cut_on: none }).standing() == :unmeasured
+}
+
+test "a billet with several faults has them all, and stands by the worst" {
+  var billet = Billet { ..good_billet("A"), cut_on: day("2021-06-16") }
+  _ = billet.readings.swap_remove(:strip_pitch)
+  expect assessed(billet).standing() == :unseasoned
+  billet.readings[:length] = 370
+  found = assessed(billet)
+  expect found.standing() == :too_small and found.is_unseasoned and found.missing == [:strip_pitch]
+}
+
+test "edges that were entered the wrong way round make no difference" {
+  var swapped = good_billet("A")
+  swapped.readings[:thick_edge] = 22
+  swapped.readings[:thin_edge] = 48
+  expect swapped.blank() == good_billet("A").blank()
+}
+
+test "nothing is ranked without a favorite, or with a strip too light for the scale" {
+  expect assess(good_billet("A"), request, none, day("2026-06-15")).standing() == :no_estimate
+  expect assessed(good_billet("A", strip_weight: 0.05)).standing() == :no_estimate
+}
+
+test "a favorite's wood comes only from the source that was chosen" {
+  var favorite = Favorite { source: :figures, readings: good_billet("A").readings }
+  for measure in billets.top_measures { favorite.readings[measure] = 1 }
+  expect favorite.target() is none and favorite.missing() == [:density, :stiffness]
+  favorite.source = :offcut
+  expect favorite.target() is some(found) and found.wood.density.is_near(400.0, 1e-9)
+}

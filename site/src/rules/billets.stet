@@ -1,0 +1,73 @@
+// A billet as it was written down, and the favorite instrument that billets are compared with.
+import json { Json }
+import time { Date }
+import ./fit { Blank, Form }
+import ./readings { Measure, Readings }
+import ./wood { Target, Wood }
+
+pub const size_measures: List<Measure> = [:length, :width, :thick_edge, :thin_edge]
+pub const billet_measures: List<Measure> = size_measures + wood.strip_measures
+
+pub data Billet is Json {
+  key name: Text,
+  form: Form,
+  origin: Text = "",
+  cut_on: Date? = none,
+  readings: Readings = Map(),
+}
+
+// If the two edges were entered the wrong way round, it's still the same piece of wood.
+pub fn Billet.blank(self) -> Blank? {
+  claim (result is not none) == every measure in size_measures { @readings.has(measure) }
+  claim if result is some(blank) {
+    edges = (@readings.get(:thick_edge), @readings.get(:thin_edge))
+    blank.form == @form
+      and @readings.get(:length) == blank.length
+      and @readings.get(:width) == blank.width
+      and (edges == (some(blank.thick), some(blank.thin))
+        or edges == (some(blank.thin), some(blank.thick)))
+  }
+
+  (one_edge, other_edge) = (try @readings.get(:thick_edge), try @readings.get(:thin_edge))
+  Blank {
+    form: @form,
+    length: try @readings.get(:length),
+    width: try @readings.get(:width),
+    thick: max(one_edge, other_edge),
+    thin: min(one_edge, other_edge),
+  }
+}
+
+pub const top_measures: List<Measure> = [:top_length, :top_width, :top_thickness, :top_weight]
+
+// How the favorite's wood is known: from a strip of its offcuts, or from figures in a notebook.
+pub type Source = offcut | figures
+pub Source is Json
+
+pub fn Source.measures(self) -> List<Measure> {
+  if self == :offcut { wood.strip_measures } else { [:density, :stiffness] }
+}
+
+pub data Favorite is Json { name: Text = "", source: Source = :offcut, readings: Readings = Map() }
+
+pub fn Favorite.missing(self) -> List<Measure> {
+  readings.missing(@readings, top_measures + @source.measures())
+}
+
+pub fn Favorite.target(self) -> Target? {
+  claim (result is not none)
+    == every measure in top_measures + @source.measures() { @readings.has(measure) }
+
+  Target {
+    wood: try @wood(),
+    length: F64(try @readings.get(:top_length)),
+    width: F64(try @readings.get(:top_width)),
+    thickness: F64(try @readings.get(:top_thickness)),
+    weight: F64(try @readings.get(:top_weight)),
+  }
+}
+
+fn Favorite.wood(self) -> Wood? {
+  if @source == :offcut { return (try wood.strip_of(@readings)).wood() }
+  Wood { density: F64(try @readings.get(:density)), stiffness: F64(try @readings.get(:stiffness)) }
+}
