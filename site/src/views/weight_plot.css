@@ -1,0 +1,52 @@
+.plot { container-type: inline-size; font-variant-numeric: tabular-nums }
+ol { margin: 0; padding: 0; list-style: none; border-block: 1px solid var(--border) }
+
+.line {
+  position: relative;
+  display: grid;
+  grid-template-columns: 19rem 1fr 5.2rem 5.2rem;
+  align-items: center;
+  margin: 0;
+  padding-inline: 0.5rem;
+}
+
+.heading, .ticks { height: 1.9rem; font-size: 0.78rem; color: var(--muted-foreground) }
+.finalist + .finalist { border-top: 1px solid color-mix(in srgb, var(--border) 55%, transparent) }
+.finalist { --tone: var(--clear) }
+.finalist.tied { --tone: var(--close) }
+
+.who { display: flex; gap: 0.7rem; align-items: center; min-width: 0; overflow-wrap: anywhere }
+.finalist .who { padding-block: 0.4rem; line-height: 1.3 }
+.place { flex: none; min-width: 1.4rem; font: 1.25rem var(--font-heading); text-align: center; color: var(--muted-foreground) }
+.who .muted { font-size: 0.85rem }
+.call { display: block; font-size: 0.78rem; color: var(--tone) }
+
+.figure { text-align: end; line-height: 1.3; overflow-wrap: anywhere }
+.figure b { font-weight: 600 }
+.thickness b { font-weight: 400 }
+.figure small { display: block; font-size: 0.75rem; color: var(--muted-foreground) }
+
+.track { position: relative; grid-column: 2; align-self: stretch; margin-inline: 1rem }
+.track > * { position: absolute }
+.rule, .band, .favorite { inset-block: -1px 0 }
+.rule { border-left: 1px solid color-mix(in srgb, var(--border) 60%, transparent) }
+.band { background: color-mix(in srgb, var(--spruce-dark) 20%, transparent) }
+.favorite { border-left: 2px dashed var(--primary-text); translate: -1px }
+.bar { top: 50%; height: 12px; translate: 0 -50%; border-radius: 2px; background: var(--tone) }
+.tied .bar {
+  background: repeating-linear-gradient(135deg, var(--tone) 0 2px, color-mix(in srgb, var(--tone) 25%, var(--card)) 2px 5px);
+  box-shadow: inset 0 0 0 1px var(--tone);
+}
+.dot { top: 50%; width: 10px; height: 10px; translate: -50% -50%; border-radius: 50%; background: var(--foreground); outline: 2px solid var(--card) }
+.flag, .ticks .track > * { top: 50%; translate: -50% -50%; white-space: nowrap }
+.flag { max-width: 12rem; overflow: hidden; text-overflow: ellipsis; font-weight: 600; color: var(--primary-text) }
+.unit { padding-left: 0.2rem }
+.plot > button { margin-top: 0.5rem }
+
+/* With little room, each bar gets a line of its own. */
+@container (width < 42rem) {
+  .line { grid-template-columns: 1fr 4.4rem 4.8rem; padding-inline: 0 }
+  .track { grid-row: 2; grid-column: 1 / -1; height: 1.7rem }
+  .heading, .ticks { height: auto }
+  .unit { grid-row: 3; grid-column: 1 / -1; text-align: center }
+}

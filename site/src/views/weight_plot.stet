@@ -1,0 +1,112 @@
+// The finalists in order, each with a bar for the weights that its top could really have.
+import ../bench
+import ../drawing/axis { Axis }
+import ../rules/ranges { Range }
+import ../rules/ranking { Finalist }
+import ./words
+
+const rows_at_first = 12
+
+pub view WeightPlot(finalists: List<Finalist>, favorite_weight: F64) {
+  var shows_all = false
+  var pointed_at: Size = 0
+
+  live shown = if @shows_all { finalists.size } else { min(finalists.size, rows_at_first) }
+  live weights = finalists[..@shown].map(it => it.estimate.weight)
+  live scale = axis.covering(@weights.flat_map(it => [it.low, it.high]) + [favorite_weight], 8)
+
+  <div class="plot">
+    <div class="line heading" aria-hidden="true">
+      <span class="who">"Billet"</span>
+      <span class="track">
+        <span class="flag" style.left="{@scale.percent(favorite_weight)}%">
+          "{bench.favorite_name} {favorite_weight.to_fixed(1)} g"
+        </span>
+      </span>
+      <span class="figure">"Weight"</span>
+      <span class="figure">"Thickness"</span>
+    </div>
+    <ol aria-label="Finalists, lightest first" on.pointerleave={@pointed_at = 0}>
+      for at, finalist in finalists[..@shown] key finalist.billet.name {
+        rivals = ranking.rivals(finalists, at).map(other => finalists[other].billet.name)
+        <li
+          class="line finalist"
+          class.tied={not rivals.is_empty()}
+          on.pointerenter={@pointed_at = at}
+        >
+          <Who place={at + 1} finalist={finalist} rivals={rivals}/>
+          <Track
+            scale={@scale}
+            weight={finalist.estimate.weight}
+            band={@weights.get(@pointed_at)}
+            favorite_weight={favorite_weight}
+          />
+          <Figure class="weight" range={finalist.estimate.weight} places={1} unit="g"/>
+          <Figure class="thickness" range={finalist.estimate.thickness} places={2} unit="mm"/>
+        </li>
+      }
+    </ol>
+    <div class="line ticks" aria-hidden="true">
+      <span class="track">
+        for i, tick in @scale.ticks() key i {
+          <span style.left="{@scale.percent(tick)}%">{@scale.label(tick)}</span>
+        }
+      </span>
+      <span class="unit">"grams"</span>
+    </div>
+    if finalists.size > rows_at_first {
+      <button class="small" on.click={@shows_all = not @shows_all}>
+        if @shows_all {
+          "Show only the first {rows_at_first}"
+        } else {
+          "Show all {finalists.size} finalists"
+        }
+      </button>
+    }
+  </div>
+}
+
+view Who(place: Int, finalist: Finalist, rivals: List<Text>) {
+  <div class="who">
+    <span class="place">"{place}"</span>
+    <div>
+      <strong class="name">{finalist.billet.name}</strong>
+      " "
+      <span class="muted">{finalist.billet.origin}</span>
+      <small class="call">
+        if rivals.is_empty() {
+          "Clear of the others"
+        } else {
+          "Too close to call with {words.listing(rivals, most: 2)}"
+        }
+      </small>
+    </div>
+  </div>
+}
+
+// `band` is the range of the row that's pointed at. It runs through every row, to show the
+// overlaps.
+view Track(scale: Axis, weight: Range, band: Range?, favorite_weight: F64) {
+  <div class="track" aria-hidden="true">
+    for i, tick in scale.ticks() key i { <i class="rule" style.left="{scale.percent(tick)}%"></i> }
+    if band is some(range) { <Stretch class="band" scale={scale} range={range}/> }
+    <i class="favorite" style.left="{scale.percent(favorite_weight)}%"></i>
+    <Stretch class="bar" scale={scale} range={weight}/>
+    <i class="dot" style.left="{scale.percent(weight.best)}%"></i>
+  </div>
+}
+
+view Stretch(scale: Axis, range: Range, ...i) {
+  <i
+    style.left="{scale.percent(range.low)}%"
+    style.right="{100.0 - scale.percent(range.high)}%"
+    ...
+  ></i>
+}
+
+view Figure(range: Range, places: Int, unit: Str, ...div) {
+  <div class="figure" ...>
+    <b>"{range.best.to_fixed(places)} {unit}"</b>
+    <small>{words.span(range, places)}</small>
+  </div>
+}

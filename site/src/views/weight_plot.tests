@@ -1,0 +1,49 @@
+// The figures in the page tests were worked out apart from this code, from closed formulas.
+import test_tabs { css, open_tab }
+
+with test_tabs
+
+test "the finalists are listed lightest first, with their figures" {
+  tab = open_tab("/")
+  expect tab.texts(css(".finalist .name"))
+    == ["VF-03", "VF-07", "BC-02", "BG-01", "BG-04", "RI-12", "RI-14", "LA-08", "CA-21"]
+  expect tab.texts(css(".finalist .weight b")).join(", ")
+    == "59.4 g, 60.1 g, 62.3 g, 64.5 g, 64.9 g, 66.3 g, 69.2 g, 71.9 g, 72.6 g"
+  expect tab.texts(css(".finalist .weight small"))[..3] == ["58.7–60.2", "59.3–60.9", "61.4–63.1"]
+  expect tab.texts(css(".finalist .thickness b"))[1..3] == ["2.80 mm", "3.04 mm"]
+  expect tab.texts(css(".finalist .thickness small"))[..3]
+    == ["2.77–2.92", "2.73–2.88", "2.96–3.12"]
+}
+
+test "the finalists whose ranges overlap are marked, and the rest aren't" {
+  tab = open_tab("/")
+  expect tab.texts(css(".finalist .call")) == [
+    "Too close to call with VF-07",
+    "Too close to call with VF-03",
+    "Clear of the others",
+    "Too close to call with BG-04",
+    "Too close to call with BG-01 and RI-12",
+    "Too close to call with BG-04",
+    "Clear of the others",
+    "Too close to call with CA-21",
+    "Too close to call with LA-08",
+  ]
+  expect tab.texts(css(".finalist:not(.tied) .name")) == ["BC-02", "RI-14"]
+}
+
+test "a bar, its dot and the favorite's line stand at their weights on the axis" {
+  tab = open_tab("/")
+  expect tab.texts(css(".ticks .track span"))
+    == ["58", "60", "62", "64", "66", "68", "70", "72", "74"]
+  track = tab.bounding_box(css(".finalist:nth-child(7) .track"))
+  bar = tab.bounding_box(css(".finalist:nth-child(7) .bar"))
+  dot = tab.bounding_box(css(".finalist:nth-child(7) .dot"))
+  line = tab.bounding_box(css(".finalist:nth-child(7) .favorite"))
+  places = [bar.x, bar.x + bar.width, dot.x + dot.width / 2.0, line.x + line.width / 2.0]
+  expect places.map(x => (58.0 + 16.0 * (x - track.x) / track.width).to_fixed(1))
+    == ["68.3", "70.1", "69.2", "64.0"]
+
+  tab.hover(css(".finalist:nth-child(7)"))
+  band = tab.bounding_box(css(".finalist:nth-child(1) .band"))
+  expect (band.x, band.width) == (bar.x, bar.width)
+}
