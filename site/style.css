@@ -14,3 +14,39 @@
 }
 
 body { background: var(--paper) }
+h2 { font-family: var(--font-heading); letter-spacing: 0 }
+
+.page {
+  display: grid;
+  grid-template-columns: 17.5rem minmax(0, 1fr);
+  gap: 1.25rem 2rem;
+  align-items: start;
+  max-width: 88rem;
+  margin-inline: auto;
+  padding: 1.25rem 2rem 3rem;
+}
+
+.masthead { grid-column: 1 / -1; display: flex; flex-wrap: wrap; gap: 0.75rem 1rem; align-items: center }
+.masthead hgroup { flex: 1 1 16rem }
+.masthead h1 { font-size: 1.9rem; letter-spacing: 0 }
+.controls { display: grid; gap: 0.9rem }
+main { display: grid; grid-template-columns: minmax(0, 1fr); gap: 1rem }
+
+.panel {
+  display: grid;
+  grid-template-columns: minmax(0, 1fr);
+  gap: 0.75rem;
+  padding: 1.1rem 1.25rem;
+  border: 1px solid var(--border);
+  border-radius: 12px;
+  background: var(--card);
+}
+
+.panel h2 { margin: 0; font-size: 1.35rem }
+.panel p { margin: 0 }
+.input input { min-width: 0; width: 100% }
+
+@media (width < 56rem) {
+  .page { grid-template-columns: minmax(0, 1fr); padding: 1rem 0.75rem 2rem }
+  .panel { padding: 1rem 0.85rem }
+}

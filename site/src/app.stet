@@ -1,11 +1,15 @@
-import ./bench
-import ./views/weight_plot { WeightPlot }
+import ./views/request_panel { RequestPanel }
+import ./views/results { Results }
 
 view Page() {
-  <main class="flow">
-    <h1>"Violin Wood Shortlist"</h1>
-    if bench.favorite_weight is some(weight) {
-      <WeightPlot finalists={bench.shortlist.finalists} favorite_weight={weight}/>
-    }
-  </main>
+  <div class="page">
+    <header class="masthead">
+      <hgroup>
+        <h1>"Violin Wood Shortlist"</h1>
+        <p>"Which spruce makes the lightest top that's as stiff as your favorite's?"</p>
+      </hgroup>
+    </header>
+    <aside class="controls" aria-label="What you're making"><RequestPanel/></aside>
+    <main><Results/></main>
+  </div>
 }

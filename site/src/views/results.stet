@@ -1,0 +1,31 @@
+// The shortlist's screen, from the finalists down to those that were left out.
+import ../bench
+import ./left_out { LeftOut }
+import ./weight_plot { WeightPlot }
+
+pub view Results() {
+  live finalists = bench.shortlist.finalists
+
+  if @finalists.is_empty() {
+    <section class="panel">
+      <h2>"Nothing qualifies"</h2>
+      <p>
+        "No billet fits this outline, has seasoned long enough and is fully measured. The reasons are below."
+      </p>
+    </section>
+  } else if bench.favorite_weight is some(weight) {
+    <section class="panel">
+      <hgroup>
+        <h2>"{@finalists.size.with_noun("finalist", "finalists")} of {bench.billets.size}"</h2>
+        <p>
+          "What each top would weigh, once thinned to the stiffness of {bench.favorite_name}. A bar covers the measuring error."
+        </p>
+      </hgroup>
+      <WeightPlot finalists={@finalists} favorite_weight={weight}/>
+    </section>
+  }
+
+  if not bench.shortlist.left_out.is_empty() {
+    <section class="panel"><h2>"Left out"</h2> <LeftOut/></section>
+  }
+}
