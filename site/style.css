@@ -13,7 +13,7 @@
   --close: light-dark(#8f5d00, #e5b454);
 }
 
-body { background: var(--paper) }
+html, body { background: var(--paper) }
 h2 { font-family: var(--font-heading); letter-spacing: 0 }
 
 .page {

@@ -1,3 +1,4 @@
+import ./views/billet_sheet { BilletSheet }
 import ./views/request_panel { RequestPanel }
 import ./views/results { Results }
 
@@ -11,5 +12,6 @@ view Page() {
     </header>
     <aside class="controls" aria-label="What you're making"><RequestPanel/></aside>
     <main><Results/></main>
+    <BilletSheet/>
   </div>
 }

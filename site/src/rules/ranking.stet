@@ -66,6 +66,10 @@ pub fn rivals(finalists: [Finalist], at: Size) -> List<Size> {
   found
 }
 
+pub fn rival_names(finalists: [Finalist], at: Size) -> List<Text> {
+  rivals(finalists, at).map(other => finalists[other].billet.name)
+}
+
 // A maker can trust an order that isn't marked. Whatever the two tops really weigh, within their
 // ranges, the one that was estimated to be lighter is lighter.
 pub proof fn unmarked_order_holds(

@@ -1,6 +1,7 @@
 // The billets that aren't on the shortlist, grouped by what's in their way.
 import ../bench
 import ../rules/assessment { Assessment, Standing }
+import ./billet_sheet { BilletLink }
 import ./reasons { reasons }
 
 pub view LeftOut() {
@@ -18,7 +19,7 @@ view Group(standing: Standing, members: List<Assessment>) {
     <ul>
       for found in members key found.billet.name {
         <li>
-          <strong>{found.billet.name}</strong>
+          <BilletLink name={found.billet.name}/>
           <p>
             {reasons(found, bench.request.years, bench.today, bench.target is not none).join(" ")}
           </p>

@@ -13,13 +13,16 @@ ol { margin: 0; padding: 0; list-style: none; border-block: 1px solid var(--bord
 .heading, .ticks { height: 1.9rem; font-size: 0.78rem; color: var(--muted-foreground) }
 .finalist + .finalist { border-top: 1px solid color-mix(in srgb, var(--border) 55%, transparent) }
 .finalist { --tone: var(--clear) }
+.finalist:hover { background: color-mix(in srgb, var(--spruce) 18%, transparent) }
 .finalist.tied { --tone: var(--close) }
 
 .who { display: flex; gap: 0.7rem; align-items: center; min-width: 0; overflow-wrap: anywhere }
 .finalist .who { padding-block: 0.4rem; line-height: 1.3 }
 .place { flex: none; min-width: 1.4rem; font: 1.25rem var(--font-heading); text-align: center; color: var(--muted-foreground) }
 .who .muted { font-size: 0.85rem }
-.call { display: block; font-size: 0.78rem; color: var(--tone) }
+.call, .doubt { display: block; font-size: 0.78rem }
+.call { color: var(--tone) }
+.whole-row::after { content: ""; position: absolute; inset: 0; z-index: 1 }
 
 .figure { text-align: end; line-height: 1.3; overflow-wrap: anywhere }
 .figure b { font-weight: 600 }

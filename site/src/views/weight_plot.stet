@@ -3,6 +3,7 @@ import ../bench
 import ../drawing/axis { Axis }
 import ../rules/ranges { Range }
 import ../rules/ranking { Finalist }
+import ./billet_sheet { BilletLink }
 import ./words
 
 const rows_at_first = 12
@@ -28,11 +29,12 @@ pub view WeightPlot(finalists: List<Finalist>, favorite_weight: F64) {
     </div>
     <ol aria-label="Finalists, lightest first" on.pointerleave={@pointed_at = 0}>
       for at, finalist in finalists[..@shown] key finalist.billet.name {
-        rivals = ranking.rivals(finalists, at).map(other => finalists[other].billet.name)
+        rivals = ranking.rival_names(finalists, at)
         <li
           class="line finalist"
           class.tied={not rivals.is_empty()}
           on.pointerenter={@pointed_at = at}
+          on.focusin={@pointed_at = at}
         >
           <Who place={at + 1} finalist={finalist} rivals={rivals}/>
           <Track
@@ -70,16 +72,13 @@ view Who(place: Int, finalist: Finalist, rivals: List<Text>) {
   <div class="who">
     <span class="place">"{place}"</span>
     <div>
-      <strong class="name">{finalist.billet.name}</strong>
+      <BilletLink name={finalist.billet.name} class="whole-row"/>
       " "
       <span class="muted">{finalist.billet.origin}</span>
-      <small class="call">
-        if rivals.is_empty() {
-          "Clear of the others"
-        } else {
-          "Too close to call with {words.listing(rivals, most: 2)}"
-        }
-      </small>
+      <small class="call">{words.call(rivals, most: 2)}</small>
+      if not finalist.estimate.wood().is_like_spruce() {
+        <small class="doubt danger">"Unlike spruce: check its measurements"</small>
+      }
     </div>
   </div>
 }

@@ -1,8 +1,31 @@
 // How figures and lists are put into words.
 import ../rules/ranges { Range }
+import ../rules/wood { Wood }
+
+pub const unlike_spruce = "These figures aren't like spruce. Check the units, and that the pitch is the strip's lowest note."
 
 pub fn span(range: Range, places: Int) -> Text {
   "{range.low.to_fixed(places)}–{range.high.to_fixed(places)}"
+}
+
+pub fn speed(wood: Wood) -> Text {
+  "{((wood.sound_speed() / 10.0).round() * 10.0).to_fixed(0)} m/s"
+}
+
+pub fn change(value: F64, usual: F64) -> Text {
+  percent = ((value / usual - 1.0) * 100.0).round()
+  sign = if percent < 0.0 { "−" } else if percent > 0.0 { "+" } else { "±" }
+  "{sign}{percent.abs().to_fixed(0)}%"
+}
+
+expect [change(90.0, 100.0), change(99.9, 100.0), change(250.0, 100.0)] == ["−10%", "±0%", "+150%"]
+
+pub fn call(rivals: [Text], most: Size) -> Text {
+  if rivals.is_empty() {
+    "Clear of the others"
+  } else {
+    "Too close to call with {listing(rivals, most: most)}"
+  }
 }
 
 // Joins names as a sentence would, and counts those past `most` instead of naming them.

@@ -1,0 +1,178 @@
+// All that's known about one billet, in a sheet at the side of the page.
+import icons { Icon }
+import locale
+import time
+import widgets/dialog
+import ../bench
+import ../drawing/layout { Layout }
+import ../rules/assessment { Assessment }
+import ../rules/billets { Billet }
+import ../rules/fit { Aspect }
+import ../rules/ranges
+import ../rules/ranking
+import ../rules/readings { Measure, plain }
+import ../rules/seasoning
+import ../rules/wood { Estimate, Target }
+import ./billet_drawings { EndView, Plan }
+import ./reasons
+import ./words
+
+var opened: Text? = none
+
+pub fn open_billet(name: Str) { @opened = name }
+
+// A billet's name, which opens its sheet.
+pub view BilletLink(name: Str, ...button) {
+  <button type="button" class="link name" on.click={open_billet(name)} ...>{name}</button>
+}
+
+pub view BilletSheet() {
+  if bench.billets.first_where(it => it.name == @opened) is some(billet) {
+    found = assessment.assess(billet, bench.request, bench.target, bench.today)
+    <dialog.Sheet
+      side={:right}
+      class="billet-sheet"
+      aria-label={billet.name}
+      on.close={@opened = none}
+    >
+      <header>
+        <hgroup><h2>{billet.name}</h2> <p>{history(billet, bench.today)}</p></hgroup>
+        <button class="ghost icon" aria-label="Close" on.click={@opened = none}>
+          <Icon name={icons.x}/>
+        </button>
+      </header>
+      <Outcome found={found}/>
+      if found.estimate is some(estimate) and bench.target is some(target) {
+        <Figures estimate={estimate} target={target}/>
+      }
+      if billet.blank() is some(blank) {
+        <Fit
+          name={billet.name}
+          layout={Layout { blank, outline: bench.request.outline, trim: bench.request.trim }}
+        />
+      }
+      <Measured billet={billet}/>
+    </dialog.Sheet>
+  }
+}
+
+fn history(billet: Billet, today: time.Date) -> Text {
+  var parts: List<Text> = [billet.origin, billet.form.label]
+  if billet.cut_on is some(day) {
+    parts.push("cut {locale.date(day)}")
+    if day <= today {
+      parts.push("{seasoning.full_years(day, today).with_noun("full year", "full years")} seasoned")
+    }
+  }
+
+  parts.filter(part => not part.is_empty()).join(" · ")
+}
+
+view Outcome(found: Assessment) {
+  live finalists = bench.shortlist.finalists
+
+  if @finalists.find_where(it => it.billet.name == found.billet.name) is some(at) {
+    rivals = ranking.rival_names(@finalists, at)
+    <p
+      class="outcome alert"
+      class.success={rivals.is_empty()}
+      class.warning={not rivals.is_empty()}
+    >
+      "Number {at + 1} of {@finalists.size}. {words.call(rivals, most: 20)}."
+    </p>
+  } else {
+    why = reasons.reasons(found, bench.request.years, bench.today, bench.target is not none)
+    <p class="outcome alert">"Not on the shortlist. {why.join(" ")}"</p>
+  }
+}
+
+view Figures(estimate: Estimate, target: Target) {
+  live own_weight = target.weight_in(target.wood, bench.request.outline)
+
+  <dl class="figures">
+    <Figure label="Top weight" unit="g" range={estimate.weight} places={1} favorite={@own_weight}/>
+    <Figure
+      label="Top thickness"
+      unit="mm"
+      range={estimate.thickness}
+      places={2}
+      favorite={target.thickness}
+    />
+    <Figure
+      label="Density"
+      unit="kg/m³"
+      range={estimate.density}
+      places={0}
+      favorite={target.wood.density}
+    />
+    <Figure
+      label="Stiffness"
+      unit="GPa"
+      range={estimate.stiffness}
+      places={1}
+      favorite={target.wood.stiffness}
+    />
+  </dl>
+  <p class="speed muted">
+    "Percentages compare it with {bench.favorite_name}. Sound runs along its grain at about {words.speed(estimate.wood())}."
+  </p>
+  if not estimate.wood().is_like_spruce() { <p class="alert warning">{words.unlike_spruce}</p> }
+}
+
+view Figure(label: Str, unit: Str, range: ranges.Range, places: Int, favorite: F64) {
+  <div>
+    <dt>{label}</dt>
+    <dd><b>{range.best.to_fixed(places)}</b> " {unit}"</dd>
+    <dd class="muted">"{words.span(range, places)} · {words.change(range.best, favorite)}"</dd>
+  </div>
+}
+
+table aspect_label(aspect: Aspect, is_joined: Bool) -> Str {
+  :length | _     => "Length"
+  :width  | true  => "Width of each half"
+  :width  | false => "Width"
+  :crown  | _     => "Height for the arch"
+  :rim    | _     => "Height at the rim"
+}
+
+view Fit(name: Str, layout: Layout) {
+  live clearances = fit.clearances(layout.blank, layout.outline, layout.trim)
+  live lacking = @clearances.filter(it => not it.is_enough()).map(it => it.aspect)
+
+  <h3>"After trimming"</h3>
+  <Plan name={name} layout={layout} fits={not @lacking.any(it => it is :length | :width)}/>
+  <EndView name={name} layout={layout} fits={not @lacking.any(it => it is :crown | :rim)}/>
+  <dl class="facts clearances">
+    for clearance in @clearances {
+      <div class.danger={not clearance.is_enough()}>
+        <dt>
+          <Icon name={if clearance.is_enough() { icons.check } else { icons.x }}/>
+          {aspect_label(clearance.aspect, layout.is_joined())}
+        </dt>
+        <dd>"has {reasons.remaining(clearance)} mm, needs {plain(clearance.needs)}"</dd>
+      </div>
+    }
+  </dl>
+}
+
+view Measured(billet: Billet) {
+  <h3>"As measured"</h3>
+  <div class="measured">
+    <ReadingList billet={billet} measures={billets.size_measures}/>
+    <ReadingList billet={billet} measures={wood.strip_measures}/>
+  </div>
+}
+
+view ReadingList(billet: Billet, measures: [Measure]) {
+  <dl class="facts">
+    for measure in measures {
+      <div>
+        <dt>{measure.label}</dt>
+        match billet.readings.get(measure) {
+          some(reading) => <dd>"{plain(reading)} {measure.unit}"</dd>
+          none => <dd class="warning">"not measured"</dd>
+        }
+      </div>
+    }
+  </dl>
+}

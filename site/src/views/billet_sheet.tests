@@ -1,0 +1,58 @@
+import test_tabs { css, open_tab }
+
+with test_tabs
+
+test "a finalist's sheet has its place, its figures and its fit" {
+  tab = open_tab("/")
+  tab.click(css(".finalist .name", text: "BG-04"))
+  expect tab.texts(css("dialog hgroup p"))
+    == ["Bergün · Wedge · cut Nov 1, 2020 · 6 full years seasoned"]
+  expect tab.texts(css(".outcome")) == ["Number 5 of 9. Too close to call with BG-01 and RI-12."]
+  expect tab.texts(css(".figures dd")).join(" | ")
+    == "64.9 g | 64.1–65.8 · +1% | 2.66 mm | 2.59–2.73 · −5% | 412 kg/m³ | 401–423 · +7% | 14.3 GPa | 13.2–15.4 · +17%"
+  expect tab.has_text(css(".speed"), "about 5890 m/s")
+
+  // The rough wedge is 47 - 26 × 29 / 125 thick at the crown, and 47 - 26 × 107 / 125 at the rim.
+  expect tab.texts(css(".clearances dd")) == [
+    "has 430 mm, needs 356",
+    "has 119 mm, needs 104",
+    "has 18.4 mm, needs 15.5",
+    "has 10.3 mm, needs 4",
+  ]
+  tab.click("Close")
+  expect tab.count(css("dialog")) == 0
+}
+
+test "a billet with no pitch has no figures at all" {
+  tab = open_tab("/")
+  tab.click("RI-15")
+  expect tab.texts(css(".outcome")) == ["Not on the shortlist. Not measured: ringing pitch."]
+  expect tab.count(css(".figures")) == 0
+  expect tab.texts(css(".measured dd")).join(", ")
+    == "450 mm, 126 mm, 48 mm, 22 mm, 300 mm, 24.7 mm, 2.98 mm, 8.66 g, not measured"
+}
+
+test "the end view shows the arch breaking out of a wedge that's too thin" {
+  tab = open_tab("/")
+  tab.click("BG-09")
+
+  // A half is (37.5 - 2) / 2 - 1 high at the trimmed joint, and (17 - 2) / 2 - 1 at its thin edge.
+  expect tab.attribute(css(".end-view.misfit .wood"), "points")
+    == "-121.0,-6.5 0.0,-16.7 121.0,-6.5 121.0,0.0 -121.0,0.0"
+  expect tab.attribute(css(".end-view .profile"), "points")
+    == "-104.0,0.0 -104.0,-4.0 -26.0,-15.5 26.0,-15.5 104.0,-4.0 104.0,0.0"
+  expect tab.count(css(".plan.misfit")) == 0
+  expect tab.texts(css(".clearances .danger dt")) == ["Height for the arch"]
+}
+
+test "the plan draws the outline and the wood to one scale" {
+  tab = open_tab("/")
+  tab.click("Viola")
+  tab.click("LA-06")
+  (board, top) =
+    (tab.bounding_box(css("dialog .plan.misfit .wood")), tab.bounding_box(css("dialog .plan .top")))
+  sizes = [board.height, top.width, top.height].map(pixels => pixels * 452.0 / board.width)
+  expect sizes[0].is_near(206.0, 3.0)
+    and sizes[1].is_near(410.0, 6.0)
+    and sizes[2].is_near(242.0, 6.0)
+}
