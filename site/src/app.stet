@@ -1,3 +1,4 @@
+import widgets/tooltips
 import ./views/billet_sheet { BilletSheet }
 import ./views/request_panel { RequestPanel }
 import ./views/results { Results }
@@ -13,5 +14,6 @@ view Page() {
     <aside class="controls" aria-label="What you're making"><RequestPanel/></aside>
     <main><Results/></main>
     <BilletSheet/>
+    <tooltips.Tooltips/>
   </div>
 }

@@ -22,6 +22,8 @@ fn round_step(least: F64) -> F64 {
 // How far along the axis a value is, from 0 to 100.
 pub fn Axis.percent(self, value: F64) -> F64 { (value - @first) / (@step * F64(@steps)) * 100.0 }
 
+pub fn Axis.value_at(self, percent: F64) -> F64 { @first + @step * F64(@steps) * percent / 100.0 }
+
 pub fn Axis.ticks(self) -> List<F64> { List.filled_by(@steps + 1, i => @first + @step * F64(i)) }
 
 pub fn Axis.label(self, tick: F64) -> Text {

@@ -1,7 +1,9 @@
 // The shortlist's screen, from the finalists down to those that were left out.
 import ../bench
 import ./left_out { LeftOut }
+import ./verdict { Verdict }
 import ./weight_plot { WeightPlot }
+import ./wood_map { WoodMap }
 
 pub view Results() {
   live finalists = bench.shortlist.finalists
@@ -13,7 +15,8 @@ pub view Results() {
         "No billet fits this outline, has seasoned long enough and is fully measured. The reasons are below."
       </p>
     </section>
-  } else if bench.favorite_weight is some(weight) {
+  } else if bench.favorite_weight is some(weight) and bench.target is some(target) {
+    <Verdict finalists={@finalists} favorite={target.wood} favorite_weight={weight}/>
     <section class="panel">
       <hgroup>
         <h2>"{@finalists.size.with_noun("finalist", "finalists")} of {bench.billets.size}"</h2>
@@ -22,6 +25,15 @@ pub view Results() {
         </p>
       </hgroup>
       <WeightPlot finalists={@finalists} favorite_weight={weight}/>
+    </section>
+    <section class="panel">
+      <hgroup>
+        <h2>"The wood itself"</h2>
+        <p>
+          "Each finalist by its place, with its measuring error. Any wood on the dashed line would match the weight of {bench.favorite_name}."
+        </p>
+      </hgroup>
+      <WoodMap finalists={@finalists} favorite={target.wood}/>
     </section>
   }
 

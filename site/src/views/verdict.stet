@@ -1,0 +1,67 @@
+// The two answers that a maker came for, beside a drawing of the lightest billet.
+import ../bench
+import ../drawing/layout { Layout }
+import ../rules/likeness
+import ../rules/ranking { Finalist }
+import ../rules/wood { Wood }
+import ./billet_drawings { Plan }
+import ./words
+
+pub view Verdict(finalists: List<Finalist>, favorite: Wood, favorite_weight: F64) {
+  leader = finalists.first() else return
+
+  <section class="panel verdict">
+    <div class="answers">
+      <Lightest
+        leader={leader}
+        rivals={ranking.rival_names(finalists, 0)}
+        favorite_weight={favorite_weight}
+      />
+      <MostAlike alike={likeness.most_alike(finalists, favorite)} favorite={favorite}/>
+    </div>
+    if leader.billet.blank() is some(blank) {
+      <figure>
+        <Plan
+          name={leader.billet.name}
+          layout={Layout { blank, outline: bench.request.outline, trim: bench.request.trim }}
+          fits
+        />
+        <figcaption>"Your outline on {leader.billet.name}, to scale"</figcaption>
+      </figure>
+    }
+  </section>
+}
+
+view Lightest(leader: Finalist, rivals: List<Text>, favorite_weight: F64) {
+  live weight = leader.estimate.weight.best.to_fixed(1)
+  live thickness = leader.estimate.thickness.best.to_fixed(2)
+
+  <div class="lightest">
+    <h2>"Lightest top"</h2>
+    <p class="names">
+      <strong>{words.listing([leader.billet.name] + rivals, most: 3)}</strong>
+      if not rivals.is_empty() { <span class="badge warning">"too close to call"</span> }
+    </p>
+    <p class="why">
+      "{leader.billet.name} would weigh about {@weight} g at {@thickness} mm thick, against {favorite_weight.to_fixed(1)} g in the wood of {bench.favorite_name}."
+    </p>
+    if not leader.estimate.wood().is_like_spruce() { <p class="danger">{words.unlike_spruce}</p> }
+  </div>
+}
+
+view MostAlike(alike: List<Finalist>, favorite: Wood) {
+  first = alike.first() else return
+  own = first.estimate.wood()
+
+  <div class="alike">
+    <h2>"Most like {bench.favorite_name}"</h2>
+    <p class="names"><strong>{words.listing(alike.map(it => it.billet.name), most: 3)}</strong></p>
+    <p class="why">
+      if likeness.is_twin(first, favorite) {
+        "Both density and stiffness match, to within measuring error."
+      } else {
+        "None is a match. This is nearest, at {words.change(own.density, favorite.density)} in density and {words.change(own.stiffness, favorite.stiffness)} in stiffness."
+      }
+    </p>
+  </div>
+}

@@ -1,0 +1,38 @@
+.map { display: grid; font-size: 0.78rem; color: var(--muted-foreground) }
+.title.last { text-align: end }
+.field { position: relative; isolation: isolate; height: 20rem; margin: 0.75rem 0.75rem 1.6rem 2rem }
+.field > * { position: absolute }
+svg { inset: 0; width: 100%; height: 100%; overflow: hidden }
+line, polyline { fill: none; vector-effect: non-scaling-stroke }
+.lighter { fill: var(--spruce); opacity: 0.25 }
+.rule { stroke: var(--border) }
+.same-weight { stroke: var(--primary-text); stroke-width: 2; stroke-dasharray: 6 4 }
+.error { stroke: var(--muted-foreground); stroke-width: 1.25 }
+.x { top: 100%; translate: -50% 0.3rem }
+.y { right: 100%; translate: -0.5rem 50% }
+.side { font: italic 1rem var(--font-heading) }
+.top { top: 0.4rem; left: 0.6rem }
+.bottom { right: 0.6rem; bottom: 0.4rem }
+
+.point {
+  z-index: 1;
+  display: grid;
+  place-items: center;
+  width: 22px;
+  height: 22px;
+  min-height: 0;
+  padding: 0;
+  translate: -50% 50%;
+  border-radius: 50%;
+  background: var(--foreground);
+  color: var(--card);
+  font-size: 0.75rem;
+  font-weight: 600;
+}
+
+.point:hover { background: var(--primary-text) }
+.point.minor { z-index: 0; width: 9px; height: 9px; opacity: 0.45 }
+
+/* The favorite is a ring, so that it still shows when a finalist lies on top of it. */
+.star { width: 32px; height: 32px; translate: -50% 50%; border: 2.5px solid var(--primary-text); border-radius: 50%; pointer-events: none }
+.star b { position: absolute; right: 75%; bottom: 100%; max-width: 7rem; overflow: hidden; text-overflow: ellipsis; white-space: nowrap; font-size: 0.85rem; color: var(--primary-text) }

@@ -1,0 +1,116 @@
+// The finalists by density and stiffness, around the favorite's wood.
+import ../bench
+import ../drawing/axis { Axis }
+import ../rules/ranking { Finalist }
+import ../rules/wood { Wood }
+import ./billet_sheet { open_billet }
+
+// Later finalists are plain dots, so that a large stock can still be read.
+const most_labeled = 12
+
+pub view WoodMap(finalists: List<Finalist>, favorite: Wood) {
+  live across = axis.covering(
+    finalists.flat_map(it => [it.estimate.density.low, it.estimate.density.high])
+      + [favorite.density],
+    7,
+  )
+  live up = axis.covering(
+    finalists.flat_map(it => [it.estimate.stiffness.low, it.estimate.stiffness.high])
+      + [favorite.stiffness],
+    8,
+  )
+
+  <div class="map">
+    <span class="title">"Stiffness, GPa"</span>
+    <div class="field">
+      <svg viewBox="0 0 100 100" preserveAspectRatio="none" aria-hidden="true">
+        curve = same_weight_curve(favorite, @across, @up)
+        <polygon class="lighter" points="{curve} 100,-1 0,-1"/>
+        for i, tick in @across.ticks() key i {
+          <line class="rule" x1={@across.percent(tick)} x2={@across.percent(tick)} y1="0" y2="100"/>
+        }
+        for i, tick in @up.ticks() key i {
+          <line
+            class="rule"
+            x1="0"
+            x2="100"
+            y1={100.0 - @up.percent(tick)}
+            y2={100.0 - @up.percent(tick)}
+          />
+        }
+        <polyline class="same-weight" points={curve}/>
+        for finalist in finalists[..min(finalists.size, most_labeled)] key finalist.billet.name {
+          <Cross estimate={finalist.estimate} across={@across} up={@up}/>
+        }
+      </svg>
+      for i, tick in @across.ticks() key i {
+        <span class="x" style.left="{@across.percent(tick)}%">{@across.label(tick)}</span>
+      }
+      for i, tick in @up.ticks() key i {
+        <span class="y" style.bottom="{@up.percent(tick)}%">{@up.label(tick)}</span>
+      }
+      <span class="side top">"Lighter tops"</span>
+      <span class="side bottom">"Heavier tops"</span>
+      for at, finalist in finalists key finalist.billet.name {
+        <Point place={at + 1} finalist={finalist} across={@across} up={@up}/>
+      }
+      <span
+        class="star"
+        style.left="{@across.percent(favorite.density)}%"
+        style.bottom="{@up.percent(favorite.stiffness)}%"
+      >
+        <b>{bench.favorite_name}</b>
+      </span>
+    </div>
+    <span class="title last">"Density, kg/m³"</span>
+  </div>
+}
+
+// Two woods make tops of the same weight when stiffness goes with the cube of density.
+fn same_weight_curve(favorite: Wood, across: Axis, up: Axis) -> Text {
+  List
+    .filled_by(51, i => {
+      x = F64(i) * 2.0
+      stiffness = favorite.stiffness * (across.value_at(x) / favorite.density).powi(3)
+      "{x},{(100.0 - up.percent(stiffness)).clamp(-1000.0, 1000.0).to_fixed(2)}"
+    })
+    .join(" ")
+}
+
+view Cross(estimate: wood.Estimate, across: Axis, up: Axis) {
+  (density, stiffness) = (estimate.density, estimate.stiffness)
+  (x, y) = (across.percent(density.best), 100.0 - up.percent(stiffness.best))
+
+  <line
+    class="error"
+    x1={across.percent(density.low)}
+    x2={across.percent(density.high)}
+    y1={y}
+    y2={y}
+  />
+  <line
+    class="error"
+    x1={x}
+    x2={x}
+    y1={100.0 - up.percent(stiffness.low)}
+    y2={100.0 - up.percent(stiffness.high)}
+  />
+}
+
+view Point(place: Int, finalist: Finalist, across: Axis, up: Axis) {
+  own = finalist.estimate.wood()
+  label = "{finalist.billet.name}: {own.density.to_fixed(0)} kg/m³, {own.stiffness.to_fixed(1)} GPa"
+
+  <button
+    class="plain point"
+    class.minor={place > most_labeled}
+    tabindex="-1"
+    aria-label={label}
+    data-tip={label}
+    style.left="{across.percent(own.density)}%"
+    style.bottom="{up.percent(own.stiffness)}%"
+    on.click={open_billet(finalist.billet.name)}
+  >
+    if place <= most_labeled { "{place}" }
+  </button>
+}
