@@ -50,3 +50,14 @@ main { display: grid; grid-template-columns: minmax(0, 1fr); gap: 1rem }
   .page { grid-template-columns: minmax(0, 1fr); padding: 1rem 0.75rem 2rem }
   .panel { padding: 1rem 0.85rem }
 }
+
+/* The dialogs for a billet and for the favorite. */
+dialog.editor { width: min(44rem, 100vw - 1.5rem); max-width: none }
+.editor form { max-width: none; gap: 1rem }
+.editor h2 { font-size: 1.5rem; overflow-wrap: anywhere }
+.editor fieldset { display: grid; gap: 0.5rem; min-width: 0 }
+.editor legend { font: 600 1.05rem var(--font-heading) }
+.editor fieldset > small { color: var(--muted-foreground) }
+.fields { display: grid; grid-template-columns: repeat(auto-fit, minmax(7rem, 1fr)); gap: 0.6rem; align-items: start }
+.fields.two { grid-template-columns: repeat(auto-fit, minmax(15rem, 1fr)) }
+.preview { margin: 0; padding: 0.5rem 0.75rem; border-radius: var(--radius); background: var(--paper) }

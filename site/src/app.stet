@@ -1,4 +1,8 @@
+import icons { Icon }
+import widgets/dialog
+import widgets/toasts
 import widgets/tooltips
+import ./views/billet_form { BilletDialog, add_billet }
 import ./views/billet_sheet { BilletSheet }
 import ./views/request_panel { RequestPanel }
 import ./views/results { Results }
@@ -10,10 +14,14 @@ view Page() {
         <h1>"Violin Wood Shortlist"</h1>
         <p>"Which spruce makes the lightest top that's as stiff as your favorite's?"</p>
       </hgroup>
+      <button class="primary" on.click={add_billet()}><Icon name={icons.plus}/>"Add billet"</button>
     </header>
     <aside class="controls" aria-label="What you're making"><RequestPanel/></aside>
     <main><Results/></main>
     <BilletSheet/>
+    <BilletDialog/>
+    <dialog.ConfirmDialog/>
+    <toasts.ToastList/>
     <tooltips.Tooltips/>
   </div>
 }

@@ -2,6 +2,9 @@
 import locale
 import storage
 import time { Date }
+import widgets/toasts
+import ./rules/assessment { Assessment }
+import ./rules/billets { Billet }
 import ./rules/made_up { made_up_workshop }
 import ./rules/ranking
 import ./rules/workshop { Workshop }
@@ -11,17 +14,42 @@ pub var today = local_today()
 live made_up = storage.slot("made-up workshop", made_up_workshop(@today))
 live open = @made_up.value
 
-pub live billets = @open.billets
+pub live stock = by_name(@open.stock.by_name.values())
 pub live favorite = @open.favorite
 pub live request = @open.request
 pub live target = @favorite.target()
 pub live favorite_name = if @favorite.name.is_empty() { "your favorite" } else { @favorite.name }
-pub live shortlist = ranking.shortlist(@billets, @request, @target, @today)
+pub live shortlist = ranking.shortlist(@stock, @request, @target, @today)
 
 // What a top of this outline would weigh in the favorite's own wood.
 pub live favorite_weight = @target.map(it => it.weight_in(it.wood, @request.outline))
 
 pub fn change(make_change: pure fn(edit Workshop)) { @made_up.change(make_change) }
+
+pub fn assess(billet: Billet) -> Assessment { assessment.assess(billet, @request, @target, @today) }
+
+pub fn save_billet(billet: Billet, former_name: Text?) {
+  @made_up.change(it => it.stock.save(billet, former_name))
+}
+
+pub action remove_billet(billet: Billet) {
+  overlap if running
+
+  change(it => it.stock.remove(billet.name))
+  if await toasts.show_with_button("Removed {billet.name}.", "Undo") {
+    save_billet(billet, none) catch _ {
+      toasts.show(
+        "Another billet is now called {billet.name}, so it wasn't put back.",
+        kind: :warning,
+      )
+    }
+  }
+}
+
+fn by_name(take all: List<Billet>) -> List<Billet> {
+  locale.sort_by(edit all, it => it.name)
+  all
+}
 
 fn local_today() -> Date { locale.local_date(Clock.now()) else time.date(Clock.now()) }
 

@@ -8,6 +8,10 @@ import ./wood { Target, Wood }
 pub const size_measures: List<Measure> = [:length, :width, :thick_edge, :thin_edge]
 pub const billet_measures: List<Measure> = size_measures + wood.strip_measures
 
+// A year that's typed as "24" means the year 24, and would make fresh wood look seasoned. So dates
+// before there were violins are refused.
+pub const earliest_year = 1500
+
 pub data Billet is Json {
   key name: Text,
   form: Form,

@@ -3,6 +3,7 @@ import time { Date }
 import ./billets { Billet, Favorite, billet_measures, top_measures }
 import ./fit { Form }
 import ./readings { Measure, Reading, Readings }
+import ./stock { Stock }
 import ./workshop { Workshop }
 
 // Each row has a name, an origin, a form, the months since it was cut, and its readings in the
@@ -28,13 +29,13 @@ const rows: List<(Text, Text, Form, Int?, List<Reading>)> = [
 // The dates count back from today, so the young billet is young whenever the page is first opened.
 pub fn made_up_workshop(today: Date) -> Workshop {
   Workshop {
-    billets: rows.map(((name, origin, form, months, values)) => Billet {
+    stock: Stock.of(rows.map(((name, origin, form, months, values)) => Billet {
       name,
       origin,
       form,
       cut_on: if months is some(age) { today.plus_months(-age) } else { none },
       readings: paired(billet_measures, values),
-    }),
+    })),
     favorite: Favorite {
       name: "Lucia",
       source: :figures,

@@ -82,3 +82,34 @@ pub fn plain(number: Number) -> Text {
   if text.ends_with(".") { text.truncate(text.size - 1) }
   text
 }
+
+// The text in a form's fields. A field that hasn't been touched has no entry.
+pub type Typed = Map<Measure, Text>
+
+pub fn typed_from(readings: Readings) -> Typed {
+  var typed = Typed()
+  for measure, reading in readings { typed[measure] = plain(reading) }
+  typed
+}
+
+pub fn mistake_in(typed: Typed, measure: Measure) -> Misreading? {
+  _ = read_optional(typed.get(measure) else "") catch mistake { return mistake }
+  none
+}
+
+// Reads the fields that are wanted. One that's blank stays missing.
+pub fn read_all(typed: Typed, wanted: [Measure]) -> Readings {
+  claim if succeeds {
+    every measure, _ in result {
+      typed.get(measure) is some(text) and not unicode.trim(text).is_empty()
+    }
+  }
+
+  var readings = Readings()
+  for measure in wanted {
+    text = typed.get(measure) else continue
+    if read_optional(text) is some(reading) { readings[measure] = reading }
+  }
+
+  readings
+}

@@ -1,12 +1,13 @@
 // All that's kept between visits, and what a new workshop starts with.
 import json { Json }
 import ./assessment { Request }
-import ./billets { Billet, Favorite }
+import ./billets { Favorite }
 import ./fit { Outline, Trim }
+import ./stock { Stock }
 import ./wood { Tools }
 
 pub data Workshop is Json {
-  billets: List<Billet> = [],
+  stock: Stock = Stock(),
   favorite: Favorite = Favorite {},
   request: Request = usual_request,
 }

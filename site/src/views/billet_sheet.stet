@@ -14,6 +14,7 @@ import ../rules/readings { Measure, plain }
 import ../rules/seasoning
 import ../rules/wood { Estimate, Target }
 import ./billet_drawings { EndView, Plan }
+import ./billet_form { edit_billet }
 import ./reasons
 import ./words
 
@@ -27,8 +28,8 @@ pub view BilletLink(name: Str, ...button) {
 }
 
 pub view BilletSheet() {
-  if bench.billets.first_where(it => it.name == @opened) is some(billet) {
-    found = assessment.assess(billet, bench.request, bench.target, bench.today)
+  if bench.stock.first_where(it => it.name == @opened) is some(billet) {
+    found = bench.assess(billet)
     <dialog.Sheet
       side={:right}
       class="billet-sheet"
@@ -37,7 +38,24 @@ pub view BilletSheet() {
     >
       <header>
         <hgroup><h2>{billet.name}</h2> <p>{history(billet, bench.today)}</p></hgroup>
-        <button class="ghost icon" aria-label="Close" on.click={@opened = none}>
+        <button
+          on.click={
+            @opened = none
+            edit_billet(billet)
+          }
+        >
+          "Edit"
+        </button>
+        <button
+          class="ghost"
+          on.click={
+            @opened = none
+            bench.remove_billet(billet)
+          }
+        >
+          "Remove"
+        </button>
+        <button class="ghost icon" aria-label="Close" autofocus on.click={@opened = none}>
           <Icon name={icons.x}/>
         </button>
       </header>

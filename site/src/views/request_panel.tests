@@ -1,8 +1,7 @@
 import test_tabs { BrowserTab, css, open_tab, wait }
+import ./helpers { finalists }
 
 with test_tabs
-
-fn finalists(tab: BrowserTab) -> List<Text> { tab.texts(css(".finalist .name")) }
 
 fn set(tab: BrowserTab, label: Str, text: Str) {
   tab.type(label, text)
@@ -17,7 +16,7 @@ test "each billet that's left out says why" {
     "Too narrow: it trims to 100 mm, and needs 104.",
   ]
   expect tab.texts(css(".unmeasured li p"))
-    == ["Not measured: ringing pitch.", "It has no cutting date."]
+    == ["It has no cutting date.", "Not measured: ringing pitch."]
   expect tab.count(css(".unseasoned li")) == 1 and tab.is_visible("9 finalists of 15")
 }
 
@@ -69,7 +68,7 @@ test "seasoning ends at midnight on the anniversary, even if the page stays open
   tab.store(
     :local,
     "made-up workshop",
-    `{"billets":[{"name":"A","form":"wedge","cut_on":"2022-03-02"}]}`,
+    `{"stock":{"by_name":{"A":{"name":"A","form":"wedge","cut_on":"2022-03-02"}}}}`,
   )
   expect tab.texts(css(".unseasoned p"))[0]
     .starts_with("It will have had its 5 years on Mar 2, 2027.")

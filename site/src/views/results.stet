@@ -19,7 +19,7 @@ pub view Results() {
     <Verdict finalists={@finalists} favorite={target.wood} favorite_weight={weight}/>
     <section class="panel">
       <hgroup>
-        <h2>"{@finalists.size.with_noun("finalist", "finalists")} of {bench.billets.size}"</h2>
+        <h2>"{@finalists.size.with_noun("finalist", "finalists")} of {bench.stock.size}"</h2>
         <p>
           "What each top would weigh, once thinned to the stiffness of {bench.favorite_name}. A bar covers the measuring error."
         </p>

@@ -2,6 +2,8 @@
 import ../rules/ranges { Range }
 import ../rules/wood { Wood }
 
+pub const strip_hint = "Cut it along the grain. Hold it lightly, 22% of the way from one end, and tap its middle for its lowest note."
+
 pub const unlike_spruce = "These figures aren't like spruce. Check the units, and that the pitch is the strip's lowest note."
 
 pub fn span(range: Range, places: Int) -> Text {

@@ -1,0 +1,140 @@
+// The dialog for adding a billet or changing one.
+import unicode
+import widgets/dialog
+import widgets/toasts
+import ../bench
+import ../rules/billets { Billet, billet_measures }
+import ../rules/fit { Form }
+import ../rules/readings
+import ../rules/wood
+import ./measure_fields { MeasureFields, StripPreview, focus_first_mistake }
+import ./words
+
+const new_billet = Billet { name: "", form: :wedge }
+
+var editing: Billet? = none
+
+pub fn add_billet() { @editing = new_billet }
+
+pub fn edit_billet(billet: Billet) { @editing = billet }
+
+pub view BilletDialog() {
+  if @editing is some(billet) { <BilletForm key={billet.name} original={billet}/> }
+}
+
+view BilletForm(original: Billet) {
+  var draft = original
+  var typed = readings.typed_from(original.readings)
+  var is_checked = false
+  var name_problem: Text? = none
+
+  live is_new = original.name.is_empty()
+  live title = if @is_new { "Add a billet" } else { "Edit {original.name}" }
+
+  fn save() {
+    @is_checked = true
+    @name_problem = none
+    name = unicode.trim(@draft.name)
+    if name.is_empty() {
+      return refuse_name("Give it the name or number that's marked on it.")
+    }
+
+    entered = readings.read_all(@typed, billet_measures) catch _ {
+      return focus_first_mistake(@typed, billet_measures)
+    }
+
+    billet = Billet { ..@draft, name, origin: unicode.trim(@draft.origin), readings: entered }
+    former_name: Text? = if @is_new { none } else { original.name }
+    bench.save_billet(billet, former_name) catch _ {
+      return refuse_name("Another billet already has this name.")
+    }
+
+    @editing = none
+    toasts.show("Saved {billet.name}: {bench.assess(billet).standing().label.lower_ascii()}.")
+  }
+
+  fn refuse_name(why: Str) {
+    @name_problem = why
+    Window.focus("billet-name")
+  }
+
+  action close() {
+    skip if running
+
+    is_changed = @draft != original or @typed != readings.typed_from(original.readings)
+    if is_changed and not await measure_fields.confirm_discard() { return }
+    @editing = none
+  }
+
+  <dialog.AlertDialog class="editor" aria-label={@title} on.close={close()}>
+    <form on.submit={save()}>
+      <hgroup>
+        <h2>{@title}</h2>
+        <p>
+          "Leave blank whatever you haven't measured. The billet waits off the shortlist until you have."
+        </p>
+      </hgroup>
+      <Identity draft={edit @draft} name_problem={@name_problem}/>
+      <fieldset>
+        <legend>"The billet"</legend>
+        <small>{size_hint(@draft.form)}</small>
+        <MeasureFields
+          measures={billets.size_measures}
+          typed={edit @typed}
+          is_checked={@is_checked}
+        />
+      </fieldset>
+      <fieldset>
+        <legend>"Its test strip"</legend>
+        <small>{words.strip_hint}</small>
+        <MeasureFields measures={wood.strip_measures} typed={edit @typed} is_checked={@is_checked}/>
+        <StripPreview typed={@typed}/>
+      </fieldset>
+      <footer>
+        <button type="button" on.click={close()}>"Cancel"</button>
+        <button class="primary">"Save"</button>
+      </footer>
+    </form>
+  </dialog.AlertDialog>
+}
+
+view Identity(edit draft: Billet, name_problem: Text?) {
+  <div class="fields two">
+    <label>
+      "Name"
+      <input
+        id="billet-name"
+        aria-label="Name"
+        autocomplete="off"
+        autofocus
+        aria-invalid={name_problem is not none}
+        value={edit @draft.name}
+      />
+      if name_problem is some(why) { <small class="danger" role="alert">{why}</small> }
+    </label>
+    <label>"Origin" <input autocomplete="off" value={edit @draft.origin}/></label>
+    <label>
+      "Form"
+      <select value={edit @draft.form}>
+        for shape in Form.all { <option value={shape.name}>{shape.description}</option> }
+      </select>
+    </label>
+    <label>
+      "Cut on"
+      <input
+        type="date"
+        aria-label="Cut on"
+        min="{billets.earliest_year}-01-01"
+        max="9999-12-31"
+        value={edit @draft.cut_on}
+      />
+      <small>"If you only know the year, use December 31."</small>
+    </label>
+  </div>
+}
+
+table size_hint(form: Form) -> Str {
+  :wedge     => "Measure the whole wedge, before it's sawn. Its length runs along the grain."
+  :pair      => "Measure one half. Where the two differ, give the smaller figure."
+  :one_piece => "Measure the whole piece. If it doesn't taper, give both edges the same thickness."
+}

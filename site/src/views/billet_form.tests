@@ -1,0 +1,129 @@
+import test_tabs { css, open_tab }
+import ./helpers { begin_billet, fill, finalists }
+
+with test_tabs
+
+test "a new billet takes its place on the list, and is there after a reload" {
+  tab = open_tab("/")
+  begin_billet(tab, " New ")
+  expect tab.texts(css(".preview")) == ["400 kg/m³ · 12.0 GPa · 5490 m/s"]
+  tab.double_click("Save")
+  expect tab.is_visible("Saved New: shortlisted.")
+  tab.reload()
+  expect finalists(tab)[6] == "New" and tab.texts(css(".finalist .weight b"))[6] == "66.8 g"
+  expect tab.is_visible("10 finalists of 16")
+}
+
+test "a billet with only a name is kept, with everything else missing" {
+  tab = open_tab("/")
+  tab.click("Add billet")
+  tab.type("Name", "Bare")
+  tab.click("Save")
+  tab.click("Bare")
+  expect tab.texts(css(".measured dd")) == List.filled(9, "not measured")
+}
+
+test "taking the missing measurement lists a billet, and clearing one takes it off" {
+  tab = open_tab("/")
+  tab.click("RI-15")
+  tab.click("Edit")
+  expect tab.value("Ringing pitch") == "" and tab.value("Strip weight") == "8.66"
+  tab.type("Ringing pitch", "190,5")
+  tab.click("Save")
+  expect finalists(tab).has("RI-15")
+
+  tab.click("RI-15")
+  tab.click("Edit")
+  tab.type("Thin edge", "")
+  tab.click("Save")
+  expect not finalists(tab).has("RI-15") and tab.is_visible("Not measured: thin edge.")
+}
+
+test "a mistyped number stops the save, and the rest of the form is kept" {
+  tab = open_tab("/")
+  begin_billet(tab, "New")
+  tab.type("Strip weight", "9 g")
+  tab.click("Save")
+  expect tab.is_focused("Strip weight") and tab.count(css("dialog small.danger")) == 1
+  tab.type("Strip weight", "9")
+  tab.click("Save")
+  expect finalists(tab).has("New")
+}
+
+test "a year of two digits isn't taken for ancient wood" {
+  tab = open_tab("/")
+  begin_billet(tab, "New")
+  tab.type("Cut on", "0026-01-01")
+  tab.click("Save")
+  expect tab.count(css("dialog.editor")) == 1 and not finalists(tab).has("New")
+}
+
+test "a cutting date in the future is called that" {
+  tab = open_tab("/")
+  begin_billet(tab, "New")
+  tab.type("Cut on", "2051-01-01")
+  tab.click("Save")
+  expect tab.is_visible("Its cutting date, Jan 1, 2051, hasn't come yet.")
+}
+
+test "a name has to be given, and can't be another billet's" {
+  tab = open_tab("/")
+  tab.click("BG-01")
+  tab.click("Edit")
+  tab.type("Name", " ")
+  tab.click("Save")
+  expect tab.is_visible("Give it the name or number that's marked on it.")
+  tab.type("Name", "VF-03")
+  tab.click("Save")
+  expect tab.is_visible("Another billet already has this name.")
+  tab.type("Name", "Twin")
+  tab.click("Save")
+  expect finalists(tab)[..5] == ["VF-03", "VF-07", "BC-02", "Twin", "BG-04"]
+}
+
+test "a pitch that's an octave high is questioned in the form, the plot and the verdict" {
+  tab = open_tab("/")
+  begin_billet(tab, "New")
+  tab.type("Ringing pitch", "376")
+  expect tab.has_text(css(".preview"), "aren't like spruce")
+  tab.click("Save")
+  expect tab.count(css(".doubt")) == 1 and tab.has_text(css(".lightest"), "aren't like spruce")
+}
+
+test "Escape asks before it throws away a half-filled form" {
+  tab = open_tab("/")
+  tab.click("Add billet")
+  tab.press("escape")
+  expect tab.count(css("dialog.editor")) == 0
+
+  tab.click("Add billet")
+  tab.type("Billet length", "450")
+  tab.press("escape")
+  tab.click("Keep editing")
+  expect tab.value("Billet length") == "450"
+  tab.click("Cancel")
+  tab.click("Discard")
+  tab.click("Add billet")
+  expect tab.value("Billet length") == ""
+}
+
+test "a removal can be undone" {
+  tab = open_tab("/")
+  tab.click("VF-03")
+  tab.click("Remove")
+  expect finalists(tab)[0] == "VF-07"
+  tab.click("Undo")
+  expect finalists(tab)[0] == "VF-03"
+}
+
+test "two tabs that add billets at once keep both, but can't share a name" {
+  (first, second) = (open_tab("/"), open_tab("/"))
+  begin_billet(first, "A")
+  begin_billet(second, "A")
+  first.click("Save")
+  second.click("Save")
+  expect second.is_visible("Another billet already has this name.")
+  fill(second, [("Name", "B")])
+  second.click("Save")
+  expect finalists(first)[6..8] == ["A", "B"]
+}

@@ -1,0 +1,63 @@
+// The fields for a group of measurements, which the billet's and the favorite's forms share.
+import widgets/dialog
+import ../rules/readings { Measure, Typed }
+import ../rules/wood
+import ./words
+
+// Mistakes are only pointed out once `is_checked`, so that nobody is scolded halfway through a
+// number.
+pub view MeasureFields(measures: [Measure], edit typed: Typed, is_checked: Bool) {
+  <div class="fields">
+    for measure in measures {
+      mistake = if is_checked { readings.mistake_in(@typed, measure) } else { none }
+      <label>
+        {measure.label}
+        <span class="input">
+          <input
+            id="field-{measure.name}"
+            inputmode="decimal"
+            autocomplete="off"
+            aria-label={measure.label}
+            aria-invalid={mistake is not none}
+            value={@typed.get(measure) else ""}
+            on.input={@typed[measure] = value}
+          />
+          <span>{measure.unit}</span>
+        </span>
+        if mistake is some(found) { <small class="danger" role="alert">{found.advice}</small> }
+      </label>
+    }
+  </div>
+}
+
+pub fn focus_first_mistake(typed: Typed, measures: [Measure]) {
+  measure = measures.first_where(it => readings.mistake_in(typed, it) is not none) else return
+  Window.focus("field-{measure.name}")
+}
+
+// What the strip says so far, so that a slip of the pen shows while the strip is still in hand.
+pub view StripPreview(typed: Typed) {
+  <p class="preview" role="status">
+    if strip_in(typed)?.wood() is some(found) {
+      <b>
+        "{found.density.to_fixed(0)} kg/m³ · {found.stiffness.to_fixed(1)} GPa · {words.speed(found)}"
+      </b>
+      if not found.is_like_spruce() { <span class="danger">" {words.unlike_spruce}"</span> }
+    } else {
+      <span class="muted">"Density and stiffness show here once all five are in."</span>
+    }
+  </p>
+}
+
+fn strip_in(typed: Typed) -> wood.Strip? {
+  wood.strip_of(readings.read_all(typed, wood.strip_measures) catch _ { return none })
+}
+
+pub fn confirm_discard() -> Bool {
+  await dialog.confirm(
+    "Discard what you've entered?",
+    accept: "Discard",
+    decline: "Keep editing",
+    is_destructive: true,
+  )
+}
