@@ -4,6 +4,7 @@ import widgets/toasts
 import widgets/tooltips
 import ./views/billet_form { BilletDialog, add_billet }
 import ./views/billet_sheet { BilletSheet }
+import ./views/favorite { FavoriteCard, FavoriteDialog }
 import ./views/request_panel { RequestPanel }
 import ./views/results { Results }
 
@@ -16,10 +17,14 @@ view Page() {
       </hgroup>
       <button class="primary" on.click={add_billet()}><Icon name={icons.plus}/>"Add billet"</button>
     </header>
-    <aside class="controls" aria-label="What you're making"><RequestPanel/></aside>
+    <aside class="controls" aria-label="What you're making">
+      <FavoriteCard/>
+      <RequestPanel/>
+    </aside>
     <main><Results/></main>
     <BilletSheet/>
     <BilletDialog/>
+    <FavoriteDialog/>
     <dialog.ConfirmDialog/>
     <toasts.ToastList/>
     <tooltips.Tooltips/>

@@ -1,5 +1,6 @@
 // The shortlist's screen, from the finalists down to those that were left out.
 import ../bench
+import ./favorite { edit_favorite }
 import ./left_out { LeftOut }
 import ./verdict { Verdict }
 import ./weight_plot { WeightPlot }
@@ -8,7 +9,13 @@ import ./wood_map { WoodMap }
 pub view Results() {
   live finalists = bench.shortlist.finalists
 
-  if @finalists.is_empty() {
+  if bench.target is none {
+    <section class="panel start">
+      <h2>"Describe your favorite instrument"</h2>
+      <p>"Nothing can be ranked until there's a top to match, and the page won't guess at one."</p>
+      <button on.click={edit_favorite()}>"Describe the favorite"</button>
+    </section>
+  } else if @finalists.is_empty() {
     <section class="panel">
       <h2>"Nothing qualifies"</h2>
       <p>

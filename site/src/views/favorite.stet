@@ -1,0 +1,137 @@
+// The favorite instrument: its card beside the shortlist, and the dialog for describing it.
+import unicode
+import widgets/dialog
+import ../bench
+import ../rules/billets { Favorite, Source, top_measures }
+import ../rules/readings { Measure }
+import ../rules/wood { Target }
+import ./measure_fields { MeasureFields, StripPreview, confirm_discard, focus_first_mistake }
+import ./reasons
+import ./words
+
+var is_editing = false
+
+pub fn edit_favorite() { @is_editing = true }
+
+pub view FavoriteCard() {
+  <section class="panel favorite-card">
+    <header>
+      <hgroup>
+        <p>"The top to match"</p>
+        <h2>
+          if bench.favorite.name.is_empty() { "Your favorite" } else { {bench.favorite.name} }
+        </h2>
+      </hgroup>
+      <button class="small" aria-label="Edit the favorite" on.click={edit_favorite()}>
+        "Edit"
+      </button>
+    </header>
+    match bench.target {
+      some(target) => <Summary target={target}/>
+      none => <p class="warning">
+        "Still needed: {reasons.measure_names(bench.favorite.missing())}."
+      </p>
+    }
+  </section>
+}
+
+view Summary(target: Target) {
+  <dl>
+    <div><dt>"Weight"</dt><dd>"{target.weight.to_fixed(1)} g"</dd></div>
+    <div><dt>"Thickness"</dt><dd>"{target.thickness.to_fixed(2)} mm"</dd></div>
+    <div><dt>"Density"</dt><dd>"{target.wood.density.to_fixed(0)} kg/m³"</dd></div>
+    <div><dt>"Stiffness"</dt><dd>"{target.wood.stiffness.to_fixed(1)} GPa"</dd></div>
+  </dl>
+  if not target.wood.is_like_spruce() { <small class="danger">{words.unlike_spruce}</small> }
+  if (F64(bench.request.outline.length) / target.length - 1.0).abs() > 0.05 {
+    <small class="warning">
+      "This top is {target.length.to_fixed(0)} mm long. Weights are scaled to your outline, but another size may want another stiffness."
+    </small>
+  }
+}
+
+pub view FavoriteDialog() {
+  if @is_editing { <FavoriteForm/> }
+}
+
+table source_label(source: Source) -> Str {
+  :offcut  => "I have a strip from its offcuts"
+  :figures => "I know its density and stiffness"
+}
+
+view FavoriteForm() {
+  var original = bench.favorite
+  var draft = bench.favorite
+  var typed = readings.typed_from(bench.favorite.readings)
+  var is_checked = false
+
+  fn save() {
+    @is_checked = true
+
+    // What was entered for the other source is kept too, unless it can't be read.
+    shown = top_measures + @draft.source.measures()
+    kept = Measure.all.filter(it => shown.has(it) or readings.mistake_in(@typed, it) is none)
+    entered = readings.read_all(@typed, kept) catch _ { return focus_first_mistake(@typed, shown) }
+    favorite = Favorite { ..@draft, name: unicode.trim(@draft.name), readings: entered }
+    bench.change(it => it.favorite = copy favorite)
+    @is_editing = false
+  }
+
+  action close() {
+    skip if running
+
+    is_changed = @draft != @original or @typed != readings.typed_from(@original.readings)
+    if is_changed and not await confirm_discard() { return }
+    @is_editing = false
+  }
+
+  <dialog.AlertDialog class="editor" aria-label="Your favorite instrument" on.close={close()}>
+    <form on.submit={save()}>
+      <hgroup>
+        <h2>"Your favorite instrument"</h2>
+        <p>"Every billet is thinned, on paper, until it's as stiff as this top."</p>
+      </hgroup>
+      <label>"Name" <input autocomplete="off" autofocus value={edit @draft.name}/></label>
+      <fieldset>
+        <legend>"Its top"</legend>
+        <small>
+          "Give its width at the lower bout, its average thickness, and its weight without the bass bar."
+        </small>
+        <MeasureFields measures={top_measures} typed={edit @typed} is_checked={@is_checked}/>
+      </fieldset>
+      <fieldset>
+        <legend>"Its wood"</legend>
+        <div class="row">
+          for source in Source.all {
+            <label>
+              <input
+                type="radio"
+                name="source"
+                checked={@draft.source == source}
+                on.change={@draft.source = source}
+              />
+              {source_label(source)}
+            </label>
+          }
+        </div>
+        <small>
+          if @draft.source == :offcut {
+            {words.strip_hint}
+          } else {
+            "Stiffness is Young's modulus along the grain."
+          }
+        </small>
+        <MeasureFields
+          measures={@draft.source.measures()}
+          typed={edit @typed}
+          is_checked={@is_checked}
+        />
+        if @draft.source == :offcut { <StripPreview typed={@typed}/> }
+      </fieldset>
+      <footer>
+        <button type="button" on.click={close()}>"Cancel"</button>
+        <button class="primary">"Save"</button>
+      </footer>
+    </form>
+  </dialog.AlertDialog>
+}

@@ -1,0 +1,64 @@
+import test_tabs { css, open_tab }
+import ./helpers { fill, fill_strip, finalists }
+
+with test_tabs
+
+test "the tops follow the favorite's thickness and weight" {
+  tab = open_tab("/")
+  expect tab.texts(css(".favorite-card dd")) == ["64.0 g", "2.80 mm", "385 kg/m³", "12.2 GPa"]
+  tab.click("Edit the favorite")
+  fill(tab, [("Name", "Rosa"), ("Top thickness", "3.5"), ("Top weight", "96")])
+  tab.click("Save")
+  expect tab.texts(css(".lightest .why"))
+    == ["VF-03 would weigh about 89.1 g at 3.56 mm thick, against 96.0 g in the wood of Rosa."]
+}
+
+test "an offcut gives the favorite's wood, and its earlier figures aren't used meanwhile" {
+  tab = open_tab("/")
+  tab.click("Edit the favorite")
+  tab.click("I have a strip from its offcuts")
+  fill_strip(tab)
+  tab.type("Ringing pitch", "")
+  tab.click("Save")
+  expect tab.is_visible("Still needed: ringing pitch.") and finalists(tab).is_empty()
+  expect tab.count(css(".no_estimate li")) == 9
+
+  tab.click("Describe the favorite")
+  tab.type("Ringing pitch", "188")
+  tab.click("Save")
+  expect tab.texts(css(".favorite-card dd"))[2..] == ["400 kg/m³", "12.0 GPa"]
+  expect finalists(tab).size == 9
+}
+
+test "a mistake stops the save only while its field is showing" {
+  tab = open_tab("/")
+  tab.click("Edit the favorite")
+  tab.click("I have a strip from its offcuts")
+  tab.type("Strip width", "wide")
+  tab.click("Save")
+  expect tab.is_focused("Strip width")
+  tab.click("I know its density and stiffness")
+  tab.click("Save")
+  expect tab.count(css("dialog.editor")) == 0 and finalists(tab).size == 9
+}
+
+test "a density in the wrong unit and an outline of another size are both pointed out" {
+  tab = open_tab("/")
+  expect tab.count(css(".favorite-card small")) == 0
+  tab.click("Edit the favorite")
+  tab.type("Density", "0.385")
+  tab.click("Save")
+  tab.click("Viola")
+  expect tab.has_text(css(".favorite-card"), "aren't like spruce")
+  expect tab.has_text(css(".favorite-card"), "This top is 356 mm long.")
+}
+
+test "discarding the form leaves the favorite as it was" {
+  tab = open_tab("/")
+  tab.click("Edit the favorite")
+  tab.type("Top weight", "70")
+  tab.click("Cancel")
+  tab.click("Discard")
+  tab.click("Edit the favorite")
+  expect tab.value("Top weight") == "64"
+}
