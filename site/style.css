@@ -32,6 +32,8 @@ h2 { font-family: var(--font-heading); letter-spacing: 0 }
 .controls { display: grid; gap: 0.9rem }
 main { display: grid; grid-template-columns: minmax(0, 1fr); gap: 1rem }
 
+.shelf-notice { margin: 0; color: var(--muted-foreground) }
+
 .panel {
   display: grid;
   grid-template-columns: minmax(0, 1fr);

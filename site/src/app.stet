@@ -2,11 +2,13 @@ import icons { Icon }
 import widgets/dialog
 import widgets/toasts
 import widgets/tooltips
+import ./bench
 import ./views/billet_form { BilletDialog, add_billet }
 import ./views/billet_sheet { BilletSheet }
 import ./views/favorite { FavoriteCard, FavoriteDialog }
 import ./views/request_panel { RequestPanel }
 import ./views/results { Results }
+import ./views/shelves { ShelfNotice, ShelfSwitch }
 
 view Page() {
   <div class="page">
@@ -15,13 +17,17 @@ view Page() {
         <h1>"Violin Wood Shortlist"</h1>
         <p>"Which spruce makes the lightest top that's as stiff as your favorite's?"</p>
       </hgroup>
+      <ShelfSwitch/>
       <button class="primary" on.click={add_billet()}><Icon name={icons.plus}/>"Add billet"</button>
     </header>
     <aside class="controls" aria-label="What you're making">
       <FavoriteCard/>
-      <RequestPanel/>
+      <RequestPanel key={bench.shelf}/>
     </aside>
-    <main><Results/></main>
+    <main>
+      <ShelfNotice/>
+      <Results key={bench.shelf}/>
+    </main>
     <BilletSheet/>
     <BilletDialog/>
     <FavoriteDialog/>

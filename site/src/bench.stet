@@ -9,11 +9,28 @@ import ./rules/made_up { made_up_workshop }
 import ./rules/ranking
 import ./rules/workshop { Workshop }
 
+// The made-up workshop is saved apart from the maker's own, so that no invented figure can ever
+// stand in for one of hers.
+pub table Shelf | label: Str {
+  made_up       | "Made-up stock"
+  own           | "My stock"
+}
+
 pub var today = local_today()
 
 live made_up = storage.slot("made-up workshop", made_up_workshop(@today))
-live open = @made_up.value
+live own = storage.slot("own workshop", Workshop {})
 
+// Whoever has begun a workshop of their own comes back to it.
+pub var shelf: Shelf = if @own.value == Workshop {} and not @own.is_unreadable {
+  :made_up
+} else {
+  :own
+}
+
+live open = if @shelf == :own { @own.value } else { @made_up.value }
+
+pub live is_unreadable = @shelf == :own and @own.is_unreadable
 pub live stock = by_name(@open.stock.by_name.values())
 pub live favorite = @open.favorite
 pub live request = @open.request
@@ -24,20 +41,30 @@ pub live shortlist = ranking.shortlist(@stock, @request, @target, @today)
 // What a top of this outline would weigh in the favorite's own wood.
 pub live favorite_weight = @target.map(it => it.weight_in(it.wood, @request.outline))
 
-pub fn change(make_change: pure fn(edit Workshop)) { @made_up.change(make_change) }
-
 pub fn assess(billet: Billet) -> Assessment { assessment.assess(billet, @request, @target, @today) }
 
+pub fn show(chosen: Shelf) { @shelf = chosen }
+
+pub fn change(make_change: pure fn(edit Workshop)) { change_on(@shelf, make_change) }
+
+fn change_on<E>(chosen: Shelf, make_change: pure fn(edit Workshop) fails E) fails E {
+  if chosen == :own { @own.change(make_change) } else { @made_up.change(make_change) }
+}
+
+pub fn reset_made_up() { @made_up.set(made_up_workshop(@today)) }
+
 pub fn save_billet(billet: Billet, former_name: Text?) {
-  @made_up.change(it => it.stock.save(billet, former_name))
+  change_on(@shelf, it => it.stock.save(billet, former_name))
 }
 
 pub action remove_billet(billet: Billet) {
   overlap if running
 
+  // The other shelf may be showing by the time that Undo is pressed.
+  taken_from = @shelf
   change(it => it.stock.remove(billet.name))
   if await toasts.show_with_button("Removed {billet.name}.", "Undo") {
-    save_billet(billet, none) catch _ {
+    change_on(taken_from, it => it.stock.save(billet, none)) catch _ {
       toasts.show(
         "Another billet is now called {billet.name}, so it wasn't put back.",
         kind: :warning,

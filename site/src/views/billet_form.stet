@@ -74,6 +74,11 @@ view BilletForm(original: Billet) {
           "Leave blank whatever you haven't measured. The billet waits off the shortlist until you have."
         </p>
       </hgroup>
+      if bench.shelf == :made_up and @is_new {
+        <p class="alert warning">
+          "This goes in the made-up stock. For real wood, switch to My stock first."
+        </p>
+      }
       <Identity draft={edit @draft} name_problem={@name_problem}/>
       <fieldset>
         <legend>"The billet"</legend>

@@ -1,5 +1,6 @@
 // The shortlist's screen, from the finalists down to those that were left out.
 import ../bench
+import ./billet_form { add_billet }
 import ./favorite { edit_favorite }
 import ./left_out { LeftOut }
 import ./verdict { Verdict }
@@ -15,7 +16,17 @@ pub view Results() {
       <p>"Nothing can be ranked until there's a top to match, and the page won't guess at one."</p>
       <button on.click={edit_favorite()}>"Describe the favorite"</button>
     </section>
-  } else if @finalists.is_empty() {
+  }
+
+  if bench.stock.is_empty() {
+    <section class="panel start">
+      <h2>"Enter your billets"</h2>
+      <p>
+        "Each needs its size, its cutting date, and the size, weight and pitch of a test strip. If they're in a spreadsheet, import it under Stock."
+      </p>
+      <button on.click={add_billet()}>"Add the first billet"</button>
+    </section>
+  } else if bench.target is not none and @finalists.is_empty() {
     <section class="panel">
       <h2>"Nothing qualifies"</h2>
       <p>
