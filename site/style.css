@@ -30,7 +30,8 @@ h2 { font-family: var(--font-heading); letter-spacing: 0 }
 .masthead hgroup { flex: 1 1 16rem }
 .masthead h1 { font-size: 1.9rem; letter-spacing: 0 }
 .controls { display: grid; gap: 0.9rem }
-main { display: grid; grid-template-columns: minmax(0, 1fr); gap: 1rem }
+main, .screen { display: grid; grid-template-columns: minmax(0, 1fr); gap: 1rem; padding: 0; margin: 0 }
+.above { display: flex; flex-wrap: wrap; justify-content: space-between; align-items: center; gap: 0.5rem 1.5rem }
 
 .shelf-notice { margin: 0; color: var(--muted-foreground) }
 

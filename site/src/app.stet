@@ -1,5 +1,6 @@
 import icons { Icon }
 import widgets/dialog
+import widgets/tabs
 import widgets/toasts
 import widgets/tooltips
 import ./bench
@@ -9,6 +10,14 @@ import ./views/favorite { FavoriteCard, FavoriteDialog }
 import ./views/request_panel { RequestPanel }
 import ./views/results { Results }
 import ./views/shelves { ShelfNotice, ShelfSwitch }
+import ./views/stock_table { StockTable }
+
+table Screen | label: Str {
+  shortlist  | "Shortlist"
+  stock      | "Stock"
+}
+
+var screen = Screen.shortlist
 
 view Page() {
   <div class="page">
@@ -25,8 +34,24 @@ view Page() {
       <RequestPanel key={bench.shelf}/>
     </aside>
     <main>
-      <ShelfNotice/>
-      <Results key={bench.shelf}/>
+      <div class="above">
+        <tabs.Tabs
+          id="screens"
+          aria-label="Screens"
+          items={Screen.all}
+          selected={@screen}
+          on.select={@screen = value}
+        >
+          view label(choice) { {choice.label} }
+        </tabs.Tabs>
+        <ShelfNotice/>
+      </div>
+      <tabs.Panel id="screens" class="screen" key={bench.shelf}>
+        match @screen {
+          :shortlist => <Results/>
+          :stock => <section class="panel"><StockTable/></section>
+        }
+      </tabs.Panel>
     </main>
     <BilletSheet/>
     <BilletDialog/>

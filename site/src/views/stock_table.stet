@@ -1,0 +1,78 @@
+// The whole stock, listed or not, in a table to search and sort.
+import fields
+import locale
+import time { Date }
+import extra/data_table { DataTable }
+import ../bench
+import ../rules/assessment { Standing }
+import ../rules/billets { Billet }
+import ../rules/readings { plain }
+import ../rules/wood
+import ./billet_sheet { BilletLink }
+
+pub data StockRow {
+  name: Text,
+  origin: Text,
+  standing: Text,
+  cut_on: Date?,
+  size: Text,
+  density: F64?,
+  stiffness: F64?,
+}
+
+pub StockRow is fields.Fields
+
+fn row_for(billet: Billet, standing: Standing) -> StockRow {
+  own = wood.strip_of(billet.readings)?.wood()
+  sizes = billets.size_measures.map(it => billet.readings.get(it).map(plain) else "?")
+  StockRow {
+    name: billet.name,
+    origin: billet.origin,
+    standing: standing.label,
+    cut_on: billet.cut_on,
+    size: "{sizes[0]} × {sizes[1]} × {sizes[2]}/{sizes[3]}",
+    density: own?.density,
+    stiffness: own?.stiffness,
+  }
+}
+
+pub view StockTable() {
+  live rows = bench.shortlist.finalists.map(it => row_for(it.billet, :listed))
+    + bench.shortlist.left_out.map(it => row_for(it.billet, it.standing()))
+  live columns = [
+    data_table.column("name", "Billet"),
+    data_table.column("standing", "Standing", filter: true, cell_class: "card-top"),
+    data_table.column("origin", "Origin", filter: true),
+    data_table.column("cut_on", "Cut on"),
+    data_table.column("size", "Size, mm", sortable: false),
+    data_table.column("density", "Density, kg/m³", searchable: false),
+    data_table.column("stiffness", "Stiffness, GPa", searchable: false),
+  ]
+  live table = data_table.table(@rows, row => row.name, @columns, default_sort: "name")
+
+  <DataTable table={@table} label="Stock" empty="There are no billets yet.">
+    view cell(row, field) {
+      match field {
+        "name" => <BilletLink name={row.name}/>
+        "standing" => <span class="badge" class.success={row.standing == Standing.listed.label}>
+          {row.standing}
+        </span>
+        "cut_on" => if row.cut_on is some(day) {
+          "{locale.date(day)}"
+        } else {
+          <span class="warning">"no date"</span>
+        }
+        "density" => <Derived value={row.density} places={0}/>
+        "stiffness" => <Derived value={row.stiffness} places={1}/>
+        else => "{@table.cell_text(row, field)}"
+      }
+    }
+  </DataTable>
+}
+
+view Derived(value: F64?, places: Int) {
+  match value {
+    some(number) => "{number.to_fixed(places)}"
+    none => <span class="warning">"unknown"</span>
+  }
+}
