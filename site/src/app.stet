@@ -7,6 +7,7 @@ import ./bench
 import ./views/billet_form { BilletDialog, add_billet }
 import ./views/billet_sheet { BilletSheet }
 import ./views/favorite { FavoriteCard, FavoriteDialog }
+import ./views/files { FileBar }
 import ./views/request_panel { RequestPanel }
 import ./views/results { Results }
 import ./views/shelves { ShelfNotice, ShelfSwitch }
@@ -49,7 +50,7 @@ view Page() {
       <tabs.Panel id="screens" class="screen" key={bench.shelf}>
         match @screen {
           :shortlist => <Results/>
-          :stock => <section class="panel"><StockTable/></section>
+          :stock => <section class="panel"><StockTable/><FileBar/></section>
         }
       </tabs.Panel>
     </main>

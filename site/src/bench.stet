@@ -57,6 +57,17 @@ pub fn save_billet(billet: Billet, former_name: Text?) {
   change_on(@shelf, it => it.stock.save(billet, former_name))
 }
 
+pub fn owns(name: Str) -> Bool { @own.value.stock.by_name.has(name) }
+
+// A file always goes to the maker's own stock, which is then shown.
+pub fn import_billets(imported: [Billet]) {
+  @own.change(it => {
+    for billet in imported { it.stock.put(billet) }
+  })
+
+  @shelf = :own
+}
+
 pub action remove_billet(billet: Billet) {
   overlap if running
 

@@ -1,0 +1,99 @@
+// The stock as a CSV file, with a row for each billet and a blank cell for what isn't measured.
+import csv
+import time { Date }
+import unicode
+import ./billets { Billet, billet_measures, earliest_year }
+import ./fit { Form }
+import ./readings { Measure, Readings, plain }
+
+pub data BadFile { why: Text }
+
+// `ignored` has the headings that mean nothing here, since one may be a misspelled measurement.
+pub data Contents { billets: List<Billet>, ignored: List<Text> }
+
+fn heading(measure: Measure) -> Text { "{measure.name}_{measure.unit.lower_ascii()}" }
+
+pub fn headings() -> List<Text> {
+  ["name", "origin", "form", "cut_on"] + billet_measures.map(heading)
+}
+
+pub fn write(stock: [Billet]) -> Text {
+  var sheet = csv.Writer.for_people(',', [:words, :words])
+  sheet.write_row(headings())
+  for billet in stock {
+    cut_on = billet.cut_on.map(day => "{day}") else ""
+    measured = billet_measures.map(it => billet.readings.get(it).map(plain) else "")
+    sheet.write_row([billet.name, billet.origin, billet.form.name, cut_on] + measured)
+  }
+
+  // Without this mark, Excel garbles accents.
+  "\u{feff}{sheet.take_text()}"
+}
+
+// One bad cell refuses the whole file, so that a typing mistake never turns into a blank.
+pub fn read(text: Str) -> Contents fails BadFile {
+  read_rows(text) catch csv.ParseError(error) {
+    fail BadFile { why: "It isn't a CSV file that can be read: {error}." }
+  }
+}
+
+fn read_rows(text: Str) -> Contents {
+  separator = csv.guess_separator(text)
+  repaired = csv.repair(text, separator)
+  var rows = csv.named_reader(repaired, separator)
+  rows.rename_columns(name => name.trim().lower_ascii().replace(" ", "_"))
+  if not (rows.names.has("name") and rows.names.has("form")) {
+    fail BadFile { why: "Its first row needs the headings “name” and “form”." }
+  }
+
+  var found = List<Billet>(), names = Set<Text>()
+  while rows.next() {
+    if rows.row.all(it => it.is_blank()) { continue }
+    billet = read_billet(rows)
+    if names.has(billet.name) {
+      fail bad_cell(rows, "name", "{billet.name} is in the file twice.")
+    }
+
+    names.add(billet.name)
+    found.push(billet)
+  }
+
+  if found.is_empty() { fail BadFile { why: "It has no billets in it." } }
+  Contents {
+    billets: found,
+    ignored: rows.names.filter(name => not name.is_empty() and not headings().has(name)),
+  }
+}
+
+fn read_billet(rows: csv.Reader) -> Billet {
+  name = cell(rows, "name")
+  if name.is_empty() { fail bad_cell(rows, "name", "Every billet needs a name.") }
+  form = Form.from_name(cell(rows, "form").lower_ascii())
+    else fail bad_cell(rows, "form", "It has to be wedge, pair or one_piece.")
+
+  var measured = Readings()
+  for measure in billet_measures {
+    entry = readings.read_optional(cell(rows, heading(measure))) catch mistake {
+      fail bad_cell(rows, heading(measure), mistake.advice)
+    }
+
+    if entry is some(reading) { measured[measure] = reading }
+  }
+
+  Billet { name, form, origin: cell(rows, "origin"), cut_on: read_date(rows), readings: measured }
+}
+
+fn read_date(rows: csv.Reader) -> Date? {
+  text = cell(rows, "cut_on")
+  if text.is_empty() { return none }
+  if Date.parse(text) is some(day) and day.year >= earliest_year { return day }
+  fail bad_cell(rows, "cut_on", "Write a date in full, such as 2015-12-31.")
+}
+
+fn cell(rows: csv.Reader, column: Str) -> Text {
+  unicode.trim(csv.unescape_formula(rows.get(column) else ""))
+}
+
+fn bad_cell(rows: csv.Reader, column: Str, advice: Str) -> BadFile {
+  BadFile { why: "Line {rows.line}, {column}: {advice}" }
+}

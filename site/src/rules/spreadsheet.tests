@@ -1,0 +1,47 @@
+import ./helpers { day, good_billet }
+import ./made_up { made_up_workshop }
+
+fn refusal(text: Str) -> Text {
+  _ = read(text) catch problem { return problem.why }
+  "It was read."
+}
+
+test "a stock reads back as it was written, gaps and all" {
+  stock = made_up_workshop(day("2026-06-15")).stock.by_name.values()
+  expect read(write(stock)) == Contents { billets: stock, ignored: [] }
+}
+
+test "any name reads back" (typed: Text) {
+  billet = good_billet(unicode.trim("{typed}1"))
+  expect read(write([billet])).billets == [billet]
+}
+
+test "names that a spreadsheet would run or convert read back" {
+  stock = ["=SUM(A1)", "007", "3-4", "a, \"b\"; c", "'x"].map(name => good_billet(name))
+  expect read(write(stock)).billets == stock and write(stock).contains("'=SUM")
+}
+
+test "a European sheet is read, and columns that aren't known are named" {
+  found = read("Name;Form;Strip weight g;Pitch\nA;Pair;8,5;190\n;;;\n")
+  expect found.ignored == ["pitch"] and found.billets.size == 1
+  expect found.billets[0].form == :pair and found.billets[0].cut_on is none
+  expect found.billets[0].readings.keys() == [:strip_weight]
+    and found.billets[0].readings.get(:strip_weight) == 8.5
+}
+
+test "a bad file is refused, with the place to mend" {
+  expect refusal("name,form,length_mm\nA,wedge,450\nB,wedge,0")
+    == "Line 3, length_mm: It has to be more than 0."
+  expect refusal("name,form\nA,wedge\nA,pair") == "Line 3, name: A is in the file twice."
+  expect refusal("name,form\nA,") == "Line 2, form: It has to be wedge, pair or one_piece."
+  expect refusal("name,form\n,wedge") == "Line 2, name: Every billet needs a name."
+  expect refusal("name,form\n") == "It has no billets in it."
+  expect refusal("a,b\n1,2") == "Its first row needs the headings “name” and “form”."
+  expect refusal("name,form\n\"A,wedge").starts_with("It isn't a CSV file")
+}
+
+test "part of a date isn't completed" {
+  for date in ["2015", "3/4/15", "0024-01-01"] {
+    expect refusal("name,form,cut_on\nA,wedge,{date}").starts_with("Line 2, cut_on")
+  }
+}

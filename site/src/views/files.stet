@@ -1,0 +1,66 @@
+// Taking the stock out to a spreadsheet, and bringing one in.
+import browser
+import icons { Icon }
+import uploads
+import widgets/dialog
+import widgets/toasts
+import ../bench
+import ../rules/spreadsheet
+import ./words
+
+pub view FileBar() {
+  <div class="row">
+    <uploads.FileButton
+      accept=".csv,text/csv"
+      multiple={false}
+      on.files={for file in value { bring_in(file) }}
+    >
+      <Icon name={icons.upload}/>"Import to My stock"
+    </uploads.FileButton>
+    <button on.click={download()}><Icon name={icons.download}/>"Export as CSV"</button>
+    <small class="muted">"An export shows the columns to use, even if it's empty."</small>
+  </div>
+}
+
+fn download() {
+  name = if bench.shelf == :own { "billets.csv" } else { "made-up-billets.csv" }
+  Files.download(File([spreadsheet.write(bench.stock)], name))
+}
+
+action bring_in(file: File) {
+  queue if running
+
+  text = await Files.read_text(file) else return refuse("Save it as “CSV UTF-8”, and try again.")
+  contents = spreadsheet.read(text) catch problem { return refuse(problem.why) }
+  count = contents.billets.size.with_noun("billet", "billets")
+  warnings = cautions(contents)
+  if not warnings.is_empty()
+      and not await dialog.confirm(
+        "Import {count}?",
+        detail: warnings.join(" "),
+        accept: "Import",
+      ) {
+    return
+  }
+
+  bench.import_billets(contents.billets)
+  toasts.show("Imported {count}.", kind: :success)
+}
+
+fn cautions(contents: spreadsheet.Contents) -> List<Text> {
+  var found = List<Text>()
+  replaced = contents.billets.map(it => it.name).filter(name => bench.owns(name))
+  if not replaced.is_empty() {
+    found.push("This replaces all that you have for {words.listing(replaced)}.")
+  }
+
+  if not contents.ignored.is_empty() {
+    found.push("These columns won't be read: {words.listing(contents.ignored, most: 12)}.")
+  }
+
+  found
+}
+
+fn refuse(why: Str) {
+  toasts.show("Nothing was imported. {why}", kind: :error, duration: 0s)
+}
