@@ -64,4 +64,16 @@ dialog.editor { width: min(44rem, 100vw - 1.5rem); max-width: none }
 .editor fieldset > small { color: var(--muted-foreground) }
 .fields { display: grid; grid-template-columns: repeat(auto-fit, minmax(7rem, 1fr)); gap: 0.6rem; align-items: start }
 .fields.two { grid-template-columns: repeat(auto-fit, minmax(15rem, 1fr)) }
-.preview { margin: 0; padding: 0.5rem 0.75rem; border-radius: var(--radius); background: var(--paper) }
+
+.preview {
+  display: flex;
+  flex-wrap: wrap;
+  align-items: center;
+  gap: 0.25rem 1rem;
+  min-height: 2.75rem;
+  padding: 0.4rem 0.75rem;
+  border-radius: var(--radius);
+  background: var(--paper);
+}
+
+.preview p { flex: 1 1 14rem; margin: 0 }

@@ -8,6 +8,7 @@ import ./views/billet_form { BilletDialog, add_billet }
 import ./views/billet_sheet { BilletSheet }
 import ./views/favorite { FavoriteCard, FavoriteDialog }
 import ./views/files { FileBar }
+import ./views/method { Method }
 import ./views/request_panel { RequestPanel }
 import ./views/results { Results }
 import ./views/shelves { ShelfNotice, ShelfSwitch }
@@ -16,6 +17,7 @@ import ./views/stock_table { StockTable }
 table Screen | label: Str {
   shortlist  | "Shortlist"
   stock      | "Stock"
+  method     | "How it works"
 }
 
 var screen = Screen.shortlist
@@ -51,6 +53,7 @@ view Page() {
         match @screen {
           :shortlist => <Results/>
           :stock => <section class="panel"><StockTable/><FileBar/></section>
+          :method => <Method/>
         }
       </tabs.Panel>
     </main>

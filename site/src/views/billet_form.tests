@@ -6,7 +6,7 @@ with test_tabs
 test "a new billet takes its place on the list, and is there after a reload" {
   tab = open_tab("/")
   begin_billet(tab, " New ")
-  expect tab.texts(css(".preview")) == ["400 kg/m³ · 12.0 GPa · 5490 m/s"]
+  expect tab.texts(css(".preview p")) == ["400 kg/m³ · 12.0 GPa · 5490 m/s"]
   tab.double_click("Save")
   expect tab.is_visible("Saved New: shortlisted.")
   tab.reload()

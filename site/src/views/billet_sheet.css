@@ -12,6 +12,7 @@ dl, dd { margin: 0 }
 
 .speed { margin-top: 0.75rem }
 
+.hear { margin-top: 0.5rem; text-align: end }
 .facts { display: block }
 .facts div { display: flex; justify-content: space-between; gap: 1rem; padding-block: 0.3rem; border-bottom: 1px solid var(--border) }
 .facts dt { display: flex; align-items: center; gap: 0.4rem; color: inherit }

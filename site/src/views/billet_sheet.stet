@@ -16,6 +16,7 @@ import ../rules/wood { Estimate, Target }
 import ./billet_drawings { EndView, Plan }
 import ./billet_form { edit_billet }
 import ./reasons
+import ./ringing { RingButton }
 import ./words
 
 var opened: Text? = none
@@ -179,6 +180,9 @@ view Measured(billet: Billet) {
     <ReadingList billet={billet} measures={billets.size_measures}/>
     <ReadingList billet={billet} measures={wood.strip_measures}/>
   </div>
+  if billet.readings.get(:strip_pitch) is some(pitch) {
+    <p class="hear"><RingButton pitch={F64(pitch)}/></p>
+  }
 }
 
 view ReadingList(billet: Billet, measures: [Measure]) {

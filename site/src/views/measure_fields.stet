@@ -2,6 +2,7 @@
 import widgets/dialog
 import ../rules/readings { Measure, Typed }
 import ../rules/wood
+import ./ringing { RingButton }
 import ./words
 
 // Mistakes are only pointed out once `is_checked`, so that nobody is scolded halfway through a
@@ -37,16 +38,20 @@ pub fn focus_first_mistake(typed: Typed, measures: [Measure]) {
 
 // What the strip says so far, so that a slip of the pen shows while the strip is still in hand.
 pub view StripPreview(typed: Typed) {
-  <p class="preview" role="status">
-    if strip_in(typed)?.wood() is some(found) {
-      <b>
-        "{found.density.to_fixed(0)} kg/m³ · {found.stiffness.to_fixed(1)} GPa · {words.speed(found)}"
-      </b>
-      if not found.is_like_spruce() { <span class="danger">" {words.unlike_spruce}"</span> }
+  <div class="preview">
+    if strip_in(typed) is some(strip) {
+      found = strip.wood()
+      <p>
+        <b>
+          "{found.density.to_fixed(0)} kg/m³ · {found.stiffness.to_fixed(1)} GPa · {words.speed(found)}"
+        </b>
+        if not found.is_like_spruce() { <span class="danger">" {words.unlike_spruce}"</span> }
+      </p>
+      <RingButton pitch={strip.pitch}/>
     } else {
-      <span class="muted">"Density and stiffness show here once all five are in."</span>
+      <p class="muted">"Density and stiffness show here once all five are in."</p>
     }
-  </p>
+  </div>
 }
 
 fn strip_in(typed: Typed) -> wood.Strip? {
