@@ -19,7 +19,7 @@ h2 { font-family: var(--font-heading); letter-spacing: 0 }
 .page {
   display: grid;
   grid-template-columns: 17.5rem minmax(0, 1fr);
-  gap: 1.25rem 2rem;
+  gap: 1rem 2rem;
   align-items: start;
   max-width: 88rem;
   margin-inline: auto;
@@ -29,10 +29,12 @@ h2 { font-family: var(--font-heading); letter-spacing: 0 }
 .masthead { grid-column: 1 / -1; display: flex; flex-wrap: wrap; gap: 0.75rem 1rem; align-items: center }
 .masthead hgroup { flex: 1 1 16rem }
 .masthead h1 { font-size: 1.9rem; letter-spacing: 0 }
-.controls { display: grid; gap: 0.9rem }
+.controls { display: grid; grid-template-columns: minmax(0, 1fr); gap: 0.9rem }
+.fold { display: none }
 main, .screen { display: grid; grid-template-columns: minmax(0, 1fr); gap: 1rem; padding: 0; margin: 0 }
 .above { display: flex; flex-wrap: wrap; justify-content: space-between; align-items: center; gap: 0.5rem 1.5rem }
 
+.size-caution { margin: 0 }
 .shelf-notice { margin: 0; color: var(--muted-foreground) }
 
 .panel {
@@ -50,7 +52,23 @@ main, .screen { display: grid; grid-template-columns: minmax(0, 1fr); gap: 1rem;
 .panel p { margin: 0 }
 .input input { min-width: 0; width: 100% }
 
+.panel tr { --row-background: var(--card) }
+
+@media screen and (width >= 56rem) {
+  /* The controls stay in reach while the plots scroll. The padding leaves room for focus rings. */
+  aside { position: sticky; top: 0.5rem; max-height: calc(100dvh - 1rem); overflow-y: auto; margin: -4px; padding: 4px; scrollbar-width: thin }
+}
+
+@media print {
+  .page { print-color-adjust: exact }
+  .panel { break-inside: avoid }
+  .masthead > :not(hgroup) { display: none }
+}
+
 @media (width < 56rem) {
+  .fold { display: flex; justify-content: start; width: 100%; height: auto; padding-block: 0.5rem; text-align: start; white-space: normal; overflow-wrap: anywhere }
+  .controls { margin-top: 0.75rem }
+  .controls.folded { display: none }
   .page { grid-template-columns: minmax(0, 1fr); padding: 1rem 0.75rem 2rem }
   .panel { padding: 1rem 0.85rem }
 }
@@ -60,6 +78,7 @@ dialog.editor { width: min(44rem, 100vw - 1.5rem); max-width: none }
 .editor form { max-width: none; gap: 1rem }
 .editor h2 { font-size: 1.5rem; overflow-wrap: anywhere }
 .editor fieldset { display: grid; gap: 0.5rem; min-width: 0 }
+.editor .row { --gap: 0.4rem 1.5rem }
 .editor legend { font: 600 1.05rem var(--font-heading) }
 .editor fieldset > small { color: var(--muted-foreground) }
 .fields { display: grid; grid-template-columns: repeat(auto-fit, minmax(7rem, 1fr)); gap: 0.6rem; align-items: start }

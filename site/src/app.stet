@@ -1,9 +1,11 @@
+// Ranks a violin maker's spruce by the weight of the top that each billet would make.
 import icons { Icon }
 import widgets/dialog
 import widgets/tabs
 import widgets/toasts
 import widgets/tooltips
 import ./bench
+import ./rules/readings { plain }
 import ./views/billet_form { BilletDialog, add_billet }
 import ./views/billet_sheet { BilletSheet }
 import ./views/favorite { FavoriteCard, FavoriteDialog }
@@ -20,8 +22,6 @@ table Screen | label: Str {
   method     | "How it works"
 }
 
-var screen = Screen.shortlist
-
 view Page() {
   <div class="page">
     <header class="masthead">
@@ -32,31 +32,8 @@ view Page() {
       <ShelfSwitch/>
       <button class="primary" on.click={add_billet()}><Icon name={icons.plus}/>"Add billet"</button>
     </header>
-    <aside class="controls" aria-label="What you're making">
-      <FavoriteCard/>
-      <RequestPanel key={bench.shelf}/>
-    </aside>
-    <main>
-      <div class="above">
-        <tabs.Tabs
-          id="screens"
-          aria-label="Screens"
-          items={Screen.all}
-          selected={@screen}
-          on.select={@screen = value}
-        >
-          view label(choice) { {choice.label} }
-        </tabs.Tabs>
-        <ShelfNotice/>
-      </div>
-      <tabs.Panel id="screens" class="screen" key={bench.shelf}>
-        match @screen {
-          :shortlist => <Results/>
-          :stock => <section class="panel"><StockTable/><FileBar/></section>
-          :method => <Method/>
-        }
-      </tabs.Panel>
-    </main>
+    <Controls/>
+    <Screens/>
     <BilletSheet/>
     <BilletDialog/>
     <FavoriteDialog/>
@@ -64,4 +41,48 @@ view Page() {
     <toasts.ToastList/>
     <tooltips.Tooltips/>
   </div>
+}
+
+// On a phone these are folded behind a button, so that the shortlist is on the first screen.
+view Controls() {
+  var is_unfolded = false
+
+  live outline = bench.request.outline
+
+  <aside aria-label="What you're making">
+    <button class="fold" aria-expanded={@is_unfolded} on.click={@is_unfolded = not @is_unfolded}>
+      <Icon name={icons.sliders_horizontal}/>
+      "Match {bench.favorite_name} · {plain(@outline.length)} × {plain(@outline.width)} mm · {bench.request.years.with_noun("year", "years")}"
+    </button>
+    <div class="controls" class.folded={not @is_unfolded}>
+      <FavoriteCard/>
+      <RequestPanel key={bench.shelf}/>
+    </div>
+  </aside>
+}
+
+view Screens() {
+  var screen = Screen.shortlist
+
+  <main>
+    <div class="above">
+      <tabs.Tabs
+        id="screens"
+        aria-label="Screens"
+        items={Screen.all}
+        selected={@screen}
+        on.select={@screen = value}
+      >
+        view label(choice) { {choice.label} }
+      </tabs.Tabs>
+      <ShelfNotice/>
+    </div>
+    <tabs.Panel id="screens" class="screen" key={bench.shelf}>
+      match @screen {
+        :shortlist => <Results/>
+        :stock => <section class="panel"><StockTable/><FileBar/></section>
+        :method => <Method/>
+      }
+    </tabs.Panel>
+  </main>
 }

@@ -1,7 +1,7 @@
 .billet-sheet { width: min(36rem, 100vw); max-width: 100vw }
 header { display: flex; justify-content: space-between; align-items: start; gap: 0.5rem }
-hgroup { flex: 1; min-width: 0; overflow-wrap: anywhere }
-h2 { font-size: 1.7rem }
+h2 { flex: 1; min-width: 0; margin: 0; font-size: 1.7rem; overflow-wrap: anywhere }
+.history { margin-top: 0.25rem; overflow-wrap: anywhere }
 h3 { font: 600 1.1rem var(--font-heading) }
 dl, dd { margin: 0 }
 .name { font-weight: 600; text-align: start; white-space: normal; overflow-wrap: anywhere }

@@ -37,29 +37,8 @@ pub view BilletSheet() {
       aria-label={billet.name}
       on.close={@opened = none}
     >
-      <header>
-        <hgroup><h2>{billet.name}</h2> <p>{history(billet, bench.today)}</p></hgroup>
-        <button
-          on.click={
-            @opened = none
-            edit_billet(billet)
-          }
-        >
-          "Edit"
-        </button>
-        <button
-          class="ghost"
-          on.click={
-            @opened = none
-            bench.remove_billet(billet)
-          }
-        >
-          "Remove"
-        </button>
-        <button class="ghost icon" aria-label="Close" autofocus on.click={@opened = none}>
-          <Icon name={icons.x}/>
-        </button>
-      </header>
+      <Header billet={billet}/>
+      <p class="history muted">{history(billet, bench.today)}</p>
       <Outcome found={found}/>
       if found.estimate is some(estimate) and bench.target is some(target) {
         <Figures estimate={estimate} target={target}/>
@@ -73,6 +52,32 @@ pub view BilletSheet() {
       <Measured billet={billet}/>
     </dialog.Sheet>
   }
+}
+
+view Header(billet: Billet) {
+  <header>
+    <h2>{billet.name}</h2>
+    <button
+      on.click={
+        @opened = none
+        edit_billet(billet)
+      }
+    >
+      "Edit"
+    </button>
+    <button
+      class="ghost"
+      on.click={
+        @opened = none
+        bench.remove_billet(billet)
+      }
+    >
+      "Remove"
+    </button>
+    <button class="ghost icon" aria-label="Close" autofocus on.click={@opened = none}>
+      <Icon name={icons.x}/>
+    </button>
+  </header>
 }
 
 fn history(billet: Billet, today: time.Date) -> Text {

@@ -5,8 +5,7 @@ with test_tabs
 test "a finalist's sheet has its place, its figures and its fit" {
   tab = open_tab("/")
   tab.click(css(".finalist .name", text: "BG-04"))
-  expect tab.texts(css("dialog hgroup p"))
-    == ["Bergün · Wedge · cut Nov 1, 2020 · 6 full years seasoned"]
+  expect tab.texts(css(".history")) == ["Bergün · Wedge · cut Nov 1, 2020 · 6 full years seasoned"]
   expect tab.texts(css(".outcome")) == ["Number 5 of 9. Too close to call with BG-01 and RI-12."]
   expect tab.texts(css(".figures dd")).join(" | ")
     == "64.9 g | 64.1–65.8 · +1% | 2.66 mm | 2.59–2.73 · −5% | 412 kg/m³ | 401–423 · +7% | 14.3 GPa | 13.2–15.4 · +17%"

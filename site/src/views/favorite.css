@@ -1,4 +1,4 @@
-section.favorite-card { padding: 0.9rem 1rem; border-top: 4px solid var(--primary) }
+section.favorite-card { padding: 0.9rem 1rem }
 header { display: flex; justify-content: space-between; align-items: start; gap: 0.5rem }
 header hgroup { min-width: 0; gap: 0; overflow-wrap: anywhere }
 header p, dt { font-size: 0.8rem; color: var(--muted-foreground) }

@@ -28,6 +28,7 @@ pub view FavoriteCard() {
     </header>
     match bench.target {
       some(target) => <Summary target={target}/>
+      none if bench.favorite.readings.is_empty() => <p class="muted">"Not described yet."</p>
       none => <p class="warning">
         "Still needed: {reasons.measure_names(bench.favorite.missing())}."
       </p>
@@ -43,11 +44,6 @@ view Summary(target: Target) {
     <div><dt>"Stiffness"</dt><dd>"{target.wood.stiffness.to_fixed(1)} GPa"</dd></div>
   </dl>
   if not target.wood.is_like_spruce() { <small class="danger">{words.unlike_spruce}</small> }
-  if (F64(bench.request.outline.length) / target.length - 1.0).abs() > 0.05 {
-    <small class="warning">
-      "This top is {target.length.to_fixed(0)} mm long. Weights are scaled to your outline, but another size may want another stiffness."
-    </small>
-  }
 }
 
 pub view FavoriteDialog() {

@@ -44,13 +44,13 @@ test "a mistake stops the save only while its field is showing" {
 
 test "a density in the wrong unit and an outline of another size are both pointed out" {
   tab = open_tab("/")
-  expect tab.count(css(".favorite-card small")) == 0
+  expect tab.count(css(".favorite-card small, .size-caution")) == 0
   tab.click("Edit the favorite")
   tab.type("Density", "0.385")
   tab.click("Save")
   tab.click("Viola")
   expect tab.has_text(css(".favorite-card"), "aren't like spruce")
-  expect tab.has_text(css(".favorite-card"), "This top is 356 mm long.")
+  expect tab.has_text(css(".size-caution"), "top is 356 mm long.")
 }
 
 test "discarding the form leaves the favorite as it was" {

@@ -1,6 +1,6 @@
-section, details { display: grid; gap: 0.6rem; margin: 0; padding: 0.9rem 0 0; border: 0; border-top: 1px solid var(--border); border-radius: 0; background: none }
-details { display: block }
-summary { padding: 0; font: 600 1.05rem var(--font-heading) }
+section, details { margin: 0; padding: 0.9rem 0 0; border: 0; border-top: 1px solid var(--border) }
+section { display: grid; gap: 0.6rem }
+summary { min-height: 0; padding: 0; font: 600 1.05rem var(--font-heading) }
 details > .pairs { margin-block: 0.6rem }
 details > small { display: block; color: var(--muted-foreground) }
 h2 { display: flex; justify-content: space-between; align-items: baseline; margin: 0; font-size: 1.05rem }

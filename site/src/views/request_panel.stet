@@ -1,4 +1,5 @@
 // The controls for what's being made, how old its wood must be, and how good the tools are.
+import widgets/toasts
 import ../bench
 import ../rules/readings { Allowance, Reading, plain }
 import ../rules/seasoning { Years }
@@ -149,7 +150,8 @@ view PositiveField(label: Str, unit: Str = "mm", current: Reading, on.set: Readi
   />
 }
 
-// An entry that can't be read stays in the field, beside the number that's still in use.
+// An entry that can't be read gives way to the number that's still in use. The reason goes in a
+// toast, since a message under the field would move whatever is being clicked next.
 view NumberField(
   label: Str,
   unit: Str = "mm",
@@ -157,23 +159,17 @@ view NumberField(
   refuses_zero: Bool = false,
   on.set: Allowance,
 ) {
-  var refused: (Text, readings.Misreading)? = none
-
-  task forget_refusal {
-    restart on current
-
-    @refused = none
+  fn read(typed: Str) -> Allowance {
+    if refuses_zero { readings.read_required(typed) } else { readings.read_allowance(typed) }
   }
 
   fn enter(typed: Str) {
-    @refused = none
-    number = (if refuses_zero {
-      readings.read_required(typed)
-    } else {
-      readings.read_allowance(typed)
-    }) catch mistake {
-      @refused = (typed, mistake)
-      return
+    number = read(typed) catch mistake {
+      return toasts.show(
+        "{label}: {mistake.advice} Still using {plain(current)} {unit}.",
+        kind: :warning,
+        duration: 10s,
+      )
     }
 
     on.set(number)
@@ -185,16 +181,10 @@ view NumberField(
       <input
         inputmode="decimal"
         aria-label={label}
-        aria-invalid={@refused is not none}
-        value={@refused?.0 else plain(current)}
+        value={plain(current)}
         on.change={enter(value)}
       />
       <span>{unit}</span>
     </span>
-    if @refused is some((_, mistake)) {
-      <small class="danger" role="alert">
-        "{mistake.advice} Still using {plain(current)} {unit}."
-      </small>
-    }
   </label>
 }

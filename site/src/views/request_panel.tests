@@ -96,11 +96,12 @@ test "finer tools settle a close call" {
   expect tab.texts(css(".finalist .call"))[0] == "Clear of the others"
 }
 
-test "a mistyped setting says which number is still in use" {
+test "a mistyped setting says which number is still in use, and moves nothing" {
   tab = open_tab("/")
-  set(tab, "Arch height", "0")
-  expect tab.texts(css("label .danger")) == ["It has to be more than 0. Still using 15.5 mm."]
-  expect tab.value("Arch height") == "0" and finalists(tab).size == 9
-  tab.click("Viola")
-  expect tab.count(css("label .danger")) == 0 and tab.value("Arch height") == "18"
+  before = tab.bounding_box("Measuring error")
+  tab.type("Arch height", "0")
+  tab.press("tab")
+  expect tab.is_visible("Arch height: It has to be more than 0. Still using 15.5 mm.")
+  expect tab.value("Arch height") == "15.5" and finalists(tab).size == 9
+  expect tab.bounding_box("Measuring error") == before
 }

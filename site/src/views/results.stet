@@ -1,5 +1,6 @@
-// The shortlist's screen, from the finalists down to those that were left out.
+// The shortlist's screen, from the verdict down to the billets that were left out.
 import ../bench
+import ../rules/wood { Wood }
 import ./billet_form { add_billet }
 import ./favorite { edit_favorite }
 import ./left_out { LeftOut }
@@ -8,8 +9,20 @@ import ./weight_plot { WeightPlot }
 import ./wood_map { WoodMap }
 
 pub view Results() {
-  live finalists = bench.shortlist.finalists
+  <FirstSteps/>
+  if bench.target is some(target)
+      and bench.favorite_weight is some(weight)
+      and not bench.stock.is_empty() {
+    <SizeCaution length={target.length}/>
+    <Finalists favorite={target.wood} favorite_weight={weight}/>
+  }
 
+  if not bench.shortlist.left_out.is_empty() {
+    <section class="panel"><h2>"Left out"</h2> <LeftOut/></section>
+  }
+}
+
+view FirstSteps() {
   if bench.target is none {
     <section class="panel start">
       <h2>"Describe your favorite instrument"</h2>
@@ -26,36 +39,45 @@ pub view Results() {
       </p>
       <button on.click={add_billet()}>"Add the first billet"</button>
     </section>
-  } else if bench.target is not none and @finalists.is_empty() {
-    <section class="panel">
+  }
+}
+
+view SizeCaution(length: F64) {
+  if (F64(bench.request.outline.length) / length - 1.0).abs() > 0.05 {
+    <p class="alert warning size-caution">
+      "The favorite's top is {length.to_fixed(0)} mm long. Weights are scaled to your outline, but another size may want another stiffness."
+    </p>
+  }
+}
+
+view Finalists(favorite: Wood, favorite_weight: F64) {
+  live finalists = bench.shortlist.finalists
+
+  if @finalists.is_empty() {
+    <section class="panel start">
       <h2>"Nothing qualifies"</h2>
-      <p>
-        "No billet fits this outline, has seasoned long enough and is fully measured. The reasons are below."
-      </p>
+      <p>"No billet is on the shortlist for this outline and seasoning. The reasons are below."</p>
     </section>
-  } else if bench.favorite_weight is some(weight) and bench.target is some(target) {
-    <Verdict finalists={@finalists} favorite={target.wood} favorite_weight={weight}/>
-    <section class="panel">
-      <hgroup>
-        <h2>"{@finalists.size.with_noun("finalist", "finalists")} of {bench.stock.size}"</h2>
-        <p>
-          "What each top would weigh, once thinned to the stiffness of {bench.favorite_name}. A bar covers the measuring error."
-        </p>
-      </hgroup>
-      <WeightPlot finalists={@finalists} favorite_weight={weight}/>
-    </section>
-    <section class="panel">
-      <hgroup>
-        <h2>"The wood itself"</h2>
-        <p>
-          "Each finalist by its place, with its measuring error. Any wood on the dashed line would match the weight of {bench.favorite_name}."
-        </p>
-      </hgroup>
-      <WoodMap finalists={@finalists} favorite={target.wood}/>
-    </section>
+    return
   }
 
-  if not bench.shortlist.left_out.is_empty() {
-    <section class="panel"><h2>"Left out"</h2> <LeftOut/></section>
-  }
+  <Verdict finalists={@finalists} favorite={favorite} favorite_weight={favorite_weight}/>
+  <section class="panel">
+    <hgroup>
+      <h2>"{@finalists.size.with_noun("finalist", "finalists")} of {bench.stock.size}"</h2>
+      <p>
+        "What each top would weigh, once thinned to the stiffness of {bench.favorite_name}. A bar covers the measuring error."
+      </p>
+    </hgroup>
+    <WeightPlot finalists={@finalists} favorite_weight={favorite_weight}/>
+  </section>
+  <section class="panel">
+    <hgroup>
+      <h2>"The wood itself"</h2>
+      <p>
+        "Each finalist by its place, with its measuring error. Any wood on the dashed line would match the weight of {bench.favorite_name}."
+      </p>
+    </hgroup>
+    <WoodMap finalists={@finalists} favorite={favorite}/>
+  </section>
 }
