@@ -11,8 +11,13 @@ pub data Shortlist { finalists: List<Finalist>, left_out: List<Assessment> }
 
 pub fn shortlist(stock: [Billet], request: Request, target: Target?, today: Date) -> Shortlist {
   claim every finalist in result.finalists { is_suitable(finalist.billet, request, today) }
+  claim every finalist in result.finalists {
+    identical(assessment.estimate(finalist.billet, request, target), some(finalist.estimate))
+  }
+
   claim every other in result.left_out {
-    not is_suitable(other.billet, request, today) or other.estimate is none
+    not is_suitable(other.billet, request, today)
+      or assessment.estimate(other.billet, request, target) is none
   }
 
   // No billet is lost, made up or shown twice.
