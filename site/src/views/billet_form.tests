@@ -127,3 +127,15 @@ test "two tabs that add billets at once keep both, but can't share a name" {
   second.click("Save")
   expect finalists(first)[6..8] == ["A", "B"]
 }
+
+test "the form that's chosen is saved, and decides the fit" {
+  tab = open_tab("/")
+  begin_billet(tab, "New")
+  fill(tab, [("Form", "one_piece"), ("Origin", "Tyrol")])
+  tab.click("Save")
+  expect tab.is_visible("Saved New: too small.")
+  tab.click("New")
+  expect tab.has_text(css(".history"), "Tyrol · One piece")
+  expect tab.texts(css(".outcome"))
+    == ["Not on the shortlist. Too narrow: it trims to 119 mm, and needs 208."]
+}

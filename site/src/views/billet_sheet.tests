@@ -55,3 +55,21 @@ test "the plan draws the outline and the wood to one scale" {
     and sizes[1].is_near(410.0, 6.0)
     and sizes[2].is_near(242.0, 6.0)
 }
+
+test "one piece is drawn with the top against its trimmed thick edge" {
+  tab = open_tab("/")
+  tab.click("RI-12")
+  expect tab.attribute(css(".end-view .wood"), "points")
+    == "-107.0,-23.0 0.0,-21.3 148.0,-19.0 148.0,0.0 -107.0,0.0"
+  trimmed = ["x", "y", "width", "height"].map(
+    name => tab.attribute(css("dialog .trimmed"), name)?.to_float()
+  )
+  expect trimmed == [some(-220.0), some(-104.0), some(440.0), some(249.0)]
+}
+
+test "a top's weight is compared with the favorite's wood at the same outline" {
+  tab = open_tab("/")
+  tab.click("Viola")
+  tab.click("VF-03")
+  expect tab.texts(css(".figures dd"))[..2] == ["79.6 g", "78.6–80.7 · −7%"]
+}

@@ -1,4 +1,4 @@
-import test_tabs { BrowserTab, css, open_tab, wait }
+import test_tabs { BrowserTab, css, open_blank_tab, open_tab, wait }
 import ./helpers { finalists }
 
 with test_tabs
@@ -104,4 +104,25 @@ test "a mistyped setting says which number is still in use, and moves nothing" {
   expect tab.is_visible("Arch height: It has to be more than 0. Still using 15.5 mm.")
   expect tab.value("Arch height") == "15.5" and finalists(tab).size == 9
   expect tab.bounding_box("Measuring error") == before
+}
+
+test "a scale that's coarser than a strip's weight is given as the reason" {
+  tab = open_tab("/")
+  tab.click("Measuring error")
+  set(tab, "Scale ±", "8")
+  expect tab.texts(css(".no_estimate .name")) == ["BC-02", "VF-03"]
+  expect tab.texts(css(".no_estimate p"))[0].contains("no larger than the error of the tool")
+}
+
+test "seasoning goes by the maker's own date" {
+  // At 09:00 UTC on March 1, it's still February 28 in Honolulu.
+  tab = open_blank_tab()
+  tab.set_time_zone("Pacific/Honolulu")
+  tab.visit("/")
+  tab.store(
+    :local,
+    "made-up workshop",
+    `{"stock":{"by_name":{"A":{"name":"A","form":"wedge","cut_on":"2022-03-01"}}}}`,
+  )
+  expect tab.texts(css(".unseasoned .name")) == ["A"]
 }

@@ -26,3 +26,17 @@ test "a mark opens its billet" {
   tab.click("BG-04: 412 kg/m³, 14.3 GPa")
   expect tab.texts(css("dialog h2")) == ["BG-04"]
 }
+
+fn cross_ends(tab: BrowserTab, line: Int, names: [Str]) -> List<Text> {
+  target = css(".map line:nth-child({line} of .error)")
+  names.map(
+    name => (tab.attribute(target, name)?.to_float() else panic("it's a number")).to_fixed(1)
+  )
+}
+
+test "a cross spans its wood's ranges" {
+  // BG-04 is 401 to 423 kg/m³ on an axis of 320 to 460, and 13.2 to 15.4 GPa, counted down from 16.
+  tab = open_tab("/")
+  expect cross_ends(tab, 9, ["x1", "x2"]) == ["57.9", "73.6"]
+  expect cross_ends(tab, 10, ["y1", "y2"]) == ["35.0", "7.5"]
+}
