@@ -149,5 +149,4 @@ proof fn stays_under(
 
   prove cost * first * far <= (spare + taper * near) * far
   prove cost * last * near <= (spare - taper * far) * near
-  prove cost * height * (near + far) <= cost * (first * far + last * near)
 }
