@@ -9,13 +9,11 @@ pub fn is_twin(finalist: Finalist, favorite: Wood) -> Bool {
     and finalist.estimate.stiffness.has(favorite.stiffness)
 }
 
-// Every twin, in the shortlist's order. If there's none, it's the one finalist that comes nearest.
+// Every twin, nearest first. If there's none, it's the one finalist that comes nearest.
 pub fn most_alike(finalists: [Finalist], favorite: Wood) -> List<Finalist> {
-  twins = finalists.filter(finalist => is_twin(finalist, favorite))
-  if not twins.is_empty() { return twins }
-  nearest =
-    finalists.min_by(finalist => distance(finalist.estimate.wood(), favorite)) else return []
-  [nearest]
+  by_distance = finalists.sorted_by(finalist => distance(finalist.estimate.wood(), favorite))
+  twins = by_distance.filter(finalist => is_twin(finalist, favorite))
+  if twins.is_empty() and by_distance.first() is some(nearest) { [nearest] } else { twins }
 }
 
 // Being a tenth off counts the same in density as in stiffness.

@@ -22,9 +22,9 @@ fn names(finalists: [Finalist]) -> List<Text> {
   most_alike(finalists, favorite).map(it => it.billet.name)
 }
 
-test "every twin is named, and a twin has to match in both ways" {
+test "every twin is named, nearest first, and a twin has to match in both ways" {
   near_misses = [finalist("dense", 411.0, 12.0), finalist("stiff", 400.0, 12.6)]
-  expect names(near_misses + [finalist("a", 390.0, 12.5), finalist("b", 400.0, 12.0)]) == ["a", "b"]
+  expect names(near_misses + [finalist("a", 390.0, 12.5), finalist("b", 400.0, 12.0)]) == ["b", "a"]
 }
 
 test "with no twin, density and stiffness both count toward the nearest" {

@@ -64,7 +64,9 @@ view Finalists(favorite: Wood, favorite_weight: F64) {
   <Verdict finalists={@finalists} favorite={favorite} favorite_weight={favorite_weight}/>
   <section class="panel">
     <hgroup>
-      <h2>"{@finalists.size.with_noun("finalist", "finalists")} of {bench.stock.size}"</h2>
+      <h2>
+        "{@finalists.size.with_noun("finalist", "finalists")} of {bench.stock.size.with_commas()}"
+      </h2>
       <p>
         "What each top would weigh, once thinned to the stiffness of {bench.favorite_name}. A bar covers the measuring error."
       </p>

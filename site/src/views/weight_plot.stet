@@ -61,7 +61,7 @@ pub view WeightPlot(finalists: List<Finalist>, favorite_weight: F64) {
         if @shows_all {
           "Show only the first {rows_at_first}"
         } else {
-          "Show all {finalists.size} finalists"
+          "Show all {finalists.size.with_commas()} finalists"
         }
       </button>
     }
