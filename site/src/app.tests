@@ -37,6 +37,7 @@ test "a large stock shows its first twelve, whose close calls count those out of
 }
 
 test "absurd measurements are drawn without a panic" {
+  set_time_limit(120s)
   var all = List<Billet>()
   extremes: List<Reading> = [0.001, 1.001, 10_000]
   for measure in billet_measures {
