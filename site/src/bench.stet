@@ -37,9 +37,7 @@ pub live request = @open.request
 pub live target = @favorite.target()
 pub live favorite_name = if @favorite.name.is_empty() { "your favorite" } else { @favorite.name }
 pub live shortlist = ranking.shortlist(@stock, @request, @target, @today)
-
-// What a top of this outline would weigh in the favorite's own wood.
-pub live favorite_weight = @target.map(it => it.weight_in(it.wood, @request.outline))
+pub live favorite_weight = @target.map(it => it.own_weight(@request.outline))
 
 pub fn assess(billet: Billet) -> Assessment { assessment.assess(billet, @request, @target, @today) }
 

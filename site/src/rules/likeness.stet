@@ -1,19 +1,47 @@
 // Which finalists are most like the favorite's wood. The lightest needn't be, and a billet can
 // match the favorite's weight by being both denser and stiffer.
+import ./assessment { Request }
 import ./ranking { Finalist }
-import ./wood { Wood }
+import ./wood { Target, Wood }
 
-// Whether the measurements can't tell its density or its stiffness from the favorite's.
-pub fn is_twin(finalist: Finalist, favorite: Wood) -> Bool {
-  finalist.estimate.density.has(favorite.density)
-    and finalist.estimate.stiffness.has(favorite.stiffness)
+// Whether its measurements can't tell it from the favorite's wood.
+pub fn is_twin(finalist: Finalist, target: Target, request: Request) -> Bool {
+  // A maker is never told of a match that the plots beside it rule out.
+  claim if result {
+    finalist.estimate.weight.has(target.own_weight(request.outline))
+      and finalist.estimate.density.has(target.wood.density)
+      and finalist.estimate.stiffness.has(target.wood.stiffness)
+  }
+
+  strip = wood.strip_of(finalist.billet.readings) else return false
+  finalist.estimate.density.has(target.wood.density)
+    and finalist.estimate.stiffness.has(target.wood.stiffness)
+    and finalist.estimate.weight.has(target.own_weight(request.outline))
+    and wood.could_be(strip, request.tools, target.wood)
 }
 
+pub type Likeness = twins(List<Finalist>) | nearest(Finalist)
+
 // Every twin, nearest first. If there's none, it's the one finalist that comes nearest.
-pub fn most_alike(finalists: [Finalist], favorite: Wood) -> List<Finalist> {
-  by_distance = finalists.sorted_by(finalist => distance(finalist.estimate.wood(), favorite))
-  twins = by_distance.filter(finalist => is_twin(finalist, favorite))
-  if twins.is_empty() and by_distance.first() is some(nearest) { [nearest] } else { twins }
+pub fn most_alike(finalists: [Finalist], target: Target, request: Request) -> Likeness? {
+  claim (result is none) == finalists.is_empty()
+  claim if result is some(:twins(twins)) {
+    not twins.is_empty()
+      and is_permutation(twins, finalists.filter(it => is_twin(it, target, request)))
+      and every twin in twins { is_twin(twin, target, request) }
+  }
+
+  claim if result is some(:nearest(_)) {
+    every finalist in finalists { not is_twin(finalist, target, request) }
+  }
+
+  var twins = finalists.filter(finalist => is_twin(finalist, target, request))
+  if twins.is_empty() {
+    return :nearest(try finalists.min_by(it => distance(it.estimate.wood(), target.wood)))
+  }
+
+  twins.sort_by(twin => distance(twin.estimate.wood(), target.wood))
+  :twins(twins)
 }
 
 // Being a tenth off counts the same in density as in stiffness.

@@ -1,36 +1,43 @@
-import ./helpers { good_billet }
-import ./ranges { Range }
-import ./wood { Estimate }
+import ./helpers { good_billet, request, target }
+import ./readings { Reading }
 
-const favorite = Wood { density: 400.0, stiffness: 12.0 }
+// The favorite is 400 kg/m³ and 12 GPa, as a strip of 300 × 25 × 3 mm, 9 g and 187.7 Hz would be.
+fn finalist(name: Str, weight: Reading, pitch: Reading) -> Finalist {
+  var billet = good_billet(name, strip_weight: weight)
+  billet.readings[:strip_pitch] = pitch
+  estimate = assessment.estimate(billet, request, target) else panic("the strip is measurable")
+  Finalist { billet, estimate }
+}
 
-fn around(best: F64, error: F64) -> Range { Range { low: best - error, best, high: best + error } }
-
-fn finalist(name: Str, density: F64, stiffness: F64) -> Finalist {
-  Finalist {
-    billet: good_billet(name),
-    estimate: Estimate {
-      density: around(density, 10.0),
-      stiffness: around(stiffness, 0.5),
-      thickness: around(3.0, 0.1),
-      weight: around(64.0, 1.0),
-    },
+fn verdict(finalists: [Finalist]) -> Text {
+  match most_alike(finalists, target, request) {
+    some(:twins(twins)) => "twins: {twins.map(it => it.billet.name).join(", ")}"
+    some(:nearest(nearest)) => "nearest: {nearest.billet.name}"
+    none => "nothing"
   }
 }
 
-fn names(finalists: [Finalist]) -> List<Text> {
-  most_alike(finalists, favorite).map(it => it.billet.name)
-}
-
 test "every twin is named, nearest first, and a twin has to match in both ways" {
-  near_misses = [finalist("dense", 411.0, 12.0), finalist("stiff", 400.0, 12.6)]
-  expect names(near_misses + [finalist("a", 390.0, 12.5), finalist("b", 400.0, 12.0)]) == ["b", "a"]
+  near_misses = [finalist("dense", 9.3, 184.6), finalist("stiff", 9, 196)]
+  expect verdict(near_misses + [finalist("a", 9.1, 189), finalist("b", 9, 187.7)]) == "twins: b, a"
 }
 
 test "with no twin, density and stiffness both count toward the nearest" {
-  expect names([
-    finalist("dense", 480.0, 12.0), finalist("stiff", 400.0, 14.4),
-    finalist("between", 420.0, 12.6),
-  ]) == ["between"]
-  expect names([]).is_empty()
+  // These are a fifth denser, a fifth stiffer, and a twentieth more of each.
+  expect verdict([
+    finalist("dense", 10.8, 171.3), finalist("stiff", 9, 205.6), finalist("between", 9.45, 187.7),
+  ]) == "nearest: between"
+  expect verdict([]) == "nothing"
+}
+
+test "density and stiffness that are each in range don't make a twin" {
+  heavy = finalist("heavy", 9.2, 180)
+  expect heavy.estimate.density.has(400.0) and heavy.estimate.stiffness.has(12.0)
+  expect not heavy.estimate.weight.has(64.0) and not is_twin(heavy, target, request)
+}
+
+test "nor does a weight in range too, if sound is too fast in the strip" {
+  fast = finalist("fast", 9.1, 193)
+  expect fast.estimate.density.has(400.0) and fast.estimate.stiffness.has(12.0)
+  expect fast.estimate.weight.has(64.0) and not is_twin(fast, target, request)
 }

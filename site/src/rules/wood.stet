@@ -62,6 +62,9 @@ pub fn Target.weight_in(self, wood: Wood, outline: Outline) -> F64 {
   @weight * area * (wood.density / @wood.density) * (@thickness_in(wood) / @thickness)
 }
 
+// What a top of this outline would weigh in the favorite's own wood.
+pub fn Target.own_weight(self, outline: Outline) -> F64 { @weight_in(@wood, outline) }
+
 // `thickness` and `weight` are those of the matching top.
 pub data Estimate { density: Range, stiffness: Range, thickness: Range, weight: Range }
 
@@ -78,6 +81,25 @@ pub fn estimate(strip: Strip, tools: Tools, target: Target, outline: Outline) ->
     thickness: range_of(wood, extremes, it => target.thickness_in(it)).widened_to(2),
     weight: range_of(wood, extremes, it => target.weight_in(it, outline)).widened_to(1),
   }
+}
+
+// Whether the strip could be of the `other` wood, with every reading within its tool's error.
+//
+// An error moves density and stiffness together, so each can be in its range while the pair is out
+// of reach. Each figure here is blind to one kind of error, and together they fence in just the
+// pairs that can be reached. They ignore the pitch, the weight and width, the thickness, and the
+// length. A strip that has no estimate isn't taken for any wood.
+pub fn could_be(strip: Strip, tools: Tools, other: Wood) -> Bool {
+  extremes = (extreme_strips(strip, tools) else return false).map(extreme => extreme.wood())
+  wood = strip.wood()
+  allows(wood, extremes, other, it => it.density)
+    and allows(wood, extremes, other, it => it.stiffness / it.density)
+    and allows(wood, extremes, other, it => it.density.powi(3) / it.stiffness)
+    and allows(wood, extremes, other, it => it.density.powi(3) * it.stiffness)
+}
+
+fn allows(wood: Wood, extremes: [Wood], other: Wood, figure: fn(Wood) -> F64) -> Bool {
+  range_of(wood, extremes, figure).has(figure(other))
 }
 
 fn range_of(wood: Wood, extremes: [Wood], figure: fn(Wood) -> F64) -> Range {

@@ -75,3 +75,48 @@ test "the true figures are in range, however the tools err within their limits" 
   expect found.thickness.has(target.thickness_in(truth))
   expect found.weight.has(target.weight_in(truth, violin))
 }
+
+// Tries each length, and looks for a thickness that would give a strip of that wood both its pitch
+// and its weight. The errors that it allows are `reach` times the tools' own.
+fn has_explanation(other: Wood, given: Tools, reach: F64) -> Bool {
+  (ruler, calipers) = (F64(given.ruler) * reach, F64(given.calipers) * reach)
+  (scale, tuner) = (F64(given.scale) * reach, F64(given.tuner) * reach)
+  speed = (other.stiffness * 1e9 / other.density).sqrt()
+  for step in -200..=200 {
+    length = strip.length + ruler * F64(step) / 200.0
+    (per_hertz, per_gram) = (length * length / (1027.92 * speed), 1e6 / (other.density * length))
+    thinnest = max(
+      (strip.pitch - tuner) * per_hertz,
+      (strip.weight - scale) / (strip.width + calipers) * per_gram,
+    )
+    thickest = min(
+      (strip.pitch + tuner) * per_hertz,
+      (strip.weight + scale) / (strip.width - calipers) * per_gram,
+    )
+    if max(thinnest, strip.thickness - calipers) <= min(thickest, strip.thickness + calipers) {
+      return true
+    }
+  }
+
+  false
+}
+
+test "a strip could be of a wood just when some errors of the tools would explain it" {
+  for given in [tools, Tools { ruler: 2, calipers: 0.03, scale: 0.05, tuner: 1.5 }] {
+    var (possible, impossible) = (0, 0)
+    for density in 386..=414 {
+      for tenths in 108..=134 {
+        other = Wood { density: F64(density), stiffness: F64(tenths) / 10.0 }
+        if could_be(strip, given, other) {
+          possible += 1
+          expect has_explanation(other, given, 1.01)
+        } else {
+          impossible += 1
+          expect not has_explanation(other, given, 0.999)
+        }
+      }
+    }
+
+    expect possible > 100 and impossible > 100
+  }
+}

@@ -111,7 +111,7 @@ view Outcome(found: Assessment) {
 }
 
 view Figures(estimate: Estimate, target: Target) {
-  live own_weight = target.weight_in(target.wood, bench.request.outline)
+  live own_weight = target.own_weight(bench.request.outline)
 
   <dl class="figures">
     <Figure label="Top weight" unit="g" range={estimate.weight} places={1} favorite={@own_weight}/>

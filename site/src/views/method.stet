@@ -32,6 +32,9 @@ pub view Method() {
           "Each range covers every reading on the strip being off by its tool's full error, in the worst direction. Billets whose weight ranges overlap or touch are too close to call. The strip's thickness cancels out of the weight, so it's usually a finer scale or tuner that settles one."
         </p>
         <p>
+          "A billet is called a match only if one set of errors, each within its tool's limit, would give both the favorite's density and its stiffness. Having each in range isn't enough."
+        </p>
+        <p>
           "The favorite's figures are taken as exact. An error in them would move every weight by the same share, and leave the order as it is."
         </p>
       </li>

@@ -1,6 +1,6 @@
 // The shortlist's screen, from the verdict down to the billets that were left out.
 import ../bench
-import ../rules/wood { Wood }
+import ../rules/wood { Target }
 import ./billet_form { add_billet }
 import ./favorite { edit_favorite }
 import ./left_out { LeftOut }
@@ -14,7 +14,7 @@ pub view Results() {
       and bench.favorite_weight is some(weight)
       and not bench.stock.is_empty() {
     <SizeCaution length={target.length}/>
-    <Finalists favorite={target.wood} favorite_weight={weight}/>
+    <Finalists target={target} favorite_weight={weight}/>
   }
 
   if not bench.shortlist.left_out.is_empty() {
@@ -50,7 +50,7 @@ view SizeCaution(length: F64) {
   }
 }
 
-view Finalists(favorite: Wood, favorite_weight: F64) {
+view Finalists(target: Target, favorite_weight: F64) {
   live finalists = bench.shortlist.finalists
 
   if @finalists.is_empty() {
@@ -61,7 +61,7 @@ view Finalists(favorite: Wood, favorite_weight: F64) {
     return
   }
 
-  <Verdict finalists={@finalists} favorite={favorite} favorite_weight={favorite_weight}/>
+  <Verdict finalists={@finalists} target={target} favorite_weight={favorite_weight}/>
   <section class="panel">
     <hgroup>
       <h2>
@@ -80,6 +80,6 @@ view Finalists(favorite: Wood, favorite_weight: F64) {
         "Each finalist by its place, with its measuring error. Any wood on the dashed line would match the weight of {bench.favorite_name}."
       </p>
     </hgroup>
-    <WoodMap finalists={@finalists} favorite={favorite}/>
+    <WoodMap finalists={@finalists} favorite={target.wood}/>
   </section>
 }

@@ -1,13 +1,13 @@
 // The two answers that a maker came for, beside a drawing of the lightest billet.
 import ../bench
 import ../drawing/layout { Layout }
-import ../rules/likeness
+import ../rules/likeness { Likeness }
 import ../rules/ranking { Finalist }
-import ../rules/wood { Wood }
+import ../rules/wood { Target, Wood }
 import ./billet_drawings { Plan }
 import ./words
 
-pub view Verdict(finalists: List<Finalist>, favorite: Wood, favorite_weight: F64) {
+pub view Verdict(finalists: List<Finalist>, target: Target, favorite_weight: F64) {
   leader = finalists.first() else return
 
   <section class="panel verdict">
@@ -17,7 +17,9 @@ pub view Verdict(finalists: List<Finalist>, favorite: Wood, favorite_weight: F64
         rivals={ranking.rival_names(finalists, 0)}
         favorite_weight={favorite_weight}
       />
-      <MostAlike alike={likeness.most_alike(finalists, favorite)} favorite={favorite}/>
+      if likeness.most_alike(finalists, target, bench.request) is some(alike) {
+        <MostAlike alike={alike} favorite={target.wood}/>
+      }
     </div>
     if leader.billet.blank() is some(blank) {
       <figure>
@@ -49,19 +51,23 @@ view Lightest(leader: Finalist, rivals: List<Text>, favorite_weight: F64) {
   </div>
 }
 
-view MostAlike(alike: List<Finalist>, favorite: Wood) {
-  first = alike.first() else return
-  own = first.estimate.wood()
-
+view MostAlike(alike: Likeness, favorite: Wood) {
   <div class="alike">
     <h2>"Most like {bench.favorite_name}"</h2>
-    <p class="names"><strong>{words.listing(alike.map(it => it.billet.name), most: 3)}</strong></p>
-    <p class="why">
-      if likeness.is_twin(first, favorite) {
-        "Both density and stiffness match, to within measuring error."
-      } else {
-        "None is a match. This is nearest, at {words.change(own.density, favorite.density)} in density and {words.change(own.stiffness, favorite.stiffness)} in stiffness."
+    match alike {
+      :twins(twins) => {
+        <p class="names">
+          <strong>{words.listing(twins.map(it => it.billet.name), most: 3)}</strong>
+        </p>
+        <p class="why">"Both density and stiffness match, to within measuring error."</p>
       }
-    </p>
+      :nearest(nearest) => {
+        own = nearest.estimate.wood()
+        <p class="names"><strong>{nearest.billet.name}</strong></p>
+        <p class="why">
+          "None is a match. This is nearest, at {words.change(own.density, favorite.density)} in density and {words.change(own.stiffness, favorite.stiffness)} in stiffness."
+        </p>
+      }
+    }
   </div>
 }

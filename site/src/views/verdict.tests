@@ -1,4 +1,5 @@
 import test_tabs { css, open_tab }
+import ./helpers { begin_billet, fill, finalists }
 
 with test_tabs
 
@@ -22,4 +23,18 @@ test "the billet most like the favorite is a twin if there is one, and otherwise
   tab.type("Years of seasoning", "10")
   expect tab.texts(css(".alike p"))
     == ["RI-12", "None is a match. This is nearest, at +4% in density and ±0% in stiffness."]
+}
+
+test "a billet isn't called a match when the plot rules out the favorite's weight" {
+  tab = open_tab("/")
+  begin_billet(tab, "T")
+  fill(tab, [("Strip weight", "8.88"), ("Ringing pitch", "184")])
+  tab.click("Save")
+  expect finalists(tab)[6] == "T" and tab.texts(css(".finalist .weight small"))[6] == "66.3–68.0"
+  expect tab.is_visible("Lucia 64.0 g") and tab.texts(css(".alike strong")) == ["BG-01"]
+
+  // BG-01 has had only nine years, so this leaves no real twin.
+  tab.type("Years of seasoning", "10")
+  expect finalists(tab).has("T")
+    and tab.texts(css(".alike .why"))[0].starts_with("None is a match.")
 }
