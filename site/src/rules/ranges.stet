@@ -3,6 +3,11 @@ pub data Range { low: F64, best: F64, high: F64 } where low <= best and best <= 
 
 // The narrowest range that has `best` and all the others.
 pub fn spanning(best: F64, others: [F64]) -> Range {
+  claim identical(result.best, best)
+  claim every other in others { other.is_nan() or result.has(other) }
+  claim result.low == best or others.has(result.low)
+  claim result.high == best or others.has(result.high)
+
   var range = Range { low: best, best, high: best }
   for other in others {
     if other < range.low { range.low = other }
@@ -21,9 +26,43 @@ pub fn Range.overlaps(self, other: Range) -> Bool {
   @low <= other.high and other.low <= @high
 }
 
+// The decimal place that a figure is printed to.
+pub table Precision | per_unit: F64 {
+  whole             | 1.0
+  tenths            | 10.0
+  hundredths        | 100.0
+}
+
 // Moves both ends outward to the decimal place that's printed. Ranges then overlap just when their
 // printed figures do, and a printed range is never narrower than the real one.
-pub fn Range.widened_to(self, places: Int) -> Range {
-  steps = F64(10.pow(places))
-  spanning(@best, [(@low * steps).floor() / steps, (@high * steps).ceil() / steps])
+pub fn Range.widened_to(self, precision: Precision) -> Range {
+  claim identical(result.best, @best)
+  claim result.low <= @low and @high <= result.high
+
+  // Nor does it make a close call of more than one printed digit.
+  claim if @low.abs() <= 1e9 { (@low - result.low) * precision.per_unit <= 1.001 }
+  claim if @high.abs() <= 1e9 { (result.high - @high) * precision.per_unit <= 1.001 }
+
+  Range { low: rounded_down(@low, precision), best: @best, high: rounded_up(@high, precision) }
+}
+
+fn rounded_down(value: F64, precision: Precision) -> F64 {
+  claim value.is_nan() or result <= value
+  claim if value.abs() <= 1e9 { (value - result) * precision.per_unit <= 1.001 }
+
+  // The product can round onto a whole step or off it, so `floor` could be a step out either way.
+  nearest = (value * precision.per_unit).round()
+  if nearest / precision.per_unit <= value { return nearest / precision.per_unit }
+
+  // If the value is so huge that a step back makes no difference, it has no decimals to lose.
+  min((nearest - 1.0) / precision.per_unit, value)
+}
+
+fn rounded_up(value: F64, precision: Precision) -> F64 {
+  claim value.is_nan() or result >= value
+  claim if value.abs() <= 1e9 { (result - value) * precision.per_unit <= 1.001 }
+
+  nearest = (value * precision.per_unit).round()
+  if nearest / precision.per_unit >= value { return nearest / precision.per_unit }
+  max((nearest + 1.0) / precision.per_unit, value)
 }

@@ -76,10 +76,10 @@ pub fn estimate(strip: Strip, tools: Tools, target: Target, outline: Outline) ->
   extremes = (try extreme_strips(strip, tools)).map(extreme => extreme.wood())
   wood = strip.wood()
   Estimate {
-    density: range_of(wood, extremes, it => it.density).widened_to(0),
-    stiffness: range_of(wood, extremes, it => it.stiffness).widened_to(1),
-    thickness: range_of(wood, extremes, it => target.thickness_in(it)).widened_to(2),
-    weight: range_of(wood, extremes, it => target.weight_in(it, outline)).widened_to(1),
+    density: range_of(wood, extremes, it => it.density).widened_to(:whole),
+    stiffness: range_of(wood, extremes, it => it.stiffness).widened_to(:tenths),
+    thickness: range_of(wood, extremes, it => target.thickness_in(it)).widened_to(:hundredths),
+    weight: range_of(wood, extremes, it => target.weight_in(it, outline)).widened_to(:tenths),
   }
 }
 
