@@ -3,7 +3,7 @@ import json { Json }
 import time { Date }
 import ./billets { Billet, billet_measures }
 import ./fit { Clearance, Outline, Trim }
-import ./readings { Measure }
+import ./readings { Measure, Reading }
 import ./seasoning { Years }
 import ./wood { Estimate, Target, Tools }
 
@@ -30,8 +30,8 @@ pub table Standing | label: Str {
 
 pub fn assess(billet: Billet, request: Request, target: Target?, today: Date) -> Assessment {
   claim identical(result.billet, billet)
-  claim (result.standing() == :listed)
-    == (is_suitable(billet, request, today) and result.estimate is not none)
+  claim (result.standing() == :listed) == qualifies(billet, request, target, today)
+  claim identical(result.estimate, estimate(billet, request, target))
   claim every measure in billet_measures {
     result.missing.has(measure) == not billet.readings.has(measure)
   }
@@ -55,6 +55,26 @@ pub spec fn is_suitable(billet: Billet, request: Request, today: Date) -> Bool {
     and seasoning.has_had_anniversary(cut_on, request.years, today)
 }
 
+// A suitable billet is listed unless there's no favorite, or its strip is too small for the tools.
+pub spec fn qualifies(billet: Billet, request: Request, target: Target?, today: Date) -> Bool {
+  is_suitable(billet, request, today)
+    and target is not none
+    and is_measurable(billet, request.tools)
+}
+
+// Whether each of its strip's readings was taken, and is larger than the error of its tool.
+pub spec fn is_measurable(billet: Billet, tools: Tools) -> Bool {
+  exceeds(billet, :strip_length, tools.ruler)
+    and exceeds(billet, :strip_width, tools.calipers)
+    and exceeds(billet, :strip_thickness, tools.calipers)
+    and exceeds(billet, :strip_weight, tools.scale)
+    and exceeds(billet, :strip_pitch, tools.tuner)
+}
+
+spec fn exceeds(billet: Billet, measure: Measure, error: Reading) -> Bool {
+  billet.readings.get(measure) is some(reading) and reading > error
+}
+
 fn shortfalls(billet: Billet, request: Request) -> List<Clearance> {
   claim if billet.blank() is some(blank) {
     result.is_empty() == fit.can_be_carved(blank, request.outline, request.trim)
@@ -66,6 +86,14 @@ fn shortfalls(billet: Billet, request: Request) -> List<Clearance> {
 }
 
 pub fn estimate(billet: Billet, request: Request, target: Target?) -> Estimate? {
+  claim (result is not none) == (target is not none and is_measurable(billet, request.tools))
+
+  prove every reading: Reading {
+    every error: Reading { (F64(reading) - F64(error) <= 0.0) == (reading <= error) }
+  } by {
+    readings.floats_keep_order(reading, error)
+  }
+
   wood.estimate(try wood.strip_of(billet.readings), request.tools, try target, request.outline)
 }
 

@@ -4,7 +4,7 @@ pub data Range { low: F64, best: F64, high: F64 } where low <= best and best <= 
 // The narrowest range that has `best` and all the others.
 pub fn spanning(best: F64, others: [F64]) -> Range {
   claim identical(result.best, best)
-  claim every other in others { other.is_nan() or result.has(other) }
+  claim every other in others { result.reaches(other) }
   claim result.low == best or others.has(result.low)
   claim result.high == best or others.has(result.high)
 
@@ -19,11 +19,35 @@ pub fn spanning(best: F64, others: [F64]) -> Range {
 
 pub fn Range.has(self, value: F64) -> Bool { @low <= value <= @high }
 
+// The same as `has`, but for a NaN, which the prover can't rule out of a cube root.
+pub spec fn Range.reaches(self, value: F64) -> Bool { value.is_nan() or @low <= value <= @high }
+
 // Ranges that only touch overlap too, since both could be that one value.
 pub fn Range.overlaps(self, other: Range) -> Bool {
   claim result == (@has(other.low) or other.has(@low))
 
   @low <= other.high and other.low <= @high
+}
+
+// The floats' own rounding is at its worst, 3 parts in 100 million, where a reading is only just
+// larger than its tool's error.
+pub const slack = 1e-7
+
+pub spec fn Range.has_room_for(self, value: F64) -> Bool {
+  @reaches(value)
+    and if 1e-40 <= value <= 1e40 {
+      @low <= value * (1.0 - slack) and value * (1.0 + slack) <= @high
+    }
+}
+
+// Leaves room for the floats' own rounding.
+pub fn Range.padded(self) -> Range {
+  claim identical(result.best, @best)
+  claim every value: F64 {
+    if @reaches(value) { result.has_room_for(value) }
+  }
+
+  spanning(@best, [@low, @high, @low * (1.0 - slack), @high * (1.0 + slack)])
 }
 
 // The decimal place that a figure is printed to.

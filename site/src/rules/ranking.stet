@@ -1,6 +1,6 @@
 // The shortlist, and which of its places can't be told apart.
 import time { Date }
-import ./assessment { Assessment, Request, is_suitable }
+import ./assessment { Assessment, Request, is_suitable, qualifies }
 import ./billets { Billet }
 import ./wood { Estimate, Target, Wood }
 
@@ -15,10 +15,7 @@ pub fn shortlist(stock: [Billet], request: Request, target: Target?, today: Date
     identical(assessment.estimate(finalist.billet, request, target), some(finalist.estimate))
   }
 
-  claim every other in result.left_out {
-    not is_suitable(other.billet, request, today)
-      or assessment.estimate(other.billet, request, target) is none
-  }
+  claim every other in result.left_out { not qualifies(other.billet, request, target, today) }
 
   // No billet is lost, made up or shown twice.
   claim is_permutation(

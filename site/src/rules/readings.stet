@@ -32,6 +32,19 @@ pub Measure is Json
 // A measurement that hasn't been taken has no entry. There is no default for any of them.
 pub type Readings = Map<Measure, Reading>
 
+// Whether a figure is the very one that was written down for this measure.
+pub spec fn is_reading(figure: F64, readings: Readings, measure: Measure) -> Bool {
+  readings.get(measure) is some(reading) and identical(figure, F64(reading))
+}
+
+// Nothing is lost by comparing a reading with a tool's error as floats.
+pub proof fn floats_keep_order(a: Reading, b: Reading) {
+  claim (F64(a) - F64(b) <= 0.0) == (a <= b)
+
+  prove (F64(a) - F64(a.units) / 1000.0).abs() <= 1e-9
+  prove (F64(b) - F64(b.units) / 1000.0).abs() <= 1e-9
+}
+
 pub fn missing(readings: Readings, wanted: [Measure]) -> List<Measure> {
   claim every measure: Measure {
     result.has(measure) == (wanted.has(measure) and not readings.has(measure))

@@ -2,11 +2,11 @@
 import json { Json }
 import ./fit { Outline }
 import ./ranges { Range }
-import ./readings { Measure, Reading, Readings }
+import ./readings { Measure, Reading, Readings, is_reading }
 
 // For a bar that's free at both ends, this is 48π² over the fourth power of 4.73004, which is the
 // root that gives its lowest note.
-const free_bar = 0.94642
+pub const free_bar = 0.94642
 
 pub const strip_measures: List<Measure> = [
   :strip_length, :strip_width, :strip_thickness, :strip_weight, :strip_pitch,
@@ -21,6 +21,13 @@ pub data Strip { length: F64, width: F64, thickness: F64, weight: F64, pitch: F6
 
 pub fn strip_of(readings: Readings) -> Strip? {
   claim (result is not none) == every measure in strip_measures { readings.has(measure) }
+  claim if result is some(strip) {
+    is_reading(strip.length, readings, :strip_length)
+      and is_reading(strip.width, readings, :strip_width)
+      and is_reading(strip.thickness, readings, :strip_thickness)
+      and is_reading(strip.weight, readings, :strip_weight)
+      and is_reading(strip.pitch, readings, :strip_pitch)
+  }
 
   Strip {
     length: F64(try readings.get(:strip_length)),
@@ -73,6 +80,18 @@ pub fn Estimate.wood(self) -> Wood { Wood { density: @density.best, stiffness: @
 // Each range covers every reading being off by its tool's full error, in the worst direction.
 // Returns none if a tool's error is as large as what it measured, since that leaves no limit.
 pub fn estimate(strip: Strip, tools: Tools, target: Target, outline: Outline) -> Estimate? {
+  claim (result is none) == is_too_coarse(tools, strip)
+  claim if result is some(found) {
+    identical(found.wood(), strip.wood())
+      and identical(found.thickness.best, target.thickness_in(strip.wood()))
+      and identical(found.weight.best, target.weight_in(strip.wood(), outline))
+  }
+
+  claim if result is some(found) {
+    extreme_strips(strip, tools) is some(all)
+      and every worst in all { found.covers(worst.wood(), target, outline) }
+  }
+
   extremes = (try extreme_strips(strip, tools)).map(extreme => extreme.wood())
   wood = strip.wood()
   Estimate {
@@ -81,6 +100,49 @@ pub fn estimate(strip: Strip, tools: Tools, target: Target, outline: Outline) ->
     thickness: range_of(wood, extremes, it => target.thickness_in(it)).widened_to(:hundredths),
     weight: range_of(wood, extremes, it => target.weight_in(it, outline)).widened_to(:tenths),
   }
+}
+
+pub spec fn is_too_coarse(tools: Tools, strip: Strip) -> Bool {
+  strip.length - F64(tools.ruler) <= 0.0
+    or strip.width - F64(tools.calipers) <= 0.0
+    or strip.thickness - F64(tools.calipers) <= 0.0
+    or strip.weight - F64(tools.scale) <= 0.0
+    or strip.pitch - F64(tools.tuner) <= 0.0
+}
+
+// No way of having every tool off by its full error takes a figure out of its range.
+pub proof fn worst_cases_are_in_range(
+  strip: Strip,
+  tools: Tools,
+  target: Target,
+  outline: Outline,
+  worst: Strip,
+) {
+  require is_at_limits(worst, strip, tools)
+  claim if estimate(strip, tools, target, outline) is some(found) {
+    found.covers(worst.wood(), target, outline)
+  }
+}
+
+// Whether every range takes in the figure that this wood would have.
+pub spec fn Estimate.covers(self, wood: Wood, target: Target, outline: Outline) -> Bool {
+  @density.has_room_for(wood.density)
+    and @stiffness.has_room_for(wood.stiffness)
+    and @thickness.has_room_for(target.thickness_in(wood))
+    and @weight.has_room_for(target.weight_in(wood, outline))
+}
+
+// Whether each of the five readings is off by its own tool's full error, one way or the other.
+pub spec fn is_at_limits(worst: Strip, strip: Strip, tools: Tools) -> Bool {
+  is_at_limit(worst.length, strip.length, tools.ruler)
+    and is_at_limit(worst.width, strip.width, tools.calipers)
+    and is_at_limit(worst.thickness, strip.thickness, tools.calipers)
+    and is_at_limit(worst.weight, strip.weight, tools.scale)
+    and is_at_limit(worst.pitch, strip.pitch, tools.tuner)
+}
+
+spec fn is_at_limit(worst: F64, reading: F64, error: Reading) -> Bool {
+  identical(worst, reading - F64(error)) or identical(worst, reading + F64(error))
 }
 
 // Whether the strip could be of the `other` wood, with every reading within its tool's error.
@@ -103,13 +165,27 @@ fn allows(wood: Wood, extremes: [Wood], other: Wood, figure: fn(Wood) -> F64) ->
 }
 
 fn range_of(wood: Wood, extremes: [Wood], figure: fn(Wood) -> F64) -> Range {
-  ranges.spanning(figure(wood), extremes.map(figure))
+  claim identical(result.best, figure(wood))
+  claim every extreme in extremes { result.has_room_for(figure(extreme)) }
+
+  ranges.spanning(figure(wood), extremes.map(figure)).padded()
 }
 
 // All 32 ways for five readings to be at one limit or the other. Each figure only rises or only
 // falls with a reading, so its own limits are among these. Working from whole strips matters,
 // because a wrong thickness moves density and stiffness together, and cancels out of the weight.
 fn extreme_strips(strip: Strip, tools: Tools) -> List<Strip>? {
+  claim (result is none) == is_too_coarse(tools, strip)
+  claim if result is some(all) {
+    every extreme in all { is_at_limits(extreme, strip, tools) }
+  }
+
+  claim every worst: Strip {
+    if result is some(all) and is_at_limits(worst, strip, tools) {
+      all.size == 32 and identical(all[way_of(worst, strip, tools)], worst)
+    }
+  }
+
   extremes = List.filled_by(32, way => Strip {
     length: off_by(strip.length, tools.ruler, way & 1),
     width: off_by(strip.width, tools.calipers, way & 2),
@@ -126,4 +202,13 @@ fn extreme_strips(strip: Strip, tools: Tools) -> List<Strip>? {
 
 fn off_by(reading: F64, error: Reading, bit: Int) -> F64 {
   if bit == 0 { reading - F64(error) } else { reading + F64(error) }
+}
+
+// Where a strip whose readings are all at their limits comes among the 32.
+spec fn way_of(worst: Strip, strip: Strip, tools: Tools) -> Int {
+  (if identical(worst.length, strip.length - F64(tools.ruler)) { 0 } else { 1 })
+    + (if identical(worst.width, strip.width - F64(tools.calipers)) { 0 } else { 2 })
+    + (if identical(worst.thickness, strip.thickness - F64(tools.calipers)) { 0 } else { 4 })
+    + (if identical(worst.weight, strip.weight - F64(tools.scale)) { 0 } else { 8 })
+    + (if identical(worst.pitch, strip.pitch - F64(tools.tuner)) { 0 } else { 16 })
 }

@@ -1,4 +1,5 @@
 import ./helpers { request, target }
+import ./workshop
 
 const violin = request.outline
 const tools = request.tools
@@ -44,16 +45,28 @@ test "a tool that's as coarse as its reading gives no estimate" {
   expect estimate(strip, Tools { ..tools, scale: 8.999 }, target, violin) is not none
 }
 
+// How far a tool is off, as a share of its limit. The worst cases are at the limits.
+type Off = under | over | by(percent: Percent)
 type Percent = Int where -100 <= it <= 100
 
-fn nudged(reading: Reading, error: Reading, percent: Percent) -> F64 {
-  F64(reading) + F64(error) * (F64(percent) / 100.0)
+fn nudged(reading: Reading, error: Reading, off: Off) -> F64 {
+  percent = match off {
+    :under => -100
+    :over => 100
+    :by(share) => share
+  }
+
+  F64(reading.units * 100 + error.units * percent) / 1e5
 }
 
-test "the true figures are in range, however the tools err within their limits" (
+// The figures are worked out here from closed formulas, apart from the code that's being tested.
+fn holds_the_truth(
   read: [Reading; 5],
-  off: [Percent; 5],
-) {
+  off: [Off; 5],
+  given: Tools,
+  favorite: Target,
+  outline: Outline,
+) -> Bool {
   measured = Strip {
     length: F64(read[0]),
     width: F64(read[1]),
@@ -62,18 +75,88 @@ test "the true figures are in range, however the tools err within their limits" 
     pitch: F64(read[4]),
   }
 
-  found = estimate(measured, tools, target, violin) else return
-  truth = Strip {
-    length: nudged(read[0], tools.ruler, off[0]),
-    width: nudged(read[1], tools.calipers, off[1]),
-    thickness: nudged(read[2], tools.calipers, off[2]),
-    weight: nudged(read[3], tools.scale, off[3]),
-    pitch: nudged(read[4], tools.tuner, off[4]),
-  }.wood()
+  errors = [given.ruler, given.calipers, given.calipers, given.scale, given.tuner]
+  found = estimate(measured, given, favorite, outline)
+    else return List.filled_by(5, i => read[i] <= errors[i]).has(true)
 
-  expect found.density.has(truth.density) and found.stiffness.has(truth.stiffness)
-  expect found.thickness.has(target.thickness_in(truth))
-  expect found.weight.has(target.weight_in(truth, violin))
+  [length, width, depth, grams, hertz] =
+    List.filled_by(5, i => nudged(read[i], errors[i], off[i])) else panic("there are five readings")
+
+  density = 1e6 * grams / length / width / depth
+  stiffness = 0.94642e-9 * grams * hertz.powi(2) * length.powi(3) / width / depth.powi(3)
+  thickness = favorite.thickness * (favorite.wood.stiffness / stiffness).pow(1.0 / 3.0)
+  volume = F64(outline.length) * F64(outline.width) * thickness
+  own_volume = favorite.length * favorite.width * favorite.thickness
+  found.density.has(density)
+    and found.stiffness.has(stiffness)
+    and found.thickness.has(thickness)
+    and found.weight.has(favorite.weight * density * volume / favorite.wood.density / own_volume)
+    and could_be(measured, given, Wood { density, stiffness })
+}
+
+fn target_of(figures: [Reading; 6]) -> Target {
+  Target {
+    wood: Wood { density: F64(figures[0]), stiffness: F64(figures[1]) },
+    length: F64(figures[2]),
+    width: F64(figures[3]),
+    thickness: F64(figures[4]),
+    weight: F64(figures[5]),
+  }
+}
+
+test "the true figures are in range, however the tools err within their limits" (
+  read: [Reading; 5],
+  off: [Off; 5],
+) {
+  expect holds_the_truth(read, off, tools, target, violin)
+}
+
+// A reading is its tool's error and a margin, so that there's nearly always an estimate.
+test "the true figures are in range for any tools, favorite and outline" (
+  margins: [Reading; 5],
+  off: [Off; 5],
+  given: Tools,
+  figures: [Reading; 6],
+  outline: Outline,
+) {
+  errors = [given.ruler, given.calipers, given.calipers, given.scale, given.tuner]
+  var read = margins
+  for i, error in errors { read[i] = Reading.of(error + margins[i]) else 10_000 }
+  expect holds_the_truth(read, off, given, target_of(figures), outline)
+}
+
+// The ranges of real wood are narrow, so a slip that hides among absurd figures shows here.
+test "the true figures of real spruce are in range, for tools from fine to coarse" (
+  off: [Off; 5],
+  sizes: [u8; 5],
+  errors: [u8; 4],
+  pattern: workshop.Pattern,
+) {
+  usual: [Reading; 5] = [250, 20, 2.4, 6, 150]
+  var read = copy usual
+  for i, size in sizes {
+    read[i] = usual[i] + readings.Number.units(usual[i].units * Int(size) / 500)
+  }
+
+  given = Tools {
+    ruler: readings.Number.units(1 + 8 * Int(errors[0])),
+    calipers: readings.Number.units(1 + Int(errors[1])),
+    scale: readings.Number.units(1 + 2 * Int(errors[2])),
+    tuner: readings.Number.units(1 + 20 * Int(errors[3])),
+  }
+
+  expect holds_the_truth(read, off, given, target, pattern.outline)
+}
+
+test "a true figure isn't lost to the floats' own rounding" {
+  finest = Tools { ruler: 0.001, calipers: 0.001, scale: 0.001, tuner: 0.001 }
+  off: [Off; 5] = [:under, :under, :over, :under, :under]
+  expect holds_the_truth([19.398, 0.051, 0.058, 0.051, 4.037], off, tools, target, violin)
+  expect holds_the_truth([0.002; 5], off, finest, target_of([0.001; 6]), violin)
+
+  coarsest = Tools { ruler: 9999.998, calipers: 9999.998, scale: 9999.998, tuner: 9999.998 }
+  expect holds_the_truth([9999.999; 5], [:under; 5], coarsest, target, violin)
+  expect holds_the_truth([9999.999; 5], off, coarsest, target, violin)
 }
 
 // Tries each length, and looks for a thickness that would give a strip of that wood both its pitch
