@@ -203,3 +203,13 @@ test "a strip could be of a wood just when some errors of the tools would explai
     expect possible > 100 and impossible > 100
   }
 }
+
+// The proof in true_figures.stet takes this on trust, for cubes from 1e-21 to 1e21.
+test "a cube root is right to 14 digits" (digits: u32) {
+  for exponent in -21..=21 {
+    cube = (1.0 + F64(digits) / 4e8) * 10.0.powi(exponent)
+    root = cube.cbrt()
+    expect 1e-8 <= root <= 1e8
+    expect cube * (1.0 - 1e-14) <= root * root * root <= cube * (1.0 + 1e-14)
+  }
+}

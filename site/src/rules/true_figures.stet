@@ -1,0 +1,349 @@
+// The proof that a range holds the true figure, wherever within their limits the tools err. None of
+// this runs.
+//
+// An estimate only tries the strips whose readings are all at a limit. So for each figure, this
+// finds two of those that the true strip lies between, and follows the floats' rounding throughout.
+import ./fit { Outline }
+import ./ranges { Range }
+import ./readings { Reading }
+import ./wood { Strip, Target, Tools, free_bar }
+
+pub proof fn ranges_hold_the_truth(
+  strip: Strip,
+  tools: Tools,
+  target: Target,
+  outline: Outline,
+  truth: Strip,
+) {
+  require could_be_read_as(truth, strip, tools)
+  require is_sensible_reading(strip, tools) and is_sensible_top(target) and cube_roots_are_right()
+  claim not wood.is_too_coarse(tools, strip)
+  claim if wood.estimate(strip, tools, target, outline) is some(found) {
+    found.density.has(truth.wood().density)
+      and found.stiffness.has(truth.wood().stiffness)
+      and found.thickness.has(target.thickness_in(truth.wood()))
+      and found.weight.has(target.weight_in(truth.wood(), outline))
+  }
+
+  // The limits are those of the length, width, thickness, weight and pitch.
+  spec sparse = at_limits(strip, tools, (:over, :over, :over, :under, :under))
+  spec light = at_limits(strip, tools, (:over, :over, :under, :under, :over))
+  spec heavy = at_limits(strip, tools, (:under, :under, :under, :over, :under))
+  spec limp = at_limits(strip, tools, (:under, :over, :over, :under, :under))
+  spec stiff = at_limits(strip, tools, (:over, :under, :under, :over, :over))
+  wood.worst_cases_are_in_range(strip, tools, target, outline, sparse)
+  wood.worst_cases_are_in_range(strip, tools, target, outline, light)
+  wood.worst_cases_are_in_range(strip, tools, target, outline, heavy)
+  wood.worst_cases_are_in_range(strip, tools, target, outline, limp)
+  wood.worst_cases_are_in_range(strip, tools, target, outline, stiff)
+  density_rises(sparse, truth)
+  density_rises(truth, heavy)
+  stiffness_rises(limp, truth, target)
+  stiffness_rises(truth, stiff, target)
+  weight_rises(light, truth, target, outline)
+  weight_rises(truth, heavy, target, outline)
+  if wood.estimate(strip, tools, target, outline) is some(found) {
+    spec own = truth.wood()
+    lies_between(found.density, sparse.wood().density, own.density, heavy.wood().density)
+    lies_between(found.stiffness, limp.wood().stiffness, own.stiffness, stiff.wood().stiffness)
+    lies_between(
+      found.thickness,
+      target.thickness_in(stiff.wood()),
+      target.thickness_in(own),
+      target.thickness_in(limp.wood()),
+    )
+    lies_between(
+      found.weight,
+      target.weight_in(light.wood(), outline),
+      target.weight_in(own, outline),
+      target.weight_in(heavy.wood(), outline),
+    )
+  }
+}
+
+// The conditions above are ones that real wood meets.
+pub proof fn real_wood_is_sensible() {
+  spec strip = Strip { length: 300.0, width: 25.0, thickness: 3.0, weight: 9.0, pitch: 188.0 }
+  spec tools = Tools { ruler: 0.5, calipers: 0.05, scale: 0.05, tuner: 1 }
+  spec spruce = wood.Wood { density: 385.0, stiffness: 12.2 }
+
+  claim is_sensible_reading(strip, tools)
+    and could_be_read_as(Strip { ..strip, weight: 9.04, pitch: 187.5 }, strip, tools)
+    and is_sensible_top(Target {
+      wood: spruce,
+      length: 356.0,
+      width: 208.0,
+      thickness: 2.8,
+      weight: 64.0,
+    })
+}
+
+spec fn could_be_read_as(truth: Strip, strip: Strip, tools: Tools) -> Bool {
+  is_within(truth.length, strip.length, tools.ruler)
+    and is_within(truth.width, strip.width, tools.calipers)
+    and is_within(truth.thickness, strip.thickness, tools.calipers)
+    and is_within(truth.weight, strip.weight, tools.scale)
+    and is_within(truth.pitch, strip.pitch, tools.tuner)
+}
+
+spec fn is_within(truth: F64, reading: F64, error: Reading) -> Bool {
+  reading - F64(error) <= truth <= reading + F64(error)
+}
+
+// A proof about floats needs limits on them. These are far outside any real strip or top.
+spec fn is_sensible(strip: Strip) -> Bool {
+  10.0 <= strip.length <= 2000.0
+    and 1.0 <= strip.width <= 200.0
+    and 0.1 <= strip.thickness <= 100.0
+    and 0.1 <= strip.weight <= 1000.0
+    and 10.0 <= strip.pitch <= 10_000.0
+}
+
+spec fn is_sensible_reading(strip: Strip, tools: Tools) -> Bool {
+  is_sensible(at_limits(strip, tools, (:under, :under, :under, :under, :under)))
+    and is_sensible(at_limits(strip, tools, (:over, :over, :over, :over, :over)))
+}
+
+spec fn is_sensible_top(target: Target) -> Bool {
+  1.0 <= target.wood.density <= 10_000.0
+    and 0.1 <= target.wood.stiffness <= 1000.0
+    and 1.0 <= target.length <= 10_000.0
+    and 1.0 <= target.width <= 10_000.0
+    and 0.1 <= target.thickness <= 100.0
+    and 1.0 <= target.weight <= 10_000.0
+}
+
+// The prover can't look inside `cbrt`, so this is taken on trust, and tested.
+spec fn cube_roots_are_right() -> Bool {
+  every cube: F64 {
+    if 1e-21 <= cube <= 1e21 { is_cube_root(cube.cbrt(), cube) }
+  }
+}
+
+spec fn is_cube_root(root: F64, cube: F64) -> Bool {
+  1e-8 <= root <= 1e8 and is_near(root * root * root, cube, 1e-14)
+}
+
+type Limit = under | over
+
+spec fn at_limits(strip: Strip, tools: Tools, way: (Limit, Limit, Limit, Limit, Limit)) -> Strip {
+  Strip {
+    length: at_limit(strip.length, tools.ruler, way.0),
+    width: at_limit(strip.width, tools.calipers, way.1),
+    thickness: at_limit(strip.thickness, tools.calipers, way.2),
+    weight: at_limit(strip.weight, tools.scale, way.3),
+    pitch: at_limit(strip.pitch, tools.tuner, way.4),
+  }
+}
+
+spec fn at_limit(reading: F64, error: Reading, limit: Limit) -> F64 {
+  if limit == :under { reading - F64(error) } else { reading + F64(error) }
+}
+
+spec fn is_near(a: F64, b: F64, share: F64) -> Bool { b * (1.0 - share) <= a <= b * (1.0 + share) }
+
+// Whether `a` is no more than `b`, to well within the slack that a range leaves.
+spec fn is_under(a: F64, b: F64) -> Bool {
+  1e-40 <= a <= 1e40 and 1e-40 <= b <= 1e40 and a <= b * (1.0 + 1e-9)
+}
+
+proof fn lies_between(range: Range, least: F64, truth: F64, most: F64) {
+  require range.has_room_for(least) and range.has_room_for(most)
+  require is_under(least, truth) and is_under(truth, most)
+  claim range.has(truth)
+}
+
+proof fn density_rises(a: Strip, b: Strip) {
+  require is_sensible(a) and is_sensible(b) and a.weight <= b.weight
+  require a.length >= b.length and a.width >= b.width and a.thickness >= b.thickness
+  claim is_under(a.wood().density, b.wood().density)
+}
+
+// Stiffness goes with this, in which no reading is both above and below the line.
+spec fn rigidity(strip: Strip) -> F64 {
+  (length, thickness) = (strip.length, strip.thickness)
+  strip.weight * strip.pitch * strip.pitch * length * length * length
+    / (strip.width * thickness * thickness * thickness)
+}
+
+proof fn stiffness_rises(a: Strip, b: Strip, target: Target) {
+  require is_sensible(a) and is_sensible(b) and is_sensible_top(target) and cube_roots_are_right()
+  require a.weight <= b.weight and a.length <= b.length and a.pitch <= b.pitch
+  require a.width >= b.width and a.thickness >= b.thickness
+  claim is_under(a.wood().stiffness, b.wood().stiffness)
+  claim is_under(target.thickness_in(b.wood()), target.thickness_in(a.wood()))
+
+  product_rises(a.weight, a.pitch, b.weight, b.pitch)
+  product_rises(a.weight * a.pitch, a.pitch, b.weight * b.pitch, b.pitch)
+  times_cube_rises(a.weight * a.pitch * a.pitch, a.length, b.weight * b.pitch * b.pitch, b.length)
+  times_cube_rises(b.width, b.thickness, a.width, a.thickness)
+  prove rigidity(a) <= rigidity(b)
+  stiffness_follows_rigidity(a)
+  stiffness_follows_rigidity(b)
+  prove a.wood().stiffness <= b.wood().stiffness * (1.0 + 1e-12)
+  thickness_falls(a.wood().stiffness, b.wood().stiffness, target)
+}
+
+proof fn stiffness_follows_rigidity(strip: Strip) {
+  require is_sensible(strip)
+  claim is_near(strip.wood().stiffness, 0.94642e-9 * rigidity(strip), 1e-13)
+  claim 1e-17 <= strip.wood().stiffness <= 1e18 and 1e-3 <= strip.wood().density <= 2e9
+}
+
+proof fn thickness_falls(limp: F64, stiff: F64, target: Target) {
+  require is_sensible_top(target) and cube_roots_are_right()
+  require 1e-17 <= limp <= 1e18 and 1e-17 <= stiff <= 1e18 and limp <= stiff * (1.0 + 1e-12)
+
+  spec (thick, thin) = (target.wood.stiffness / limp, target.wood.stiffness / stiff)
+
+  claim is_under(target.thickness * thin.cbrt(), target.thickness * thick.cbrt())
+
+  prove is_cube_root(thick.cbrt(), thick) and is_cube_root(thin.cbrt(), thin)
+  prove thin <= thick * (1.0 + 2e-12)
+  root_rises(thin.cbrt(), thick.cbrt())
+}
+
+// The cube of a top's weight goes with the square of this, which the strip's thickness isn't in.
+spec fn heft(strip: Strip) -> F64 {
+  strip.weight / (strip.width * strip.pitch * strip.length * strip.length * strip.length)
+}
+
+// The top's thickness, as a share of the favorite's.
+spec fn thinning(strip: Strip, target: Target) -> F64 {
+  (target.wood.stiffness / strip.wood().stiffness).cbrt()
+}
+
+// The top's weight, but for a factor that's the same for every strip.
+spec fn bulk(strip: Strip, target: Target) -> F64 { strip.wood().density * thinning(strip, target) }
+
+spec fn cubed(value: F64) -> F64 { value * value * value }
+
+proof fn weight_rises(a: Strip, b: Strip, target: Target, outline: Outline) {
+  require is_sensible(a) and is_sensible(b) and is_sensible_top(target) and cube_roots_are_right()
+  require a.weight <= b.weight
+  require a.length >= b.length and a.width >= b.width and a.pitch >= b.pitch
+  claim is_under(target.weight_in(a.wood(), outline), target.weight_in(b.wood(), outline))
+
+  heft_rises(a, b)
+  bulk_follows_heft(a, target)
+  bulk_follows_heft(b, target)
+  bulk_rises(bulk(a, target), bulk(b, target), heft(a), heft(b), target.wood.stiffness)
+  spec area = F64(outline.length) * F64(outline.width) / (target.length * target.width)
+  prove 1e-15 <= target.weight * area <= 1e13
+  weight_follows_bulk(
+    target,
+    target.weight * area,
+    (a.wood().density, thinning(a, target)),
+    (b.wood().density, thinning(b, target)),
+  )
+}
+
+proof fn heft_rises(a: Strip, b: Strip) {
+  require is_sensible(a) and is_sensible(b) and a.weight <= b.weight
+  require a.length >= b.length and a.width >= b.width and a.pitch >= b.pitch
+  claim 1e-18 <= heft(a) <= heft(b) <= 1.0
+
+  product_rises(b.width, b.pitch, a.width, a.pitch)
+  times_cube_rises(b.width * b.pitch, b.length, a.width * a.pitch, a.length)
+}
+
+proof fn bulk_follows_heft(strip: Strip, target: Target) {
+  require is_sensible(strip) and is_sensible_top(target) and cube_roots_are_right()
+  claim 1e-3 <= strip.wood().density <= 2e9 and 1e-8 <= thinning(strip, target) <= 1e8
+  claim follows_heft(bulk(strip, target), heft(strip), target.wood.stiffness)
+
+  spec (density, own) = (strip.wood().density, target.wood.stiffness)
+  spec speed = strip.pitch * strip.length * strip.length / strip.thickness / 1000.0
+  stiffness_follows_rigidity(strip)
+  prove is_cube_root(thinning(strip, target), own / strip.wood().stiffness)
+  prove is_near(density / speed, 1e9 * heft(strip), 1e-14)
+  bulk_follows_ratio(density, speed, thinning(strip, target), own)
+  ratio_stands_for_heft(cubed(bulk(strip, target)), density / speed, heft(strip), own)
+}
+
+// The lemmas from here on are about plain numbers. `own` is the favorite's stiffness.
+spec fn follows_heft(top_bulk: F64, strip_heft: F64, own: F64) -> Bool {
+  1e-12 <= top_bulk <= 1e18
+    and is_near(cubed(top_bulk), own * 1e27 / free_bar * (strip_heft * strip_heft), 1e-12)
+}
+
+proof fn bulk_follows_ratio(density: F64, speed: F64, root: F64, own: F64) {
+  require 1e-3 <= density <= 2e9, 1e-3 <= speed <= 1e9, 0.1 <= own <= 1000.0
+  require is_cube_root(root, own / (density * (free_bar * (speed * speed)) / 1e9))
+
+  spec ratio = density / speed
+
+  claim (cubed(density * root) / (own * 1e9 / free_bar * ratio * ratio) - 1.0).abs() <= 1e-13
+}
+
+proof fn ratio_stands_for_heft(cube: F64, ratio: F64, strip_heft: F64, own: F64) {
+  require 1e-36 <= cube <= 1e55, 1e-12 <= ratio <= 1e13, 1e-18 <= strip_heft <= 1.0
+  require 0.1 <= own <= 1000.0, is_near(ratio, 1e9 * strip_heft, 1e-14)
+  require (cube / (own * 1e9 / free_bar * ratio * ratio) - 1.0).abs() <= 1e-13
+  claim is_near(cube, own * 1e27 / free_bar * (strip_heft * strip_heft), 1e-12)
+}
+
+proof fn bulk_rises(a: F64, b: F64, heft_a: F64, heft_b: F64, own: F64) {
+  require 1e-18 <= heft_a <= heft_b <= 1.0, 0.1 <= own <= 1000.0
+  require follows_heft(a, heft_a, own) and follows_heft(b, heft_b, own)
+  claim a <= b * (1.0 + 1e-10)
+
+  spec factor = own * 1e27 / free_bar
+  product_rises(heft_a, heft_a, heft_b, heft_b)
+  product_rises(factor, heft_a * heft_a, factor, heft_b * heft_b)
+  cubes_keep_order(cubed(a), cubed(b), factor * (heft_a * heft_a), factor * (heft_b * heft_b))
+  root_rises(a, b)
+}
+
+proof fn cubes_keep_order(a: F64, b: F64, near_a: F64, near_b: F64) {
+  require 1e-15 <= near_a <= near_b <= 1e35, is_near(a, near_a, 1e-12), is_near(b, near_b, 1e-12)
+  claim a <= b * (1.0 + 1e-11)
+}
+
+// Each pair is a density and a thinning.
+proof fn weight_follows_bulk(target: Target, factor: F64, a: (F64, F64), b: (F64, F64)) {
+  require is_sensible_top(target) and 1e-15 <= factor <= 1e13
+  require 1e-3 <= a.0 <= 2e9, 1e-8 <= a.1 <= 1e8, 1e-3 <= b.0 <= 2e9, 1e-8 <= b.1 <= 1e8
+  require a.0 * a.1 <= b.0 * b.1 * (1.0 + 1e-10)
+
+  spec (density, thickness) = (target.wood.density, target.thickness)
+  spec weight_a = factor * (a.0 / density) * (thickness * a.1 / thickness)
+  spec weight_b = factor * (b.0 / density) * (thickness * b.1 / thickness)
+
+  claim is_under(weight_a, weight_b)
+
+  prove is_near(weight_a, factor / density * (a.0 * a.1), 1e-14)
+  prove is_near(weight_b, factor / density * (b.0 * b.1), 1e-14)
+  scaling_keeps_order(factor / density, a.0 * a.1, b.0 * b.1)
+}
+
+proof fn scaling_keeps_order(factor: F64, a: F64, b: F64) {
+  require 1e-20 <= factor <= 1e14, 1e-12 <= a <= 1e18, 1e-12 <= b <= 1e18, a <= b * (1.0 + 1e-10)
+  claim factor * a <= factor * b * (1.0 + 2e-10)
+}
+
+proof fn product_rises(a: F64, b: F64, c: F64, d: F64) {
+  require 1e-25 <= a <= c <= 1e37, 1e-37 <= b <= d <= 1e19
+  claim a * b <= c * d
+}
+
+proof fn times_cube_rises(a: F64, b: F64, c: F64, d: F64) {
+  require 0.1 <= a <= c <= 1e12, 0.1 <= b <= d <= 1e4
+  claim a * b * b * b <= c * d * d * d
+
+  product_rises(a, b, c, d)
+  product_rises(a * b, b, c * d, d)
+  product_rises(a * b * b, b, c * d * d, d)
+}
+
+proof fn root_rises(a: F64, b: F64) {
+  require 1e-12 <= a <= 1e18, 1e-12 <= b <= 1e18, cubed(a) <= cubed(b) * (1.0 + 1e-11)
+  claim a <= b * (1.0 + 1e-10)
+
+  spec over = b * (1.0 + 1e-10)
+  prove cubed(over) > cubed(b) * (1.0 + 1e-11)
+  if a > over {
+    product_rises(over, over, a, a)
+    product_rises(over * over, over, a * a, a)
+  }
+}
