@@ -88,6 +88,11 @@ fn shortfalls(billet: Billet, request: Request) -> List<Clearance> {
 pub fn estimate(billet: Billet, request: Request, target: Target?) -> Estimate? {
   claim (result is not none) == (target is not none and is_measurable(billet, request.tools))
 
+  // It's made from this billet's own strip, and from the tools and outline that were asked for.
+  claim if wood.strip_of(billet.readings) is some(strip) and target is some(top) {
+    identical(result, wood.estimate(strip, request.tools, top, request.outline))
+  }
+
   prove every reading: Reading {
     every error: Reading { (F64(reading) - F64(error) <= 0.0) == (reading <= error) }
   } by {

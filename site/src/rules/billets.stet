@@ -2,7 +2,7 @@
 import json { Json }
 import time { Date }
 import ./fit { Blank, Form }
-import ./readings { Measure, Readings }
+import ./readings { Measure, Readings, Typed, is_acceptable, is_as_typed, is_reading }
 import ./wood { Target, Wood }
 
 pub const size_measures: List<Measure> = [:length, :width, :thick_edge, :thin_edge]
@@ -52,6 +52,33 @@ pub fn Source.measures(self) -> List<Measure> {
   if self == :offcut { wood.strip_measures } else { [:density, :stiffness] }
 }
 
+// Reads the favorite's form. What was entered for the other source is kept too, unless it can't be
+// read, since a field that's out of sight mustn't stop the save.
+pub fn read_favorite(typed: Typed, source: Source) -> Readings {
+  claim succeeds == every measure in top_measures + source.measures() {
+    is_acceptable(typed.get(measure) else "")
+  }
+
+  claim every measure: Measure {
+    text = typed.get(measure) else ""
+    if succeeds and is_acceptable(text) { is_as_typed(result.get(measure), text) }
+  }
+
+  claim if succeeds {
+    every measure, _ in result { is_acceptable(typed.get(measure) else "") }
+  }
+
+  shown = top_measures + source.measures()
+  kept = Measure.all.filter(it => shown.has(it) or readings.mistake_in(typed, it) is none)
+  prove every measure: Measure { identical(Measure.all[Int(measure)], measure) }
+  prove every measure: Measure { Measure.all.has(measure) }
+  prove every measure: Measure {
+    kept.has(measure) == (shown.has(measure) or is_acceptable(typed.get(measure) else ""))
+  }
+
+  readings.read_all(typed, kept)
+}
+
 pub data Favorite is Json { name: Text = "", source: Source = :offcut, readings: Readings = Map() }
 
 pub fn Favorite.missing(self) -> List<Measure> {
@@ -61,6 +88,21 @@ pub fn Favorite.missing(self) -> List<Measure> {
 pub fn Favorite.target(self) -> Target? {
   claim (result is not none)
     == every measure in top_measures + @source.measures() { @readings.has(measure) }
+  claim if result is some(target) {
+    is_reading(target.length, @readings, :top_length)
+      and is_reading(target.width, @readings, :top_width)
+      and is_reading(target.thickness, @readings, :top_thickness)
+      and is_reading(target.weight, @readings, :top_weight)
+  }
+
+  claim if result is some(target) and @source == :figures {
+    is_reading(target.wood.density, @readings, :density)
+      and is_reading(target.wood.stiffness, @readings, :stiffness)
+  }
+
+  claim if result is some(target) and @source == :offcut {
+    wood.strip_of(@readings) is some(strip) and identical(target.wood, strip.wood())
+  }
 
   Target {
     wood: try @wood(),

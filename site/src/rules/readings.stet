@@ -61,8 +61,34 @@ pub table Misreading | advice: Str {
   too_large          | "It can't be more than 10000."
 }
 
+// The number that a field's text spells, with a decimal point or a decimal comma. It's never
+// rounded.
+pub spec fn number_in(typed: Str) -> Number? { Number.read(unicode.trim(typed).replace(",", ".")) }
+
+// Whether what's kept is just what was typed: nothing for a blank, and otherwise its own number.
+pub spec fn is_as_typed(kept: Reading?, typed: Str) -> Bool {
+  match kept {
+    some(reading) => not unicode.trim(typed).is_empty() and number_in(typed) == reading
+    none => unicode.trim(typed).is_empty()
+  }
+}
+
+// Whether a field may be left like this.
+pub spec fn is_acceptable(typed: Str) -> Bool {
+  unicode.trim(typed).is_empty()
+    or (number_in(typed) is some(number)
+      and 0 < number <= 10_000
+      and not could_be_thousands(unicode.trim(typed)))
+}
+
 // Takes a decimal point or a decimal comma.
 pub fn read_allowance(typed: Str) -> Allowance {
+  claim succeeds
+    == (number_in(typed) is some(number)
+      and 0 <= number <= 10_000
+      and not could_be_thousands(unicode.trim(typed)))
+  claim if succeeds { number_in(typed) == result }
+
   text = unicode.trim(typed)
   number = Number.read(text.replace(",", ".")) else fail Misreading.not_a_number
   if could_be_thousands(text) { fail Misreading.unclear_comma }
@@ -76,13 +102,15 @@ fn could_be_thousands(text: Str) -> Bool {
 }
 
 pub fn read_required(typed: Str) -> Reading {
+  claim if succeeds { number_in(typed) == result }
+
   Reading.of(read_allowance(typed)) else fail Misreading.zero
 }
 
 // A blank stays blank, and anything else has to be a measurement.
 pub fn read_optional(typed: Str) -> Reading? {
-  claim if unicode.trim(typed).is_empty() { succeeds and result is none }
-  claim if succeeds and result is none { unicode.trim(typed).is_empty() }
+  claim succeeds == is_acceptable(typed)
+  claim if succeeds { is_as_typed(result, typed) }
 
   if unicode.trim(typed).is_empty() { return none }
   read_required(typed)
@@ -100,22 +128,34 @@ pub fn plain(number: Number) -> Text {
 pub type Typed = Map<Measure, Text>
 
 pub fn typed_from(readings: Readings) -> Typed {
+  claim every measure: Measure {
+    match readings.get(measure) {
+      some(reading) => result.get(measure) == plain(reading)
+      none => not result.has(measure)
+    }
+  }
+
   var typed = Typed()
   for measure, reading in readings { typed[measure] = plain(reading) }
   typed
 }
 
 pub fn mistake_in(typed: Typed, measure: Measure) -> Misreading? {
+  claim (result is none) == is_acceptable(typed.get(measure) else "")
+
   _ = read_optional(typed.get(measure) else "") catch mistake { return mistake }
   none
 }
 
 // Reads the fields that are wanted. One that's blank stays missing.
 pub fn read_all(typed: Typed, wanted: [Measure]) -> Readings {
+  claim succeeds == every measure in wanted { is_acceptable(typed.get(measure) else "") }
   claim if succeeds {
-    every measure, _ in result {
-      typed.get(measure) is some(text) and not unicode.trim(text).is_empty()
-    }
+    every measure in wanted { is_as_typed(result.get(measure), typed.get(measure) else "") }
+  }
+
+  claim if succeeds {
+    every measure, _ in result { wanted.has(measure) }
   }
 
   var readings = Readings()

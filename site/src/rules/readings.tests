@@ -29,3 +29,20 @@ test "a number is written without spare zeros" {
 test "whatever is written reads back the same" (reading: Reading) {
   expect read_optional(plain(reading)) == reading
 }
+
+type Whole = Int where 0 <= it <= 9999
+type Hundredths = Int where 1 <= it <= 99
+
+test "the digits that are typed are the number that's read" (whole: Whole, decimals: Hundredths) {
+  for mark in [".", ","] {
+    expect read_required(" {whole}{mark}{decimals.zero_pad(2)} ").units
+      == whole * 1000 + decimals * 10
+  }
+
+  expect read_required("{whole}.{decimals.zero_pad(3)}").units == whole * 1000 + decimals
+  expect read_allowance("{whole}").units == whole * 1000
+}
+
+test "a form that's opened and saved keeps every reading" (readings: Readings) {
+  expect read_all(typed_from(readings), Measure.all) == readings
+}

@@ -66,6 +66,17 @@ fn read_rows(text: Str) -> Contents {
 }
 
 fn read_billet(rows: csv.Reader) -> Billet {
+  claim if succeeds {
+    every measure in billet_measures {
+      readings.is_as_typed(result.readings.get(measure), cell(rows, heading(measure)))
+    }
+  }
+
+  claim if succeeds { (result.cut_on is none) == cell(rows, "cut_on").is_empty() }
+  claim if succeeds and result.cut_on is some(day) {
+    Date.parse(cell(rows, "cut_on")) == day and day.year >= earliest_year
+  }
+
   name = cell(rows, "name")
   if name.is_empty() { fail bad_cell(rows, "name", "Every billet needs a name.") }
   form = Form.from_name(cell(rows, "form").lower_ascii())

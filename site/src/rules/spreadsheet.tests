@@ -45,3 +45,24 @@ test "part of a date isn't completed" {
     expect refusal("name,form,cut_on\nA,wedge,{date}").starts_with("Line 2, cut_on")
   }
 }
+
+test "any readings come back in their own columns, and any gaps stay gaps" (
+  form: Form,
+  values: [readings.Reading?; 9],
+) {
+  var billet = Billet { name: "A", form }
+  for i, measure in billet_measures {
+    if values[i] is some(value) { billet.readings[measure] = value }
+  }
+
+  expect read(write([billet])).billets == [billet]
+}
+
+test "each heading is read as the measure that it names" {
+  found = read(
+    "ringing,strip_pitch_hz,strip_weight_g,strip_thickness_mm,strip_width_mm,strip_length_mm,"
+      + "thin_edge_mm,thick_edge_mm,width_mm,length_mm,cut_on,form,name\n"
+      + "1,188,9,3,25,300,22,48,125,450,2015-01-01,wedge,A"
+  )
+  expect found == Contents { billets: [good_billet("A")], ignored: ["ringing"] }
+}

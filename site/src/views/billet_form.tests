@@ -139,3 +139,21 @@ test "the form that's chosen is saved, and decides the fit" {
   expect tab.texts(css(".outcome"))
     == ["Not on the shortlist. Too narrow: it trims to 119 mm, and needs 208."]
 }
+
+test "each number is kept as it was typed, through a reload and a second save" {
+  tab = open_tab("/")
+  begin_billet(tab, "New")
+  fill(tab, [
+    ("Billet length", "450.001"), ("Billet width", "125,5"), ("Thick edge", "48.250"),
+    ("Thin edge", "20"), ("Strip length", "300.5"), ("Strip width", "25.04"),
+    ("Strip thickness", "2.987"), ("Strip weight", "9.1"), ("Ringing pitch", "190"),
+  ])
+  for _ in 0..2 {
+    tab.click("Save")
+    tab.reload()
+    tab.click("New")
+    expect tab.texts(css(".measured dd")).join(", ")
+      == "450.001 mm, 125.5 mm, 48.25 mm, 20 mm, 300.5 mm, 25.04 mm, 2.987 mm, 9.1 g, 190 Hz"
+    tab.click("Edit")
+  }
+}

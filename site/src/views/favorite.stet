@@ -3,7 +3,7 @@ import unicode
 import widgets/dialog
 import ../bench
 import ../rules/billets { Favorite, Source, top_measures }
-import ../rules/readings { Measure }
+import ../rules/readings
 import ../rules/wood { Target }
 import ./measure_fields { MeasureFields, StripPreview, confirm_discard, focus_first_mistake }
 import ./reasons
@@ -63,11 +63,10 @@ view FavoriteForm() {
 
   fn save() {
     @is_checked = true
+    entered = billets.read_favorite(@typed, @draft.source) catch _ {
+      return focus_first_mistake(@typed, top_measures + @draft.source.measures())
+    }
 
-    // What was entered for the other source is kept too, unless it can't be read.
-    shown = top_measures + @draft.source.measures()
-    kept = Measure.all.filter(it => shown.has(it) or readings.mistake_in(@typed, it) is none)
-    entered = readings.read_all(@typed, kept) catch _ { return focus_first_mistake(@typed, shown) }
     favorite = Favorite { ..@draft, name: unicode.trim(@draft.name), readings: entered }
     bench.change(it => it.favorite = copy favorite)
     @is_editing = false

@@ -62,3 +62,14 @@ test "discarding the form leaves the favorite as it was" {
   tab.click("Edit the favorite")
   expect tab.value("Top weight") == "64"
 }
+
+test "what was typed for the other source is still there when it's chosen again" {
+  tab = open_tab("/")
+  tab.click("Edit the favorite")
+  tab.click("I have a strip from its offcuts")
+  fill_strip(tab)
+  tab.click("Save")
+  tab.click("Edit the favorite")
+  tab.click("I know its density and stiffness")
+  expect tab.value("Density") == "385" and tab.value("Stiffness") == "12.2"
+}
