@@ -8,7 +8,8 @@ import ./readings { Measure, Readings, plain }
 
 pub data BadFile { why: Text }
 
-// `ignored` has the headings that mean nothing here, since one may be a misspelled measurement.
+// `ignored` has the headings that mean nothing here, since one may be a misspelled measurement. A
+// column that has entries and no heading is there too, by its number.
 pub data Contents { billets: List<Billet>, ignored: List<Text> }
 
 fn heading(measure: Measure) -> Text { "{measure.name}_{measure.unit.lower_ascii()}" }
@@ -46,7 +47,7 @@ fn read_rows(text: Str) -> Contents {
     fail BadFile { why: "Its first row needs the headings “name” and “form”." }
   }
 
-  var found = List<Billet>(), names = Set<Text>()
+  var found = List<Billet>(), names = Set<Text>(), filled_columns = Set<Int>()
   while rows.next() {
     if rows.row.all(it => it.is_blank()) { continue }
     billet = read_billet(rows)
@@ -56,13 +57,18 @@ fn read_rows(text: Str) -> Contents {
 
     names.add(billet.name)
     found.push(billet)
+    for column, entry in rows.row {
+      if not entry.is_blank() { filled_columns.add(column) }
+    }
   }
 
   if found.is_empty() { fail BadFile { why: "It has no billets in it." } }
-  Contents {
-    billets: found,
-    ignored: rows.names.filter(name => not name.is_empty() and not headings().has(name)),
+  var ignored = rows.names.filter(name => not name.is_empty() and not headings().has(name))
+  for column, name in rows.names {
+    if name.is_empty() and filled_columns.has(column) { ignored.push("column {column + 1}") }
   }
+
+  Contents { billets: found, ignored }
 }
 
 fn read_billet(rows: csv.Reader) -> Billet {

@@ -66,3 +66,8 @@ test "each heading is read as the measure that it names" {
   )
   expect found == Contents { billets: [good_billet("A")], ignored: ["ringing"] }
 }
+
+test "an entry under no heading isn't dropped in silence" {
+  expect read("name,form,strip_weight_g,,\nA,wedge,8,,\nB,wedge,8,5,").ignored == ["column 4"]
+  expect read("name,form,strip_weight_g,,\nA,wedge,8,, ").ignored.is_empty()
+}
