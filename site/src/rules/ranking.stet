@@ -47,6 +47,14 @@ pub fn shortlist(stock: [Billet], request: Request, target: Target?, today: Date
   Shortlist { finalists, left_out }
 }
 
+// The brief's rule, for the finalists at two positions.
+spec fn are_too_close(finalists: [Finalist], a: Int, b: Int) -> Bool {
+  a != b
+    and finalists.get(a) is some(first)
+    and finalists.get(b) is some(second)
+    and first.estimate.weight.overlaps(second.estimate.weight)
+}
+
 // The positions of the finalists that are too close to call against the one at `at`. These needn't
 // be its neighbors, since a wide range can reach past a narrow one.
 pub fn rivals(finalists: [Finalist], at: Size) -> List<Size> {
@@ -57,6 +65,7 @@ pub fn rivals(finalists: [Finalist], at: Size) -> List<Size> {
   }
 
   claim every other in result { other < finalists.size }
+  claim result == range_list(0, finalists.size).filter(other => are_too_close(finalists, at, other))
 
   var found = List<Size>()
   for other, finalist in finalists {
@@ -68,7 +77,14 @@ pub fn rivals(finalists: [Finalist], at: Size) -> List<Size> {
   found
 }
 
+// What the page shows of the rivals: the name of each one, once, in the list's order.
 pub fn rival_names(finalists: [Finalist], at: Size) -> List<Text> {
+  require at < finalists.size
+  claim result
+    == range_list(0, finalists.size)
+      .filter(other => are_too_close(finalists, at, other))
+      .map(other => finalists[other].billet.name)
+
   rivals(finalists, at).map(other => finalists[other].billet.name)
 }
 
@@ -86,4 +102,21 @@ pub proof fn unmarked_order_holds(
   require finalists[a].estimate.weight.has(real_a) and finalists[b].estimate.weight.has(real_b)
   claim rivals(finalists, a).has(b) == rivals(finalists, b).has(a)
   claim rivals(finalists, a).has(b) or real_a < real_b
+}
+
+// The same, as the page puts it. A finalist is only called clear of the others, or left unnamed
+// beside the lightest, if no measuring error could change their order.
+pub proof fn unnamed_order_holds(
+  finalists: [Finalist],
+  a: Size,
+  b: Size,
+  real_a: F64,
+  real_b: F64,
+) {
+  require a < finalists.size and b < finalists.size and a != b
+  require finalists[a].estimate.weight.best <= finalists[b].estimate.weight.best
+  require finalists[a].estimate.weight.has(real_a) and finalists[b].estimate.weight.has(real_b)
+  claim real_a < real_b
+    or (rival_names(finalists, a).has(finalists[b].billet.name)
+      and rival_names(finalists, b).has(finalists[a].billet.name))
 }
