@@ -10,15 +10,18 @@ import ./wood { Estimate, Target, Tools }
 // What the maker is asking for.
 pub data Request is Json { outline: Outline, trim: Trim, years: Years, tools: Tools }
 
-// `is_unseasoned` and `shortfalls` only say what's known. With no date or no sizes they're clear,
-// and it's the gap that keeps the billet out.
-pub data Assessment {
-  billet: Billet,
-  shortfalls: List<Clearance>,
-  is_unseasoned: Bool,
-  missing: List<Measure>,
-  estimate: Estimate?,
-}
+// `reasons` only has what's known. With no date or no sizes, it's the gap that keeps a billet out.
+pub data Assessment { billet: Billet, estimate: Estimate?, reasons: List<Reason> }
+
+// What the page says of a billet that's left out. `ready` is none past the end of the calendar.
+pub type Reason =
+  | too_small(Clearance)
+  | undated
+  | not_cut_yet(cut_on: Date)
+  | too_young(years: Years, ready: Date?)
+  | unmeasured(List<Measure>)
+  | coarse_tool
+  | only_needs_favorite
 
 pub table Standing | label: Str {
   listed           | "Shortlisted"
@@ -30,20 +33,99 @@ pub table Standing | label: Str {
 
 pub fn assess(billet: Billet, request: Request, target: Target?, today: Date) -> Assessment {
   claim identical(result.billet, billet)
-  claim (result.standing() == :listed) == qualifies(billet, request, target, today)
   claim identical(result.estimate, estimate(billet, request, target))
+  claim (result.standing() == :listed) == qualifies(billet, request, target, today)
+
+  // A maker is never left without a reason, or sent to mend something that isn't wrong.
+  claim result.reasons.is_empty() == qualifies(billet, request, target, today)
+  claim every reason in result.reasons { reason.is_true(billet, request, target, today) }
+  claim result.standing().is_true(billet, request, target, today)
+
+  // Every gap is named, whatever else is wrong.
+  claim if billet.cut_on is none { result.reasons.has(:undated) }
   claim every measure in billet_measures {
-    result.missing.has(measure) == not billet.readings.has(measure)
+    billet.readings.has(measure)
+      or any reason in result.reasons { reason is :unmeasured(named) and named.has(measure) }
   }
 
-  Assessment {
-    billet,
-    shortfalls: shortfalls(billet, request),
-    is_unseasoned: billet.cut_on is some(day)
-      and not seasoning.is_seasoned(day, request.years, today),
-    missing: readings.missing(billet.readings, billet_measures),
-    estimate: estimate(billet, request, target),
+  // The obstacle that's hardest to get past comes first, since there's no point in measuring a
+  // billet that's too small.
+  var reasons = shortfalls(billet, request).map(clearance => Reason.too_small(clearance))
+  if age_reason(billet, request.years, today) is some(reason) { reasons.push(reason) }
+  missing = readings.missing(billet.readings, billet_measures)
+  if not missing.is_empty() { reasons.push(:unmeasured(missing)) }
+  found = estimate(billet, request, target)
+  if reasons.is_empty() and found is none {
+    reasons.push(
+      if has_coarse_tool(billet, request.tools) { :coarse_tool } else { :only_needs_favorite }
+    )
   }
+
+  Assessment { billet, estimate: found, reasons }
+}
+
+pub fn Assessment.standing(self) -> Standing {
+  match @reasons.first() {
+    none => :listed
+    some(:too_small(_)) => :too_small
+    some(:not_cut_yet(_) | :too_young(_, _)) => :unseasoned
+    some(:undated | :unmeasured(_)) => :unmeasured
+    some(:coarse_tool | :only_needs_favorite) => :no_estimate
+  }
+}
+
+fn age_reason(billet: Billet, years: Years, today: Date) -> Reason? {
+  cut_on = billet.cut_on else return :undated
+  if cut_on > today { return :not_cut_yet(cut_on) }
+  if seasoning.is_seasoned(cut_on, years, today) { return none }
+  :too_young(years, seasoning.ready_on(cut_on, years))
+}
+
+fn has_coarse_tool(billet: Billet, tools: Tools) -> Bool {
+  errors: [(Measure, Reading)] = [
+    (:strip_length, tools.ruler),
+    (:strip_width, tools.calipers),
+    (:strip_thickness, tools.calipers),
+    (:strip_weight, tools.scale),
+    (:strip_pitch, tools.tuner),
+  ]
+  errors.any(
+    ((measure, error)) => billet.readings.get(measure) is some(reading) and reading <= error
+  )
+}
+
+fn shortfalls(billet: Billet, request: Request) -> List<Clearance> {
+  claim if billet.blank() is some(blank) {
+    result.is_empty() == fit.can_be_carved(blank, request.outline, request.trim)
+  }
+
+  claim every clearance in result {
+    billet.blank() is some(blank)
+      and clearance.is_accurate(blank, request.outline, request.trim)
+      and clearance.has < clearance.needs
+  }
+
+  blank = billet.blank() else return []
+  proof fit.clearances_are_accurate(blank, request.outline, request.trim)
+  if fit.fits(blank, request.outline, request.trim) { return [] }
+  fit.clearances(blank, request.outline, request.trim).filter(it => not it.is_enough())
+}
+
+pub fn estimate(billet: Billet, request: Request, target: Target?) -> Estimate? {
+  claim (result is not none) == (target is not none and is_measurable(billet, request.tools))
+
+  // It's made from this billet's own strip, and from the tools and outline that were asked for.
+  claim if wood.strip_of(billet.readings) is some(strip) and target is some(top) {
+    identical(result, wood.estimate(strip, request.tools, top, request.outline))
+  }
+
+  prove every reading: Reading {
+    every error: Reading { (F64(reading) - F64(error) <= 0.0) == (reading <= error) }
+  } by {
+    readings.floats_keep_order(reading, error)
+  }
+
+  wood.estimate(try wood.strip_of(billet.readings), request.tools, try target, request.outline)
 }
 
 // The brief's rule: nothing is missing, the top fits, and the wood has had its full time.
@@ -75,38 +157,53 @@ spec fn exceeds(billet: Billet, measure: Measure, error: Reading) -> Bool {
   billet.readings.get(measure) is some(reading) and reading > error
 }
 
-fn shortfalls(billet: Billet, request: Request) -> List<Clearance> {
-  claim if billet.blank() is some(blank) {
-    result.is_empty() == fit.can_be_carved(blank, request.outline, request.trim)
+pub spec fn Reason.is_true(
+  self,
+  billet: Billet,
+  request: Request,
+  target: Target?,
+  today: Date,
+) -> Bool {
+  match self {
+    :too_small(clearance) => billet.blank() is some(blank)
+      and clearance.is_accurate(blank, request.outline, request.trim)
+      and clearance.has < clearance.needs
+    :undated => billet.cut_on is none
+    :not_cut_yet(day) => billet.cut_on == day and day > today
+    :too_young(years, ready) => years == request.years
+      and billet.cut_on is some(cut_on)
+      and not seasoning.has_had_anniversary(cut_on, years, today)
+      and if ready is some(first) {
+        every day: Date {
+          seasoning.has_had_anniversary(cut_on, years, day) == (day >= first)
+        }
+      }
+    :unmeasured(measures) => not measures.is_empty() and every measure: Measure {
+      measures.has(measure) == (billet_measures.has(measure) and not billet.readings.has(measure))
+    }
+    :coarse_tool => is_suitable(billet, request, today) and not is_measurable(billet, request.tools)
+    :only_needs_favorite => target is none
+      and is_suitable(billet, request, today)
+      and is_measurable(billet, request.tools)
   }
-
-  blank = billet.blank() else return []
-  if fit.fits(blank, request.outline, request.trim) { return [] }
-  fit.clearances(blank, request.outline, request.trim).filter(it => not it.is_enough())
 }
 
-pub fn estimate(billet: Billet, request: Request, target: Target?) -> Estimate? {
-  claim (result is not none) == (target is not none and is_measurable(billet, request.tools))
-
-  // It's made from this billet's own strip, and from the tools and outline that were asked for.
-  claim if wood.strip_of(billet.readings) is some(strip) and target is some(top) {
-    identical(result, wood.estimate(strip, request.tools, top, request.outline))
+pub spec fn Standing.is_true(
+  self,
+  billet: Billet,
+  request: Request,
+  target: Target?,
+  today: Date,
+) -> Bool {
+  match self {
+    :listed => qualifies(billet, request, target, today)
+    :too_small =>
+      billet.blank() is some(blank) and not fit.can_be_carved(blank, request.outline, request.trim)
+    :unseasoned => billet.cut_on is some(cut_on)
+      and not seasoning.has_had_anniversary(cut_on, request.years, today)
+    :unmeasured => billet.cut_on is none
+      or any measure in billet_measures { not billet.readings.has(measure) }
+    :no_estimate =>
+      is_suitable(billet, request, today) and not qualifies(billet, request, target, today)
   }
-
-  prove every reading: Reading {
-    every error: Reading { (F64(reading) - F64(error) <= 0.0) == (reading <= error) }
-  } by {
-    readings.floats_keep_order(reading, error)
-  }
-
-  wood.estimate(try wood.strip_of(billet.readings), request.tools, try target, request.outline)
-}
-
-// The obstacle that's hardest to get past comes first, since there's no point in measuring a
-// billet that's too small.
-pub fn Assessment.standing(self) -> Standing {
-  if not @shortfalls.is_empty() { return :too_small }
-  if @is_unseasoned { return :unseasoned }
-  if not @missing.is_empty() or @billet.cut_on is none { return :unmeasured }
-  if @estimate is none { :no_estimate } else { :listed }
 }

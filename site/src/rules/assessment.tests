@@ -11,7 +11,8 @@ test "any one missing measurement keeps a billet out, and is named" {
   for measure in billet_measures {
     var billet = good_billet("A")
     _ = billet.readings.swap_remove(measure)
-    expect assessed(billet).standing() == :unmeasured and assessed(billet).missing == [measure]
+    expect assessed(billet).standing() == :unmeasured
+      and assessed(billet).reasons == [:unmeasured([measure])]
   }
 
   expect assessed(Billet { ..good_billet("A"), cut_on: none }).standing() == :unmeasured
@@ -23,7 +24,12 @@ test "a billet with several faults has them all, and stands by the worst" {
   expect assessed(billet).standing() == :unseasoned
   billet.readings[:length] = 370
   found = assessed(billet)
-  expect found.standing() == :too_small and found.is_unseasoned and found.missing == [:strip_pitch]
+  expect found.standing() == :too_small
+  expect found.reasons == [
+    :too_small(Clearance { aspect: :length, has: 350, needs: 356 }),
+    :too_young(5, day("2026-06-16")),
+    :unmeasured([:strip_pitch]),
+  ]
 }
 
 test "edges that were entered the wrong way round make no difference" {
@@ -44,4 +50,10 @@ test "a favorite's wood comes only from the source that was chosen" {
   expect favorite.target() is none and favorite.missing() == [:density, :stiffness]
   favorite.source = :offcut
   expect favorite.target() is some(found) and found.wood.density.is_near(400.0, 1e-9)
+}
+
+test "wood that can't season before the calendar ends isn't said to be uncut" {
+  billet = Billet { ..good_billet("A"), cut_on: day("9998-01-01") }
+  expect assess(billet, request, target, day("9999-01-01")).reasons == [:too_young(5, none)]
+  expect assessed(billet).reasons == [:not_cut_yet(day("9998-01-01"))]
 }

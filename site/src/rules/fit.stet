@@ -30,6 +30,15 @@ pub data Clearance { key aspect: Aspect, has: Number, needs: Number }
 
 pub fn Clearance.is_enough(self) -> Bool { @has >= @needs }
 
+// What's left, rounded down to a tenth, unless that would make just enough look like too little.
+pub fn Clearance.shown(self) -> Number {
+  claim if @needs > 0 { (result >= @needs) == @is_enough() }
+  claim 0 <= max(@has.units, 0) - result.units < 100
+
+  rounded = Number.units(max(@has.units, 0) / 100 * 100)
+  if @is_enough() and rounded < @needs { @has } else { rounded }
+}
+
 pub fn clearances(blank: Blank, outline: Outline, trim: Trim) -> List<Clearance> {
   [
     Clearance { aspect: :length, has: blank.length - trim.ends * 2, needs: outline.length },
@@ -82,6 +91,32 @@ pub spec fn can_be_carved(blank: Blank, outline: Outline, trim: Trim) -> Bool {
     and pieces * blank.width.units >= outline.width.units + pieces * 2 * trim.edges.units
     and has_wood(blank, trim, middle + outline.width.units, outline.arch.units)
     and has_wood(blank, trim, middle + 4 * outline.width.units, outline.rim.units)
+}
+
+pub proof fn clearances_are_accurate(blank: Blank, outline: Outline, trim: Trim) {
+  claim every clearance in clearances(blank, outline, trim) {
+    clearance.is_accurate(blank, outline, trim)
+  }
+}
+
+// Whether both of its figures are right. A height is the most that the wood has, to the micron.
+pub spec fn Clearance.is_accurate(self, blank: Blank, outline: Outline, trim: Trim) -> Bool {
+  pieces = if blank.form == :one_piece { 1 } else { 2 }
+  middle = 8 * trim.edges.units + if pieces == 1 { 4 * outline.width.units } else { 0 }
+  match @aspect {
+    :length => @needs == outline.length and @has.units + 2 * trim.ends.units == blank.length.units
+    :width => 0 <= pieces * @needs.units - outline.width.units < pieces
+      and @has.units + 2 * trim.edges.units == blank.width.units
+    :crown => @needs == outline.arch
+      and is_full_height(blank, trim, middle + outline.width.units, @has.units)
+    :rim => @needs == outline.rim
+      and is_full_height(blank, trim, middle + 4 * outline.width.units, @has.units)
+  }
+}
+
+spec fn is_full_height(blank: Blank, trim: Trim, place: Int, height: Int) -> Bool {
+  on_the_wood = min(place, 8 * blank.width.units)
+  has_wood(blank, trim, on_the_wood, height) and not has_wood(blank, trim, on_the_wood, height + 1)
 }
 
 // Whether the rough billet is thick enough at a place to give this finished height.

@@ -16,6 +16,9 @@ pub fn shortlist(stock: [Billet], request: Request, target: Target?, today: Date
   }
 
   claim every other in result.left_out { not qualifies(other.billet, request, target, today) }
+  claim every other in result.left_out {
+    identical(other, assessment.assess(other.billet, request, target, today))
+  }
 
   // No billet is lost, made up or shown twice.
   claim is_permutation(

@@ -157,3 +157,35 @@ test "each number is kept as it was typed, through a reload and a second save" {
     tab.click("Edit")
   }
 }
+
+test "a billet isn't said to need only the favorite, if its strip is too light for the scale" {
+  tab = open_tab("/")
+  tab.click("My stock")
+  begin_billet(tab, "Good")
+  tab.click("Save")
+  begin_billet(tab, "Light")
+  tab.type("Strip weight", "0.05")
+  tab.click("Save")
+  expect tab.texts(css(".no_estimate li p")) == [
+    "It fits and has seasoned, and only needs the favorite's figures.",
+    "One of its strip's readings is no larger than the error of the tool that took it.",
+  ]
+}
+
+test "a billet with several faults is told of them all" {
+  tab = open_tab("/")
+  begin_billet(tab, "New")
+  fill(tab, [
+    ("Cut on", "2024-02-29"), ("Billet length", "370"), ("Thick edge", "60"), ("Thin edge", "2"),
+    ("Strip width", ""), ("Ringing pitch", ""),
+  ])
+  tab.click("Save")
+  tab.click("New")
+
+  // At the rim it's 60 - 58 × 107 / 125 = 10.352 thick, so a half has 3.176.
+  expect tab.texts(css(".outcome")) == [
+    "Not on the shortlist. Too short: it trims to 350 mm, and needs 356. "
+      + "Too thin at the rim: it trims to 3.1 mm, and needs 4. "
+      + "It will have had its 5 years on Mar 1, 2029. Not measured: strip width and ringing pitch.",
+  ]
+}

@@ -105,8 +105,7 @@ view Outcome(found: Assessment) {
       "Number {at + 1} of {@finalists.size}. {words.call(rivals, most: 20)}."
     </p>
   } else {
-    why = reasons.reasons(found, bench.request.years, bench.today, bench.target is not none)
-    <p class="outcome alert">"Not on the shortlist. {why.join(" ")}"</p>
+    <p class="outcome alert">"Not on the shortlist. {reasons.why_left_out(found)}"</p>
   }
 }
 

@@ -2,7 +2,7 @@
 import ../bench
 import ../rules/assessment { Assessment, Standing }
 import ./billet_sheet { BilletLink }
-import ./reasons { reasons }
+import ./reasons { why_left_out }
 
 pub view LeftOut() {
   <div class="groups">
@@ -20,9 +20,7 @@ view Group(standing: Standing, members: List<Assessment>) {
       for found in members key found.billet.name {
         <li>
           <BilletLink name={found.billet.name}/>
-          <p>
-            {reasons(found, bench.request.years, bench.today, bench.target is not none).join(" ")}
-          </p>
+          <p>{why_left_out(found)}</p>
         </li>
       }
     </ul>
