@@ -58,11 +58,8 @@ pub fn save_billet(billet: Billet, former_name: Text?) {
 pub fn owns(name: Str) -> Bool { @own.value.stock.by_name.has(name) }
 
 // A file always goes to the maker's own stock, which is then shown.
-pub fn import_billets(imported: [Billet]) {
-  @own.change(it => {
-    for billet in imported { it.stock.put(billet) }
-  })
-
+pub fn import_billets(imported: [Billet], may_replace: [Text]) {
+  @own.change(it => it.stock.add_all(imported, may_replace))
   @shelf = :own
 }
 

@@ -33,7 +33,8 @@ action bring_in(file: File) {
   text = await Files.read_text(file) else return refuse("Save it as “CSV UTF-8”, and try again.")
   contents = spreadsheet.read(text) catch problem { return refuse(problem.why) }
   count = contents.billets.size.with_noun("billet", "billets")
-  warnings = cautions(contents)
+  replaced = contents.billets.map(it => it.name).filter(name => bench.owns(name))
+  warnings = cautions(replaced, contents.ignored)
   if not warnings.is_empty()
       and not await dialog.confirm(
         "Import {count}?",
@@ -43,19 +44,21 @@ action bring_in(file: File) {
     return
   }
 
-  bench.import_billets(contents.billets)
+  bench.import_billets(contents.billets, replaced) catch _ {
+    return refuse("Another tab has just added a billet that it would replace. Try it again.")
+  }
+
   toasts.show("Imported {count}.", kind: :success)
 }
 
-fn cautions(contents: spreadsheet.Contents) -> List<Text> {
+fn cautions(replaced: [Text], ignored: [Text]) -> List<Text> {
   var found = List<Text>()
-  replaced = contents.billets.map(it => it.name).filter(name => bench.owns(name))
   if not replaced.is_empty() {
     found.push("This replaces all that you have for {words.listing(replaced)}.")
   }
 
-  if not contents.ignored.is_empty() {
-    found.push("These columns won't be read: {words.listing(contents.ignored, most: 12)}.")
+  if not ignored.is_empty() {
+    found.push("These columns won't be read: {words.listing(ignored, most: 12)}.")
   }
 
   found

@@ -1,11 +1,7 @@
-import test_tabs { BrowserTab, css, open_tab }
+import test_tabs { css, open_tab }
+import ./helpers { begin_billet, import_text }
 
 with test_tabs
-
-fn import_text(tab: BrowserTab, text: Str) {
-  tab.add_file("stock.csv", "text/csv", text.bytes)
-  tab.type(css("input[type=file]"), "stock.csv")
-}
 
 test "a file goes to the maker's own stock, and importing it twice doesn't double it" {
   tab = open_tab("/")
@@ -42,4 +38,38 @@ test "an export has the stock that's showing" {
   lines = file.text().lines()
   expect file.name == "made-up-billets.csv" and lines.size == 16
   expect lines[1] == "Attic find,,wedge,,430,120,46,22,280,24.6,2.88,7.5,215.2"
+}
+
+test "an import doesn't replace a billet that another tab adds while it's asking" {
+  (first, second) = (open_tab("/"), open_tab("/"))
+  first.click("Stock")
+  import_text(first, "name,form,notes\nA,pair,\nB,pair,")
+  second.click("My stock")
+  begin_billet(second, "A")
+  second.click("Save")
+  first.click("Import")
+  expect first.is_visible(
+    "Nothing was imported. Another tab has just added a billet that it would replace. Try it again."
+  )
+  second.click("Stock")
+  expect second.texts(css("tbody .name")) == ["A"] and second.is_visible("450 × 125 × 48/22")
+}
+
+test "an import and a removal leave the other billets, the favorite and the settings alone" {
+  tab = open_tab("/")
+  tab.click("My stock")
+  tab.click("Viola")
+  tab.click("Describe the favorite")
+  tab.type("Top weight", "70")
+  tab.click("Save")
+  begin_billet(tab, "Mine")
+  tab.click("Save")
+  before = tab.stored(:local, "own workshop")
+
+  tab.click("Stock")
+  import_text(tab, "name,form\nOther,pair")
+  expect tab.texts(css("tbody .name")) == ["Mine", "Other"]
+  tab.click("Other")
+  tab.click("Remove")
+  expect before is not none and tab.stored(:local, "own workshop") == before
 }

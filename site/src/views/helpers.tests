@@ -27,3 +27,8 @@ pub fn begin_billet(tab: BrowserTab, name: Str) {
   ])
   fill_strip(tab)
 }
+
+pub fn import_text(tab: BrowserTab, text: Str) {
+  tab.add_file("stock.csv", "text/csv", text.bytes)
+  tab.type(css("input[type=file]"), "stock.csv")
+}
