@@ -37,6 +37,10 @@ main, .screen { display: grid; grid-template-columns: minmax(0, 1fr); gap: 1rem;
 .size-caution { margin: 0 }
 .shelf-notice { margin: 0; color: var(--muted-foreground) }
 
+.unsaved { position: sticky; top: 0; z-index: 5; display: flex; gap: 1rem; align-items: center; justify-content: center; margin: 0; border-radius: 0 }
+.unsaved p { margin: 0 }
+.unsaved button { flex: none }
+
 .panel {
   display: grid;
   grid-template-columns: minmax(0, 1fr);

@@ -13,7 +13,7 @@ import ./views/files { FileBar }
 import ./views/method { Method }
 import ./views/request_panel { RequestPanel }
 import ./views/results { Results }
-import ./views/shelves { ShelfNotice, ShelfSwitch }
+import ./views/shelves { ShelfNotice, ShelfSwitch, UnsavedNotice }
 import ./views/stock_table { StockTable }
 
 table Screen | label: Str {
@@ -23,6 +23,7 @@ table Screen | label: Str {
 }
 
 view Page() {
+  <UnsavedNotice/>
   <div class="page">
     <header class="masthead">
       <hgroup>

@@ -1,5 +1,6 @@
 // The page's state: the workshop that's open, today's date, and the shortlist that follows.
 import locale
+import router
 import storage
 import time { Date }
 import widgets/toasts
@@ -18,8 +19,10 @@ pub table Shelf | label: Str {
 
 pub var today = local_today()
 
-live made_up = storage.slot("made-up workshop", made_up_workshop(@today))
-live own = storage.slot("own workshop", Workshop {})
+// A change that the browser won't store stays on the page, where it can still be exported, and goes
+// in with the next save that works.
+live made_up = storage.slot("made-up workshop", made_up_workshop(@today), shows_notice: false)
+live own = storage.slot("own workshop", Workshop {}, shows_notice: false)
 
 // Whoever has begun a workshop of their own comes back to it.
 pub var shelf: Shelf = if @own.value == Workshop {} and not @own.is_unreadable {
@@ -31,6 +34,8 @@ pub var shelf: Shelf = if @own.value == Workshop {} and not @own.is_unreadable {
 live open = if @shelf == :own { @own.value } else { @made_up.value }
 
 pub live is_unreadable = @shelf == :own and @own.is_unreadable
+pub live is_shelf_saved = not (if @shelf == :own { @own.has_failed } else { @made_up.has_failed })
+pub live has_unsaved_changes = @own.has_failed or @made_up.has_failed
 pub live stock = by_name(@open.stock.by_name.values())
 pub live favorite = @open.favorite
 pub live request = @open.request
@@ -47,6 +52,16 @@ pub fn change(make_change: pure fn(edit Workshop)) { change_on(@shelf, make_chan
 
 fn change_on<E>(chosen: Shelf, make_change: pure fn(edit Workshop) fails E) fails E {
   if chosen == :own { @own.change(make_change) } else { @made_up.change(make_change) }
+}
+
+pub fn save_again() {
+  if @own.has_failed {
+    @own.change(_ => {})
+  }
+
+  if @made_up.has_failed {
+    @made_up.change(_ => {})
+  }
 }
 
 pub fn reset_made_up() { @made_up.set(made_up_workshop(@today)) }
@@ -69,7 +84,8 @@ pub action remove_billet(billet: Billet) {
   // The other shelf may be showing by the time that Undo is pressed.
   taken_from = @shelf
   change(it => it.stock.remove(billet.name))
-  if await toasts.show_with_button("Removed {billet.name}.", "Undo") {
+  caveat = if @is_shelf_saved { "" } else { ", but only until this page is closed" }
+  if await toasts.show_with_button("Removed {billet.name}{caveat}.", "Undo") {
     change_on(taken_from, it => it.stock.save(billet, none)) catch _ {
       toasts.show(
         "Another billet is now called {billet.name}, so it wasn't put back.",
@@ -92,4 +108,10 @@ task follow_the_date {
     await sleep(1m)
     @today = local_today()
   }
+}
+
+task guard_unsaved_changes {
+  run while @has_unsaved_changes
+
+  await router.ask_before_leaving("Leave, and lose the changes that couldn't be saved?")
 }

@@ -50,7 +50,11 @@ view BilletForm(original: Billet) {
     }
 
     @editing = none
-    toasts.show("Saved {billet.name}: {bench.assess(billet).standing().label.lower_ascii()}.")
+    if bench.is_shelf_saved {
+      toasts.show("Saved {billet.name}: {bench.assess(billet).standing().label.lower_ascii()}.")
+    } else {
+      toasts.show("{billet.name} couldn't be saved.", kind: :error)
+    }
   }
 
   fn refuse_name(why: Str) {

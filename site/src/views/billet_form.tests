@@ -111,7 +111,7 @@ test "a removal can be undone" {
   tab = open_tab("/")
   tab.click("VF-03")
   tab.click("Remove")
-  expect finalists(tab)[0] == "VF-07"
+  expect finalists(tab)[0] == "VF-07" and tab.is_visible("Removed VF-03.")
   tab.click("Undo")
   expect finalists(tab)[0] == "VF-03"
 }

@@ -48,7 +48,11 @@ action bring_in(file: File) {
     return refuse("Another tab has just added a billet that it would replace. Try it again.")
   }
 
-  toasts.show("Imported {count}.", kind: :success)
+  if bench.is_shelf_saved {
+    toasts.show("Imported {count}.", kind: :success)
+  } else {
+    toasts.show("The {count} from the file couldn't be saved.", kind: :error)
+  }
 }
 
 fn cautions(replaced: [Text], ignored: [Text]) -> List<Text> {

@@ -1,5 +1,6 @@
 // Moving between the made-up stock and the maker's own.
 import widgets/dialog
+import widgets/toasts
 import ../bench { Shelf }
 
 pub view ShelfSwitch() {
@@ -25,6 +26,27 @@ pub view ShelfNotice() {
     <p class="alert danger" role="alert">
       "The stock saved in this browser couldn't be read, so this one is empty. If you exported a copy, import it under Stock."
     </p>
+  }
+}
+
+// This stays for as long as there's something to lose, whichever stock is showing.
+pub view UnsavedNotice() {
+  if bench.has_unsaved_changes {
+    <div class="alert danger unsaved" role="alert">
+      <p>
+        "Your changes couldn't be saved on this device, and will be lost when this page is closed. The browser's storage may be full. To keep your billets, export them under Stock."
+      </p>
+      <button class="small" on.click={save_again()}>"Try again"</button>
+    </div>
+  }
+}
+
+fn save_again() {
+  bench.save_again()
+  if bench.has_unsaved_changes {
+    toasts.show("They still couldn't be saved.", kind: :error)
+  } else {
+    toasts.show("Your changes are saved.", kind: :success)
   }
 }
 

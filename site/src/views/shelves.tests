@@ -1,5 +1,5 @@
-import test_tabs { css, open_tab }
-import ./helpers { begin_billet, fill, fill_strip, finalists }
+import test_tabs { BrowserTab, css, open_tab }
+import ./helpers { begin_billet, fill, fill_strip, finalists, import_text }
 
 with test_tabs
 
@@ -61,4 +61,91 @@ test "a damaged save is reported, and isn't passed off as an empty stock" {
   tab.store(:local, "own workshop", `{"stock":{"by_name":{"A":{"name":"B","form":"wedge"}}}}`)
   tab.reload()
   expect tab.has_text(css(".alert.danger"), "couldn't be read")
+}
+
+fn is_warned(tab: BrowserTab) -> Bool { tab.count(css(".unsaved")) == 1 }
+
+test "a billet isn't called saved while the storage is full, and leaving asks first" {
+  for shelf in ["Made-up stock", "My stock"] {
+    tab = open_tab("/", browser: shelf)
+    tab.click(shelf)
+    tab.set_storage_full(true)
+    expect not is_warned(tab)
+    begin_billet(tab, "T")
+    tab.click("Save")
+    expect tab.is_visible("T couldn't be saved.") and not tab.screen().contains("Saved T")
+    expect is_warned(tab)
+
+    tab.reload()
+    expect tab.browser_messages() == ["Leave site?"]
+  }
+}
+
+test "what couldn't be saved can be exported, and is saved once there's room" {
+  tab = open_tab("/")
+  tab.click("My stock")
+  tab.set_storage_full(true)
+  begin_billet(tab, "T")
+  tab.click("Save")
+  tab.click("Stock")
+  tab.click("Export as CSV")
+  expect tab.downloads()[0].text().lines()[1] == "T,,wedge,2015-01-01,450,125,48,22,300,25,3,9,188"
+
+  tab.click("Made-up stock")
+  tab.click("Try again")
+  expect tab.is_visible("They still couldn't be saved.") and is_warned(tab)
+  tab.set_storage_full(false)
+  tab.click("Try again")
+  expect tab.is_visible("Your changes are saved.") and not is_warned(tab)
+  tab.reload()
+  expect tab.texts(css(".no_estimate .name")) == ["T"] and tab.browser_messages().is_empty()
+}
+
+test "the next save that works takes in the one that didn't" {
+  tab = open_tab("/")
+  tab.set_storage_full(true)
+  begin_billet(tab, "T")
+  tab.click("Save")
+  tab.set_storage_full(false)
+  begin_billet(tab, "U")
+  tab.click("Save")
+  expect tab.is_visible("Saved U: shortlisted.") and not is_warned(tab)
+  tab.reload()
+  expect finalists(tab)[6..8] == ["T", "U"]
+}
+
+test "an import isn't called done while the storage is full" {
+  tab = open_tab("/")
+  tab.click("Stock")
+  tab.set_storage_full(true)
+  import_text(tab, "name,form\nA,wedge\nB,pair")
+  expect tab.is_visible("The 2 billets from the file couldn't be saved.") and is_warned(tab)
+  expect not tab.screen().contains("Imported")
+}
+
+test "a removal, a setting and the favorite are warned of too while the storage is full" {
+  tabs = ["removal", "setting", "favorite"].map(name => open_tab("/", browser: name))
+  for tab in tabs { tab.set_storage_full(true) }
+  tabs[0].click("VF-03")
+  tabs[0].click("Remove")
+  expect tabs[0].is_visible("Removed VF-03, but only until this page is closed.")
+  tabs[1].click("Viola")
+  tabs[2].click("Edit the favorite")
+  tabs[2].type("Top weight", "70")
+  tabs[2].click("Save")
+  for tab in tabs { expect is_warned(tab) }
+}
+
+test "trying again never erases what another tab saved in the meantime" {
+  (first, second) = (open_tab("/"), open_tab("/"))
+  first.set_storage_full(true)
+  begin_billet(first, "T")
+  first.click("Save")
+  first.set_storage_full(false)
+  begin_billet(second, "U")
+  second.click("Save")
+  first.click("Try again")
+  expect first.is_visible("They still couldn't be saved.") and is_warned(first)
+  second.reload()
+  expect finalists(second).has("U")
 }
