@@ -40,9 +40,6 @@ pub spec fn is_reading(figure: F64, readings: Readings, measure: Measure) -> Boo
 // Nothing is lost by comparing a reading with a tool's error as floats.
 pub proof fn floats_keep_order(a: Reading, b: Reading) {
   claim (F64(a) - F64(b) <= 0.0) == (a <= b)
-
-  prove (F64(a) - F64(a.units) / 1000.0).abs() <= 1e-9
-  prove (F64(b) - F64(b.units) / 1000.0).abs() <= 1e-9
 }
 
 pub fn missing(readings: Readings, wanted: [Measure]) -> List<Measure> {

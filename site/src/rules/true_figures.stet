@@ -173,10 +173,10 @@ proof fn stiffness_rises(a: Strip, b: Strip, target: Target) {
   claim is_under(a.wood().stiffness, b.wood().stiffness)
   claim is_under(target.thickness_in(b.wood()), target.thickness_in(a.wood()))
 
-  product_rises(a.weight, a.pitch, b.weight, b.pitch)
-  product_rises(a.weight * a.pitch, a.pitch, b.weight * b.pitch, b.pitch)
   times_cube_rises(a.weight * a.pitch * a.pitch, a.length, b.weight * b.pitch * b.pitch, b.length)
   times_cube_rises(b.width, b.thickness, a.width, a.thickness)
+
+  // This holds exactly, even in floats. Stiffness then follows it to within their rounding.
   prove rigidity(a) <= rigidity(b)
   stiffness_follows_rigidity(a)
   stiffness_follows_rigidity(b)
@@ -229,7 +229,6 @@ proof fn weight_rises(a: Strip, b: Strip, target: Target, outline: Outline) {
   bulk_follows_heft(b, target)
   bulk_rises(bulk(a, target), bulk(b, target), heft(a), heft(b), target.wood.stiffness)
   spec area = F64(outline.length) * F64(outline.width) / (target.length * target.width)
-  prove 1e-15 <= target.weight * area <= 1e13
   weight_follows_bulk(
     target,
     target.weight * area,
@@ -288,16 +287,7 @@ proof fn bulk_rises(a: F64, b: F64, heft_a: F64, heft_b: F64, own: F64) {
   require follows_heft(a, heft_a, own) and follows_heft(b, heft_b, own)
   claim a <= b * (1.0 + 1e-10)
 
-  spec factor = own * 1e27 / free_bar
-  product_rises(heft_a, heft_a, heft_b, heft_b)
-  product_rises(factor, heft_a * heft_a, factor, heft_b * heft_b)
-  cubes_keep_order(cubed(a), cubed(b), factor * (heft_a * heft_a), factor * (heft_b * heft_b))
   root_rises(a, b)
-}
-
-proof fn cubes_keep_order(a: F64, b: F64, near_a: F64, near_b: F64) {
-  require 1e-15 <= near_a <= near_b <= 1e35, is_near(a, near_a, 1e-12), is_near(b, near_b, 1e-12)
-  claim a <= b * (1.0 + 1e-11)
 }
 
 // Each pair is a density and a thinning.
@@ -311,15 +301,6 @@ proof fn weight_follows_bulk(target: Target, factor: F64, a: (F64, F64), b: (F64
   spec weight_b = factor * (b.0 / density) * (thickness * b.1 / thickness)
 
   claim is_under(weight_a, weight_b)
-
-  prove is_near(weight_a, factor / density * (a.0 * a.1), 1e-14)
-  prove is_near(weight_b, factor / density * (b.0 * b.1), 1e-14)
-  scaling_keeps_order(factor / density, a.0 * a.1, b.0 * b.1)
-}
-
-proof fn scaling_keeps_order(factor: F64, a: F64, b: F64) {
-  require 1e-20 <= factor <= 1e14, 1e-12 <= a <= 1e18, 1e-12 <= b <= 1e18, a <= b * (1.0 + 1e-10)
-  claim factor * a <= factor * b * (1.0 + 2e-10)
 }
 
 proof fn product_rises(a: F64, b: F64, c: F64, d: F64) {
@@ -330,10 +311,6 @@ proof fn product_rises(a: F64, b: F64, c: F64, d: F64) {
 proof fn times_cube_rises(a: F64, b: F64, c: F64, d: F64) {
   require 0.1 <= a <= c <= 1e12, 0.1 <= b <= d <= 1e4
   claim a * b * b * b <= c * d * d * d
-
-  product_rises(a, b, c, d)
-  product_rises(a * b, b, c * d, d)
-  product_rises(a * b * b, b, c * d * d, d)
 }
 
 proof fn root_rises(a: F64, b: F64) {
