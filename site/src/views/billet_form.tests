@@ -189,3 +189,14 @@ test "a billet with several faults is told of them all" {
       + "It will have had its 5 years on Mar 1, 2029. Not measured: strip width and ringing pitch.",
   ]
 }
+
+test "Undo doesn't replace a billet that has since taken the name" {
+  tab = open_tab("/")
+  tab.click("VF-03")
+  tab.click("Remove")
+  begin_billet(tab, "VF-03")
+  tab.click("Save")
+  tab.click("Undo")
+  expect tab.is_visible("Another billet is now called VF-03, so it wasn't put back.")
+  expect finalists(tab)[5] == "VF-03" and tab.texts(css(".finalist .weight b"))[5] == "66.8 g"
+}
