@@ -16,30 +16,52 @@ the top drawn on it. **How it works** has the formulas, and what they leave out.
 
 ## The rules, and what's proved
 
-The claims are in site/src/rules. They're about those functions, and not about what's drawn.
+The claims are in site/src/rules. They're about those functions, and not about what's drawn, or about
+which values the page passes to them. They also say nothing of a call that panics. That no readings
+make an estimate panic is only tested, and that a range's ends are in order is checked at run time.
 
 - **A billet is listed only if the top fits after trimming.** That's proved for the length, the width,
   and the arch at every place across a tapered billet, for the arch's shape given below.
 - **It's listed only if it has seasoned for the full time.** It's proved that the anniversary has
   come, and that it has had at least 365 days for each year. Finding today's date is only tested.
 - **Nothing missing is filled in.** It's proved that a listed billet has all nine measurements and a
-  date, that a blank field is never read as a number, and that the favorite gives nothing to match
-  until all of its figures are in. Blank cells in a CSV file, and keeping the made-up workshop apart
-  from your own, are only tested.
-- **Overlapping ranges are too close to call.** It's proved that a finalist's rivals are exactly those
-  whose weight ranges overlap or touch its own, and that the order of any other pair holds wherever in
-  their ranges the real weights lie.
-- **The list is complete and in order.** It's proved that the lightest estimate comes first, that each
-  billet is either listed or left out, once, and that one which meets the rules is left out only if it
-  has no estimate. When it has one is only tested: it needs a favorite, and readings that are larger
-  than their tools' errors.
-- **Saving a billet from the form never loses or changes another.** That's proved of the stock. An
-  import does replace billets of the same name, and it's tested that it asks first.
+  date, that a blank field or CSV cell is never read as a number, and that the favorite gives nothing
+  to match until all of its figures are in. Keeping the made-up workshop apart from your own is only
+  tested.
+- **The number that's typed is the number that's used.** It's proved that both forms accept every valid
+  number and keep it exactly, that a CSV row keeps the number in each measurement's cell, and that the
+  fit, the estimate and the favorite are made from those numbers. Splitting a file into cells, spotting
+  a comma that could mean thousands, and writing a number back to a form or a file are only tested.
+- **A range holds the true figure.** That's proved of density, stiffness, thickness and weight, for any
+  errors within the tools' limits, and after the range is rounded outward. "True" means what the page's
+  formulas give for the strip's real sizes, and the formulas are only tested, against worked examples.
+  The proof takes the library's cube root on trust, which is tested. It covers a strip that, errors and
+  all, is within 10–2000 × 1–200 × 0.1–100 mm, 0.1–1000 g and 10–10,000 Hz, and a favorite within
+  limits as generous (true_figures.stet). Beyond those it's proved only for errors that are all at their
+  limits, and tested for the rest. That a range is no wider than it need be is only tested.
+- **Overlapping ranges are too close to call.** It's proved that the names given as a finalist's rivals
+  are exactly those whose weight ranges overlap or touch its own, and that the order of any other pair
+  holds wherever in their ranges the real weights lie. The page names the first few and counts the rest.
+- **A billet is called a match only if its measurements allow the favorite's wood.** One set of errors,
+  each within its tool's limit, has to give both her density and her stiffness. It's proved that a
+  match has her density, her stiffness and her top's weight within its plotted ranges, and that "None
+  is a match" is said only if no finalist passes the check for one. That the check passes just when
+  there is such a set of errors is only tested, and so is which billet is nearest.
+- **The list is complete and in order.** It's proved that the lightest estimate comes first, and that
+  each billet is either listed or left out, once. It's also proved that one which meets the rules is
+  listed just when there's a favorite, and each of its strip's readings is larger than its tool's error.
+- **The reason for leaving a billet out is true.** It's proved that there's always a reason, that each
+  one is true, with its figures and its date, that so is the heading that it's under, and that every
+  missing measurement is named. Putting the reasons into words is only tested.
+- **Saving, removing or importing billets never loses or changes another.** That's proved of the stock,
+  as is that an import replaces only the billets that it was allowed to. That the page asks for that
+  first, and leaves the favorite and the settings alone, is only tested.
+- **Nothing is called saved unless the browser stored it.** If its storage is full, the change stays on
+  the page, where the stock can still be exported. A warning shows until a save works, and the browser
+  asks before the page is closed. All of that is only tested.
 
-The physics is only tested, against worked examples. So is the rule that a range holds the true figure
-when the tools err within their limits, which is tried on generated readings. Page tests read back the
-figures, plots and drawings, and go through the forms, the files, saving and two tabs at once. They
-press the button that plays a pitch, but nothing checks the sound.
+Page tests read back the figures, plots and drawings, and go through the forms, the files, saving and
+two tabs at once. They press the button that plays a pitch, but nothing checks the sound.
 
 ## Where the brief was silent
 
@@ -55,14 +77,18 @@ press the button that plays a pitch, but nothing checks the sound.
   no date isn't listed even at 0 years, and dates before 1500 are refused as typing mistakes.
 - Figures that aren't like spruce are ranked, with a warning.
 - The outline, trimming and tool errors start at usual values, which can all be changed at the side.
-- If two tabs edit the same billet, the later save wins.
+- If two tabs edit the same billet, the later save wins. A tab whose save failed can't save again once
+  another tab has saved, so export its stock and reload it.
+- The favorite's form keeps what was typed for the source that isn't chosen, unless it can't be read.
+- An import asks before it skips a column whose heading is unknown, or that has entries and no heading.
 
 ## The code
 
 In site/src, rules/ has the rules, bench.stet the page's state, drawing/ the geometry of the pictures,
-and views/ the screens.
+and views/ the screens. rules/true_figures.stet is all proof, and never runs.
 
 It uses Stet's look, data table, dialogs, tabs, toasts, tooltips, icons and file button. The finalists
 aren't in extra/data_table, because they're a plot on one axis whose order mustn't be changed. The
 table's grid is left out because a billet is checked as a whole in its form, extra/zoomable because the
-drawings have no fine detail, and extra/undo because a toast's Undo is enough for a removal.
+drawings have no fine detail, and extra/undo because a toast's Undo is enough for a removal. The
+storage's own notice of a failed save is replaced, since it can be dismissed and has no way to try again.
