@@ -200,3 +200,10 @@ test "Undo doesn't replace a billet that has since taken the name" {
   expect tab.is_visible("Another billet is now called VF-03, so it wasn't put back.")
   expect finalists(tab)[5] == "VF-03" and tab.texts(css(".finalist .weight b"))[5] == "66.8 g"
 }
+
+test "a reload asks before it throws away a half-filled form" {
+  tab = open_tab("/")
+  begin_billet(tab, "New")
+  tab.reload()
+  expect tab.browser_messages() == ["Leave site?"]
+}
