@@ -61,3 +61,70 @@ test "no order of clicks and keys breaks the page" {
   set_time_limit(120s)
   open_tab("/").run_random_steps(150)
 }
+
+type Opening = new_billet | stocked_billet | favorite
+type Exit = cancel | escape | reload
+
+fn open_form(tab: BrowserTab, opening: Opening) {
+  match opening {
+    :new_billet => tab.click("Add billet")
+    :stocked_billet => {
+      tab.click("RI-15")
+      tab.click("Edit")
+    }
+    :favorite => tab.click("Edit the favorite")
+  }
+}
+
+const other_source = "I have a strip from its offcuts"
+
+fn field_names(opening: Opening) -> List<Text> {
+  if opening != :favorite {
+    return ["Name", "Origin", "Form", "Cut on"] + billet_measures.map(it => "{it.label}")
+  }
+
+  ["Name", other_source, "Density", "Stiffness"] + billets.top_measures.map(it => "{it.label}")
+}
+
+fn change_field(tab: BrowserTab, name: Str) {
+  match name {
+    "Form" => tab.type(name, "pair")
+    "Cut on" => tab.type(name, "2001-01-01")
+    else => if name == other_source { tab.click(name) } else { tab.type(name, "7") }
+  }
+}
+
+// Leaves the form, agreeing to any question, and returns whether there was one.
+fn is_asked_on_leaving(tab: BrowserTab, exit: Exit) -> Bool {
+  earlier = tab.browser_messages().size
+  match exit {
+    :cancel => tab.click("Cancel")
+    :escape => tab.press("escape")
+    :reload => tab.reload()
+  }
+
+  if not tab.is_visible("Discard") { return tab.browser_messages().size > earlier }
+  tab.click("Discard")
+  true
+}
+
+test "every way out of every form asks first, just when it would lose an entry" {
+  set_time_limit(120s)
+  tab = open_tab("/")
+  for opening in Opening.all {
+    names = field_names(opening)
+    for exit in Exit.all {
+      open_form(tab, opening)
+      expect tab.count(css("dialog input:not(:checked), dialog select")) == names.size
+      expect not is_asked_on_leaving(tab, exit)
+      for name in names {
+        open_form(tab, opening)
+        change_field(tab, name)
+        expect is_asked_on_leaving(tab, exit)
+      }
+
+      // Once the form has gone, there's nothing left to ask about.
+      expect not is_asked_on_leaving(tab, :reload)
+    }
+  }
+}
