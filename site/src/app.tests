@@ -69,7 +69,7 @@ fn open_form(tab: BrowserTab, opening: Opening) {
   match opening {
     :new_billet => tab.click("Add billet")
     :stocked_billet => {
-      tab.click("RI-15")
+      tab.click("A")
       tab.click("Edit")
     }
     :favorite => tab.click("Edit the favorite")
@@ -110,21 +110,17 @@ fn is_asked_on_leaving(tab: BrowserTab, exit: Exit) -> Bool {
 
 test "every way out of every form asks first, just when it would lose an entry" {
   set_time_limit(120s)
-  tab = open_tab("/")
-  for opening in Opening.all {
-    names = field_names(opening)
-    for exit in Exit.all {
-      open_form(tab, opening)
-      expect tab.count(css("dialog input:not(:checked), dialog select")) == names.size
-      expect not is_asked_on_leaving(tab, exit)
-      for name in names {
-        open_form(tab, opening)
-        change_field(tab, name)
-        expect is_asked_on_leaving(tab, exit)
-      }
-
-      // Once the form has gone, there's nothing left to ask about.
-      expect not is_asked_on_leaving(tab, :reload)
-    }
+  (opening, exit) = (each(Opening.all), each(Exit.all))
+  (tab, names) = (open_with([good_billet("A")]), field_names(opening))
+  open_form(tab, opening)
+  expect tab.count(css("dialog input:not(:checked), dialog select")) == names.size
+  expect not is_asked_on_leaving(tab, exit)
+  for name in names {
+    open_form(tab, opening)
+    change_field(tab, name)
+    expect is_asked_on_leaving(tab, exit)
   }
+
+  // Once the form has gone, there's nothing left to ask about.
+  expect not is_asked_on_leaving(tab, :reload)
 }

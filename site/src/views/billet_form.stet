@@ -1,12 +1,12 @@
 // The dialog for adding a billet or changing one.
 import unicode
-import widgets/dialog
 import widgets/toasts
 import ../bench
 import ../rules/billets { Billet, billet_measures }
 import ../rules/fit { Form }
 import ../rules/readings
 import ../rules/wood
+import ./editor { Editor }
 import ./measure_fields { MeasureFields, StripPreview, focus_first_mistake }
 import ./words
 
@@ -30,6 +30,7 @@ view BilletForm(original: Billet) {
 
   live is_new = original.name.is_empty()
   live title = if @is_new { "Add a billet" } else { "Edit {original.name}" }
+  live is_changed = @draft != original or @typed != readings.typed_from(original.readings)
 
   fn save() {
     @is_checked = true
@@ -62,49 +63,31 @@ view BilletForm(original: Billet) {
     Window.focus("billet-name")
   }
 
-  action close() {
-    skip if running
-
-    is_changed = @draft != original or @typed != readings.typed_from(original.readings)
-    if is_changed and not await measure_fields.confirm_discard() { return }
-    @editing = none
-  }
-
-  <dialog.AlertDialog class="editor" aria-label={@title} on.close={close()}>
-    <form on.submit={save()}>
-      <hgroup>
-        <h2>{@title}</h2>
-        <p>
-          "Leave blank whatever you haven't measured. The billet waits off the shortlist until you have."
-        </p>
-      </hgroup>
-      if bench.shelf == :made_up and @is_new {
-        <p class="alert warning">
-          "This goes in the made-up stock. For real wood, switch to My stock first."
-        </p>
-      }
-      <Identity draft={edit @draft} name_problem={@name_problem}/>
-      <fieldset>
-        <legend>"The billet"</legend>
-        <small>{size_hint(@draft.form)}</small>
-        <MeasureFields
-          measures={billets.size_measures}
-          typed={edit @typed}
-          is_checked={@is_checked}
-        />
-      </fieldset>
-      <fieldset>
-        <legend>"Its test strip"</legend>
-        <small>{words.strip_hint}</small>
-        <MeasureFields measures={wood.strip_measures} typed={edit @typed} is_checked={@is_checked}/>
-        <StripPreview typed={@typed}/>
-      </fieldset>
-      <footer>
-        <button type="button" on.click={close()}>"Cancel"</button>
-        <button class="primary">"Save"</button>
-      </footer>
-    </form>
-  </dialog.AlertDialog>
+  <Editor title={@title} is_changed={@is_changed} on.save={save()} on.close={@editing = none}>
+    <hgroup>
+      <h2>{@title}</h2>
+      <p>
+        "Leave blank whatever you haven't measured. The billet waits off the shortlist until you have."
+      </p>
+    </hgroup>
+    if bench.shelf == :made_up and @is_new {
+      <p class="alert warning">
+        "This goes in the made-up stock. For real wood, switch to My stock first."
+      </p>
+    }
+    <Identity draft={edit @draft} name_problem={@name_problem}/>
+    <fieldset>
+      <legend>"The billet"</legend>
+      <small>{size_hint(@draft.form)}</small>
+      <MeasureFields measures={billets.size_measures} typed={edit @typed} is_checked={@is_checked}/>
+    </fieldset>
+    <fieldset>
+      <legend>"Its test strip"</legend>
+      <small>{words.strip_hint}</small>
+      <MeasureFields measures={wood.strip_measures} typed={edit @typed} is_checked={@is_checked}/>
+      <StripPreview typed={@typed}/>
+    </fieldset>
+  </Editor>
 }
 
 view Identity(edit draft: Billet, name_problem: Text?) {

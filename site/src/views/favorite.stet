@@ -1,11 +1,11 @@
 // The favorite instrument: its card beside the shortlist, and the dialog for describing it.
 import unicode
-import widgets/dialog
 import ../bench
 import ../rules/billets { Favorite, Source, top_measures }
 import ../rules/readings
 import ../rules/wood { Target }
-import ./measure_fields { MeasureFields, StripPreview, confirm_discard, focus_first_mistake }
+import ./editor { Editor }
+import ./measure_fields { MeasureFields, StripPreview, focus_first_mistake }
 import ./reasons
 import ./words
 
@@ -61,6 +61,8 @@ view FavoriteForm() {
   var typed = readings.typed_from(bench.favorite.readings)
   var is_checked = false
 
+  live is_changed = @draft != @original or @typed != readings.typed_from(@original.readings)
+
   fn save() {
     @is_checked = true
     entered = billets.read_favorite(@typed, @draft.source) catch _ {
@@ -72,61 +74,52 @@ view FavoriteForm() {
     @is_editing = false
   }
 
-  action close() {
-    skip if running
-
-    is_changed = @draft != @original or @typed != readings.typed_from(@original.readings)
-    if is_changed and not await confirm_discard() { return }
-    @is_editing = false
-  }
-
-  <dialog.AlertDialog class="editor" aria-label="Your favorite instrument" on.close={close()}>
-    <form on.submit={save()}>
-      <hgroup>
-        <h2>"Your favorite instrument"</h2>
-        <p>"Every billet is thinned, on paper, until it's as stiff as this top."</p>
-      </hgroup>
-      <label>"Name" <input autocomplete="off" autofocus value={edit @draft.name}/></label>
-      <fieldset>
-        <legend>"Its top"</legend>
-        <small>
-          "Give its width at the lower bout, its average thickness, and its weight without the bass bar."
-        </small>
-        <MeasureFields measures={top_measures} typed={edit @typed} is_checked={@is_checked}/>
-      </fieldset>
-      <fieldset>
-        <legend>"Its wood"</legend>
-        <div class="row">
-          for source in Source.all {
-            <label>
-              <input
-                type="radio"
-                name="source"
-                checked={@draft.source == source}
-                on.change={@draft.source = source}
-              />
-              {source_label(source)}
-            </label>
-          }
-        </div>
-        <small>
-          if @draft.source == :offcut {
-            {words.strip_hint}
-          } else {
-            "Stiffness is Young's modulus along the grain."
-          }
-        </small>
-        <MeasureFields
-          measures={@draft.source.measures()}
-          typed={edit @typed}
-          is_checked={@is_checked}
-        />
-        if @draft.source == :offcut { <StripPreview typed={@typed}/> }
-      </fieldset>
-      <footer>
-        <button type="button" on.click={close()}>"Cancel"</button>
-        <button class="primary">"Save"</button>
-      </footer>
-    </form>
-  </dialog.AlertDialog>
+  <Editor
+    title="Your favorite instrument"
+    is_changed={@is_changed}
+    on.save={save()}
+    on.close={@is_editing = false}
+  >
+    <hgroup>
+      <h2>"Your favorite instrument"</h2>
+      <p>"Every billet is thinned, on paper, until it's as stiff as this top."</p>
+    </hgroup>
+    <label>"Name" <input autocomplete="off" autofocus value={edit @draft.name}/></label>
+    <fieldset>
+      <legend>"Its top"</legend>
+      <small>
+        "Give its width at the lower bout, its average thickness, and its weight without the bass bar."
+      </small>
+      <MeasureFields measures={top_measures} typed={edit @typed} is_checked={@is_checked}/>
+    </fieldset>
+    <fieldset>
+      <legend>"Its wood"</legend>
+      <div class="row">
+        for source in Source.all {
+          <label>
+            <input
+              type="radio"
+              name="source"
+              checked={@draft.source == source}
+              on.change={@draft.source = source}
+            />
+            {source_label(source)}
+          </label>
+        }
+      </div>
+      <small>
+        if @draft.source == :offcut {
+          {words.strip_hint}
+        } else {
+          "Stiffness is Young's modulus along the grain."
+        }
+      </small>
+      <MeasureFields
+        measures={@draft.source.measures()}
+        typed={edit @typed}
+        is_checked={@is_checked}
+      />
+      if @draft.source == :offcut { <StripPreview typed={@typed}/> }
+    </fieldset>
+  </Editor>
 }

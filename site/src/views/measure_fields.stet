@@ -1,5 +1,4 @@
 // The fields for a group of measurements, which the billet's and the favorite's forms share.
-import widgets/dialog
 import ../rules/readings { Measure, Typed }
 import ../rules/wood
 import ./ringing { RingButton }
@@ -56,13 +55,4 @@ pub view StripPreview(typed: Typed) {
 
 fn strip_in(typed: Typed) -> wood.Strip? {
   wood.strip_of(readings.read_all(typed, wood.strip_measures) catch _ { return none })
-}
-
-pub fn confirm_discard() -> Bool {
-  await dialog.confirm(
-    "Discard what you've entered?",
-    accept: "Discard",
-    decline: "Keep editing",
-    is_destructive: true,
-  )
 }
