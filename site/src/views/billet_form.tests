@@ -1,4 +1,4 @@
-import test_tabs { css, open_tab }
+import test_tabs { BrowserTab, css, open_tab }
 import ./helpers { begin_billet, fill, finalists }
 
 with test_tabs
@@ -206,4 +206,28 @@ test "a reload asks before it throws away a half-filled form" {
   begin_billet(tab, "New")
   tab.reload()
   expect tab.browser_messages() == ["Leave site?"]
+}
+
+fn begin_edit(name: Str) -> BrowserTab {
+  tab = open_tab("/")
+  tab.click(name)
+  tab.click("Edit")
+  tab
+}
+
+test "a form that was left open doesn't erase a measurement that another tab has saved since" {
+  (first, second) = (begin_edit("RI-15"), begin_edit("RI-15"))
+  second.type("Ringing pitch", "190")
+  second.click("Save")
+  first.type("Origin", "Jura")
+  first.click("Save")
+  expect finalists(second).has("RI-15")
+}
+
+test "nor does it bring back a billet that another tab has renamed" {
+  (first, second) = (begin_edit("RI-15"), begin_edit("RI-15"))
+  second.type("Name", "RI-16")
+  second.click("Save")
+  first.click("Save")
+  expect second.is_visible("9 finalists of 15")
 }

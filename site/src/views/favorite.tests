@@ -73,3 +73,13 @@ test "what was typed for the other source is still there when it's chosen again"
   tab.click("I know its density and stiffness")
   expect tab.value("Density") == "385" and tab.value("Stiffness") == "12.2"
 }
+
+test "a form that was left open doesn't erase what another tab has saved since" {
+  (first, second) = (open_tab("/"), open_tab("/"))
+  for tab in [first, second] { tab.click("Edit the favorite") }
+  second.type("Top weight", "70")
+  second.click("Save")
+  first.type("Name", "Rosa")
+  first.click("Save")
+  expect second.texts(css(".favorite-card dd"))[0] == "70.0 g"
+}

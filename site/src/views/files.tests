@@ -83,3 +83,19 @@ test "a file that isn't UTF-8 is refused, and its names aren't garbled" {
   expect tab.is_visible("Nothing was imported. Save it as “CSV UTF-8”, and try again.")
   expect tab.is_visible("There are no billets yet.")
 }
+
+test "an import doesn't replace a billet that another tab changes while it's asking" {
+  (first, second) = (open_tab("/"), open_tab("/"))
+  second.click("My stock")
+  begin_billet(second, "A")
+  second.click("Save")
+  first.click("Stock")
+  import_text(first, "name,form\nA,pair")
+  second.click("Stock")
+  second.click("A")
+  second.click("Edit")
+  second.type("Billet length", "460")
+  second.click("Save")
+  first.click("Import")
+  expect second.is_visible("460 × 125 × 48/22")
+}
