@@ -4,8 +4,8 @@ import router
 import storage
 import time { Date }
 import widgets/toasts
-import ./rules/assessment { Assessment }
-import ./rules/billets { Billet }
+import ./rules/assessment { Assessment, Request }
+import ./rules/billets { Billet, Favorite }
 import ./rules/made_up { made_up_workshop }
 import ./rules/ranking
 import ./rules/workshop { Workshop }
@@ -48,7 +48,11 @@ pub fn assess(billet: Billet) -> Assessment { assessment.assess(billet, @request
 
 pub fn show(chosen: Shelf) { @shelf = chosen }
 
-pub fn change(make_change: pure fn(edit Workshop)) { change_on(@shelf, make_change) }
+// A view may change the settings as it likes. The stock and the favorite only change by their
+// rules.
+pub fn change_request(make_change: pure fn(edit Request)) {
+  change_on(@shelf, it => make_change(edit it.request))
+}
 
 fn change_on<E>(chosen: Shelf, make_change: pure fn(edit Workshop) fails E) fails E {
   if chosen == :own { @own.change(make_change) } else { @made_up.change(make_change) }
@@ -66,14 +70,18 @@ pub fn save_again() {
 
 pub fn reset_made_up() { @made_up.set(made_up_workshop(@today)) }
 
-pub fn save_billet(billet: Billet, former_name: Text?) {
-  change_on(@shelf, it => it.stock.save(billet, former_name))
+pub fn save_billet(billet: Billet, former: Billet?) {
+  change_on(@shelf, it => it.stock.save(billet, former))
 }
 
-pub fn owns(name: Str) -> Bool { @own.value.stock.by_name.has(name) }
+pub fn save_favorite(described: Favorite, former: Favorite) {
+  change_on(@shelf, it => it.save_favorite(described, former))
+}
+
+pub fn own_billet(name: Str) -> Billet? { @own.value.stock.by_name.get(name) }
 
 // A file always goes to the maker's own stock, which is then shown.
-pub fn import_billets(imported: [Billet], may_replace: [Text]) {
+pub fn import_billets(imported: [Billet], may_replace: [Billet]) {
   @own.change(it => it.stock.add_all(imported, may_replace))
   @shelf = :own
 }
@@ -83,7 +91,7 @@ pub action remove_billet(billet: Billet) {
 
   // The other shelf may be showing by the time that Undo is pressed.
   taken_from = @shelf
-  change(it => it.stock.remove(billet.name))
+  change_on(@shelf, it => it.stock.remove(billet.name))
   caveat = if @is_shelf_saved { "" } else { ", but only until this page is closed" }
   if await toasts.show_with_button("Removed {billet.name}{caveat}.", "Undo") {
     change_on(taken_from, it => it.stock.save(billet, none)) catch _ {

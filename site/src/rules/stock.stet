@@ -30,12 +30,15 @@ pub fn Stock.remove(edit self, name: Str) {
 }
 
 // Adds the billets of a file. It's refused whole if it would replace one that wasn't agreed to.
-pub fn Stock.add_all(edit self, billets: [Billet], may_replace: [Text]) {
+pub fn Stock.add_all(edit self, billets: [Billet], may_replace: [Billet]) {
   claim fails == any billet in billets {
-    (old @by_name).has(billet.name) and not may_replace.has(billet.name)
+    (old @by_name).get(billet.name) is some(held) and not may_replace.has(held)
   }
 
   claim if fails { identical(self, old self) }
+
+  // Nothing that she wrote down is lost, unless it's just as it was when she agreed to that.
+  claim every name, held in old @by_name { may_replace.has(held) or @by_name.get(name) == held }
 
   // A name that isn't in the file stays as it was, whether or not a billet has it.
   claim every name: Text {
@@ -49,23 +52,33 @@ pub fn Stock.add_all(edit self, billets: [Billet], may_replace: [Text]) {
       or any later in at + 1..billets.size { billets[later].name == billets[at].name }
   }
 
-  if billets.any(it => @by_name.has(it.name) and not may_replace.has(it.name)) { fail NameTaken {} }
+  if billets.any(
+    it => @by_name.has(it.name) and not may_replace.any(held => held.name == it.name)
+  ) {
+    fail NameTaken {}
+  }
+
   for billet in billets { @put(billet) }
 }
 
-// `former_name` is the name of the billet that was being edited, or none for a new one.
-pub fn Stock.save(edit self, billet: Billet, former_name: Text?) {
-  claim fails == ((old @by_name).has(billet.name) and former_name != billet.name)
+// `former` is the billet as it was when its form was opened, or none for a new one.
+pub fn Stock.save(edit self, billet: Billet, former: Billet?) {
+  spec is_taken = (old @by_name).has(billet.name) and former?.name != billet.name
+  spec is_stale = former is some(seen) and (old @by_name).get(seen.name) != seen
+
+  claim fails == (is_taken or is_stale)
   claim if fails { identical(self, old self) } else { @by_name.get(billet.name) == billet }
 
-  // Saving one billet never loses, changes or adds another.
-  claim every name, other in old @by_name { name == former_name or @by_name.get(name) == other }
+  // Nothing that she wrote down is lost or changed, unless it's just what the form began with.
+  claim every name, held in old @by_name { former == held or @by_name.get(name) == held }
+
+  // No other billet is added, and an edit never makes two of one.
   claim every name, _ in @by_name { name == billet.name or (old @by_name).has(name) }
+  claim if succeeds and former is some(seen) {
+    (old @by_name).has(seen.name) and (seen.name == billet.name or not @by_name.has(seen.name))
+  }
 
-  // Nor does a rename leave the billet behind under its old name.
-  claim if succeeds and former_name is some(name) { name == billet.name or not @by_name.has(name) }
-
-  if @by_name.has(billet.name) and former_name != billet.name { fail NameTaken {} }
-  if former_name is some(name) { @remove(name) }
+  if @by_name.has(billet.name) and former?.name != billet.name { fail NameTaken {} }
+  if former is some(seen) { @remove(seen.name) }
   @put(billet)
 }

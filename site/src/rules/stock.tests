@@ -1,50 +1,53 @@
 import ./helpers { good_billet }
-import ./readings { Reading }
 
-// With only three names, steps often meet.
+// With only three names and two versions of each, steps often meet.
 type Name = a | b | c
+data Version { name: Name, is_heavy: Bool }
+
+fn Version.billet(self) -> Billet {
+  good_billet(@name.name, strip_weight: if @is_heavy { 10 } else { 9 })
+}
 
 type Step =
-  | save(Name, Reading, former: Name?)
+  | save(Version, former: Version?)
   | remove(Name)
-  | add_all(List<(Name, Reading)>, agreed: List<Name>)
+  | add_all(List<Version>, agreed: List<Version>)
 
 test "a stock agrees with a plain list" (steps: List<Step>) {
-  var stock = Stock(), model = List<Billet>()
+  var stock = Stock(), model = List<Version>()
   for step in steps {
     match step {
-      :save(name, weight, former) => {
-        billet = good_billet(name.name, strip_weight: weight)
-        former_name = former.map(it => "{it.name}")
-        if former != name and model.any(it => it.name == name.name) {
-          expect stock.save(billet, former_name) fails NameTaken {}
+      :save(saved, former) => {
+        (billet, seen) = (saved.billet(), former.map(it => it.billet()))
+        if former?.name != saved.name and model.any(it => it.name == saved.name) {
+          expect stock.save(billet, seen) fails NameTaken {}
+        } else if former is some(version) and not model.has(version) {
+          expect stock.save(billet, seen) fails _
         } else {
-          stock.save(billet, former_name)
-          model.retain(it => it.name != former_name)
-          model.push(billet)
+          stock.save(billet, seen)
+          model.retain(it => former != it)
+          model.push(saved)
         }
       }
       :remove(name) => {
         stock.remove(name.name)
-        model.retain(it => it.name != name.name)
+        model.retain(it => it.name != name)
       }
       :add_all(rows, agreed) => {
-        billets = rows.map(((name, weight)) => good_billet(name.name, strip_weight: weight))
-        may_replace = agreed.map(it => "{it.name}")
-        if model.any(
-          held => billets.any(it => it.name == held.name) and not may_replace.has(held.name)
-        ) {
+        (billets, may_replace) = (rows.map(it => it.billet()), agreed.map(it => it.billet()))
+        if model.any(held => rows.any(it => it.name == held.name) and not agreed.has(held)) {
           expect stock.add_all(billets, may_replace) fails NameTaken {}
         } else {
           stock.add_all(billets, may_replace)
-          for billet in billets {
-            model.retain(it => it.name != billet.name)
-            model.push(billet)
+          for row in rows {
+            model.retain(it => it.name != row.name)
+            model.push(row)
           }
         }
       }
     }
 
-    expect stock.by_name.values().sorted_by(it => it.name) == model.sorted_by(it => it.name)
+    expect stock.by_name.values().sorted_by(it => it.name)
+      == model.map(it => it.billet()).sorted_by(it => it.name)
   }
 }

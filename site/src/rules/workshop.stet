@@ -12,6 +12,15 @@ pub data Workshop is Json {
   request: Request = usual_request,
 }
 
+// `former` is the favorite as it was when its form was opened.
+pub fn Workshop.save_favorite(edit self, favorite: Favorite, former: Favorite) {
+  // Nothing that she wrote down is lost, unless it's just what the form began with.
+  claim fails == (old @favorite != former)
+  claim identical(self, if fails { old self } else { Workshop { ..old self, favorite } })
+
+  @favorite = favorite
+}
+
 pub table Pattern | label: Str | outline: Outline {
   violin          | "Violin"   | Outline { length: 356, width: 208, arch: 15.5, rim: 4 }
   small_violin    | "¾ violin" | Outline { length: 335, width: 195, arch: 14.5, rim: 3.8 }

@@ -45,8 +45,8 @@ view BilletForm(original: Billet) {
     }
 
     billet = Billet { ..@draft, name, origin: unicode.trim(@draft.origin), readings: entered }
-    former_name: Text? = if @is_new { none } else { original.name }
-    bench.save_billet(billet, former_name) catch _ {
+    former: Billet? = if @is_new { none } else { original }
+    bench.save_billet(billet, former) catch _ {
       return refuse_name("Another billet already has this name.")
     }
 

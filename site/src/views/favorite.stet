@@ -70,7 +70,7 @@ view FavoriteForm() {
     }
 
     favorite = Favorite { ..@draft, name: unicode.trim(@draft.name), readings: entered }
-    bench.change(it => it.favorite = copy favorite)
+    bench.save_favorite(favorite, @original)
     @is_editing = false
   }
 

@@ -33,8 +33,8 @@ action bring_in(file: File) {
   text = await Files.read_text(file) else return refuse("Save it as “CSV UTF-8”, and try again.")
   contents = spreadsheet.read(text) catch problem { return refuse(problem.why) }
   count = contents.billets.size.with_noun("billet", "billets")
-  replaced = contents.billets.map(it => it.name).filter(name => bench.owns(name))
-  warnings = cautions(replaced, contents.ignored)
+  replaced = contents.billets.filter_map(it => bench.own_billet(it.name))
+  warnings = cautions(replaced.map(it => it.name), contents.ignored)
   if not warnings.is_empty()
       and not await dialog.confirm(
         "Import {count}?",

@@ -21,7 +21,7 @@ view OutlineControls() {
       for pattern in Pattern.all {
         <button
           aria-pressed={pattern.outline == @outline}
-          on.click={bench.change(it => it.request.outline = pattern.outline)}
+          on.click={bench.change_request(it => it.outline = pattern.outline)}
         >
           {pattern.label}
         </button>
@@ -31,22 +31,22 @@ view OutlineControls() {
       <PositiveField
         label="Body length"
         current={@outline.length}
-        on.set={bench.change(it => it.request.outline.length = value)}
+        on.set={bench.change_request(it => it.outline.length = value)}
       />
       <PositiveField
         label="Lower bout"
         current={@outline.width}
-        on.set={bench.change(it => it.request.outline.width = value)}
+        on.set={bench.change_request(it => it.outline.width = value)}
       />
       <PositiveField
         label="Arch height"
         current={@outline.arch}
-        on.set={bench.change(it => it.request.outline.arch = value)}
+        on.set={bench.change_request(it => it.outline.arch = value)}
       />
       <PositiveField
         label="Rim thickness"
         current={@outline.rim}
-        on.set={bench.change(it => it.request.outline.rim = value)}
+        on.set={bench.change_request(it => it.outline.rim = value)}
       />
     </div>
   </section>
@@ -55,7 +55,7 @@ view OutlineControls() {
 view SeasoningControl() {
   fn set_years(number: Int) {
     years = Years.of(number) else return
-    bench.change(it => it.request.years = years)
+    bench.change_request(it => it.years = years)
   }
 
   <section>
@@ -82,22 +82,22 @@ view TrimControls() {
       <NumberField
         label="Off each end"
         current={@trim.ends}
-        on.set={bench.change(it => it.request.trim.ends = value)}
+        on.set={bench.change_request(it => it.trim.ends = value)}
       />
       <NumberField
         label="Off each edge"
         current={@trim.edges}
-        on.set={bench.change(it => it.request.trim.edges = value)}
+        on.set={bench.change_request(it => it.trim.edges = value)}
       />
       <NumberField
         label="Planed off"
         current={@trim.faces}
-        on.set={bench.change(it => it.request.trim.faces = value)}
+        on.set={bench.change_request(it => it.trim.faces = value)}
       />
       <NumberField
         label="Saw kerf"
         current={@trim.kerf}
-        on.set={bench.change(it => it.request.trim.kerf = value)}
+        on.set={bench.change_request(it => it.trim.kerf = value)}
       />
     </div>
     <small>"Planing comes off the thickness of each half. Only a wedge loses the kerf."</small>
@@ -113,24 +113,24 @@ view ToolControls() {
       <PositiveField
         label="Ruler ±"
         current={@tools.ruler}
-        on.set={bench.change(it => it.request.tools.ruler = value)}
+        on.set={bench.change_request(it => it.tools.ruler = value)}
       />
       <PositiveField
         label="Calipers ±"
         current={@tools.calipers}
-        on.set={bench.change(it => it.request.tools.calipers = value)}
+        on.set={bench.change_request(it => it.tools.calipers = value)}
       />
       <PositiveField
         label="Scale ±"
         unit="g"
         current={@tools.scale}
-        on.set={bench.change(it => it.request.tools.scale = value)}
+        on.set={bench.change_request(it => it.tools.scale = value)}
       />
       <PositiveField
         label="Tuner ±"
         unit="Hz"
         current={@tools.tuner}
-        on.set={bench.change(it => it.request.tools.tuner = value)}
+        on.set={bench.change_request(it => it.tools.tuner = value)}
       />
     </div>
     <small>
