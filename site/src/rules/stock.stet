@@ -4,6 +4,9 @@ import ./billets { Billet }
 
 pub data NameTaken {}
 
+// The billet isn't as it was when its form was opened. `now` is none if it was removed or renamed.
+pub data BilletChanged { now: Billet? }
+
 pub type Stock { pub readonly by_name: Map<Text, Billet> = Map() }
   claim every name, billet in @by_name { billet.name == name }
 
@@ -52,9 +55,7 @@ pub fn Stock.add_all(edit self, billets: [Billet], may_replace: [Billet]) {
       or any later in at + 1..billets.size { billets[later].name == billets[at].name }
   }
 
-  if billets.any(
-    it => @by_name.has(it.name) and not may_replace.any(held => held.name == it.name)
-  ) {
+  if billets.any(it => @by_name.get(it.name) is some(held) and not may_replace.has(held)) {
     fail NameTaken {}
   }
 
@@ -79,6 +80,10 @@ pub fn Stock.save(edit self, billet: Billet, former: Billet?) {
   }
 
   if @by_name.has(billet.name) and former?.name != billet.name { fail NameTaken {} }
-  if former is some(seen) { @remove(seen.name) }
+  if former is some(seen) {
+    if @by_name.get(seen.name) != seen { fail BilletChanged { now: @by_name.get(seen.name) } }
+    @remove(seen.name)
+  }
+
   @put(billet)
 }

@@ -22,7 +22,7 @@ test "a stock agrees with a plain list" (steps: List<Step>) {
         if former?.name != saved.name and model.any(it => it.name == saved.name) {
           expect stock.save(billet, seen) fails NameTaken {}
         } else if former is some(version) and not model.has(version) {
-          expect stock.save(billet, seen) fails _
+          expect stock.save(billet, seen) fails BilletChanged { .. }
         } else {
           stock.save(billet, seen)
           model.retain(it => former != it)

@@ -12,12 +12,15 @@ pub data Workshop is Json {
   request: Request = usual_request,
 }
 
+pub data FavoriteChanged { now: Favorite }
+
 // `former` is the favorite as it was when its form was opened.
 pub fn Workshop.save_favorite(edit self, favorite: Favorite, former: Favorite) {
   // Nothing that she wrote down is lost, unless it's just what the form began with.
   claim fails == (old @favorite != former)
   claim identical(self, if fails { old self } else { Workshop { ..old self, favorite } })
 
+  if @favorite != former { fail FavoriteChanged { now: copy @favorite } }
   @favorite = favorite
 }
 

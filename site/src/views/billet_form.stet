@@ -1,10 +1,12 @@
 // The dialog for adding a billet or changing one.
 import unicode
+import widgets/dialog
 import widgets/toasts
 import ../bench
 import ../rules/billets { Billet, billet_measures }
 import ../rules/fit { Form }
 import ../rules/readings
+import ../rules/stock { BilletChanged, NameTaken }
 import ../rules/wood
 import ./editor { Editor }
 import ./measure_fields { MeasureFields, StripPreview, focus_first_mistake }
@@ -32,7 +34,9 @@ view BilletForm(original: Billet) {
   live title = if @is_new { "Add a billet" } else { "Edit {original.name}" }
   live is_changed = @draft != original or @typed != readings.typed_from(original.readings)
 
-  fn save() {
+  action save() {
+    skip if running
+
     @is_checked = true
     @name_problem = none
     name = unicode.trim(@draft.name)
@@ -45,11 +49,11 @@ view BilletForm(original: Billet) {
     }
 
     billet = Billet { ..@draft, name, origin: unicode.trim(@draft.origin), readings: entered }
-    former: Billet? = if @is_new { none } else { original }
-    bench.save_billet(billet, former) catch _ {
+    is_kept = await keep(billet, if @is_new { none } else { original }) catch NameTaken(_) {
       return refuse_name("Another billet already has this name.")
     }
 
+    if not is_kept { return }
     @editing = none
     if bench.is_shelf_saved {
       toasts.show("Saved {billet.name}: {bench.assess(billet).standing().label.lower_ascii()}.")
@@ -88,6 +92,35 @@ view BilletForm(original: Billet) {
       <StripPreview typed={@typed}/>
     </fieldset>
   </Editor>
+}
+
+// Returns false if the billet has changed since it was `former`, and she'd rather not save after
+// all.
+fn keep(billet: Billet, take former: Billet?) -> Bool {
+  loop {
+    bench.save_billet(billet, former) catch BilletChanged(changed) {
+      is_agreed = if changed.now is some(newer) {
+        await editor.confirm_overwrite(newer.name)
+      } else {
+        await confirm_adding(billet.name)
+      }
+
+      if not is_agreed { return false }
+      former = changed.now
+      continue
+    }
+
+    return true
+  }
+}
+
+fn confirm_adding(name: Str) -> Bool {
+  await dialog.confirm(
+    "Add {name} as a new billet?",
+    detail: "It was removed or renamed while this form was open, probably in another tab.",
+    accept: "Add it",
+    decline: "Keep editing",
+  )
 }
 
 view Identity(edit draft: Billet, name_problem: Text?) {

@@ -1,4 +1,4 @@
-import test_tabs { BrowserTab, css, open_tab }
+import test_tabs { BrowserTab, css, open_tab, wait }
 import ./helpers { begin_billet, fill, finalists }
 
 with test_tabs
@@ -221,7 +221,22 @@ test "a form that was left open doesn't erase a measurement that another tab has
   second.click("Save")
   first.type("Origin", "Jura")
   first.click("Save")
+  expect finalists(second).has("RI-15") and first.is_visible("Save over a newer RI-15?")
+  first.click("Keep editing")
+  expect finalists(second).has("RI-15") and first.value("Origin") == "Jura"
+
+  // Her yes is for the version that she was asked about, and not for one after it.
+  first.click("Save")
+  second.click("RI-15")
+  second.click("Edit")
+  second.type("Ringing pitch", "191")
+  second.click("Save")
+  first.click("Save over it")
   expect finalists(second).has("RI-15")
+  wait(1s)
+  first.click("Save over it")
+  second.click("RI-15")
+  expect second.has_text(css(".history"), "Jura") and first.count(css("dialog")) == 0
 }
 
 test "nor does it bring back a billet that another tab has renamed" {
@@ -229,5 +244,7 @@ test "nor does it bring back a billet that another tab has renamed" {
   second.type("Name", "RI-16")
   second.click("Save")
   first.click("Save")
-  expect second.is_visible("9 finalists of 15")
+  expect second.is_visible("9 finalists of 15") and first.is_visible("Add RI-15 as a new billet?")
+  first.click("Add it")
+  expect second.is_visible("9 finalists of 16")
 }

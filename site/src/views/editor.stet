@@ -27,6 +27,17 @@ pub view Editor(title: Str, is_changed: Bool, on.save, on.close, children: view(
   </dialog.AlertDialog>
 }
 
+// For a save that finds its billet or favorite changed since the form was opened.
+pub fn confirm_overwrite(name: Str) -> Bool {
+  await dialog.confirm(
+    "Save over a newer {name}?",
+    detail: "It was changed while this form was open, probably in another tab. Saving puts what's in this form in place of all of it.",
+    accept: "Save over it",
+    decline: "Keep editing",
+    is_destructive: true,
+  )
+}
+
 fn confirm_discard() -> Bool {
   await dialog.confirm(
     "Discard what you've entered?",

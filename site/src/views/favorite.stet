@@ -63,15 +63,16 @@ view FavoriteForm() {
 
   live is_changed = @draft != @original or @typed != readings.typed_from(@original.readings)
 
-  fn save() {
+  action save() {
+    skip if running
+
     @is_checked = true
     entered = billets.read_favorite(@typed, @draft.source) catch _ {
       return focus_first_mistake(@typed, top_measures + @draft.source.measures())
     }
 
     favorite = Favorite { ..@draft, name: unicode.trim(@draft.name), readings: entered }
-    bench.save_favorite(favorite, @original)
-    @is_editing = false
+    if await keep(favorite, @original) { @is_editing = false }
   }
 
   <Editor
@@ -122,4 +123,18 @@ view FavoriteForm() {
       if @draft.source == :offcut { <StripPreview typed={@typed}/> }
     </fieldset>
   </Editor>
+}
+
+// Returns false if the favorite has changed since it was `former`, and she'd rather not save after
+// all.
+fn keep(favorite: Favorite, take former: Favorite) -> Bool {
+  loop {
+    bench.save_favorite(favorite, former) catch changed {
+      if not await editor.confirm_overwrite("favorite") { return false }
+      former = changed.now
+      continue
+    }
+
+    return true
+  }
 }

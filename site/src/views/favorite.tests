@@ -82,4 +82,9 @@ test "a form that was left open doesn't erase what another tab has saved since" 
   first.type("Name", "Rosa")
   first.click("Save")
   expect second.texts(css(".favorite-card dd"))[0] == "70.0 g"
+  first.click("Keep editing")
+  expect second.texts(css(".favorite-card dd"))[0] == "70.0 g" and first.value("Name") == "Rosa"
+  first.click("Save")
+  first.click("Save over it")
+  expect second.texts(css(".favorite-card h2")) == ["Rosa"] and first.count(css("dialog")) == 0
 }

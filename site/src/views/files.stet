@@ -45,7 +45,9 @@ action bring_in(file: File) {
   }
 
   bench.import_billets(contents.billets, replaced) catch _ {
-    return refuse("Another tab has just added a billet that it would replace. Try it again.")
+    return refuse(
+      "Another tab has just added or changed a billet that it would replace. Try it again."
+    )
   }
 
   if bench.is_shelf_saved {

@@ -49,7 +49,7 @@ test "an import doesn't replace a billet that another tab adds while it's asking
   second.click("Save")
   first.click("Import")
   expect first.is_visible(
-    "Nothing was imported. Another tab has just added a billet that it would replace. Try it again."
+    "Nothing was imported. Another tab has just added or changed a billet that it would replace. Try it again."
   )
   second.click("Stock")
   expect second.texts(css("tbody .name")) == ["A"] and second.is_visible("450 × 125 × 48/22")
