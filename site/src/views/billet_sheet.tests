@@ -1,4 +1,5 @@
 import test_tabs { css, open_tab }
+import ./helpers { begin_billet }
 
 with test_tabs
 
@@ -72,4 +73,13 @@ test "a top's weight is compared with the favorite's wood at the same outline" {
   tab.click("Viola")
   tab.click("VF-03")
   expect tab.texts(css(".figures dd"))[..2] == ["79.6 g", "78.6–80.7 · −7%"]
+}
+
+test "a sheet that another tab's removal closed doesn't come back over a form" {
+  (first, second) = (open_tab("/"), open_tab("/"))
+  for tab in [first, second] { tab.click("RI-15") }
+  second.click("Remove")
+  begin_billet(first, "New")
+  second.click("Undo")
+  expect first.count(css("dialog")) == 1 and first.value("Name") == "New"
 }
