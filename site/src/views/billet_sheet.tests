@@ -1,5 +1,5 @@
 import test_tabs { css, open_tab }
-import ./helpers { begin_billet }
+import ./helpers { begin_billet, import_text }
 
 with test_tabs
 
@@ -82,4 +82,29 @@ test "a sheet that another tab's removal closed doesn't come back over a form" {
   begin_billet(first, "New")
   second.click("Undo")
   expect first.count(css("dialog")) == 1 and first.value("Name") == "New"
+}
+
+test "however a sheet's billet goes and its name comes back, only a click opens it again" {
+  (first, second) = (open_tab("/"), open_tab("/"))
+  for tab in [first, second] { tab.click("RI-15") }
+  if each("removed", "renamed") == "removed" {
+    second.click("Remove")
+  } else {
+    second.click("Edit")
+    second.type("Name", "RI-16")
+    second.click("Save")
+  }
+
+  if each("added", "imported") == "added" {
+    adder = each(first, second)
+    begin_billet(adder, "RI-15")
+    adder.click("Save")
+  } else {
+    first.click("Stock")
+    import_text(first, "name,form\nRI-15,pair")
+  }
+
+  expect first.count(css("dialog")) == 0
+  first.click("RI-15")
+  expect first.texts(css("dialog h2")) == ["RI-15"]
 }
