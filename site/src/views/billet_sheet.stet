@@ -21,7 +21,17 @@ import ./words
 
 var opened: Text? = none
 
+live shown = bench.stock.first_where(it => it.name == @opened)
+
 pub fn open_billet(name: Str) { @opened = name }
+
+// Another tab may remove or rename the billet. Its sheet mustn't open for the next to have its
+// name.
+task close_if_gone {
+  run while @opened is not none and @shown is none
+
+  @opened = none
+}
 
 // A billet's name, which opens its sheet.
 pub view BilletLink(name: Str, ...button) {
@@ -29,7 +39,7 @@ pub view BilletLink(name: Str, ...button) {
 }
 
 pub view BilletSheet() {
-  if bench.stock.first_where(it => it.name == @opened) is some(billet) {
+  if @shown is some(billet) {
     found = bench.assess(billet)
     <dialog.Sheet
       side={:right}
