@@ -71,3 +71,9 @@ test "an entry under no heading isn't dropped in silence" {
   expect read("name,form,strip_weight_g,,\nA,wedge,8,,\nB,wedge,8,5,").ignored == ["column 4"]
   expect read("name,form,strip_weight_g,,\nA,wedge,8,, ").ignored.is_empty()
 }
+
+test "an export reads back when an origin has several lines with semicolons" {
+  origin = "Ciresa; Tesero\nlot 3; shelf 2"
+  stock = ["A", "B"].map(name => Billet { ..good_billet(name), origin })
+  expect read(write(stock)).billets == stock
+}
