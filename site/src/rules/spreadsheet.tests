@@ -77,3 +77,25 @@ test "an export reads back when an origin has several lines with semicolons" {
   stock = ["A", "B"].map(name => Billet { ..good_billet(name), origin })
   expect read(write(stock)).billets == stock
 }
+
+// Random text seldom has the characters that mean something to a CSV file or a spreadsheet.
+const awkward = ",;\t|\n\r\"'\\=+-@0 x"
+
+fn awkward_text(picks: [u8]) -> Text {
+  picks.map(pick => "{Char(awkward[Int(pick) % awkward.size])}").join("")
+}
+
+test "every export reads back, whatever is in its names and origins" (
+  name: List<u8>,
+  origin_line: List<u8>,
+) {
+  line = awkward_text(origin_line)
+  for count in [1, 3] {
+    stock = List.filled_by(count, i => Billet {
+      ..good_billet(unicode.trim("{awkward_text(name)}{i}")),
+      origin: unicode.trim(List.filled(count, line).join("\n")),
+    })
+
+    expect read(write(stock)) == Contents { billets: stock, ignored: [] }
+  }
+}
