@@ -38,14 +38,25 @@ pub fn read(text: Str) -> Contents fails BadFile {
   }
 }
 
+const separators: List<csv.Separator> = [',', ';', '\t', '|']
+
+// The headings alone say which separator a file has, since a cell can hold any of them.
+fn has_headings(text: Str, separator: csv.Separator) -> Bool {
+  repaired = csv.repair(text, separator)
+  var rows = csv.reader(repaired, separator)
+  _ = rows.next() catch _ { return false }
+  names = rows.row.map(it => as_heading(it))
+  names.has("name") and names.has("form")
+}
+
+fn as_heading(typed: Str) -> Text { typed.trim().lower_ascii().replace(" ", "_") }
+
 fn read_rows(text: Str) -> Contents {
-  separator = csv.guess_separator(text)
+  separator = separators.first_where(it => has_headings(text, it))
+    else fail BadFile { why: "Its first row needs the headings “name” and “form”." }
   repaired = csv.repair(text, separator)
   var rows = csv.named_reader(repaired, separator)
-  rows.rename_columns(name => name.trim().lower_ascii().replace(" ", "_"))
-  if not (rows.names.has("name") and rows.names.has("form")) {
-    fail BadFile { why: "Its first row needs the headings “name” and “form”." }
-  }
+  rows.rename_columns(as_heading)
 
   var found = List<Billet>(), names = Set<Text>(), filled_columns = Set<Int>()
   while rows.next() {

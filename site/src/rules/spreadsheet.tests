@@ -99,3 +99,10 @@ test "every export reads back, whatever is in its names and origins" (
     expect read(write(stock)) == Contents { billets: stock, ignored: [] }
   }
 }
+
+test "a sheet may have any of the usual separators and line endings" {
+  (separator, ending) = (each(",", ";", "\t", "|"), each("\n", "\r\n", "\r"))
+  text = "\u{feff}\"Name\",Form,Length mm\nA,pair,450\nB,wedge,\n"
+  found = read(text.replace(",", separator).replace("\n", ending))
+  expect found.billets.map(it => it.readings.get(:length) == 450) == [true, false]
+}
