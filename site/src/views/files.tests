@@ -99,3 +99,11 @@ test "an import doesn't replace a billet that another tab changes while it's ask
   first.click("Import")
   expect second.is_visible("460 × 125 × 48/22")
 }
+
+test "1.200 in a European sheet isn't taken for 1.2 without a question" {
+  tab = open_tab("/")
+  tab.click("My stock")
+  tab.click("Stock")
+  import_text(tab, "name;form;length_mm;strip_weight_g\nCello;wedge;1.200;8,5")
+  expect not tab.is_visible("1.2 × ? × ?/?")
+}
