@@ -106,3 +106,51 @@ test "a sheet may have any of the usual separators and line endings" {
   found = read(text.replace(",", separator).replace("\n", ending))
   expect found.billets.map(it => it.readings.get(:length) == 450) == [true, false]
 }
+
+// A number as a spreadsheet shows it, with `marks` for its thousands and its decimals.
+fn formatted(number: readings.Reading, marks: (Str, Str)) -> Text {
+  (whole, decimals) = (number.units / 1000, number.units % 1000)
+  digits = if whole < 1000 {
+    "{whole}"
+  } else {
+    "{whole / 1000}{marks.0}{(whole % 1000).zero_pad(3)}"
+  }
+
+  if decimals == 0 {
+    digits
+  } else {
+    "{digits}{marks.1}{plain(readings.Number.units(decimals))[2..]}"
+  }
+}
+
+type Figure = whole(Whole) | hundredths(Whole) | thousandths(Whole)
+type Whole = Int where 1 <= it <= 9999
+
+fn Figure.reading(self) -> readings.Reading {
+  match self {
+    :whole(count) => readings.Number.units(count * 1000)
+    :hundredths(count) => readings.Number.units(count * 10)
+    :thousandths(count) => readings.Number.units(count)
+  }
+}
+
+test "however a country writes its numbers, each is read as it was meant, refused or asked about" (
+  figures: [Figure; 3],
+) {
+  meant = figures.map(it => it.reading())
+  for marks in [("", "."), ("", ","), (",", "."), (".", ","), (" ", ",")] {
+    for separator in [",", ";", "\t"] {
+      cells = meant.map(it => formatted(it, marks))
+      var text = "name,form,length_mm\n".replace(",", separator)
+      for i, entry in cells { text.add("{i}{separator}wedge{separator}\"{entry}\"\n") }
+      found = read(text) catch _ {
+        expect marks != ("", ".")
+        continue
+      }
+
+      for i, billet in found.billets {
+        expect billet.readings.get(:length) == meant[i] or found.doubtful.has(cells[i])
+      }
+    }
+  }
+}
