@@ -93,8 +93,8 @@ pub fn read_allowance(typed: Str) -> Allowance {
   Allowance.of(number) else fail Misreading.too_large
 }
 
-fn could_be_thousands(text: Str) -> Bool {
-  (whole, some(rest)) = text.cut(',') else return false
+pub fn could_be_thousands(text: Str, mark: Ascii = ',') -> Bool {
+  (whole, some(rest)) = text.cut(mark) else return false
   rest.size == 3 and whole != "0"
 }
 

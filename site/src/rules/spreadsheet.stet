@@ -60,6 +60,7 @@ fn read_rows(text: Str) -> Contents {
   rows.rename_columns(as_heading)
 
   var found = List<Billet>(), names = Set<Text>(), filled_columns = Set<Int>()
+  var numbers = List<Text>()
   while rows.next() {
     if rows.row.all(it => it.is_blank()) { continue }
     billet = read_billet(rows)
@@ -69,6 +70,7 @@ fn read_rows(text: Str) -> Contents {
 
     names.add(billet.name)
     found.push(billet)
+    numbers.append(billet_measures.map(it => cell(rows, heading(it))))
     for column, entry in rows.row {
       if not entry.is_blank() { filled_columns.add(column) }
     }
@@ -80,7 +82,15 @@ fn read_rows(text: Str) -> Contents {
     if name.is_empty() and filled_columns.has(column) { ignored.push("column {column + 1}") }
   }
 
-  Contents { billets: found, ignored }
+  Contents { billets: found, ignored, doubtful: doubtful_among(numbers) }
+}
+
+// Much of Europe writes 1200 as 1.200. So such a point is only trusted in a sheet that has a
+// decimal point elsewhere, and no decimal comma.
+fn doubtful_among(numbers: [Text]) -> List<Text> {
+  shows_points = numbers.any(it => it.has('.') and not readings.could_be_thousands(it, mark: '.'))
+  if shows_points and not numbers.any(it => it.has(',')) { return [] }
+  numbers.filter(it => readings.could_be_thousands(it, mark: '.'))
 }
 
 fn read_billet(rows: csv.Reader) -> Billet {

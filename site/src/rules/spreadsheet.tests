@@ -154,3 +154,9 @@ test "however a country writes its numbers, each is read as it was meant, refuse
     }
   }
 }
+
+test "three decimals raise no doubt in a sheet that plainly has decimal points" {
+  headings = "name;form;strip_thickness_mm;strip_weight_g;length_mm\n"
+  expect read("{headings}A;pair;2.987;8.5;450").doubtful.is_empty()
+  expect read("{headings}A;pair;2.987;8.5;450,5").doubtful == ["2.987"]
+}

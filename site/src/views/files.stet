@@ -5,7 +5,7 @@ import uploads
 import widgets/dialog
 import widgets/toasts
 import ../bench
-import ../rules/spreadsheet
+import ../rules/spreadsheet { Contents }
 import ./words
 
 pub view FileBar() {
@@ -34,7 +34,7 @@ action bring_in(file: File) {
   contents = spreadsheet.read(text) catch problem { return refuse(problem.why) }
   count = contents.billets.size.with_noun("billet", "billets")
   replaced = contents.billets.filter_map(it => bench.own_billet(it.name))
-  warnings = cautions(replaced.map(it => it.name), contents.ignored)
+  warnings = cautions(replaced.map(it => it.name), contents)
   if not warnings.is_empty()
       and not await dialog.confirm(
         "Import {count}?",
@@ -57,14 +57,20 @@ action bring_in(file: File) {
   }
 }
 
-fn cautions(replaced: [Text], ignored: [Text]) -> List<Text> {
+fn cautions(replaced: [Text], contents: Contents) -> List<Text> {
   var found = List<Text>()
   if not replaced.is_empty() {
     found.push("This replaces all that you have for {words.listing(replaced)}.")
   }
 
-  if not ignored.is_empty() {
-    found.push("These columns won't be read: {words.listing(ignored, most: 12)}.")
+  if not contents.ignored.is_empty() {
+    found.push("These columns won't be read: {words.listing(contents.ignored, most: 12)}.")
+  }
+
+  if not contents.doubtful.is_empty() {
+    found.push(
+      "The point in {words.listing(contents.doubtful)} is read as a decimal point. If it marks thousands, take it out of the file first."
+    )
   }
 
   found

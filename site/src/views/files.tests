@@ -106,4 +106,9 @@ test "1.200 in a European sheet isn't taken for 1.2 without a question" {
   tab.click("Stock")
   import_text(tab, "name;form;length_mm;strip_weight_g\nCello;wedge;1.200;8,5")
   expect not tab.is_visible("1.2 × ? × ?/?")
+  expect tab.is_visible(
+    "The point in 1.200 is read as a decimal point. If it marks thousands, take it out of the file first."
+  )
+  tab.click("Import")
+  expect tab.is_visible("1.2 × ? × ?/?")
 }
