@@ -149,3 +149,13 @@ test "trying again never erases what another tab saved in the meantime" {
   second.reload()
   expect finalists(second).has("U")
 }
+
+test "a real favorite that's entered beside the made-up stock isn't reset without a word" {
+  tab = open_tab("/")
+  tab.click("Edit the favorite")
+  tab.type("Name", "Rosa")
+  expect tab.has_text(css("dialog"), "goes with the made-up stock")
+  tab.click("Save")
+  tab.click("reset it")
+  expect tab.has_text(css("dialog"), "favorite")
+}
