@@ -1,4 +1,6 @@
+import json
 import test_tabs { BrowserTab, css, open_tab }
+import ../rules/workshop { Workshop }
 import ./helpers { begin_billet, fill, fill_strip, finalists, import_text }
 
 with test_tabs
@@ -158,4 +160,28 @@ test "a real favorite that's entered beside the made-up stock isn't reset withou
   tab.click("Save")
   tab.click("reset it")
   expect tab.has_text(css("dialog"), "favorite")
+}
+
+test "a reset's question names each part of the workshop that it erases" {
+  tab = open_tab("/")
+  begin_billet(tab, "Mine")
+  tab.click("Save")
+  tab.click("Edit the favorite")
+  tab.type("Name", "Rosa")
+  tab.click("Save")
+  tab.click("Viola")
+
+  // These are all of its fields, so one that's added has to be thought about here.
+  Workshop { stock, favorite, request } = made_up_as_saved(tab)
+  tab.click("reset it")
+  question = tab.texts(css("dialog"))[0]
+  tab.click("Reset")
+  after = made_up_as_saved(tab)
+  expect question.contains("billets") == (after.stock != stock)
+  expect question.contains("favorite") == (after.favorite != favorite)
+  expect question.contains("settings") == (after.request != request)
+}
+
+fn made_up_as_saved(tab: BrowserTab) -> Workshop {
+  json.decode<Workshop>(tab.stored(:local, "made-up workshop") else panic("it has been changed"))
 }
