@@ -85,6 +85,11 @@ view FavoriteForm() {
       <h2>"Your favorite instrument"</h2>
       <p>"Every billet is thinned, on paper, until it's as stiff as this top."</p>
     </hgroup>
+    if bench.shelf == :made_up {
+      <p class="alert warning">
+        "This favorite goes with the made-up stock. To keep a real one, switch to My stock first."
+      </p>
+    }
     <label>"Name" <input autocomplete="off" autofocus value={edit @draft.name}/></label>
     <fieldset>
       <legend>"Its top"</legend>

@@ -53,7 +53,7 @@ fn save_again() {
 action reset() {
   skip if running
 
-  detail = "Any billets that you added to it will go. Your own stock isn't touched."
+  detail = "Whatever you changed in its billets, its favorite and its settings will go. My stock isn't touched."
   if await dialog.confirm("Reset the made-up stock?", detail: detail, accept: "Reset") {
     bench.reset_made_up()
   }
