@@ -44,7 +44,11 @@ pub view UnsavedNotice() {
 fn save_again() {
   bench.save_again()
   if bench.has_unsaved_changes {
-    toasts.show("They still couldn't be saved.", kind: :error)
+    toasts.show(
+      "They still couldn't be saved. If another tab has saved since, export My stock, note down its favorite and settings, reload this page and import the file.",
+      kind: :error,
+      duration: 30s,
+    )
   } else {
     toasts.show("Your changes are saved.", kind: :success)
   }

@@ -65,6 +65,8 @@ test "a damaged save is reported, and isn't passed off as an empty stock" {
   expect tab.has_text(css(".alert.danger"), "couldn't be read")
 }
 
+const still_unsaved = "They still couldn't be saved. If another tab has saved since, export My stock, note down its favorite and settings, reload this page and import the file."
+
 fn is_warned(tab: BrowserTab) -> Bool { tab.count(css(".unsaved")) == 1 }
 
 test "a billet isn't called saved while the storage is full, and leaving asks first" {
@@ -95,7 +97,7 @@ test "what couldn't be saved can be exported, and is saved once there's room" {
 
   tab.click("Made-up stock")
   tab.click("Try again")
-  expect tab.is_visible("They still couldn't be saved.") and is_warned(tab)
+  expect tab.is_visible(still_unsaved) and is_warned(tab)
   tab.set_storage_full(false)
   tab.click("Try again")
   expect tab.is_visible("Your changes are saved.") and not is_warned(tab)
@@ -147,7 +149,7 @@ test "trying again never erases what another tab saved in the meantime" {
   begin_billet(second, "U")
   second.click("Save")
   first.click("Try again")
-  expect first.is_visible("They still couldn't be saved.") and is_warned(first)
+  expect first.is_visible(still_unsaved) and is_warned(first)
   second.reload()
   expect finalists(second).has("U")
 }
@@ -184,4 +186,25 @@ test "a reset's question names each part of the workshop that it erases" {
 
 fn made_up_as_saved(tab: BrowserTab) -> Workshop {
   json.decode<Workshop>(tab.stored(:local, "made-up workshop") else panic("it has been changed"))
+}
+
+test "a tab that can't save after another has is told a way out, which keeps both tabs' billets" {
+  (first, second) = (open_tab("/"), open_tab("/"))
+  for tab in [first, second] { tab.click("My stock") }
+  first.set_storage_full(true)
+  begin_billet(first, "T")
+  first.click("Save")
+  first.set_storage_full(false)
+  begin_billet(second, "U")
+  second.click("Save")
+  first.click("Try again")
+  expect first.is_visible(still_unsaved)
+
+  first.click("Stock")
+  first.click("Export as CSV")
+  exported = first.downloads()[0].text()
+  first.reload()
+  first.click("Stock")
+  import_text(first, exported)
+  expect first.texts(css("tbody .name")) == ["T", "U"] and not is_warned(first)
 }
