@@ -177,6 +177,8 @@ pub spec fn Reason.is_true(
         every day: Date {
           seasoning.has_had_anniversary(cut_on, years, day) == (day >= first)
         }
+      } else {
+        cut_on.year + years > 9999
       }
     :unmeasured(measures) => not measures.is_empty() and every measure: Measure {
       measures.has(measure) == (billet_measures.has(measure) and not billet.readings.has(measure))

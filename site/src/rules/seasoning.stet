@@ -31,6 +31,7 @@ pub fn is_seasoned(cut_on: Date, years: Years, today: Date) -> Bool {
 // The first day on which it's seasoned, or none if that's past the end of the calendar. Wood that
 // was cut on February 29 waits for March 1, since February 28 would be a day short.
 pub fn ready_on(cut_on: Date, years: Years) -> Date? {
+  claim (result is none) == (cut_on.year + years > 9999)
   claim every today: Date {
     if result is some(day) { is_seasoned(cut_on, years, today) == (today >= day) }
   }
