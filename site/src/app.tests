@@ -32,6 +32,8 @@ test "a large stock shows its first twelve, whose close calls count those out of
   tab = open_with(List.filled_by(200, i => good_billet("No. {i + 1}")))
   expect tab.count(css(".finalist")) == 12 and tab.is_visible("200 finalists of 200")
   expect tab.texts(css(".finalist .call"))[0].ends_with(" and 197 more")
+  expect tab.count(css(".point:not(.minor)")) == 12
+  expect tab.has_text(css("main"), "Those past the first 12 are only dots.")
   tab.click("Show all 200 finalists")
   expect tab.count(css(".finalist.tied")) == 200
 }

@@ -35,7 +35,7 @@ pub view Method() {
           "A billet is called a match only if one set of errors, each within its tool's limit, would give both the favorite's density and its stiffness. Having each in range isn't enough."
         </p>
         <p>
-          "The favorite's figures are taken as exact. An error in them would move every weight by the same share, and leave the order as it is."
+          "The favorite's figures are taken as exact. An error in them would move every weight by the same share, and leave the order as it is. It would move the thicknesses too, and could make or miss a match. No range covers that, so measure its strip with care."
         </p>
       </li>
     </ol>

@@ -6,7 +6,7 @@ import ./favorite { edit_favorite }
 import ./left_out { LeftOut }
 import ./verdict { Verdict }
 import ./weight_plot { WeightPlot }
-import ./wood_map { WoodMap }
+import ./wood_map { WoodMap, most_labeled }
 
 pub view Results() {
   <FirstSteps/>
@@ -78,6 +78,7 @@ view Finalists(target: Target, favorite_weight: F64) {
       <h2>"The wood itself"</h2>
       <p>
         "Each finalist by its place, with its measuring error. Any wood on the dashed line would match the weight of {bench.favorite_name}."
+        if @finalists.size > most_labeled { " Those past the first {most_labeled} are only dots." }
       </p>
     </hgroup>
     <WoodMap finalists={@finalists} favorite={target.wood}/>

@@ -6,7 +6,7 @@ import ../rules/wood { Wood }
 import ./billet_sheet { open_billet }
 
 // Later finalists are plain dots, so that a large stock can still be read.
-const most_labeled = 12
+pub const most_labeled = 12
 
 pub view WoodMap(finalists: List<Finalist>, favorite: Wood) {
   live across = axis.covering(
