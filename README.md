@@ -14,6 +14,28 @@ the top drawn on it. **How it works** has the formulas, and what they leave out.
     stet test --thorough --scripts
     stet release                      # writes the site to site/dist
 
+## Questions for the owner
+
+1. **Should the ranges and the match allow for error in the favorite's strip?** They don't. Cut two
+   strips 3 mm thick from one plank, and read hers as 2.95 and the billet's as 3.05, which the usual
+   calipers allow. The page says "None is a match", and gives 2.82–2.97 mm for a top that should be her
+   2.80. The order and the close calls aren't affected. Allowing for it would about double the ranges
+   of thickness and weight, and name more matches, some of which the plots would seem to rule out.
+2. **Should a billet's own sizes allow for the ruler?** They're taken as exact, so one with nothing to
+   spare is listed. The alternative is to take the ruler's error off each size.
+3. **Should the stock outlast a crash?** Stet's guide says that a browser that's killed can lose its
+   last minute of saves. Stet's `:unsent` area wouldn't, but the saved stock would have to move there,
+   where an older build of the page wouldn't find it.
+4. **Should an export hold the favorite and the settings?** It has only the billets, so the rest has no
+   backup. That would need a second file, or a format other than CSV.
+5. **Should a tab whose save failed merge with what another tab has saved since?** It can't save again,
+   and says to export its stock, reload and import. A merge would need a rule for clashes.
+6. **Should a damaged save be offered for download?** The page reports it and starts empty. At the next
+   change the report goes, and the text moves to the storage key "own workshop.unread", which only the
+   browser's developer tools can reach.
+7. **Are "VF-03" and "vf-03" one billet?** They're two, as are names whose accents are encoded
+   differently, so an import can double a billet. Making them one would merge any that a stock has now.
+
 ## The rules, and what's proved
 
 The claims are in site/src/rules. They're about those functions, and not about what's drawn, or about
@@ -31,10 +53,12 @@ make an estimate panic is only tested, and that a range's ends are in order is c
 - **The number that's typed is the number that's used.** It's proved that both forms accept every valid
   number and keep it exactly, that a CSV row keeps the number in each measurement's cell, and that the
   fit, the estimate and the favorite are made from those numbers. Splitting a file into cells, spotting
-  a comma that could mean thousands, and writing a number back to a form or a file are only tested.
-- **A range holds the true figure.** That's proved of density, stiffness, thickness and weight, for any
-  errors within the tools' limits, and after the range is rounded outward. "True" means what the page's
-  formulas give for the strip's real sizes, and the formulas are only tested, against worked examples.
+  a comma or a point that could mean thousands, and writing a number back to a form or a file are
+  only tested.
+- **A range holds the true figure, if the favorite's figures are right.** That's proved of density,
+  stiffness, thickness and weight, for any errors in the billet's strip that are within the tools'
+  limits, and after the range is rounded outward. "True" means what the page's formulas give for the
+  strip's real sizes, and the formulas are only tested, against worked examples.
   The proof takes the library's cube root on trust, which is tested. It covers a strip that, errors and
   all, is within 10–2000 × 1–200 × 0.1–100 mm, 0.1–1000 g and 10–10,000 Hz, and a favorite within
   limits as generous (true_figures.stet). Beyond those it's proved only for errors that are all at their
@@ -52,10 +76,16 @@ make an estimate panic is only tested, and that a range's ends are in order is c
   listed just when there's a favorite, and each of its strip's readings is larger than its tool's error.
 - **The reason for leaving a billet out is true.** It's proved that there's always a reason, that each
   one is true, with its figures and its date, that so is the heading that it's under, and that every
-  missing measurement is named. Putting the reasons into words is only tested.
+  missing measurement is named. That every other fault is named too, and the wording, are only tested.
 - **Saving, removing or importing billets never loses or changes another.** That's proved of the stock,
   as is that an import replaces only the billets that it was allowed to. That the page asks for that
   first, and leaves the favorite and the settings alone, is only tested.
+- **A form or an import doesn't erase another tab's work unasked.** It's proved that a billet or the
+  favorite is replaced only if it's still the version that the save names. That the page names the one
+  that the maker saw, and asks before it saves over a newer one, is only tested. A browser has no lock
+  on its storage, so one of two saves within a few milliseconds can still be lost.
+- **A form asks before its entries are thrown away,** at Cancel, Escape, a reload or a closed tab. That's
+  only tested, with a reload standing in for the closed tab.
 - **Nothing is called saved unless the browser stored it.** If its storage is full, the change stays on
   the page, where the stock can still be exported. A warning shows until a save works, and the browser
   asks before the page is closed. All of that is only tested.
@@ -69,7 +99,7 @@ two tabs at once. They press the button that plays a pitch, but nothing checks t
   and weight is scaled from the favorite's real top.
 - The lightest top ranks first. The billet most like the favorite's wood is named beside it.
 - A range is the worst case of the tools' errors, rounded outward. The favorite's figures count as
-  exact, since an error in them would scale every weight alike.
+  exact, since an error in them would scale every weight alike. But see the first question above.
 - The arch needs its full height over the middle quarter of the top's width, and a straight slope from
   there to the rim. A fuller arch needs a greater height entered. A billet's own sizes are taken as
   exact, so leave a margin in the trimming.
@@ -77,10 +107,12 @@ two tabs at once. They press the button that plays a pitch, but nothing checks t
   no date isn't listed even at 0 years, and dates before 1500 are refused as typing mistakes.
 - Figures that aren't like spruce are ranked, with a warning.
 - The outline, trimming and tool errors start at usual values, which can all be changed at the side.
-- If two tabs edit the same billet, the later save wins. A tab whose save failed can't save again once
-  another tab has saved, so export its stock and reload it.
+- Saving over a newer billet or favorite replaces all of it. Two tabs' edits aren't merged.
 - The favorite's form keeps what was typed for the source that isn't chosen, unless it can't be read.
+  Such a field is saved blank, with no warning.
 - An import asks before it skips a column whose heading is unknown, or that has entries and no heading.
+- In a form, a point is always a decimal point. An import asks before it reads 1.200 as 1.2, unless the
+  sheet has a plain decimal point elsewhere and no decimal comma. 1,200 is refused in both.
 
 ## The code
 
