@@ -1,4 +1,4 @@
-import test_tabs { BrowserTab, css }
+import test_tabs { BrowserTab, css, open_tab }
 
 pub fn finalists(tab: BrowserTab) -> List<Text> { tab.texts(css(".finalist .name")) }
 
@@ -31,4 +31,35 @@ pub fn begin_billet(tab: BrowserTab, name: Str) {
 pub fn import_text(tab: BrowserTab, text: Str) {
   tab.add_file("stock.csv", "text/csv", text.bytes)
   tab.type(css("input[type=file]"), "stock.csv")
+}
+
+// This strip is 391.4 kg/m³ and 12.84 GPa.
+fn fill_offcut(tab: BrowserTab) {
+  fill(tab, [
+    ("Strip length", "300"), ("Strip width", "25"), ("Strip thickness", "2.95"),
+    ("Strip weight", "8.66"), ("Ringing pitch", "193"),
+  ])
+}
+
+// Opens My stock, with no billets, and a favorite called Rosa whose wood is known from an offcut.
+pub fn open_with_offcut() -> BrowserTab {
+  tab = open_tab("/")
+  tab.click("My stock")
+  tab.click("Edit the favorite")
+  fill(tab, [
+    ("Name", "Rosa"), ("Top length", "356"), ("Top width", "208"), ("Top thickness", "2.8"),
+    ("Top weight", "64"),
+  ])
+  fill_offcut(tab)
+  tab.click("Save")
+  tab
+}
+
+// Adds a billet that qualifies, whose strip reads like Rosa's but for the changes.
+pub fn add_like_offcut(tab: BrowserTab, name: Str, changes: [(Str, Str)]) {
+  begin_billet(tab, name)
+  fill(tab, [("Billet width", "130"), ("Thick edge", "50"), ("Thin edge", "25")])
+  fill_offcut(tab)
+  fill(tab, changes)
+  tab.click("Save")
 }

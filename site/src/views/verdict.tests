@@ -1,5 +1,5 @@
 import test_tabs { css, open_tab }
-import ./helpers { begin_billet, fill, finalists }
+import ./helpers { add_like_offcut, begin_billet, fill, finalists, open_with_offcut }
 
 with test_tabs
 
@@ -37,4 +37,12 @@ test "a billet isn't called a match when the plot rules out the favorite's weigh
   tab.type("Years of seasoning", "10")
   expect finalists(tab).has("T")
     and tab.texts(css(".alike .why"))[0].starts_with("None is a match.")
+}
+
+test "two strips of one plank match, though the calipers read one under and the other over" {
+  tab = open_with_offcut()
+  add_like_offcut(tab, "A", [("Strip thickness", "3.05")])
+  expect tab.texts(css(".alike p"))
+    == ["A", "Both density and stiffness match, to within measuring error."]
+  expect tab.texts(css(".finalist .figure > *")) == ["64.0 g", "63.2–64.8", "2.89 mm", "2.75–3.04"]
 }
