@@ -2,7 +2,7 @@ import time { Date }
 import ./assessment { Request }
 import ./billets { Billet, billet_measures }
 import ./fit { Outline, Trim }
-import ./readings { Reading }
+import ./readings { Number, Reading }
 import ./wood { Target, Tools, Wood }
 
 pub const request = Request {
@@ -28,4 +28,26 @@ pub fn good_billet(name: Str, strip_weight: Reading = 9) -> Billet {
   var billet = Billet { name, form: :wedge, cut_on: day("2015-01-01") }
   for i, measure in billet_measures { billet.readings[measure] = values[i] }
   billet
+}
+
+// How far a tool is off, as a share of its limit. The worst cases are at the limits.
+pub type Off = under | over | by(percent: Percent)
+pub type Percent = Int where -100 <= it <= 100
+
+pub fn Off.percent(self) -> Percent {
+  match self {
+    :under => -100
+    :over => 100
+    :by(share) => share
+  }
+}
+
+// These run from finer than any real tool to about five times as coarse as the usual ones.
+pub fn tools_of(errors: [u8; 4]) -> Tools {
+  Tools {
+    ruler: Number.units(1 + 8 * Int(errors[0])),
+    calipers: Number.units(1 + Int(errors[1])),
+    scale: Number.units(1 + 2 * Int(errors[2])),
+    tuner: Number.units(1 + 20 * Int(errors[3])),
+  }
 }

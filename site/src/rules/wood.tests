@@ -1,4 +1,4 @@
-import ./helpers { request, target }
+import ./helpers { Off, request, target, tools_of }
 import ./workshop
 
 const violin = request.outline
@@ -45,18 +45,8 @@ test "a tool that's as coarse as its reading gives no estimate" {
   expect estimate(strip, Tools { ..tools, scale: 8.999 }, target, violin) is not none
 }
 
-// How far a tool is off, as a share of its limit. The worst cases are at the limits.
-type Off = under | over | by(percent: Percent)
-type Percent = Int where -100 <= it <= 100
-
 fn nudged(reading: Reading, error: Reading, off: Off) -> F64 {
-  percent = match off {
-    :under => -100
-    :over => 100
-    :by(share) => share
-  }
-
-  F64(reading.units * 100 + error.units * percent) / 1e5
+  F64(reading.units * 100 + error.units * off.percent()) / 1e5
 }
 
 // The figures are worked out here from closed formulas, apart from the code that's being tested.
@@ -138,14 +128,7 @@ test "the true figures of real spruce are in range, for tools from fine to coars
     read[i] = usual[i] + readings.Number.units(usual[i].units * Int(size) / 500)
   }
 
-  given = Tools {
-    ruler: readings.Number.units(1 + 8 * Int(errors[0])),
-    calipers: readings.Number.units(1 + Int(errors[1])),
-    scale: readings.Number.units(1 + 2 * Int(errors[2])),
-    tuner: readings.Number.units(1 + 20 * Int(errors[3])),
-  }
-
-  expect holds_the_truth(read, off, given, target, pattern.outline)
+  expect holds_the_truth(read, off, tools_of(errors), target, pattern.outline)
 }
 
 test "a true figure isn't lost to the floats' own rounding" {
