@@ -39,7 +39,7 @@ pub live has_unsaved_changes = @own.has_failed or @made_up.has_failed
 pub live stock = by_name(@open.stock.by_name.values())
 pub live favorite = @open.favorite
 pub live request = @open.request
-pub live target = @favorite.target()
+pub live target = @favorite.target(@request.tools)
 pub live favorite_name = if @favorite.name.is_empty() { "your favorite" } else { @favorite.name }
 pub live shortlist = ranking.shortlist(@stock, @request, @target, @today)
 pub live favorite_weight = @target.map(it => it.own_weight(@request.outline))

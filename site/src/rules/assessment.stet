@@ -56,9 +56,8 @@ pub fn assess(billet: Billet, request: Request, target: Target?, today: Date) ->
   if not missing.is_empty() { reasons.push(:unmeasured(missing)) }
   found = estimate(billet, request, target)
   if reasons.is_empty() and found is none {
-    reasons.push(
-      if has_coarse_tool(billet, request.tools) { :coarse_tool } else { :only_needs_favorite }
-    )
+    is_fine = request.tools.too_coarse_for(billet.readings).is_empty()
+    reasons.push(if is_fine { :only_needs_favorite } else { :coarse_tool })
   }
 
   Assessment { billet, estimate: found, reasons }
@@ -79,19 +78,6 @@ fn age_reason(billet: Billet, years: Years, today: Date) -> Reason? {
   if cut_on > today { return :not_cut_yet(cut_on) }
   if seasoning.is_seasoned(cut_on, years, today) { return none }
   :too_young(years, seasoning.ready_on(cut_on, years))
-}
-
-fn has_coarse_tool(billet: Billet, tools: Tools) -> Bool {
-  errors: [(Measure, Reading)] = [
-    (:strip_length, tools.ruler),
-    (:strip_width, tools.calipers),
-    (:strip_thickness, tools.calipers),
-    (:strip_weight, tools.scale),
-    (:strip_pitch, tools.tuner),
-  ]
-  errors.any(
-    ((measure, error)) => billet.readings.get(measure) is some(reading) and reading <= error
-  )
 }
 
 fn shortfalls(billet: Billet, request: Request) -> List<Clearance> {

@@ -47,9 +47,9 @@ test "nothing is ranked without a favorite, or with a strip too light for the sc
 test "a favorite's wood comes only from the source that was chosen" {
   var favorite = Favorite { source: :figures, readings: good_billet("A").readings }
   for measure in billets.top_measures { favorite.readings[measure] = 1 }
-  expect favorite.target() is none and favorite.missing() == [:density, :stiffness]
+  expect favorite.target(request.tools) is none and favorite.missing() == [:density, :stiffness]
   favorite.source = :offcut
-  expect favorite.target() is some(found) and found.wood.density.is_near(400.0, 1e-9)
+  expect favorite.target(request.tools) is some(found) and found.wood.density.is_near(400.0, 1e-9)
 }
 
 test "wood that can't season before the calendar ends isn't said to be uncut" {

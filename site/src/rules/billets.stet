@@ -3,7 +3,7 @@ import json { Json }
 import time { Date }
 import ./fit { Blank, Form }
 import ./readings { Measure, Readings, Typed, is_acceptable, is_as_typed, is_reading }
-import ./wood { Target, Wood }
+import ./wood { Target, Tools, Wood }
 
 pub const size_measures: List<Measure> = [:length, :width, :thick_edge, :thin_edge]
 pub const billet_measures: List<Measure> = size_measures + wood.strip_measures
@@ -85,9 +85,15 @@ pub fn Favorite.missing(self) -> List<Measure> {
   readings.missing(@readings, top_measures + @source.measures())
 }
 
-pub fn Favorite.target(self) -> Target? {
+// The readings on its offcut that are no larger than their tools' errors, if that's the source.
+pub fn Favorite.too_small_for(self, tools: Tools) -> List<Measure> {
+  if @source == :offcut { tools.too_coarse_for(@readings) } else { [] }
+}
+
+pub fn Favorite.target(self, tools: Tools) -> Target? {
   claim (result is not none)
-    == every measure in top_measures + @source.measures() { @readings.has(measure) }
+    == ((every measure in top_measures + @source.measures() { @readings.has(measure) })
+      and @too_small_for(tools).is_empty())
   claim if result is some(target) {
     is_reading(target.length, @readings, :top_length)
       and is_reading(target.width, @readings, :top_width)
@@ -98,14 +104,19 @@ pub fn Favorite.target(self) -> Target? {
   claim if result is some(target) and @source == :figures {
     is_reading(target.wood.density, @readings, :density)
       and is_reading(target.wood.stiffness, @readings, :stiffness)
+      and target.extremes.is_empty()
   }
 
   claim if result is some(target) and @source == :offcut {
-    wood.strip_of(@readings) is some(strip) and identical(target.wood, strip.wood())
+    wood.strip_of(@readings) is some(strip)
+      and identical(target.wood, strip.wood())
+      and identical(some(target.extremes), wood.extreme_woods(strip, tools))
   }
 
+  (own, extremes) = try @woods(tools)
   Target {
-    wood: try @wood(),
+    wood: own,
+    extremes,
     length: F64(try @readings.get(:top_length)),
     width: F64(try @readings.get(:top_width)),
     thickness: F64(try @readings.get(:top_thickness)),
@@ -113,7 +124,13 @@ pub fn Favorite.target(self) -> Target? {
   }
 }
 
-fn Favorite.wood(self) -> Wood? {
-  if @source == :offcut { return (try wood.strip_of(@readings)).wood() }
-  Wood { density: F64(try @readings.get(:density)), stiffness: F64(try @readings.get(:stiffness)) }
+// Its wood as measured, and the extremes that the tools' errors allow.
+fn Favorite.woods(self, tools: Tools) -> (Wood, List<Wood>)? {
+  if @source == :offcut {
+    strip = try wood.strip_of(@readings)
+    return (strip.wood(), try wood.extreme_woods(strip, tools))
+  }
+
+  (density, stiffness) = (try @readings.get(:density), try @readings.get(:stiffness))
+  (Wood { density: F64(density), stiffness: F64(stiffness) }, [])
 }

@@ -1,23 +1,38 @@
 // Which finalists are most like the favorite's wood. The lightest needn't be, and a billet can
 // match the favorite's weight by being both denser and stiffer.
 import ./assessment { Request }
+import ./fit { Outline }
 import ./ranking { Finalist }
-import ./wood { Target, Wood }
+import ./wood { Estimate, Target, Wood }
 
-// Whether its measurements can't tell it from the favorite's wood.
+// Whether the measurements can't tell it from the favorite's wood.
 pub fn is_twin(finalist: Finalist, target: Target, request: Request) -> Bool {
   // A maker is never told of a match that the plots beside it rule out.
   claim if result {
-    finalist.estimate.weight.has(target.own_weight(request.outline))
-      and finalist.estimate.density.has(target.wood.density)
-      and finalist.estimate.stiffness.has(target.wood.stiffness)
+    match target.offcut_estimate(request.outline) {
+      some(own) => finalist.estimate.weight.overlaps(own.weight)
+        and finalist.estimate.density.overlaps(own.density)
+        and finalist.estimate.stiffness.overlaps(own.stiffness)
+      none => finalist.estimate.weight.has(target.own_weight(request.outline))
+        and finalist.estimate.density.has(target.wood.density)
+        and finalist.estimate.stiffness.has(target.wood.stiffness)
+    }
   }
 
   strip = wood.strip_of(finalist.billet.readings) else return false
-  finalist.estimate.density.has(target.wood.density)
-    and finalist.estimate.stiffness.has(target.wood.stiffness)
-    and finalist.estimate.weight.has(target.own_weight(request.outline))
-    and wood.could_be(strip, request.tools, target.wood)
+  wood.could_match(strip, request.tools, target)
+    and meets_on_plots(finalist.estimate, target, request.outline)
+}
+
+fn meets_on_plots(estimate: Estimate, target: Target, outline: Outline) -> Bool {
+  match target.offcut_estimate(outline) {
+    some(own) => estimate.density.overlaps(own.density)
+      and estimate.stiffness.overlaps(own.stiffness)
+      and estimate.weight.overlaps(own.weight)
+    none => estimate.density.has(target.wood.density)
+      and estimate.stiffness.has(target.wood.stiffness)
+      and estimate.weight.has(target.own_weight(outline))
+  }
 }
 
 pub type Likeness = twins(List<Finalist>) | nearest(Finalist)

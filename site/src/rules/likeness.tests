@@ -77,7 +77,7 @@ fn compare(offcut: Readings, strip: Readings, tools: Tools) -> (wood.Estimate, B
   for i, measure in billets.top_measures { favorite.readings[measure] = top[i] }
   (asked, billet) =
     (Request { ..request, tools }, Billet { name: "A", form: :wedge, readings: strip })
-  hers = favorite.target() else panic("the favorite is complete")
+  hers = favorite.target(tools) else panic("the favorite is complete")
   estimate = assessment.estimate(billet, asked, hers) else panic("the strip is measurable")
   (estimate, most_alike([Finalist { billet, estimate }], hers, asked) is some(:twins(_)))
 }

@@ -16,6 +16,20 @@ pub const strip_measures: List<Measure> = [
 // its width and thickness.
 pub data Tools is Json { ruler: Reading, calipers: Reading, scale: Reading, tuner: Reading }
 
+// The strip's readings that are no larger than their tools' errors, and so could really be nothing.
+pub fn Tools.too_coarse_for(self, readings: Readings) -> List<Measure> {
+  errors: [(Measure, Reading)] = [
+    (:strip_length, @ruler),
+    (:strip_width, @calipers),
+    (:strip_thickness, @calipers),
+    (:strip_weight, @scale),
+    (:strip_pitch, @tuner),
+  ]
+  errors
+    .filter(((measure, error)) => readings.get(measure) is some(reading) and reading <= error)
+    .map(it => it.0)
+}
+
 // These are in millimeters, grams and hertz.
 pub data Strip { length: F64, width: F64, thickness: F64, weight: F64, pitch: F64 }
 
@@ -55,12 +69,30 @@ pub fn Wood.is_like_spruce(self) -> Bool {
   250.0 <= @density <= 650.0 and 3500.0 <= @sound_speed() <= 7200.0
 }
 
-// The favorite's top, in millimeters and grams.
-pub data Target { wood: Wood, length: F64, width: F64, thickness: F64, weight: F64 }
+// The favorite's top, in millimeters and grams. If its wood is known from an offcut, `extremes` has
+// that strip's `extreme_woods`. Figures that were typed are exact, and have none.
+pub data Target {
+  wood: Wood,
+  extremes: List<Wood> = [],
+  length: F64,
+  width: F64,
+  thickness: F64,
+  weight: F64,
+}
+
+// The least and the most that a figure of the favorite's own wood could really be.
+fn Target.limits(self, figure: fn(Wood) -> F64) -> Range {
+  if @extremes.is_empty() { return ranges.spanning(figure(@wood), []) }
+  range_of(@wood, @extremes, figure)
+}
+
+pub fn Target.stiffness(self) -> Range { @limits(it => it.stiffness) }
+
+pub fn Target.thickness_in(self, wood: Wood) -> F64 { @thickness_if(@wood.stiffness, wood) }
 
 // A plate's resistance to bending goes with its stiffness and the cube of its thickness.
-pub fn Target.thickness_in(self, wood: Wood) -> F64 {
-  @thickness * (@wood.stiffness / wood.stiffness).cbrt()
+pub fn Target.thickness_if(self, own_stiffness: F64, wood: Wood) -> F64 {
+  @thickness * (own_stiffness / wood.stiffness).cbrt()
 }
 
 // The weight is scaled from that of the real top, so nothing is assumed about its shape.
@@ -78,6 +110,7 @@ pub data Estimate { density: Range, stiffness: Range, thickness: Range, weight: 
 pub fn Estimate.wood(self) -> Wood { Wood { density: @density.best, stiffness: @stiffness.best } }
 
 // Each range covers every reading being off by its tool's full error, in the worst direction.
+// Only the thickness allows for the favorite's strip too, since that moves every weight alike.
 // Returns none if a tool's error is as large as what it measured, since that leaves no limit.
 pub fn estimate(strip: Strip, tools: Tools, target: Target, outline: Outline) -> Estimate? {
   claim (result is none) == is_too_coarse(tools, strip)
@@ -92,12 +125,24 @@ pub fn estimate(strip: Strip, tools: Tools, target: Target, outline: Outline) ->
       and every worst in all { found.covers(worst.wood(), target, outline) }
   }
 
-  extremes = (try extreme_strips(strip, tools)).map(extreme => extreme.wood())
-  wood = strip.wood()
+  estimate_within(strip.wood(), try extreme_woods(strip, tools), target, outline)
+}
+
+// The ranges that the favorite's own strip would get as a billet. It's none for typed figures.
+pub fn Target.offcut_estimate(self, outline: Outline) -> Estimate? {
+  if @extremes.is_empty() { return none }
+  estimate_within(@wood, @extremes, self, outline)
+}
+
+fn estimate_within(wood: Wood, extremes: [Wood], target: Target, outline: Outline) -> Estimate {
+  own = target.stiffness()
+  thicknesses = extremes.map(it => target.thickness_if(own.low, it))
+    + extremes.map(it => target.thickness_if(own.high, it))
+  thickness = ranges.spanning(target.thickness_in(wood), thicknesses).padded()
   Estimate {
     density: range_of(wood, extremes, it => it.density).widened_to(:whole),
     stiffness: range_of(wood, extremes, it => it.stiffness).widened_to(:tenths),
-    thickness: range_of(wood, extremes, it => target.thickness_in(it)).widened_to(:hundredths),
+    thickness: thickness.widened_to(:hundredths),
     weight: range_of(wood, extremes, it => target.weight_in(it, outline)).widened_to(:tenths),
   }
 }
@@ -128,7 +173,8 @@ pub proof fn worst_cases_are_in_range(
 pub spec fn Estimate.covers(self, wood: Wood, target: Target, outline: Outline) -> Bool {
   @density.has_room_for(wood.density)
     and @stiffness.has_room_for(wood.stiffness)
-    and @thickness.has_room_for(target.thickness_in(wood))
+    and @thickness.has_room_for(target.thickness_if(target.stiffness().low, wood))
+    and @thickness.has_room_for(target.thickness_if(target.stiffness().high, wood))
     and @weight.has_room_for(target.weight_in(wood, outline))
 }
 
@@ -145,23 +191,25 @@ spec fn is_at_limit(worst: F64, reading: F64, error: Reading) -> Bool {
   identical(worst, reading - F64(error)) or identical(worst, reading + F64(error))
 }
 
-// Whether the strip could be of the `other` wood, with every reading within its tool's error.
+// Whether some one wood is allowed both by this strip and by what's known of the favorite's, with
+// every reading on either within its tool's error.
 //
-// An error moves density and stiffness together, so each can be in its range while the pair is out
-// of reach. Each figure here is blind to one kind of error, and together they fence in just the
-// pairs that can be reached. They ignore the pitch, the weight and width, the thickness, and the
-// length. A strip that has no estimate isn't taken for any wood.
-pub fn could_be(strip: Strip, tools: Tools, other: Wood) -> Bool {
-  extremes = (extreme_strips(strip, tools) else return false).map(extreme => extreme.wood())
+// An error moves density and stiffness together, so both their ranges can overlap while no pair is
+// in reach of both strips. Each figure here is blind to one kind of error, and together they fence
+// in just the pairs that a strip can reach. Any two strips' fences run parallel, so their woods are
+// apart only if one of these figures parts them. They ignore the pitch, the weight and width, the
+// thickness, and the length. A strip that has no estimate isn't taken for any wood.
+pub fn could_match(strip: Strip, tools: Tools, target: Target) -> Bool {
+  extremes = extreme_woods(strip, tools) else return false
   wood = strip.wood()
-  allows(wood, extremes, other, it => it.density)
-    and allows(wood, extremes, other, it => it.stiffness / it.density)
-    and allows(wood, extremes, other, it => it.density.powi(3) / it.stiffness)
-    and allows(wood, extremes, other, it => it.density.powi(3) * it.stiffness)
+  meets(wood, extremes, target, it => it.density)
+    and meets(wood, extremes, target, it => it.stiffness / it.density)
+    and meets(wood, extremes, target, it => it.density.powi(3) / it.stiffness)
+    and meets(wood, extremes, target, it => it.density.powi(3) * it.stiffness)
 }
 
-fn allows(wood: Wood, extremes: [Wood], other: Wood, figure: fn(Wood) -> F64) -> Bool {
-  range_of(wood, extremes, figure).has(figure(other))
+fn meets(wood: Wood, extremes: [Wood], target: Target, figure: fn(Wood) -> F64) -> Bool {
+  range_of(wood, extremes, figure).overlaps(target.limits(figure))
 }
 
 fn range_of(wood: Wood, extremes: [Wood], figure: fn(Wood) -> F64) -> Range {
@@ -169,6 +217,11 @@ fn range_of(wood: Wood, extremes: [Wood], figure: fn(Wood) -> F64) -> Range {
   claim every extreme in extremes { result.has_room_for(figure(extreme)) }
 
   ranges.spanning(figure(wood), extremes.map(figure)).padded()
+}
+
+// The wood that a strip would be of, for each way of having every tool off by its full error.
+pub fn extreme_woods(strip: Strip, tools: Tools) -> List<Wood>? {
+  (try extreme_strips(strip, tools)).map(extreme => extreme.wood())
 }
 
 // All 32 ways for five readings to be at one limit or the other. Each figure only rises or only

@@ -1,3 +1,4 @@
+import math
 import ./helpers { Off, request, target, tools_of }
 import ./workshop
 
@@ -81,7 +82,7 @@ fn holds_the_truth(
     and found.stiffness.has(stiffness)
     and found.thickness.has(thickness)
     and found.weight.has(favorite.weight * density * volume / favorite.wood.density / own_volume)
-    and could_be(measured, given, Wood { density, stiffness })
+    and could_match(measured, given, Target { ..target, wood: Wood { density, stiffness } })
 }
 
 fn target_of(figures: [Reading; 6]) -> Target {
@@ -173,7 +174,7 @@ test "a strip could be of a wood just when some errors of the tools would explai
     for density in 386..=414 {
       for tenths in 108..=134 {
         other = Wood { density: F64(density), stiffness: F64(tenths) / 10.0 }
-        if could_be(strip, given, other) {
+        if could_match(strip, given, Target { ..target, wood: other }) {
           possible += 1
           expect has_explanation(other, given, 1.01)
         } else {
@@ -185,6 +186,75 @@ test "a strip could be of a wood just when some errors of the tools would explai
 
     expect possible > 100 and impossible > 100
   }
+}
+
+// The logarithms of density and stiffness at each corner of a strip's errors, times `reach`.
+fn corners(read: Strip, given: Tools, reach: F64) -> List<(F64, F64)> {
+  values = [read.length, read.width, read.thickness, read.weight, read.pitch]
+  errors = [given.ruler, given.calipers, given.calipers, given.scale, given.tuner]
+  List.filled_by(32, way => {
+    [length, width, depth, grams, hertz] = List.filled_by(5, i => {
+      (values[i] + F64(errors[i]) * reach * F64(((way >> i) & 1) * 2 - 1)).ln()
+    }) else panic("there are five readings")
+
+    (grams - length - width - depth, grams + 2.0 * hertz + 3.0 * length - width - 3.0 * depth)
+  })
+}
+
+// In logarithms, a strip's woods fill the shape that its corners span. Two such shapes meet unless
+// all the steps from a corner of one to a corner of the other point within half a turn.
+fn have_common_wood(a: Strip, b: Strip, given: Tools, reach: F64) -> Bool {
+  (froms, tos) = (corners(a, given, reach), corners(b, given, reach))
+  var angles = froms.flat_map(from => tos.map(to => (to.1 - from.1).atan2(to.0 - from.0)))
+  angles.sort()
+  angles.push(angles[0] + 2.0 * math.pi)
+  List.filled_by(angles.size - 1, i => angles[i + 1] - angles[i]).all(gap => gap < math.pi)
+}
+
+fn with_offcut(offcut: Strip, given: Tools) -> Target {
+  extremes = extreme_woods(offcut, given) else panic("the strip is measurable")
+  Target { ..target, wood: offcut.wood(), extremes }
+}
+
+test "two strips match just when some one wood is allowed by both" {
+  offcut = Strip { length: 280.0, width: 22.0, thickness: 2.8, weight: 6.9, pitch: 201.5 }
+  given = each(tools, Tools { ruler: 2, calipers: 0.03, scale: 0.05, tuner: 1.5 })
+  var (matches, misses) = (0, 0)
+  for tenths in 84..=96 {
+    for pitch in 174..=202 by 2 {
+      other = Strip { ..strip, weight: F64(tenths) / 10.0, pitch: F64(pitch) }
+      if could_match(other, given, with_offcut(offcut, given)) {
+        matches += 1
+        expect have_common_wood(other, offcut, given, 1.001)
+      } else {
+        misses += 1
+        expect not have_common_wood(other, offcut, given, 0.999)
+      }
+    }
+  }
+
+  expect matches > 50 and misses > 50
+}
+
+test "an offcut's error widens the thickness, and leaves the other ranges as they were" (
+  weight: u8,
+  pitch: u8,
+  errors: [u8; 4],
+) {
+  given = tools_of(errors)
+  other = Strip { ..strip, weight: 7.0 + F64(weight) / 64.0, pitch: 150.0 + F64(pitch) / 3.0 }
+  exact = estimate(other, given, Target { ..target, wood: strip.wood() }, violin)
+    else panic("it's measurable")
+  found = estimate(other, given, with_offcut(strip, given), violin) else panic("it's measurable")
+  expect found == Estimate { ..exact, thickness: found.thickness }
+  expect found.thickness.best == exact.thickness.best
+
+  // It's the worst case of the two strips, and no wider than rounding makes it.
+  (hers, its) = (corners(strip, given, 1.0), corners(other, given, 1.0))
+  worst = hers.flat_map(own => its.map(it => 2.8 * ((own.1 - it.1) / 3.0).exp()))
+  expect worst.all(it => found.thickness.has(it))
+  expect worst.any(it => it < found.thickness.low + 0.01001)
+  expect worst.any(it => it > found.thickness.high - 0.01001)
 }
 
 // The proof in true_figures.stet takes this on trust, for cubes from 1e-21 to 1e21.

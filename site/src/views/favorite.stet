@@ -29,11 +29,22 @@ pub view FavoriteCard() {
     match bench.target {
       some(target) => <Summary target={target}/>
       none if bench.favorite.readings.is_empty() => <p class="muted">"Not described yet."</p>
-      none => <p class="warning">
-        "Still needed: {reasons.measure_names(bench.favorite.missing())}."
-      </p>
+      none => {
+        missing = bench.favorite.missing()
+        if not missing.is_empty() {
+          <p class="warning">"Still needed: {reasons.measure_names(missing)}."</p>
+        }
+        <CoarseTools/>
+      }
     }
   </section>
+}
+
+// Names each reading on the favorite's strip that leaves nothing to match.
+pub view CoarseTools() {
+  for measure in bench.favorite.too_small_for(bench.request.tools) {
+    <p class="warning coarse">{reasons.too_small_for_tool(measure)}</p>
+  }
 }
 
 view Summary(target: Target) {

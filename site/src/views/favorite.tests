@@ -1,5 +1,5 @@
 import test_tabs { css, open_tab }
-import ./helpers { fill, fill_strip, finalists }
+import ./helpers { add_like_offcut, fill, fill_strip, finalists, open_with_offcut }
 
 with test_tabs
 
@@ -28,6 +28,40 @@ test "an offcut gives the favorite's wood, and its earlier figures aren't used m
   tab.click("Save")
   expect tab.texts(css(".favorite-card dd"))[2..] == ["400 kg/m³", "12.0 GPa"]
   expect finalists(tab).size == 9
+}
+
+test "a strip that's too light for the scale leaves nothing to match, until the scale is finer" {
+  tab = open_with_offcut()
+  add_like_offcut(tab, "A", [("Strip thickness", "3.05")])
+  tab.click("Edit the favorite")
+  tab.type("Strip weight", "0.05")
+  tab.click("Save")
+  why = "The weight of the favorite's strip is no larger than the scale's error."
+  expect finalists(tab).is_empty() and tab.texts(css(".no_estimate .name")) == ["A"]
+  expect tab.texts(css(".favorite-card .warning")) == [why]
+  expect tab.texts(css(".start .warning")) == [why]
+
+  tab.click("Measuring error")
+  tab.type("Scale ±", "0.01")
+  tab.press("enter")
+  expect finalists(tab) == ["A"] and tab.count(css(".coarse")) == 0
+}
+
+test "every reading that's too small for its tool is named, beside any that's missing" {
+  tab = open_with_offcut()
+  tab.click("Edit the favorite")
+  fill(tab, [
+    ("Top weight", ""), ("Strip length", "0.5"), ("Strip width", "0.04"),
+    ("Strip thickness", "0.05"), ("Strip weight", "0.051"), ("Ringing pitch", "1"),
+  ])
+  tab.click("Save")
+  expect tab.texts(css(".favorite-card .warning")) == [
+    "Still needed: top weight.",
+    "The length of the favorite's strip is no larger than the ruler's error.",
+    "The width of the favorite's strip is no larger than the calipers' error.",
+    "The thickness of the favorite's strip is no larger than the calipers' error.",
+    "The pitch of the favorite's strip is no larger than the tuner's error.",
+  ]
 }
 
 test "a mistake stops the save only while its field is showing" {

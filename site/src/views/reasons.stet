@@ -26,6 +26,19 @@ pub fn measure_names(measures: [Measure]) -> Text {
   words.listing(measures.map(it => it.label.lower_ascii()), most: measures.size)
 }
 
+pub fn too_small_for_tool(measure: Measure) -> Text {
+  (reading, error) = match measure {
+    :strip_length => ("length", "ruler's")
+    :strip_width => ("width", "calipers'")
+    :strip_thickness => ("thickness", "calipers'")
+    :strip_weight => ("weight", "scale's")
+    :strip_pitch => ("pitch", "tuner's")
+    else => panic("only a strip's readings have an error")
+  }
+
+  "The {reading} of the favorite's strip is no larger than the {error} error."
+}
+
 table complaint(aspect: Aspect) -> Str {
   :length => "Too short"
   :width  => "Too narrow"

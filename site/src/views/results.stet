@@ -2,7 +2,7 @@
 import ../bench
 import ../rules/wood { Target }
 import ./billet_form { add_billet }
-import ./favorite { edit_favorite }
+import ./favorite { CoarseTools, edit_favorite }
 import ./left_out { LeftOut }
 import ./verdict { Verdict }
 import ./weight_plot { WeightPlot }
@@ -27,6 +27,7 @@ view FirstSteps() {
     <section class="panel start">
       <h2>"Describe your favorite instrument"</h2>
       <p>"Nothing can be ranked until there's a top to match, and the page won't guess at one."</p>
+      <CoarseTools/>
       <button on.click={edit_favorite()}>"Describe the favorite"</button>
     </section>
   }

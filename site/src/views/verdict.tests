@@ -46,3 +46,36 @@ test "two strips of one plank match, though the calipers read one under and the 
     == ["A", "Both density and stiffness match, to within measuring error."]
   expect tab.texts(css(".finalist .figure > *")) == ["64.0 g", "63.2–64.8", "2.89 mm", "2.75–3.04"]
 }
+
+test "a strip that's further out than both strips' errors is only the nearest" {
+  tab = open_with_offcut()
+  add_like_offcut(tab, "B", [("Strip thickness", "3.2")])
+  expect tab.texts(css(".alike p"))
+    == ["B", "None is a match. This is nearest, at −8% in density and −22% in stiffness."]
+  expect tab.texts(css(".finalist .thickness > *")) == ["3.04 mm", "2.89–3.19"]
+}
+
+test "the favorite's strip makes no close call, and two overlapping ranges make no match" {
+  tab = open_with_offcut()
+  add_like_offcut(tab, "A", [("Strip thickness", "3.05")])
+  add_like_offcut(tab, "D", [("Strip weight", "8.45"), ("Ringing pitch", "199")])
+  expect finalists(tab) == ["D", "A"] and tab.texts(css(".alike strong")) == ["A"]
+  expect tab.texts(css(".finalist .weight > *")) == ["61.7 g", "60.9–62.5", "64.0 g", "63.2–64.8"]
+  expect tab.texts(css(".finalist .call")) == ["Clear of the others", "Clear of the others"]
+
+  // Rosa's ranges are 381 to 402 and 11.9 to 13.9.
+  tab.click(css(".finalist .name", text: "D"))
+  expect tab.texts(css(".figures .muted"))[2..] == ["371–393 · −2%", "12.3–14.4 · +4%"]
+}
+
+test "typed figures are exact, whatever is still in the form for the strip" {
+  tab = open_with_offcut()
+  add_like_offcut(tab, "A", [("Strip thickness", "3.05")])
+  tab.click("Edit the favorite")
+  tab.type("Strip weight", each("8.66", "0.05"))
+  tab.click("I know its density and stiffness")
+  fill(tab, [("Density", "391.4"), ("Stiffness", "12.84")])
+  tab.click("Save")
+  expect tab.texts(css(".alike .why"))[0].starts_with("None is a match.")
+  expect tab.texts(css(".finalist .thickness small")) == ["2.82–2.97"]
+}
