@@ -43,6 +43,7 @@ pub live target = @favorite.target(@request.tools)
 pub live favorite_name = if @favorite.name.is_empty() { "your favorite" } else { @favorite.name }
 pub live shortlist = ranking.shortlist(@stock, @request, @target, @today)
 pub live favorite_weight = @target.map(it => it.own_weight(@request.outline))
+pub live offcut = @target?.offcut_estimate(@request.outline)
 
 pub fn assess(billet: Billet) -> Assessment { assessment.assess(billet, @request, @target, @today) }
 

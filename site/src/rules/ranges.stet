@@ -82,7 +82,7 @@ fn rounded_down(value: F64, precision: Precision) -> F64 {
   min((nearest - 1.0) / precision.per_unit, value)
 }
 
-fn rounded_up(value: F64, precision: Precision) -> F64 {
+pub fn rounded_up(value: F64, precision: Precision) -> F64 {
   claim value.is_nan() or result >= value
   claim if value.abs() <= 1e9 { (result - value) * precision.per_unit <= 1.001 }
 

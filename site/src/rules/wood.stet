@@ -104,6 +104,16 @@ pub fn Target.weight_in(self, wood: Wood, outline: Outline) -> F64 {
 // What a top of this outline would weigh in the favorite's own wood.
 pub fn Target.own_weight(self, outline: Outline) -> F64 { @weight_in(@wood, outline) }
 
+// The most that the error in the favorite's strip could move every weight, in percent, rounded up
+// to a tenth. It's none for typed figures.
+pub fn Target.weight_shift(self) -> F64? {
+  if @extremes.is_empty() { return none }
+
+  // Weights are scaled from the real top's, so they all rise if its wood is really lighter.
+  share = @limits(it => @wood.density / it.density * (it.stiffness / @wood.stiffness).cbrt())
+  ranges.rounded_up(100.0 * max(share.high - 1.0, 1.0 - share.low), :tenths)
+}
+
 // `thickness` and `weight` are those of the matching top.
 pub data Estimate { density: Range, stiffness: Range, thickness: Range, weight: Range }
 

@@ -257,6 +257,36 @@ test "an offcut's error widens the thickness, and leaves the other ranges as the
   expect worst.any(it => it > found.thickness.high - 0.01001)
 }
 
+test "the favorite's own ranges are those that her strip would get as a billet" (
+  errors: [u8; 4],
+  pattern: workshop.Pattern,
+) {
+  hers = with_offcut(strip, tools_of(errors))
+  expect hers.offcut_estimate(pattern.outline)
+    == estimate(strip, tools_of(errors), hers, pattern.outline)
+  expect target.offcut_estimate(pattern.outline) is none and target.weight_shift() is none
+}
+
+test "the shift is the most that her strip's error moves a weight, rounded up to a tenth" (
+  errors: [u8; 4],
+) {
+  (hers, other) = (with_offcut(strip, tools_of(errors)), Wood { density: 350.0, stiffness: 9.0 })
+  shift = hers.weight_shift() else panic("she has a strip")
+  moves = hers.extremes.map(real => {
+    weight = Target { ..target, wood: real }.weight_in(other, violin)
+    100.0 * (weight / hers.weight_in(other, violin) - 1.0).abs()
+  })
+
+  expect moves.all(it => it <= shift) and moves.any(it => it > shift - 0.1001)
+}
+
+test "with coarse tools, the weights can move further than her own band reaches, or less far" {
+  // A scale that's 2 g out gives her a band of −16% to +15%, and moves the weights by −13.2% to
+  // +19.2%. A tuner that's 40 Hz out gives −13% to +18%, and moves them by −15.5% to +14.7%.
+  expect with_offcut(strip, Tools { ..tools, scale: 2 }).weight_shift() == 19.3
+  expect with_offcut(strip, Tools { ..tools, tuner: 40 }).weight_shift() == 15.5
+}
+
 // The proof in true_figures.stet takes this on trust, for cubes from 1e-21 to 1e21.
 test "a cube root is right to 14 digits" (digits: u32) {
   for exponent in -21..=21 {

@@ -51,8 +51,16 @@ view Summary(target: Target) {
   <dl>
     <div><dt>"Weight"</dt><dd>"{target.weight.to_fixed(1)} g"</dd></div>
     <div><dt>"Thickness"</dt><dd>"{target.thickness.to_fixed(2)} mm"</dd></div>
-    <div><dt>"Density"</dt><dd>"{target.wood.density.to_fixed(0)} kg/m³"</dd></div>
-    <div><dt>"Stiffness"</dt><dd>"{target.wood.stiffness.to_fixed(1)} GPa"</dd></div>
+    <div>
+      <dt>"Density"</dt>
+      <dd>"{target.wood.density.to_fixed(0)} kg/m³"</dd>
+      if bench.offcut is some(own) { <dd class="range">"{words.span(own.density, 0)} kg/m³"</dd> }
+    </div>
+    <div>
+      <dt>"Stiffness"</dt>
+      <dd>"{target.wood.stiffness.to_fixed(1)} GPa"</dd>
+      if bench.offcut is some(own) { <dd class="range">"{words.span(own.stiffness, 1)} GPa"</dd> }
+    </div>
   </dl>
   if not target.wood.is_like_spruce() { <small class="danger">{words.unlike_spruce}</small> }
 }

@@ -26,8 +26,18 @@ test "an offcut gives the favorite's wood, and its earlier figures aren't used m
   tab.click("Describe the favorite")
   tab.type("Ringing pitch", "188")
   tab.click("Save")
-  expect tab.texts(css(".favorite-card dd"))[2..] == ["400 kg/m³", "12.0 GPa"]
+  expect tab.texts(css(".favorite-card dd"))[2..]
+    == ["400 kg/m³", "389–411 kg/m³", "12.0 GPa", "11.1–13.0 GPa"]
   expect finalists(tab).size == 9
+}
+
+test "her card has the ranges of her strip, which follow the tools" {
+  tab = open_with_offcut()
+  expect tab.texts(css(".favorite-card .range")) == ["381–402 kg/m³", "11.9–13.9 GPa"]
+  tab.click("Measuring error")
+  tab.type("Scale ±", "2")
+  tab.press("enter")
+  expect tab.texts(css(".favorite-card .range")) == ["294–492 kg/m³", "9.2–17.0 GPa"]
 }
 
 test "a strip that's too light for the scale leaves nothing to match, until the scale is finer" {

@@ -31,10 +31,22 @@ ol { margin: 0; padding: 0; list-style: none; border-block: 1px solid var(--bord
 
 .track { position: relative; grid-column: 2; align-self: stretch; margin-inline: 1rem }
 .track > * { position: absolute }
-.rule, .band, .favorite { inset-block: -1px 0 }
+.rule, .band, .own-band, .favorite { inset-block: -1px 0 }
 .rule { border-left: 1px solid color-mix(in srgb, var(--border) 60%, transparent) }
 .band { background: color-mix(in srgb, var(--spruce-dark) 20%, transparent) }
 .favorite { border-left: 2px dashed var(--primary-text); translate: -1px }
+
+/* Dots between two rules, in the favorite's color, where a close call has a tint or stripes. */
+.own-band {
+  border-inline: 1px solid var(--primary-text);
+  background: radial-gradient(color-mix(in srgb, var(--primary-text) 55%, transparent) 0.9px, transparent 1.2px) center / 6px 6px;
+}
+.own-heading { font-size: 0.78rem }
+.own-heading .track { height: 1.6rem }
+.own-heading .own-band { top: auto; height: 0.4rem; border-top: 1px solid var(--primary-text) }
+.own-heading .flag { top: 0.45rem; font-weight: 400 }
+.plot .own-note { margin-top: 0.5rem; font-size: 0.85rem; color: var(--muted-foreground) }
+
 .bar { top: 50%; height: 12px; translate: 0 -50%; border-radius: 2px; background: var(--tone) }
 .tied .bar {
   background: repeating-linear-gradient(135deg, var(--tone) 0 2px, color-mix(in srgb, var(--tone) 25%, var(--card)) 2px 5px);

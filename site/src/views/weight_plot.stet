@@ -14,7 +14,9 @@ pub view WeightPlot(finalists: List<Finalist>, favorite_weight: F64) {
 
   live shown = if @shows_all { finalists.size } else { min(finalists.size, rows_at_first) }
   live weights = finalists[..@shown].map(it => it.estimate.weight)
-  live scale = axis.covering(@weights.flat_map(it => [it.low, it.high]) + [favorite_weight], 8)
+  live own = bench.offcut?.weight
+  live own_ends = [@own?.low else favorite_weight, @own?.high else favorite_weight]
+  live scale = axis.covering(@weights.flat_map(it => [it.low, it.high]) + @own_ends, 8)
 
   <div class="plot">
     <div class="line heading" aria-hidden="true">
@@ -27,6 +29,16 @@ pub view WeightPlot(finalists: List<Finalist>, favorite_weight: F64) {
       <span class="figure">"Weight"</span>
       <span class="figure">"Thickness"</span>
     </div>
+    if @own is some(range) {
+      <div class="line own-heading" aria-hidden="true">
+        <span class="track">
+          <Stretch class="own-band" scale={@scale} range={range}/>
+          <span class="flag" style.left="{@scale.percent(favorite_weight)}%">
+            "Its strip: {words.span(range, 1)} g"
+          </span>
+        </span>
+      </div>
+    }
     <ol aria-label="Finalists, lightest first" on.pointerleave={@pointed_at = 0}>
       for at, finalist in finalists[..@shown] key finalist.billet.name {
         rivals = ranking.rival_names(finalists, at)
@@ -42,6 +54,7 @@ pub view WeightPlot(finalists: List<Finalist>, favorite_weight: F64) {
             weight={finalist.estimate.weight}
             band={@weights.get(@pointed_at)}
             favorite_weight={favorite_weight}
+            own={@own}
           />
           <Figure class="weight" range={finalist.estimate.weight} places={1} unit="g"/>
           <Figure class="thickness" range={finalist.estimate.thickness} places={2} unit="mm"/>
@@ -56,6 +69,11 @@ pub view WeightPlot(finalists: List<Finalist>, favorite_weight: F64) {
       </span>
       <span class="unit">"grams"</span>
     </div>
+    if @own is some(range) and bench.target?.weight_shift() is some(shift) {
+      <p class="own-note">
+        "The dotted band, {words.span(range, 1)} g, is the range that the strip of {bench.favorite_name} would get as a billet. That strip's error could move every weight by up to {shift.to_fixed(1)}%. It moves them all by the same share, so it never makes a close call."
+      </p>
+    }
     if finalists.size > rows_at_first {
       <button class="small" on.click={@shows_all = not @shows_all}>
         if @shows_all {
@@ -84,11 +102,12 @@ view Who(place: Int, finalist: Finalist, rivals: List<Text>) {
 }
 
 // `band` is the range of the row that's pointed at. It runs through every row, to show the
-// overlaps.
-view Track(scale: Axis, weight: Range, band: Range?, favorite_weight: F64) {
+// overlaps. `own` is the range of the favorite's strip.
+view Track(scale: Axis, weight: Range, band: Range?, favorite_weight: F64, own: Range?) {
   <div class="track" aria-hidden="true">
     for i, tick in scale.ticks() key i { <i class="rule" style.left="{scale.percent(tick)}%"></i> }
     if band is some(range) { <Stretch class="band" scale={scale} range={range}/> }
+    if own is some(range) { <Stretch class="own-band" scale={scale} range={range}/> }
     <i class="favorite" style.left="{scale.percent(favorite_weight)}%"></i>
     <Stretch class="bar" scale={scale} range={weight}/>
     <i class="dot" style.left="{scale.percent(weight.best)}%"></i>

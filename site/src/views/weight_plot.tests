@@ -1,5 +1,6 @@
 // The figures in the page tests were worked out apart from this code, from closed formulas.
 import test_tabs { css, open_tab }
+import ./helpers { add_like_offcut, open_with_offcut }
 
 with test_tabs
 
@@ -46,4 +47,26 @@ test "a bar, its dot and the favorite's line stand at their weights on the axis"
   tab.hover(css(".finalist:nth-child(7)"))
   band = tab.bounding_box(css(".finalist:nth-child(1) .band"))
   expect (band.x, band.width) == (bar.x, bar.width)
+}
+
+test "the favorite's strip has a labeled band, and one note of how far it could move the weights" {
+  tab = open_with_offcut()
+  add_like_offcut(tab, "A", [("Strip thickness", "3.05")])
+  add_like_offcut(tab, "D", [("Strip weight", "8.45"), ("Ringing pitch", "199")])
+  expect tab.texts(css(".flag")) == ["Rosa 64.0 g", "Its strip: 63.2–64.8 g"]
+  expect tab.texts(css(".own-note")) == [
+    "The dotted band, 63.2–64.8 g, is the range that the strip of Rosa would get as a billet. That strip's error could move every weight by up to 1.3%. It moves them all by the same share, so it never makes a close call.",
+  ]
+  expect tab.count(css(".finalist .own-band")) == 2
+}
+
+test "her band stands at its weights, on an axis that has room for all of it" {
+  tab = open_with_offcut()
+  add_like_offcut(tab, "D", [("Strip weight", "8.45"), ("Ringing pitch", "199")])
+  ticks = tab.texts(css(".ticks .track span"))
+  expect (ticks[0], ticks[ticks.size - 1]) == ("60.5", "65.0")
+  track = tab.bounding_box(css(".finalist .track"))
+  band = tab.bounding_box(css(".finalist .own-band"))
+  ends = [band.x, band.x + band.width].map(x => 60.5 + 4.5 * (x - track.x) / track.width)
+  expect ends.map(it => it.to_fixed(1)) == ["63.2", "64.8"]
 }
