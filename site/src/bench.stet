@@ -6,6 +6,7 @@ import time { Date }
 import widgets/toasts
 import ./rules/assessment { Assessment, Request }
 import ./rules/billets { Billet, Favorite }
+import ./rules/likeness
 import ./rules/made_up { made_up_workshop }
 import ./rules/ranking
 import ./rules/workshop { Workshop }
@@ -44,6 +45,13 @@ pub live favorite_name = if @favorite.name.is_empty() { "your favorite" } else {
 pub live shortlist = ranking.shortlist(@stock, @request, @target, @today)
 pub live favorite_weight = @target.map(it => it.own_weight(@request.outline))
 pub live offcut = @target?.offcut_estimate(@request.outline)
+pub live most_alike = if @target is some(target) {
+  likeness.most_alike(@shortlist.finalists, target, @request)
+} else {
+  none
+}
+
+pub live matches = likeness.match_names(@most_alike)
 
 pub fn assess(billet: Billet) -> Assessment { assessment.assess(billet, @request, @target, @today) }
 

@@ -59,6 +59,12 @@ pub fn most_alike(finalists: [Finalist], target: Target, request: Request) -> Li
   :twins(twins)
 }
 
+// The names of the matches. A billet that's only the nearest isn't one.
+pub fn match_names(alike: Likeness?) -> Set<Text> {
+  some(:twins(twins)) = alike else return Set()
+  Set.of(twins.map(twin => twin.billet.name))
+}
+
 // Being a tenth off counts the same in density as in stiffness.
 fn distance(a: Wood, b: Wood) -> F64 {
   (a.density / b.density).ln().hypot((a.stiffness / b.stiffness).ln())

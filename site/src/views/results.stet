@@ -79,7 +79,15 @@ view Finalists(target: Target, favorite_weight: F64) {
       <h2>"The wood itself"</h2>
       <p>
         "Each finalist by its place, with its measuring error. Any wood on the dashed line would match the weight of {bench.favorite_name}."
-        if @finalists.size > most_labeled { " Those past the first {most_labeled} are only dots." }
+        if bench.offcut is not none {
+          " The dotted lines are the edges of its band. A match's box always meets the favorite's, but that alone doesn't make a match."
+        }
+        if @finalists.size > most_labeled {
+          " Those past the first {most_labeled} are only dots."
+          if @finalists[most_labeled..].any(it => bench.matches.has(it.billet.name)) {
+            " A match among them keeps its bars."
+          }
+        }
       </p>
     </hgroup>
     <WoodMap finalists={@finalists} favorite={target.wood}/>

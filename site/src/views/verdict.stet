@@ -17,7 +17,7 @@ pub view Verdict(finalists: List<Finalist>, target: Target, favorite_weight: F64
         rivals={ranking.rival_names(finalists, 0)}
         favorite_weight={favorite_weight}
       />
-      if likeness.most_alike(finalists, target, bench.request) is some(alike) {
+      if bench.most_alike is some(alike) {
         <MostAlike alike={alike} favorite={target.wood}/>
       }
     </div>

@@ -78,5 +78,5 @@ test "typed figures are exact, whatever is still in the form for the strip" {
   tab.click("Save")
   expect tab.texts(css(".alike .why"))[0].starts_with("None is a match.")
   expect tab.texts(css(".finalist .thickness small")) == ["2.82–2.97"]
-  expect tab.count(css(".favorite-card .range, .own-band, .own-note")) == 0
+  expect tab.count(css(".favorite-card .range, .own-band, .own-note, .map .own")) == 0
 }

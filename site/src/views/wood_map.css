@@ -3,11 +3,15 @@
 .field { position: relative; isolation: isolate; height: 20rem; margin: 0.75rem 0.75rem 1.6rem 2rem }
 .field > * { position: absolute }
 svg { inset: 0; width: 100%; height: 100%; overflow: hidden }
-line, polyline { fill: none; vector-effect: non-scaling-stroke }
+line, polyline, rect { fill: none; vector-effect: non-scaling-stroke }
 .lighter { fill: var(--spruce); opacity: 0.25 }
 .rule { stroke: var(--border) }
 .same-weight { stroke: var(--primary-text); stroke-width: 2; stroke-dasharray: 6 4 }
 .error { stroke: var(--muted-foreground); stroke-width: 1.25 }
+.span { stroke: var(--muted-foreground); stroke-opacity: 0.45 }
+.own .error { stroke: var(--primary-text); stroke-width: 2.5 }
+.own .span { fill: var(--primary-text); fill-opacity: 0.08; stroke: var(--primary-text); stroke-opacity: 1 }
+.band-edge { stroke: var(--primary-text); stroke-width: 1.5; stroke-dasharray: 1.5 4 }
 .x { top: 100%; translate: -50% 0.3rem }
 .y { right: 100%; translate: -0.5rem 50% }
 .side { font: italic 1rem var(--font-heading) }

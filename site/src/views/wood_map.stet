@@ -2,21 +2,20 @@
 import ../bench
 import ../drawing/axis { Axis }
 import ../rules/ranking { Finalist }
-import ../rules/wood { Wood }
+import ../rules/wood { Estimate, Wood }
 import ./billet_sheet { open_billet }
 
 // Later finalists are plain dots, so that a large stock can still be read.
 pub const most_labeled = 12
 
 pub view WoodMap(finalists: List<Finalist>, favorite: Wood) {
+  live estimates = finalists.map(it => it.estimate) + [bench.offcut].filter_map(it => it)
   live across = axis.covering(
-    finalists.flat_map(it => [it.estimate.density.low, it.estimate.density.high])
-      + [favorite.density],
+    @estimates.flat_map(it => [it.density.low, it.density.high]) + [favorite.density],
     7,
   )
   live up = axis.covering(
-    finalists.flat_map(it => [it.estimate.stiffness.low, it.estimate.stiffness.high])
-      + [favorite.stiffness],
+    @estimates.flat_map(it => [it.stiffness.low, it.stiffness.high]) + [favorite.stiffness],
     8,
   )
 
@@ -39,9 +38,13 @@ pub view WoodMap(finalists: List<Finalist>, favorite: Wood) {
           />
         }
         <polyline class="same-weight" points={curve}/>
-        for finalist in finalists[..min(finalists.size, most_labeled)] key finalist.billet.name {
-          <Cross estimate={finalist.estimate} across={@across} up={@up}/>
+        for at, finalist in finalists key finalist.billet.name {
+          // A bare dot beside the favorite would seem to rule out a match.
+          if at < most_labeled or bench.matches.has(finalist.billet.name) {
+            <Cross estimate={finalist.estimate} across={@across} up={@up}/>
+          }
         }
+        if bench.offcut is some(own) { <Offcut own={own} across={@across} up={@up}/> }
       </svg>
       for i, tick in @across.ticks() key i {
         <span class="x" style.left="{@across.percent(tick)}%">{@across.label(tick)}</span>
@@ -77,9 +80,32 @@ fn same_weight_curve(favorite: Wood, across: Axis, up: Axis) -> Text {
     .join(" ")
 }
 
-view Cross(estimate: wood.Estimate, across: Axis, up: Axis) {
+// The favorite's own ranges, and the two edges of her band on the weight plot. No wood makes a
+// top of no weight, so a band that reaches down to 0 has only one edge.
+view Offcut(own: Estimate, across: Axis, up: Axis) {
+  <g class="own">
+    for i, weight in [own.weight.low, own.weight.high].filter(it => it > 0.0) key i {
+      edge = Wood { ..own.wood(), density: own.density.best * weight / own.weight.best }
+      <polyline class="band-edge" points={same_weight_curve(edge, across, up)}/>
+    }
+    <Cross estimate={own} across={across} up={up}/>
+  </g>
+}
+
+view Cross(estimate: Estimate, across: Axis, up: Axis) {
   (density, stiffness) = (estimate.density, estimate.stiffness)
   (x, y) = (across.percent(density.best), 100.0 - up.percent(stiffness.best))
+
+  // A match's bars can miss the favorite's, but the boxes that they span always meet.
+  if bench.offcut is not none {
+    <rect
+      class="span"
+      x={across.percent(density.low)}
+      y={100.0 - up.percent(stiffness.high)}
+      width={across.percent(density.high) - across.percent(density.low)}
+      height={up.percent(stiffness.high) - up.percent(stiffness.low)}
+    />
+  }
 
   <line
     class="error"
