@@ -31,11 +31,23 @@ pub view Method() {
         <p>
           "Each range covers every reading on the strip being off by its tool's full error, in the worst direction. Billets whose weight ranges overlap or touch are too close to call. The strip's thickness cancels out of the weight, so it's usually a finer scale or tuner that settles one."
         </p>
+      </li>
+      <li>
+        <h3>"Allow for the favorite's strip"</h3>
         <p>
-          "A billet is called a match only if one set of errors, each within its tool's limit, would give both the favorite's density and its stiffness. Having each in range isn't enough."
+          "If the favorite's wood is given by a strip from its offcuts, the tools' errors apply to that strip as well. Every thickness range covers the worst case of both strips. If one of its readings is no larger than its tool's error, there's nothing to match."
         </p>
         <p>
-          "The favorite's figures are taken as exact. An error in them would move every weight by the same share, and leave the order as it is. It would move the thicknesses too, and could make or miss a match. No range covers that, so measure its strip with care."
+          "Its error moves every weight by the same share, so it can't change the order or make a close call. It's left out of each billet's weight, density and stiffness ranges, and a note under the weight plot says how far it could move the weights. The favorite's card, its bars on the map and its band on the weight plot show the ranges that its strip would get as a billet."
+        </p>
+        <p>
+          "A density and stiffness that are typed as figures are taken as exact. So are the top's sizes, thickness and weight."
+        </p>
+      </li>
+      <li>
+        <h3>"Look for a match"</h3>
+        <p>
+          "A billet is a match just when some one wood, density and stiffness together, is allowed by both strips, each with its own set of errors. Against typed figures, one set of errors on the billet's strip has to give both. Having each in range isn't enough."
         </p>
       </li>
     </ol>
