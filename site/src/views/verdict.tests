@@ -80,3 +80,10 @@ test "typed figures are exact, whatever is still in the form for the strip" {
   expect tab.texts(css(".finalist .thickness small")) == ["2.82–2.97"]
   expect tab.count(css(".favorite-card .range, .own-band, .own-note, .map .own")) == 0
 }
+
+test "with five matches the summary names three, and all five rows are marked" {
+  tab = open_with_offcut()
+  for name in ["A", "B", "C", "D", "E"] { add_like_offcut(tab, name, []) }
+  expect tab.texts(css(".alike strong")) == ["A, B, C and 2 more"]
+  expect tab.texts(css(".finalist .match")) == List.filled(5, "Matches the favorite")
+}
