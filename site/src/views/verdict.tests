@@ -1,5 +1,8 @@
-import test_tabs { css, open_tab }
-import ./helpers { add_like_offcut, begin_billet, fill, finalists, open_with_offcut }
+import random
+import test_tabs { BrowserTab, css, open_tab }
+import ./helpers {
+  add_like_offcut, begin_billet, fill, finalists, import_like_offcut, open_with_offcut,
+}
 
 with test_tabs
 
@@ -86,4 +89,45 @@ test "with five matches the summary names three, and all five rows are marked" {
   for name in ["A", "B", "C", "D", "E"] { add_like_offcut(tab, name, []) }
   expect tab.texts(css(".alike strong")) == ["A, B, C and 2 more"]
   expect tab.texts(css(".finalist .match")) == List.filled(5, "Matches the favorite")
+}
+
+// Whether each of these strips matches Rosa's offcut, and her figures, was worked out by hand.
+table Sample | strip: Str      | matches_offcut: Bool | matches_figures: Bool {
+  same       | "2.95,8.66,193" | true                 | true
+  misread    | "3.05,8.66,193" | true                 | false
+  thick      | "3.2,8.66,193"  | false                | false
+  light      | "2.95,8.45,199" | false                | false
+}
+
+// Returns the names of those that should be matches. The stock ends with one that isn't listed.
+fn stock_up(tab: BrowserTab, samples: [Sample], by_figures: Bool) -> List<Text> {
+  import_like_offcut(tab, samples.map(it => "{it.strip}") + ["2.95,8.66,"])
+  if by_figures {
+    tab.click("Edit the favorite")
+    tab.click("I know its density and stiffness")
+    fill(tab, [("Density", "391.4"), ("Stiffness", "12.84")])
+    tab.click("Save")
+  }
+
+  var names = List<Text>()
+  for i, it in samples {
+    if (if by_figures { it.matches_figures } else { it.matches_offcut }) { names.push("No. {i}") }
+  }
+
+  names
+}
+
+test "every match is marked on its row and its sheet, and no other billet is" {
+  set_time_limit(120s)
+  var rng = random.new(each(0..4))
+  (size, by_figures) = (each(1, 15), each(false, true))
+  tab = open_with_offcut()
+  expected = stock_up(tab, List.filled_by(size, _ => Sample.all[rng.below(4)]), by_figures)
+  if size > 12 { tab.click("Show all {size} finalists") }
+  expect tab.texts(css(".finalist:has(.match) .name")).sorted() == expected.sorted()
+  for name in List.filled_by(size + 1, i => "No. {i}") {
+    tab.click(name)
+    expect tab.has_text(css("dialog"), "Matches Rosa") == expected.has(name)
+    tab.click("Close")
+  }
 }
