@@ -114,6 +114,11 @@ view Outcome(found: Assessment) {
     >
       "Number {at + 1} of {@finalists.size}. {words.call(rivals, most: 20)}."
     </p>
+    if bench.matches.has(found.billet.name) {
+      <p class="match alert primary">
+        "Matches {bench.favorite_name} in both density and stiffness, to within measuring error."
+      </p>
+    }
   } else {
     <p class="outcome alert">"Not on the shortlist. {reasons.why_left_out(found)}"</p>
   }

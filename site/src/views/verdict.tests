@@ -48,6 +48,10 @@ test "two strips of one plank match, though the calipers read one under and the 
   expect tab.texts(css(".alike p"))
     == ["A", "Both density and stiffness match, to within measuring error."]
   expect tab.texts(css(".finalist .figure > *")) == ["64.0 g", "63.2–64.8", "2.89 mm", "2.75–3.04"]
+  expect tab.texts(css(".finalist .match")) == ["Matches the favorite"]
+  tab.click("A")
+  expect tab.texts(css("dialog .match"))
+    == ["Matches Rosa in both density and stiffness, to within measuring error."]
 }
 
 test "a strip that's further out than both strips' errors is only the nearest" {
@@ -56,6 +60,8 @@ test "a strip that's further out than both strips' errors is only the nearest" {
   expect tab.texts(css(".alike p"))
     == ["B", "None is a match. This is nearest, at −8% in density and −22% in stiffness."]
   expect tab.texts(css(".finalist .thickness > *")) == ["3.04 mm", "2.89–3.19"]
+  tab.click("B")
+  expect tab.count(css(".match")) == 0
 }
 
 test "the favorite's strip makes no close call, and two overlapping ranges make no match" {

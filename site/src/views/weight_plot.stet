@@ -93,6 +93,10 @@ view Who(place: Int, finalist: Finalist, rivals: List<Text>) {
       <BilletLink name={finalist.billet.name} class="whole-row"/>
       " "
       <span class="muted">{finalist.billet.origin}</span>
+      " "
+      if bench.matches.has(finalist.billet.name) {
+        <span class="badge primary match">"Matches the favorite"</span>
+      }
       <small class="call">{words.call(rivals, most: 2)}</small>
       if not finalist.estimate.wood().is_like_spruce() {
         <small class="doubt danger">"Unlike spruce: check its measurements"</small>
