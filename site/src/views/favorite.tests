@@ -74,16 +74,32 @@ test "every reading that's too small for its tool is named, beside any that's mi
   ]
 }
 
-test "a mistake stops the save only while its field is showing" {
-  tab = open_tab("/")
+const not_a_number = "Use a plain number with up to three decimals, such as 2.85."
+
+test "a mistake under the other source stops the save, and is shown" {
+  tab = open_with_offcut()
   tab.click("Edit the favorite")
-  tab.click("I have a strip from its offcuts")
-  tab.type("Strip width", "wide")
-  tab.click("Save")
-  expect tab.is_focused("Strip width")
+  tab.type("Ringing pitch", "193 Hz x")
   tab.click("I know its density and stiffness")
+  fill(tab, [("Density", "391.4"), ("Stiffness", "12.84")])
+  saved = tab.stored(:local, "own workshop")
   tab.click("Save")
-  expect tab.count(css("dialog.editor")) == 0 and finalists(tab).size == 9
+  expect tab.stored(:local, "own workshop") == saved
+  expect tab.is_focused("Ringing pitch") and tab.value("Ringing pitch") == "193 Hz x"
+  expect tab.texts(css("dialog label .danger")) == [not_a_number]
+
+  tab.click("Cancel")
+  tab.click("Discard")
+  tab.click("Edit the favorite")
+  expect tab.value("Ringing pitch") == "193"
+
+  // A blank there is fine.
+  tab.type("Ringing pitch", "")
+  tab.click("I know its density and stiffness")
+  fill(tab, [("Density", "391.4"), ("Stiffness", "12.84")])
+  tab.click("Save")
+  expect tab.count(css("dialog")) == 0
+  expect tab.texts(css(".favorite-card dd"))[2..] == ["391 kg/m³", "12.8 GPa"]
 }
 
 test "a density in the wrong unit and an outline of another size are both pointed out" {
