@@ -45,6 +45,7 @@ pub live favorite_name = if @favorite.name.is_empty() { "your favorite" } else {
 pub live shortlist = ranking.shortlist(@stock, @request, @target, @today)
 pub live favorite_weight = @target.map(it => it.own_weight(@request.outline))
 pub live offcut = @target?.offcut_estimate(@request.outline)
+
 pub live most_alike = if @target is some(target) {
   likeness.most_alike(@shortlist.finalists, target, @request)
 } else {

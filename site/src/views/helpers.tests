@@ -65,10 +65,14 @@ pub fn add_like_offcut(tab: BrowserTab, name: Str, changes: [(Str, Str)]) {
   tab.click("Save")
 }
 
-// Imports such billets, named from "No. 0" on. Each is given as its strip's "thickness,weight,pitch".
+// Imports such billets, named from "No. 0" on. Each is given as its strip's
+// "thickness,weight,pitch".
 pub fn import_like_offcut(tab: BrowserTab, strips: [Text]) {
   var sheet = spreadsheet.headings().join(",")
-  for i, strip in strips { sheet.add("\nNo. {i},,wedge,2015-01-01,450,130,50,25,300,25,{strip}") }
+  for i, strip in strips {
+    sheet.add("\nNo. {i},,wedge,2015-01-01,450,130,50,25,300,25,{strip}")
+  }
+
   tab.click("Stock")
   import_text(tab, sheet)
   tab.click("Shortlist")
