@@ -55,17 +55,11 @@ pub fn Source.measures(self) -> List<Measure> {
 // Reads the favorite's form. What was entered for the other source is kept too, unless it can't be
 // read, since a field that's out of sight mustn't stop the save.
 pub fn read_favorite(typed: Typed, source: Source) -> Readings {
-  claim succeeds == every measure in top_measures + source.measures() {
-    is_acceptable(typed.get(measure) else "")
-  }
+  claim succeeds == every measure: Measure { is_acceptable(typed.get(measure) else "") }
 
-  claim every measure: Measure {
-    text = typed.get(measure) else ""
-    if succeeds and is_acceptable(text) { is_as_typed(result.get(measure), text) }
-  }
-
+  // A save never drops or changes an entry, whether or not its field is showing.
   claim if succeeds {
-    every measure, _ in result { is_acceptable(typed.get(measure) else "") }
+    every measure: Measure { is_as_typed(result.get(measure), typed.get(measure) else "") }
   }
 
   shown = top_measures + source.measures()
