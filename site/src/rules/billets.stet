@@ -52,9 +52,8 @@ pub fn Source.measures(self) -> List<Measure> {
   if self == :offcut { wood.strip_measures } else { [:density, :stiffness] }
 }
 
-// Reads the favorite's form. What was entered for the other source is kept too, unless it can't be
-// read, since a field that's out of sight mustn't stop the save.
-pub fn read_favorite(typed: Typed, source: Source) -> Readings {
+// Reads the favorite's form, with what was entered for both sources.
+pub fn read_favorite(typed: Typed) -> Readings {
   claim succeeds == every measure: Measure { is_acceptable(typed.get(measure) else "") }
 
   // A save never drops or changes an entry, whether or not its field is showing.
@@ -62,15 +61,9 @@ pub fn read_favorite(typed: Typed, source: Source) -> Readings {
     every measure: Measure { is_as_typed(result.get(measure), typed.get(measure) else "") }
   }
 
-  shown = top_measures + source.measures()
-  kept = Measure.all.filter(it => shown.has(it) or readings.mistake_in(typed, it) is none)
   prove every measure: Measure { identical(Measure.all[Int(measure)], measure) }
   prove every measure: Measure { Measure.all.has(measure) }
-  prove every measure: Measure {
-    kept.has(measure) == (shown.has(measure) or is_acceptable(typed.get(measure) else ""))
-  }
-
-  readings.read_all(typed, kept)
+  readings.read_all(typed, Measure.all)
 }
 
 pub data Favorite is Json { name: Text = "", source: Source = :offcut, readings: Readings = Map() }

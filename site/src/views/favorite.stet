@@ -2,7 +2,7 @@
 import unicode
 import ../bench
 import ../rules/billets { Favorite, Source, top_measures }
-import ../rules/readings
+import ../rules/readings { Measure }
 import ../rules/wood { Target }
 import ./editor { Editor }
 import ./measure_fields { MeasureFields, StripPreview, focus_first_mistake }
@@ -80,14 +80,20 @@ view FavoriteForm() {
   var typed = readings.typed_from(bench.favorite.readings)
   var is_checked = false
 
+  // The fields that stopped the last save. They stay in sight while they're being put right.
+  var refused = List<Measure>()
+
+  live other_source = if @draft.source == :offcut { Source.figures } else { Source.offcut }
+  live strays = @other_source.measures().filter(it => @refused.has(it))
   live is_changed = @draft != @original or @typed != readings.typed_from(@original.readings)
 
   action save() {
     skip if running
 
     @is_checked = true
-    entered = billets.read_favorite(@typed, @draft.source) catch _ {
-      return focus_first_mistake(@typed, top_measures + @draft.source.measures())
+    entered = billets.read_favorite(@typed) catch _ {
+      @refused = Measure.all.filter(it => readings.mistake_in(@typed, it) is not none)
+      return focus_first_mistake(@typed, top_measures + @draft.source.measures() + @strays)
     }
 
     favorite = Favorite { ..@draft, name: unicode.trim(@draft.name), readings: entered }
@@ -146,6 +152,13 @@ view FavoriteForm() {
       />
       if @draft.source == :offcut { <StripPreview typed={@typed}/> }
     </fieldset>
+    if not @strays.is_empty() {
+      <fieldset class="strays">
+        <legend>"Under “{source_label(@other_source)}”"</legend>
+        <small>"What's entered there is saved too. Put it right, or leave it blank."</small>
+        <MeasureFields measures={@strays} typed={edit @typed} is_checked/>
+      </fieldset>
+    }
   </Editor>
 }
 

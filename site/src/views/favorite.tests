@@ -102,6 +102,31 @@ test "a mistake under the other source stops the save, and is shown" {
   expect tab.texts(css(".favorite-card dd"))[2..] == ["391 kg/m³", "12.8 GPa"]
 }
 
+test "any field of the other source can be put right where it's shown, and the choice stands" {
+  source = each(Source.all)
+  (hidden, chosen) = (each(source.measures()), Source.all[1 - Int(source)])
+  tab = open_with_offcut()
+  tab.click("Edit the favorite")
+  tab.click(source_label(:figures))
+  fill(tab, [("Density", "350"), ("Stiffness", "11")])
+  tab.click(source_label(source))
+  tab.type(hidden.label, "-7")
+  tab.click(source_label(chosen))
+  expect tab.count(css(".strays")) == 0
+  tab.click("Save")
+  expect tab.is_focused(hidden.label) and tab.is_checked(source_label(chosen))
+  expect tab.texts(css(".strays .danger")) == ["It can't be negative."]
+
+  // The field stays put once its entry can be read, since she may not have finished typing.
+  tab.type(hidden.label, "7")
+  expect tab.is_focused(hidden.label) and tab.count(css(".strays .danger")) == 0
+  tab.click("Save")
+  tab.click("Edit the favorite")
+  expect tab.is_checked(source_label(chosen))
+  tab.click(source_label(source))
+  expect tab.value(hidden.label) == "7"
+}
+
 test "a density in the wrong unit and an outline of another size are both pointed out" {
   tab = open_tab("/")
   expect tab.count(css(".favorite-card small, .size-caution")) == 0
