@@ -17,4 +17,4 @@ dl, dd { margin: 0 }
 .facts div { display: flex; justify-content: space-between; gap: 1rem; padding-block: 0.3rem; border-bottom: 1px solid var(--border) }
 .facts dt { display: flex; align-items: center; gap: 0.4rem; color: inherit }
 .measured { display: grid; grid-template-columns: repeat(auto-fit, minmax(13rem, 1fr)); gap: 0 2rem }
-.match { overflow-wrap: anywhere }
+.match { font-weight: 600; overflow-wrap: anywhere }

@@ -33,7 +33,10 @@ pub view WeightPlot(finalists: List<Finalist>, favorite_weight: F64) {
       <div class="line own-heading" aria-hidden="true">
         <span class="track">
           <Stretch class="own-band" scale={@scale} range={range}/>
-          <span class="flag" style.left="{@scale.percent(favorite_weight)}%">
+          <span
+            class="flag"
+            style.left="clamp(3rem, {@scale.percent(favorite_weight)}%, 100% - 3rem)"
+          >
             "Its strip: {words.span(range, 1)} g"
           </span>
         </span>

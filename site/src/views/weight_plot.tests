@@ -70,3 +70,12 @@ test "her band stands at its weights, on an axis that has room for all of it" {
   ends = [band.x, band.x + band.width].map(x => 60.5 + 4.5 * (x - track.x) / track.width)
   expect ends.map(it => it.to_fixed(1)) == ["63.2", "64.8"]
 }
+
+test "her band's label fits a phone, at either end of the axis" {
+  tab = open_with_offcut()
+  add_like_offcut(tab, "A", [("Strip weight", each("2", "30"))])
+  tab.resize(360, 740)
+  label = tab.bounding_box(css(".own-heading .flag"))
+  expect label.x >= 0.0 and label.x + label.width <= 360.0
+  expect not tab.overflows_horizontally(css("html"))
+}
