@@ -20,8 +20,8 @@ pub fn is_twin(finalist: Finalist, target: Target, request: Request) -> Bool {
   }
 
   strip = wood.strip_of(finalist.billet.readings) else return false
-  wood.could_match(strip, request.tools, target)
-    and meets_on_plots(finalist.estimate, target, request.outline)
+  meets_on_plots(finalist.estimate, target, request.outline)
+    and wood.could_match(strip, request.tools, target)
 }
 
 fn meets_on_plots(estimate: Estimate, target: Target, outline: Outline) -> Bool {
