@@ -95,9 +95,7 @@ pub fn Favorite.target(self, tools: Tools) -> Target? {
   }
 
   claim if result is some(target) and @source == :offcut {
-    wood.strip_of(@readings) is some(strip)
-      and identical(target.wood, strip.wood())
-      and identical(some(target.extremes), wood.extreme_woods(strip, tools))
+    wood.strip_of(@readings) is some(strip) and target.is_from(strip, tools)
   }
 
   (own, extremes) = try @woods(tools)

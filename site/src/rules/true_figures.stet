@@ -6,22 +6,53 @@
 import ./fit { Outline }
 import ./ranges { Range }
 import ./readings { Reading }
-import ./wood { Strip, Target, Tools, free_bar }
+import ./wood { Strip, Target, Tools, Wood, free_bar }
 
+// The thickness holds with both strips misread. `her_truth` is what the favorite's offcut really
+// is.
+pub proof fn thickness_holds_for_both_strips(
+  strip: Strip,
+  offcut: Strip,
+  tools: Tools,
+  target: Target,
+  outline: Outline,
+  truth: Strip,
+  her_truth: Strip,
+) {
+  require could_be_read_as(truth, strip, tools) and could_be_read_as(her_truth, offcut, tools)
+  require target.is_from(offcut, tools) and is_sensible_reading(offcut, tools)
+  require is_sensible_reading(strip, tools) and is_sensible_top(target) and cube_roots_are_right()
+  claim if wood.estimate(strip, tools, target, outline) is some(found) {
+    found.thickness.has(Target { ..target, wood: her_truth.wood() }.thickness_in(truth.wood()))
+  }
+
+  spec limp = at_limits(offcut, tools, (:under, :over, :over, :under, :under))
+  spec stiff = at_limits(offcut, tools, (:over, :under, :under, :over, :over))
+  wood.worst_case_is_an_extreme(offcut, tools, limp)
+  wood.worst_case_is_an_extreme(offcut, tools, stiff)
+  stiffness_rises(limp, her_truth)
+  stiffness_rises(her_truth, stiff)
+  spec own = her_truth.wood().stiffness
+  lies_between(target.stiffness(), limp.wood().stiffness, own, stiff.wood().stiffness)
+  ranges_hold_the_truth(strip, tools, target, outline, truth, own)
+}
+
+// `her_stiffness` is the favorite's real one. For typed figures, it can only be the one typed.
 pub proof fn ranges_hold_the_truth(
   strip: Strip,
   tools: Tools,
   target: Target,
   outline: Outline,
   truth: Strip,
+  her_stiffness: F64,
 ) {
-  require could_be_read_as(truth, strip, tools)
+  require could_be_read_as(truth, strip, tools) and target.stiffness().has(her_stiffness)
   require is_sensible_reading(strip, tools) and is_sensible_top(target) and cube_roots_are_right()
   claim not wood.is_too_coarse(tools, strip)
   claim if wood.estimate(strip, tools, target, outline) is some(found) {
     found.density.has(truth.wood().density)
       and found.stiffness.has(truth.wood().stiffness)
-      and found.thickness.has(target.thickness_in(truth.wood()))
+      and found.thickness.has(target.thickness_if(her_stiffness, truth.wood()))
       and found.weight.has(target.weight_in(truth.wood(), outline))
   }
 
@@ -38,8 +69,11 @@ pub proof fn ranges_hold_the_truth(
   wood.worst_cases_are_in_range(strip, tools, target, outline, stiff)
   density_rises(sparse, truth)
   density_rises(truth, heavy)
-  stiffness_rises(limp, truth, target)
-  stiffness_rises(truth, stiff, target)
+  stiffness_rises(limp, truth)
+  stiffness_rises(truth, stiff)
+  spec hers = target.stiffness()
+  thickness_rises(target, (hers.low, stiff.wood()), (her_stiffness, truth.wood()))
+  thickness_rises(target, (her_stiffness, truth.wood()), (hers.high, limp.wood()))
   weight_rises(light, truth, target, outline)
   weight_rises(truth, heavy, target, outline)
   if wood.estimate(strip, tools, target, outline) is some(found) {
@@ -48,9 +82,9 @@ pub proof fn ranges_hold_the_truth(
     lies_between(found.stiffness, limp.wood().stiffness, own.stiffness, stiff.wood().stiffness)
     lies_between(
       found.thickness,
-      target.thickness_in(stiff.wood()),
-      target.thickness_in(own),
-      target.thickness_in(limp.wood()),
+      target.thickness_if(hers.low, stiff.wood()),
+      target.thickness_if(her_stiffness, own),
+      target.thickness_if(hers.high, limp.wood()),
     )
     lies_between(
       found.weight,
@@ -65,17 +99,12 @@ pub proof fn ranges_hold_the_truth(
 pub proof fn real_wood_is_sensible() {
   spec strip = Strip { length: 300.0, width: 25.0, thickness: 3.0, weight: 9.0, pitch: 188.0 }
   spec tools = Tools { ruler: 0.5, calipers: 0.05, scale: 0.05, tuner: 1 }
-  spec spruce = wood.Wood { density: 385.0, stiffness: 12.2 }
+  spec spruce = Wood { density: 385.0, stiffness: 12.2 }
+  spec top = Target { wood: spruce, length: 356.0, width: 208.0, thickness: 2.8, weight: 64.0 }
 
   claim is_sensible_reading(strip, tools)
     and could_be_read_as(Strip { ..strip, weight: 9.04, pitch: 187.5 }, strip, tools)
-    and is_sensible_top(Target {
-      wood: spruce,
-      length: 356.0,
-      width: 208.0,
-      thickness: 2.8,
-      weight: 64.0,
-    })
+  claim if top.stiffness() returns _ { is_sensible_top(top) }
 }
 
 spec fn could_be_read_as(truth: Strip, strip: Strip, tools: Tools) -> Bool {
@@ -106,7 +135,7 @@ spec fn is_sensible_reading(strip: Strip, tools: Tools) -> Bool {
 
 spec fn is_sensible_top(target: Target) -> Bool {
   1.0 <= target.wood.density <= 10_000.0
-    and 0.1 <= target.wood.stiffness <= 1000.0
+    and 0.1 <= target.stiffness().low <= target.wood.stiffness <= target.stiffness().high <= 1000.0
     and 1.0 <= target.length <= 10_000.0
     and 1.0 <= target.width <= 10_000.0
     and 0.1 <= target.thickness <= 100.0
@@ -166,12 +195,12 @@ spec fn rigidity(strip: Strip) -> F64 {
     / (strip.width * thickness * thickness * thickness)
 }
 
-proof fn stiffness_rises(a: Strip, b: Strip, target: Target) {
-  require is_sensible(a) and is_sensible(b) and is_sensible_top(target) and cube_roots_are_right()
+proof fn stiffness_rises(a: Strip, b: Strip) {
+  require is_sensible(a) and is_sensible(b)
   require a.weight <= b.weight and a.length <= b.length and a.pitch <= b.pitch
   require a.width >= b.width and a.thickness >= b.thickness
   claim is_under(a.wood().stiffness, b.wood().stiffness)
-  claim is_under(target.thickness_in(b.wood()), target.thickness_in(a.wood()))
+  claim is_limper(a.wood(), b.wood())
 
   times_cube_rises(a.weight * a.pitch * a.pitch, a.length, b.weight * b.pitch * b.pitch, b.length)
   times_cube_rises(b.width, b.thickness, a.width, a.thickness)
@@ -180,8 +209,12 @@ proof fn stiffness_rises(a: Strip, b: Strip, target: Target) {
   prove rigidity(a) <= rigidity(b)
   stiffness_follows_rigidity(a)
   stiffness_follows_rigidity(b)
-  prove a.wood().stiffness <= b.wood().stiffness * (1.0 + 1e-12)
-  thickness_falls(a.wood().stiffness, b.wood().stiffness, target)
+}
+
+spec fn is_limper(a: Wood, b: Wood) -> Bool {
+  1e-17 <= a.stiffness <= 1e18
+    and 1e-17 <= b.stiffness <= 1e18
+    and a.stiffness <= b.stiffness * (1.0 + 1e-12)
 }
 
 proof fn stiffness_follows_rigidity(strip: Strip) {
@@ -190,14 +223,13 @@ proof fn stiffness_follows_rigidity(strip: Strip) {
   claim 1e-17 <= strip.wood().stiffness <= 1e18 and 1e-3 <= strip.wood().density <= 2e9
 }
 
-proof fn thickness_falls(limp: F64, stiff: F64, target: Target) {
-  require is_sensible_top(target) and cube_roots_are_right()
-  require 1e-17 <= limp <= 1e18 and 1e-17 <= stiff <= 1e18 and limp <= stiff * (1.0 + 1e-12)
+// Each pair is a stiffness of the favorite's and a billet's wood.
+proof fn thickness_rises(target: Target, a: (F64, Wood), b: (F64, Wood)) {
+  require 0.1 <= target.thickness <= 100.0 and cube_roots_are_right()
+  require 0.1 <= a.0 <= b.0 <= 1000.0 and is_limper(b.1, a.1)
+  claim is_under(target.thickness_if(a.0, a.1), target.thickness_if(b.0, b.1))
 
-  spec (thick, thin) = (target.wood.stiffness / limp, target.wood.stiffness / stiff)
-
-  claim is_under(target.thickness * thin.cbrt(), target.thickness * thick.cbrt())
-
+  spec (thin, thick) = (a.0 / a.1.stiffness, b.0 / b.1.stiffness)
   prove is_cube_root(thick.cbrt(), thick) and is_cube_root(thin.cbrt(), thin)
   prove thin <= thick * (1.0 + 2e-12)
   root_rises(thin.cbrt(), thick.cbrt())

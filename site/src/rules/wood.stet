@@ -2,7 +2,7 @@
 import json { Json }
 import ./fit { Outline }
 import ./ranges { Range }
-import ./readings { Measure, Reading, Readings, is_reading }
+import ./readings { Measure, Reading, Readings, floats_keep_order, is_reading }
 
 // For a bar that's free at both ends, this is 48π² over the fourth power of 4.73004, which is the
 // root that gives its lowest note.
@@ -16,18 +16,32 @@ pub const strip_measures: List<Measure> = [
 // its width and thickness.
 pub data Tools is Json { ruler: Reading, calipers: Reading, scale: Reading, tuner: Reading }
 
+fn Tools.error_in(self, measure: Measure) -> Reading? {
+  match measure {
+    :strip_length => @ruler
+    :strip_width | :strip_thickness => @calipers
+    :strip_weight => @scale
+    :strip_pitch => @tuner
+    else => none
+  }
+}
+
+fn Tools.is_too_coarse_for(self, readings: Readings, measure: Measure) -> Bool {
+  readings.get(measure) is some(reading) and @error_in(measure) is some(error) and reading <= error
+}
+
 // The strip's readings that are no larger than their tools' errors, and so could really be nothing.
 pub fn Tools.too_coarse_for(self, readings: Readings) -> List<Measure> {
-  errors: [(Measure, Reading)] = [
-    (:strip_length, @ruler),
-    (:strip_width, @calipers),
-    (:strip_thickness, @calipers),
-    (:strip_weight, @scale),
-    (:strip_pitch, @tuner),
-  ]
-  errors
-    .filter(((measure, error)) => readings.get(measure) is some(reading) and reading <= error)
-    .map(it => it.0)
+  claim every measure: Measure { result.has(measure) == @is_too_coarse_for(readings, measure) }
+  claim if strip_of(readings) is some(strip) { result.is_empty() != is_too_coarse(self, strip) }
+
+  prove every reading: Reading {
+    every error: Reading { (F64(reading) - F64(error) <= 0.0) == (reading <= error) }
+  } by {
+    floats_keep_order(reading, error)
+  }
+
+  strip_measures.filter(measure => @is_too_coarse_for(readings, measure))
 }
 
 // These are in millimeters, grams and hertz.
@@ -86,7 +100,13 @@ fn Target.limits(self, figure: fn(Wood) -> F64) -> Range {
   range_of(@wood, @extremes, figure)
 }
 
-pub fn Target.stiffness(self) -> Range { @limits(it => it.stiffness) }
+pub fn Target.stiffness(self) -> Range {
+  claim identical(result.best, @wood.stiffness)
+  claim every extreme in @extremes { result.has_room_for(extreme.stiffness) }
+  claim if @extremes.is_empty() { result.low == result.high }
+
+  @limits(it => it.stiffness)
+}
 
 pub fn Target.thickness_in(self, wood: Wood) -> F64 { @thickness_if(@wood.stiffness, wood) }
 
@@ -179,6 +199,18 @@ pub proof fn worst_cases_are_in_range(
   }
 }
 
+pub proof fn worst_case_is_an_extreme(strip: Strip, tools: Tools, worst: Strip) {
+  require is_at_limits(worst, strip, tools)
+  claim if extreme_woods(strip, tools) is some(all) {
+    any extreme in all { identical(extreme, worst.wood()) }
+  }
+}
+
+// Whether the favorite's wood is known from this strip, as measured with these tools.
+pub spec fn Target.is_from(self, offcut: Strip, tools: Tools) -> Bool {
+  identical(@wood, offcut.wood()) and identical(some(@extremes), extreme_woods(offcut, tools))
+}
+
 // Whether every range takes in the figure that this wood would have.
 pub spec fn Estimate.covers(self, wood: Wood, target: Target, outline: Outline) -> Bool {
   @density.has_room_for(wood.density)
@@ -231,6 +263,13 @@ fn range_of(wood: Wood, extremes: [Wood], figure: fn(Wood) -> F64) -> Range {
 
 // The wood that a strip would be of, for each way of having every tool off by its full error.
 pub fn extreme_woods(strip: Strip, tools: Tools) -> List<Wood>? {
+  claim (result is none) == is_too_coarse(tools, strip)
+  claim every worst: Strip {
+    if result is some(all) and is_at_limits(worst, strip, tools) {
+      all.size == 32 and identical(all[way_of(worst, strip, tools)], worst.wood())
+    }
+  }
+
   (try extreme_strips(strip, tools)).map(extreme => extreme.wood())
 }
 
