@@ -40,6 +40,21 @@ pub spec fn Range.has_room_for(self, value: F64) -> Bool {
     }
 }
 
+// Whether `a` is no more than `b`, to well within the slack that a range leaves.
+pub spec fn is_under(a: F64, b: F64) -> Bool {
+  1e-40 <= a <= 1e40 and 1e-40 <= b <= 1e40 and a <= b * (1.0 + 1e-9)
+}
+
+pub spec fn Range.has_room_beside(self, bound: F64, value: F64) -> Bool {
+  if @has_room_for(bound) {
+    (if is_under(bound, value) { @low <= value }) and if is_under(value, bound) { value <= @high }
+  }
+}
+
+pub proof fn slack_is_enough(range: Range, bound: F64, value: F64) {
+  claim range.has_room_beside(bound, value)
+}
+
 // Leaves room for the floats' own rounding.
 pub fn Range.padded(self) -> Range {
   claim identical(result.best, @best)

@@ -4,9 +4,49 @@
 // An estimate only tries the strips whose readings are all at a limit. So for each figure, this
 // finds two of those that the true strip lies between, and follows the floats' rounding throughout.
 import ./fit { Outline }
-import ./ranges { Range }
+import ./assessment { Request }
+import ./likeness
+import ./ranking { Finalist }
+import ./ranges { Range, is_under }
 import ./readings { Reading }
-import ./wood { Strip, Target, Tools, Wood, free_bar }
+import ./wood { Fence, Strip, Target, Tools, Wood, free_bar }
+
+// A billet of the favorite's own wood is called a match, with both strips misread.
+pub proof fn same_wood_is_a_match(
+  finalist: Finalist,
+  strip: Strip,
+  offcut: Strip,
+  request: Request,
+  target: Target,
+  truth: Strip,
+  her_truth: Strip,
+) {
+  spec (tools, outline) = (request.tools, request.outline)
+
+  require identical(truth.wood(), her_truth.wood())
+  require could_be_read_as(truth, strip, tools) and could_be_read_as(her_truth, offcut, tools)
+  require identical(wood.strip_of(finalist.billet.readings), some(strip))
+  require identical(wood.estimate(strip, tools, target, outline), some(finalist.estimate))
+  require target.is_from(offcut, tools) and is_sensible_reading(offcut, tools)
+  require is_sensible_reading(strip, tools) and is_sensible_top(target) and cube_roots_are_right()
+
+  claim if likeness.is_twin(finalist, target, request) returns is_match { is_match }
+
+  // Both strips' ranges and fences hold the one true wood, so they all overlap.
+  ranges_hold_the_truth(strip, tools, target, outline, truth, target.wood.stiffness)
+  ranges_hold_the_truth(offcut, tools, target, outline, her_truth, target.wood.stiffness)
+  prove every fence: Fence {
+    is_fenced_in(truth, strip, tools, fence) and is_fenced_in(her_truth, offcut, tools, fence)
+  } by {
+    fence_holds_the_truth(strip, tools, truth, fence)
+    fence_holds_the_truth(offcut, tools, her_truth, fence)
+  }
+
+  if wood.could_match(strip, tools, target) returns could { prove could }
+  if target.offcut_estimate(outline) returns own {
+    prove identical(own, wood.estimate(offcut, tools, target, outline))
+  }
+}
 
 // The thickness holds with both strips misread. `her_truth` is what the favorite's offcut really
 // is.
@@ -95,6 +135,55 @@ pub proof fn ranges_hold_the_truth(
   }
 }
 
+spec fn is_fenced_in(truth: Strip, strip: Strip, tools: Tools, fence: Fence) -> Bool {
+  wood.extreme_woods(strip, tools) is some(all) and fence.holds(truth.wood(), all)
+}
+
+proof fn fence_holds_the_truth(strip: Strip, tools: Tools, truth: Strip, fence: Fence) {
+  require could_be_read_as(truth, strip, tools) and is_sensible_reading(strip, tools)
+  claim is_fenced_in(truth, strip, tools, fence)
+
+  spec (least, most) = fence_limits(strip, tools, fence)
+  wood.worst_case_is_an_extreme(strip, tools, least)
+  wood.worst_case_is_an_extreme(strip, tools, most)
+  match fence {
+    :without_pitch => {
+      density_rises(least, truth)
+      density_rises(truth, most)
+    }
+    :without_weight_or_width => {
+      speed_rises(least, truth)
+      speed_rises(truth, most)
+    }
+    :without_thickness => {
+      cube_over_stiffness_rises(least, truth)
+      cube_over_stiffness_rises(truth, most)
+    }
+    :without_length => {
+      cube_times_stiffness_rises(least, truth)
+      cube_times_stiffness_rises(truth, most)
+    }
+  }
+}
+
+// The strips that give a fence's figure its least and its most.
+spec fn fence_limits(strip: Strip, tools: Tools, fence: Fence) -> (Strip, Strip) {
+  match fence {
+    :without_pitch | :without_length => (
+      at_limits(strip, tools, (:over, :over, :over, :under, :under)),
+      at_limits(strip, tools, (:under, :under, :under, :over, :over)),
+    )
+    :without_weight_or_width => (
+      at_limits(strip, tools, (:under, :over, :over, :under, :under)),
+      at_limits(strip, tools, (:over, :under, :under, :over, :over)),
+    )
+    :without_thickness => (
+      at_limits(strip, tools, (:over, :over, :under, :under, :over)),
+      at_limits(strip, tools, (:under, :under, :under, :over, :under)),
+    )
+  }
+}
+
 // The conditions above are ones that real wood meets.
 pub proof fn real_wood_is_sensible() {
   spec strip = Strip { length: 300.0, width: 25.0, thickness: 3.0, weight: 9.0, pitch: 188.0 }
@@ -170,11 +259,6 @@ spec fn at_limit(reading: F64, error: Reading, limit: Limit) -> F64 {
 }
 
 spec fn is_near(a: F64, b: F64, share: F64) -> Bool { b * (1.0 - share) <= a <= b * (1.0 + share) }
-
-// Whether `a` is no more than `b`, to well within the slack that a range leaves.
-spec fn is_under(a: F64, b: F64) -> Bool {
-  1e-40 <= a <= 1e40 and 1e-40 <= b <= 1e40 and a <= b * (1.0 + 1e-9)
-}
 
 proof fn lies_between(range: Range, least: F64, truth: F64, most: F64) {
   require range.has_room_for(least) and range.has_room_for(most)
@@ -292,6 +376,76 @@ proof fn bulk_follows_heft(strip: Strip, target: Target) {
   ratio_stands_for_heft(cubed(bulk(strip, target)), density / speed, heft(strip), own)
 }
 
+// The speed of sound goes with this.
+spec fn pace(strip: Strip) -> F64 { strip.pitch * strip.length * strip.length / strip.thickness }
+
+proof fn speed_rises(a: Strip, b: Strip) {
+  require is_sensible(a) and is_sensible(b)
+  require a.length <= b.length and a.pitch <= b.pitch and a.thickness >= b.thickness
+
+  spec fence = Fence.without_weight_or_width
+
+  claim is_under(fence.figure(a.wood()), fence.figure(b.wood()))
+
+  product_rises(a.pitch, a.length, b.pitch, b.length)
+  product_rises(a.pitch * a.length, a.length, b.pitch * b.length, b.length)
+  prove 10.0 <= pace(a) <= pace(b) <= 1e12
+  fences_follow_the_strip(a)
+  fences_follow_the_strip(b)
+  square_rises(fence.figure(a.wood()), fence.figure(b.wood()), pace(a), pace(b), 0.94642e-15)
+}
+
+proof fn cube_over_stiffness_rises(a: Strip, b: Strip) {
+  require is_sensible(a) and is_sensible(b) and a.weight <= b.weight
+  require a.length >= b.length and a.width >= b.width and a.pitch >= b.pitch
+
+  spec fence = Fence.without_thickness
+
+  claim is_under(fence.figure(a.wood()), fence.figure(b.wood()))
+
+  heft_rises(a, b)
+  fences_follow_the_strip(a)
+  fences_follow_the_strip(b)
+  square_rises(fence.figure(a.wood()), fence.figure(b.wood()), heft(a), heft(b), 1e27 / 0.94642)
+}
+
+// The cube of density times stiffness goes with the square of this, which the length isn't in.
+spec fn solidity(strip: Strip) -> F64 {
+  (weight, width, thickness) = (strip.weight, strip.width, strip.thickness)
+  weight * weight * strip.pitch / (width * width * thickness * thickness * thickness)
+}
+
+proof fn cube_times_stiffness_rises(a: Strip, b: Strip) {
+  require is_sensible(a) and is_sensible(b) and a.weight <= b.weight and a.pitch <= b.pitch
+  require a.width >= b.width and a.thickness >= b.thickness
+
+  spec fence = Fence.without_length
+
+  claim is_under(fence.figure(a.wood()), fence.figure(b.wood()))
+
+  product_rises(a.weight, a.weight, b.weight, b.weight)
+  product_rises(a.weight * a.weight, a.pitch, b.weight * b.weight, b.pitch)
+  product_rises(b.width, b.width, a.width, a.width)
+  times_cube_rises(b.width * b.width, b.thickness, a.width * a.width, a.thickness)
+  prove 1e-12 <= solidity(a) <= solidity(b) <= 1e14
+  fences_follow_the_strip(a)
+  fences_follow_the_strip(b)
+  square_rises(fence.figure(a.wood()), fence.figure(b.wood()), solidity(a), solidity(b), 0.94642e9)
+}
+
+proof fn fences_follow_the_strip(strip: Strip) {
+  require is_sensible(strip)
+  claim follows_square(Fence.without_weight_or_width.figure(strip.wood()), pace(strip), 0.94642e-15)
+  claim follows_square(Fence.without_thickness.figure(strip.wood()), heft(strip), 1e27 / 0.94642)
+  claim follows_square(Fence.without_length.figure(strip.wood()), solidity(strip), 0.94642e9)
+
+  spec density = strip.wood().density
+  spec speed = strip.pitch * strip.length * strip.length / strip.thickness / 1000.0
+  prove is_near(density / speed, 1e9 * heft(strip), 1e-14)
+  prove is_near(density * density * speed, 1e9 * solidity(strip), 1e-14)
+  fences_follow_density_and_speed(density, speed, heft(strip), solidity(strip))
+}
+
 // The lemmas from here on are about plain numbers. `own` is the favorite's stiffness.
 spec fn follows_heft(top_bulk: F64, strip_heft: F64, own: F64) -> Bool {
   1e-12 <= top_bulk <= 1e18
@@ -333,6 +487,42 @@ proof fn weight_follows_bulk(target: Target, factor: F64, a: (F64, F64), b: (F64
   spec weight_b = factor * (b.0 / density) * (thickness * b.1 / thickness)
 
   claim is_under(weight_a, weight_b)
+}
+
+proof fn fences_follow_density_and_speed(density: F64, speed: F64, strip_heft: F64, solid: F64) {
+  require 1e-3 <= density <= 2e9, 1e-3 <= speed <= 1e9
+  require 1e-18 <= strip_heft <= 1.0, is_near(density / speed, 1e9 * strip_heft, 1e-14)
+  require 1e-12 <= solid <= 1e14, is_near(density * density * speed, 1e9 * solid, 1e-14)
+
+  spec stiffness = density * (free_bar * (speed * speed)) / 1e9
+
+  claim follows_square(density.powi(3) / stiffness, strip_heft, 1e27 / 0.94642)
+  claim follows_square(density.powi(3) * stiffness, solid, 0.94642e9)
+
+  spec (ratio, product) = (density / speed, density * density * speed)
+  prove (density.powi(3) / stiffness / (1e9 / free_bar * (ratio * ratio)) - 1.0).abs() <= 1e-13
+  prove (density.powi(3) * stiffness / (0.94642e-9 * (product * product)) - 1.0).abs() <= 1e-13
+  product_stands_for_solidity(density.powi(3) * stiffness, product, solid)
+}
+
+proof fn product_stands_for_solidity(figure: F64, product: F64, solid: F64) {
+  require 1e-30 <= figure <= 1e48, 1e-9 <= product <= 1e28, 1e-12 <= solid <= 1e14
+  require is_near(product, 1e9 * solid, 1e-14)
+  require (figure / (0.94642e-9 * (product * product)) - 1.0).abs() <= 1e-13
+  claim follows_square(figure, solid, 0.94642e9)
+}
+
+spec fn follows_square(figure: F64, root: F64, factor: F64) -> Bool {
+  1e-39 <= factor * (root * root) <= 1e39 and is_near(figure, factor * (root * root), 1e-12)
+}
+
+proof fn square_rises(a: F64, b: F64, root_a: F64, root_b: F64, factor: F64) {
+  require 1e-18 <= root_a <= root_b <= 1e14, 1e-16 <= factor <= 1e28
+  require follows_square(a, root_a, factor) and follows_square(b, root_b, factor)
+  claim is_under(a, b)
+
+  product_rises(root_a, root_a, root_b, root_b)
+  prove factor * (root_a * root_a) <= factor * (root_b * root_b)
 }
 
 proof fn product_rises(a: F64, b: F64, c: F64, d: F64) {

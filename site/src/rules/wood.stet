@@ -1,7 +1,7 @@
 // What a test strip says about its wood, and the top that the wood would make.
 import json { Json }
 import ./fit { Outline }
-import ./ranges { Range }
+import ./ranges { Range, is_under }
 import ./readings { Measure, Reading, Readings, floats_keep_order, is_reading }
 
 // For a bar that's free at both ends, this is 48π² over the fourth power of 4.73004, which is the
@@ -96,6 +96,8 @@ pub data Target {
 
 // The least and the most that a figure of the favorite's own wood could really be.
 fn Target.limits(self, figure: fn(Wood) -> F64) -> Range {
+  claim every extreme in @extremes { result.has_room_for(figure(extreme)) }
+
   if @extremes.is_empty() { return ranges.spanning(figure(@wood), []) }
   range_of(@wood, @extremes, figure)
 }
@@ -233,25 +235,66 @@ spec fn is_at_limit(worst: F64, reading: F64, error: Reading) -> Bool {
   identical(worst, reading - F64(error)) or identical(worst, reading + F64(error))
 }
 
-// Whether some one wood is allowed both by this strip and by what's known of the favorite's, with
-// every reading on either within its tool's error.
-//
 // An error moves density and stiffness together, so both their ranges can overlap while no pair is
-// in reach of both strips. Each figure here is blind to one kind of error, and together they fence
-// in just the pairs that a strip can reach. Any two strips' fences run parallel, so their woods are
-// apart only if one of these figures parts them. They ignore the pitch, the weight and width, the
-// thickness, and the length. A strip that has no estimate isn't taken for any wood.
-pub fn could_match(strip: Strip, tools: Tools, target: Target) -> Bool {
-  extremes = extreme_woods(strip, tools) else return false
-  wood = strip.wood()
-  meets(wood, extremes, target, it => it.density)
-    and meets(wood, extremes, target, it => it.stiffness / it.density)
-    and meets(wood, extremes, target, it => it.density.powi(3) / it.stiffness)
-    and meets(wood, extremes, target, it => it.density.powi(3) * it.stiffness)
+// in reach of both strips. Each of these figures is blind to one kind of error, and together their
+// ranges fence in just the pairs that a strip can reach.
+pub type Fence = without_pitch | without_weight_or_width | without_thickness | without_length
+
+pub fn Fence.figure(self, wood: Wood) -> F64 {
+  match self {
+    :without_pitch => wood.density
+    :without_weight_or_width => wood.stiffness / wood.density
+    :without_thickness => wood.density.powi(3) / wood.stiffness
+    :without_length => wood.density.powi(3) * wood.stiffness
+  }
 }
 
-fn meets(wood: Wood, extremes: [Wood], target: Target, figure: fn(Wood) -> F64) -> Bool {
-  range_of(wood, extremes, figure).overlaps(target.limits(figure))
+// Whether a wood lies between two of a strip's extremes, by this fence's figure.
+pub spec fn Fence.holds(self, wood: Wood, extremes: [Wood]) -> Bool {
+  (any least in extremes { is_under(@figure(least), @figure(wood)) })
+    and any most in extremes { is_under(@figure(wood), @figure(most)) }
+}
+
+// Whether some one wood is allowed both by this strip and by what's known of the favorite's, with
+// every reading on either within its tool's error. Any two strips' fences run parallel, so their
+// woods are apart only if one fence parts them. A strip that has no estimate matches nothing.
+pub fn could_match(strip: Strip, tools: Tools, target: Target) -> Bool {
+  claim every common: Wood {
+    if extreme_woods(strip, tools) is some(all) and every fence: Fence {
+      fence.holds(common, all) and fence.holds(common, target.extremes)
+    } {
+      result
+    }
+  }
+
+  extremes = extreme_woods(strip, tools) else return false
+  wood = strip.wood()
+  Fence.all.all(fence => meets(wood, extremes, target, fence))
+}
+
+fn meets(wood: Wood, extremes: [Wood], target: Target, fence: Fence) -> Bool {
+  claim every common: Wood {
+    if fence.holds(common, extremes) and fence.holds(common, target.extremes) { result }
+  }
+
+  its = range_of(wood, extremes, it => fence.figure(it))
+  hers = target.limits(it => fence.figure(it))
+  proof fence_is_in_range(fence, extremes, its)
+  proof fence_is_in_range(fence, target.extremes, hers)
+  its.overlaps(hers)
+}
+
+proof fn fence_is_in_range(fence: Fence, extremes: [Wood], range: Range) {
+  require every extreme in extremes { range.has_room_for(fence.figure(extreme)) }
+  claim every wood: Wood {
+    if fence.holds(wood, extremes) { range.has(fence.figure(wood)) }
+  }
+
+  prove every bound: F64 {
+    every value: F64 { range.has_room_beside(bound, value) }
+  } by {
+    ranges.slack_is_enough(range, bound, value)
+  }
 }
 
 fn range_of(wood: Wood, extremes: [Wood], figure: fn(Wood) -> F64) -> Range {
