@@ -61,6 +61,11 @@ pub fn most_alike(finalists: [Finalist], target: Target, request: Request) -> Li
 
 // The names of the matches. A billet that's only the nearest isn't one.
 pub fn match_names(alike: Likeness?) -> Set<Text> {
+  claim every name: Text {
+    result.has(name)
+      == (alike is some(:twins(all)) and any twin in all { twin.billet.name == name })
+  }
+
   some(:twins(twins)) = alike else return Set()
   Set.of(twins.map(twin => twin.billet.name))
 }

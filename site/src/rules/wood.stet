@@ -208,6 +208,19 @@ pub proof fn worst_case_is_an_extreme(strip: Strip, tools: Tools, worst: Strip) 
   }
 }
 
+// The error in the favorite's strip is in no weight range, so it can't make a close call.
+pub proof fn offcut_only_widens_thickness(
+  strip: Strip,
+  tools: Tools,
+  target: Target,
+  outline: Outline,
+) {
+  claim if estimate(strip, tools, target, outline) is some(found)
+      and estimate(strip, tools, Target { ..target, extremes: [] }, outline) is some(exact) {
+    identical(found, Estimate { ..exact, thickness: found.thickness })
+  }
+}
+
 // Whether the favorite's wood is known from this strip, as measured with these tools.
 pub spec fn Target.is_from(self, offcut: Strip, tools: Tools) -> Bool {
   identical(@wood, offcut.wood()) and identical(some(@extremes), extreme_woods(offcut, tools))
