@@ -45,14 +45,11 @@ pub spec fn is_under(a: F64, b: F64) -> Bool {
   1e-40 <= a <= 1e40 and 1e-40 <= b <= 1e40 and a <= b * (1.0 + 1e-9)
 }
 
+// Room for `bound` is room for any value that's on the inner side of it.
 pub spec fn Range.has_room_beside(self, bound: F64, value: F64) -> Bool {
   if @has_room_for(bound) {
     (if is_under(bound, value) { @low <= value }) and if is_under(value, bound) { value <= @high }
   }
-}
-
-pub proof fn slack_is_enough(range: Range, bound: F64, value: F64) {
-  claim range.has_room_beside(bound, value)
 }
 
 // Leaves room for the floats' own rounding.

@@ -1,13 +1,13 @@
-// The proof that a range holds the true figure, wherever within their limits the tools err. None of
-// this runs.
+// The proofs that a range holds the true figure, and that two strips of one wood match, wherever
+// within their limits the tools err. None of this runs.
 //
 // An estimate only tries the strips whose readings are all at a limit. So for each figure, this
 // finds two of those that the true strip lies between, and follows the floats' rounding throughout.
-import ./fit { Outline }
 import ./assessment { Request }
+import ./fit { Outline }
 import ./likeness
-import ./ranking { Finalist }
 import ./ranges { Range, is_under }
+import ./ranking { Finalist }
 import ./readings { Reading }
 import ./wood { Fence, Strip, Target, Tools, Wood, free_bar }
 
@@ -48,8 +48,7 @@ pub proof fn same_wood_is_a_match(
   }
 }
 
-// The thickness holds with both strips misread. `her_truth` is what the favorite's offcut really
-// is.
+// The thickness holds with both strips misread. `her_truth` is the offcut as it really is.
 pub proof fn thickness_holds_for_both_strips(
   strip: Strip,
   offcut: Strip,
@@ -388,7 +387,6 @@ proof fn speed_rises(a: Strip, b: Strip) {
   claim is_under(fence.figure(a.wood()), fence.figure(b.wood()))
 
   product_rises(a.pitch, a.length, b.pitch, b.length)
-  product_rises(a.pitch * a.length, a.length, b.pitch * b.length, b.length)
   prove 10.0 <= pace(a) <= pace(b) <= 1e12
   fences_follow_the_strip(a)
   fences_follow_the_strip(b)
@@ -522,7 +520,6 @@ proof fn square_rises(a: F64, b: F64, root_a: F64, root_b: F64, factor: F64) {
   claim is_under(a, b)
 
   product_rises(root_a, root_a, root_b, root_b)
-  prove factor * (root_a * root_a) <= factor * (root_b * root_b)
 }
 
 proof fn product_rises(a: F64, b: F64, c: F64, d: F64) {

@@ -305,8 +305,6 @@ proof fn fence_is_in_range(fence: Fence, extremes: [Wood], range: Range) {
 
   prove every bound: F64 {
     every value: F64 { range.has_room_beside(bound, value) }
-  } by {
-    ranges.slack_is_enough(range, bound, value)
   }
 }
 
