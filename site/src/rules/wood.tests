@@ -236,6 +236,38 @@ test "two strips match just when some one wood is allowed by both" {
   expect matches > 50 and misses > 50
 }
 
+fn strip_from(figure: fn(Int) -> F64) -> Strip {
+  Strip {
+    length: figure(0),
+    width: figure(1),
+    thickness: figure(2),
+    weight: figure(3),
+    pitch: figure(4),
+  }
+}
+
+test "the thickness is in range for any two strips and tools, however absurd" (
+  margins: [[Reading; 5]; 2],
+  off: [[Off; 5]; 2],
+  given: Tools,
+) {
+  errors = [given.ruler, given.calipers, given.calipers, given.scale, given.tuner]
+  var (read, real) = (List<Strip>(), List<Wood>())
+  for at, margin in margins {
+    values: List<Reading> = List.filled_by(5, i => Reading.of(errors[i] + margin[i]) else 10_000)
+    read.push(strip_from(i => F64(values[i])))
+    real.push(strip_from(i => nudged(values[i], errors[i], off[at][i])).wood())
+  }
+
+  // Only a tool whose error is the largest reading leaves no room for a margin.
+  if errors.has(10_000) { return }
+  hers = with_offcut(read[0], given)
+  found = estimate(read[1], given, hers, violin) else panic("the strip is measurable")
+  expect found.thickness.has(2.8 * (real[0].stiffness / real[1].stiffness).pow(1.0 / 3.0))
+  expect could_match(read[0], given, hers) and hers.offcut_estimate(violin) is not none
+  expect hers.weight_shift() is some(shift) and shift > 0.0 and shift.is_finite()
+}
+
 test "an offcut's error widens the thickness, and leaves the other ranges as they were" (
   weight: u8,
   pitch: u8,
