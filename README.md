@@ -14,27 +14,19 @@ the top drawn on it. **How it works** has the formulas, and what they leave out.
     stet test --thorough --scripts
     stet release                      # writes the site to site/dist
 
-## Questions for the owner
+## Limits
 
-1. **Should the ranges and the match allow for error in the favorite's strip?** They don't. Cut two
-   strips 3 mm thick from one plank, and read hers as 2.95 and the billet's as 3.05, which the usual
-   calipers allow. The page says "None is a match", and gives 2.82–2.97 mm for a top that should be her
-   2.80. The order and the close calls aren't affected. Allowing for it would about double the ranges
-   of thickness and weight, and name more matches, some of which the plots would seem to rule out.
-2. **Should a billet's own sizes allow for the ruler?** They're taken as exact, so one with nothing to
-   spare is listed. The alternative is to take the ruler's error off each size.
-3. **Should the stock outlast a crash?** Stet's guide says that a browser that's killed can lose its
-   last minute of saves. Stet's `:unsent` area wouldn't, but the saved stock would have to move there,
-   where an older build of the page wouldn't find it.
-4. **Should an export hold the favorite and the settings?** It has only the billets, so the rest has no
-   backup. That would need a second file, or a format other than CSV.
-5. **Should a tab whose save failed merge with what another tab has saved since?** It can't save again,
-   and says to export its stock, reload and import. A merge would need a rule for clashes.
-6. **Should a damaged save be offered for download?** The page reports it and starts empty. At the next
-   change the report goes, and the text moves to the storage key "own workshop.unread", which only the
-   browser's developer tools can reach.
-7. **Are "VF-03" and "vf-03" one billet?** They're two, as are names whose accents are encoded
-   differently, so an import can double a billet. Making them one would merge any that a stock has now.
+- **An export holds only the billets.** The favorite and the settings have no backup, so note them down.
+- **A browser that's killed can lose its last minute of saves.**
+- **A tab whose save failed can't save again once another tab has saved.** It says to export its stock,
+  reload and import.
+- **A damaged save is reported, and the page starts empty.** At the next change the report goes, and the
+  text moves to the storage key "own workshop.unread", which only the browser's developer tools can reach.
+- **A billet's own sizes are taken as exact,** so one with nothing to spare is listed. The trimming is
+  the margin for the ruler.
+- **"VF-03" and "vf-03" are two billets,** as are names whose accents are encoded differently, so an
+  import can double a billet.
+- **In a form, a point is always a decimal point,** so 1.200 is 1.2.
 
 ## The rules, and what's proved
 
@@ -48,29 +40,38 @@ make an estimate panic is only tested, and that a range's ends are in order is c
   come, and that it has had at least 365 days for each year. Finding today's date is only tested.
 - **Nothing missing is filled in.** It's proved that a listed billet has all nine measurements and a
   date, that a blank field or CSV cell is never read as a number, and that the favorite gives nothing
-  to match until all of its figures are in. Keeping the made-up workshop apart from your own is only
-  tested.
+  to match until all of its figures are in, or while a reading on its offcut is no larger than its
+  tool's error. It's proved that the readings named for that are just those. Keeping the made-up
+  workshop apart from your own is only tested.
 - **The number that's typed is the number that's used.** It's proved that both forms accept every valid
-  number and keep it exactly, that a CSV row keeps the number in each measurement's cell, and that the
-  fit, the estimate and the favorite are made from those numbers. Splitting a file into cells, spotting
-  a comma or a point that could mean thousands, and writing a number back to a form or a file are
-  only tested.
-- **A range holds the true figure, if the favorite's figures are right.** That's proved of density,
-  stiffness, thickness and weight, for any errors in the billet's strip that are within the tools'
-  limits, and after the range is rounded outward. "True" means what the page's formulas give for the
-  strip's real sizes, and the formulas are only tested, against worked examples.
-  The proof takes the library's cube root on trust, which is tested. It covers a strip that, errors and
-  all, is within 10–2000 × 1–200 × 0.1–100 mm, 0.1–1000 g and 10–10,000 Hz, and a favorite within
-  limits as generous (true_figures.stet). Beyond those it's proved only for errors that are all at their
-  limits, and tested for the rest. That a range is no wider than it need be is only tested.
+  number and keep it exactly, that an unreadable entry under either of the favorite's sources stops its
+  save, that a CSV row keeps the number in each measurement's cell, and that the fit, the estimate and
+  the favorite are made from those numbers. Showing the field at fault, splitting a file into cells,
+  spotting a comma or a point that could mean thousands, and writing a number back to a form or a file
+  are only tested.
+- **A range holds the true figure.** That's proved of density, stiffness, thickness and weight, for any
+  errors in the billet's strip that are within the tools' limits, and after the range is rounded
+  outward. For the thickness it's proved with any such errors in the favorite's strip as well. A weight
+  range takes her strip as read, and the percentage by which that could move it is only tested.
+  "True" means what the page's formulas give for the strips' real sizes, and the formulas are only
+  tested, against worked examples.
+  The proof takes the library's cube root on trust, which is tested. It covers strips that, errors and
+  all, are within 10–2000 × 1–200 × 0.1–100 mm, 0.1–1000 g and 10–10,000 Hz, and a favorite within
+  limits as generous (true_figures.stet). Beyond those it's proved only for errors in the billet's strip
+  that are all at their limits, against each end of her stiffness range, and tested for the rest. That a
+  range is no wider than it need be is only tested.
 - **Overlapping ranges are too close to call.** It's proved that the names given as a finalist's rivals
   are exactly those whose weight ranges overlap or touch its own, and that the order of any other pair
-  holds wherever in their ranges the real weights lie. The page names the first few and counts the rest.
-- **A billet is called a match only if its measurements allow the favorite's wood.** One set of errors,
-  each within its tool's limit, has to give both her density and her stiffness. It's proved that a
-  match has her density, her stiffness and her top's weight within its plotted ranges, and that "None
-  is a match" is said only if no finalist passes the check for one. That the check passes just when
-  there is such a set of errors is only tested, and so is which billet is nearest.
+  holds wherever in their ranges the real weights lie. It's also proved that allowing for the favorite's
+  strip changes no weight, density or stiffness range. The page names the first few and counts the rest.
+- **A billet is a match just when some one wood is allowed by both strips,** each with its own set of
+  errors. Against typed figures, one set of errors on the billet's strip has to give both. It's proved
+  that two strips of the same wood, each read within the tools' errors, are always a match, on the same
+  terms as the ranges above. It's proved that the names to mark are exactly the matches, and that "None
+  is a match" is said only if no finalist passes the check for one. That nothing else passes the check,
+  that a billet of her typed figures does, and which billet is nearest, are only tested.
+- **No plot rules out a match.** Its density, stiffness and weight ranges overlap those of her strip,
+  or hold her figures if they were typed. That's checked on every call, as part of being a match.
 - **The list is complete and in order.** It's proved that the lightest estimate comes first, and that
   each billet is either listed or left out, once. It's also proved that one which meets the rules is
   listed just when there's a favorite, and each of its strip's readings is larger than its tool's error.
@@ -98,21 +99,24 @@ two tabs at once. They press the button that plays a pitch, but nothing checks t
 - Density and stiffness both come from the strip. Tops match when stiffness × thickness³ is the same,
   and weight is scaled from the favorite's real top.
 - The lightest top ranks first. The billet most like the favorite's wood is named beside it.
-- A range is the worst case of the tools' errors, rounded outward. The favorite's figures count as
-  exact, since an error in them would scale every weight alike. But see the first question above.
+- A range is the worst case of the tools' errors, rounded outward. Those apply to the favorite's offcut
+  too, but her top's sizes, thickness and weight are exact, as are a density and stiffness that are typed.
+- With an offcut, her card, her bars on the map and her band on the weight plot show the ranges that it
+  would get as a billet. The map then boxes each cross, since a match's bars can miss hers though their
+  ranges overlap. Past the first twelve finalists, only a match keeps its bars.
+- Each match is marked on its row and its sheet. A billet that isn't listed is never one.
 - The arch needs its full height over the middle quarter of the top's width, and a straight slope from
-  there to the rim. A fuller arch needs a greater height entered. A billet's own sizes are taken as
-  exact, so leave a margin in the trimming.
+  there to the rim. A fuller arch needs a greater height entered.
 - Seasoning is in whole years. Wood cut on February 29 waits for March 1 in other years. A billet with
   no date isn't listed even at 0 years, and dates before 1500 are refused as typing mistakes.
 - Figures that aren't like spruce are ranked, with a warning.
 - The outline, trimming and tool errors start at usual values, which can all be changed at the side.
 - Saving over a newer billet or favorite replaces all of it. Two tabs' edits aren't merged.
-- The favorite's form keeps what was typed for the source that isn't chosen, unless it can't be read.
-  Such a field is saved blank, with no warning.
+- The favorite's form keeps what was typed for the source that isn't chosen. A mistake there stops the
+  save, and its field appears below the others, with the choice of source left as it was.
 - An import asks before it skips a column whose heading is unknown, or that has entries and no heading.
-- In a form, a point is always a decimal point. An import asks before it reads 1.200 as 1.2, unless the
-  sheet has a plain decimal point elsewhere and no decimal comma. 1,200 is refused in both.
+- An import asks before it reads 1.200 as 1.2, unless the sheet has a plain decimal point elsewhere and
+  no decimal comma. 1,200 is refused, there and in a form.
 
 ## The code
 
