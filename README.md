@@ -14,6 +14,22 @@ the top drawn on it. **How it works** has the formulas, and what they leave out.
     stet test --thorough --scripts
     stet release                      # writes the site to site/dist
 
+## Instruments, their billets, and backups
+
+- A workshop has one or more instruments, with different names that aren't blank. Each has its own
+  favorite, outline and seasoning. Billets, trimming and tool errors are shared. Each tab has its own
+  open instrument. A workshop from before there were instruments opens with one, "Instrument 1".
+- A finalist can be set aside for the open instrument, which has one such billet at most. For the others
+  it's "Spoken for", ahead of any other reason. If it stops qualifying, it stays set aside, with a warning.
+- A billet that's set aside can be marked as used. It's then left out for every instrument, under the
+  name of the one that it went into, and its strip can start a new instrument's favorite.
+- A billet that's set aside or used can't be removed, and stays so through edits, renames and imports.
+  Only these free it, and each asks first: "Put back", choosing another billet in its place, deleting its
+  instrument (which leaves used billets used), a restore, and a reset of the made-up stock.
+- If another tab has changed what a step rests on, the step is refused, with the reason.
+- "Back up" downloads all of My stock, saved or not, and "Restore" replaces it whole. A file that's
+  damaged, or that breaks one of the page's rules, is refused. The made-up stock has no backup.
+
 ## Limits
 
 - **An export holds only the billets.** The favorite and the settings have no backup, so note them down.
