@@ -70,4 +70,8 @@ pub view EndView(name: Str, layout: Layout, fits: Bool) {
     <polygon class="plate" points={points(layout.plate())}/>
     <polygon class="profile" points={points(layout.profile())}/>
   </svg>
+  <p class="profile-key" class.misfit={not fits}>
+    <b>"Dashed line: the room that the arch needs."</b>
+    " It's this that has to fit inside the wood. The solid arch is only an example."
+  </p>
 }

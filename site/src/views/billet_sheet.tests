@@ -45,6 +45,14 @@ test "the end view shows the arch breaking out of a wedge that's too thin" {
   expect tab.texts(css(".clearances .danger dt")) == ["Height for the arch"]
 }
 
+test "the end view says that the dashes are what has to fit" {
+  tab = open_tab("/")
+  tab.click(each("BG-09", "VF-03"))
+  expect tab.texts(css(".end-view + .profile-key")) == [
+    "Dashed line: the room that the arch needs. It's this that has to fit inside the wood. The solid arch is only an example.",
+  ]
+}
+
 test "the plan draws the outline and the wood to one scale" {
   tab = open_tab("/")
   tab.click("Viola")
