@@ -1,8 +1,8 @@
 import json
 import test_tabs { BrowserTab, css, open_tab }
 import ./rules/billets { Billet, billet_measures }
-import ./rules/helpers { day, good_billet }
-import ./rules/made_up { made_up_workshop }
+import ./rules/helpers { good_billet }
+import ./rules/made_up
 import ./rules/readings { Reading }
 import ./rules/stock { Stock }
 import ./rules/workshop { Workshop }
@@ -11,8 +11,7 @@ with test_tabs
 
 fn open_with(all: [Billet]) -> BrowserTab {
   tab = open_tab("/")
-  saved = Workshop { ..made_up_workshop(day("2027-03-01")), stock: Stock.of(all) }
-  tab.store(:local, "made-up workshop", json.encode(saved))
+  tab.store(:local, "made-up workshop", json.encode(Workshop(Stock.of(all), made_up.violin)))
   tab
 }
 

@@ -6,10 +6,12 @@ import time { Date }
 import widgets/toasts
 import ./rules/assessment { Assessment, Request }
 import ./rules/billets { Billet, Favorite }
+import ./rules/instruments { Id }
 import ./rules/likeness
 import ./rules/made_up { made_up_workshop }
 import ./rules/ranking
 import ./rules/workshop { Workshop }
+import ./views/refusals
 
 // The made-up workshop is saved apart from the maker's own, so that no invented figure can ever
 // stand in for one of hers.
@@ -23,10 +25,10 @@ pub var today = local_today()
 // A change that the browser won't store stays on the page, where it can still be exported, and goes
 // in with the next save that works.
 live made_up = storage.slot("made-up workshop", made_up_workshop(@today), shows_notice: false)
-live own = storage.slot("own workshop", Workshop {}, shows_notice: false)
+live own = storage.slot("own workshop", Workshop.empty(), shows_notice: false)
 
 // Whoever has begun a workshop of their own comes back to it.
-pub var shelf: Shelf = if @own.value == Workshop {} and not @own.is_unreadable {
+pub var shelf: Shelf = if @own.value == Workshop.empty() and not @own.is_unreadable {
   :made_up
 } else {
   :own
@@ -38,8 +40,10 @@ pub live is_unreadable = @shelf == :own and @own.is_unreadable
 pub live is_shelf_saved = not (if @shelf == :own { @own.has_failed } else { @made_up.has_failed })
 pub live has_unsaved_changes = @own.has_failed or @made_up.has_failed
 pub live stock = by_name(@open.stock.by_name.values())
-pub live favorite = @open.favorite
-pub live request = @open.request
+pub live instrument_id = @open.instruments.key_at(0)
+pub live instrument = @open.instruments[@instrument_id]
+pub live favorite = @instrument.favorite
+pub live request = @open.request_for(@instrument)
 pub live target = @favorite.target(@request.tools)
 pub live favorite_name = if @favorite.name.is_empty() { "your favorite" } else { @favorite.name }
 pub live shortlist = ranking.shortlist(@stock, @request, @target, @today)
@@ -61,7 +65,10 @@ pub fn show(chosen: Shelf) { @shelf = chosen }
 // A view may change the settings as it likes. The stock and the favorite only change by their
 // rules.
 pub fn change_request(make_change: pure fn(edit Request)) {
-  change_on(@shelf, it => make_change(edit it.request))
+  id = @instrument_id
+  change_on(@shelf, it => it.change_request(id, make_change)) catch refusal {
+    refusals.tell(refusal)
+  }
 }
 
 fn change_on<E>(chosen: Shelf, make_change: pure fn(edit Workshop) fails E) fails E {
@@ -81,18 +88,18 @@ pub fn save_again() {
 pub fn reset_made_up() { @made_up.set(made_up_workshop(@today)) }
 
 pub fn save_billet(billet: Billet, former: Billet?) {
-  change_on(@shelf, it => it.stock.save(billet, former))
+  change_on(@shelf, it => it.save_billet(billet, former))
 }
 
-pub fn save_favorite(described: Favorite, former: Favorite) {
-  change_on(@shelf, it => it.save_favorite(described, former))
+pub fn save_favorite(id: Id, described: Favorite, former: Favorite) {
+  change_on(@shelf, it => it.save_favorite(id, described, former))
 }
 
 pub fn own_billet(name: Str) -> Billet? { @own.value.stock.by_name.get(name) }
 
 // A file always goes to the maker's own stock, which is then shown.
 pub fn import_billets(imported: [Billet], may_replace: [Billet]) {
-  @own.change(it => it.stock.add_all(imported, may_replace))
+  @own.change(it => it.import_billets(imported, may_replace))
   @shelf = :own
 }
 
@@ -101,10 +108,10 @@ pub action remove_billet(billet: Billet) {
 
   // The other shelf may be showing by the time that Undo is pressed.
   taken_from = @shelf
-  change_on(@shelf, it => it.stock.remove(billet.name))
+  change_on(@shelf, it => it.remove_billet(billet.name))
   caveat = if @is_shelf_saved { "" } else { ", but only until this page is closed" }
   if await toasts.show_with_button("Removed {billet.name}{caveat}.", "Undo") {
-    change_on(taken_from, it => it.stock.save(billet, none)) catch _ {
+    change_on(taken_from, it => it.save_billet(billet, none)) catch _ {
       toasts.show(
         "Another billet is now called {billet.name}, so it wasn't put back.",
         kind: :warning,

@@ -2,6 +2,7 @@
 import time { Date }
 import ./billets { Billet, Favorite, billet_measures, top_measures }
 import ./fit { Form }
+import ./instruments { Instrument }
 import ./readings { Measure, Reading, Readings }
 import ./stock { Stock }
 import ./workshop { Workshop }
@@ -28,20 +29,24 @@ const rows: List<(Text, Text, Form, Int?, List<Reading>)> = [
 
 // The dates count back from today, so the young billet is young whenever the page is first opened.
 pub fn made_up_workshop(today: Date) -> Workshop {
-  Workshop {
-    stock: Stock.of(rows.map(((name, origin, form, months, values)) => Billet {
-      name,
-      origin,
-      form,
-      cut_on: if months is some(age) { today.plus_months(-age) } else { none },
-      readings: paired(billet_measures, values),
-    })),
-    favorite: Favorite {
-      name: "Lucia",
-      source: :figures,
-      readings: paired(top_measures + [:density, :stiffness], [356, 208, 2.8, 64, 385, 12.2]),
-    },
-  }
+  billets = rows.map(((name, origin, form, months, values)) => Billet {
+    name,
+    origin,
+    form,
+    cut_on: if months is some(age) { today.plus_months(-age) } else { none },
+    readings: paired(billet_measures, values),
+  })
+
+  Workshop(Stock.of(billets), violin)
+}
+
+pub const violin = Instrument {
+  ..instruments.usual("Marta's violin"),
+  favorite: Favorite {
+    name: "Lucia",
+    source: :figures,
+    readings: paired(top_measures + [:density, :stiffness], [356, 208, 2.8, 64, 385, 12.2]),
+  },
 }
 
 fn paired(measures: [Measure], values: [Reading]) -> Readings {

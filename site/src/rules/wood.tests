@@ -1,6 +1,6 @@
 import math
 import ./helpers { Off, request, target, tools_of }
-import ./workshop
+import ./instruments
 
 const violin = request.outline
 const tools = request.tools
@@ -121,7 +121,7 @@ test "the true figures of real spruce are in range, for tools from fine to coars
   off: [Off; 5],
   sizes: [u8; 5],
   errors: [u8; 4],
-  pattern: workshop.Pattern,
+  pattern: instruments.Pattern,
 ) {
   usual: [Reading; 5] = [250, 20, 2.4, 6, 150]
   var read = copy usual
@@ -291,7 +291,7 @@ test "an offcut's error widens the thickness, and leaves the other ranges as the
 
 test "the favorite's own ranges are those that her strip would get as a billet" (
   errors: [u8; 4],
-  pattern: workshop.Pattern,
+  pattern: instruments.Pattern,
 ) {
   hers = with_offcut(strip, tools_of(errors))
   expect hers.offcut_estimate(pattern.outline)

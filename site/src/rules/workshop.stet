@@ -1,35 +1,44 @@
-// All that's kept between visits, and what a new workshop starts with.
+// All that's kept between visits, and the only ways in which it changes.
 import json { Json }
 import ./assessment { Request }
-import ./billets { Favorite }
+import ./billets { Billet, Favorite }
 import ./fit { Outline, Trim }
+import ./instruments { Id, Instrument, Name, Pattern }
 import ./stock { Stock }
 import ./wood { Tools }
 
-pub data Workshop is Json {
+pub type Workshop {
+  pub readonly stock: Stock,
+  pub readonly instruments: Map<Id, Instrument>,
+  pub trim: Trim,
+  pub tools: Tools,
+}
+  claim @instruments.size > 0
+
+pub Workshop is Json {
+  is_saved = true
+  version = 2
+
+  fn upgrade(take old: WorkshopV1) -> Workshop {
+    Request { outline, trim, years, tools } = old.request
+    only = Instrument { name: first_name, favorite: old.favorite, outline, years }
+    Workshop { ..Workshop(old.stock, only), trim, tools }
+  }
+}
+
+// A workshop as it was saved before there were instruments.
+data WorkshopV1 {
   stock: Stock = Stock(),
   favorite: Favorite = Favorite {},
   request: Request = usual_request,
 }
 
-pub data FavoriteChanged { now: Favorite }
+pub WorkshopV1 is Json
 
-// `former` is the favorite as it was when its form was opened.
-pub fn Workshop.save_favorite(edit self, favorite: Favorite, former: Favorite) {
-  // Nothing that she wrote down is lost, unless it's just what the form began with.
-  claim fails == (old @favorite != former)
-  claim identical(self, if fails { old self } else { Workshop { ..old self, favorite } })
+// This isn't random, since tabs that open a workshop before it's saved have to agree on it.
+pub const first_id: Id = "first"
 
-  if @favorite != former { fail FavoriteChanged { now: copy @favorite } }
-  @favorite = favorite
-}
-
-pub table Pattern | label: Str | outline: Outline {
-  violin          | "Violin"   | Outline { length: 356, width: 208, arch: 15.5, rim: 4 }
-  small_violin    | "¾ violin" | Outline { length: 335, width: 195, arch: 14.5, rim: 3.8 }
-  viola           | "Viola"    | Outline { length: 410, width: 242, arch: 18, rim: 4.5 }
-  cello           | "Cello"    | Outline { length: 755, width: 440, arch: 26, rim: 5.5 }
-}
+const first_name: Name = "Instrument 1"
 
 const usual_request = Request {
   outline: Pattern.violin.outline,
@@ -37,3 +46,53 @@ const usual_request = Request {
   years: 5,
   tools: Tools { ruler: 0.5, calipers: 0.05, scale: 0.05, tuner: 1 },
 }
+
+pub fn Workshop.new(take stock: Stock, take first: Instrument) -> Workshop {
+  var all = Map<Id, Instrument>()
+  all[first_id] = first
+  Workshop { stock, instruments: all, trim: usual_request.trim, tools: usual_request.tools }
+}
+
+pub fn Workshop.empty() -> Workshop { Workshop(Stock(), instruments.usual(first_name)) }
+
+// Why a step wasn't taken. Most of these mean that another tab got there first.
+pub type Refusal = instrument_gone
+
+pub fn Workshop.request_for(self, instrument: Instrument) -> Request {
+  Request { outline: instrument.outline, trim: @trim, years: instrument.years, tools: @tools }
+}
+
+// The outline and the seasoning are this instrument's, and the rest is for them all.
+pub fn Workshop.change_request(edit self, id: Id, make_change: pure fn(edit Request)) {
+  var request = @request_for(@instruments.get(id) else fail Refusal.instrument_gone)
+  make_change(edit request)
+  @instruments[id].outline = request.outline
+  @instruments[id].years = request.years
+  (@trim, @tools) = (request.trim, request.tools)
+}
+
+pub data FavoriteChanged { now: Favorite }
+
+// `former` is the favorite as it was when its form was opened.
+pub fn Workshop.save_favorite(edit self, id: Id, favorite: Favorite, former: Favorite) {
+  // Nothing that she wrote down is lost, unless it's just what the form began with.
+  claim succeeds == ((old @instruments).get(id) is some(was) and was.favorite == former)
+  claim if fails { identical(self, old self) }
+  claim if succeeds {
+    identical(@instruments[id], Instrument { ..(old @instruments)[id], favorite })
+  }
+
+  instrument = @instruments.get(id) else fail Refusal.instrument_gone
+  if instrument.favorite != former { fail FavoriteChanged { now: copy instrument.favorite } }
+  @instruments[id].favorite = favorite
+}
+
+pub fn Workshop.save_billet(edit self, billet: Billet, former: Billet?) {
+  @stock.save(billet, former)
+}
+
+pub fn Workshop.import_billets(edit self, billets: [Billet], may_replace: [Billet]) {
+  @stock.add_all(billets, may_replace)
+}
+
+pub fn Workshop.remove_billet(edit self, name: Str) { @stock.remove(name) }

@@ -2,11 +2,14 @@
 import unicode
 import ../bench
 import ../rules/billets { Favorite, Source, top_measures }
+import ../rules/instruments { Id }
 import ../rules/readings { Measure }
 import ../rules/wood { Target }
+import ../rules/workshop { FavoriteChanged, Refusal }
 import ./editor { Editor }
 import ./measure_fields { MeasureFields, StripPreview, focus_first_mistake }
 import ./reasons
+import ./refusals
 import ./words
 
 var is_editing = false
@@ -75,6 +78,8 @@ table source_label(source: Source) -> Str {
 }
 
 view FavoriteForm() {
+  // Another instrument opens behind the form if this one is deleted in another tab.
+  var id = bench.instrument_id
   var original = bench.favorite
   var draft = bench.favorite
   var typed = readings.typed_from(bench.favorite.readings)
@@ -97,7 +102,7 @@ view FavoriteForm() {
     }
 
     favorite = Favorite { ..@draft, name: unicode.trim(@draft.name), readings: entered }
-    if await keep(favorite, @original) { @is_editing = false }
+    if await keep(@id, favorite, @original) { @is_editing = false }
   }
 
   <Editor
@@ -162,14 +167,22 @@ view FavoriteForm() {
   </Editor>
 }
 
-// Returns false if the favorite has changed since it was `former`, and she'd rather not save after
-// all.
-fn keep(favorite: Favorite, take former: Favorite) -> Bool {
+// Returns false if the instrument has gone, or if its favorite has changed since it was `former`
+// and she'd rather not save after all.
+fn keep(id: Id, favorite: Favorite, take former: Favorite) -> Bool {
   loop {
-    bench.save_favorite(favorite, former) catch changed {
-      if not await editor.confirm_overwrite("favorite") { return false }
-      former = changed.now
-      continue
+    bench.save_favorite(id, favorite, former) catch problem {
+      match problem {
+        FavoriteChanged(changed) => {
+          if not await editor.confirm_overwrite("favorite") { return false }
+          former = changed.now
+          continue
+        }
+        Refusal(refusal) => {
+          refusals.tell(refusal)
+          return false
+        }
+      }
     }
 
     return true

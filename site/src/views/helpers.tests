@@ -77,3 +77,9 @@ pub fn import_like_offcut(tab: BrowserTab, strips: [Text]) {
   import_text(tab, sheet)
   tab.click("Shortlist")
 }
+
+// Each finalist as "A 61.7 g 60.9–62.5".
+pub fn weights(tab: BrowserTab) -> List<Text> {
+  figures = tab.texts(css(".finalist .weight"))
+  List.filled_by(figures.size, at => "{finalists(tab)[at]} {figures[at]}")
+}

@@ -1,9 +1,9 @@
 // The controls for what's being made, how old its wood must be, and how good the tools are.
 import widgets/toasts
 import ../bench
+import ../rules/instruments { Pattern }
 import ../rules/readings { Allowance, Reading, plain }
 import ../rules/seasoning { Years }
-import ../rules/workshop { Pattern }
 
 pub view RequestPanel() {
   <OutlineControls/>

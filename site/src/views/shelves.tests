@@ -1,7 +1,7 @@
 import json
-import test_tabs { BrowserTab, css, open_tab }
+import test_tabs { BrowserTab, css, open_blank_tab, open_tab }
 import ../rules/workshop { Workshop }
-import ./helpers { begin_billet, fill, fill_strip, finalists, import_text }
+import ./helpers { begin_billet, fill, fill_strip, finalists, import_text, weights }
 
 with test_tabs
 
@@ -174,18 +174,24 @@ test "a reset's question names each part of the workshop that it erases" {
   tab.click("Viola")
 
   // These are all of its fields, so one that's added has to be thought about here.
-  Workshop { stock, favorite, request } = made_up_as_saved(tab)
+  before = made_up_as_saved(tab)
+  expect json.parse(json.encode(before)).root().entries().list().map(it => "{it.name}")
+    == ["stet_version", "stock", "instruments", "trim", "tools"]
+
   tab.click("reset it")
   question = tab.texts(css("dialog"))[0]
   tab.click("Reset")
   after = made_up_as_saved(tab)
-  expect question.contains("billets") == (after.stock != stock)
-  expect question.contains("favorite") == (after.favorite != favorite)
-  expect question.contains("settings") == (after.request != request)
+  expect question.contains("billets") == (after.stock != before.stock)
+  (was, now) = (before.instruments.value_at(0), after.instruments.value_at(0))
+  expect question.contains("favorite") == (now.favorite != was.favorite)
+  expect question.contains("settings") == (after.request_for(now) != before.request_for(was))
 }
 
 fn made_up_as_saved(tab: BrowserTab) -> Workshop {
-  json.decode<Workshop>(tab.stored(:local, "made-up workshop") else panic("it has been changed"))
+  json.decode_saved<Workshop>(
+    tab.stored(:local, "made-up workshop") else panic("it has been changed")
+  )
 }
 
 test "a tab that can't save after another has is told a way out, which keeps both tabs' billets" {
@@ -207,4 +213,23 @@ test "a tab that can't save after another has is told a way out, which keeps bot
   first.click("Stock")
   import_text(first, exported)
   expect first.texts(css("tbody .name")) == ["T", "U"] and not is_warned(first)
+}
+
+// This is as the page wrote it before there were instruments, but for the spaces.
+const saved_before_instruments = """
+  \{"stock":\{"by_name":\{
+    "A":\{"name":"A","form":"wedge","origin":"","cut_on":"2015-01-01","readings":[["length",450.000],["width",130.000],["thick_edge",50.000],["thin_edge",25.000],["strip_length",300.000],["strip_width",25.000],["strip_thickness",3.000],["strip_weight",8.200],["strip_pitch",193.000]]},
+    "B":\{"name":"B","form":"wedge","origin":"","cut_on":"2015-01-01","readings":[["length",450.000],["width",130.000],["thick_edge",50.000],["thin_edge",25.000],["strip_length",300.000],["strip_width",25.000],["strip_thickness",3.000],["strip_weight",8.450],["strip_pitch",193.000]]},
+    "C":\{"name":"C","form":"wedge","origin":"","cut_on":"2020-01-01","readings":[["length",450.000],["width",130.000],["thick_edge",50.000],["thin_edge",25.000],["strip_length",300.000],["strip_width",25.000],["strip_thickness",3.000],["strip_weight",8.700],["strip_pitch",193.000]]}}},
+  "favorite":\{"name":"","source":"figures","readings":[["top_length",356.000],["top_width",208.000],["top_thickness",2.800],["top_weight",64.000],["density",385.000],["stiffness",12.200]]},
+  "request":\{"outline":\{"length":356.000,"width":208.000,"arch":15.500,"rim":4.000},"trim":\{"ends":10.000,"edges":3.000,"faces":1.000,"kerf":2.000},"years":5,"tools":\{"ruler":0.500,"calipers":0.050,"scale":0.050,"tuner":1.000}}}
+  """
+
+test "a workshop from before there were instruments has every answer as it was" {
+  tab = open_blank_tab()
+  tab.store(:local, "own workshop", saved_before_instruments)
+  tab.visit("/")
+  expect weights(tab) == ["A 61.7 g 60.9–62.5", "B 62.9 g 62.1–63.7", "C 64.2 g 63.3–65.0"]
+  expect tab.texts(css(".finalist .call"))[1] == "Too close to call with A and C"
+  expect tab.texts(css(".alike strong")) == ["C"]
 }
