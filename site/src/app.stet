@@ -10,16 +10,20 @@ import ./views/billet_form { BilletDialog, add_billet }
 import ./views/billet_sheet { BilletSheet }
 import ./views/favorite { FavoriteCard, FavoriteDialog }
 import ./views/files { FileBar }
+import ./views/instrument_form { InstrumentDialog }
+import ./views/instrument_switch { InstrumentSwitch }
 import ./views/method { Method }
+import ./views/overview { Overview }
 import ./views/request_panel { RequestPanel }
 import ./views/results { Results }
 import ./views/shelves { ShelfNotice, ShelfSwitch, UnsavedNotice }
 import ./views/stock_table { StockTable }
 
-table Screen | label: Str {
-  shortlist  | "Shortlist"
-  stock      | "Stock"
-  method     | "How it works"
+table Screen  | label: Str {
+  shortlist   | "Shortlist"
+  instruments | "Instruments"
+  stock       | "Stock"
+  method      | "How it works"
 }
 
 view Page() {
@@ -38,6 +42,7 @@ view Page() {
     <BilletSheet/>
     <BilletDialog/>
     <FavoriteDialog/>
+    <InstrumentDialog/>
     <dialog.ConfirmDialog/>
     <toasts.ToastList/>
     <tooltips.Tooltips/>
@@ -51,6 +56,7 @@ view Controls() {
   live outline = bench.request.outline
 
   <aside aria-label="What you're making">
+    <InstrumentSwitch/>
     <button class="fold" aria-expanded={@is_unfolded} on.click={@is_unfolded = not @is_unfolded}>
       <Icon name={icons.sliders_horizontal}/>
       "Match {bench.favorite_name} · {plain(@outline.length)} × {plain(@outline.width)} mm · {bench.request.years.with_noun("year", "years")}"
@@ -81,6 +87,7 @@ view Screens() {
     <tabs.Panel id="screens" class="screen" key={bench.shelf}>
       match @screen {
         :shortlist => <Results/>
+        :instruments => <Overview/>
         :stock => <section class="panel"><StockTable/><FileBar/></section>
         :method => <Method/>
       }

@@ -21,7 +21,7 @@ test "every screen fits a phone, where the controls unfold from a button" {
   expect not tab.is_visible("Viola")
   tab.click("Match Lucia · 356 × 208 mm · 5 years")
   tab.click("Viola")
-  for screen in ["Shortlist", "Stock", "How it works"] {
+  for screen in ["Shortlist", "Instruments", "Stock", "How it works"] {
     tab.click(screen)
     expect not tab.overflows_horizontally(css("html"))
   }
@@ -63,7 +63,7 @@ test "no order of clicks and keys breaks the page" {
   open_tab("/").run_random_steps(150)
 }
 
-type Opening = new_billet | stocked_billet | favorite
+type Opening = new_billet | stocked_billet | favorite | new_instrument | renaming
 type Exit = cancel | escape | reload
 
 fn open_form(tab: BrowserTab, opening: Opening) {
@@ -74,12 +74,19 @@ fn open_form(tab: BrowserTab, opening: Opening) {
       tab.click("Edit")
     }
     :favorite => tab.click("Edit the favorite")
+    :new_instrument => tab.click("New instrument")
+    :renaming => {
+      tab.click("Instruments")
+      tab.click("Rename Marta's violin")
+    }
   }
 }
 
 const other_source = "I have a strip from its offcuts"
 
 fn field_names(opening: Opening) -> List<Text> {
+  if opening == :new_instrument { return ["Name", "Start with"] }
+  if opening == :renaming { return ["Name"] }
   if opening != :favorite {
     return ["Name", "Origin", "Form", "Cut on"] + billet_measures.map(it => "{it.label}")
   }
@@ -90,6 +97,7 @@ fn field_names(opening: Opening) -> List<Text> {
 fn change_field(tab: BrowserTab, name: Str) {
   match name {
     "Form" => tab.type(name, "pair")
+    "Start with" => tab.type(name, "A copy of Marta's violin")
     "Cut on" => tab.type(name, "2001-01-01")
     else => if name == other_source { tab.click(name) } else { tab.type(name, "7") }
   }

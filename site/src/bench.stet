@@ -1,16 +1,18 @@
 // The page's state: the workshop that's open, today's date, and the shortlist that follows.
+import json { Json }
 import locale
+import page
 import router
 import storage
 import time { Date }
 import widgets/toasts
 import ./rules/assessment { Assessment, Request }
 import ./rules/billets { Billet, Favorite }
-import ./rules/instruments { Id }
+import ./rules/instruments { Id, Instrument, Name }
 import ./rules/likeness
 import ./rules/made_up { made_up_workshop }
 import ./rules/ranking
-import ./rules/workshop { Workshop }
+import ./rules/workshop { Start, Workshop }
 import ./views/refusals
 
 // The made-up workshop is saved apart from the maker's own, so that no invented figure can ever
@@ -19,6 +21,8 @@ pub table Shelf | label: Str {
   made_up       | "Made-up stock"
   own           | "My stock"
 }
+
+data Choices is Json { by_shelf: Map<Text, Id> = Map() }
 
 pub var today = local_today()
 
@@ -36,12 +40,23 @@ pub var shelf: Shelf = if @own.value == Workshop.empty() and not @own.is_unreada
 
 live open = if @shelf == :own { @own.value } else { @made_up.value }
 
+// The open instrument's id on each shelf. It's this tab's alone, and outlasts a reload.
+live choices = storage.slot("open instruments", Choices {}, area: :session, shows_notice: false)
+live choice = @choices.value.by_shelf.get(@shelf.name)
+
 pub live is_unreadable = @shelf == :own and @own.is_unreadable
 pub live is_shelf_saved = not (if @shelf == :own { @own.has_failed } else { @made_up.has_failed })
 pub live has_unsaved_changes = @own.has_failed or @made_up.has_failed
 pub live stock = by_name(@open.stock.by_name.values())
-pub live instrument_id = @open.instruments.key_at(0)
-pub live instrument = @open.instruments[@instrument_id]
+pub live instruments = @open.instruments
+
+pub live instrument_id: Id = if @choice is some(id) and @instruments.has(id) {
+  id
+} else {
+  @instruments.key_at(0)
+}
+
+pub live instrument = @instruments[@instrument_id]
 pub live favorite = @instrument.favorite
 pub live request = @open.request_for(@instrument)
 pub live target = @favorite.target(@request.tools)
@@ -61,6 +76,36 @@ pub live matches = likeness.match_names(@most_alike)
 pub fn assess(billet: Billet) -> Assessment { assessment.assess(billet, @request, @target, @today) }
 
 pub fn show(chosen: Shelf) { @shelf = chosen }
+
+pub fn open_instrument(id: Id) {
+  shown = @shelf
+  @choices.change(it => it.by_shelf[shown.name] = id)
+}
+
+// The first instrument stands in for one that has gone, but never without a word.
+task settle_the_choice {
+  run while @choice != @instrument_id
+
+  if @choice is not none {
+    toasts.show("The instrument that was open has gone, so {@instrument.name} is open now.")
+  }
+
+  open_instrument(@instrument_id)
+}
+
+pub fn add_instrument(name: Name, start: Start) {
+  id = page.uuid()
+  change_on(@shelf, it => it.add_instrument(id, name, start))
+  open_instrument(id)
+}
+
+pub fn rename_instrument(id: Id, name: Name, former: Name) {
+  change_on(@shelf, it => it.rename_instrument(id, name, former))
+}
+
+pub fn delete_instrument(id: Id, seen: Instrument) {
+  change_on(@shelf, it => it.delete_instrument(id, seen))
+}
 
 // A view may change the settings as it likes. The stock and the favorite only change by their
 // rules.

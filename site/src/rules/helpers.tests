@@ -1,9 +1,12 @@
 import time { Date }
 import ./assessment { Request }
-import ./billets { Billet, billet_measures }
+import ./billets { Billet, Favorite, billet_measures, top_measures }
 import ./fit { Outline, Trim }
+import ./instruments { Instrument, Pattern }
 import ./readings { Number, Reading }
+import ./stock { Stock }
 import ./wood { Target, Tools, Wood }
+import ./workshop { Workshop }
 
 pub const request = Request {
   outline: Outline { length: 356, width: 208, arch: 15.5, rim: 4 },
@@ -50,4 +53,37 @@ pub fn tools_of(errors: [u8; 4]) -> Tools {
     scale: Number.units(1 + 2 * Int(errors[2])),
     tuner: Number.units(1 + 20 * Int(errors[3])),
   }
+}
+
+fn wedge(name: Str, strip_weight: Reading, cut_on: Str) -> Billet {
+  values: List<Reading> = [450, 130, 50, 25, 300, 25, 3, strip_weight, 193]
+  var billet = Billet { name, form: :wedge, cut_on: day(cut_on) }
+  for i, measure in billet_measures { billet.readings[measure] = values[i] }
+  billet
+}
+
+fn favorite_of(values: [Reading]) -> Favorite {
+  var favorite = Favorite { source: :figures }
+  for i, measure in top_measures + [:density, :stiffness] { favorite.readings[measure] = values[i] }
+  favorite
+}
+
+// Anna is a violin, and Ben a viola. A and B suit both, but C hasn't had Ben's 10 years.
+pub fn anna_and_ben() -> Workshop {
+  stock = Stock.of([
+    wedge("A", 8.2, "2015-01-01"), wedge("B", 8.45, "2015-01-01"), wedge("C", 8.7, "2020-01-01"),
+  ])
+  var both = Workshop(stock, Instrument {
+    ..instruments.usual("Anna"),
+    favorite: favorite_of([356, 208, 2.8, 64, 385, 12.2]),
+  })
+
+  both.add_instrument("ben", "Ben", :usual)
+  both.save_favorite("ben", favorite_of([410, 242, 3.2, 95, 400, 11.5]), Favorite {})
+  both.change_request("ben", it => {
+    it.outline = Pattern.viola.outline
+    it.years = 10
+  })
+
+  both
 }

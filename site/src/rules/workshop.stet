@@ -14,6 +14,10 @@ pub type Workshop {
   pub tools: Tools,
 }
   claim @instruments.size > 0
+  // allow(slow-guard): A maker has dozens of instruments, and not thousands.
+  claim every a, one in @instruments {
+    every b, other in @instruments { a == b or one.name != other.name }
+  }
 
 pub Workshop is Json {
   is_saved = true
@@ -56,7 +60,47 @@ pub fn Workshop.new(take stock: Stock, take first: Instrument) -> Workshop {
 pub fn Workshop.empty() -> Workshop { Workshop(Stock(), instruments.usual(first_name)) }
 
 // Why a step wasn't taken. Most of these mean that another tab got there first.
-pub type Refusal = instrument_gone
+pub type Refusal =
+  | blank_name
+  | name_taken
+  | renamed(now: Name)
+  | instrument_gone
+  | instrument_changed
+  | last_instrument
+
+// Where a new instrument's favorite, outline and seasoning come from.
+pub type Start = usual | copy_of(Id)
+
+pub fn Workshop.add_instrument(edit self, id: Id, name: Name, start: Start) {
+  require not @instruments.has(id)
+
+  if @instruments.any((_, other) => other.name == name) { fail Refusal.name_taken }
+  added = match start {
+    :usual => instruments.usual(name)
+    :copy_of(source) => Instrument {
+      ..(@instruments.get(source) else fail Refusal.instrument_gone),
+      name,
+    }
+  }
+
+  @instruments[id] = added
+}
+
+// `former` is its name as it was when the form was opened.
+pub fn Workshop.rename_instrument(edit self, id: Id, name: Name, former: Name) {
+  instrument = @instruments.get(id) else fail Refusal.instrument_gone
+  if instrument.name != former { fail Refusal.renamed(copy instrument.name) }
+  if @instruments.any((at, other) => at != id and other.name == name) { fail Refusal.name_taken }
+  @instruments[id].name = name
+}
+
+// `seen` is the instrument as it was when she was asked.
+pub fn Workshop.delete_instrument(edit self, id: Id, seen: Instrument) {
+  instrument = @instruments.get(id) else fail Refusal.instrument_gone
+  if instrument != seen { fail Refusal.instrument_changed }
+  if @instruments.size == 1 { fail Refusal.last_instrument }
+  @instruments.retain((other, _) => other != id)
+}
 
 pub fn Workshop.request_for(self, instrument: Instrument) -> Request {
   Request { outline: instrument.outline, trim: @trim, years: instrument.years, tools: @tools }

@@ -2,6 +2,8 @@
 header { display: flex; justify-content: space-between; align-items: start; gap: 0.5rem }
 h2 { flex: 1; min-width: 0; margin: 0; font-size: 1.7rem; overflow-wrap: anywhere }
 .history { margin-top: 0.25rem; overflow-wrap: anywhere }
+.judged-for { margin-bottom: 0.4rem; font: 600 1.1rem var(--font-heading); overflow-wrap: anywhere }
+.judged-for + .outcome { margin-top: 0 }
 h3 { font: 600 1.1rem var(--font-heading) }
 dl, dd { margin: 0 }
 .name { font-weight: 600; text-align: start; white-space: normal; overflow-wrap: anywhere }

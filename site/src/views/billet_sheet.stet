@@ -49,6 +49,7 @@ pub view BilletSheet() {
     >
       <Header billet={billet}/>
       <p class="history muted">{history(billet, bench.today)}</p>
+      <p class="judged-for">"For {bench.instrument.name}"</p>
       <Outcome found={found}/>
       if found.estimate is some(estimate) and bench.target is some(target) {
         <Figures estimate={estimate} target={target}/>

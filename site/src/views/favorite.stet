@@ -80,6 +80,7 @@ table source_label(source: Source) -> Str {
 view FavoriteForm() {
   // Another instrument opens behind the form if this one is deleted in another tab.
   var id = bench.instrument_id
+  var instrument_name = bench.instrument.name
   var original = bench.favorite
   var draft = bench.favorite
   var typed = readings.typed_from(bench.favorite.readings)
@@ -113,7 +114,9 @@ view FavoriteForm() {
   >
     <hgroup>
       <h2>"Your favorite instrument"</h2>
-      <p>"Every billet is thinned, on paper, until it's as stiff as this top."</p>
+      <p>
+        "For {@instrument_name}, every billet is thinned, on paper, until it's as stiff as this top."
+      </p>
     </hgroup>
     if bench.shelf == :made_up {
       <p class="alert warning">

@@ -1,4 +1,6 @@
-import test_tabs { BrowserTab, css, open_tab }
+import json
+import test_tabs { BrowserTab, css, open_blank_tab, open_tab }
+import ../rules/helpers as rule_helpers { anna_and_ben }
 import ../rules/spreadsheet
 
 pub fn finalists(tab: BrowserTab) -> List<Text> { tab.texts(css(".finalist .name")) }
@@ -82,4 +84,27 @@ pub fn import_like_offcut(tab: BrowserTab, strips: [Text]) {
 pub fn weights(tab: BrowserTab) -> List<Text> {
   figures = tab.texts(css(".finalist .weight"))
   List.filled_by(figures.size, at => "{finalists(tab)[at]} {figures[at]}")
+}
+
+// Opens My stock at Anna, with Ben and the billets A, B and C.
+pub fn open_with_anna_and_ben(browser: Str = "tab") -> BrowserTab {
+  tab = open_blank_tab(browser: browser)
+  tab.store(:local, "own workshop", json.encode(anna_and_ben()))
+  tab.visit("/")
+  tab
+}
+
+pub fn switch_to(tab: BrowserTab, instrument: Str) { tab.type("Choosing wood for", instrument) }
+
+pub fn open_name(tab: BrowserTab) -> Text { tab.texts(css(".instrument-switch option:checked"))[0] }
+
+pub fn add_instrument(tab: BrowserTab, name: Str) {
+  tab.click("New instrument")
+  tab.type("Name", name)
+  tab.click("Save")
+}
+
+pub fn set(tab: BrowserTab, label: Str, text: Str) {
+  tab.type(label, text)
+  tab.press("enter")
 }

@@ -4,7 +4,12 @@ import ../rules/workshop { Refusal }
 
 pub fn sentence(refusal: Refusal) -> Text {
   match refusal {
+    :blank_name => "Give it a name."
+    :name_taken => "Another instrument already has this name."
     :instrument_gone => "That instrument has been deleted in another tab."
+    :renamed(now) => "Another tab has renamed it to {now}. Save again to replace that name."
+    :instrument_changed => "That instrument has just been changed in another tab."
+    :last_instrument => "It's now the only instrument, and a workshop needs one."
   }
 }
 

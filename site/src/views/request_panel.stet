@@ -6,8 +6,9 @@ import ../rules/readings { Allowance, Reading, plain }
 import ../rules/seasoning { Years }
 
 pub view RequestPanel() {
-  <OutlineControls/>
-  <SeasoningControl/>
+  // A figure that's half typed for one instrument mustn't be entered for the next.
+  <OutlineControls key={bench.instrument_id}/>
+  <SeasoningControl key={bench.instrument_id}/>
   <TrimControls/>
   <ToolControls/>
 }

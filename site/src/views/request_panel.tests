@@ -1,12 +1,7 @@
 import test_tabs { BrowserTab, css, open_blank_tab, open_tab, wait }
-import ./helpers { finalists }
+import ./helpers { finalists, set }
 
 with test_tabs
-
-fn set(tab: BrowserTab, label: Str, text: Str) {
-  tab.type(label, text)
-  tab.press("enter")
-}
 
 test "each billet that's left out says why" {
   tab = open_tab("/")

@@ -1,7 +1,7 @@
 import json
 import test_tabs { BrowserTab, css, open_blank_tab, open_tab }
 import ../rules/workshop { Workshop }
-import ./helpers { begin_billet, fill, fill_strip, finalists, import_text, weights }
+import ./helpers { add_instrument, begin_billet, fill, fill_strip, finalists, import_text, weights }
 
 with test_tabs
 
@@ -172,6 +172,7 @@ test "a reset's question names each part of the workshop that it erases" {
   tab.type("Name", "Rosa")
   tab.click("Save")
   tab.click("Viola")
+  add_instrument(tab, "Anna")
 
   // These are all of its fields, so one that's added has to be thought about here.
   before = made_up_as_saved(tab)
@@ -183,6 +184,7 @@ test "a reset's question names each part of the workshop that it erases" {
   tab.click("Reset")
   after = made_up_as_saved(tab)
   expect question.contains("billets") == (after.stock != before.stock)
+  expect question.contains("instruments") == (after.instruments.size != before.instruments.size)
   (was, now) = (before.instruments.value_at(0), after.instruments.value_at(0))
   expect question.contains("favorite") == (now.favorite != was.favorite)
   expect question.contains("settings") == (after.request_for(now) != before.request_for(was))
@@ -229,6 +231,7 @@ test "a workshop from before there were instruments has every answer as it was" 
   tab = open_blank_tab()
   tab.store(:local, "own workshop", saved_before_instruments)
   tab.visit("/")
+  expect tab.texts(css(".instrument-switch option")) == ["Instrument 1"]
   expect weights(tab) == ["A 61.7 g 60.9–62.5", "B 62.9 g 62.1–63.7", "C 64.2 g 63.3–65.0"]
   expect tab.texts(css(".finalist .call"))[1] == "Too close to call with A and C"
   expect tab.texts(css(".alike strong")) == ["C"]
