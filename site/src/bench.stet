@@ -61,7 +61,7 @@ pub live favorite = @instrument.favorite
 pub live request = @open.request_for(@instrument)
 pub live target = @favorite.target(@request.tools)
 pub live favorite_name = if @favorite.name.is_empty() { "your favorite" } else { @favorite.name }
-pub live shortlist = ranking.shortlist(@stock, @request, @target, @today)
+pub live shortlist = @open.shortlist(@stock, @instrument_id, @today)
 pub live favorite_weight = @target.map(it => it.own_weight(@request.outline))
 pub live offcut = @target?.offcut_estimate(@request.outline)
 
@@ -73,7 +73,7 @@ pub live most_alike = if @target is some(target) {
 
 pub live matches = likeness.match_names(@most_alike)
 
-pub fn assess(billet: Billet) -> Assessment { assessment.assess(billet, @request, @target, @today) }
+pub fn assess(billet: Billet) -> Assessment { @open.assess(billet, @instrument_id, @today) }
 
 pub fn show(chosen: Shelf) { @shelf = chosen }
 
@@ -103,8 +103,8 @@ pub fn rename_instrument(id: Id, name: Name, former: Name) {
   change_on(@shelf, it => it.rename_instrument(id, name, former))
 }
 
-pub fn delete_instrument(id: Id, seen: Instrument) {
-  change_on(@shelf, it => it.delete_instrument(id, seen))
+pub fn delete_instrument(id: Id, seen: Instrument, freed: Text?) {
+  change_on(@shelf, it => it.delete_instrument(id, seen, freed))
 }
 
 // A view may change the settings as it likes. The stock and the favorite only change by their
@@ -153,7 +153,7 @@ pub action remove_billet(billet: Billet) {
 
   // The other shelf may be showing by the time that Undo is pressed.
   taken_from = @shelf
-  change_on(@shelf, it => it.remove_billet(billet.name))
+  change_on(@shelf, it => it.remove_billet(billet.name)) catch refusal { return refusals.tell(refusal) }
   caveat = if @is_shelf_saved { "" } else { ", but only until this page is closed" }
   if await toasts.show_with_button("Removed {billet.name}{caveat}.", "Undo") {
     change_on(taken_from, it => it.save_billet(billet, none)) catch _ {

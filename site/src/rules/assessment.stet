@@ -13,8 +13,12 @@ pub data Request is Json { outline: Outline, trim: Trim, years: Years, tools: To
 // `reasons` only has what's known. With no date or no sizes, it's the gap that keeps a billet out.
 pub data Assessment { billet: Billet, estimate: Estimate?, reasons: List<Reason> }
 
+// A billet isn't free for this instrument. It's promised to the one that's named, or went into it.
+pub type Hold = spoken_for(instrument: Text) | used(instrument: Text)
+
 // What the page says of a billet that's left out. `ready` is none past the end of the calendar.
 pub type Reason =
+  | held(Hold)
   | too_small(Clearance)
   | undated
   | not_cut_yet(cut_on: Date)
@@ -25,21 +29,26 @@ pub type Reason =
 
 pub table Standing | label: Str {
   listed           | "Shortlisted"
+  spoken_for       | "Spoken for"
+  used             | "Used"
   too_small        | "Too small"
   unseasoned       | "Still seasoning"
   unmeasured       | "Needs measuring"
   no_estimate      | "Can't be ranked"
 }
 
-pub fn assess(billet: Billet, request: Request, target: Target?, today: Date) -> Assessment {
+pub fn assess(billet: Billet, hold: Hold?, request: Request, target: Target?, today: Date) -> Assessment {
   claim identical(result.billet, billet)
   claim identical(result.estimate, estimate(billet, request, target))
-  claim (result.standing() == :listed) == qualifies(billet, request, target, today)
+  claim (result.standing() == :listed) == (hold is none and qualifies(billet, request, target, today))
+
+  // A hold comes ahead of any other reason.
+  claim if hold is some(held) { result.reasons.first() == Reason.held(held) }
 
   // A maker is never left without a reason, or sent to mend something that isn't wrong.
-  claim result.reasons.is_empty() == qualifies(billet, request, target, today)
-  claim every reason in result.reasons { reason.is_true(billet, request, target, today) }
-  claim result.standing().is_true(billet, request, target, today)
+  claim result.reasons.is_empty() == (hold is none and qualifies(billet, request, target, today))
+  claim every reason in result.reasons { reason.is_true(billet, hold, request, target, today) }
+  claim result.standing().is_true(billet, hold, request, target, today)
 
   // Every gap is named, whatever else is wrong.
   claim if billet.cut_on is none { result.reasons.has(:undated) }
@@ -51,6 +60,7 @@ pub fn assess(billet: Billet, request: Request, target: Target?, today: Date) ->
   // The obstacle that's hardest to get past comes first, since there's no point in measuring a
   // billet that's too small.
   var reasons = shortfalls(billet, request).map(clearance => Reason.too_small(clearance))
+  if hold is some(held) { reasons.insert(0, :held(held)) }
   if age_reason(billet, request.years, today) is some(reason) { reasons.push(reason) }
   missing = readings.missing(billet.readings, billet_measures)
   if not missing.is_empty() { reasons.push(:unmeasured(missing)) }
@@ -66,6 +76,8 @@ pub fn assess(billet: Billet, request: Request, target: Target?, today: Date) ->
 pub fn Assessment.standing(self) -> Standing {
   match @reasons.first() {
     none => :listed
+    some(:held(:spoken_for(_))) => :spoken_for
+    some(:held(:used(_))) => :used
     some(:too_small(_)) => :too_small
     some(:not_cut_yet(_) | :too_young(_, _)) => :unseasoned
     some(:undated | :unmeasured(_)) => :unmeasured
@@ -123,7 +135,7 @@ pub spec fn is_suitable(billet: Billet, request: Request, today: Date) -> Bool {
     and seasoning.has_had_anniversary(cut_on, request.years, today)
 }
 
-// A suitable billet is listed unless there's no favorite, or its strip is too small for the tools.
+// A suitable billet that's free is listed unless there's no favorite, or its strip is too small for the tools.
 pub spec fn qualifies(billet: Billet, request: Request, target: Target?, today: Date) -> Bool {
   is_suitable(billet, request, today)
     and target is not none
@@ -146,11 +158,13 @@ spec fn exceeds(billet: Billet, measure: Measure, error: Reading) -> Bool {
 pub spec fn Reason.is_true(
   self,
   billet: Billet,
+  hold: Hold?,
   request: Request,
   target: Target?,
   today: Date,
 ) -> Bool {
   match self {
+    :held(held) => hold == held
     :too_small(clearance) => billet.blank() is some(blank)
       and clearance.is_accurate(blank, request.outline, request.trim)
       and clearance.has < clearance.needs
@@ -171,6 +185,7 @@ pub spec fn Reason.is_true(
     }
     :coarse_tool => is_suitable(billet, request, today) and not is_measurable(billet, request.tools)
     :only_needs_favorite => target is none
+      and hold is none
       and is_suitable(billet, request, today)
       and is_measurable(billet, request.tools)
   }
@@ -179,12 +194,15 @@ pub spec fn Reason.is_true(
 pub spec fn Standing.is_true(
   self,
   billet: Billet,
+  hold: Hold?,
   request: Request,
   target: Target?,
   today: Date,
 ) -> Bool {
   match self {
-    :listed => qualifies(billet, request, target, today)
+    :listed => hold is none and qualifies(billet, request, target, today)
+    :spoken_for => hold is some(:spoken_for(_))
+    :used => hold is some(:used(_))
     :too_small =>
       billet.blank() is some(blank) and not fit.can_be_carved(blank, request.outline, request.trim)
     :unseasoned => billet.cut_on is some(cut_on)

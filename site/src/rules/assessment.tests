@@ -1,7 +1,7 @@
 import ./billets { Favorite }
 import ./helpers { day, good_billet, request, target }
 
-fn assessed(billet: Billet) -> Assessment { assess(billet, request, target, day("2026-06-15")) }
+fn assessed(billet: Billet) -> Assessment { assess(billet, none, request, target, day("2026-06-15")) }
 
 test "a billet that fits, has seasoned and is fully measured is listed" {
   expect assessed(good_billet("A")).standing() == :listed
@@ -40,7 +40,7 @@ test "edges that were entered the wrong way round make no difference" {
 }
 
 test "nothing is ranked without a favorite, or with a strip too light for the scale" {
-  expect assess(good_billet("A"), request, none, day("2026-06-15")).standing() == :no_estimate
+  expect assess(good_billet("A"), none, request, none, day("2026-06-15")).standing() == :no_estimate
   expect assessed(good_billet("A", strip_weight: 0.05)).standing() == :no_estimate
 }
 
@@ -54,6 +54,6 @@ test "a favorite's wood comes only from the source that was chosen" {
 
 test "wood that can't season before the calendar ends isn't said to be uncut" {
   billet = Billet { ..good_billet("A"), cut_on: day("9998-01-01") }
-  expect assess(billet, request, target, day("9999-01-01")).reasons == [:too_young(5, none)]
+  expect assess(billet, none, request, target, day("9999-01-01")).reasons == [:too_young(5, none)]
   expect assessed(billet).reasons == [:not_cut_yet(day("9998-01-01"))]
 }

@@ -1,6 +1,6 @@
 // The shortlist, and which of its places can't be told apart.
 import time { Date }
-import ./assessment { Assessment, Request, is_suitable, qualifies }
+import ./assessment { Assessment, Hold, Request, is_suitable, qualifies }
 import ./billets { Billet }
 import ./wood { Estimate, Target, Wood }
 
@@ -9,15 +9,17 @@ pub data Finalist { billet: Billet, estimate: Estimate }
 // The finalists are in order, lightest first. The others stay in the stock's order.
 pub data Shortlist { finalists: List<Finalist>, left_out: List<Assessment> }
 
-pub fn shortlist(stock: [Billet], request: Request, target: Target?, today: Date) -> Shortlist {
+// `holds` has the billets that aren't free for this instrument, by name.
+pub fn shortlist(stock: [Billet], holds: Map<Text, Hold>, request: Request, target: Target?, today: Date) -> Shortlist {
+  claim every finalist in result.finalists { not holds.has(finalist.billet.name) }
   claim every finalist in result.finalists { is_suitable(finalist.billet, request, today) }
   claim every finalist in result.finalists {
     identical(assessment.estimate(finalist.billet, request, target), some(finalist.estimate))
   }
 
-  claim every other in result.left_out { not qualifies(other.billet, request, target, today) }
+  claim every other in result.left_out { holds.has(other.billet.name) or not qualifies(other.billet, request, target, today) }
   claim every other in result.left_out {
-    identical(other, assessment.assess(other.billet, request, target, today))
+    identical(other, assessment.assess(other.billet, holds.get(other.billet.name), request, target, today))
   }
 
   // No billet is lost, made up or shown twice.
@@ -38,7 +40,7 @@ pub fn shortlist(stock: [Billet], request: Request, target: Target?, today: Date
       stock[..at],
     )
 
-    found = assessment.assess(billet, request, target, today)
+    found = assessment.assess(billet, holds.get(billet.name), request, target, today)
     if found.standing() == :listed and found.estimate is some(estimate) {
       finalists.push(Finalist { billet, estimate })
     } else {

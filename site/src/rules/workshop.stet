@@ -1,15 +1,23 @@
 // All that's kept between visits, and the only ways in which it changes.
 import json { Json }
-import ./assessment { Request }
+import time { Date }
+import ./assessment { Assessment, Hold, Request }
 import ./billets { Billet, Favorite }
 import ./fit { Outline, Trim }
 import ./instruments { Id, Instrument, Name, Pattern }
+import ./ranking { Shortlist }
 import ./stock { Stock }
 import ./wood { Tools }
 
+// A used billet follows its instrument's name, and keeps the last one if that's deleted.
+pub type Tie = set_aside(Id) | used(Id) | used_for_deleted(Name)
+pub Tie is Json
+
+// `ties` goes by the billet's name, so no billet can have two.
 pub type Workshop {
   pub readonly stock: Stock,
   pub readonly instruments: Map<Id, Instrument>,
+  pub readonly ties: Map<Text, Tie>,
   pub trim: Trim,
   pub tools: Tools,
 }
@@ -17,6 +25,17 @@ pub type Workshop {
   // allow(slow-guard): A maker has dozens of instruments, and not thousands.
   claim every a, one in @instruments {
     every b, other in @instruments { a == b or one.name != other.name }
+  }
+  claim every name, _ in @ties { @stock.by_name.has(name) }
+  claim every _, tie in @ties {
+    if tie is :set_aside(id) | :used(id) { @instruments.has(id) }
+  }
+  // No instrument has two billets set aside.
+  // allow(slow-guard): The inner loop only runs once for each instrument.
+  claim every a, one in @ties {
+    if one is :set_aside(_) {
+      every b, other in @ties { a == b or one != other }
+    }
   }
 
 pub Workshop is Json {
@@ -54,7 +73,13 @@ const usual_request = Request {
 pub fn Workshop.new(take stock: Stock, take first: Instrument) -> Workshop {
   var all = Map<Id, Instrument>()
   all[first_id] = first
-  Workshop { stock, instruments: all, trim: usual_request.trim, tools: usual_request.tools }
+  Workshop {
+    stock,
+    instruments: all,
+    ties: Map(),
+    trim: usual_request.trim,
+    tools: usual_request.tools,
+  }
 }
 
 pub fn Workshop.empty() -> Workshop { Workshop(Stock(), instruments.usual(first_name)) }
@@ -67,6 +92,11 @@ pub type Refusal =
   | instrument_gone
   | instrument_changed
   | last_instrument
+  | choice_changed
+  | billet_changed
+  | tie_changed
+  | tied(Hold)
+  | unqualified
 
 // Where a new instrument's favorite, outline and seasoning come from.
 pub type Start = usual | copy_of(Id)
@@ -94,11 +124,17 @@ pub fn Workshop.rename_instrument(edit self, id: Id, name: Name, former: Name) {
   @instruments[id].name = name
 }
 
-// `seen` is the instrument as it was when she was asked.
-pub fn Workshop.delete_instrument(edit self, id: Id, seen: Instrument) {
+// `seen` is the instrument as it was when she was asked, and `freed` the billet that was named.
+pub fn Workshop.delete_instrument(edit self, id: Id, seen: Instrument, freed: Text?) {
   instrument = @instruments.get(id) else fail Refusal.instrument_gone
   if instrument != seen { fail Refusal.instrument_changed }
   if @instruments.size == 1 { fail Refusal.last_instrument }
+  if @set_aside_for(id) != freed { fail Refusal.choice_changed }
+  if freed is some(name) { @ties.swap_remove(name) }
+  for _, edit tie in @ties {
+    if tie == :used(id) { tie = :used_for_deleted(seen.name) }
+  }
+
   @instruments.retain((other, _) => other != id)
 }
 
@@ -133,10 +169,82 @@ pub fn Workshop.save_favorite(edit self, id: Id, favorite: Favorite, former: Fav
 
 pub fn Workshop.save_billet(edit self, billet: Billet, former: Billet?) {
   @stock.save(billet, former)
+  if former is some(seen) and @ties.swap_remove(seen.name) is some(tie) { @ties[billet.name] = tie }
 }
 
 pub fn Workshop.import_billets(edit self, billets: [Billet], may_replace: [Billet]) {
   @stock.add_all(billets, may_replace)
 }
 
-pub fn Workshop.remove_billet(edit self, name: Str) { @stock.remove(name) }
+pub fn Workshop.remove_billet(edit self, name: Str) {
+  if @hold_on(name) is some(hold) { fail Refusal.tied(hold) }
+  @stock.remove(name)
+}
+
+// `former` is the billet that she agreed to free, or none if she saw that it had none.
+pub fn Workshop.set_aside(edit self, seen: Billet, id: Id, former: Text?, today: Date) {
+  if not @instruments.has(id) { fail Refusal.instrument_gone }
+  if @stock.by_name.get(seen.name) != seen { fail Refusal.billet_changed }
+  if @hold_on(seen.name) is some(hold) { fail Refusal.tied(hold) }
+  if @set_aside_for(id) != former { fail Refusal.choice_changed }
+  if @assess(seen, id, today).standing() != :listed { fail Refusal.unqualified }
+  if former is some(name) { @ties.swap_remove(name) }
+  @ties[seen.name] = :set_aside(id)
+}
+
+pub fn Workshop.mark_used(edit self, seen: Billet, id: Id) {
+  @check_tie(seen, :set_aside(id))
+  @ties[seen.name] = :used(id)
+}
+
+pub fn Workshop.put_back(edit self, seen: Billet, tie: Tie) {
+  @check_tie(seen, tie)
+  @ties.swap_remove(seen.name)
+}
+
+// Fails unless the billet and its tie are both as she saw them.
+fn Workshop.check_tie(self, seen: Billet, tie: Tie) {
+  if @stock.by_name.get(seen.name) != seen { fail Refusal.billet_changed }
+  if @ties.get(seen.name) != tie { fail Refusal.tie_changed }
+}
+
+// The name of the billet that's set aside for an instrument.
+pub fn Workshop.set_aside_for(self, id: Id) -> Text? {
+  for name, tie in @ties {
+    if tie == :set_aside(id) { return name }
+  }
+
+  none
+}
+
+// A billet's tie, with its instrument's name.
+pub fn Workshop.hold_on(self, name: Str) -> Hold? {
+  match try @ties.get(name) {
+    :set_aside(id) => :spoken_for(@instruments[id].name)
+    :used(id) => :used(@instruments[id].name)
+    :used_for_deleted(last_name) => :used(last_name)
+  }
+}
+
+// Every tie holds a billet back from an instrument, but for that of its own billet.
+fn Workshop.hold_against(self, name: Str, id: Id) -> Hold? {
+  if @ties.get(name) == Tie.set_aside(id) { none } else { @hold_on(name) }
+}
+
+pub fn Workshop.assess(self, billet: Billet, id: Id, today: Date) -> Assessment {
+  instrument = @instruments[id]
+  target = instrument.favorite.target(@tools)
+  assessment.assess(billet, @hold_against(billet.name, id), @request_for(instrument), target, today)
+}
+
+// `billets` is the stock, in the order that's shown.
+pub fn Workshop.shortlist(self, billets: [Billet], id: Id, today: Date) -> Shortlist {
+  var holds = Map<Text, Hold>()
+  for name, _ in @ties {
+    if @hold_against(name, id) is some(hold) { holds[name] = hold }
+  }
+
+  instrument = @instruments[id]
+  target = instrument.favorite.target(@tools)
+  ranking.shortlist(billets, holds, @request_for(instrument), target, today)
+}

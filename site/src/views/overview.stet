@@ -78,6 +78,6 @@ action delete(id: Id, seen: Instrument) {
     accept: "Delete",
     is_destructive: true,
   ) {
-    bench.delete_instrument(id, seen) catch refusal { refusals.tell(refusal) }
+    bench.delete_instrument(id, seen, none) catch refusal { refusals.tell(refusal) }
   }
 }

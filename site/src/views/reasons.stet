@@ -9,6 +9,8 @@ pub fn why_left_out(found: Assessment) -> Text { found.reasons.map(sentence).joi
 
 fn sentence(reason: Reason) -> Text {
   match reason {
+    :held(:spoken_for(instrument)) => "Set aside for {instrument}."
+    :held(:used(instrument)) => "Used for {instrument}."
     :too_small(clearance) => "{complaint(clearance.aspect)}: it trims to {remaining(clearance)} mm, and needs {plain(clearance.needs)}."
     :undated => "It has no cutting date."
     :not_cut_yet(day) => "Its cutting date, {locale.date(day)}, hasn't come yet."

@@ -177,7 +177,7 @@ test "a reset's question names each part of the workshop that it erases" {
   // These are all of its fields, so one that's added has to be thought about here.
   before = made_up_as_saved(tab)
   expect json.parse(json.encode(before)).root().entries().list().map(it => "{it.name}")
-    == ["stet_version", "stock", "instruments", "trim", "tools"]
+    == ["stet_version", "stock", "instruments", "ties", "trim", "tools"]
 
   tab.click("reset it")
   question = tab.texts(css("dialog"))[0]
