@@ -34,7 +34,8 @@ h2 { font-family: var(--font-heading); letter-spacing: 0 }
 main, .screen { display: grid; grid-template-columns: minmax(0, 1fr); gap: 1rem; padding: 0; margin: 0 }
 .above { display: flex; flex-wrap: wrap; justify-content: space-between; align-items: center; gap: 0.5rem 1.5rem }
 
-.size-caution { margin: 0 }
+.size-caution, .chosen { margin: 0 }
+.chosen { overflow-wrap: anywhere }
 .shelf-notice { margin: 0; color: var(--muted-foreground) }
 
 .unsaved { position: sticky; top: 0; z-index: 5; display: flex; gap: 1rem; align-items: center; justify-content: center; margin: 0; border-radius: 0 }

@@ -6,13 +6,13 @@ import router
 import storage
 import time { Date }
 import widgets/toasts
-import ./rules/assessment { Assessment, Request }
+import ./rules/assessment { Assessment, Hold, Request }
 import ./rules/billets { Billet, Favorite }
 import ./rules/instruments { Id, Instrument, Name }
 import ./rules/likeness
 import ./rules/made_up { made_up_workshop }
 import ./rules/ranking
-import ./rules/workshop { Start, Workshop }
+import ./rules/workshop { Start, Tie, Workshop }
 import ./views/refusals
 
 // The made-up workshop is saved apart from the maker's own, so that no invented figure can ever
@@ -75,6 +75,15 @@ pub live matches = likeness.match_names(@most_alike)
 
 pub fn assess(billet: Billet) -> Assessment { @open.assess(billet, @instrument_id, @today) }
 
+// The billet that's set aside for an instrument, as it stands for that one.
+pub fn set_aside_for(id: Id) -> Assessment? {
+  @open.assess(@open.stock.by_name[try @open.set_aside_for(id)], id, @today)
+}
+
+pub live its_billet = set_aside_for(@instrument_id)
+
+pub fn tie_of(name: Str) -> (Tie, Hold)? { (try @open.ties.get(name), try @open.hold_on(name)) }
+
 pub fn show(chosen: Shelf) { @shelf = chosen }
 
 pub fn open_instrument(id: Id) {
@@ -106,6 +115,13 @@ pub fn rename_instrument(id: Id, name: Name, former: Name) {
 pub fn delete_instrument(id: Id, seen: Instrument, freed: Text?) {
   change_on(@shelf, it => it.delete_instrument(id, seen, freed))
 }
+
+pub fn set_aside(seen: Billet, id: Id, former: Text?) {
+  day = @today
+  change_on(@shelf, it => it.set_aside(seen, id, former, day))
+}
+
+pub fn put_back(seen: Billet, tie: Tie) { change_on(@shelf, it => it.put_back(seen, tie)) }
 
 // A view may change the settings as it likes. The stock and the favorite only change by their
 // rules.

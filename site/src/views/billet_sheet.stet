@@ -17,6 +17,7 @@ import ./billet_drawings { EndView, Plan }
 import ./billet_form { edit_billet }
 import ./reasons
 import ./ringing { RingButton }
+import ./ties { TieControls }
 import ./words
 
 var opened: Text? = none
@@ -51,6 +52,7 @@ pub view BilletSheet() {
       <p class="history muted">{history(billet, bench.today)}</p>
       <p class="judged-for">"For {bench.instrument.name}"</p>
       <Outcome found={found}/>
+      <TieControls found={found}/>
       if found.estimate is some(estimate) and bench.target is some(target) {
         <Figures estimate={estimate} target={target}/>
       }
@@ -78,6 +80,7 @@ view Header(billet: Billet) {
     </button>
     <button
       class="ghost"
+      disabled={bench.tie_of(billet.name) is not none}
       on.click={
         @opened = none
         bench.remove_billet(billet)

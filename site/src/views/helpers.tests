@@ -108,3 +108,10 @@ pub fn set(tab: BrowserTab, label: Str, text: Str) {
   tab.type(label, text)
   tab.press("enter")
 }
+
+// Sets a finalist aside for the open instrument, which has none yet.
+pub fn set_aside_in(tab: BrowserTab, billet: Str) {
+  tab.click(css(".finalist .name", text: billet))
+  tab.click("Set aside for {open_name(tab)}")
+  tab.click("Close")
+}

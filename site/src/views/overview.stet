@@ -1,21 +1,41 @@
-// Every instrument, in a table from which to open, rename or delete one.
+// Every instrument with its billet, in a table from which to open, rename or delete one.
 import fields
 import icons { Icon }
 import extra/data_table
 import widgets/dialog
 import ../bench
+import ../rules/assessment { Assessment, Standing }
 import ../rules/instruments { Id, Instrument }
+import ../rules/ranges { Range }
+import ../rules/wood { Estimate }
+import ./billet_sheet { BilletLink }
 import ./instrument_form { add_instrument, rename_instrument }
+import ./reasons
 import ./refusals
+import ./words
 
-pub data InstrumentRow { id: Text, name: Text }
+pub data InstrumentRow { id: Text, name: Text, billet: Text?, weight: F64?, thickness: F64? }
 
 pub InstrumentRow is fields.Fields
 
+fn row_for(id: Id, instrument: Instrument) -> InstrumentRow {
+  found = bench.set_aside_for(id)
+  top = listed_top(found)
+  InstrumentRow { id, name: instrument.name, billet: found?.billet.name, weight: top?.weight.best, thickness: top?.thickness.best }
+}
+
+// A billet that no longer qualifies may have an estimate, but it would make no such top.
+fn listed_top(found: Assessment?) -> Estimate? {
+  if found?.standing() == Standing.listed { found?.estimate } else { none }
+}
+
 pub view Overview() {
-  live rows = bench.instruments.map((id, instrument) => InstrumentRow { id, name: instrument.name })
+  live rows = bench.instruments.map((id, instrument) => row_for(id, instrument))
   live columns = [
     data_table.column("name", "Instrument"),
+    data_table.column("billet", "Billet set aside"),
+    data_table.column("weight", "Top weight"),
+    data_table.column("thickness", "Top thickness"),
     data_table.actions_column("Changes", width: 180),
   ]
   live table = data_table.table(@rows, row => row.id, @columns)
@@ -28,8 +48,12 @@ pub view Overview() {
     <data_table.Table table={@table} label="Instruments">
       view cell(row, field) {
         instrument = bench.instruments.get(row.id) else return
+        found = bench.set_aside_for(row.id)
         match field {
           "name" => <Opener id={row.id} name={row.name}/>
+          "billet" => <SetAside found={found}/>
+          "weight" => <Figure range={listed_top(found)?.weight} places={1} unit="g"/>
+          "thickness" => <Figure range={listed_top(found)?.thickness} places={2} unit="mm"/>
           else => <Changes id={row.id} instrument={instrument}/>
         }
       }
@@ -45,6 +69,25 @@ view Opener(id: Id, name: Str) {
       {name}
     </button>
     if id == bench.instrument_id { " " <span class="badge">"Open"</span> }
+  </span>
+}
+
+view SetAside(found: Assessment?) {
+  match found {
+    some(it) => <div class="set-aside">
+      <BilletLink name={it.billet.name}/>
+      if it.standing() != :listed { <p class="warning">{reasons.lapsed(it)}</p> }
+    </div>
+    none => <span class="set-aside muted">"None"</span>
+  }
+}
+
+view Figure(range: Range?, places: Int, unit: Str) {
+  known = range else return
+
+  <span class="figure">
+    <b>"{known.best.to_fixed(places)} {unit}"</b>
+    <span class="muted">" ({words.span(known, places)})"</span>
   </span>
 }
 
@@ -71,13 +114,15 @@ view Changes(id: Id, instrument: Instrument) {
 action delete(id: Id, seen: Instrument) {
   skip if running
 
-  detail = "Its favorite, outline and seasoning go with it."
+  freed = bench.set_aside_for(id)?.billet.name
+  frees = if freed is some(name) { "This frees {name}." } else { "It has no billet set aside." }
+  detail = "{frees} Its favorite, outline and seasoning go with it."
   if await dialog.confirm(
     "Delete {seen.name}?",
     detail: detail,
     accept: "Delete",
     is_destructive: true,
   ) {
-    bench.delete_instrument(id, seen, none) catch refusal { refusals.tell(refusal) }
+    bench.delete_instrument(id, seen, freed) catch refusal { refusals.tell(refusal) }
   }
 }

@@ -1,6 +1,6 @@
 // Sentences that say why a billet isn't on the shortlist.
 import locale
-import ../rules/assessment { Assessment, Reason }
+import ../rules/assessment { Assessment, Hold, Reason }
 import ../rules/fit { Aspect, Clearance }
 import ../rules/readings { Measure, plain }
 import ./words
@@ -9,8 +9,7 @@ pub fn why_left_out(found: Assessment) -> Text { found.reasons.map(sentence).joi
 
 fn sentence(reason: Reason) -> Text {
   match reason {
-    :held(:spoken_for(instrument)) => "Set aside for {instrument}."
-    :held(:used(instrument)) => "Used for {instrument}."
+    :held(hold) => held(hold)
     :too_small(clearance) => "{complaint(clearance.aspect)}: it trims to {remaining(clearance)} mm, and needs {plain(clearance.needs)}."
     :undated => "It has no cutting date."
     :not_cut_yet(day) => "Its cutting date, {locale.date(day)}, hasn't come yet."
@@ -23,6 +22,16 @@ fn sentence(reason: Reason) -> Text {
     :only_needs_favorite => "It fits and has seasoned, and only needs the favorite's figures."
   }
 }
+
+pub fn held(hold: Hold) -> Text {
+  match hold {
+    :spoken_for(instrument) => "Set aside for {instrument}."
+    :used(instrument) => "Used for {instrument}."
+  }
+}
+
+// For a billet that's set aside, and is left out for its own instrument.
+pub fn lapsed(found: Assessment) -> Text { "It no longer qualifies. {why_left_out(found)}" }
 
 pub fn measure_names(measures: [Measure]) -> Text {
   words.listing(measures.map(it => it.label.lower_ascii()), most: measures.size)

@@ -2,13 +2,16 @@
 import ../bench
 import ../rules/wood { Target }
 import ./billet_form { add_billet }
+import ./billet_sheet { BilletLink }
 import ./favorite { CoarseTools, edit_favorite }
 import ./left_out { LeftOut }
+import ./reasons
 import ./verdict { Verdict }
 import ./weight_plot { WeightPlot }
 import ./wood_map { WoodMap, most_labeled }
 
 pub view Results() {
+  <Chosen/>
   <FirstSteps/>
   if bench.target is some(target)
       and bench.favorite_weight is some(weight)
@@ -20,6 +23,19 @@ pub view Results() {
   if not bench.shortlist.left_out.is_empty() {
     <section class="panel"><h2>"Left out"</h2> <LeftOut/></section>
   }
+}
+
+view Chosen() {
+  found = bench.its_billet else return
+  is_listed = found.standing() == :listed
+
+  <p class="alert chosen" class.success={is_listed} class.warning={not is_listed}>
+    <span>
+      <BilletLink name={found.billet.name}/>
+      " is set aside for {bench.instrument.name}."
+      if not is_listed { " {reasons.lapsed(found)}" }
+    </span>
+  </p>
 }
 
 view FirstSteps() {

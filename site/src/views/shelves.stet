@@ -57,7 +57,7 @@ fn save_again() {
 action reset() {
   skip if running
 
-  detail = "Whatever you changed in its billets, its instruments, their favorites and its settings will go. My stock isn't touched."
+  detail = "Whatever you changed in its billets, its instruments, their favorites and its settings will go, and no billet stays set aside or used. My stock isn't touched."
   if await dialog.confirm("Reset the made-up stock?", detail: detail, accept: "Reset") {
     bench.reset_made_up()
   }

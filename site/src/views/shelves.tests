@@ -1,7 +1,9 @@
 import json
 import test_tabs { BrowserTab, css, open_blank_tab, open_tab }
 import ../rules/workshop { Workshop }
-import ./helpers { add_instrument, begin_billet, fill, fill_strip, finalists, import_text, weights }
+import ./helpers {
+  add_instrument, begin_billet, fill, fill_strip, finalists, import_text, set_aside_in, weights,
+}
 
 with test_tabs
 
@@ -172,6 +174,7 @@ test "a reset's question names each part of the workshop that it erases" {
   tab.type("Name", "Rosa")
   tab.click("Save")
   tab.click("Viola")
+  set_aside_in(tab, "VF-03")
   add_instrument(tab, "Anna")
 
   // These are all of its fields, so one that's added has to be thought about here.
@@ -185,6 +188,7 @@ test "a reset's question names each part of the workshop that it erases" {
   after = made_up_as_saved(tab)
   expect question.contains("billets") == (after.stock != before.stock)
   expect question.contains("instruments") == (after.instruments.size != before.instruments.size)
+  expect question.contains("set aside") == (after.ties != before.ties)
   (was, now) = (before.instruments.value_at(0), after.instruments.value_at(0))
   expect question.contains("favorite") == (now.favorite != was.favorite)
   expect question.contains("settings") == (after.request_for(now) != before.request_for(was))

@@ -97,6 +97,10 @@ view Who(place: Int, finalist: Finalist, rivals: List<Text>) {
       " "
       <span class="muted">{finalist.billet.origin}</span>
       " "
+      if bench.its_billet?.billet.name == finalist.billet.name {
+        <span class="badge success aside">"Set aside"</span>
+        " "
+      }
       if bench.matches.has(finalist.billet.name) {
         <span class="badge primary match">"Matches the favorite"</span>
       }

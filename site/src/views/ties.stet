@@ -1,0 +1,52 @@
+// Setting a billet aside for an instrument, and putting it back.
+import widgets/dialog
+import ../bench
+import ../rules/assessment { Assessment, Hold }
+import ../rules/billets { Billet }
+import ../rules/workshop { Tie }
+import ./reasons
+import ./refusals
+
+// What a billet's sheet says of its tie, with the steps that can be taken.
+pub view TieControls(found: Assessment) {
+  billet = found.billet
+
+  if bench.tie_of(billet.name) is some((tie, hold)) {
+    <div class="tie">
+      <p><b>{reasons.held(hold)}</b> " It can't be removed until it's put back."</p>
+      <div class="row">
+        <button on.click={put_back(billet, tie, hold)}>"Put back"</button>
+      </div>
+    </div>
+  } else if found.standing() == :listed {
+    <button class="set-aside" on.click={set_aside(billet)}>
+      "Set aside for {bench.instrument.name}"
+    </button>
+  }
+}
+
+action set_aside(billet: Billet) {
+  skip if running
+
+  (id, instrument) = (bench.instrument_id, bench.instrument.name)
+  former = bench.set_aside_for(id)?.billet.name
+  if former is some(name)
+      and not await dialog.confirm(
+        "Set {billet.name} aside for {instrument} instead?",
+        detail: "An instrument has one billet set aside, so this frees {name}.",
+        accept: "Set it aside",
+      ) {
+    return
+  }
+
+  bench.set_aside(billet, id, former) catch refusal { refusals.tell(refusal) }
+}
+
+action put_back(billet: Billet, tie: Tie, hold: Hold) {
+  skip if running
+
+  detail = "{reasons.held(hold)} Once it's put back, it's free for any instrument."
+  if await dialog.confirm("Put {billet.name} back?", detail: detail, accept: "Put it back") {
+    bench.put_back(billet, tie) catch refusal { refusals.tell(refusal) }
+  }
+}

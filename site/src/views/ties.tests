@@ -1,0 +1,224 @@
+import test_tabs { BrowserTab, css, open_tab, wait }
+import ../rules/spreadsheet
+import ./helpers {
+  finalists, import_text, open_name, open_with_anna_and_ben, set, set_aside_in, switch_to, weights,
+}
+
+with test_tabs
+
+fn marked(tab: BrowserTab) -> List<Text> { tab.texts(css(".finalist:has(.aside) .name")) }
+
+fn calls(tab: BrowserTab) -> List<Text> { tab.texts(css(".finalist .call")) }
+
+fn with_b_for_ben() -> BrowserTab {
+  tab = open_with_anna_and_ben()
+  switch_to(tab, "Ben")
+  set_aside_in(tab, "B")
+  tab
+}
+
+test "a billet that's set aside is ranked as usual for its instrument, and for no other" {
+  tab = with_b_for_ben()
+  expect weights(tab) == ["A 86.4 g 85.3–87.5", "B 88.1 g 87.0–89.3"] and marked(tab) == ["B"]
+  expect calls(tab) == ["Too close to call with B", "Too close to call with A"]
+  expect tab.texts(css(".chosen")) == ["B is set aside for Ben."]
+
+  switch_to(tab, "Anna")
+  expect finalists(tab) == ["A", "C"] and marked(tab).is_empty() and tab.count(css(".chosen")) == 0
+  expect calls(tab) == ["Clear of the others", "Clear of the others"]
+  expect tab.texts(css(".spoken_for h3, .spoken_for li"))
+    == ["Spoken for 1", "B Set aside for Ben."]
+  tab.click("Stock")
+  expect tab.texts(css("tbody .badge")) == ["Shortlisted", "Spoken for", "Shortlisted"]
+  tab.click("Instruments")
+  expect tab.texts(css("tbody .set-aside, tbody .figure"))
+    == ["None", "B", "88.1 g (87.0–89.3)", "3.16 mm (3.08–3.25)"]
+}
+
+test "choosing another billet asks first, and frees the former" {
+  tab = with_b_for_ben()
+  tab.click("A")
+  tab.click("Set aside for Ben")
+  expect tab.is_visible("An instrument has one billet set aside, so this frees B.")
+  tab.click("Cancel")
+  expect marked(tab) == ["B"]
+  tab.click("Set aside for Ben")
+  tab.click("Set it aside")
+  expect marked(tab) == ["A"] and tab.texts(css(".tie b")) == ["Set aside for Ben."]
+  tab.click("Close")
+  switch_to(tab, "Anna")
+  expect calls(tab) == ["Too close to call with C", "Too close to call with B"]
+}
+
+test "being spoken for comes ahead of any other reason" {
+  tab = open_with_anna_and_ben()
+  switch_to(tab, "Ben")
+  tab.click("C")
+  expect tab.count(css("dialog .set-aside")) == 0
+  tab.click("Close")
+  switch_to(tab, "Anna")
+  set_aside_in(tab, "C")
+  switch_to(tab, "Ben")
+  expect tab.count(css(".unseasoned")) == 0
+  expect tab.texts(css(".spoken_for li"))
+    == ["C Set aside for Anna. It will have had its 10 years on Jan 1, 2030."]
+}
+
+test "a billet that's spoken for is no match, and not the nearest" {
+  tab = open_with_anna_and_ben()
+  tab.click("New instrument")
+  tab.type("Name", "Clara")
+  tab.type("Start with", "A copy of Anna")
+  tab.click("Save")
+  expect tab.texts(css(".alike strong")) == ["C"]
+  set_aside_in(tab, "C")
+  switch_to(tab, "Anna")
+  expect tab.texts(css(".alike strong")) == ["B"] and tab.has_text(css(".alike"), "None is a match")
+  expect tab.count(css(".point")) == 2
+  tab.click("C")
+  expect tab.count(css(".match")) == 0 and tab.count(css("dialog .set-aside")) == 0
+}
+
+test "a billet that stops qualifying stays set aside, with a warning" {
+  tab = with_b_for_ben()
+  set(tab, "Body length", "440")
+  why = "It no longer qualifies. Too short: it trims to 430 mm, and needs 440."
+  expect finalists(tab).is_empty()
+  expect tab.texts(css(".chosen.warning")) == ["B is set aside for Ben. {why}"]
+  switch_to(tab, "Anna")
+  expect tab.texts(css(".spoken_for .name")) == ["B"]
+  tab.click("Instruments")
+  expect tab.texts(css("tbody .warning, tbody .figure")) == [why]
+
+  tab.click("Open Ben")
+  tab.click("Shortlist")
+  set(tab, "Body length", "410")
+  expect marked(tab) == ["B"] and tab.texts(css(".chosen")) == ["B is set aside for Ben."]
+  expect tab.count(css(".chosen.warning")) == 0
+}
+
+test "a tie outlasts renames, an import and a reload, and goes with its instrument" {
+  tab = with_b_for_ben()
+  tab.click(css(".finalist .name", text: "B"))
+  tab.click("Edit")
+  tab.type("Name", "B2")
+  tab.click("Save")
+  tab.click("Instruments")
+  tab.click("Rename Ben")
+  tab.type("Name", "Benedikt")
+  tab.click("Save")
+  tab.click("Stock")
+  import_text(
+    tab,
+    "{spreadsheet.headings().join(",")}\nB2,,wedge,2015-01-01,450,130,50,25,300,25,3,8.2,193",
+  )
+  tab.click("Import")
+  tab.reload()
+  expect open_name(tab) == "Benedikt" and marked(tab) == ["B2"]
+  expect weights(tab)[1] == "B2 86.4 g 85.3–87.5"
+  tab.click(css(".chosen .name"))
+  expect tab.is_disabled("Remove")
+  tab.click("Close")
+
+  tab.click("Instruments")
+  tab.click("Delete Benedikt")
+  expect tab.has_text(css("dialog"), "This frees B2.")
+  tab.click("Delete")
+  expect tab.is_disabled("Delete Anna")
+  tab.click("Shortlist")
+  expect finalists(tab) == ["A", "B2", "C"]
+}
+
+test "putting a billet back asks first, and lets it be removed" {
+  tab = with_b_for_ben()
+  switch_to(tab, "Anna")
+  tab.click("B")
+  tab.click("Put back")
+  tab.click("Cancel")
+  expect finalists(tab) == ["A", "C"]
+  tab.click("Put back")
+  tab.click("Put it back")
+  expect finalists(tab) == ["A", "B", "C"]
+  tab.click("Remove")
+  expect finalists(tab) == ["A", "C"]
+}
+
+test "a tab stays on its instrument, and sees that another has taken its billet" {
+  (first, second) = (open_with_anna_and_ben(), open_tab("/"))
+  switch_to(second, "Ben")
+  for tab in [first, second] { tab.click("A") }
+  first.click("Set aside for Anna")
+  expect open_name(second) == "Ben" and second.count(css("dialog .set-aside")) == 0
+  expect second.texts(css(".outcome")) == ["Not on the shortlist. Set aside for Anna."]
+}
+
+// Takes steps in a copy of the tab's browser, and saves the outcome before the tab hears of it.
+fn behind_its_back(tab: BrowserTab, steps: fn(BrowserTab)) -> Text? {
+  other = open_with_anna_and_ben(browser: "other")
+  other.store(:local, "own workshop", tab.stored(:local, "own workshop"))
+  steps(other)
+  saved = other.stored(:local, "own workshop")
+  tab.store(:local, "own workshop", saved, is_heard: false)
+  saved
+}
+
+test "a billet that another tab has just taken can't be taken or removed" {
+  tab = open_with_anna_and_ben()
+  switch_to(tab, "Ben")
+  tab.click("A")
+  saved = behind_its_back(tab, other => set_aside_in(other, "A"))
+  tab.click(each("Set aside for Ben", "Remove"))
+  expect tab.is_visible("Nothing was changed. Another tab has just set that billet aside for Anna.")
+  expect tab.stored(:local, "own workshop") == saved
+  expect open_name(tab) == "Ben" and tab.texts(css(".spoken_for .name")) == ["A"]
+}
+
+test "a billet that another tab has just chosen isn't freed unasked" {
+  tab = open_with_anna_and_ben()
+  is_deleting = each(true, false)
+  if is_deleting {
+    tab.click("Instruments")
+    tab.click("Delete Anna")
+  } else {
+    tab.click("B")
+  }
+
+  saved = behind_its_back(tab, other => set_aside_in(other, "A"))
+  tab.click(if is_deleting { "Delete" } else { "Set aside for Anna" })
+  expect tab.has_text(css(".toast"), "just changed which billet is set aside for that instrument")
+  expect tab.stored(:local, "own workshop") == saved
+}
+
+test "a billet that another tab has just changed or ruled out isn't set aside" {
+  tab = open_with_anna_and_ben()
+  tab.click("A")
+  is_edited = each(true, false)
+  saved = behind_its_back(tab, other => {
+    if not is_edited { return other.click("Cello") }
+    other.click("A")
+    other.click("Edit")
+    other.type("Strip weight", "9")
+    other.click("Save")
+  })
+
+  tab.click("Set aside for Anna")
+  expect tab.has_text(
+    css(".toast"),
+    if is_edited { "just been changed" } else { "no longer qualifies" },
+  )
+  expect tab.stored(:local, "own workshop") == saved
+}
+
+test "a yes to putting a billet back doesn't free it from a newer tie" {
+  (first, second) = (with_b_for_ben(), open_tab("/"))
+  first.click(css(".chosen .name"))
+  first.click("Put back")
+  second.click("B")
+  second.click("Put back")
+  second.click("Put it back")
+  wait(1s)
+  second.click("Set aside for Anna")
+  first.click("Put it back")
+  expect first.has_text(css(".toast"), "just changed what that billet is set aside or used for")
+  expect marked(second) == ["B"]
+}
