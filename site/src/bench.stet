@@ -121,6 +121,8 @@ pub fn set_aside(seen: Billet, id: Id, former: Text?) {
   change_on(@shelf, it => it.set_aside(seen, id, former, day))
 }
 
+pub fn mark_used(seen: Billet, id: Id) { change_on(@shelf, it => it.mark_used(seen, id)) }
+
 pub fn put_back(seen: Billet, tie: Tie) { change_on(@shelf, it => it.put_back(seen, tie)) }
 
 // A view may change the settings as it likes. The stock and the favorite only change by their
@@ -169,7 +171,10 @@ pub action remove_billet(billet: Billet) {
 
   // The other shelf may be showing by the time that Undo is pressed.
   taken_from = @shelf
-  change_on(@shelf, it => it.remove_billet(billet.name)) catch refusal { return refusals.tell(refusal) }
+  change_on(@shelf, it => it.remove_billet(billet.name)) catch refusal {
+    return refusals.tell(refusal)
+  }
+
   caveat = if @is_shelf_saved { "" } else { ", but only until this page is closed" }
   if await toasts.show_with_button("Removed {billet.name}{caveat}.", "Undo") {
     change_on(taken_from, it => it.save_billet(billet, none)) catch _ {

@@ -37,10 +37,17 @@ pub table Standing | label: Str {
   no_estimate      | "Can't be ranked"
 }
 
-pub fn assess(billet: Billet, hold: Hold?, request: Request, target: Target?, today: Date) -> Assessment {
+pub fn assess(
+  billet: Billet,
+  hold: Hold?,
+  request: Request,
+  target: Target?,
+  today: Date,
+) -> Assessment {
   claim identical(result.billet, billet)
   claim identical(result.estimate, estimate(billet, request, target))
-  claim (result.standing() == :listed) == (hold is none and qualifies(billet, request, target, today))
+  claim (result.standing() == :listed)
+    == (hold is none and qualifies(billet, request, target, today))
 
   // A hold comes ahead of any other reason.
   claim if hold is some(held) { result.reasons.first() == Reason.held(held) }
@@ -135,7 +142,8 @@ pub spec fn is_suitable(billet: Billet, request: Request, today: Date) -> Bool {
     and seasoning.has_had_anniversary(cut_on, request.years, today)
 }
 
-// A suitable billet that's free is listed unless there's no favorite, or its strip is too small for the tools.
+// A suitable billet that's free is listed unless there's no favorite, or its strip is too small for
+// the tools.
 pub spec fn qualifies(billet: Billet, request: Request, target: Target?, today: Date) -> Bool {
   is_suitable(billet, request, today)
     and target is not none

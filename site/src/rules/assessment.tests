@@ -1,7 +1,9 @@
 import ./billets { Favorite }
 import ./helpers { day, good_billet, request, target }
 
-fn assessed(billet: Billet) -> Assessment { assess(billet, none, request, target, day("2026-06-15")) }
+fn assessed(billet: Billet) -> Assessment {
+  assess(billet, none, request, target, day("2026-06-15"))
+}
 
 test "a billet that fits, has seasoned and is fully measured is listed" {
   expect assessed(good_billet("A")).standing() == :listed

@@ -68,6 +68,18 @@ pub fn read_favorite(typed: Typed) -> Readings {
 
 pub data Favorite is Json { name: Text = "", source: Source = :offcut, readings: Readings = Map() }
 
+// The favorite whose top was carved from this billet. Only its wood is known, from the strip.
+pub fn Billet.as_offcut(self, name: Str) -> Favorite {
+  claim result.source == :offcut
+  claim every measure: Measure {
+    result.readings.get(measure)
+      == if wood.strip_measures.has(measure) { @readings.get(measure) } else { none }
+  }
+
+  strip = @readings.filter((measure, _) => wood.strip_measures.has(measure))
+  Favorite { name, source: :offcut, readings: strip }
+}
+
 pub fn Favorite.missing(self) -> List<Measure> {
   readings.missing(@readings, top_measures + @source.measures())
 }

@@ -10,16 +10,28 @@ pub data Finalist { billet: Billet, estimate: Estimate }
 pub data Shortlist { finalists: List<Finalist>, left_out: List<Assessment> }
 
 // `holds` has the billets that aren't free for this instrument, by name.
-pub fn shortlist(stock: [Billet], holds: Map<Text, Hold>, request: Request, target: Target?, today: Date) -> Shortlist {
+pub fn shortlist(
+  stock: [Billet],
+  holds: Map<Text, Hold>,
+  request: Request,
+  target: Target?,
+  today: Date,
+) -> Shortlist {
   claim every finalist in result.finalists { not holds.has(finalist.billet.name) }
   claim every finalist in result.finalists { is_suitable(finalist.billet, request, today) }
   claim every finalist in result.finalists {
     identical(assessment.estimate(finalist.billet, request, target), some(finalist.estimate))
   }
 
-  claim every other in result.left_out { holds.has(other.billet.name) or not qualifies(other.billet, request, target, today) }
   claim every other in result.left_out {
-    identical(other, assessment.assess(other.billet, holds.get(other.billet.name), request, target, today))
+    holds.has(other.billet.name) or not qualifies(other.billet, request, target, today)
+  }
+
+  claim every other in result.left_out {
+    identical(
+      other,
+      assessment.assess(other.billet, holds.get(other.billet.name), request, target, today),
+    )
   }
 
   // No billet is lost, made up or shown twice.

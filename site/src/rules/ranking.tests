@@ -2,7 +2,9 @@ import ./helpers { day, good_billet, request, target }
 import ./ranges
 import ./readings
 
-fn ranked(stock: [Billet]) -> Shortlist { shortlist(stock, Map(), request, target, day("2026-06-15")) }
+fn ranked(stock: [Billet]) -> Shortlist {
+  shortlist(stock, Map(), request, target, day("2026-06-15"))
+}
 
 test "the lightest top comes first, and a lighter one that isn't seasoned is left out" {
   green = Billet { ..good_billet("green", strip_weight: 7), cut_on: day("2026-01-01") }

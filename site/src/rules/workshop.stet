@@ -99,7 +99,7 @@ pub type Refusal =
   | unqualified
 
 // Where a new instrument's favorite, outline and seasoning come from.
-pub type Start = usual | copy_of(Id)
+pub type Start = usual | copy_of(Id) | offcut_of(Billet)
 
 pub fn Workshop.add_instrument(edit self, id: Id, name: Name, start: Start) {
   require not @instruments.has(id)
@@ -110,6 +110,11 @@ pub fn Workshop.add_instrument(edit self, id: Id, name: Name, start: Start) {
     :copy_of(source) => Instrument {
       ..(@instruments.get(source) else fail Refusal.instrument_gone),
       name,
+    }
+    :offcut_of(seen) => {
+      if @stock.by_name.get(seen.name) != seen { fail Refusal.billet_changed }
+      some(:used(made)) = @hold_on(seen.name) else fail Refusal.tie_changed
+      Instrument { ..instruments.usual(name), favorite: seen.as_offcut(made) }
     }
   }
 

@@ -15,6 +15,7 @@ import ../rules/seasoning
 import ../rules/wood { Estimate, Target }
 import ./billet_drawings { EndView, Plan }
 import ./billet_form { edit_billet }
+import ./instrument_form { start_instrument_from }
 import ./reasons
 import ./ringing { RingButton }
 import ./ties { TieControls }
@@ -52,7 +53,13 @@ pub view BilletSheet() {
       <p class="history muted">{history(billet, bench.today)}</p>
       <p class="judged-for">"For {bench.instrument.name}"</p>
       <Outcome found={found}/>
-      <TieControls found={found}/>
+      <TieControls
+        found={found}
+        on.start_instrument={
+          @opened = none
+          start_instrument_from(billet)
+        }
+      />
       if found.estimate is some(estimate) and bench.target is some(target) {
         <Figures estimate={estimate} target={target}/>
       }

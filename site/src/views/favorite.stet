@@ -33,14 +33,19 @@ pub view FavoriteCard() {
       some(target) => <Summary target={target}/>
       none if bench.favorite.readings.is_empty() => <p class="muted">"Not described yet."</p>
       none => {
-        missing = bench.favorite.missing()
-        if not missing.is_empty() {
-          <p class="warning">"Still needed: {reasons.measure_names(missing)}."</p>
-        }
+        <StillNeeded/>
         <CoarseTools/>
       }
     }
   </section>
+}
+
+pub view StillNeeded() {
+  missing = bench.favorite.missing()
+
+  if not missing.is_empty() {
+    <p class="warning">"Still needed: {reasons.measure_names(missing)}."</p>
+  }
 }
 
 // Names each reading on the favorite's strip that leaves nothing to match.

@@ -1,28 +1,31 @@
 // The dialogs for adding an instrument and for renaming one.
 import unicode
 import ../bench
+import ../rules/billets { Billet }
 import ../rules/instruments { Id, Name }
 import ../rules/workshop { Start }
 import ./editor { Editor }
 import ./refusals
 
-type Job = adding | renaming(Id, Name)
+type Job = adding(offcut_of: Billet?) | renaming(Id, Name)
 
 var job: Job? = none
 
-pub fn add_instrument() { @job = :adding }
+pub fn add_instrument() { @job = :adding(none) }
+
+pub fn start_instrument_from(used: Billet) { @job = :adding(used) }
 
 pub fn rename_instrument(id: Id, name: Name) { @job = :renaming(id, name) }
 
 pub view InstrumentDialog() {
   match @job {
-    some(:adding) => <AddingForm/>
+    some(:adding(used)) => <AddingForm used={used}/>
     some(:renaming(id, name)) => <RenamingForm id={id} original={name}/>
     none => {}
   }
 }
 
-view AddingForm() {
+view AddingForm(used: Billet?) {
   var typed = ""
   var problem: Text? = none
 
@@ -31,7 +34,14 @@ view AddingForm() {
   var sources = bench.instruments
 
   fn save() {
-    start: Start = if @copied.is_empty() { :usual } else { :copy_of(@copied) }
+    start: Start = if used is some(billet) {
+      :offcut_of(billet)
+    } else if @copied.is_empty() {
+      :usual
+    } else {
+      :copy_of(@copied)
+    }
+
     bench.add_instrument(read_name(@typed), start) catch refusal {
       @problem = refusals.sentence(refusal)
       return Window.focus("instrument-name")
@@ -58,13 +68,21 @@ view AddingForm() {
       </p>
     }
     <NameField typed={edit @typed} problem={@problem}/>
-    <label>
-      "Start with"
-      <select value={edit @copied}>
-        <option value="">"The usual outline and seasoning, and no favorite"</option>
-        for id, source in @sources key id { <option value={id}>"A copy of {source.name}"</option> }
-      </select>
-    </label>
+    if used is some(billet) {
+      <p>
+        "Its favorite has the strip of {billet.name} as its offcut. The finished top's sizes, thickness and weight stay blank until you enter them."
+      </p>
+    } else {
+      <label>
+        "Start with"
+        <select value={edit @copied}>
+          <option value="">"The usual outline and seasoning, and no favorite"</option>
+          for id, source in @sources key id {
+            <option value={id}>"A copy of {source.name}"</option>
+          }
+        </select>
+      </label>
+    }
   </Editor>
 }
 

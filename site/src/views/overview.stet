@@ -21,7 +21,13 @@ pub InstrumentRow is fields.Fields
 fn row_for(id: Id, instrument: Instrument) -> InstrumentRow {
   found = bench.set_aside_for(id)
   top = listed_top(found)
-  InstrumentRow { id, name: instrument.name, billet: found?.billet.name, weight: top?.weight.best, thickness: top?.thickness.best }
+  InstrumentRow {
+    id,
+    name: instrument.name,
+    billet: found?.billet.name,
+    weight: top?.weight.best,
+    thickness: top?.thickness.best,
+  }
 }
 
 // A billet that no longer qualifies may have an estimate, but it would make no such top.
@@ -116,7 +122,8 @@ action delete(id: Id, seen: Instrument) {
 
   freed = bench.set_aside_for(id)?.billet.name
   frees = if freed is some(name) { "This frees {name}." } else { "It has no billet set aside." }
-  detail = "{frees} Its favorite, outline and seasoning go with it."
+  detail =
+    "{frees} Any that were used for it stay used. Its favorite, outline and seasoning go with it."
   if await dialog.confirm(
     "Delete {seen.name}?",
     detail: detail,

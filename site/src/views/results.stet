@@ -3,7 +3,7 @@ import ../bench
 import ../rules/wood { Target }
 import ./billet_form { add_billet }
 import ./billet_sheet { BilletLink }
-import ./favorite { CoarseTools, edit_favorite }
+import ./favorite { CoarseTools, StillNeeded, edit_favorite }
 import ./left_out { LeftOut }
 import ./reasons
 import ./verdict { Verdict }
@@ -43,6 +43,8 @@ view FirstSteps() {
     <section class="panel start">
       <h2>"Describe your favorite instrument"</h2>
       <p>"Nothing can be ranked until there's a top to match, and the page won't guess at one."</p>
+      // On a phone, the favorite's card is folded away.
+      if not bench.favorite.readings.is_empty() { <StillNeeded/> }
       <CoarseTools/>
       <button on.click={edit_favorite()}>"Describe the favorite"</button>
     </section>

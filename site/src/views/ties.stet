@@ -1,20 +1,26 @@
-// Setting a billet aside for an instrument, and putting it back.
+// Setting a billet aside for an instrument, using it, and putting it back.
 import widgets/dialog
 import ../bench
 import ../rules/assessment { Assessment, Hold }
 import ../rules/billets { Billet }
+import ../rules/instruments { Id }
 import ../rules/workshop { Tie }
 import ./reasons
 import ./refusals
 
 // What a billet's sheet says of its tie, with the steps that can be taken.
-pub view TieControls(found: Assessment) {
+pub view TieControls(found: Assessment, on.start_instrument) {
   billet = found.billet
 
   if bench.tie_of(billet.name) is some((tie, hold)) {
     <div class="tie">
       <p><b>{reasons.held(hold)}</b> " It can't be removed until it's put back."</p>
       <div class="row">
+        if tie is :set_aside(id) {
+          <button on.click={mark_used(billet, id)}>"Mark as used"</button>
+        } else {
+          <button on.click={on.start_instrument()}>"Start an instrument from it"</button>
+        }
         <button on.click={put_back(billet, tie, hold)}>"Put back"</button>
       </div>
     </div>
@@ -40,6 +46,10 @@ action set_aside(billet: Billet) {
   }
 
   bench.set_aside(billet, id, former) catch refusal { refusals.tell(refusal) }
+}
+
+fn mark_used(billet: Billet, id: Id) {
+  bench.mark_used(billet, id) catch refusal { refusals.tell(refusal) }
 }
 
 action put_back(billet: Billet, tie: Tie, hold: Hold) {

@@ -222,3 +222,74 @@ test "a yes to putting a billet back doesn't free it from a newer tie" {
   expect first.has_text(css(".toast"), "just changed what that billet is set aside or used for")
   expect marked(second) == ["B"]
 }
+
+fn with_b_used_for_anna() -> BrowserTab {
+  tab = open_with_anna_and_ben()
+  set_aside_in(tab, "B")
+  tab.click(css(".chosen .name"))
+  tab.click("Mark as used")
+  tab
+}
+
+test "a used billet keeps its readings, is listed for nobody, and leaves room for another" {
+  tab = with_b_used_for_anna()
+  expect tab.texts(css(".measured dd"))[7] == "8.45 g" and tab.is_disabled("Remove")
+  tab.click("Close")
+  expect finalists(tab) == ["A", "C"] and tab.count(css(".chosen")) == 0
+  set_aside_in(tab, "C")
+  expect marked(tab) == ["C"]
+
+  tab.click("Instruments")
+  tab.click("Rename Anna")
+  tab.type("Name", "Annika")
+  tab.click("Save")
+  tab.click("Shortlist")
+  switch_to(tab, "Ben")
+  expect finalists(tab) == ["A"]
+  expect tab.texts(css(".used h3, .used li")) == ["Used 1", "B Used for Annika."]
+}
+
+test "a used billet's strip starts a new instrument, and it stays used when its own is deleted" {
+  tab = with_b_used_for_anna()
+  tab.click("Start an instrument from it")
+  tab.type("Name", "Clara")
+  tab.click("Save")
+  needed = "Still needed: top length, top width, top thickness and top weight."
+  expect open_name(tab) == "Clara" and finalists(tab).is_empty()
+  expect tab.texts(css(".favorite-card .warning, .start .warning")) == [needed, needed]
+
+  tab.click("Describe the favorite")
+  helpers.fill(tab, [
+    ("Top length", "356"), ("Top width", "208"), ("Top thickness", "2.9"), ("Top weight", "62"),
+  ])
+  tab.click("Save")
+  expect weights(tab) == ["A 60.8 g 60.0–61.6", "C 63.2 g 62.4–64.0"]
+  expect tab.texts(css(".finalist:has(.match) .name")) == ["A", "C"]
+
+  tab.click("Instruments")
+  tab.click("Delete Anna")
+  expect tab.has_text(css("dialog"), "It has no billet set aside.")
+  tab.click("Delete")
+  tab.click("Shortlist")
+  expect tab.texts(css(".used li")) == ["B Used for Anna."]
+  tab.click("B")
+  tab.click("Put back")
+  tab.click("Put it back")
+  expect weights(tab)[1] == "B 62.0 g 61.2–62.8"
+}
+
+test "a billet that another tab has just put back isn't marked as used, and starts nothing" {
+  is_used = each(true, false)
+  tab = if is_used { with_b_used_for_anna() } else { with_b_for_ben() }
+  tab.click(if is_used { "Start an instrument from it" } else { css(".chosen .name") })
+  saved = behind_its_back(tab, other => {
+    other.click("B")
+    other.click("Put back")
+    other.click("Put it back")
+  })
+
+  if is_used { tab.type("Name", "Clara") }
+  tab.click(if is_used { "Save" } else { "Mark as used" })
+  expect tab.screen().contains("just changed what that billet is set aside or used for")
+  expect tab.stored(:local, "own workshop") == saved
+}
