@@ -6,6 +6,7 @@ import widgets/toasts
 import widgets/tooltips
 import ./bench
 import ./rules/readings { plain }
+import ./views/backups { BackupBar }
 import ./views/billet_form { BilletDialog, add_billet }
 import ./views/billet_sheet { BilletSheet }
 import ./views/favorite { FavoriteCard, FavoriteDialog }
@@ -88,7 +89,7 @@ view Screens() {
       match @screen {
         :shortlist => <Results/>
         :instruments => <Overview/>
-        :stock => <section class="panel"><StockTable/><FileBar/></section>
+        :stock => <section class="panel"><StockTable/><FileBar/><BackupBar/></section>
         :method => <Method/>
       }
     </tabs.Panel>

@@ -166,6 +166,21 @@ pub fn import_billets(imported: [Billet], may_replace: [Billet]) {
   @shelf = :own
 }
 
+// This has any changes that the browser couldn't save.
+pub live own_workshop = @own.value
+
+pub fn restore(restored: Workshop, seen: Workshop) {
+  @own.change(it => it.restore(restored, seen))
+
+  // A slot doesn't write the value that it already shows, even over a save that has been damaged.
+  if @own.is_unreadable and not @own.has_failed {
+    @own.set(Workshop.empty())
+    @own.set(restored)
+  }
+
+  @shelf = :own
+}
+
 pub action remove_billet(billet: Billet) {
   overlap if running
 

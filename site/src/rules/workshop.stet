@@ -97,6 +97,7 @@ pub type Refusal =
   | tie_changed
   | tied(Hold)
   | unqualified
+  | workshop_changed
 
 // Where a new instrument's favorite, outline and seasoning come from.
 pub type Start = usual | copy_of(Id) | offcut_of(Billet)
@@ -205,6 +206,12 @@ pub fn Workshop.mark_used(edit self, seen: Billet, id: Id) {
 pub fn Workshop.put_back(edit self, seen: Billet, tie: Tie) {
   @check_tie(seen, tie)
   @ties.swap_remove(seen.name)
+}
+
+// `seen` is the workshop as it was when she was asked.
+pub fn Workshop.restore(edit self, restored: Workshop, seen: Workshop) {
+  if self != seen { fail Refusal.workshop_changed }
+  self = restored
 }
 
 // Fails unless the billet and its tie are both as she saw them.

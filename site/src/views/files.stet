@@ -9,7 +9,7 @@ import ../rules/spreadsheet { Contents }
 import ./words
 
 pub view FileBar() {
-  <div class="row">
+  <div class="row csv">
     <uploads.FileButton
       accept=".csv,text/csv"
       multiple={false}
@@ -18,7 +18,9 @@ pub view FileBar() {
       <Icon name={icons.upload}/>"Import to My stock"
     </uploads.FileButton>
     <button on.click={download()}><Icon name={icons.download}/>"Export as CSV"</button>
-    <small class="muted">"An export shows the columns to use, even if it's empty."</small>
+    <small class="muted">
+      "An export shows the columns to use, even if it's empty. A CSV has only the billets, and not the instruments, what's set aside or used, or the settings."
+    </small>
   </div>
 }
 

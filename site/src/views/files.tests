@@ -79,7 +79,7 @@ test "a file that isn't UTF-8 is refused, and its names aren't garbled" {
   tab.click("My stock")
   tab.click("Stock")
   tab.add_file("stock.csv", "text/csv", concat(["name,form\nBerg", [0xfc], "n,wedge"]))
-  tab.type(css("input[type=file]"), "stock.csv")
+  tab.type(css(".csv input[type=file]"), "stock.csv")
   expect tab.is_visible("Nothing was imported. Save it as “CSV UTF-8”, and try again.")
   expect tab.is_visible("There are no billets yet.")
 }

@@ -33,7 +33,7 @@ pub fn begin_billet(tab: BrowserTab, name: Str) {
 
 pub fn import_text(tab: BrowserTab, text: Str) {
   tab.add_file("stock.csv", "text/csv", text.bytes)
-  tab.type(css("input[type=file]"), "stock.csv")
+  tab.type(css(".csv input[type=file]"), "stock.csv")
 }
 
 // This strip is 391.4 kg/m³ and 12.84 GPa.

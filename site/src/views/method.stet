@@ -50,13 +50,19 @@ pub view Method() {
           "A billet is a match just when some one wood, density and stiffness together, is allowed by both strips, each with its own set of errors. Against typed figures, one set of errors on the billet's strip has to give both. Having each in range isn't enough."
         </p>
       </li>
+      <li>
+        <h3>"Set it aside"</h3>
+        <p>
+          "Each instrument has its own favorite, outline and seasoning, and can have one finalist set aside, from that billet's sheet. It's then left out for the others. Once the top is carved, mark the billet as used. It keeps its readings, and its strip can be the offcut of a new instrument's favorite."
+        </p>
+      </li>
     </ol>
     <h2>"What it can't tell you"</h2>
     <p>
       "It knows nothing of stiffness across the grain, damping, runout or moisture, and takes a strip to speak for its whole billet. Use it to choose which pieces to take down from the shelf, and then trust your hands."
     </p>
     <p class="muted">
-      "Your stock is kept in this browser and sent nowhere. Export it now and then, to have a copy."
+      "Your stock is kept in this browser and sent nowhere. Back it up now and then, under Stock."
     </p>
   </section>
 }

@@ -16,6 +16,7 @@ pub fn sentence(refusal: Refusal) -> Text {
     :tied(:spoken_for(instrument)) => "Another tab has just set that billet aside for {instrument}."
     :tied(:used(instrument)) => "Another tab has just marked that billet as used for {instrument}."
     :unqualified => "That billet no longer qualifies, since another tab has changed the settings."
+    :workshop_changed => "Another tab has changed My stock since you were asked."
   }
 }
 

@@ -24,7 +24,7 @@ pub view ShelfNotice() {
     </p>
   } else if bench.is_unreadable {
     <p class="alert danger" role="alert">
-      "The stock saved in this browser couldn't be read, so this one is empty. If you exported a copy, import it under Stock."
+      "The stock saved in this browser couldn't be read, so this one is empty. If you have a backup or an export, restore or import it under Stock."
     </p>
   }
 }
@@ -34,7 +34,7 @@ pub view UnsavedNotice() {
   if bench.has_unsaved_changes {
     <div class="alert danger unsaved" role="alert">
       <p>
-        "Your changes couldn't be saved on this device, and will be lost when this page is closed. The browser's storage may be full. To keep your billets, export them under Stock."
+        "Your changes couldn't be saved on this device, and will be lost when this page is closed. The browser's storage may be full. To keep My stock, back it up under Stock."
       </p>
       <button class="small" on.click={save_again()}>"Try again"</button>
     </div>
@@ -45,7 +45,7 @@ fn save_again() {
   bench.save_again()
   if bench.has_unsaved_changes {
     toasts.show(
-      "They still couldn't be saved. If another tab has saved since, export My stock, note down its favorite and settings, reload this page and import the file.",
+      "They still couldn't be saved. If another tab has saved since, back up My stock and export it, and reload this page. Then import the CSV to keep both tabs' billets, or restore the backup to keep only this tab's work.",
       kind: :error,
       duration: 30s,
     )

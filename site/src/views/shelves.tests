@@ -67,7 +67,7 @@ test "a damaged save is reported, and isn't passed off as an empty stock" {
   expect tab.has_text(css(".alert.danger"), "couldn't be read")
 }
 
-const still_unsaved = "They still couldn't be saved. If another tab has saved since, export My stock, note down its favorite and settings, reload this page and import the file."
+const still_unsaved = "They still couldn't be saved. If another tab has saved since, back up My stock and export it, and reload this page. Then import the CSV to keep both tabs' billets, or restore the backup to keep only this tab's work."
 
 fn is_warned(tab: BrowserTab) -> Bool { tab.count(css(".unsaved")) == 1 }
 

@@ -1,0 +1,134 @@
+import test_tabs { BrowserTab, css, open_tab }
+import ./helpers {
+  add_instrument, begin_billet, open_name, open_with_anna_and_ben, set, set_aside_in, switch_to,
+  weights,
+}
+
+with test_tabs
+
+fn backup_from(tab: BrowserTab) -> Text {
+  tab.click("Stock")
+  tab.click("Back up")
+  tab.downloads().last()?.text() else panic("there's a download")
+}
+
+fn choose(tab: BrowserTab, contents: [u8]) {
+  tab.click("Stock")
+  tab.add_file("backup.json", "application/json", contents)
+  tab.type(css(".backups input[type=file]"), "backup.json")
+}
+
+// A went into Anna, B is set aside for Ben, and the scale is coarser than usual.
+fn open_busy() -> BrowserTab {
+  tab = open_with_anna_and_ben()
+  set_aside_in(tab, "A")
+  tab.click(css(".chosen .name"))
+  tab.click("Mark as used")
+  tab.click("Close")
+  switch_to(tab, "Ben")
+  set_aside_in(tab, "B")
+  tab.click("Measuring error")
+  set(tab, "Scale ±", "0.2")
+  tab
+}
+
+test "a backup restores the whole workshop in a browser with nothing saved, after asking" {
+  (home, away) = (open_busy(), open_tab("/", browser: "away"))
+  file = backup_from(home)
+  expect home.downloads()[0].name == "violin-wood-2027-03-01.json"
+  choose(away, file)
+  expect away.is_visible(
+    "0 billets and 1 instrument would go, with the settings and all that's set aside or used. 3 billets and 2 instruments would come from the backup."
+  )
+  away.click("Cancel")
+  expect away.stored(:local, "own workshop") is none
+
+  choose(away, file)
+  away.click("Replace it")
+  expect away.is_visible("Restored 3 billets and 2 instruments.")
+  expect away.stored(:local, "own workshop") == home.stored(:local, "own workshop")
+  away.click("Shortlist")
+  expect open_name(away) == "Anna" and weights(away) == ["C 64.2 g 62.6–65.7"]
+  switch_to(away, "Ben")
+  expect weights(away) == ["B 88.1 g 86.0–90.3"] and away.count(css(".finalist .aside")) == 1
+}
+
+test "a restore leaves nothing of what was there" {
+  tab = open_with_anna_and_ben()
+  (file, before) = (backup_from(tab), tab.stored(:local, "own workshop"))
+  begin_billet(tab, "D")
+  tab.click("Save")
+  tab.click("Shortlist")
+  set_aside_in(tab, "A")
+  add_instrument(tab, "Clara")
+  choose(tab, file)
+  expect tab.has_text(css("dialog"), "4 billets and 3 instruments would go")
+  tab.click("Replace it")
+  expect tab.stored(:local, "own workshop") == before and open_name(tab) == "Anna"
+}
+
+test "a file that's damaged or breaks a rule is refused with a reason, and nothing changes" {
+  tab = open_busy()
+  (file, before) = (backup_from(tab), tab.stored(:local, "own workshop"))
+  edits: List<(List<u8>, Text)> = [
+    (
+      file.bytes[..file.size / 2],
+      "It's damaged, or isn't a backup (the file: must be JSON, but ends too soon).",
+    ),
+    (file.replace(`"Ben"`, `"Anna"`).bytes, "Two instruments are called Anna."),
+    (
+      file.replace(`"set_aside":"ben"`, `"set_aside":"bob"`).bytes,
+      "B is set aside for an instrument that isn't there.",
+    ),
+    (concat([file, [0xfc]]), "It's damaged, or isn't a backup."),
+  ]
+
+  (edited, why) = each(edits)
+  choose(tab, edited)
+  expect tab.is_visible("Nothing was restored. {why}") and tab.count(css("dialog")) == 0
+  expect tab.stored(:local, "own workshop") == before
+}
+
+test "a restore doesn't erase what another tab saves while it's asking" {
+  (first, second) = (open_with_anna_and_ben(), open_tab("/"))
+  choose(first, backup_from(first))
+  set_aside_in(second, "A")
+  first.click("Replace it")
+  expect first.is_visible(
+    "Nothing was restored. Another tab has changed My stock since you were asked."
+  )
+  expect second.texts(css(".chosen")) == ["A is set aside for Anna."]
+}
+
+test "a backup has what the browser couldn't save, and a restore that isn't saved says so" {
+  (home, away) = (open_with_anna_and_ben(), open_tab("/", browser: "away"))
+  for tab in [home, away] { tab.set_storage_full(true) }
+  set_aside_in(home, "A")
+  choose(away, backup_from(home))
+  away.click("Replace it")
+  expect away.is_visible("The backup is showing, but couldn't be saved.")
+  away.click("Shortlist")
+  expect away.texts(css(".chosen")) == ["A is set aside for Anna."]
+    and away.count(css(".unsaved")) == 1
+}
+
+test "a backup takes the place of a save that can't be read" {
+  tab = open_with_anna_and_ben()
+  file = backup_from(tab)
+  tab.store(:local, "own workshop", "damaged")
+  if each(true, false) { tab.reload() }
+  expect tab.has_text(css(".alert.danger"), "couldn't be read")
+  choose(tab, file)
+  tab.click("Replace it")
+  expect tab.texts(css("tbody .name")) == ["A", "B", "C"] and tab.count(css(".alert.danger")) == 0
+  expect tab.stored(:local, "own workshop.unread") == "damaged"
+}
+
+test "the made-up stock has no backup, and the CSV says what it leaves out" {
+  tab = open_tab("/")
+  tab.click("Stock")
+  expect not tab.is_visible("Back up") and tab.has_text(css(".backups"), "has no backup")
+  expect tab.has_text(css(".csv"), "has only the billets")
+  tab.click("My stock")
+  expect tab.is_visible("Back up")
+}
