@@ -61,7 +61,7 @@ main, .screen { display: grid; grid-template-columns: minmax(0, 1fr); gap: 1rem;
 
 @media screen and (width >= 56rem) {
   /* The controls stay in reach while the plots scroll. The padding leaves room for focus rings. */
-  aside { position: sticky; top: 0.5rem; max-height: calc(100dvh - 1rem); overflow-y: auto; margin: -4px; padding: 4px; scrollbar-width: thin }
+  aside { position: sticky; top: 0.5rem; max-height: calc(100dvh - 3.5rem); overflow-y: auto; margin: -4px; padding: 4px; scrollbar-width: thin }
 }
 
 @media print {
@@ -72,9 +72,12 @@ main, .screen { display: grid; grid-template-columns: minmax(0, 1fr); gap: 1rem;
 
 @media (width < 56rem) {
   .fold { display: flex; justify-content: start; width: 100%; height: auto; padding-block: 0.5rem; text-align: start; white-space: normal; overflow-wrap: anywhere }
-  .controls { margin-top: 0.75rem }
   .controls.folded { display: none }
-  .page { grid-template-columns: minmax(0, 1fr); padding: 1rem 0.75rem 2rem }
+  .page { display: flex; flex-direction: column; align-items: stretch; gap: 0.75rem; padding: 1rem 0.75rem 2rem }
+
+  /* The open instrument's name stays in sight all the way down the page. */
+  aside { display: contents }
+  html { scroll-padding-top: 4.5rem }
   .panel { padding: 1rem 0.85rem }
 }
 

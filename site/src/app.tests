@@ -27,6 +27,14 @@ test "every screen fits a phone, where the controls unfold from a button" {
   }
 }
 
+test "the open instrument's name stays in sight as the page scrolls" {
+  tab = open_tab("/")
+  tab.resize(each(360, 1280), 600)
+  tab.focus("Attic find")
+  expect tab.bounding_box(css("h1")).y < -500.0
+  expect 0.0 <= tab.bounding_box(css(".instrument-switch select")).y <= 100.0
+}
+
 test "a large stock shows its first twelve, whose close calls count those out of sight" {
   tab = open_with(List.filled_by(200, i => good_billet("No. {i + 1}")))
   expect tab.count(css(".finalist")) == 12 and tab.is_visible("200 finalists of 200")

@@ -10,5 +10,5 @@ rect, line, path, polygon { vector-effect: non-scaling-stroke }
 .misfit .profile { stroke: #d11a2a }
 .misfit .hole { opacity: 0.3 }
 .profile-key { margin-block: 0.4rem 0.75rem; font-size: 0.8rem; color: var(--muted-foreground) }
-.profile-key::before { content: ""; display: inline-block; width: 1.6rem; margin-inline-end: 0.4rem; vertical-align: middle; border-top: 1.5px dashed #6b4a1e }
+.profile-key::before { content: ""; display: inline-block; width: 1.6rem; margin-inline-end: 0.4rem; vertical-align: middle; border-top: 1.5px dashed }
 .profile-key.misfit::before { border-color: #d11a2a }

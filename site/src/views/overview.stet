@@ -70,12 +70,12 @@ pub view Overview() {
 }
 
 view Opener(id: Id, name: Str) {
-  <span>
+  <div class="opener">
     <button class="link instrument" aria-label="Open {name}" on.click={bench.open_instrument(id)}>
       {name}
     </button>
-    if id == bench.instrument_id { " " <span class="badge">"Open"</span> }
-  </span>
+    if id == bench.instrument_id { <span class="badge">"Open now"</span> }
+  </div>
 }
 
 view SetAside(found: Assessment?) {
@@ -93,7 +93,8 @@ view Figure(range: Range?, places: Int, unit: Str) {
 
   <span class="figure">
     <b>"{known.best.to_fixed(places)} {unit}"</b>
-    <span class="muted">" ({words.span(known, places)})"</span>
+    " "
+    <span class="muted">"({words.span(known, places)})"</span>
   </span>
 }
 

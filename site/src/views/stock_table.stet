@@ -53,7 +53,12 @@ pub view StockTable() {
   <DataTable table={@table} label="Stock" empty="There are no billets yet.">
     view cell(row, field) {
       match field {
-        "name" => <BilletLink name={row.name}/>
+        "name" => {
+          <BilletLink name={row.name}/>
+          if bench.its_billet?.billet.name == row.name {
+            " " <span class="badge aside">"Set aside"</span>
+          }
+        }
         "standing" => <span class="badge" class.success={row.standing == Standing.listed.label}>
           {row.standing}
         </span>

@@ -1,3 +1,4 @@
+.tie-controls { outline: none }
 .tie { display: grid; gap: 0.6rem; margin-block: 0.75rem; padding: 0.75rem 0.9rem; border: 1px solid var(--primary-text); border-radius: var(--radius); overflow-wrap: anywhere }
 .tie p { margin: 0 }
 .row { --gap: 0.5rem }

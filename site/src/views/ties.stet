@@ -12,23 +12,26 @@ import ./refusals
 pub view TieControls(found: Assessment, on.start_instrument) {
   billet = found.billet
 
-  if bench.tie_of(billet.name) is some((tie, hold)) {
-    <div class="tie">
-      <p><b>{reasons.held(hold)}</b> " It can't be removed until it's put back."</p>
-      <div class="row">
-        if tie is :set_aside(id) {
-          <button on.click={mark_used(billet, id)}>"Mark as used"</button>
-        } else {
-          <button on.click={on.start_instrument()}>"Start an instrument from it"</button>
-        }
-        <button on.click={put_back(billet, tie, hold)}>"Put back"</button>
+  // Each step takes its own button away, so the focus comes here.
+  <div id="tie" class="tie-controls" tabindex="-1">
+    if bench.tie_of(billet.name) is some((tie, hold)) {
+      <div class="tie">
+        <p><b>{reasons.held(hold)}</b> " It can't be removed until it's put back."</p>
+        <div class="row">
+          if tie is :set_aside(id) {
+            <button on.click={mark_used(billet, id)}>"Mark as used"</button>
+          } else {
+            <button on.click={on.start_instrument()}>"Start an instrument from it"</button>
+          }
+          <button on.click={put_back(billet, tie, hold)}>"Put back"</button>
+        </div>
       </div>
-    </div>
-  } else if found.standing() == :listed {
-    <button class="set-aside" on.click={set_aside(billet)}>
-      "Set aside for {bench.instrument.name}"
-    </button>
-  }
+    } else if found.standing() == :listed {
+      <button class="set-aside" on.click={set_aside(billet)}>
+        "Set aside for {bench.instrument.name}"
+      </button>
+    }
+  </div>
 }
 
 action set_aside(billet: Billet) {
@@ -46,10 +49,12 @@ action set_aside(billet: Billet) {
   }
 
   bench.set_aside(billet, id, former) catch refusal { refusals.tell(refusal) }
+  Window.focus("tie")
 }
 
 fn mark_used(billet: Billet, id: Id) {
   bench.mark_used(billet, id) catch refusal { refusals.tell(refusal) }
+  Window.focus("tie")
 }
 
 action put_back(billet: Billet, tie: Tie, hold: Hold) {
@@ -58,5 +63,6 @@ action put_back(billet: Billet, tie: Tie, hold: Hold) {
   detail = "{reasons.held(hold)} Once it's put back, it's free for any instrument."
   if await dialog.confirm("Put {billet.name} back?", detail: detail, accept: "Put it back") {
     bench.put_back(billet, tie) catch refusal { refusals.tell(refusal) }
+    Window.focus("tie")
   }
 }

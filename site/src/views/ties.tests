@@ -22,6 +22,9 @@ test "a billet that's set aside is ranked as usual for its instrument, and for n
   expect weights(tab) == ["A 86.4 g 85.3–87.5", "B 88.1 g 87.0–89.3"] and marked(tab) == ["B"]
   expect calls(tab) == ["Too close to call with B", "Too close to call with A"]
   expect tab.texts(css(".chosen")) == ["B is set aside for Ben."]
+  tab.click("Stock")
+  expect tab.texts(css("tbody tr:has(.aside) .name")) == ["B"]
+  tab.click("Shortlist")
 
   switch_to(tab, "Anna")
   expect finalists(tab) == ["A", "C"] and marked(tab).is_empty() and tab.count(css(".chosen")) == 0
@@ -233,6 +236,7 @@ fn with_b_used_for_anna() -> BrowserTab {
 
 test "a used billet keeps its readings, is listed for nobody, and leaves room for another" {
   tab = with_b_used_for_anna()
+  expect tab.is_focused(css("#tie"))
   expect tab.texts(css(".measured dd"))[7] == "8.45 g" and tab.is_disabled("Remove")
   tab.click("Close")
   expect finalists(tab) == ["A", "C"] and tab.count(css(".chosen")) == 0
