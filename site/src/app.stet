@@ -20,6 +20,13 @@ import ./views/results { Results }
 import ./views/shelves { ShelfNotice, ShelfSwitch, UnsavedNotice }
 import ./views/stock_table { StockTable }
 
+// No billet is freed until she has said yes.
+claim before bench.put_back(_, _) { dialog.confirm returned true }
+claim before bench.set_aside(_, _, former) { former is none or dialog.confirm returned true }
+claim before bench.delete_instrument(_, _, _) { dialog.confirm returned true }
+claim before bench.restore(_, _) { dialog.confirm returned true }
+claim before bench.reset_made_up() { dialog.confirm returned true }
+
 table Screen  | label: Str {
   shortlist   | "Shortlist"
   instruments | "Instruments"

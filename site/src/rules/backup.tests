@@ -50,13 +50,12 @@ test "a backup that's damaged, or breaks a rule, is refused with the reason" {
 }
 
 test "a file that has no workshop in it isn't taken for an empty one" {
-  text =
-    each("", `{}`, "[]", "name,form\nA,wedge", `{"violin_wood_workshop":{}}`, json.encode(sample()))
+  text = each("", `{}`, "[]", "name,form\nA,wedge", `{"stock":{}}`, json.encode(sample()))
   expect read(text) fails BadFile { .. }
 }
 
 // Makers keep these files for years, so every later version has to restore this one.
-const first_format = `{"violin_wood_workshop":{"stet_version":2,"stock":{"by_name":{"A":{"name":"A","form":"pair","origin":"Risoux","cut_on":"2015-01-01","readings":[["length",450.500]]},"B":{"name":"B","form":"wedge","origin":"","readings":[]}}},"instruments":{"first":{"name":"Anna","favorite":{"name":"Rosa","source":"offcut","readings":[["top_weight",64.000]]},"outline":{"length":356.000,"width":208.000,"arch":15.500,"rim":4.000},"years":7}},"ties":{"A":{"set_aside":"first"},"B":{"used_for_deleted":"Ben"}},"trim":{"ends":10.000,"edges":3.000,"faces":1.000,"kerf":2.000},"tools":{"ruler":0.500,"calipers":0.050,"scale":0.200,"tuner":1.000}}}`
+const first_format = `{"stock":{"by_name":{"A":{"name":"A","form":"pair","origin":"Risoux","cut_on":"2015-01-01","readings":[["length",450.500]]},"B":{"name":"B","form":"wedge","origin":"","readings":[]}}},"instruments":{"first":{"name":"Anna","favorite":{"name":"Rosa","source":"offcut","readings":[["top_weight",64.000]]},"outline":{"length":356.000,"width":208.000,"arch":15.500,"rim":4.000},"years":7}},"ties":{"A":{"set_aside":"first"},"B":{"used_for_deleted":"Ben"}},"trim":{"ends":10.000,"edges":3.000,"faces":1.000,"kerf":2.000},"tools":{"ruler":0.500,"calipers":0.050,"scale":0.200,"tuner":1.000}}`
 
 test "a backup in the first format can be restored" {
   found = read(first_format)

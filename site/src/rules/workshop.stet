@@ -18,8 +18,8 @@ pub type Workshop {
   pub readonly stock: Stock,
   pub readonly instruments: Map<Id, Instrument>,
   pub readonly ties: Map<Text, Tie>,
-  pub trim: Trim,
-  pub tools: Tools,
+  pub readonly trim: Trim,
+  pub readonly tools: Tools,
 }
   claim @instruments.size > 0
   // allow(slow-guard): A maker has dozens of instruments, and not thousands.
@@ -36,6 +36,33 @@ pub type Workshop {
     if one is :set_aside(_) {
       every b, other in @ties { a == b or one != other }
     }
+  }
+  // A step that's refused overwrites nothing.
+  claim every method {
+    if fails { identical(self, old self) }
+  }
+  // A billet stays set aside or used. Each of the exceptions claims just which ties it changes.
+  claim every method except [
+    save_billet,
+    set_aside,
+    mark_used,
+    put_back,
+    delete_instrument,
+    restore,
+  ] { identical(@ties, old @ties) }
+  claim every method except [save_billet, import_billets, remove_billet, restore] {
+    identical(@stock, old @stock)
+  }
+  claim every method except [
+    add_instrument,
+    rename_instrument,
+    delete_instrument,
+    change_request,
+    save_favorite,
+    restore,
+  ] { identical(@instruments, old @instruments) }
+  claim every method except [change_request, restore] {
+    @trim == old @trim and @tools == old @tools
   }
 
 pub Workshop is Json {
@@ -84,6 +111,44 @@ pub fn Workshop.new(take stock: Stock, take first: Instrument) -> Workshop {
 
 pub fn Workshop.empty() -> Workshop { Workshop(Stock(), instruments.usual(first_name)) }
 
+pub data BrokenRule { why: Text }
+
+pub fn Workshop.from_parts(
+  stock: Stock,
+  all: Map<Id, Instrument>,
+  ties: Map<Text, Tie>,
+  trim: Trim,
+  tools: Tools,
+) -> Workshop {
+  if all.is_empty() { fail BrokenRule { why: "It has no instruments." } }
+  for id, one in all {
+    if all.any((at, other) => at != id and other.name == one.name) {
+      fail BrokenRule { why: "Two instruments are called {one.name}." }
+    }
+  }
+
+  for name, tie in ties {
+    if not stock.by_name.has(name) {
+      fail BrokenRule { why: "{name} is set aside or used, but isn't in its stock." }
+    }
+
+    if tie is :used(id) and not all.has(id) {
+      fail BrokenRule { why: "{name} is used for an instrument that isn't there." }
+    }
+
+    :set_aside(owner) = tie else continue
+    if not all.has(owner) {
+      fail BrokenRule { why: "{name} is set aside for an instrument that isn't there." }
+    }
+
+    if ties.any((at, other) => at != name and other == tie) {
+      fail BrokenRule { why: "{all[owner].name} has two billets set aside." }
+    }
+  }
+
+  Workshop { stock, instruments: all, ties, trim, tools }
+}
+
 // Why a step wasn't taken. Most of these mean that another tab got there first.
 pub type Refusal =
   | blank_name
@@ -104,6 +169,8 @@ pub type Start = usual | copy_of(Id) | offcut_of(Billet)
 
 pub fn Workshop.add_instrument(edit self, id: Id, name: Name, start: Start) {
   require not @instruments.has(id)
+  claim @keeps_others(old self, id)
+  claim if succeeds { @instruments.get(id)?.name == name }
 
   if @instruments.any((_, other) => other.name == name) { fail Refusal.name_taken }
   added = match start {
@@ -124,6 +191,13 @@ pub fn Workshop.add_instrument(edit self, id: Id, name: Name, start: Start) {
 
 // `former` is its name as it was when the form was opened.
 pub fn Workshop.rename_instrument(edit self, id: Id, name: Name, former: Name) {
+  claim @keeps_others(old self, id)
+  claim if succeeds {
+    (old @instruments).get(id) is some(was)
+      and was.name == former
+      and identical(@instruments.get(id), some(Instrument { ..was, name }))
+  }
+
   instrument = @instruments.get(id) else fail Refusal.instrument_gone
   if instrument.name != former { fail Refusal.renamed(copy instrument.name) }
   if @instruments.any((at, other) => at != id and other.name == name) { fail Refusal.name_taken }
@@ -132,6 +206,24 @@ pub fn Workshop.rename_instrument(edit self, id: Id, name: Name, former: Name) {
 
 // `seen` is the instrument as it was when she was asked, and `freed` the billet that was named.
 pub fn Workshop.delete_instrument(edit self, id: Id, seen: Instrument, freed: Text?) {
+  claim @keeps_others(old self, id)
+  claim if succeeds {
+    (old @instruments).get(id) == seen and not @instruments.has(id)
+  }
+
+  // It frees only the billet that she was told of, and its used billets keep its last name.
+  claim every name: Text {
+    was = (old @ties).get(name)
+    fails
+      or if freed == name {
+        was == Tie.set_aside(id) and not @ties.has(name)
+      } else if was == Tie.used(id) {
+        @ties.get(name) == Tie.used_for_deleted(seen.name)
+      } else {
+        @ties.get(name) == was
+      }
+  }
+
   instrument = @instruments.get(id) else fail Refusal.instrument_gone
   if instrument != seen { fail Refusal.instrument_changed }
   if @instruments.size == 1 { fail Refusal.last_instrument }
@@ -144,12 +236,21 @@ pub fn Workshop.delete_instrument(edit self, id: Id, seen: Instrument, freed: Te
   @instruments.retain((other, _) => other != id)
 }
 
+// Whether every instrument but this one is as it was.
+spec fn Workshop.keeps_others(self, was: Workshop, id: Id) -> Bool {
+  every other: Id {
+    other == id or identical(@instruments.get(other), was.instruments.get(other))
+  }
+}
+
 pub fn Workshop.request_for(self, instrument: Instrument) -> Request {
   Request { outline: instrument.outline, trim: @trim, years: instrument.years, tools: @tools }
 }
 
 // The outline and the seasoning are this instrument's, and the rest is for them all.
 pub fn Workshop.change_request(edit self, id: Id, make_change: pure fn(edit Request)) {
+  claim @keeps_others(old self, id)
+
   var request = @request_for(@instruments.get(id) else fail Refusal.instrument_gone)
   make_change(edit request)
   @instruments[id].outline = request.outline
@@ -163,7 +264,7 @@ pub data FavoriteChanged { now: Favorite }
 pub fn Workshop.save_favorite(edit self, id: Id, favorite: Favorite, former: Favorite) {
   // Nothing that she wrote down is lost, unless it's just what the form began with.
   claim succeeds == ((old @instruments).get(id) is some(was) and was.favorite == former)
-  claim if fails { identical(self, old self) }
+  claim @keeps_others(old self, id)
   claim if succeeds {
     identical(@instruments[id], Instrument { ..(old @instruments)[id], favorite })
   }
@@ -174,6 +275,15 @@ pub fn Workshop.save_favorite(edit self, id: Id, favorite: Favorite, former: Fav
 }
 
 pub fn Workshop.save_billet(edit self, billet: Billet, former: Billet?) {
+  // A tie follows its billet through a rename, and a new billet has none.
+  claim if succeeds {
+    @ties.get(billet.name) == if former is some(seen) { (old @ties).get(seen.name) } else { none }
+  }
+
+  claim every name: Text {
+    name == billet.name or former?.name == name or @ties.get(name) == (old @ties).get(name)
+  }
+
   @stock.save(billet, former)
   if former is some(seen) and @ties.swap_remove(seen.name) is some(tie) { @ties[billet.name] = tie }
 }
@@ -183,12 +293,36 @@ pub fn Workshop.import_billets(edit self, billets: [Billet], may_replace: [Bille
 }
 
 pub fn Workshop.remove_billet(edit self, name: Str) {
+  claim fails == (old @ties).has(name)
+
   if @hold_on(name) is some(hold) { fail Refusal.tied(hold) }
   @stock.remove(name)
 }
 
 // `former` is the billet that she agreed to free, or none if she saw that it had none.
 pub fn Workshop.set_aside(edit self, seen: Billet, id: Id, former: Text?, today: Date) {
+  claim succeeds
+    == ((old @instruments).get(id) is some(instrument)
+      and (old @stock).by_name.get(seen.name) == seen
+      and not (old @ties).has(seen.name)
+      and (old self).set_aside_for(id) == former
+      and assessment.qualifies(
+        seen,
+        (old self).request_for(instrument),
+        instrument.favorite.target(old @tools),
+        today,
+      ))
+  claim if succeeds { @ties.get(seen.name) == Tie.set_aside(id) }
+
+  // It frees only the billet that she agreed to, which was this instrument's.
+  claim if succeeds and former is some(name) {
+    (old @ties).get(name) == Tie.set_aside(id) and not @ties.has(name)
+  }
+
+  claim every name: Text {
+    name == seen.name or former == name or @ties.get(name) == (old @ties).get(name)
+  }
+
   if not @instruments.has(id) { fail Refusal.instrument_gone }
   if @stock.by_name.get(seen.name) != seen { fail Refusal.billet_changed }
   if @hold_on(seen.name) is some(hold) { fail Refusal.tied(hold) }
@@ -199,17 +333,35 @@ pub fn Workshop.set_aside(edit self, seen: Billet, id: Id, former: Text?, today:
 }
 
 pub fn Workshop.mark_used(edit self, seen: Billet, id: Id) {
+  claim succeeds
+    == ((old @stock).by_name.get(seen.name) == seen
+      and (old @ties).get(seen.name) == Tie.set_aside(id))
+  claim if succeeds { @ties.get(seen.name) == Tie.used(id) }
+  claim every name: Text {
+    name == seen.name or @ties.get(name) == (old @ties).get(name)
+  }
+
   @check_tie(seen, :set_aside(id))
   @ties[seen.name] = :used(id)
 }
 
 pub fn Workshop.put_back(edit self, seen: Billet, tie: Tie) {
+  claim succeeds
+    == ((old @stock).by_name.get(seen.name) == seen and (old @ties).get(seen.name) == tie)
+  claim if succeeds { not @ties.has(seen.name) }
+  claim every name: Text {
+    name == seen.name or @ties.get(name) == (old @ties).get(name)
+  }
+
   @check_tie(seen, tie)
   @ties.swap_remove(seen.name)
 }
 
 // `seen` is the workshop as it was when she was asked.
 pub fn Workshop.restore(edit self, restored: Workshop, seen: Workshop) {
+  claim succeeds == (old self == seen)
+  claim if succeeds { identical(self, restored) }
+
   if self != seen { fail Refusal.workshop_changed }
   self = restored
 }
@@ -222,6 +374,8 @@ fn Workshop.check_tie(self, seen: Billet, tie: Tie) {
 
 // The name of the billet that's set aside for an instrument.
 pub fn Workshop.set_aside_for(self, id: Id) -> Text? {
+  claim every name: Text { (result == name) == (@ties.get(name) == Tie.set_aside(id)) }
+
   for name, tie in @ties {
     if tie == :set_aside(id) { return name }
   }
@@ -251,12 +405,40 @@ pub fn Workshop.assess(self, billet: Billet, id: Id, today: Date) -> Assessment 
 
 // `billets` is the stock, in the order that's shown.
 pub fn Workshop.shortlist(self, billets: [Billet], id: Id, today: Date) -> Shortlist {
-  var holds = Map<Text, Hold>()
-  for name, _ in @ties {
-    if @hold_against(name, id) is some(hold) { holds[name] = hold }
+  require @instruments.has(id)
+
+  // Nobody is offered wood that's promised to another instrument, or has been carved.
+  claim every finalist in result.finalists {
+    if @ties.get(finalist.billet.name) is some(tie) { tie == Tie.set_aside(id) }
+  }
+
+  // Any other billet that qualifies is listed, including its own.
+  claim every other in result.left_out {
+    (@ties.get(other.billet.name) is some(tie) and tie != Tie.set_aside(id))
+      or not assessment.qualifies(
+        other.billet,
+        @request_for(@instruments[id]),
+        @instruments[id].favorite.target(@tools),
+        today,
+      )
   }
 
   instrument = @instruments[id]
   target = instrument.favorite.target(@tools)
-  ranking.shortlist(billets, holds, @request_for(instrument), target, today)
+  ranking.shortlist(billets, @holds_against(id), @request_for(instrument), target, today)
+}
+
+fn Workshop.holds_against(self, id: Id) -> Map<Text, Hold> {
+  claim every name: Text { result.get(name) == @hold_against(name, id) }
+
+  var holds = Map<Text, Hold>()
+  for name, _ in @ties {
+    invariant every other: Text {
+      holds.get(other) == if _rest.has(other) { none } else { @hold_against(other, id) }
+    }
+
+    if @hold_against(name, id) is some(hold) { holds[name] = hold }
+  }
+
+  holds
 }

@@ -1,4 +1,5 @@
 import ./assessment { Reason }
+import ./backup
 import ./helpers { day, good_billet }
 import ./made_up
 
@@ -143,6 +144,8 @@ test "tabs that are behind leave each shortlist as the pencil marks say" (
     expect marks.all(it => now.stock.by_name.has(it.billet))
     for id, instrument in now.instruments { expect_marks(now, id, instrument.name, marks) }
   }
+
+  expect backup.read(backup.write(now)) == now
 }
 
 fn expect_marks(workshop: Workshop, id: Id, instrument: Str, marks: [Mark]) {

@@ -53,6 +53,22 @@ test "a backup restores the whole workshop in a browser with nothing saved, afte
   expect weights(away) == ["B 88.1 g 86.0–90.3"] and away.count(css(".finalist .aside")) == 1
 }
 
+test "whatever the forms and an import let in can be restored" {
+  tab = open_with_anna_and_ben()
+  odd = " \u{a0}“Ré\" \\ 🎻\u{feff} "
+  add_instrument(tab, odd)
+  begin_billet(tab, odd)
+  tab.type("Cut on", "1500-01-01")
+  tab.click("Save")
+  tab.click("Stock")
+  helpers.import_text(tab, "name,form,cut_on\n\u{a0}=1+1 ,pair,9999-12-31\n\"two\nlines\",wedge,")
+  away = open_tab("/", browser: "away")
+  choose(away, backup_from(tab))
+  away.click("Replace it")
+  expect away.is_visible("Restored 6 billets and 3 instruments.")
+  expect away.stored(:local, "own workshop") == tab.stored(:local, "own workshop")
+}
+
 test "a restore leaves nothing of what was there" {
   tab = open_with_anna_and_ben()
   (file, before) = (backup_from(tab), tab.stored(:local, "own workshop"))
