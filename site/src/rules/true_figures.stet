@@ -386,7 +386,6 @@ proof fn speed_rises(a: Strip, b: Strip) {
 
   claim is_under(fence.figure(a.wood()), fence.figure(b.wood()))
 
-  product_rises(a.pitch, a.length, b.pitch, b.length)
   prove 10.0 <= pace(a) <= pace(b) <= 1e12
   fences_follow_the_strip(a)
   fences_follow_the_strip(b)
