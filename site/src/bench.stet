@@ -26,8 +26,8 @@ data Choices is Json { by_shelf: Map<Text, Id> = Map() }
 
 pub var today = local_today()
 
-// A change that the browser won't store stays on the page, where it can still be exported, and goes
-// in with the next save that works.
+// A change that the browser won't store stays on the page, where it can still be backed up, and
+// goes in with the next save that works.
 live made_up = storage.slot("made-up workshop", made_up_workshop(@today), shows_notice: false)
 live own = storage.slot("own workshop", Workshop.empty(), shows_notice: false)
 

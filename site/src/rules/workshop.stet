@@ -412,6 +412,16 @@ pub fn Workshop.shortlist(self, billets: [Billet], id: Id, today: Date) -> Short
     if @ties.get(finalist.billet.name) is some(tie) { tie == Tie.set_aside(id) }
   }
 
+  // Being set aside excuses a billet from none of the rules, which are this instrument's.
+  claim every finalist in result.finalists {
+    assessment.is_suitable(finalist.billet, @request_for(@instruments[id]), today)
+  }
+
+  claim is_permutation(
+    result.finalists.map(it => it.billet) + result.left_out.map(it => it.billet),
+    billets,
+  )
+
   // Any other billet that qualifies is listed, including its own.
   claim every other in result.left_out {
     (@ties.get(other.billet.name) is some(tie) and tie != Tie.set_aside(id))
