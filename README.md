@@ -6,8 +6,9 @@ written in Stet, whose pages are experimental, and it has only been tried in Chr
 
 It opens on a made-up stock. For real wood, choose **My stock**, describe the favorite, and add each
 billet's size, its cutting date, and the size, weight and ringing pitch of a test strip. **Stock**
-also imports and exports CSV. Set the outline and the seasoning at the side, and click a billet to see
-the top drawn on it. **How it works** has the formulas, and what they leave out.
+also imports and exports CSV, and has the backup. Choose the instrument and set its outline and
+seasoning at the side. Click a billet to see the top drawn on it, and to set it aside. **Instruments**
+shows each one with its billet. **How it works** has the formulas, and what they leave out.
 
     stet run --watch                  # serves it at http://127.0.0.1:8080
     stet prove --thorough
@@ -20,7 +21,8 @@ the top drawn on it. **How it works** has the formulas, and what they leave out.
   favorite, outline and seasoning. Billets, trimming and tool errors are shared. Each tab has its own
   open instrument. A workshop from before there were instruments opens with one, "Instrument 1".
 - A finalist can be set aside for the open instrument, which has one such billet at most. For the others
-  it's "Spoken for", ahead of any other reason. If it stops qualifying, it stays set aside, with a warning.
+  it's "Spoken for", ahead of any other reason. If it stops qualifying, it stays set aside, with a
+  warning.
 - A billet that's set aside can be marked as used. It's then left out for every instrument, under the
   name of the one that it went into, and its strip can start a new instrument's favorite.
 - A billet that's set aside or used can't be removed, and stays so through edits, renames and imports.
@@ -32,23 +34,27 @@ the top drawn on it. **How it works** has the formulas, and what they leave out.
 
 ## Limits
 
-- **An export holds only the billets.** The favorite and the settings have no backup, so note them down.
+- **A CSV holds only the billets.** A backup holds the rest too. It has no checksum, so an edit that
+  leaves it whole and breaks no rule, such as a changed digit, is restored as it stands.
+- **Reload any tab that was opened before there were instruments.** It can't read the new save, and its
+  next change would replace that with a workshop of one instrument. The newer text is kept, as below.
 - **A browser that's killed can lose its last minute of saves.**
-- **A tab whose save failed can't save again once another tab has saved.** It says to export its stock,
-  reload and import.
+- **A tab whose save failed can't save again once another tab has saved.** It says to back up and export,
+  reload, and then restore or import. Until then, what it has set aside is known to that tab alone.
 - **A damaged save is reported, and the page starts empty.** At the next change the report goes, and the
   text moves to the storage key "own workshop.unread", which only the browser's developer tools can reach.
 - **A billet's own sizes are taken as exact,** so one with nothing to spare is listed. The trimming is
   the margin for the ruler.
 - **"VF-03" and "vf-03" are two billets,** as are names whose accents are encoded differently, so an
-  import can double a billet.
+  import can double a billet. "Anna" and "anna" are two instruments in the same way.
 - **In a form, a point is always a decimal point,** so 1.200 is 1.2.
 
 ## The rules, and what's proved
 
-The claims are in site/src/rules. They're about those functions, and not about what's drawn, or about
-which values the page passes to them. They also say nothing of a call that panics. That no readings
-make an estimate panic is only tested, and that a range's ends are in order is checked at run time.
+The claims are in site/src/rules, but for those in app.stet on asking first. They're about those
+functions, and not about what's drawn, or about which values the page passes to them. They also say
+nothing of a call that panics. That no readings make an estimate panic is only tested, and that a
+range's ends are in order is checked at run time.
 
 - **A billet is listed only if the top fits after trimming.** That's proved for the length, the width,
   and the arch at every place across a tapered billet, for the arch's shape given below.
@@ -90,21 +96,44 @@ make an estimate panic is only tested, and that a range's ends are in order is c
   or hold her figures if they were typed. That's checked on every call, as part of being a match.
 - **The list is complete and in order.** It's proved that the lightest estimate comes first, and that
   each billet is either listed or left out, once. It's also proved that one which meets the rules is
-  listed just when there's a favorite, and each of its strip's readings is larger than its tool's error.
+  listed just when it's free or is this instrument's, there's a favorite, and each of its strip's
+  readings is larger than its tool's error.
 - **The reason for leaving a billet out is true.** It's proved that there's always a reason, that each
   one is true, with its figures and its date, that so is the heading that it's under, and that every
-  missing measurement is named. That every other fault is named too, and the wording, are only tested.
+  missing measurement is named. Being spoken for or used is proved to come first. That every other fault
+  is named too, the instrument that's named, and the wording, are only tested.
+- **No billet is set aside for two instruments, and no instrument has two.** That's proved of every
+  workshop that the page can hold, whether it comes from a step, a save or a backup. So is that there's
+  an instrument, that their names differ, and that a tie's billet is in the stock. That a name isn't
+  blank is checked whenever one is made or read.
+- **A billet stays set aside or used until she agrees otherwise.** It's proved that a tie follows a
+  rename, outlasts an edit and an import, and stops a removal. It's proved that putting back, choosing
+  another and deleting an instrument each free only the billet that the step names, and that used billets
+  keep a deleted instrument's last name. It's proved that the page takes those steps, a restore and a
+  reset only after a yes. That the question names the right billet is only tested.
+- **It's never listed for another instrument,** and a used one is listed for none. That's proved of the
+  shortlist, from which the rivals, the matches and the nearest are taken. It's also proved that only a
+  billet that qualifies can be set aside. The marks, the warning and the overview are only tested.
+- **A restore gives back exactly what was backed up.** It's proved that a backup is accepted and reads
+  back as the very same workshop, if it has nothing that the forms and the import refuse, such as a
+  date before 1500. That they let nothing of the kind in is only tested, as are the download, the
+  refusal of a damaged file, and opening a workshop from before there were instruments.
+- **Changing one instrument leaves the others alone.** That's proved of their names, favorites, outlines
+  and seasoning. What a new one starts with is only tested, but for the strip that it takes from a billet.
 - **Saving, removing or importing billets never loses or changes another.** That's proved of the stock,
-  as is that an import replaces only the billets that it was allowed to. That the page asks for that
-  first, and leaves the favorite and the settings alone, is only tested.
+  as is that an import replaces only the billets that it was allowed to. It's proved that they leave the
+  instruments and the settings alone. That the page asks first is only tested.
 - **A form or an import doesn't erase another tab's work unasked.** It's proved that a billet or the
   favorite is replaced only if it's still the version that the save names. That the page names the one
   that the maker saw, and asks before it saves over a newer one, is only tested. A browser has no lock
   on its storage, so one of two saves within a few milliseconds can still be lost.
+- **Nor does any other step.** It's proved that a refused step changes nothing, and that setting aside,
+  marking as used, putting back, renaming, deleting and restoring go through only if the billet, tie,
+  name, instrument or workshop is still as the step says. That it says what she saw is only tested.
 - **A form asks before its entries are thrown away,** at Cancel, Escape, a reload or a closed tab. That's
   only tested, with a reload standing in for the closed tab.
 - **Nothing is called saved unless the browser stored it.** If its storage is full, the change stays on
-  the page, where the stock can still be exported. A warning shows until a save works, and the browser
+  the page, where My stock can still be backed up. A warning shows until a save works, and the browser
   asks before the page is closed. All of that is only tested.
 
 Page tests read back the figures, plots and drawings, and go through the forms, the files, saving and
@@ -133,6 +162,15 @@ two tabs at once. They press the button that plays a pitch, but nothing checks t
 - An import asks before it skips a column whose heading is unknown, or that has entries and no heading.
 - An import asks before it reads 1.200 as 1.2, unless the sheet has a plain decimal point elsewhere and
   no decimal comma. 1,200 is refused, there and in a form.
+- Instruments are shown in the order that they were added. A new tab opens the first, and a reload keeps
+  the one that was open. If that one goes, the first opens, with a notice, and a form that was open for
+  it can't be saved.
+- A copy is of the instrument as it stands at the save. One that's started from a used billet has the
+  usual outline and seasoning, and its favorite is named after the instrument that the billet went into.
+- Marking as used doesn't ask, and can be done whichever instrument is open, as can "Put back". A used
+  billet follows its instrument's renames. Its other reasons, like a spoken-for billet's, come after.
+- "Back up" shows only with My stock. "Restore" shows with either, and always replaces My stock. It's
+  refused if another tab changes anything while it's asking, or if a field has dropped out of the file.
 
 ## The code
 
@@ -143,4 +181,6 @@ It uses Stet's look, data table, dialogs, tabs, toasts, tooltips, icons and file
 aren't in extra/data_table, because they're a plot on one axis whose order mustn't be changed. The
 table's grid is left out because a billet is checked as a whole in its form, extra/zoomable because the
 drawings have no fine detail, and extra/undo because a toast's Undo is enough for a removal. The
-storage's own notice of a failed save is replaced, since it can be dismissed and has no way to try again.
+instrument is chosen with a plain select, since its options are only names and few, so it needs neither
+widgets/menus nor a combobox. The storage's own notice of a failed save is replaced, since it can be
+dismissed and has no way to try again.
