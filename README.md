@@ -15,6 +15,14 @@ shows each one with its billet. **How it works** has the formulas, and what they
     stet test --thorough --scripts
     stet release                      # writes the site to site/dist
 
+## Cutting dates
+
+- A cutting date is a full date or a year alone, written as 2015-12-31 or 2015, in the form and in the
+  CSV's cut_on column. Anything else is refused, as is anything before 1500. A year stays a year.
+- **A year alone seasons from its December 31,** so that the wood has had its full time whichever day it
+  was cut on. The ticket didn't say. So wood of this year isn't listed until then, even at 0 years.
+- The Stock table sorts a year ahead of that year's full dates.
+
 ## Instruments, their billets, and backups
 
 - A workshop has one or more instruments, with different names that aren't blank. Each has its own
@@ -24,7 +32,8 @@ shows each one with its billet. **How it works** has the formulas, and what they
   it's "Spoken for", ahead of any other reason. If it stops qualifying, it stays set aside, with a
   warning.
 - A billet that's set aside can be marked as used. It's then left out for every instrument, under the
-  name of the one that it went into, and its strip can start a new instrument's favorite.
+  name of the one that it went into, and its strip can start a new instrument's favorite. The overview
+  names it beside that instrument, without figures.
 - A billet that's set aside or used can't be removed, and stays so through edits, renames and imports.
   Only these free it, and each asks first: "Put back", choosing another billet in its place, deleting its
   instrument (which leaves used billets used), a restore, and a reset of the made-up stock.
@@ -149,6 +158,8 @@ two tabs at once. They press the button that plays a pitch, but nothing checks t
 - With an offcut, her card, her bars on the map and her band on the weight plot show the ranges that it
   would get as a billet. The map then boxes each cross, since a match's bars can miss hers though their
   ranges overlap. Past the first twelve finalists, only a match keeps its bars.
+- On the map, the first twelve numbers and the favorite's name never cover one another. A number that has
+  no room on its point stands nearby, with a line to a dot at the true place.
 - Each match is marked on its row and its sheet. A billet that isn't listed is never one.
 - The arch needs its full height over the middle quarter of the top's width, and a straight slope from
   there to the rim. A fuller arch needs a greater height entered.
