@@ -2,6 +2,7 @@
 import json { Json }
 import time { Date }
 import ./billets { Billet, billet_measures }
+import ./cutting { Cut }
 import ./fit { Clearance, Outline, Trim }
 import ./readings { Measure, Reading }
 import ./seasoning { Years }
@@ -21,7 +22,7 @@ pub type Reason =
   | held(Hold)
   | too_small(Clearance)
   | undated
-  | not_cut_yet(cut_on: Date)
+  | not_cut_yet(Cut)
   | too_young(years: Years, ready: Date?)
   | unmeasured(List<Measure>)
   | coarse_tool
@@ -93,10 +94,10 @@ pub fn Assessment.standing(self) -> Standing {
 }
 
 fn age_reason(billet: Billet, years: Years, today: Date) -> Reason? {
-  cut_on = billet.cut_on else return :undated
-  if cut_on > today { return :not_cut_yet(cut_on) }
-  if seasoning.is_seasoned(cut_on, years, today) { return none }
-  :too_young(years, seasoning.ready_on(cut_on, years))
+  cut = billet.cut_on else return :undated
+  if cut.is_after(today) { return :not_cut_yet(cut) }
+  if seasoning.is_seasoned(cut.last_day(), years, today) { return none }
+  :too_young(years, seasoning.ready_on(cut.last_day(), years))
 }
 
 fn shortfalls(billet: Billet, request: Request) -> List<Clearance> {
@@ -138,8 +139,8 @@ pub spec fn is_suitable(billet: Billet, request: Request, today: Date) -> Bool {
   (every measure in billet_measures { billet.readings.has(measure) })
     and billet.blank() is some(blank)
     and fit.can_be_carved(blank, request.outline, request.trim)
-    and billet.cut_on is some(cut_on)
-    and seasoning.has_had_anniversary(cut_on, request.years, today)
+    and billet.cut_on is some(cut)
+    and seasoning.has_had_anniversary(cut.last_day(), request.years, today)
 }
 
 // A suitable billet that's free is listed unless there's no favorite, or its strip is too small for
@@ -177,16 +178,18 @@ pub spec fn Reason.is_true(
       and clearance.is_accurate(blank, request.outline, request.trim)
       and clearance.has < clearance.needs
     :undated => billet.cut_on is none
-    :not_cut_yet(day) => billet.cut_on == day and day > today
+    :not_cut_yet(cut) => billet.cut_on == cut and every day: Date {
+      if cut.allows(day) { day > today }
+    }
     :too_young(years, ready) => years == request.years
-      and billet.cut_on is some(cut_on)
-      and not seasoning.has_had_anniversary(cut_on, years, today)
+      and billet.cut_on is some(cut)
+      and not seasoning.has_had_anniversary(cut.last_day(), years, today)
       and if ready is some(first) {
         every day: Date {
-          seasoning.has_had_anniversary(cut_on, years, day) == (day >= first)
+          seasoning.has_had_anniversary(cut.last_day(), years, day) == (day >= first)
         }
       } else {
-        cut_on.year + years > 9999
+        cut.year() + years > 9999
       }
     :unmeasured(measures) => not measures.is_empty() and every measure: Measure {
       measures.has(measure) == (billet_measures.has(measure) and not billet.readings.has(measure))
@@ -213,8 +216,8 @@ pub spec fn Standing.is_true(
     :used => hold is some(:used(_))
     :too_small =>
       billet.blank() is some(blank) and not fit.can_be_carved(blank, request.outline, request.trim)
-    :unseasoned => billet.cut_on is some(cut_on)
-      and not seasoning.has_had_anniversary(cut_on, request.years, today)
+    :unseasoned => billet.cut_on is some(cut)
+      and not seasoning.has_had_anniversary(cut.last_day(), request.years, today)
     :unmeasured => billet.cut_on is none
       or any measure in billet_measures { not billet.readings.has(measure) }
     :no_estimate =>

@@ -1,5 +1,5 @@
 import ./billets { Favorite }
-import ./helpers { day, good_billet, request, target }
+import ./helpers { cut, day, good_billet, request, target }
 
 fn assessed(billet: Billet) -> Assessment {
   assess(billet, none, request, target, day("2026-06-15"))
@@ -21,7 +21,7 @@ test "any one missing measurement keeps a billet out, and is named" {
 }
 
 test "a billet with several faults has them all, and stands by the worst" {
-  var billet = Billet { ..good_billet("A"), cut_on: day("2021-06-16") }
+  var billet = Billet { ..good_billet("A"), cut_on: cut("2021-06-16") }
   _ = billet.readings.swap_remove(:strip_pitch)
   expect assessed(billet).standing() == :unseasoned
   billet.readings[:length] = 370
@@ -55,7 +55,25 @@ test "a favorite's wood comes only from the source that was chosen" {
 }
 
 test "wood that can't season before the calendar ends isn't said to be uncut" {
-  billet = Billet { ..good_billet("A"), cut_on: day("9998-01-01") }
+  billet = Billet { ..good_billet("A"), cut_on: cut("9998-01-01") }
   expect assess(billet, none, request, target, day("9999-01-01")).reasons == [:too_young(5, none)]
-  expect assessed(billet).reasons == [:not_cut_yet(day("9998-01-01"))]
+  expect assessed(billet).reasons == [:not_cut_yet(cut("9998-01-01"))]
+}
+
+fn reasons_on(today: Str, year: Str, years: Years) -> List<Reason> {
+  billet = Billet { ..good_billet("A"), cut_on: cut(year) }
+  assess(billet, none, Request { ..request, years }, target, day(today)).reasons
+}
+
+test "a year alone has seasoned only once its last day has" {
+  expect reasons_on(each("2025-01-01", "2025-12-30"), "2020", 5)
+    == [:too_young(5, day("2025-12-31"))]
+  expect reasons_on("2025-12-31", "2020", 5).is_empty()
+  expect reasons_on("2026-06-15", "9999", 5) == [:not_cut_yet(cut("9999"))]
+}
+
+test "wood of this year is young, and only that of a later year is uncut" {
+  expect reasons_on("2026-01-01", "2026", 5) == [:too_young(5, day("2031-12-31"))]
+  expect reasons_on("2026-06-15", "2026", 0) == [:too_young(0, day("2026-12-31"))]
+  expect reasons_on("2026-12-31", "2027", 0) == [:not_cut_yet(cut("2027"))]
 }

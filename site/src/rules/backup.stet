@@ -1,7 +1,8 @@
 // A whole workshop as one file.
 import json { Json }
 import unicode
-import ./billets { billet_measures, earliest_year, size_measures }
+import ./billets { billet_measures, size_measures }
+import ./cutting { earliest_year }
 import ./fit { Trim }
 import ./instruments { Id, Instrument }
 import ./spreadsheet { BadFile }
@@ -77,7 +78,7 @@ fn bad_entry(workshop: Workshop) -> Text? {
       return "A billet's name is blank, or begins or ends with a space."
     }
 
-    if billet.cut_on is some(day) and day.year < earliest_year {
+    if billet.cut_on is some(cut) and cut.year() < earliest_year {
       return "{name} was cut before {earliest_year}."
     }
 

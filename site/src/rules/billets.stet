@@ -1,6 +1,6 @@
 // A billet as it was written down, and the favorite instrument that billets are compared with.
 import json { Json }
-import time { Date }
+import ./cutting { Cut }
 import ./fit { Blank, Form }
 import ./readings { Measure, Readings, Typed, is_acceptable, is_as_typed, is_reading }
 import ./wood { Target, Tools, Wood }
@@ -8,15 +8,11 @@ import ./wood { Target, Tools, Wood }
 pub const size_measures: List<Measure> = [:length, :width, :thick_edge, :thin_edge]
 pub const billet_measures: List<Measure> = size_measures + wood.strip_measures
 
-// A year that's typed as "24" means the year 24, and would make fresh wood look seasoned. So dates
-// before there were violins are refused.
-pub const earliest_year = 1500
-
 pub data Billet is Json {
   key name: Text,
   form: Form,
   origin: Text = "",
-  cut_on: Date? = none,
+  cut_on: Cut? = none,
   readings: Readings = Map(),
 }
 

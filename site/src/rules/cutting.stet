@@ -81,3 +81,8 @@ pub fn read_optional(typed: Str) -> Cut? {
   if cut.year() < earliest_year { fail BadDate {} }
   cut
 }
+
+pub fn is_acceptable(typed: Str) -> Bool {
+  _ = read_optional(typed) catch _ { return false }
+  true
+}

@@ -1,3 +1,4 @@
+import json
 import ./helpers { day }
 
 test "a year alone, a full date and a blank are each read as what they are" {
@@ -42,4 +43,9 @@ test "a year lasts until December 31, and is in the future only until it begins"
   year = Cut.in_year(2027)
   expect year.last_day() == day("2027-12-31")
   expect year.is_after(day("2026-12-31")) and not year.is_after(day("2027-01-01"))
+}
+
+test "a date that was saved before there were years alone reads as that date" (saved: Date) {
+  expect json.decode_strict<Cut>(json.encode(saved)) == :on_day(saved)
+  expect json.encode(Cut.on_day(saved)) == json.encode(saved)
 }

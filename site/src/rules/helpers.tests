@@ -1,6 +1,7 @@
 import time { Date }
 import ./assessment { Request }
 import ./billets { Billet, Favorite, billet_measures, top_measures }
+import ./cutting { Cut }
 import ./fit { Outline, Trim }
 import ./instruments { Instrument, Pattern }
 import ./readings { Number, Reading }
@@ -25,10 +26,12 @@ pub const target = Target {
 
 pub fn day(text: Str) -> Date { Date.parse(text) else panic("that isn't a date") }
 
+pub fn cut(text: Str) -> Cut { Cut.read(text) else panic("that isn't a date or a year") }
+
 // A roomy, well seasoned wedge. With a strip of 9 g, its top would weigh 63.1 to 64.7 g.
 pub fn good_billet(name: Str, strip_weight: Reading = 9) -> Billet {
   values: List<Reading> = [450, 125, 48, 22, 300, 25, 3, strip_weight, 188]
-  var billet = Billet { name, form: :wedge, cut_on: day("2015-01-01") }
+  var billet = Billet { name, form: :wedge, cut_on: cut("2015-01-01") }
   for i, measure in billet_measures { billet.readings[measure] = values[i] }
   billet
 }
@@ -57,7 +60,7 @@ pub fn tools_of(errors: [u8; 4]) -> Tools {
 
 fn wedge(name: Str, strip_weight: Reading, cut_on: Str) -> Billet {
   values: List<Reading> = [450, 130, 50, 25, 300, 25, 3, strip_weight, 193]
-  var billet = Billet { name, form: :wedge, cut_on: day(cut_on) }
+  var billet = Billet { name, form: :wedge, cut_on: cut(cut_on) }
   for i, measure in billet_measures { billet.readings[measure] = values[i] }
   billet
 }

@@ -1,6 +1,7 @@
 // A made-up workshop to try the page on. It has a billet for each way of missing the shortlist.
 import time { Date }
 import ./billets { Billet, Favorite, billet_measures, top_measures }
+import ./cutting { Cut }
 import ./fit { Form }
 import ./instruments { Instrument }
 import ./readings { Measure, Reading, Readings }
@@ -33,7 +34,11 @@ pub fn made_up_workshop(today: Date) -> Workshop {
     name,
     origin,
     form,
-    cut_on: if months is some(age) { today.plus_months(-age) } else { none },
+    cut_on: if months is some(age) {
+      today.plus_months(-age).map(day => Cut.on_day(day))
+    } else {
+      none
+    },
     readings: paired(billet_measures, values),
   })
 

@@ -1,4 +1,4 @@
-import ./helpers { day, good_billet, request, target }
+import ./helpers { cut, day, good_billet, request, target }
 import ./ranges
 import ./readings
 
@@ -7,7 +7,7 @@ fn ranked(stock: [Billet]) -> Shortlist {
 }
 
 test "the lightest top comes first, and a lighter one that isn't seasoned is left out" {
-  green = Billet { ..good_billet("green", strip_weight: 7), cut_on: day("2026-01-01") }
+  green = Billet { ..good_billet("green", strip_weight: 7), cut_on: cut("2026-01-01") }
   found = ranked([good_billet("heavy", strip_weight: 10), green, good_billet("light")])
   expect found.finalists.map(it => it.billet.name) == ["light", "heavy"]
   expect found.left_out.map(it => it.billet.name) == ["green"]

@@ -1,8 +1,8 @@
 // The stock as a CSV file, with a row for each billet and a blank cell for what isn't measured.
 import csv
-import time { Date }
 import unicode
-import ./billets { Billet, billet_measures, earliest_year }
+import ./billets { Billet, billet_measures }
+import ./cutting { Cut, earliest_year }
 import ./fit { Form }
 import ./readings { Measure, Readings, plain }
 
@@ -23,7 +23,7 @@ pub fn write(stock: [Billet]) -> Text {
   var sheet = csv.Writer.for_people(',', [:words, :words])
   sheet.write_row(headings())
   for billet in stock {
-    cut_on = billet.cut_on.map(day => "{day}") else ""
+    cut_on = cutting.written(billet.cut_on)
     measured = billet_measures.map(it => billet.readings.get(it).map(plain) else "")
     sheet.write_row([billet.name, billet.origin, billet.form.name, cut_on] + measured)
   }
@@ -101,8 +101,8 @@ fn read_billet(rows: csv.Reader) -> Billet {
   }
 
   claim if succeeds { (result.cut_on is none) == cell(rows, "cut_on").is_empty() }
-  claim if succeeds and result.cut_on is some(day) {
-    Date.parse(cell(rows, "cut_on")) == day and day.year >= earliest_year
+  claim if succeeds and result.cut_on is some(cut) {
+    Cut.read(cell(rows, "cut_on")) == cut and cut.year() >= earliest_year
   }
 
   name = cell(rows, "name")
@@ -122,11 +122,10 @@ fn read_billet(rows: csv.Reader) -> Billet {
   Billet { name, form, origin: cell(rows, "origin"), cut_on: read_date(rows), readings: measured }
 }
 
-fn read_date(rows: csv.Reader) -> Date? {
-  text = cell(rows, "cut_on")
-  if text.is_empty() { return none }
-  if Date.parse(text) is some(day) and day.year >= earliest_year { return day }
-  fail bad_cell(rows, "cut_on", "Write a date in full, such as 2015-12-31.")
+fn read_date(rows: csv.Reader) -> Cut? {
+  cutting.read_optional(cell(rows, "cut_on")) catch _ {
+    fail bad_cell(rows, "cut_on", cutting.advice)
+  }
 }
 
 fn cell(rows: csv.Reader, column: Str) -> Text {

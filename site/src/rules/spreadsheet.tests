@@ -41,7 +41,7 @@ test "a bad file is refused, with the place to mend" {
 }
 
 test "part of a date isn't completed" {
-  for date in ["2015", "3/4/15", "0024-01-01"] {
+  for date in ["2015-03", "3/4/15", "0024-01-01"] {
     expect refusal("name,form,cut_on\nA,wedge,{date}").starts_with("Line 2, cut_on")
   }
 }
@@ -159,4 +159,9 @@ test "three decimals raise no doubt in a sheet that plainly has decimal points" 
   headings = "name;form;strip_thickness_mm;strip_weight_g;length_mm\n"
   expect read("{headings}A;pair;2.987;8.5;450").doubtful.is_empty()
   expect read("{headings}A;pair;2.987;8.5;450,5").doubtful == ["2.987"]
+}
+
+test "a year alone is written as that year, and reads back" (year: cutting.Year) {
+  billet = Billet { ..good_billet("A"), cut_on: :in_year(year) }
+  expect write([billet]).contains(",wedge,{year},") and read(write([billet])).billets == [billet]
 }

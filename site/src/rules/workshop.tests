@@ -1,6 +1,6 @@
 import ./assessment { Reason }
 import ./backup
-import ./helpers { day, good_billet }
+import ./helpers { cut, day, good_billet }
 import ./made_up
 
 test "a workshop from before there were instruments keeps all that it had" (was: WorkshopV1) {
@@ -34,7 +34,7 @@ const today = day("2027-03-01")
 fn billet_called(letter: Letter, is_young: Bool = false) -> Billet {
   Billet {
     ..good_billet(letter.name),
-    cut_on: day(if is_young { "2026-01-01" } else { "2015-01-01" }),
+    cut_on: cut(if is_young { "2026-01-01" } else { "2015-01-01" }),
   }
 }
 
@@ -160,7 +160,7 @@ fn expect_marks(workshop: Workshop, id: Id, instrument: Str, marks: [Mark]) {
       [mark] if mark.instrument != instrument =>
         expect first_reason == Reason.held(:spoken_for(mark.instrument))
       [] | [_] => expect found.finalists.any(it => it.billet == billet)
-        == (billet.cut_on == day("2015-01-01"))
+        == (billet.cut_on == cut("2015-01-01"))
       else => panic("{billet.name} has two marks")
     }
   }

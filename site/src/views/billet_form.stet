@@ -4,6 +4,7 @@ import widgets/dialog
 import widgets/toasts
 import ../bench
 import ../rules/billets { Billet, billet_measures }
+import ../rules/cutting
 import ../rules/fit { Form }
 import ../rules/readings
 import ../rules/stock { BilletChanged, NameTaken }
@@ -27,12 +28,15 @@ pub view BilletDialog() {
 view BilletForm(original: Billet) {
   var draft = original
   var typed = readings.typed_from(original.readings)
+  var typed_cut = cutting.written(original.cut_on)
   var is_checked = false
   var name_problem: Text? = none
 
   live is_new = original.name.is_empty()
   live title = if @is_new { "Add a billet" } else { "Edit {original.name}" }
-  live is_changed = @draft != original or @typed != readings.typed_from(original.readings)
+  live is_changed = @draft != original
+    or @typed != readings.typed_from(original.readings)
+    or @typed_cut != cutting.written(original.cut_on)
 
   action save() {
     skip if running
@@ -44,11 +48,19 @@ view BilletForm(original: Billet) {
       return refuse_name("Give it the name or number that's marked on it.")
     }
 
+    cut_on = cutting.read_optional(@typed_cut) catch _ { return Window.focus("billet-cut") }
     entered = readings.read_all(@typed, billet_measures) catch _ {
       return focus_first_mistake(@typed, billet_measures)
     }
 
-    billet = Billet { ..@draft, name, origin: unicode.trim(@draft.origin), readings: entered }
+    billet = Billet {
+      ..@draft,
+      name,
+      origin: unicode.trim(@draft.origin),
+      cut_on,
+      readings: entered,
+    }
+
     is_kept = await keep(billet, if @is_new { none } else { original }) catch NameTaken(_) {
       return refuse_name("Another billet already has this name.")
     }
@@ -79,7 +91,9 @@ view BilletForm(original: Billet) {
         "This goes in the made-up stock. For real wood, switch to My stock first."
       </p>
     }
-    <Identity draft={edit @draft} name_problem={@name_problem}/>
+    <Identity draft={edit @draft} name_problem={@name_problem}>
+      <CutField typed={edit @typed_cut} is_checked={@is_checked}/>
+    </Identity>
     <fieldset>
       <legend>"The billet"</legend>
       <small>{size_hint(@draft.form)}</small>
@@ -123,7 +137,7 @@ fn confirm_adding(name: Str) -> Bool {
   )
 }
 
-view Identity(edit draft: Billet, name_problem: Text?) {
+view Identity(edit draft: Billet, name_problem: Text?, children: view()) {
   <div class="fields two">
     <label>
       "Name"
@@ -144,18 +158,30 @@ view Identity(edit draft: Billet, name_problem: Text?) {
         for shape in Form.all { <option value={shape.name}>{shape.description}</option> }
       </select>
     </label>
-    <label>
-      "Cut on"
-      <input
-        type="date"
-        aria-label="Cut on"
-        min="{billets.earliest_year}-01-01"
-        max="9999-12-31"
-        value={edit @draft.cut_on}
-      />
-      <small>"If you only know the year, use December 31."</small>
-    </label>
+    children()
   </div>
+}
+
+// This is a text field, since the browser's date field can't hold a year alone.
+view CutField(edit typed: Text, is_checked: Bool) {
+  live is_refused = is_checked and not cutting.is_acceptable(@typed)
+
+  <label>
+    "Cut on"
+    <input
+      id="billet-cut"
+      aria-label="Cut on"
+      aria-describedby="billet-cut-advice"
+      autocomplete="off"
+      aria-invalid={@is_refused}
+      value={edit @typed}
+    />
+    if @is_refused {
+      <small id="billet-cut-advice" class="danger" role="alert">{cutting.advice}</small>
+    } else {
+      <small id="billet-cut-advice">"A year alone, as 2015, or a full date, as 2015-12-31."</small>
+    }
+  </label>
 }
 
 table size_hint(form: Form) -> Str {

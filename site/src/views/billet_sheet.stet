@@ -103,10 +103,16 @@ view Header(billet: Billet) {
 
 fn history(billet: Billet, today: time.Date) -> Text {
   var parts: List<Text> = [billet.origin, billet.form.label]
-  if billet.cut_on is some(day) {
-    parts.push("cut {locale.date(day)}")
-    if day <= today {
-      parts.push("{seasoning.full_years(day, today).with_noun("full year", "full years")} seasoned")
+  if billet.cut_on is some(cut) {
+    (when, hedge) = match cut {
+      :on_day(day) => (locale.date(day), "")
+      :in_year(year) => ("in {year}", "at least ")
+    }
+
+    parts.push("cut {when}")
+    if cut.last_day() <= today {
+      years = seasoning.full_years(cut.last_day(), today)
+      parts.push("{hedge}{years.with_noun("full year", "full years")} seasoned")
     }
   }
 

@@ -23,7 +23,7 @@ pub view Method() {
       <li>
         <h3>"See that it fits and has seasoned"</h3>
         <p>
-          "The billet is trimmed, and a wedge is sawn in two. What's left has to hold the outline, the full arch over the middle quarter of its width, and a straight slope from there to the rim. Seasoning counts whole years from the cutting date."
+          "The billet is trimmed, and a wedge is sawn in two. What's left has to hold the outline, the full arch over the middle quarter of its width, and a straight slope from there to the rim. Seasoning counts whole years from the cutting date, or from December 31 if only the year is known."
         </p>
       </li>
       <li>

@@ -1,18 +1,23 @@
 // Sentences that say why a billet isn't on the shortlist.
 import locale
 import ../rules/assessment { Assessment, Hold, Reason }
+import ../rules/cutting { Cut }
 import ../rules/fit { Aspect, Clearance }
 import ../rules/readings { Measure, plain }
 import ./words
 
-pub fn why_left_out(found: Assessment) -> Text { found.reasons.map(sentence).join(" ") }
+pub fn why_left_out(found: Assessment) -> Text {
+  found.reasons.map(it => sentence(it, found.billet.cut_on)).join(" ")
+}
 
-fn sentence(reason: Reason) -> Text {
+fn sentence(reason: Reason, cut: Cut?) -> Text {
   match reason {
     :held(hold) => held(hold)
     :too_small(clearance) => "{complaint(clearance.aspect)}: it trims to {remaining(clearance)} mm, and needs {plain(clearance.needs)}."
     :undated => "It has no cutting date."
-    :not_cut_yet(day) => "Its cutting date, {locale.date(day)}, hasn't come yet."
+    :not_cut_yet(:on_day(day)) => "Its cutting date, {locale.date(day)}, hasn't come yet."
+    :not_cut_yet(:in_year(year)) => "Its cutting year, {year}, hasn't come yet."
+    :too_young(years, some(day)) if cut is some(:in_year(year)) => "Counting from the end of {year}, it will have had its {years.with_noun("year", "years")} on {locale.date(day)}."
     :too_young(years, some(day)) =>
       "It will have had its {years.with_noun("year", "years")} on {locale.date(day)}."
     :too_young(years, none) => "It hasn't had its {years.with_noun("year", "years")}."

@@ -54,7 +54,7 @@ view FirstSteps() {
     <section class="panel start">
       <h2>"Enter your billets"</h2>
       <p>
-        "Each needs its size, its cutting date, and the size, weight and pitch of a test strip. If they're in a spreadsheet, import it under Stock."
+        "Each needs its size, its cutting date or year, and the size, weight and pitch of a test strip. If they're in a spreadsheet, import it under Stock."
       </p>
       <button on.click={add_billet()}>"Add the first billet"</button>
     </section>

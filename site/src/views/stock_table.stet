@@ -6,6 +6,7 @@ import extra/data_table { DataTable }
 import ../bench
 import ../rules/assessment { Standing }
 import ../rules/billets { Billet }
+import ../rules/cutting { Cut }
 import ../rules/readings { plain }
 import ../rules/wood
 import ./billet_sheet { BilletLink }
@@ -14,7 +15,10 @@ pub data StockRow {
   name: Text,
   origin: Text,
   standing: Text,
-  cut_on: Date?,
+  // This sorts as its text does, which puts a year ahead of that year's full dates.
+  cut_on: Cut?,
+  // The search finds this as it's shown.
+  cut_day: Date?,
   size: Text,
   density: F64?,
   stiffness: F64?,
@@ -30,6 +34,7 @@ fn row_for(billet: Billet, standing: Standing) -> StockRow {
     origin: billet.origin,
     standing: standing.label,
     cut_on: billet.cut_on,
+    cut_day: if billet.cut_on is some(:on_day(day)) { day } else { none },
     size: "{sizes[0]} × {sizes[1]} × {sizes[2]}/{sizes[3]}",
     density: own?.density,
     stiffness: own?.stiffness,
@@ -43,7 +48,7 @@ pub view StockTable() {
     data_table.column("name", "Billet"),
     data_table.column("standing", "Standing", filter: true, cell_class: "card-top"),
     data_table.column("origin", "Origin", filter: true),
-    data_table.column("cut_on", "Cut on"),
+    data_table.column("cut_on", "Cut on", also_shows: ["cut_day"]),
     data_table.column("size", "Size, mm", sortable: false),
     data_table.column("density", "Density, kg/m³", searchable: false),
     data_table.column("stiffness", "Stiffness, GPa", searchable: false),
@@ -62,10 +67,10 @@ pub view StockTable() {
         "standing" => <span class="badge" class.success={row.standing == Standing.listed.label}>
           {row.standing}
         </span>
-        "cut_on" => if row.cut_on is some(day) {
-          "{locale.date(day)}"
-        } else {
-          <span class="warning">"no date"</span>
+        "cut_on" => match row.cut_on {
+          some(:on_day(day)) => "{locale.date(day)}"
+          some(:in_year(year)) => "{year}"
+          none => <span class="warning">"no date"</span>
         }
         "density" => <Derived value={row.density} places={0}/>
         "stiffness" => <Derived value={row.stiffness} places={1}/>
