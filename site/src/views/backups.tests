@@ -148,3 +148,33 @@ test "the made-up stock has no backup, and the CSV says what it leaves out" {
   tab.click("My stock")
   expect tab.is_visible("Back up")
 }
+
+test "a year alone is still that after a restore" {
+  (home, away) = (helpers.open_with_years(), open_tab("/", browser: "away"))
+  choose(away, backup_from(home))
+  away.click("Replace it")
+  expect helpers.export_from(away) == helpers.export_from(home)
+  expect helpers.history_of(away, "A").contains("cut in 2012")
+}
+
+// The page wrote this before a cutting date could be a year alone.
+const before_years = `{"stock":{"by_name":{"C":{"name":"C","form":"wedge","origin":"","cut_on":"2020-01-01","readings":[["length",450.000],["width",130.000],["thick_edge",50.000],["thin_edge",25.000],["strip_length",300.000],["strip_width",25.000],["strip_thickness",3.000],["strip_weight",8.700],["strip_pitch",193.000]]},"B":{"name":"B","form":"wedge","origin":"","cut_on":"2015-01-01","readings":[["length",450.000],["width",130.000],["thick_edge",50.000],["thin_edge",25.000],["strip_length",300.000],["strip_width",25.000],["strip_thickness",3.000],["strip_weight",8.450],["strip_pitch",193.000]]},"A":{"name":"A","form":"wedge","origin":"","cut_on":"2012-12-31","readings":[["length",450.000],["width",130.000],["thick_edge",50.000],["thin_edge",25.000],["strip_length",300.000],["strip_width",25.000],["strip_thickness",3.000],["strip_weight",8.200],["strip_pitch",193.000]]}}},"instruments":{"first":{"name":"Anna","favorite":{"name":"","source":"figures","readings":[["top_length",356.000],["top_width",208.000],["top_thickness",2.800],["top_weight",64.000],["density",385.000],["stiffness",12.200]]},"outline":{"length":356.000,"width":208.000,"arch":15.500,"rim":4.000},"years":5},"ben":{"name":"Ben","favorite":{"name":"","source":"figures","readings":[["top_length",410.000],["top_width",242.000],["top_thickness",3.200],["top_weight",95.000],["density",400.000],["stiffness",11.500]]},"outline":{"length":410.000,"width":242.000,"arch":18.000,"rim":4.500},"years":10}},"ties":{"B":{"set_aside":"ben"}},"trim":{"ends":10.000,"edges":3.000,"faces":1.000,"kerf":2.000},"tools":{"ruler":0.500,"calipers":0.050,"scale":0.050,"tuner":1.000}}`
+
+test "a backup or a save from before there were years alone has every answer as it was" {
+  tab = open_tab("/")
+  if each(true, false) {
+    choose(tab, before_years)
+    tab.click("Replace it")
+  } else {
+    tab.store(:local, "own workshop", `{"stet_version":2,` + before_years[1..])
+    tab.reload()
+  }
+
+  tab.click("Shortlist")
+  expect weights(tab) == ["A 61.7 g 60.9–62.5", "C 64.2 g 63.3–65.0"]
+  expect helpers.history_of(tab, "A") == "Wedge · cut Dec 31, 2012 · 14 full years seasoned"
+  switch_to(tab, "Ben")
+  expect tab.texts(css(".chosen")) == ["B is set aside for Ben."]
+  expect tab.texts(css(".unseasoned p")) == ["It will have had its 10 years on Jan 1, 2030."]
+  expect backup_from(tab) == before_years
+}

@@ -1,5 +1,5 @@
 import test_tabs { BrowserTab, css, open_tab, wait }
-import ./helpers { begin_billet, fill, finalists }
+import ./helpers { begin_billet, fill, finalists, history_of, open_with_years, switch_to, weights }
 
 with test_tabs
 
@@ -247,4 +247,68 @@ test "nor does it bring back a billet that another tab has renamed" {
   expect second.is_visible("9 finalists of 15") and first.is_visible("Add RI-15 as a new billet?")
   first.click("Add it")
   expect second.is_visible("9 finalists of 16")
+}
+
+test "a billet with a year alone is ranked, and seasons from the end of that year" {
+  tab = open_with_years()
+  expect weights(tab) == ["A 61.7 g 60.9–62.5", "B 62.9 g 62.1–63.7", "C 64.2 g 63.3–65.0"]
+  expect history_of(tab, "A") == "Wedge · cut in 2012 · at least 14 full years seasoned"
+  expect history_of(tab, "B") == "Wedge · cut Jan 1, 2015 · 12 full years seasoned"
+  switch_to(tab, "Ben")
+  expect weights(tab) == ["A 86.4 g 85.3–87.5", "B 88.1 g 87.0–89.3"]
+  expect tab.texts(css(".unseasoned .name")) == ["C"]
+  expect tab.texts(css(".unseasoned p"))
+    == ["Counting from the end of 2020, it will have had its 10 years on Dec 31, 2030."]
+}
+
+fn edit_a(tab: BrowserTab) {
+  tab.click(css("main :is(.finalist, li) .name", text: "A"))
+  tab.click("Edit")
+}
+
+fn save_a(tab: BrowserTab, label: Str, text: Str) {
+  edit_a(tab)
+  tab.type(label, text)
+  tab.click("Save")
+}
+
+test "a year outlasts an edit and a reload, and can be made a full date, cleared or entered" {
+  tab = open_with_years()
+  save_a(tab, "Origin", "Jura")
+  tab.reload()
+  edit_a(tab)
+  expect tab.value("Cut on") == "2012"
+  tab.click("Cancel")
+
+  save_a(tab, "Cut on", "2012-06-15")
+  expect history_of(tab, "A").contains("cut Jun 15, 2012")
+  save_a(tab, "Cut on", "")
+  expect tab.texts(css(".unmeasured .name")) == ["A"] and finalists(tab) == ["B", "C"]
+  save_a(tab, "Cut on", "2013")
+  expect finalists(tab) == ["A", "B", "C"] and history_of(tab, "A").contains("cut in 2013")
+  save_a(tab, "Cut on", "2013-12-31")
+  expect history_of(tab, "A").contains("cut Dec 31, 2013")
+  save_a(tab, "Cut on", "2013")
+  expect history_of(tab, "A").contains("cut in 2013")
+}
+
+test "what's neither a year nor a full date stops the save, with both ways of writing it" {
+  tab = open_with_years()
+  before = tab.stored(:local, "own workshop")
+  save_a(tab, "Cut on", each("15", "1499", "2015-03"))
+  expect tab.is_focused("Cut on") and tab.stored(:local, "own workshop") == before
+  expect tab.texts(css("dialog small.danger"))
+    == ["Write a year alone, such as 2015, or a full date, such as 2015-12-31, from 1500 on."]
+  tab.type("Cut on", "1500")
+  expect tab.count(css("dialog small.danger")) == 0
+}
+
+test "only a year that hasn't begun is said not to have come" {
+  tab = open_with_years()
+  save_a(tab, "Cut on", "2027")
+  expect tab.texts(css(".unseasoned p"))
+    == ["Counting from the end of 2027, it will have had its 5 years on Dec 31, 2032."]
+  expect history_of(tab, "A") == "Wedge · cut in 2027"
+  save_a(tab, "Cut on", "2028")
+  expect tab.texts(css(".unseasoned p")) == ["Its cutting year, 2028, hasn't come yet."]
 }

@@ -1,4 +1,4 @@
-import test_tabs { css, open_tab }
+import test_tabs { BrowserTab, css, open_tab }
 import ./helpers { begin_billet, import_text }
 
 with test_tabs
@@ -111,4 +111,30 @@ test "1.200 in a European sheet isn't taken for 1.2 without a question" {
   )
   tab.click("Import")
   expect tab.is_visible("1.2 × ? × ?/?")
+}
+
+test "an export has each year alone, and is the same after it's imported" {
+  tab = helpers.open_with_years()
+  file = helpers.export_from(tab)
+  expect file.lines()[1..].map(line => "{line.split(',').list()[3]}")
+    == ["2012", "2015-01-01", "2020"]
+  import_text(tab, file)
+  tab.click("Import")
+  expect tab.count(css("dialog")) == 0 and helpers.export_from(tab) == file
+}
+
+fn import_with_second_cut(cut_on: Str) -> BrowserTab {
+  helpers.open_with_import(helpers.sheet_of([("A", "2012", "8.2"), ("B", cut_on, "8.45")]))
+}
+
+test "a cut_on that's neither a year nor a full date refuses the whole file" {
+  tab = import_with_second_cut(each("15", "1499", "20155", "2015-03", "c. 2015"))
+  expect tab.is_visible(
+    "Nothing was imported. Line 3, cut_on: Write a year alone, such as 2015, or a full date, such as 2015-12-31, from 1500 on."
+  )
+  expect tab.count(css("tbody .name")) == 0
+}
+
+test "the earliest year is imported" {
+  expect import_with_second_cut("1500").texts(css("tbody .name")) == ["A", "B"]
 }

@@ -115,3 +115,48 @@ pub fn set_aside_in(tab: BrowserTab, billet: Str) {
   tab.click("Set aside for {open_name(tab)}")
   tab.click("Close")
 }
+
+// A sheet of wedges that are alike but for their names, cutting dates and strips' weights.
+pub fn sheet_of(wedges: [(Text, Text, Text)]) -> Text {
+  var sheet = spreadsheet.headings().join(",")
+  for (name, cut_on, weight) in wedges {
+    sheet.add("\n{name},,wedge,{cut_on},450,130,50,25,300,25,3,{weight},193")
+  }
+
+  sheet
+}
+
+// Opens the Stock of Anna and Ben, and imports its only billets.
+pub fn open_with_import(sheet: Str) -> BrowserTab {
+  var bare = anna_and_ben()
+  for name in ["A", "B", "C"] { bare.remove_billet(name) }
+  tab = open_blank_tab()
+  tab.store(:local, "own workshop", json.encode(bare))
+  tab.visit("/")
+  tab.click("Stock")
+  import_text(tab, sheet)
+  tab
+}
+
+// A was cut in 2012, B on 2015-01-01 and C in 2020.
+pub fn open_with_years() -> BrowserTab {
+  tab = open_with_import(sheet_of([
+    ("A", "2012", "8.2"), ("B", "2015-01-01", "8.45"), ("C", "2020", "8.7"),
+  ]))
+  tab.click("Shortlist")
+  tab
+}
+
+// The line under a billet's name on its sheet.
+pub fn history_of(tab: BrowserTab, name: Str) -> Text {
+  tab.click(css("main :is(.finalist, li, tbody) .name", text: name))
+  found = tab.texts(css(".history"))[0]
+  tab.click("Close")
+  found
+}
+
+pub fn export_from(tab: BrowserTab) -> Text {
+  tab.click("Stock")
+  tab.click("Export as CSV")
+  tab.downloads().last()?.text() else panic("there's a download")
+}

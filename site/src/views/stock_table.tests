@@ -1,4 +1,5 @@
 import test_tabs { css, open_tab }
+import ./helpers
 
 with test_tabs
 
@@ -24,4 +25,36 @@ test "sorting by density puts the unknown last, and a name opens its billet" {
   tab.click("VF-11")
   expect tab.texts(css(".outcome"))
     == ["Not on the shortlist. It will have had its 5 years on Aug 1, 2029."]
+}
+
+test "a year is shown alone, and sorts ahead of that year's full dates" {
+  tab = helpers.open_with_years()
+  for (name, cut_on) in [("D", "2015"), ("E", "2014-12-31"), ("Blank", "")] {
+    helpers.begin_billet(tab, name)
+    tab.type("Cut on", cut_on)
+    tab.click("Save")
+  }
+
+  tab.click("Stock")
+  tab.click("Cut on")
+  expect tab.texts(css("tbody .name")) == ["A", "E", "D", "B", "C", "Blank"]
+  expect tab.texts(css("tbody tr > :nth-child(4)"))
+    == ["2012", "Dec 31, 2014", "2015", "Jan 1, 2015", "2020", "no date"]
+  tab.click("Cut on")
+  expect tab.texts(css("tbody .name")) == ["C", "B", "D", "E", "A", "Blank"]
+}
+
+test "the search finds a year or a date as it's shown, and no day in a year alone" {
+  tab = helpers.open_with_years()
+  tab.click("Stock")
+  searches: List<(Text, List<Text>)> = [
+    ("2012", ["A"]),
+    ("Jan 1, 2015", ["B"]),
+    ("2015-01-01", ["B"]),
+    ("Dec", []),
+  ]
+  for (typed, found) in searches {
+    tab.type("Search", typed)
+    expect tab.texts(css("tbody .name")) == found
+  }
 }
