@@ -59,6 +59,9 @@ main, .screen { display: grid; grid-template-columns: minmax(0, 1fr); gap: 1rem;
 
 .panel tr { --row-background: var(--card) }
 
+/* The figures stay level with the billet that's set aside, and not with a used one below it. */
+.overview tr:has(.used) > * { vertical-align: baseline }
+
 @media screen and (width >= 56rem) {
   /* The controls stay in reach while the plots scroll. The padding leaves room for focus rings. */
   aside { position: sticky; top: 0.5rem; max-height: calc(100dvh - 3.5rem); overflow-y: auto; margin: -4px; padding: 4px; scrollbar-width: thin }

@@ -82,6 +82,12 @@ pub fn set_aside_for(id: Id) -> Assessment? {
 
 pub live its_billet = set_aside_for(@instrument_id)
 
+pub fn used_for(id: Id) -> List<Text> {
+  var names = @open.used_for(id)
+  locale.sort_by(edit names, it => it)
+  names
+}
+
 pub fn tie_of(name: Str) -> (Tie, Hold)? { (try @open.ties.get(name), try @open.hold_on(name)) }
 
 pub fn show(chosen: Shelf) { @shelf = chosen }

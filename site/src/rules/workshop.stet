@@ -383,6 +383,13 @@ pub fn Workshop.set_aside_for(self, id: Id) -> Text? {
   none
 }
 
+// The names of the billets that went into an instrument.
+pub fn Workshop.used_for(self, id: Id) -> List<Text> {
+  claim every name: Text { result.has(name) == (@ties.get(name) == Tie.used(id)) }
+
+  @ties.filter((_, tie) => tie == :used(id)).keys()
+}
+
 // A billet's tie, with its instrument's name.
 pub fn Workshop.hold_on(self, name: Str) -> Hold? {
   match try @ties.get(name) {

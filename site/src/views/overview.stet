@@ -1,4 +1,4 @@
-// Every instrument with its billet, in a table from which to open, rename or delete one.
+// Every instrument with its billets, in a table from which to open, rename or delete one.
 import fields
 import icons { Icon }
 import extra/data_table
@@ -57,7 +57,10 @@ pub view Overview() {
         found = bench.set_aside_for(row.id)
         match field {
           "name" => <Opener id={row.id} name={row.name}/>
-          "billet" => <SetAside found={found}/>
+          "billet" => <div>
+            <SetAside found={found}/>
+            <Used names={bench.used_for(row.id)}/>
+          </div>
           "weight" => <Figure range={listed_top(found)?.weight} places={1} unit="g"/>
           "thickness" => <Figure range={listed_top(found)?.thickness} places={2} unit="mm"/>
           else => <Changes id={row.id} instrument={instrument}/>
@@ -85,6 +88,12 @@ view SetAside(found: Assessment?) {
       if it.standing() != :listed { <p class="warning">{reasons.lapsed(it)}</p> }
     </div>
     none => <span class="set-aside muted">"None"</span>
+  }
+}
+
+view Used(names: [Text]) {
+  for name in names {
+    <div class="used"><span class="badge">"Used"</span> " " <BilletLink name={name}/></div>
   }
 }
 

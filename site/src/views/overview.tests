@@ -116,3 +116,41 @@ test "an instrument that another tab has deleted can't be copied" {
   expect first.is_visible("That instrument has been deleted in another tab.")
   expect names(second) == ["Anna"]
 }
+
+fn use(tab: BrowserTab, billet: Str) {
+  helpers.set_aside_in(tab, billet)
+  tab.click(css(".chosen .name"))
+  tab.click("Mark as used")
+  tab.click("Close")
+}
+
+fn wood_of(tab: BrowserTab, row: Int) -> List<Text> {
+  tab.click("Instruments")
+  tab.texts(css("tbody tr:nth-child({row}) :is(.set-aside, .figure, .used)"))
+}
+
+test "a billet that went into an instrument is named as used, without figures, until it's put back" {
+  tab = helpers.open_with_years()
+  use(tab, "B")
+  expect wood_of(tab, 1) == ["None", "Used B"] and wood_of(tab, 2) == ["None"]
+
+  tab.click("Shortlist")
+  helpers.set_aside_in(tab, "A")
+  expect wood_of(tab, 1) == ["A", "Used B", "61.7 g (60.9–62.5)", "2.85 mm (2.78–2.93)"]
+
+  tab.click(css(".used .name"))
+  tab.click("Put back")
+  tab.click("Put it back")
+  tab.click("Close")
+  expect wood_of(tab, 1) == ["A", "61.7 g (60.9–62.5)", "2.85 mm (2.78–2.93)"]
+}
+
+test "all of an instrument's used billets are named, but not for a later one of the same name" {
+  tab = helpers.open_with_years()
+  use(tab, "C")
+  use(tab, "A")
+  expect wood_of(tab, 1) == ["None", "Used A", "Used C"]
+  delete_in(tab, "Anna")
+  helpers.add_instrument(tab, "Anna")
+  expect names(tab) == ["Ben", "Anna"] and wood_of(tab, 2) == ["None"]
+}
