@@ -14,9 +14,9 @@ fn Drawn.covers(self, other: Drawn) -> Bool {
 }
 
 fn check_readable(points: [Spot], favorite: Spot, name_width: F64) {
-  found = arrange(points, favorite, name_width)
-  expect found.numbers.size == points.size and found.name.x == favorite.x
   for across in [220.0, 300.0, 1000.0] {
+    found = arrange(points, favorite, name_width, across)
+    expect found.numbers.size == points.size and found.name.x == favorite.x
     name = drawn(found.name, across, name_width, 20.0, slide: favorite.x)
     numbers = found.numbers.map(it => drawn(it, across, 22.0, 22.0))
     for at, number in numbers {
@@ -56,11 +56,12 @@ test "nor when points fill the name's column" {
 
 test "a number that has room stays on its point, and the name is beside its ring" {
   points: List<Spot> = [Spot { x: 20.0, y: 20.0 }, Spot { x: 80.0, y: 80.0 }]
-  found = arrange(points, Spot { x: 50.0, y: 50.0 }, 112.0)
-  expect found.numbers == points and 8.0 < found.name.y - 50.0 < 11.0
+  found = arrange(points, Spot { x: 50.0, y: 50.0 }, 112.0, 300.0)
+  expect found.numbers == points and 8.0 < (found.name.y - 50.0).abs() < 11.0
 }
 
 test "the name makes way for a point" {
-  found = arrange([Spot { x: 50.0, y: 59.0 }], Spot { x: 50.0, y: 50.0 }, 112.0)
-  expect 8.0 < 50.0 - found.name.y < 11.0
+  side = each(1.0, -1.0)
+  found = arrange([Spot { x: 50.0, y: 50.0 + 9.0 * side }], Spot { x: 50.0, y: 50.0 }, 112.0, 300.0)
+  expect 8.0 < (50.0 - found.name.y) * side < 11.0
 }

@@ -1,6 +1,6 @@
 .map { display: grid; font-size: 0.78rem; color: var(--muted-foreground) }
 .title.last { text-align: end }
-.field { position: relative; isolation: isolate; height: 20rem; margin: 0.75rem 0.75rem 1.6rem 2rem }
+.field { position: relative; isolation: isolate; height: max(20rem, 320px); margin: 0.75rem 0.75rem 1.6rem 2rem }
 .field > * { position: absolute }
 svg { inset: 0; width: 100%; height: 100%; overflow: hidden }
 line, polyline, rect { fill: none; vector-effect: non-scaling-stroke }
@@ -18,8 +18,9 @@ line, polyline, rect { fill: none; vector-effect: non-scaling-stroke }
 .top { top: 0.4rem; left: 0.6rem }
 .bottom { right: 0.6rem; bottom: 0.4rem }
 
+/* drawing/labels.stet goes by the sizes from here on, and by the field's height. */
 .point {
-  z-index: 1;
+  z-index: 3;
   display: grid;
   place-items: center;
   width: 22px;
@@ -37,6 +38,12 @@ line, polyline, rect { fill: none; vector-effect: non-scaling-stroke }
 .point:hover { background: var(--primary-text) }
 .point.minor { z-index: 0; width: 9px; height: 9px; opacity: 0.45 }
 
+/* A number that's off its point is hollow, so that it isn't taken for the point. */
+.point.moved { border: 1px solid var(--foreground); background: var(--card); color: var(--foreground) }
+.point.moved:hover { border-color: var(--primary-text); color: var(--primary-text) }
+.leader { z-index: 1; stroke: var(--foreground); pointer-events: none }
+.dot { z-index: 2; width: 7px; height: 7px; translate: -50% 50%; border-radius: 50%; background: var(--foreground); box-shadow: 0 0 0 1px var(--card); cursor: pointer }
+
 /* The favorite is a ring, so that it still shows when a finalist lies on top of it. */
 .star { width: 32px; height: 32px; translate: -50% 50%; border: 2.5px solid var(--primary-text); border-radius: 50%; pointer-events: none }
-.star b { position: absolute; right: 75%; bottom: 100%; max-width: 7rem; overflow: hidden; text-overflow: ellipsis; white-space: nowrap; font-size: 0.85rem; color: var(--primary-text) }
+.star-name { z-index: 3; padding-inline: 4px; border-radius: 4px; overflow: hidden; text-overflow: ellipsis; white-space: nowrap; font-size: 0.85rem; line-height: 20px; color: var(--primary-text); background: color-mix(in srgb, var(--card) 80%, transparent); pointer-events: none }

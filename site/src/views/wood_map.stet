@@ -1,12 +1,26 @@
 // The finalists by density and stiffness, around the favorite's wood.
 import ../bench
 import ../drawing/axis { Axis }
+import ../drawing/labels { Spot }
 import ../rules/ranking { Finalist }
 import ../rules/wood { Estimate, Wood }
 import ./billet_sheet { open_billet }
 
 // Later finalists are plain dots, so that a large stock can still be read.
 pub const most_labeled = 12
+
+// The map is no narrower than this. Its share of the window is least just after the controls move
+// to its side. Measuring it would keep every page test out of the simulated browser.
+fn least_width() -> F64 { 0.45 * F64(Window.size().0) }
+
+var map_width = least_width()
+
+task follow_the_window {
+  loop {
+    await Window.wait_for(["resize"])
+    @map_width = least_width()
+  }
+}
 
 pub view WoodMap(finalists: List<Finalist>, favorite: Wood) {
   live estimates = finalists.map(it => it.estimate) + [bench.offcut].filter_map(it => it)
@@ -18,6 +32,11 @@ pub view WoodMap(finalists: List<Finalist>, favorite: Wood) {
     @estimates.flat_map(it => [it.stiffness.low, it.stiffness.high]) + [favorite.stiffness],
     8,
   )
+  live points = finalists.map(it => spot_of(it.estimate.wood(), @across, @up))
+  live ring = spot_of(favorite, @across, @up)
+  live name_width = labels.width_for(bench.favorite_name)
+  live placed =
+    labels.arrange(@points[..min(@points.size, most_labeled)], @ring, @name_width, @map_width)
 
   <div class="map">
     <span class="title">"Stiffness, GPa"</span>
@@ -55,18 +74,31 @@ pub view WoodMap(finalists: List<Finalist>, favorite: Wood) {
       <span class="side top">"Lighter tops"</span>
       <span class="side bottom">"Heavier tops"</span>
       for at, finalist in finalists key finalist.billet.name {
-        <Point place={at + 1} finalist={finalist} across={@across} up={@up}/>
+        <Point
+          place={at + 1}
+          finalist={finalist}
+          spot={@points[at]}
+          label_spot={@placed.numbers.get(at) else @points[at]}
+        />
       }
-      <span
-        class="star"
-        style.left="{@across.percent(favorite.density)}%"
-        style.bottom="{@up.percent(favorite.stiffness)}%"
+      <span class="star" style.left="{@ring.x}%" style.bottom="{@ring.y}%"></span>
+      <Leader from={labels.ring_edge(@ring, @placed.name)} to={@placed.name}/>
+      <b
+        class="star-name"
+        style.left="{@placed.name.x}%"
+        style.bottom="{@placed.name.y}%"
+        style.translate="{-@placed.name.x}% 50%"
+        style.max-width="{@name_width}px"
       >
-        <b>{bench.favorite_name}</b>
-      </span>
+        {bench.favorite_name}
+      </b>
     </div>
     <span class="title last">"Density, kg/m³"</span>
   </div>
+}
+
+fn spot_of(wood: Wood, across: Axis, up: Axis) -> Spot {
+  Spot { x: across.percent(wood.density), y: up.percent(wood.stiffness) }
 }
 
 // Two woods make tops of the same weight when stiffness goes with the cube of density.
@@ -123,20 +155,40 @@ view Cross(estimate: Estimate, across: Axis, up: Axis) {
   />
 }
 
-view Point(place: Int, finalist: Finalist, across: Axis, up: Axis) {
+// A number that has no room on its point leaves a dot there.
+view Point(place: Int, finalist: Finalist, spot: Spot, label_spot: Spot) {
   own = finalist.estimate.wood()
   label = "{finalist.billet.name}: {own.density.to_fixed(0)} kg/m³, {own.stiffness.to_fixed(1)} GPa"
+
+  if label_spot != spot {
+    <Leader from={spot} to={label_spot}/>
+    <span
+      class="dot"
+      role="presentation"
+      data-tip={label}
+      style.left="{spot.x}%"
+      style.bottom="{spot.y}%"
+      on.click={open_billet(finalist.billet.name)}
+    ></span>
+  }
 
   <button
     class="plain point"
     class.minor={place > most_labeled}
+    class.moved={label_spot != spot}
     tabindex="-1"
     aria-label={label}
     data-tip={label}
-    style.left="{across.percent(own.density)}%"
-    style.bottom="{up.percent(own.stiffness)}%"
+    style.left="{label_spot.x}%"
+    style.bottom="{label_spot.y}%"
     on.click={open_billet(finalist.billet.name)}
   >
     if place <= most_labeled { "{place}" }
   </button>
+}
+
+view Leader(from: Spot, to: Spot) {
+  <svg class="leader" viewBox="0 0 100 100" preserveAspectRatio="none" aria-hidden="true">
+    <line x1={from.x} y1={100.0 - from.y} x2={to.x} y2={100.0 - to.y}/>
+  </svg>
 }

@@ -1,5 +1,7 @@
 import test_tabs { BrowserTab, css, open_tab }
-import ./helpers { add_like_offcut, fill, import_like_offcut, open_with_offcut }
+import ./helpers {
+  add_like_offcut, fill, import_like_offcut, open_with_import, open_with_offcut, sheet_of,
+}
 
 with test_tabs
 
@@ -91,4 +93,82 @@ test "an absurd favorite is drawn without a panic" {
   tab.click("Save")
   expect not tab.screen().contains("NaN")
   expect tab.count(css(".map .own .span")) == 1 and tab.count(css(".map [points*=NaN]")) == 0
+}
+
+// Billets like A, with strips of 8.20 g, 8.22 g and so on.
+fn open_with_twelve() -> BrowserTab {
+  tab = open_with_import(
+    sheet_of(List.filled_by(12, i => ("No. {i + 1}", "2012", (8.2 + F64(i) * 0.02).to_fixed(2))))
+  )
+  tab.click("Shortlist")
+  tab
+}
+
+fn open_with_eighty() -> BrowserTab {
+  tab = open_with_offcut()
+  import_like_offcut(
+    tab,
+    List.filled_by(
+      80,
+      i => "2.95,{(8.3 + F64(i * 37 % 80) * 0.02).to_fixed(2)},{175 + i * 11 % 23}",
+    ),
+  )
+  tab
+}
+
+test "each of the twelve numbers and the favorite's name can be read, on any screen" {
+  set_time_limit(120s)
+  tab = if each(true, false) { open_with_twelve() } else { open_with_eighty() }
+
+  // The map is narrow on a phone, and again at 896, where the controls move to its side.
+  for width in [1280, 896, 390, 320] {
+    tab.resize(width, 800)
+    boxes = [tab.bounding_box(css(".star-name"))]
+      + List.filled_by(12, i => tab.bounding_box(css(".point", text: "{i + 1}")))
+    for at, box in boxes {
+      expect 0.0 <= box.x and box.x + box.width <= F64(width)
+      for other in boxes[..at] {
+        expect box.x >= other.x + other.width
+          or other.x >= box.x + box.width
+          or box.y >= other.y + other.height
+          or other.y >= box.y + box.height
+      }
+    }
+
+    expect not tab.overflows_horizontally(css(".star-name"))
+  }
+}
+
+fn middle_of(tab: BrowserTab, target: Str) -> (F64, F64) {
+  (field, mark) = (tab.bounding_box(css(".map .field")), tab.bounding_box(target))
+  (
+    100.0 * (mark.x + mark.width / 2.0 - field.x) / field.width,
+    100.0 * (mark.y + mark.height / 2.0 - field.y) / field.height,
+  )
+}
+
+fn is_at(tab: BrowserTab, line: Str, end: Int, place: (F64, F64)) -> Bool {
+  ends = numbers(tab, line, ["x{end}", "y{end}"]).filter_map(it => it.to_float())
+  (ends[0] - place.0).abs() < 0.1 and (ends[1] - place.1).abs() < 0.1
+}
+
+test "a number that's moved has a line to a dot at its wood's true place" {
+  set_time_limit(120s)
+  tab = open_with_twelve()
+  tab.resize(390, 800)
+  expect tab.texts(css(".map .x")).join(" ") == "350 355 360 365 370 375 380 385"
+  expect tab.texts(css(".map .y")).join(" ") == "10.5 11.0 11.5 12.0 12.5 13.0"
+  for i in 0..12 {
+    // A strip is 22.5 cm³, and one of 8.2 g is 11.56 GPa.
+    weight = 8.2 + F64(i) * 0.02
+    place = ((weight / 0.0225 - 350.0) / 0.35, (13.0 - 11.56 * weight / 8.2) / 0.025)
+    dot = middle_of(tab, css(".dot[data-tip^='No. {i + 1}:']"))
+    expect (dot.0 - place.0).abs() < 0.2 and (dot.1 - place.1).abs() < 0.2
+    line = ".leader:has(+ .dot[data-tip^='No. {i + 1}:']) line"
+    expect is_at(tab, line, 1, dot)
+      and is_at(tab, line, 2, middle_of(tab, css(".point", text: "{i + 1}")))
+  }
+
+  tab.click(each(css(".point", text: "7"), css(".dot[data-tip^='No. 7:']")))
+  expect tab.texts(css("dialog h2")) == ["No. 7"]
 }
