@@ -50,6 +50,13 @@ pub fn assess(
   claim (result.standing() == :listed)
     == (hold is none and qualifies(billet, request, target, today))
 
+  // Nobody is handed green wood, whichever day of its year it was really cut on.
+  claim every day: Date {
+    if result.standing() == :listed and billet.cut_on is some(cut) and cut.allows(day) {
+      seasoning.has_had_anniversary(day, request.years, today)
+    }
+  }
+
   // A hold comes ahead of any other reason.
   claim if hold is some(held) { result.reasons.first() == Reason.held(held) }
 
@@ -141,6 +148,14 @@ pub spec fn is_suitable(billet: Billet, request: Request, today: Date) -> Bool {
     and fit.can_be_carved(blank, request.outline, request.trim)
     and billet.cut_on is some(cut)
     and seasoning.has_had_anniversary(cut.last_day(), request.years, today)
+}
+
+// That's at least 365 days for each year, from any day on which it may have been cut.
+pub proof fn has_had_its_days(billet: Billet, request: Request, today: Date, day: Date) {
+  require is_suitable(billet, request, today)
+  require billet.cut_on is some(cut) and cut.allows(day)
+  claim seasoning.is_seasoned(day, request.years, today)
+  claim time.days_between(day, today) >= 365 * request.years
 }
 
 // A suitable billet that's free is listed unless there's no favorite, or its strip is too small for

@@ -29,6 +29,12 @@ pub Cut is FromText {
   }
 }
 
+// A year comes back as that year alone, and a date that was saved as a plain Date as that date.
+pub proof fn reads_back(year: Year, day: Date) {
+  claim "{Cut.in_year(year)}" == "{year}" and Cut.read("{year}") == Cut.in_year(year)
+  claim "{Cut.on_day(day)}" == "{day}" and Cut.read("{day}") == Cut.on_day(day)
+}
+
 pub fn Cut.year(self) -> Int {
   match self {
     :on_day(day) => day.year
@@ -75,6 +81,22 @@ pub fn written(cut: Cut?) -> Text { cut.map(it => "{it}") else "" }
 
 // A blank stays blank, and part of a date is never completed.
 pub fn read_optional(typed: Str) -> Cut? {
+  // What's kept is written just as it was typed, so a year never gains a day, nor a date loses one.
+  claim if succeeds { written(result) == unicode.trim(typed) }
+  claim if succeeds { (result is none) == unicode.trim(typed).is_empty() }
+  claim if succeeds and result is some(cut) { cut.year() >= earliest_year }
+
+  // Every year and every date that's allowed is accepted, as what it is.
+  claim every year: Year {
+    if unicode.trim(typed) == "{year}" { succeeds and result == Cut.in_year(year) }
+  }
+
+  claim every day: Date {
+    if unicode.trim(typed) == "{day}" and day.year >= earliest_year {
+      succeeds and result == Cut.on_day(day)
+    }
+  }
+
   text = unicode.trim(typed)
   if text.is_empty() { return none }
   cut = Cut.read(text) else fail BadDate {}

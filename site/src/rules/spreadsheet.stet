@@ -105,6 +105,8 @@ fn read_billet(rows: csv.Reader) -> Billet {
     Cut.read(cell(rows, "cut_on")) == cut and cut.year() >= earliest_year
   }
 
+  claim if succeeds { cutting.written(result.cut_on) == cell(rows, "cut_on") }
+
   name = cell(rows, "name")
   if name.is_empty() { fail bad_cell(rows, "name", "Every billet needs a name.") }
   form = Form.from_name(cell(rows, "form").lower_ascii())
