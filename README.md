@@ -5,10 +5,11 @@ stiffness of a favorite instrument's top. It has no server, and keeps its data i
 written in Stet, whose pages are experimental, and it has only been tried in Chromium.
 
 It opens on a made-up stock. For real wood, choose **My stock**, describe the favorite, and add each
-billet's size, its cutting date, and the size, weight and ringing pitch of a test strip. **Stock**
-also imports and exports CSV, and has the backup. Choose the instrument and set its outline and
-seasoning at the side. Click a billet to see the top drawn on it, and to set it aside. **Instruments**
-shows each one with its billet. **How it works** has the formulas, and what they leave out.
+billet's size, its cutting date or year, and the size, weight and ringing pitch of a test strip.
+**Stock** also imports and exports CSV, and has the backup. Choose the instrument and set its outline
+and seasoning at the side. Click a billet to see the top drawn on it, and to set it aside.
+**Instruments** shows each one with its billets. **How it works** has the formulas, and what they leave
+out.
 
     stet run --watch                  # serves it at http://127.0.0.1:8080
     stet prove --thorough
@@ -21,6 +22,7 @@ shows each one with its billet. **How it works** has the formulas, and what they
   CSV's cut_on column. Anything else is refused, as is anything before 1500. A year stays a year.
 - **A year alone seasons from its December 31,** so that the wood has had its full time whichever day it
   was cut on. The ticket didn't say. So wood of this year isn't listed until then, even at 0 years.
+- The form's field is plain text, with no calendar, since the browser's date field can't hold a year alone.
 - The Stock table sorts a year ahead of that year's full dates.
 
 ## Instruments, their billets, and backups
@@ -47,6 +49,8 @@ shows each one with its billet. **How it works** has the formulas, and what they
   leaves it whole and breaks no rule, such as a changed digit, is restored as it stands.
 - **Reload any tab that was opened before there were instruments.** It can't read the new save, and its
   next change would replace that with a workshop of one instrument. The newer text is kept, as below.
+- **Reload any tab that was opened before a year alone was allowed,** too. It can't read a save or a backup
+  that has one, and its next change would replace that save in the same way.
 - **A browser that's killed can lose its last minute of saves.**
 - **A tab whose save failed can't save again once another tab has saved.** It says to back up and export,
   reload, and then restore or import. Until then, what it has set aside is known to that tab alone.
@@ -68,7 +72,13 @@ range's ends are in order is checked at run time.
 - **A billet is listed only if the top fits after trimming.** That's proved for the length, the width,
   and the arch at every place across a tapered billet, for the arch's shape given below.
 - **It's listed only if it has seasoned for the full time.** It's proved that the anniversary has
-  come, and that it has had at least 365 days for each year. Finding today's date is only tested.
+  come, and that it has had at least 365 days for each year. For a year alone, both are proved of every
+  day in that year. Finding today's date is only tested.
+- **A year alone comes back as that year alone.** It's proved that the reader which the form and the import
+  share accepts every year and full date from 1500 on, refuses anything else but a blank, and keeps what
+  it would write back just as it was typed. It's proved that a backup keeps it, as below, and that the text
+  of a date from before there were years alone reads as that same date. The trip through the form's field,
+  a reload and an exported file is only tested, as are opening older saves and backups, and the sorting.
 - **Nothing missing is filled in.** It's proved that a listed billet has all nine measurements and a
   date, that a blank field or CSV cell is never read as a number, and that the favorite gives nothing
   to match until all of its figures are in, or while a reading on its offcut is no larger than its
@@ -122,7 +132,8 @@ range's ends are in order is checked at run time.
   reset only after a yes. That the question names the right billet is only tested.
 - **It's never listed for another instrument,** and a used one is listed for none. That's proved of the
   shortlist, from which the rivals, the matches and the nearest are taken. It's also proved that only a
-  billet that qualifies can be set aside. The marks, the warning and the overview are only tested.
+  billet that qualifies can be set aside, and that the billets found as used for an instrument are just
+  those that went into it. The marks, the warning and the overview are only tested.
 - **A restore gives back exactly what was backed up.** It's proved that a backup is accepted and reads
   back as the very same workshop, if it has nothing that the forms and the import refuse, such as a
   date before 1500. That they let nothing of the kind in is only tested, as are the download, the
@@ -159,7 +170,9 @@ two tabs at once. They press the button that plays a pitch, but nothing checks t
   would get as a billet. The map then boxes each cross, since a match's bars can miss hers though their
   ranges overlap. Past the first twelve finalists, only a match keeps its bars.
 - On the map, the first twelve numbers and the favorite's name never cover one another. A number that has
-  no room on its point stands nearby, with a line to a dot at the true place.
+  no room on its point stands nearby, hollow, with a line to a dot at the true place. They may cover a
+  later finalist's dot, and a name of more than about 25 letters is cut short. That's all only tested, in
+  windows from 320 pixels wide.
 - Each match is marked on its row and its sheet. A billet that isn't listed is never one.
 - The arch needs its full height over the middle quarter of the top's width, and a straight slope from
   there to the rim. A fuller arch needs a greater height entered.
@@ -193,5 +206,6 @@ aren't in extra/data_table, because they're a plot on one axis whose order mustn
 table's grid is left out because a billet is checked as a whole in its form, extra/zoomable because the
 drawings have no fine detail, and extra/undo because a toast's Undo is enough for a removal. The
 instrument is chosen with a plain select, since its options are only names and few, so it needs neither
-widgets/menus nor a combobox. The storage's own notice of a failed save is replaced, since it can be
+widgets/menus nor a combobox. The map's numbers aren't placed by widgets/floating, which keeps one popup in
+the window, and not a dozen labels off one another. The storage's own notice of a failed save is replaced, since it can be
 dismissed and has no way to try again.
