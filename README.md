@@ -64,92 +64,104 @@ out.
 
 ## The rules, and what's proved
 
-The claims are in site/src/rules, but for those in app.stet on asking first. They're about those
-functions, and not about what's drawn, or about which values the page passes to them. They also say
-nothing of a call that panics. That no readings make an estimate panic is only tested, and that a
-range's ends are in order is checked at run time.
+The proofs are about the functions in site/src/rules, but for those in app.stet on asking first. Three
+gaps apply to every rule:
+
+- What's drawn, and all wording, is only tested.
+- So is handing those functions the right values, such as today's date, the open instrument's settings,
+  and the version of a billet that she saw.
+- A proof says nothing of a call that panics. That no readings make an estimate panic is only tested, and
+  that a range's ends are in order is checked at run time.
+
+### The shortlist
 
 - **A billet is listed only if the top fits after trimming.** That's proved for the length, the width,
   and the arch at every place across a tapered billet, for the arch's shape given below.
 - **It's listed only if it has seasoned for the full time.** It's proved that the anniversary has
-  come, and that it has had at least 365 days for each year. For a year alone, both are proved of every
-  day in that year. Finding today's date is only tested.
-- **A year alone comes back as that year alone.** It's proved that the reader which the form and the import
-  share accepts every year and full date from 1500 on, refuses anything else but a blank, and keeps what
-  it would write back just as it was typed. It's proved that a backup keeps it, as below, and that the text
-  of a date from before there were years alone reads as that same date. The trip through the form's field,
-  a reload and an exported file is only tested, as are opening older saves and backups, and the sorting.
-- **Nothing missing is filled in.** It's proved that a listed billet has all nine measurements and a
-  date, that a blank field or CSV cell is never read as a number, and that the favorite gives nothing
-  to match until all of its figures are in, or while a reading on its offcut is no larger than its
-  tool's error. It's proved that the readings named for that are just those. Keeping the made-up
-  workshop apart from your own is only tested.
-- **The number that's typed is the number that's used.** It's proved that both forms accept every valid
-  number and keep it exactly, that an unreadable entry under either of the favorite's sources stops its
-  save, that a CSV row keeps the number in each measurement's cell, and that the fit, the estimate and
-  the favorite are made from those numbers. Showing the field at fault, splitting a file into cells,
-  spotting a comma or a point that could mean thousands, and writing a number back to a form or a file
-  are only tested.
-- **A range holds the true figure.** That's proved of density, stiffness, thickness and weight, for any
-  errors in the billet's strip that are within the tools' limits, and after the range is rounded
-  outward. For the thickness it's proved with any such errors in the favorite's strip as well. A weight
-  range takes her strip as read, and the percentage by which that could move it is only tested.
-  "True" means what the page's formulas give for the strips' real sizes, and the formulas are only
-  tested, against worked examples.
-  The proof takes the library's cube root on trust, which is tested. It covers strips that, errors and
-  all, are within 10–2000 × 1–200 × 0.1–100 mm, 0.1–1000 g and 10–10,000 Hz, and a favorite within
-  limits as generous (true_figures.stet). Beyond those it's proved only for errors in the billet's strip
-  that are all at their limits, against each end of her stiffness range, and tested for the rest. That a
-  range is no wider than it need be is only tested.
-- **Overlapping ranges are too close to call.** It's proved that the names given as a finalist's rivals
-  are exactly those whose weight ranges overlap or touch its own, and that the order of any other pair
-  holds wherever in their ranges the real weights lie. It's also proved that allowing for the favorite's
-  strip changes no weight, density or stiffness range. The page names the first few and counts the rest.
-- **A billet is a match just when some one wood is allowed by both strips,** each with its own set of
-  errors. Against typed figures, one set of errors on the billet's strip has to give both. It's proved
-  that two strips of the same wood, each read within the tools' errors, are always a match, on the same
-  terms as the ranges above. It's proved that the names to mark are exactly the matches, and that "None
-  is a match" is said only if no finalist passes the check for one. That nothing else passes the check,
-  that a billet of her typed figures does, and which billet is nearest, are only tested.
-- **No plot rules out a match.** Its density, stiffness and weight ranges overlap those of her strip,
-  or hold her figures if they were typed. That's checked on every call, as part of being a match.
+  come, and that it has had at least 365 days for each year. For a year alone, both hold whichever day
+  of that year it was cut on.
 - **The list is complete and in order.** It's proved that the lightest estimate comes first, and that
-  each billet is either listed or left out, once. It's also proved that one which meets the rules is
-  listed just when it's free or is this instrument's, there's a favorite, and each of its strip's
-  readings is larger than its tool's error.
+  each billet is either listed or left out, once. It's proved that one which fits, has seasoned and is
+  fully measured is left out only if it's spoken for or used, there's no favorite to match, or a reading
+  on its strip is no larger than its tool's error.
 - **The reason for leaving a billet out is true.** It's proved that there's always a reason, that each
-  one is true, with its figures and its date, that so is the heading that it's under, and that every
-  missing measurement is named. Being spoken for or used is proved to come first. That every other fault
-  is named too, the instrument that's named, and the wording, are only tested.
-- **No billet is set aside for two instruments, and no instrument has two.** That's proved of every
-  workshop that the page can hold, whether it comes from a step, a save or a backup. So is that there's
-  an instrument, that their names differ, and that a tie's billet is in the stock. That a name isn't
-  blank is checked whenever one is made or read.
-- **A billet stays set aside or used until she agrees otherwise.** It's proved that a tie follows a
-  rename, outlasts an edit and an import, and stops a removal. It's proved that putting back, choosing
-  another and deleting an instrument each free only the billet that the step names, and that used billets
-  keep a deleted instrument's last name. It's proved that the page takes those steps, a restore and a
-  reset only after a yes. That the question names the right billet is only tested.
+  reason and its heading are true, figures and dates included, and that every missing measurement is
+  named. It's proved that being spoken for or used comes first. Which of those two it's called, and for
+  which instrument, is only tested, as is that every other fault is named too.
+- **A range holds the true figure,** which is what the page's formulas give for the strip's real sizes,
+  weight and pitch. That's proved of density, stiffness, thickness and weight, for any errors on the
+  billet's strip that are within the tools' limits. For the thickness, the favorite's strip may be off too.
+  - A weight range takes the favorite's strip as read. The percentage by which that strip could move it
+    is only tested.
+  - The formulas are only tested, against worked examples. So are the library's cube root, which the
+    proof trusts, and that a range is no wider than it need be.
+  - The proof covers strips that, errors and all, are within 10–2000 × 1–200 × 0.1–100 mm, 0.1–1000 g and
+    10–10,000 Hz, and a favorite within limits as generous (true_figures.stet). Beyond those, it's proved
+    only for readings that are all off by their tools' full errors.
+- **Overlapping ranges are too close to call.** It's proved that a finalist is too close to call with
+  exactly those whose weight ranges overlap or touch its own, and that any other pair keeps its order
+  wherever in their ranges the real weights lie. It's proved that allowing for the favorite's strip
+  changes no billet's weight, density or stiffness range. The page names the first few and counts the rest.
+- **A billet is a match just when its strip and the favorite's could be of the same wood,** given the
+  tools' errors on each. Against typed figures, one set of errors on its strip has to give both figures.
+  It's proved that two strips of the same wood are always a match, within the limits above. It's proved
+  that the billets to mark are exactly the matches, and that "None is a match" comes only when there's
+  none. That no other wood is called a match is only tested, as are matching typed figures and finding
+  the nearest billet.
+- **No plot rules out a match.** Its density, stiffness and weight ranges overlap those of the favorite's
+  strip, or hold the favorite's figures if they were typed. That's checked on every call.
+
+### What she enters
+
+- **Nothing missing is filled in.** It's proved that a listed billet has all nine measurements and a
+  date, and that a blank field or CSV cell is never read as a number. It's proved that there's nothing to
+  match until all of the favorite's figures are in, and each reading on its offcut is larger than its
+  tool's error. Keeping the made-up workshop apart from her own is only tested.
+- **The number that's typed is the number that's used.** It's proved that the billet's and the favorite's
+  forms accept every valid number and keep it exactly, and that any unreadable entry stops the favorite's
+  save, even in a field that's hidden. It's proved that an imported row keeps the number in each cell, and
+  that the fit and the estimate are made from those numbers. Splitting a file into cells, knowing its
+  columns, accepting a good file, spotting a comma or a point that could mean thousands, and writing a
+  number back to a form or a file are only tested.
+- **A year alone comes back as that year alone.** It's proved that every year and full date from 1500 on
+  is accepted and kept as it was typed, and that anything else but a blank is refused. It's proved that a
+  backup keeps a year, as below, and that a date that was saved before years were allowed reads as the same
+  date. The trip through the form's field, a reload and an exported file is only tested, as is the sorting.
+
+### Instruments and their billets
+
+- **No billet is set aside for two instruments, and no instrument has two.** It's proved that no step
+  breaks that, and a save or a backup that does is refused. The same goes for having at least one
+  instrument, for their names differing, and for a billet that's set aside or used being in the stock.
+  That a name isn't blank is checked whenever one is made or read.
+- **A billet stays set aside or used until she agrees otherwise.** It's proved that it stays so through a
+  rename, an edit and an import, and can't be removed. It's proved that putting back, choosing another and
+  deleting an instrument each free only the one billet, and that used billets keep a deleted instrument's
+  last name. It's proved that the page takes those steps, a restore and a reset only after a yes. That the
+  question names the right billet is only tested.
 - **It's never listed for another instrument,** and a used one is listed for none. That's proved of the
-  shortlist, from which the rivals, the matches and the nearest are taken. It's also proved that only a
-  billet that qualifies can be set aside, and that the billets found as used for an instrument are just
-  those that went into it. The marks, the warning and the overview are only tested.
-- **A restore gives back exactly what was backed up.** It's proved that a backup is accepted and reads
-  back as the very same workshop, if it has nothing that the forms and the import refuse, such as a
-  date before 1500. That they let nothing of the kind in is only tested, as are the download, the
-  refusal of a damaged file, and opening a workshop from before there were instruments.
+  shortlist, from which the close calls, the matches and the nearest are taken. It's also proved that only
+  a billet that qualifies can be set aside, and that the billets found as used for an instrument are just
+  those that went into it.
 - **Changing one instrument leaves the others alone.** That's proved of their names, favorites, outlines
-  and seasoning. What a new one starts with is only tested, but for the strip that it takes from a billet.
+  and seasoning. What a new one starts with, including a used billet's strip, is only tested.
+
+### Keeping her work
+
+- **A restore gives back exactly what was backed up.** That's proved of any workshop that passes the
+  restore's own check for bad entries, such as a date before 1500. That every workshop made on the page
+  passes that check is only tested, as are the download, refusing a damaged file, and opening older saves
+  and backups.
 - **Saving, removing or importing billets never loses or changes another.** That's proved of the stock,
   as is that an import replaces only the billets that it was allowed to. It's proved that they leave the
-  instruments and the settings alone. That the page asks first is only tested.
-- **A form or an import doesn't erase another tab's work unasked.** It's proved that a billet or the
-  favorite is replaced only if it's still the version that the save names. That the page names the one
-  that the maker saw, and asks before it saves over a newer one, is only tested. A browser has no lock
-  on its storage, so one of two saves within a few milliseconds can still be lost.
-- **Nor does any other step.** It's proved that a refused step changes nothing, and that setting aside,
-  marking as used, putting back, renaming, deleting and restoring go through only if the billet, tie,
-  name, instrument or workshop is still as the step says. That it says what she saw is only tested.
+  instruments and the settings alone. That an import asks first is only tested.
+- **One tab doesn't erase another's work unasked.** It's proved that a form or an import replaces a billet
+  or the favorite only if that's still as she saw it. The same is proved of what's changed by setting
+  aside, marking as used, putting back, renaming or deleting an instrument, and restoring. It's proved
+  that a refused step changes nothing. Asking before a form saves over a newer version is only tested.
+  - **Removing a billet makes no such check,** so it can lose an edit that this tab hasn't yet heard of
+    (REVIEWS.md). Nor does changing a setting, or resetting the made-up stock.
+  - A browser has no lock on its storage, so one of two saves within a few milliseconds can be lost.
 - **A form asks before its entries are thrown away,** at Cancel, Escape, a reload or a closed tab. That's
   only tested, with a reload standing in for the closed tab.
 - **Nothing is called saved unless the browser stored it.** If its storage is full, the change stays on
