@@ -67,3 +67,61 @@ README.md names the first six. I saw each of them.
 
 README.md's two warnings about tabs of an earlier build are worse than what I saw. Once the new build had
 saved, neither old tab replaced the save. Each said that it couldn't read it and couldn't save.
+
+## 2027-01-09, a second review, of 877c77e
+
+The code is as it was for the review above, and I looked where that one didn't. I found no wrong ranking,
+fit, seasoning or figure. One warning can go unseen, and the weight plot has two more faults.
+
+I tried the built site in Chromium:
+- 14 random stocks of 80 billets, against a model that I wrote apart from the code. The lists agreed, as
+  did the order, weights, thicknesses and ranges of 378 finalists and which 134 were matches. No close
+  call went unmarked, and the map's numbers stayed apart from 320 to 2560 pixels;
+- double clicks, Escape pressed over and over in a form, and Undo while another sheet is open;
+- a half-typed setting that meets a preset, the other stock, a reload, and another tab's change or deletion;
+- wrong units, a CSV that's cut short or joined to another, ditto marks, and line breaks in a cell;
+- the Stock table's search and sorting, and importing twice and restoring 2,000 billets;
+- printing, dark mode, high contrast, five other languages, and a browser that blocks storage.
+
+### Bugs, worst first
+
+1. **On a phone or on paper, a favorite that isn't like spruce gives its answers without the warning.**
+   - Input: at 390 pixels, import A, B and C, and press "Describe the favorite". Give Anna's figures, but
+     with a stiffness of 1.77, which is her 12.2 GPa in millions of psi. Save.
+   - Right: "These figures aren't like spruce" shows with the answers, as it does from 896 pixels up.
+     README.md says that such figures are ranked with a warning, and every thickness depends on them.
+   - Seen: "A would weigh about 32.4 g at 1.50 mm thick", where her real figures give 2.85 mm. The form,
+     the shortlist, A's sheet and the overview have no warning, and A can be set aside. It shows only if
+     she unfolds the controls. A density of 0.385 goes the same way. A shortlist that's printed from a
+     desktop leaves the warning out too, though it's on the screen.
+2. **In a high-contrast theme, the weight plot has no uncertainty bars.**
+   - Input: the made-up stock, with `forced-colors: active`, light or dark. That's what Windows' contrast
+     themes set, and I emulated it in Chromium.
+   - Right: each finalist has its bar. SPEC.md asks for a plot of the finalists with their uncertainty.
+   - Seen: nine bare dots, under "A bar covers the measuring error." The ranges in figures are still there.
+3. **The weight plot's scale runs together on paper, and in some windows.**
+   - Input: print the ticket's case 8 on letter paper, upright.
+   - Right: 60.5, 61.0 and the rest can be told apart, since the bars are read against them.
+   - Seen: "60.561.061.562.062.563.063.564.0". The numbers also touch in windows of 744 and 1120 pixels.
+
+### For the owner to decide
+
+I saw each of these, and README.md names none of them.
+
+- **Ditto marks in a hand-typed CSV lose a billet, and give its readings to another.** Rows E and F each
+  have a bare `"` as their origin, and strips of 9.6 and 7.9 g. Nothing is asked, F isn't imported, and E
+  heads Anna's list at 60.2 g, on F's strip. E's own row ends up in its origin. By CSV's rules that's one
+  quoted cell, so I don't count it as a bug.
+- **Made-up billets can get into My stock unasked.** The page opens on the made-up stock, and says that an
+  export shows the columns to use. That export, with a row of her own added, put all 15 invented billets
+  in My stock, where nothing marks them.
+- **The overview and the Stock table don't warn of a billet that's unlike spruce.** A billet like A, but with its
+  pitch an octave high at 386 Hz, shows on the overview as a plain 38.9 g and 1.80 mm once it's set aside.
+- **Nothing questions the favorite's width or thickness.** A width of 20.8 for 208 makes A 616.8 g, and a
+  thickness of 28 for 2.8 makes it 28.50 mm, in a top whose arch is 15.5 mm. Neither has a warning.
+- **One heavy finalist shrinks the other bars to less than their dots.** Add a billet of 81.3 g to case 1.
+  At 768 and 1152 pixels, the bars of A, B and C are under 14 pixels long, which is the dot with its rim.
+- **A long name pushes the favorite's weight off its label on the weight plot.** At 1280 pixels it reads
+  "Guarneri del Gesù Lord Wilto…", with no "64.0 g".
+- **"Nothing was imported" stays after the mended file has gone in,** until she closes it. It outlasts the
+  message that says that the import worked.
