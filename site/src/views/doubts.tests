@@ -1,4 +1,4 @@
-import test_tabs { BrowserTab, css }
+import test_tabs { BrowserTab, css, role }
 import ./helpers { fill, open_with_years, set_aside_in, switch_to }
 
 with test_tabs
@@ -80,4 +80,95 @@ test "the overview warns on the row of the instrument whose favorite or billet i
   row = tab.texts(css("tbody tr"))[0]
   expect row.contains("38.9 g") and row.contains("1.80 mm")
   expect row.contains(of_billet) and not row.contains(of_favorite)
+}
+
+// A's top, as it's shown for Anna once these slips have been made.
+data Slips {
+  in_favorite: List<(Text, Text)> = [],
+  in_billet: List<(Text, Text)> = [],
+  weight: Text,
+  thickness: Text,
+}
+
+// The favorite's offcut is like A's strip, but for a pitch that's an octave low.
+const low_offcut: List<(Text, Text)> = [
+  ("Strip length", "300"), ("Strip width", "25"), ("Strip thickness", "3"), ("Strip weight", "8.2"),
+  ("Ringing pitch", "96.5"),
+]
+
+const all_slips: List<Slips> = [
+  Slips { weight: "61.7", thickness: "2.85" },
+  Slips { in_favorite: [("Stiffness", "1.77")], weight: "32.4", thickness: "1.50" },
+  Slips { in_favorite: low_offcut, weight: "40.3", thickness: "1.76" },
+  Slips { in_billet: [("Ringing pitch", "386")], weight: "38.9", thickness: "1.80" },
+  Slips {
+    in_favorite: [("Stiffness", "1.77")],
+    in_billet: [("Ringing pitch", "386")],
+    weight: "20.4",
+    thickness: "0.94",
+  },
+]
+
+fn make(tab: BrowserTab, slips: Slips) {
+  tab.click("Edit the favorite")
+  if slips.in_favorite == low_offcut { tab.click("I have a strip from its offcuts") }
+  fill(tab, slips.in_favorite.map(it => (it.0[..], it.1[..])))
+  tab.click("Save")
+  tab.click(css(".finalist .name", text: "A"))
+  tab.click("Edit")
+  fill(tab, slips.in_billet.map(it => (it.0[..], it.1[..])))
+  tab.click("Save")
+}
+
+// Checks every row, card, dialog and screen that shows the top, and returns whether any does. Each
+// of them has to warn, since she may have just that one in sight, or on that sheet of paper.
+fn check_warnings(tab: BrowserTab, slips: Slips) -> Bool {
+  showing = tab.texts(css("li, tr, section, dialog, aside, main"))
+    .filter(it => it.contains("{slips.weight} g") or it.contains("{slips.thickness} mm"))
+  for text in showing {
+    expect text.contains(of_favorite) == not slips.in_favorite.is_empty()
+    expect text.contains(of_billet) == not slips.in_billet.is_empty()
+  }
+
+  not showing.is_empty()
+}
+
+type Medium = desktop | phone | paper
+
+// Looks at every screen, and at A's sheet.
+fn check_everywhere(tab: BrowserTab, slips: Slips, medium: Medium, showing_screens: Int) {
+  var found = 0
+  for screen in tab.texts(role(:tab)) {
+    tab.click(role(:tab, screen))
+    tab.set_printing(medium == :paper)
+    if check_warnings(tab, slips) { found += 1 }
+    tab.set_printing(false)
+  }
+
+  expect found == showing_screens
+  tab.click("Stock")
+  tab.click("A")
+  tab.set_printing(medium == :paper)
+  expect check_warnings(tab, slips)
+  tab.set_printing(false)
+  tab.click("Close")
+}
+
+test "wherever a top is shown, just the wood that's in doubt is warned of beside it" {
+  set_time_limit(120s)
+  slips = each(all_slips)
+  tab = open_with_years()
+  set_aside_in(tab, "A")
+  make(tab, slips)
+  for (medium, width) in [(Medium.desktop, 1280), (:phone, 390), (:paper, 740)] {
+    tab.resize(width, 844)
+    check_everywhere(tab, slips, medium, 2)
+  }
+
+  // A billet that's left out still has its top on its sheet.
+  tab.click("A")
+  tab.click("Edit")
+  tab.type("Cut on", "2026")
+  tab.click("Save")
+  check_everywhere(tab, slips, :paper, 0)
 }
