@@ -108,6 +108,11 @@ gaps apply to every rule:
   that the billets to mark are exactly the matches, and that "None is a match" comes only when there's
   none. That no other wood is called a match is only tested, as are matching typed figures and finding
   the nearest billet.
+- **A top that comes from wood unlike spruce is never shown without a warning,** which says whether the
+  favorite or the billet is in doubt. It's proved that each estimate names just those of its two woods that
+  are unlike spruce. What counts as spruce is only tested. So is that the warning stands with the figures
+  in the verdict, on each row of the weight plot and the overview, and on the sheet, on a desktop, on a
+  phone and on paper.
 - **No plot rules out a match.** Its density, stiffness and weight ranges overlap those of the favorite's
   strip, or hold the favorite's figures if they were typed. That's checked on every call.
 
@@ -190,7 +195,8 @@ two tabs at once. They press the button that plays a pitch, but nothing checks t
   there to the rim. A fuller arch needs a greater height entered.
 - Seasoning is in whole years. Wood cut on February 29 waits for March 1 in other years. A billet with
   no date isn't listed even at 0 years, and dates before 1500 are refused as typing mistakes.
-- Figures that aren't like spruce are ranked, with a warning.
+- Wood is unlike spruce if it's outside 250–650 kg/m³, or sound runs along it outside 3,500–7,200 m/s. It's
+  still saved and ranked. The favorite's form warns of typed figures once both are in.
 - The outline, trimming and tool errors start at usual values, which can all be changed at the side.
 - Saving over a newer billet or favorite replaces all of it. Two tabs' edits aren't merged.
 - The favorite's form keeps what was typed for the source that isn't chosen. A mistake there stops the

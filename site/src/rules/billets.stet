@@ -124,6 +124,9 @@ fn Favorite.woods(self, tools: Tools) -> (Wood, List<Wood>)? {
     return (strip.wood(), try wood.extreme_woods(strip, tools))
   }
 
-  (density, stiffness) = (try @readings.get(:density), try @readings.get(:stiffness))
-  (Wood { density: F64(density), stiffness: F64(stiffness) }, [])
+  (try wood_by_figures(@readings), [])
+}
+
+pub fn wood_by_figures(figures: Readings) -> Wood? {
+  Wood { density: F64(try figures.get(:density)), stiffness: F64(try figures.get(:stiffness)) }
 }

@@ -32,7 +32,13 @@ fn weighing(low: F64, best: F64, high: F64) -> Finalist {
   weight = ranges.Range { low, best, high }
   Finalist {
     billet: good_billet("A"),
-    estimate: Estimate { density: weight, stiffness: weight, thickness: weight, weight },
+    estimate: Estimate {
+      density: weight,
+      stiffness: weight,
+      thickness: weight,
+      weight,
+      suspects: [],
+    },
   }
 }
 

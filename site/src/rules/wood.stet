@@ -136,8 +136,18 @@ pub fn Target.weight_shift(self) -> F64? {
   ranges.rounded_up(100.0 * max(share.high - 1.0, 1.0 - share.low), :tenths)
 }
 
-// `thickness` and `weight` are those of the matching top.
-pub data Estimate { density: Range, stiffness: Range, thickness: Range, weight: Range }
+// Whose wood is unlike spruce.
+pub type Suspect = favorite | billet
+
+// `thickness` and `weight` are those of the matching top. They come from two woods, and aren't to
+// be shown without a warning of each that's in `suspects`.
+pub data Estimate {
+  density: Range,
+  stiffness: Range,
+  thickness: Range,
+  weight: Range,
+  suspects: List<Suspect>,
+}
 
 pub fn Estimate.wood(self) -> Wood { Wood { density: @density.best, stiffness: @stiffness.best } }
 
@@ -157,6 +167,11 @@ pub fn estimate(strip: Strip, tools: Tools, target: Target, outline: Outline) ->
       and every worst in all { found.covers(worst.wood(), target, outline) }
   }
 
+  claim if result is some(found) {
+    found.suspects.has(:favorite) != target.wood.is_like_spruce()
+      and found.suspects.has(:billet) != strip.wood().is_like_spruce()
+  }
+
   estimate_within(strip.wood(), try extreme_woods(strip, tools), target, outline)
 }
 
@@ -171,11 +186,15 @@ fn estimate_within(wood: Wood, extremes: [Wood], target: Target, outline: Outlin
   thicknesses = extremes.map(it => target.thickness_if(own.low, it))
     + extremes.map(it => target.thickness_if(own.high, it))
   thickness = ranges.spanning(target.thickness_in(wood), thicknesses).padded()
+  var suspects = List<Suspect>()
+  if not target.wood.is_like_spruce() { suspects.push(:favorite) }
+  if not wood.is_like_spruce() { suspects.push(:billet) }
   Estimate {
     density: range_of(wood, extremes, it => it.density).widened_to(:whole),
     stiffness: range_of(wood, extremes, it => it.stiffness).widened_to(:tenths),
     thickness: thickness.widened_to(:hundredths),
     weight: range_of(wood, extremes, it => target.weight_in(it, outline)).widened_to(:tenths),
+    suspects,
   }
 }
 

@@ -87,7 +87,8 @@ test "a pitch that's an octave high is questioned in the form, the plot and the 
   tab.type("Ringing pitch", "376")
   expect tab.has_text(css(".preview"), "aren't like spruce")
   tab.click("Save")
-  expect tab.count(css(".doubt")) == 1 and tab.has_text(css(".lightest"), "aren't like spruce")
+  expect tab.count(css(".finalist .doubt")) == 1
+  expect tab.has_text(css(".lightest"), "aren't like spruce")
 }
 
 test "Escape asks before it throws away a half-filled form" {

@@ -15,6 +15,7 @@ import ../rules/seasoning
 import ../rules/wood { Estimate, Target }
 import ./billet_drawings { EndView, Plan }
 import ./billet_form { edit_billet }
+import ./doubts { Doubts }
 import ./instrument_form { start_instrument_from }
 import ./reasons
 import ./ringing { RingButton }
@@ -144,6 +145,7 @@ view Outcome(found: Assessment) {
 view Figures(estimate: Estimate, target: Target) {
   live own_weight = target.own_weight(bench.request.outline)
 
+  <Doubts suspects={estimate.suspects} class="alert"/>
   <dl class="figures">
     <Figure label="Top weight" unit="g" range={estimate.weight} places={1} favorite={@own_weight}/>
     <Figure
@@ -171,7 +173,6 @@ view Figures(estimate: Estimate, target: Target) {
   <p class="speed muted">
     "Percentages compare it with {bench.favorite_name}. Sound runs along its grain at about {words.speed(estimate.wood())}."
   </p>
-  if not estimate.wood().is_like_spruce() { <p class="alert warning">{words.unlike_spruce}</p> }
 }
 
 view Figure(label: Str, unit: Str, range: ranges.Range, places: Int, favorite: F64) {

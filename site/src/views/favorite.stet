@@ -3,9 +3,10 @@ import unicode
 import ../bench
 import ../rules/billets { Favorite, Source, top_measures }
 import ../rules/instruments { Id }
-import ../rules/readings { Measure }
+import ../rules/readings { Measure, Typed }
 import ../rules/wood { Target }
 import ../rules/workshop { FavoriteChanged, Refusal }
+import ./doubts { Doubts }
 import ./editor { Editor }
 import ./measure_fields { MeasureFields, StripPreview, focus_first_mistake }
 import ./reasons
@@ -70,7 +71,7 @@ view Summary(target: Target) {
       if bench.offcut is some(own) { <dd class="range">"{words.span(own.stiffness, 1)} GPa"</dd> }
     </div>
   </dl>
-  if not target.wood.is_like_spruce() { <small class="danger">{words.unlike_spruce}</small> }
+  if not target.wood.is_like_spruce() { <Doubts suspects={[:favorite]}/> }
 }
 
 pub view FavoriteDialog() {
@@ -163,7 +164,11 @@ view FavoriteForm() {
         typed={edit @typed}
         is_checked={@is_checked}
       />
-      if @draft.source == :offcut { <StripPreview typed={@typed}/> }
+      if @draft.source == :offcut {
+        <StripPreview typed={@typed}/>
+      } else if are_unlike_spruce(@typed) {
+        <Doubts suspects={[:favorite]}/>
+      }
     </fieldset>
     if not @strays.is_empty() {
       <fieldset class="strays">
@@ -173,6 +178,11 @@ view FavoriteForm() {
       </fieldset>
     }
   </Editor>
+}
+
+fn are_unlike_spruce(typed: Typed) -> Bool {
+  figures = readings.read_all(typed, Source.figures.measures()) catch _ { return false }
+  billets.wood_by_figures(figures) is some(found) and not found.is_like_spruce()
 }
 
 // Returns false if the instrument has gone, or if its favorite has changed since it was `former`

@@ -129,7 +129,7 @@ test "any field of the other source can be put right where it's shown, and the c
 
 test "a density in the wrong unit and an outline of another size are both pointed out" {
   tab = open_tab("/")
-  expect tab.count(css(".favorite-card small, .size-caution")) == 0
+  expect tab.count(css(".favorite-card .doubt, .size-caution")) == 0
   tab.click("Edit the favorite")
   tab.type("Density", "0.385")
   tab.click("Save")

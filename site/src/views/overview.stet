@@ -9,6 +9,7 @@ import ../rules/instruments { Id, Instrument }
 import ../rules/ranges { Range }
 import ../rules/wood { Estimate }
 import ./billet_sheet { BilletLink }
+import ./doubts { Doubts }
 import ./instrument_form { add_instrument, rename_instrument }
 import ./reasons
 import ./refusals
@@ -86,6 +87,7 @@ view SetAside(found: Assessment?) {
     some(it) => <div class="set-aside">
       <BilletLink name={it.billet.name}/>
       if it.standing() != :listed { <p class="warning">{reasons.lapsed(it)}</p> }
+      if listed_top(found) is some(top) { <Doubts suspects={top.suspects} is_brief/> }
     </div>
     none => <span class="set-aside muted">"None"</span>
   }

@@ -5,6 +5,7 @@ import ../rules/likeness { Likeness }
 import ../rules/ranking { Finalist }
 import ../rules/wood { Target, Wood }
 import ./billet_drawings { Plan }
+import ./doubts { Doubts }
 import ./words
 
 pub view Verdict(finalists: List<Finalist>, target: Target, favorite_weight: F64) {
@@ -47,7 +48,7 @@ view Lightest(leader: Finalist, rivals: List<Text>, favorite_weight: F64) {
     <p class="why">
       "{leader.billet.name} would weigh about {@weight} g at {@thickness} mm thick, against {favorite_weight.to_fixed(1)} g in the wood of {bench.favorite_name}."
     </p>
-    if not leader.estimate.wood().is_like_spruce() { <p class="danger">{words.unlike_spruce}</p> }
+    <Doubts suspects={leader.estimate.suspects}/>
   </div>
 }
 

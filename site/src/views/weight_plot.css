@@ -12,7 +12,7 @@ ol { margin: 0; padding: 0; list-style: none; border-block: 1px solid var(--bord
 
 .heading, .ticks { height: 1.9rem; font-size: 0.78rem; color: var(--muted-foreground) }
 .finalist + .finalist { border-top: 1px solid color-mix(in srgb, var(--border) 55%, transparent) }
-.finalist { --tone: var(--clear) }
+.finalist { --tone: var(--clear); break-inside: avoid }
 .finalist:hover { background: color-mix(in srgb, var(--spruce) 18%, transparent) }
 .finalist.tied { --tone: var(--close) }
 
@@ -20,8 +20,7 @@ ol { margin: 0; padding: 0; list-style: none; border-block: 1px solid var(--bord
 .finalist .who { padding-block: 0.4rem; line-height: 1.3 }
 .place { flex: none; min-width: 1.4rem; font: 1.25rem var(--font-heading); text-align: center; color: var(--muted-foreground) }
 .who .muted { font-size: 0.85rem }
-.call, .doubt { display: block; font-size: 0.78rem }
-.call { color: var(--tone) }
+.call { display: block; font-size: 0.78rem; color: var(--tone) }
 .whole-row::after { content: ""; position: absolute; inset: 0; z-index: 1 }
 
 .figure { text-align: end; line-height: 1.3; overflow-wrap: anywhere }

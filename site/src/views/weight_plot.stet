@@ -4,6 +4,7 @@ import ../drawing/axis { Axis }
 import ../rules/ranges { Range }
 import ../rules/ranking { Finalist }
 import ./billet_sheet { BilletLink }
+import ./doubts { Doubts }
 import ./words
 
 const rows_at_first = 12
@@ -105,9 +106,7 @@ view Who(place: Int, finalist: Finalist, rivals: List<Text>) {
         <span class="badge primary match">"Matches the favorite"</span>
       }
       <small class="call">{words.call(rivals, most: 2)}</small>
-      if not finalist.estimate.wood().is_like_spruce() {
-        <small class="doubt danger">"Unlike spruce: check its measurements"</small>
-      }
+      <Doubts suspects={finalist.estimate.suspects} is_brief/>
     </div>
   </div>
 }

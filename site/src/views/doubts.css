@@ -1,0 +1,2 @@
+.doubt { white-space: normal }
+.brief { margin: 0; font-size: 0.78rem }
