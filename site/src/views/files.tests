@@ -1,4 +1,5 @@
 import test_tabs { BrowserTab, css, open_tab }
+import ../rules/spreadsheet
 import ./helpers { begin_billet, import_text }
 
 with test_tabs
@@ -137,4 +138,48 @@ test "a cut_on that's neither a year nor a full date refuses the whole file" {
 
 test "the earliest year is imported" {
   expect import_with_second_cut("1500").texts(css("tbody .name")) == ["A", "B"]
+}
+
+// E and F with these origins. `notes` go in an added last column.
+fn sheet_with(origins: (Str, Str), notes: Str? = none) -> Text {
+  (heading, note) = if notes is some(entry) { (",notes", ",{entry}") } else { ("", "") }
+  "{spreadsheet.headings().join(",")}{heading}\n"
+    + "E,{origins.0},wedge,2012,450,130,50,25,300,25,3,9.6,193{note}\n"
+    + "F,{origins.1},wedge,2012,450,130,50,25,300,25,3,7.9,193{note}\n"
+}
+
+fn import_beside_three(sheet: Str) -> BrowserTab {
+  tab = helpers.open_with_years()
+  tab.click("Stock")
+  import_text(tab, sheet)
+  tab
+}
+
+fn ranked(tab: BrowserTab) -> Text {
+  tab.click("Shortlist")
+  helpers.weights(tab).map(it => "{it.cut_text(" g").0}").join(", ")
+}
+
+const one_row = "Lines 2 and 3 will be read as one row. A stray quotation mark, such as a ditto mark, can do this, and lose a billet or give it another's measurements."
+
+test "ditto marks don't join two rows without a question, and a no imports nothing" {
+  tab = import_beside_three(each(sheet_with((`"`, `"`)), sheet_with(("", ""), notes: `"`)))
+  expect tab.has_text(css("dialog"), one_row)
+  tab.click("Cancel")
+  expect tab.texts(css("tbody .name")) == ["A", "B", "C"]
+}
+
+test "a yes imports the joined rows as one billet" {
+  tab = import_beside_three(sheet_with((`"`, `"`)))
+  tab.click("Import")
+  expect ranked(tab) == "E 60.2, A 61.7, B 62.9, C 64.2"
+}
+
+test "quotation marks on one line raise no question, but a cell of two lines does" {
+  is_two_lines = each(false, true)
+  origin = if is_two_lines { "\"Fiemme\nlot 4\"" } else { "Fiemme" }
+  tab = import_beside_three(sheet_with((origin, `"Fiemme, 18"" log"`)))
+  expect tab.texts(css("dialog p")) == if is_two_lines { [one_row] } else { [] }
+  if is_two_lines { tab.click("Import") }
+  expect ranked(tab) == "F 60.2, A 61.7, B 62.9, C 64.2, E 68.5"
 }
