@@ -11,7 +11,13 @@ pub data BadFile { why: Text }
 // `ignored` has the headings that mean nothing here, since one may be a misspelled measurement. A
 // column that has entries and no heading is there too, by its number.
 // `doubtful` has the entries that were read with a decimal point, but may have meant thousands.
-pub data Contents { billets: List<Billet>, ignored: List<Text>, doubtful: List<Text> = [] }
+// `joined` has the first and last line of each row that runs over several.
+pub data Contents {
+  billets: List<Billet>,
+  ignored: List<Text>,
+  doubtful: List<Text> = [],
+  joined: List<(Int, Int)> = [],
+}
 
 fn heading(measure: Measure) -> Text { "{measure.name}_{measure.unit.lower_ascii()}" }
 

@@ -165,3 +165,66 @@ test "a year alone is written as that year, and reads back" (year: cutting.Year)
   billet = Billet { ..good_billet("A"), cut_on: :in_year(year) }
   expect write([billet]).contains(",wedge,{year},") and read(write([billet])).billets == [billet]
 }
+
+// What she may type for a row. `#` stands for its number, which is both its name and its weight.
+table Typing      | text: Str                         | is_stray: Bool {
+  plain           | "#,Fiemme,wedge,#,"               | false
+  inches          | "#,\"18\"\" log, dry\",wedge,#,"  | false
+  long_origin     | "#,\"Fiemme\n\nlot 4\",wedge,#,"  | false
+  long_cells      | "#,\"Fiemme\n\",wedge,#,\"a\nb\"" | false
+  blank_line      | ""                                | false
+  long_blank      | ",,,,\"\n\""                      | false
+  ditto_in_name   | "\",Fiemme,wedge,#,"              | true
+  ditto_in_origin | "#,\",wedge,#,"                   | true
+  ditto_in_notes  | "#,Fiemme,wedge,#,\""             | true
+}
+
+// A row goes on to the next line for as long as a quotation mark is open.
+fn long_rows(lines: [Str]) -> List<(Int, Int)> {
+  var found = List<(Int, Int)>(), first = 1, marks = 0
+  for at, line in lines {
+    marks += line.bytes.count(it => it == '"')
+    if marks % 2 == 1 { continue }
+    if first <= at { found.push((first, at + 1)) }
+    first = at + 2
+  }
+
+  found
+}
+
+fn check_typed(last_heading: Str, rows: [Typing], ending: Str) {
+  var text = "name,origin,form,strip_weight_g,{last_heading}\n", starts = List<Int>()
+  for at, row in rows {
+    starts.push(text.lines().size + 1)
+    text.add("{row.text.replace("#", "{at + 1}")}\n")
+  }
+
+  found = read(text.replace("\n", ending)) catch _ {
+    expect last_heading == "\""
+      or rows.any(it => it.is_stray)
+      or not rows.any(it => it.text.has('#'))
+    return
+  }
+
+  expect found.joined == long_rows(text.lines())
+
+  // Each billet arrives with its own strip, unless its line is one that she's asked about.
+  for at, row in rows {
+    expect not row.text.has('#')
+      or found.joined.any(((first, last)) => first <= starts[at] <= last)
+      or found.billets.any(
+        it => it.name == "{at + 1}" and it.readings.get(:strip_weight).map(plain) == it.name
+      )
+  }
+}
+
+test "however a file is typed, it's refused, or just the lines that are joined are named" {
+  (last_heading, ending) = (each("notes", "\"", "\"my\nnotes\""), each("\n", "\r\n", "\r"))
+  for first in Typing.all {
+    for second in Typing.all {
+      for third in Typing.all {
+        check_typed(last_heading, [first, second, third, :plain], ending)
+      }
+    }
+  }
+}
