@@ -47,6 +47,10 @@ out.
 
 - **A CSV holds only the billets.** A backup holds the rest too. It has no checksum, so an edit that
   leaves it whole and breaks no rule, such as a changed digit, is restored as it stands.
+- **A stray quotation mark in a CSV, such as a ditto mark, can join several lines into one row,** which loses
+  billets or gives one another's measurements. The file can't show what was meant. So if any cell runs over
+  more than one line, even a heading or one in a column that isn't read, the import names the lines and asks
+  first. A no imports nothing, and a yes reads those lines as one row.
 - **Reload any tab that was opened before there were instruments.** It can't read the new save, and its
   next change would replace that with a workshop of one instrument. The newer text is kept, as below.
 - **Reload any tab that was opened before a year alone was allowed,** too. It can't read a save or a backup
@@ -125,9 +129,9 @@ gaps apply to every rule:
 - **The number that's typed is the number that's used.** It's proved that the billet's and the favorite's
   forms accept every valid number and keep it exactly, and that any unreadable entry stops the favorite's
   save, even in a field that's hidden. It's proved that an imported row keeps the number in each cell, and
-  that the fit and the estimate are made from those numbers. Splitting a file into cells, knowing its
-  columns, accepting a good file, spotting a comma or a point that could mean thousands, and writing a
-  number back to a form or a file are only tested.
+  that the fit and the estimate are made from those numbers. Splitting a file into cells, finding the
+  lines that are joined, knowing its columns, accepting a good file, spotting a comma or a point that could
+  mean thousands, and writing a number back to a form or a file are only tested.
 - **A year alone comes back as that year alone.** It's proved that every year and full date from 1500 on
   is accepted and kept as it was typed, and that anything else but a blank is refused. It's proved that a
   backup keeps a year, as below, and that a date that was saved before years were allowed reads as the same

@@ -88,7 +88,26 @@ fn read_rows(text: Str) -> Contents {
     if name.is_empty() and filled_columns.has(column) { ignored.push("column {column + 1}") }
   }
 
-  Contents { billets: found, ignored, doubtful: doubtful_among(numbers) }
+  Contents {
+    billets: found,
+    ignored,
+    doubtful: doubtful_among(numbers),
+    joined: joined_lines(text, separator),
+  }
+}
+
+// A stray quotation mark opens a cell that runs on to the next one, and swallows the rows between.
+// That can't be told from a cell that's meant, so this finds both, in the headings too.
+fn joined_lines(text: Str, separator: csv.Separator) -> List<(Int, Int)> {
+  // The reader doesn't count a lone CR in a cell as a line, though an old Mac ends its lines so.
+  lines = text.replace("\r\r\n", "\n").replace("\r\n", "\n").replace("\r", "\n")
+  var rows = csv.reader(lines, separator), found = List<(Int, Int)>()
+  while rows.next() {
+    breaks = rows.row.sum(entry => entry.bytes.count(it => it == '\n'))
+    if breaks > 0 { found.push((rows.line, rows.line + breaks)) }
+  }
+
+  found
 }
 
 // Much of Europe writes 1200 as 1.200. So such a point is only trusted in a sheet that has a

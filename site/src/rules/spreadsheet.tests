@@ -96,7 +96,10 @@ test "every export reads back, whatever is in its names and origins" (
       origin: unicode.trim(List.filled(count, line).join("\n")),
     })
 
-    expect read(write(stock)) == Contents { billets: stock, ignored: [] }
+    found = read(write(stock))
+    expect found == Contents { billets: stock, ignored: [], joined: found.joined }
+    expect found.joined.size
+      == stock.count(it => (it.name + it.origin).bytes.any(byte => byte is '\n' | '\r'))
   }
 }
 

@@ -62,6 +62,7 @@ test "whatever the forms and an import let in can be restored" {
   tab.click("Save")
   tab.click("Stock")
   helpers.import_text(tab, "name,form,cut_on\n\u{a0}=1+1 ,pair,9999-12-31\n\"two\nlines\",wedge,")
+  tab.click("Import")
   away = open_tab("/", browser: "away")
   choose(away, backup_from(tab))
   away.click("Replace it")

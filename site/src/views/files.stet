@@ -61,6 +61,15 @@ action bring_in(file: File) {
 
 fn cautions(replaced: [Text], contents: Contents) -> List<Text> {
   var found = List<Text>()
+  if contents.joined.first() is some(first) {
+    // Each is named, since the one that's a mistake could come last.
+    spans = contents.joined[1..].map(it => "lines {line_span(it)}")
+    also = if spans.is_empty() { "" } else { ", as will {spans.join("; ")}" }
+    found.push(
+      "Lines {line_span(first)} will be read as one row{also}. A stray quotation mark, such as a ditto mark, can do this, and lose a billet or give it another's measurements."
+    )
+  }
+
   if not replaced.is_empty() {
     found.push("This replaces all that you have for {words.listing(replaced)}.")
   }
@@ -76,6 +85,11 @@ fn cautions(replaced: [Text], contents: Contents) -> List<Text> {
   }
 
   found
+}
+
+fn line_span(lines: (Int, Int)) -> Text {
+  (first, last) = lines
+  "{first} {if last == first + 1 { "and" } else { "to" }} {last}"
 }
 
 fn refuse(why: Str) {

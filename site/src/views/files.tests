@@ -183,3 +183,16 @@ test "quotation marks on one line raise no question, but a cell of two lines doe
   if is_two_lines { tab.click("Import") }
   expect ranked(tab) == "F 60.2, A 61.7, B 62.9, C 64.2, E 68.5"
 }
+
+test "every joined line is named, however many there are, and the question can be answered" {
+  tab = open_tab("/")
+  tab.resize(320, 600)
+  tab.click("Stock")
+  rows = List.filled_by(300, i => "{i},pair,\"a\nb\nc\"\n").join("")
+  import_text(tab, "name,form,origin\n{rows}E,pair,\"\nF,pair,\"")
+  expect tab.has_text(css("dialog"), "Lines 2 to 4 will be read as one row, as will lines 5 to 7; ")
+  expect tab.has_text(css("dialog"), "; lines 899 to 901; lines 902 and 903. A stray")
+  expect not tab.overflows_horizontally(css("dialog"))
+  tab.click("Import")
+  expect tab.is_visible("Imported 301 billets.")
+}
