@@ -297,3 +297,58 @@ test "a billet that another tab has just put back isn't marked as used, and star
   expect tab.screen().contains("just changed what that billet is set aside or used for")
   expect tab.stored(:local, "own workshop") == saved
 }
+
+fn edit_in(tab: BrowserTab, billet: Str, label: Str, entry: Str) {
+  tab.click(billet)
+  tab.click("Edit")
+  tab.type(label, entry)
+  tab.click("Save")
+}
+
+fn strip_weight_of(tab: BrowserTab, billet: Str) -> Text {
+  tab.click(css(".finalist .name", text: billet))
+  tab.texts(css(".measured div", showing: "Strip weight"))[0]
+}
+
+const changed_since =
+  "Nothing was changed. That billet has just been changed, renamed or removed in another tab."
+
+test "a billet that another tab has just edited is only removed once the edit has shown" {
+  tab = open_with_anna_and_ben()
+  tab.click("A")
+  saved = behind_its_back(tab, other => edit_in(other, "A", "Strip weight", "7.9"))
+  tab.click("Remove")
+  expect tab.stored(:local, "own workshop") == saved
+  expect tab.is_visible(changed_since) and not tab.is_visible("Undo")
+
+  expect strip_weight_of(tab, "A") == "Strip weight 7.9 g"
+  tab.click("Remove")
+  expect finalists(tab) == ["B", "C"]
+  tab.click("Undo")
+  expect strip_weight_of(tab, "A") == "Strip weight 7.9 g"
+}
+
+test "a billet that another tab has just renamed or removed isn't called removed" {
+  tab = open_with_anna_and_ben()
+  tab.click("A")
+  is_renamed = each(true, false)
+  _ = behind_its_back(tab, other => {
+    if is_renamed { return edit_in(other, "A", "Name", "Z") }
+    other.click("A")
+    other.click("Remove")
+  })
+
+  tab.click("Remove")
+  expect tab.is_visible(changed_since) and not tab.is_visible("Undo")
+  expect finalists(tab) == if is_renamed { ["Z", "B", "C"] } else { ["B", "C"] }
+}
+
+test "another tab's edit of another billet doesn't stop a removal, and is kept" {
+  tab = open_with_anna_and_ben()
+  tab.click("A")
+  _ = behind_its_back(tab, other => edit_in(other, "B", "Strip weight", "8.5"))
+  tab.click("Remove")
+  expect finalists(tab) == ["B", "C"]
+  tab.click("Undo")
+  expect finalists(tab) == ["A", "B", "C"] and strip_weight_of(tab, "B") == "Strip weight 8.5 g"
+}
