@@ -192,7 +192,7 @@ pub action remove_billet(billet: Billet) {
 
   // The other shelf may be showing by the time that Undo is pressed.
   taken_from = @shelf
-  change_on(@shelf, it => it.remove_billet(billet.name)) catch refusal {
+  change_on(@shelf, it => it.remove_billet(billet)) catch refusal {
     return refusals.tell(refusal)
   }
 

@@ -23,13 +23,18 @@ pub fn Stock.of(billets: [Billet]) -> Stock {
 // Adds a billet, in place of any that has its name.
 fn Stock.put(edit self, billet: Billet) { @by_name[billet.name] = billet }
 
-pub fn Stock.remove(edit self, name: Str) {
-  claim not @by_name.has(name)
+// `seen` is the billet as it was last shown.
+pub fn Stock.remove(edit self, seen: Billet) {
+  claim succeeds == ((old @by_name).get(seen.name) == seen)
+  claim if fails { identical(self, old self) } else { not @by_name.has(seen.name) }
   claim every other: Text {
-    other == name or identical(@by_name.get(other), (old @by_name).get(other))
+    other == seen.name or identical(@by_name.get(other), (old @by_name).get(other))
   }
 
-  _ = @by_name.swap_remove(name)
+  // Nothing that she wrote down is lost, unless it's just what she saw.
+  claim every name, held in old @by_name { held == seen or @by_name.get(name) == held }
+
+  _ = @by_name.swap_remove(seen.name)
 }
 
 // Adds the billets of a file. It's refused whole if it would replace one that wasn't agreed to.
@@ -82,7 +87,7 @@ pub fn Stock.save(edit self, billet: Billet, former: Billet?) {
   if @by_name.has(billet.name) and former?.name != billet.name { fail NameTaken {} }
   if former is some(seen) {
     if @by_name.get(seen.name) != seen { fail BilletChanged { now: @by_name.get(seen.name) } }
-    @remove(seen.name)
+    @remove(seen)
   }
 
   @put(billet)

@@ -10,7 +10,7 @@ fn Version.billet(self) -> Billet {
 
 type Step =
   | save(Version, former: Version?)
-  | remove(Name)
+  | remove(Version)
   | add_all(List<Version>, agreed: List<Version>)
 
 test "a stock agrees with a plain list" (steps: List<Step>) {
@@ -29,9 +29,9 @@ test "a stock agrees with a plain list" (steps: List<Step>) {
           model.push(saved)
         }
       }
-      :remove(name) => {
-        stock.remove(name.name)
-        model.retain(it => it.name != name)
+      :remove(seen) => {
+        stock.remove(seen.billet())
+        model.retain(it => it != seen)
       }
       :add_all(rows, agreed) => {
         (billets, may_replace) = (rows.map(it => it.billet()), agreed.map(it => it.billet()))

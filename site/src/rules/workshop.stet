@@ -292,11 +292,17 @@ pub fn Workshop.import_billets(edit self, billets: [Billet], may_replace: [Bille
   @stock.add_all(billets, may_replace)
 }
 
-pub fn Workshop.remove_billet(edit self, name: Str) {
-  claim fails == (old @ties).has(name)
+pub fn Workshop.remove_billet(edit self, seen: Billet) {
+  claim succeeds == ((old @stock).by_name.get(seen.name) == seen and not (old @ties).has(seen.name))
 
-  if @hold_on(name) is some(hold) { fail Refusal.tied(hold) }
-  @stock.remove(name)
+  // The stock loses just what she saw, so saving that again undoes the removal.
+  claim every name: Text {
+    was = (old @stock).by_name.get(name)
+    @stock.by_name.get(name) == if succeeds and was == seen { none } else { was }
+  }
+
+  if @hold_on(seen.name) is some(hold) { fail Refusal.tied(hold) }
+  @stock.remove(seen)
 }
 
 // `former` is the billet that she agreed to free, or none if she saw that it had none.

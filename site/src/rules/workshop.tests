@@ -62,7 +62,7 @@ fn take_step(edit now: Workshop, seen: Workshop, step: Step, new_id: Id) -> ()? 
     }
     :import_billet(name, is_young) =>
       now.import_billets([billet_called(name, is_young: is_young)], seen.stock.by_name.values())
-    :remove_billet(name) => now.remove_billet(name.name)
+    :remove_billet(name) => now.remove_billet(try seen.stock.by_name.get(name.name))
     :set_aside(name, instrument) => {
       id = try id_of(seen, instrument)
       now.set_aside(try seen.stock.by_name.get(name.name), id, seen.set_aside_for(id), today)
@@ -139,6 +139,11 @@ test "tabs that are behind leave each shortlist as the pencil marks say" (
       expect now == history[at].0
       continue
     } else continue
+
+    // No step of any kind loses or changes a billet that its tab hadn't seen as it was.
+    for name, held in history[at].0.stock.by_name {
+      expect seen.stock.by_name.get(name) == held or now.stock.by_name.get(name) == held
+    }
 
     follow(edit marks, step, names, showed)
     expect marks.all(it => now.stock.by_name.has(it.billet))

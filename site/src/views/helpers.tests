@@ -129,7 +129,7 @@ pub fn sheet_of(wedges: [(Text, Text, Text)]) -> Text {
 // Opens the Stock of Anna and Ben, and imports its only billets.
 pub fn open_with_import(sheet: Str) -> BrowserTab {
   var bare = anna_and_ben()
-  for name in ["A", "B", "C"] { bare.remove_billet(name) }
+  for billet in bare.stock.by_name.values() { bare.remove_billet(billet) }
   tab = open_blank_tab()
   tab.store(:local, "own workshop", json.encode(bare))
   tab.visit("/")
