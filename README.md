@@ -167,9 +167,10 @@ gaps apply to every rule:
 - **One tab doesn't erase another's work unasked.** It's proved that a form or an import replaces a billet
   or the favorite only if that's still as she saw it. The same is proved of what's changed by setting
   aside, marking as used, putting back, renaming or deleting an instrument, and restoring. It's proved
-  that a refused step changes nothing. Asking before a form saves over a newer version is only tested.
-  - **Removing a billet makes no such check,** so it can lose an edit that this tab hasn't yet heard of
-    (REVIEWS.md). Nor does changing a setting, or resetting the made-up stock.
+  that a billet is removed just when it's still as she saw it, and is neither set aside nor used, and that
+  a refused step changes nothing. Asking before a form saves over a newer version is only tested, as is
+  that a refused removal offers no Undo.
+  - Changing a setting and resetting the made-up stock make no such check.
   - A browser has no lock on its storage, so one of two saves within a few milliseconds can be lost.
 - **A form asks before its entries are thrown away,** at Cancel, Escape, a reload or a closed tab. That's
   only tested, with a reload standing in for the closed tab.

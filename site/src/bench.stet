@@ -192,9 +192,7 @@ pub action remove_billet(billet: Billet) {
 
   // The other shelf may be showing by the time that Undo is pressed.
   taken_from = @shelf
-  change_on(@shelf, it => it.remove_billet(billet)) catch refusal {
-    return refusals.tell(refusal)
-  }
+  change_on(@shelf, it => it.remove_billet(billet)) catch refusal { return refusals.tell(refusal) }
 
   caveat = if @is_shelf_saved { "" } else { ", but only until this page is closed" }
   if await toasts.show_with_button("Removed {billet.name}{caveat}.", "Undo") {

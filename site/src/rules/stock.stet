@@ -4,7 +4,7 @@ import ./billets { Billet }
 
 pub data NameTaken {}
 
-// The billet isn't as it was when its form was opened. `now` is none if it was removed or renamed.
+// The billet isn't as she saw it. `now` is none if it was removed or renamed.
 pub data BilletChanged { now: Billet? }
 
 pub type Stock { pub readonly by_name: Map<Text, Billet> = Map() }
@@ -34,6 +34,7 @@ pub fn Stock.remove(edit self, seen: Billet) {
   // Nothing that she wrote down is lost, unless it's just what she saw.
   claim every name, held in old @by_name { held == seen or @by_name.get(name) == held }
 
+  if @by_name.get(seen.name) != seen { fail BilletChanged { now: @by_name.get(seen.name) } }
   _ = @by_name.swap_remove(seen.name)
 }
 
@@ -85,10 +86,6 @@ pub fn Stock.save(edit self, billet: Billet, former: Billet?) {
   }
 
   if @by_name.has(billet.name) and former?.name != billet.name { fail NameTaken {} }
-  if former is some(seen) {
-    if @by_name.get(seen.name) != seen { fail BilletChanged { now: @by_name.get(seen.name) } }
-    @remove(seen)
-  }
-
+  if former is some(seen) { @remove(seen) }
   @put(billet)
 }

@@ -30,8 +30,12 @@ test "a stock agrees with a plain list" (steps: List<Step>) {
         }
       }
       :remove(seen) => {
-        stock.remove(seen.billet())
-        model.retain(it => it != seen)
+        if model.has(seen) {
+          stock.remove(seen.billet())
+          model.retain(it => it != seen)
+        } else {
+          expect stock.remove(seen.billet()) fails BilletChanged { .. }
+        }
       }
       :add_all(rows, agreed) => {
         (billets, may_replace) = (rows.map(it => it.billet()), agreed.map(it => it.billet()))

@@ -302,7 +302,7 @@ pub fn Workshop.remove_billet(edit self, seen: Billet) {
   }
 
   if @hold_on(seen.name) is some(hold) { fail Refusal.tied(hold) }
-  @stock.remove(seen)
+  @stock.remove(seen) catch _ { fail Refusal.billet_changed }
 }
 
 // `former` is the billet that she agreed to free, or none if she saw that it had none.
