@@ -1,16 +1,10 @@
 import test_tabs { BrowserTab, css, role }
-import ./helpers { fill, open_with_years, set_aside_in, switch_to }
+import ./helpers { change_favorite, fill, open_with_years, set_aside_in, switch_to }
 
 with test_tabs
 
 const of_favorite = "The favorite's figures aren't like spruce."
 const of_billet = "This billet's figures aren't like spruce."
-
-fn change_favorite(tab: BrowserTab, entries: [(Str, Str)]) {
-  tab.click("Edit the favorite")
-  fill(tab, entries)
-  tab.click("Save")
-}
 
 // Types a figure into the favorite's form on a phone, and returns whether the form warned of it.
 fn is_questioned(tab: BrowserTab, label: Str, figure: Str) -> Bool {

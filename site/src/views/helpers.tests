@@ -147,6 +147,20 @@ pub fn open_with_years() -> BrowserTab {
   tab
 }
 
+// Billets like A, with strips of 8.20 g, 8.22 g and so on.
+pub fn open_with_twelve(lightest: F64 = 8.2) -> BrowserTab {
+  strips = List.filled_by(12, i => (lightest + F64(i) * 0.02).to_fixed(2))
+  tab = open_with_import(sheet_of(List.filled_by(12, i => ("No. {i + 1}", "2012", strips[i]))))
+  tab.click("Shortlist")
+  tab
+}
+
+pub fn change_favorite(tab: BrowserTab, entries: [(Str, Str)]) {
+  tab.click("Edit the favorite")
+  fill(tab, entries)
+  tab.click("Save")
+}
+
 // The line under a billet's name on its sheet.
 pub fn history_of(tab: BrowserTab, name: Str) -> Text {
   tab.click(css("main :is(.finalist, li, tbody) .name", text: name))

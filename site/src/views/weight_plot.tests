@@ -1,6 +1,6 @@
 // The figures in the page tests were worked out apart from this code, from closed formulas.
-import test_tabs { css, open_tab }
-import ./helpers { add_like_offcut, open_with_offcut }
+import test_tabs { BoundingBox, BrowserTab, css, open_tab }
+import ./helpers { add_like_offcut, change_favorite, open_with_offcut, open_with_twelve }
 
 with test_tabs
 
@@ -78,4 +78,41 @@ test "her band's label fits a phone, at either end of the axis" {
   label = tab.bounding_box(css(".own-heading .flag"))
   expect label.x >= 0.0 and label.x + label.width <= 360.0
   expect not tab.overflows_horizontally(css("html"))
+}
+
+// Upright letter paper has about 740 pixels between its margins.
+fn in_each_window(tab: BrowserTab, widths: [Int], check: fn()) {
+  for width in widths {
+    tab.resize(width, 800)
+    check()
+  }
+
+  tab.resize(740, 980)
+  tab.set_printing(true)
+  check()
+  tab.set_printing(false)
+}
+
+const usual_widths = [320, 390, 744, 1120, 1280]
+const card = ".panel:has(.plot)"
+
+fn is_inside(inner: BoundingBox, outer: BoundingBox) -> Bool {
+  outer.x <= inner.x and inner.x + inner.width <= outer.x + outer.width
+}
+
+test "the favorite's label shows its whole weight, inside the card and clear of the headings" {
+  set_time_limit(120s)
+  tab = open_with_twelve(lightest: each(8.2, 9.2))
+  change_favorite(tab, [("Name", each("Kreisler Guarneri", "Guarneri del Gesù Lord Wilton 1742"))])
+  in_each_window(tab, usual_widths, () => {
+    label = tab.bounding_box(css(".flag"))
+    expect is_inside(label, tab.bounding_box(css(card)))
+    expect not tab.overflows_horizontally(css("html"))
+    expect not tab.bounding_boxes(css(".heading > :not(.track)")).any(it => it.overlaps(label))
+
+    weight = css(".flag *", text: "64.0 g")
+    expect is_inside(tab.bounding_box(weight), label) and not tab.overflows_horizontally(weight)
+    line = tab.bounding_box(css(".finalist:first-child .favorite"))
+    expect label.x - 1.0 <= line.x + line.width / 2.0 <= label.x + label.width + 1.0
+  })
 }

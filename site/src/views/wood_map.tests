@@ -1,7 +1,5 @@
 import test_tabs { BrowserTab, css, open_tab }
-import ./helpers {
-  add_like_offcut, fill, import_like_offcut, open_with_import, open_with_offcut, sheet_of,
-}
+import ./helpers { add_like_offcut, fill, import_like_offcut, open_with_twelve, open_with_offcut }
 
 with test_tabs
 
@@ -93,15 +91,6 @@ test "an absurd favorite is drawn without a panic" {
   tab.click("Save")
   expect not tab.screen().contains("NaN")
   expect tab.count(css(".map .own .span")) == 1 and tab.count(css(".map [points*=NaN]")) == 0
-}
-
-// Billets like A, with strips of 8.20 g, 8.22 g and so on.
-fn open_with_twelve() -> BrowserTab {
-  tab = open_with_import(
-    sheet_of(List.filled_by(12, i => ("No. {i + 1}", "2012", (8.2 + F64(i) * 0.02).to_fixed(2))))
-  )
-  tab.click("Shortlist")
-  tab
 }
 
 fn open_with_eighty() -> BrowserTab {
