@@ -1,6 +1,8 @@
 // The figures in the page tests were worked out apart from this code, from closed formulas.
 import test_tabs { BoundingBox, BrowserTab, css, open_tab }
-import ./helpers { add_like_offcut, change_favorite, open_with_offcut, open_with_twelve }
+import ./helpers {
+  add_like_offcut, change_favorite, open_with_offcut, open_with_twelve, set_aside_in,
+}
 
 with test_tabs
 
@@ -114,5 +116,56 @@ test "the favorite's label shows its whole weight, inside the card and clear of 
     expect is_inside(tab.bounding_box(weight), label) and not tab.overflows_horizontally(weight)
     line = tab.bounding_box(css(".finalist:first-child .favorite"))
     expect label.x - 1.0 <= line.x + line.width / 2.0 <= label.x + label.width + 1.0
+  })
+}
+
+// The favorite's own weight is about 64 g, but for its slips. `strips` are the weights of the
+// billets' strips, of which 8.66 is a match.
+data Scene { strips: List<Text>, favorite: List<(Text, Text)> = [] }
+
+const unbroken = "GuarneriDelGesùLordWilton1742GuarneriDelGesùLordWilton1742"
+
+const scenes: List<Scene> = [
+  Scene { strips: ["8.66", "8.2", "8.45"] },
+  Scene { strips: ["8.66", "14"], favorite: [("Name", unbroken)] },
+  Scene { strips: ["2", "8.66"], favorite: [("Name", "Guarneri del Gesù Lord Wilton 1742")] },
+  Scene { strips: ["8.66", "8.7"], favorite: [("Top weight", "640")] },
+  Scene { strips: ["8.66", "8.2"], favorite: [("Top length", "0.356"), ("Top width", "0.208")] },
+]
+
+// The first billet has a long name and is set aside, so that its row is as full as can be.
+fn open_scene(scene: Scene) -> BrowserTab {
+  tab = open_with_offcut()
+  helpers.import_like_offcut(tab, scene.strips.map(it => "2.95,{it},193"))
+  set_aside_in(tab, "No. 0")
+  tab.click(css(".finalist .name", text: "No. 0"))
+  tab.click("Edit")
+  tab.type("Name", unbroken)
+  tab.click("Save")
+  change_favorite(tab, scene.favorite.map(it => (it.0[..], it.1[..])))
+  tab
+}
+
+// Each plot is at its narrowest, or its widest, on one side or the other of a change in the layout.
+const tight_widths = [320, 725, 726, 895, 896, 1089, 1090, 1600]
+
+// Neighbors can share an edge, to within the browser's rounding.
+fn shrunk(box: BoundingBox) -> BoundingBox {
+  BoundingBox { ..box, width: box.width - 0.1, height: box.height - 0.1 }
+}
+
+test "no text on the weight plot covers other text or leaves its card" {
+  set_time_limit(120s)
+  tab = open_scene(each(scenes))
+  texts = "{card} :not(:empty, :has(*), .ticks *)"
+  in_each_window(tab, tight_widths, () => {
+    (frame, boxes) = (tab.bounding_box(css(card)), tab.bounding_boxes(css(texts)).map(shrunk))
+    for at, box in boxes {
+      expect is_inside(box, frame) and not boxes[..at].any(it => it.overlaps(box))
+    }
+
+    // Text stays in its box, and only the favorite's name may be cut short.
+    expect not tab.overflows_horizontally(css("{texts}:not(.flag .name)"))
+    expect not tab.overflows_horizontally(css("html"))
   })
 }
