@@ -55,6 +55,7 @@ main, .screen { display: grid; grid-template-columns: minmax(0, 1fr); gap: 1rem;
 .panel h2 { margin: 0; font-size: 1.35rem }
 .panel.start { justify-items: start; padding-block: 1.75rem }
 .panel p { margin: 0 }
+.panel hgroup { overflow-wrap: anywhere }
 .input input { min-width: 0; width: 100% }
 
 .panel tr { --row-background: var(--card) }

@@ -7,4 +7,4 @@ strong { font: 600 1.9rem / 1.3 var(--font-heading) }
 .alike strong { font-size: 1.4rem }
 .why, figcaption { color: var(--muted-foreground) }
 figure { flex: 1 1 17rem; margin: 0 }
-figcaption { margin-top: 0.2rem; font-size: 0.78rem; text-align: center }
+figcaption { margin-top: 0.2rem; font-size: 0.78rem; text-align: center; overflow-wrap: anywhere }

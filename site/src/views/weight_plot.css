@@ -1,4 +1,4 @@
-.plot { container-type: inline-size; font-variant-numeric: tabular-nums }
+.plot { container-type: inline-size; overflow-wrap: anywhere; font-variant-numeric: tabular-nums }
 ol { margin: 0; padding: 0; list-style: none; border-block: 1px solid var(--border) }
 
 .line {
@@ -10,7 +10,7 @@ ol { margin: 0; padding: 0; list-style: none; border-block: 1px solid var(--bord
   padding-inline: 0.5rem;
 }
 
-.heading, .ticks { height: 1.9rem; font-size: 0.78rem; color: var(--muted-foreground) }
+.heading, .ticks { min-height: 1.9rem; font-size: 0.78rem; color: var(--muted-foreground) }
 .finalist + .finalist { border-top: 1px solid color-mix(in srgb, var(--border) 55%, transparent) }
 .finalist { --tone: var(--clear); break-inside: avoid }
 .finalist:hover { background: color-mix(in srgb, var(--spruce) 18%, transparent) }
@@ -20,6 +20,7 @@ ol { margin: 0; padding: 0; list-style: none; border-block: 1px solid var(--bord
 .finalist .who { padding-block: 0.4rem; line-height: 1.3 }
 .place { flex: none; min-width: 1.4rem; font: 1.25rem var(--font-heading); text-align: center; color: var(--muted-foreground) }
 .who .muted { font-size: 0.85rem }
+.who .badge { white-space: normal }
 .call { display: block; font-size: 0.78rem; color: var(--tone) }
 .whole-row::after { content: ""; position: absolute; inset: 0; z-index: 1 }
 
@@ -41,9 +42,8 @@ ol { margin: 0; padding: 0; list-style: none; border-block: 1px solid var(--bord
   background: radial-gradient(color-mix(in srgb, var(--primary-text) 55%, transparent) 0.9px, transparent 1.2px) center / 6px 6px;
 }
 .own-heading { font-size: 0.78rem }
-.own-heading .track { height: 1.6rem }
 .own-heading .own-band { top: auto; height: 0.4rem; border-top: 1px solid var(--primary-text) }
-.own-heading .flag { top: 0.45rem; font-weight: 400 }
+.own-heading .flag { padding-block: 0 0.5rem; font-weight: 400 }
 .plot .own-note { margin-top: 0.5rem; font-size: 0.85rem; color: var(--muted-foreground) }
 
 .bar { top: 50%; height: 12px; translate: 0 -50%; border-radius: 2px; background: var(--tone) }
@@ -52,15 +52,22 @@ ol { margin: 0; padding: 0; list-style: none; border-block: 1px solid var(--bord
   box-shadow: inset 0 0 0 1px var(--tone);
 }
 .dot { top: 50%; width: 10px; height: 10px; translate: -50% -50%; border-radius: 50%; background: var(--foreground); outline: 2px solid var(--card) }
-.flag, .ticks .track > * { top: 50%; translate: -50% -50%; white-space: nowrap }
-.flag { max-width: 12rem; overflow: hidden; text-overflow: ellipsis; font-weight: 600; color: var(--primary-text) }
+.ticks .track > * { top: 50%; translate: -50% -50%; white-space: nowrap }
+
+/* A flag is placed in shares of its track's width. Its name gives way, so that its weight is whole. */
+.track:has(> .flag) { container-type: inline-size; align-self: center }
+.track > .flag { position: static }
+.flag { display: block; width: fit-content; max-width: 100%; padding-block: 0.25rem; font-weight: 600; color: var(--primary-text) }
+.flag > * { display: inline-block; vertical-align: top }
+.flag .name { overflow: hidden; text-overflow: ellipsis; white-space: nowrap }
+
 .unit { padding-left: 0.2rem }
 .plot > button { margin-top: 0.5rem }
 
 /* With little room, each bar gets a line of its own. */
 @container (width < 42rem) {
   .line { grid-template-columns: 1fr 4.4rem 4.8rem; padding-inline: 0 }
-  .track { grid-row: 2; grid-column: 1 / -1; height: 1.7rem }
-  .heading, .ticks { height: auto }
+  .track { grid-row: 2; grid-column: 1 / -1; min-height: 1.7rem }
+  .heading, .ticks { min-height: 0 }
   .unit { grid-row: 3; grid-column: 1 / -1; text-align: center }
 }

@@ -23,9 +23,14 @@ pub view WeightPlot(finalists: List<Finalist>, favorite_weight: F64) {
     <div class="line heading" aria-hidden="true">
       <span class="who">"Billet"</span>
       <span class="track">
-        <span class="flag" style.left="{@scale.percent(favorite_weight)}%">
-          "{bench.favorite_name} {favorite_weight.to_fixed(1)} g"
-        </span>
+        <Flag percent={@scale.percent(favorite_weight)}>
+          grams = "{favorite_weight.to_fixed(1)} g"
+          <span class="name" style.max-width="calc(100cqw - {grams.size}ch)">
+            {bench.favorite_name}
+          </span>
+          " "
+          <span>{grams}</span>
+        </Flag>
       </span>
       <span class="figure">"Weight"</span>
       <span class="figure">"Thickness"</span>
@@ -34,12 +39,9 @@ pub view WeightPlot(finalists: List<Finalist>, favorite_weight: F64) {
       <div class="line own-heading" aria-hidden="true">
         <span class="track">
           <Stretch class="own-band" scale={@scale} range={range}/>
-          <span
-            class="flag"
-            style.left="clamp(3rem, {@scale.percent(favorite_weight)}%, 100% - 3rem)"
-          >
+          <Flag percent={@scale.percent(favorite_weight)}>
             "Its strip: {words.span(range, 1)} g"
-          </span>
+          </Flag>
         </span>
       </div>
     }
@@ -88,6 +90,13 @@ pub view WeightPlot(finalists: List<Finalist>, favorite_weight: F64) {
       </button>
     }
   </div>
+}
+
+// A label that's centered on a place along its track, but goes no further than the track's ends.
+view Flag(percent: F64, children: view()) {
+  <span class="flag" style.translate="clamp(0px, {percent}cqw - 50%, 100cqw - 100%)">
+    children()
+  </span>
 }
 
 view Who(place: Int, finalist: Finalist, rivals: List<Text>) {
