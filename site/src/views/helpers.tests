@@ -174,3 +174,10 @@ pub fn export_from(tab: BrowserTab) -> Text {
   tab.click("Export as CSV")
   tab.downloads().last()?.text() else panic("there's a download")
 }
+
+// Whether a scale shows at least two numbers, with clear space between each and the next.
+pub fn is_readable_scale(tab: BrowserTab, numbers: Str) -> Bool {
+  boxes = tab.bounding_boxes(numbers)
+  gaps = List.filled_by(boxes.size - 1, i => boxes[i + 1].x - (boxes[i].x + boxes[i].width))
+  gaps.min() is some(least) and least >= 6.0
+}

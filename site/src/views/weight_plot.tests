@@ -169,3 +169,14 @@ test "no text on the weight plot covers other text or leaves its card" {
     expect not tab.overflows_horizontally(css("html"))
   })
 }
+
+test "the scale of the twelve has room between its numbers, in any window and on paper" {
+  set_time_limit(120s)
+  tab = open_with_twelve()
+  in_each_window(tab, usual_widths, () => {
+    expect helpers.is_readable_scale(tab, css(".ticks .track span"))
+    unit = tab.bounding_box(css(".ticks .unit"))
+    expect not tab.bounding_boxes(css(".ticks .track span")).any(it => it.overlaps(unit))
+    expect tab.texts(css(".finalist .weight"))[0] == "61.7 g 60.9–62.5"
+  })
+}
