@@ -131,6 +131,10 @@ const scenes: List<Scene> = [
   Scene { strips: ["2", "8.66"], favorite: [("Name", "Guarneri del Gesù Lord Wilton 1742")] },
   Scene { strips: ["8.66", "8.7"], favorite: [("Top weight", "640")] },
   Scene { strips: ["8.66", "8.2"], favorite: [("Top length", "0.356"), ("Top width", "0.208")] },
+  Scene {
+    strips: ["8.66", "10000"],
+    favorite: [("Top length", "0.001"), ("Top width", "0.001"), ("Top weight", "10000")],
+  },
 ]
 
 // The first billet has a long name and is set aside, so that its row is as full as can be.
@@ -154,10 +158,26 @@ fn shrunk(box: BoundingBox) -> BoundingBox {
   BoundingBox { ..box, width: box.width - 0.1, height: box.height - 0.1 }
 }
 
-test "no text on the weight plot covers other text or leaves its card" {
+// Reads each number's place off the bars, from the least weight of the first to the most of the
+// last.
+fn check_scale(tab: BrowserTab) {
+  numbers = css(".ticks .track span")
+  expect helpers.is_readable_scale(tab, numbers)
+
+  bars = tab.bounding_boxes(css(".bar"))
+  ends = tab.texts(css(".weight small")).join("–").split_text("–").filter_map(it => it.to_float())
+  (left, right) = (bars[0].x, bars[bars.size - 1].x + bars[bars.size - 1].width)
+  pixels_per_gram = (right - left) / (ends[ends.size - 1] - ends[0])
+  grams = tab.texts(numbers).filter_map(it => it.to_float())
+  for at, box in tab.bounding_boxes(numbers) {
+    expect (box.x + box.width / 2.0).is_near(left + (grams[at] - ends[0]) * pixels_per_gram, 1.0)
+  }
+}
+
+test "no text on the weight plot covers other text or leaves its card, and its scale is true" {
   set_time_limit(120s)
   tab = open_scene(each(scenes))
-  texts = "{card} :not(:empty, :has(*), .ticks *)"
+  texts = "{card} :not(:empty, :has(*))"
   in_each_window(tab, tight_widths, () => {
     (frame, boxes) = (tab.bounding_box(css(card)), tab.bounding_boxes(css(texts)).map(shrunk))
     for at, box in boxes {
@@ -167,6 +187,7 @@ test "no text on the weight plot covers other text or leaves its card" {
     // Text stays in its box, and only the favorite's name may be cut short.
     expect not tab.overflows_horizontally(css("{texts}:not(.flag .name)"))
     expect not tab.overflows_horizontally(css("html"))
+    check_scale(tab)
   })
 }
 

@@ -161,3 +161,12 @@ test "a number that's moved has a line to a dot at its wood's true place" {
   tab.click(each(css(".point", text: "7"), css(".dot[data-tip^='No. 7:']")))
   expect tab.texts(css("dialog h2")) == ["No. 7"]
 }
+
+test "the scale of densities has room between its numbers on a phone, however long they are" {
+  set_time_limit(120s)
+  (lightest, density) = each((8.2, "385"), (23.0, "1130"), (200.0, "9800"))
+  tab = open_with_twelve(lightest: lightest)
+  helpers.change_favorite(tab, [("Density", density)])
+  tab.resize(320, 800)
+  expect helpers.is_readable_scale(tab, css(".map .x"))
+}
