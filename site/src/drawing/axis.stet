@@ -1,5 +1,5 @@
 // A plot's axis, which begins and ends on round numbers.
-pub type Axis { first: F64, step: F64, steps: Int }
+pub type Axis { first: F64, step: F64, pub readonly steps: Int }
 
 // An axis that has room for all the values, in about `wanted` steps of 1, 2 or 5 times a power of
 // ten.

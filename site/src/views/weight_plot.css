@@ -52,7 +52,6 @@ ol { margin: 0; padding: 0; list-style: none; border-block: 1px solid var(--bord
   box-shadow: inset 0 0 0 1px var(--tone);
 }
 .dot { top: 50%; width: 10px; height: 10px; translate: -50% -50%; border-radius: 50%; background: var(--foreground); outline: 2px solid var(--card) }
-.ticks .track > * { top: 50%; translate: -50% -50%; white-space: nowrap }
 
 /* A flag is placed in shares of its track's width. Its name gives way, so that its weight is whole. */
 .track:has(> .flag) { container-type: inline-size; align-self: center }
@@ -61,7 +60,8 @@ ol { margin: 0; padding: 0; list-style: none; border-block: 1px solid var(--bord
 .flag > * { display: inline-block; vertical-align: top }
 .flag .name { overflow: hidden; text-overflow: ellipsis; white-space: nowrap }
 
-.unit { padding-left: 0.2rem }
+.ticks { padding-top: 0.35rem }
+.unit { grid-area: 2 / 2; text-align: center }
 .plot > button { margin-top: 0.5rem }
 
 /* With little room, each bar gets a line of its own. */
@@ -69,5 +69,5 @@ ol { margin: 0; padding: 0; list-style: none; border-block: 1px solid var(--bord
   .line { grid-template-columns: 1fr 4.4rem 4.8rem; padding-inline: 0 }
   .track { grid-row: 2; grid-column: 1 / -1; min-height: 1.7rem }
   .heading, .ticks { min-height: 0 }
-  .unit { grid-row: 3; grid-column: 1 / -1; text-align: center }
+  .unit { grid-row: 3; grid-column: 1 / -1 }
 }

@@ -5,6 +5,7 @@ import ../rules/ranges { Range }
 import ../rules/ranking { Finalist }
 import ./billet_sheet { BilletLink }
 import ./doubts { Doubts }
+import ./scale { Scale }
 import ./words
 
 const rows_at_first = 12
@@ -68,11 +69,7 @@ pub view WeightPlot(finalists: List<Finalist>, favorite_weight: F64) {
       }
     </ol>
     <div class="line ticks" aria-hidden="true">
-      <span class="track">
-        for i, tick in @scale.ticks() key i {
-          <span style.left="{@scale.percent(tick)}%">{@scale.label(tick)}</span>
-        }
-      </span>
+      <Scale class="track" axis={@scale}/>
       <span class="unit">"grams"</span>
     </div>
     if @own is some(range) and bench.target?.weight_shift() is some(shift) {

@@ -12,7 +12,7 @@ line, polyline, rect { fill: none; vector-effect: non-scaling-stroke }
 .own .error { stroke: var(--primary-text); stroke-width: 2.5 }
 .own .span { fill: var(--primary-text); fill-opacity: 0.08; stroke: var(--primary-text); stroke-opacity: 1 }
 .band-edge { stroke: var(--primary-text); stroke-width: 1.5; stroke-dasharray: 1.5 4 }
-.x { top: 100%; translate: -50% 0.3rem }
+.across { top: 100%; width: 100%; translate: 0 0.3rem }
 .y { right: 100%; translate: -0.5rem 50% }
 .side { font: italic 1rem var(--font-heading) }
 .top { top: 0.4rem; left: 0.6rem }

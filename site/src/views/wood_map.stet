@@ -5,6 +5,7 @@ import ../drawing/labels { Spot }
 import ../rules/ranking { Finalist }
 import ../rules/wood { Estimate, Wood }
 import ./billet_sheet { open_billet }
+import ./scale { Scale }
 
 // Later finalists are plain dots, so that a large stock can still be read.
 pub const most_labeled = 12
@@ -65,9 +66,7 @@ pub view WoodMap(finalists: List<Finalist>, favorite: Wood) {
         }
         if bench.offcut is some(own) { <Offcut own={own} across={@across} up={@up}/> }
       </svg>
-      for i, tick in @across.ticks() key i {
-        <span class="x" style.left="{@across.percent(tick)}%">{@across.label(tick)}</span>
-      }
+      <Scale class="across" axis={@across}/>
       for i, tick in @up.ticks() key i {
         <span class="y" style.bottom="{@up.percent(tick)}%">{@up.label(tick)}</span>
       }
