@@ -117,6 +117,9 @@ gaps apply to every rule:
   are unlike spruce. What counts as spruce is only tested. So is that the warning stands with the figures
   in the verdict, on each row of the weight plot and the overview, and on the sheet, on a desktop, on a
   phone and on paper.
+- **On the weight plot, no text covers other text or leaves its card,** in any window from 320 pixels wide or
+  on paper. That's only tested, at the widths where the layout changes, as is that each number on the scale
+  stands at its true place.
 - **No plot rules out a match.** Its density, stiffness and weight ranges overlap those of the favorite's
   strip, or hold the favorite's figures if they were typed. That's checked on every call.
 
@@ -191,10 +194,14 @@ two tabs at once. They press the button that plays a pitch, but nothing checks t
 - With an offcut, her card, her bars on the map and her band on the weight plot show the ranges that it
   would get as a billet. The map then boxes each cross, since a match's bars can miss hers though their
   ranges overlap. Past the first twelve finalists, only a match keeps its bars.
+- The favorite's label on the weight plot is centered on its dashed line, but stops at the ends of the scale.
+  Its name is shortened if it has to be, and never its weight.
+- Where a plot's scale has no room for all its numbers, every second one is left out until the rest are a
+  digit's width apart. Two always stay. That goes for the map's densities too.
 - On the map, the first twelve numbers and the favorite's name never cover one another. A number that has
   no room on its point stands nearby, hollow, with a line to a dot at the true place. They may cover a
-  later finalist's dot, and a name of more than about 25 letters is cut short. That's all only tested, in
-  windows from 320 pixels wide.
+  later finalist's dot, and a name of more than about 25 letters is cut short, or of 15 if they're
+  capitals. That's all only tested, in windows from 320 pixels wide.
 - Each match is marked on its row and its sheet. A billet that isn't listed is never one.
 - The arch needs its full height over the middle quarter of the top's width, and a straight slope from
   there to the rim. A fuller arch needs a greater height entered.
