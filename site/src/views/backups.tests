@@ -1,7 +1,7 @@
 import test_tabs { BrowserTab, css, open_tab }
 import ./helpers {
   add_instrument, begin_billet, open_name, open_with_anna_and_ben, set, set_aside_in, switch_to,
-  weights,
+  use_in, weights,
 }
 
 with test_tabs
@@ -21,10 +21,7 @@ fn choose(tab: BrowserTab, contents: [u8]) {
 // A went into Anna, B is set aside for Ben, and the scale is coarser than usual.
 fn open_busy() -> BrowserTab {
   tab = open_with_anna_and_ben()
-  set_aside_in(tab, "A")
-  tab.click(css(".chosen .name"))
-  tab.click("Mark as used")
-  tab.click("Close")
+  use_in(tab, "A")
   switch_to(tab, "Ben")
   set_aside_in(tab, "B")
   tab.click("Measuring error")

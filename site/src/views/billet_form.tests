@@ -1,5 +1,8 @@
-import test_tabs { BrowserTab, css, open_tab, wait }
-import ./helpers { begin_billet, fill, finalists, history_of, open_with_years, switch_to, weights }
+import test_tabs { css, open_tab, wait }
+import ./helpers {
+  begin_billet, begin_edit, change_billet, fill, finalists, history_of, open_with_years, switch_to,
+  weights,
+}
 
 with test_tabs
 
@@ -25,17 +28,13 @@ test "a billet with only a name is kept, with everything else missing" {
 
 test "taking the missing measurement lists a billet, and clearing one takes it off" {
   tab = open_tab("/")
-  tab.click("RI-15")
-  tab.click("Edit")
+  begin_edit(tab, "RI-15")
   expect tab.value("Ringing pitch") == "" and tab.value("Strip weight") == "8.66"
   tab.type("Ringing pitch", "190,5")
   tab.click("Save")
   expect finalists(tab).has("RI-15")
 
-  tab.click("RI-15")
-  tab.click("Edit")
-  tab.type("Thin edge", "")
-  tab.click("Save")
+  change_billet(tab, "RI-15", [("Thin edge", "")])
   expect not finalists(tab).has("RI-15") and tab.is_visible("Not measured: thin edge.")
 }
 
@@ -68,10 +67,7 @@ test "a cutting date in the future is called that" {
 
 test "a name has to be given, and can't be another billet's" {
   tab = open_tab("/")
-  tab.click("BG-01")
-  tab.click("Edit")
-  tab.type("Name", " ")
-  tab.click("Save")
+  change_billet(tab, "BG-01", [("Name", " ")])
   expect tab.is_visible("Give it the name or number that's marked on it.")
   tab.type("Name", "VF-03")
   tab.click("Save")
@@ -106,15 +102,6 @@ test "Escape asks before it throws away a half-filled form" {
   tab.click("Discard")
   tab.click("Add billet")
   expect tab.value("Billet length") == ""
-}
-
-test "a removal can be undone" {
-  tab = open_tab("/")
-  tab.click("VF-03")
-  tab.click("Remove")
-  expect finalists(tab)[0] == "VF-07" and tab.is_visible("Removed VF-03.")
-  tab.click("Undo")
-  expect finalists(tab)[0] == "VF-03"
 }
 
 test "two tabs that add billets at once keep both, but can't share a name" {
@@ -191,17 +178,6 @@ test "a billet with several faults is told of them all" {
   ]
 }
 
-test "Undo doesn't replace a billet that has since taken the name" {
-  tab = open_tab("/")
-  tab.click("VF-03")
-  tab.click("Remove")
-  begin_billet(tab, "VF-03")
-  tab.click("Save")
-  tab.click("Undo")
-  expect tab.is_visible("Another billet is now called VF-03, so it wasn't put back.")
-  expect finalists(tab)[5] == "VF-03" and tab.texts(css(".finalist .weight b"))[5] == "66.8 g"
-}
-
 test "a reload asks before it throws away a half-filled form" {
   tab = open_tab("/")
   begin_billet(tab, "New")
@@ -209,15 +185,9 @@ test "a reload asks before it throws away a half-filled form" {
   expect tab.browser_messages() == ["Leave site?"]
 }
 
-fn begin_edit(name: Str) -> BrowserTab {
-  tab = open_tab("/")
-  tab.click(name)
-  tab.click("Edit")
-  tab
-}
-
 test "a form that was left open doesn't erase a measurement that another tab has saved since" {
-  (first, second) = (begin_edit("RI-15"), begin_edit("RI-15"))
+  (first, second) = (open_tab("/"), open_tab("/"))
+  for tab in [first, second] { begin_edit(tab, "RI-15") }
   second.type("Ringing pitch", "190")
   second.click("Save")
   first.type("Origin", "Jura")
@@ -228,10 +198,7 @@ test "a form that was left open doesn't erase a measurement that another tab has
 
   // Her yes is for the version that she was asked about, and not for one after it.
   first.click("Save")
-  second.click("RI-15")
-  second.click("Edit")
-  second.type("Ringing pitch", "191")
-  second.click("Save")
+  change_billet(second, "RI-15", [("Ringing pitch", "191")])
   first.click("Save over it")
   expect finalists(second).has("RI-15")
   wait(1s)
@@ -241,7 +208,8 @@ test "a form that was left open doesn't erase a measurement that another tab has
 }
 
 test "nor does it bring back a billet that another tab has renamed" {
-  (first, second) = (begin_edit("RI-15"), begin_edit("RI-15"))
+  (first, second) = (open_tab("/"), open_tab("/"))
+  for tab in [first, second] { begin_edit(tab, "RI-15") }
   second.type("Name", "RI-16")
   second.click("Save")
   first.click("Save")
@@ -262,41 +230,30 @@ test "a billet with a year alone is ranked, and seasons from the end of that yea
     == ["Counting from the end of 2020, it will have had its 10 years on Dec 31, 2030."]
 }
 
-fn edit_a(tab: BrowserTab) {
-  tab.click(css("main :is(.finalist, li) .name", text: "A"))
-  tab.click("Edit")
-}
-
-fn save_a(tab: BrowserTab, label: Str, text: Str) {
-  edit_a(tab)
-  tab.type(label, text)
-  tab.click("Save")
-}
-
 test "a year outlasts an edit and a reload, and can be made a full date, cleared or entered" {
   tab = open_with_years()
-  save_a(tab, "Origin", "Jura")
+  change_billet(tab, "A", [("Origin", "Jura")])
   tab.reload()
-  edit_a(tab)
+  begin_edit(tab, "A")
   expect tab.value("Cut on") == "2012"
   tab.click("Cancel")
 
-  save_a(tab, "Cut on", "2012-06-15")
+  change_billet(tab, "A", [("Cut on", "2012-06-15")])
   expect history_of(tab, "A").contains("cut Jun 15, 2012")
-  save_a(tab, "Cut on", "")
+  change_billet(tab, "A", [("Cut on", "")])
   expect tab.texts(css(".unmeasured .name")) == ["A"] and finalists(tab) == ["B", "C"]
-  save_a(tab, "Cut on", "2013")
+  change_billet(tab, "A", [("Cut on", "2013")])
   expect finalists(tab) == ["A", "B", "C"] and history_of(tab, "A").contains("cut in 2013")
-  save_a(tab, "Cut on", "2013-12-31")
+  change_billet(tab, "A", [("Cut on", "2013-12-31")])
   expect history_of(tab, "A").contains("cut Dec 31, 2013")
-  save_a(tab, "Cut on", "2013")
+  change_billet(tab, "A", [("Cut on", "2013")])
   expect history_of(tab, "A").contains("cut in 2013")
 }
 
 test "what's neither a year nor a full date stops the save, with both ways of writing it" {
   tab = open_with_years()
   before = tab.stored(:local, "own workshop")
-  save_a(tab, "Cut on", each("15", "1499", "2015-03"))
+  change_billet(tab, "A", [("Cut on", each("15", "1499", "2015-03"))])
   expect tab.is_focused("Cut on") and tab.stored(:local, "own workshop") == before
   expect tab.texts(css("dialog small.danger"))
     == ["Write a year alone, such as 2015, or a full date, such as 2015-12-31, from 1500 on."]
@@ -306,10 +263,10 @@ test "what's neither a year nor a full date stops the save, with both ways of wr
 
 test "only a year that hasn't begun is said not to have come" {
   tab = open_with_years()
-  save_a(tab, "Cut on", "2027")
+  change_billet(tab, "A", [("Cut on", "2027")])
   expect tab.texts(css(".unseasoned p"))
     == ["Counting from the end of 2027, it will have had its 5 years on Dec 31, 2032."]
   expect history_of(tab, "A") == "Wedge · cut in 2027"
-  save_a(tab, "Cut on", "2028")
+  change_billet(tab, "A", [("Cut on", "2028")])
   expect tab.texts(css(".unseasoned p")) == ["Its cutting year, 2028, hasn't come yet."]
 }

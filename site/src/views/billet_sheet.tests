@@ -1,5 +1,8 @@
-import test_tabs { css, open_tab }
-import ./helpers { begin_billet, import_text }
+import test_tabs { BrowserTab, css, open_tab }
+import ./helpers {
+  begin_billet, behind_its_back, change_billet, finalists, import_text, open_sheet,
+  open_with_anna_and_ben,
+}
 
 with test_tabs
 
@@ -115,4 +118,72 @@ test "however a sheet's billet goes and its name comes back, only a click opens 
   expect first.count(css("dialog")) == 0
   first.click("RI-15")
   expect first.texts(css("dialog h2")) == ["RI-15"]
+}
+
+test "a removal can be undone" {
+  tab = open_tab("/")
+  tab.click("VF-03")
+  tab.click("Remove")
+  expect finalists(tab)[0] == "VF-07" and tab.is_visible("Removed VF-03.")
+  tab.click("Undo")
+  expect finalists(tab)[0] == "VF-03"
+}
+
+test "Undo doesn't replace a billet that has since taken the name" {
+  tab = open_tab("/")
+  tab.click("VF-03")
+  tab.click("Remove")
+  begin_billet(tab, "VF-03")
+  tab.click("Save")
+  tab.click("Undo")
+  expect tab.is_visible("Another billet is now called VF-03, so it wasn't put back.")
+  expect finalists(tab)[5] == "VF-03" and tab.texts(css(".finalist .weight b"))[5] == "66.8 g"
+}
+
+fn strip_weight_of(tab: BrowserTab, billet: Str) -> Text {
+  open_sheet(tab, billet)
+  tab.texts(css(".measured div", showing: "Strip weight"))[0]
+}
+
+const changed_since =
+  "Nothing was changed. That billet has just been changed, renamed or removed in another tab."
+
+test "a billet that another tab has just edited is only removed once the edit has shown" {
+  tab = open_with_anna_and_ben()
+  tab.click("A")
+  saved = behind_its_back(tab, other => change_billet(other, "A", [("Strip weight", "7.9")]))
+  tab.click("Remove")
+  expect tab.stored(:local, "own workshop") == saved
+  expect tab.is_visible(changed_since) and not tab.is_visible("Undo")
+
+  expect strip_weight_of(tab, "A") == "Strip weight 7.9 g"
+  tab.click("Remove")
+  expect finalists(tab) == ["B", "C"]
+  tab.click("Undo")
+  expect strip_weight_of(tab, "A") == "Strip weight 7.9 g"
+}
+
+test "a billet that another tab has just renamed or removed isn't called removed" {
+  tab = open_with_anna_and_ben()
+  tab.click("A")
+  is_renamed = each(true, false)
+  _ = behind_its_back(tab, other => {
+    if is_renamed { return change_billet(other, "A", [("Name", "Z")]) }
+    other.click("A")
+    other.click("Remove")
+  })
+
+  tab.click("Remove")
+  expect tab.is_visible(changed_since) and not tab.is_visible("Undo")
+  expect finalists(tab) == if is_renamed { ["Z", "B", "C"] } else { ["B", "C"] }
+}
+
+test "another tab's edit of another billet doesn't stop a removal, and is kept" {
+  tab = open_with_anna_and_ben()
+  tab.click("A")
+  _ = behind_its_back(tab, other => change_billet(other, "B", [("Strip weight", "8.5")]))
+  tab.click("Remove")
+  expect finalists(tab) == ["B", "C"]
+  tab.click("Undo")
+  expect finalists(tab) == ["A", "B", "C"] and strip_weight_of(tab, "B") == "Strip weight 8.5 g"
 }

@@ -1,5 +1,5 @@
 import test_tabs { BrowserTab, css, role }
-import ./helpers { change_favorite, fill, open_with_years, set_aside_in, switch_to }
+import ./helpers { change_billet, change_favorite, fill, open_with_years, set_aside_in, switch_to }
 
 with test_tabs
 
@@ -67,10 +67,7 @@ test "the overview warns on the row of the instrument whose favorite or billet i
 
   switch_to(tab, "Anna")
   change_favorite(tab, [("Stiffness", "12.2")])
-  tab.click("A")
-  tab.click("Edit")
-  tab.type("Ringing pitch", "386")
-  tab.click("Save")
+  change_billet(tab, "A", [("Ringing pitch", "386")])
   row = tab.texts(css("tbody tr"))[0]
   expect row.contains("38.9 g") and row.contains("1.80 mm")
   expect row.contains(of_billet) and not row.contains(of_favorite)
@@ -102,17 +99,6 @@ const all_slips: List<Slips> = [
     thickness: "0.94",
   },
 ]
-
-fn make(tab: BrowserTab, slips: Slips) {
-  tab.click("Edit the favorite")
-  if slips.in_favorite == low_offcut { tab.click("I have a strip from its offcuts") }
-  fill(tab, slips.in_favorite.map(it => (it.0[..], it.1[..])))
-  tab.click("Save")
-  tab.click(css(".finalist .name", text: "A"))
-  tab.click("Edit")
-  fill(tab, slips.in_billet.map(it => (it.0[..], it.1[..])))
-  tab.click("Save")
-}
 
 // Checks every row, card, dialog and screen that shows the top, and returns whether any does. Each
 // of them has to warn, since she may have just that one in sight, or on that sheet of paper.
@@ -153,16 +139,17 @@ test "wherever a top is shown, just the wood that's in doubt is warned of beside
   slips = each(all_slips)
   tab = open_with_years()
   set_aside_in(tab, "A")
-  make(tab, slips)
+  tab.click("Edit the favorite")
+  if slips.in_favorite == low_offcut { tab.click("I have a strip from its offcuts") }
+  fill(tab, slips.in_favorite)
+  tab.click("Save")
+  change_billet(tab, "A", slips.in_billet)
   for (medium, width) in [(Medium.desktop, 1280), (:phone, 390), (:paper, 740)] {
     tab.resize(width, 844)
     check_everywhere(tab, slips, medium, 2)
   }
 
   // A billet that's left out still has its top on its sheet.
-  tab.click("A")
-  tab.click("Edit")
-  tab.type("Cut on", "2026")
-  tab.click("Save")
+  change_billet(tab, "A", [("Cut on", "2026")])
   check_everywhere(tab, slips, :paper, 0)
 }

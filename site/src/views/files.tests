@@ -1,6 +1,6 @@
 import test_tabs { BrowserTab, css, open_tab }
 import ../rules/spreadsheet
-import ./helpers { begin_billet, import_text }
+import ./helpers { begin_billet, change_billet, import_text }
 
 with test_tabs
 
@@ -93,10 +93,7 @@ test "an import doesn't replace a billet that another tab changes while it's ask
   first.click("Stock")
   import_text(first, "name,form\nA,pair")
   second.click("Stock")
-  second.click("A")
-  second.click("Edit")
-  second.type("Billet length", "460")
-  second.click("Save")
+  change_billet(second, "A", [("Billet length", "460")])
   first.click("Import")
   expect second.is_visible("460 × 125 × 48/22")
 }

@@ -5,7 +5,7 @@ import ../rules/spreadsheet
 
 pub fn finalists(tab: BrowserTab) -> List<Text> { tab.texts(css(".finalist .name")) }
 
-pub fn fill(tab: BrowserTab, entries: [(Str, Str)]) {
+pub fn fill(tab: BrowserTab, entries: [(Text, Text)]) {
   for (label, text) in entries { tab.type(label, text) }
 }
 
@@ -59,7 +59,7 @@ pub fn open_with_offcut() -> BrowserTab {
 }
 
 // Adds a billet that qualifies, whose strip reads like Rosa's but for the changes.
-pub fn add_like_offcut(tab: BrowserTab, name: Str, changes: [(Str, Str)]) {
+pub fn add_like_offcut(tab: BrowserTab, name: Str, changes: [(Text, Text)]) {
   begin_billet(tab, name)
   fill(tab, [("Billet width", "130"), ("Thick edge", "50"), ("Thin edge", "25")])
   fill_offcut(tab)
@@ -109,10 +109,35 @@ pub fn set(tab: BrowserTab, label: Str, text: Str) {
   tab.press("enter")
 }
 
+// Opens a billet's sheet, from whichever list or table is showing.
+pub fn open_sheet(tab: BrowserTab, billet: Str) {
+  tab.click(css("main :is(li, tbody) .name", text: billet))
+}
+
+// Opens a billet's form, without changing anything yet.
+pub fn begin_edit(tab: BrowserTab, billet: Str) {
+  open_sheet(tab, billet)
+  tab.click("Edit")
+}
+
+pub fn change_billet(tab: BrowserTab, billet: Str, entries: [(Text, Text)]) {
+  begin_edit(tab, billet)
+  fill(tab, entries)
+  tab.click("Save")
+}
+
 // Sets a finalist aside for the open instrument, which has none yet.
 pub fn set_aside_in(tab: BrowserTab, billet: Str) {
-  tab.click(css(".finalist .name", text: billet))
+  open_sheet(tab, billet)
   tab.click("Set aside for {open_name(tab)}")
+  tab.click("Close")
+}
+
+// The same, and then marks it as used.
+pub fn use_in(tab: BrowserTab, billet: Str) {
+  set_aside_in(tab, billet)
+  tab.click(css(".chosen .name"))
+  tab.click("Mark as used")
   tab.click("Close")
 }
 
@@ -155,7 +180,7 @@ pub fn open_with_twelve(lightest: F64 = 8.2) -> BrowserTab {
   tab
 }
 
-pub fn change_favorite(tab: BrowserTab, entries: [(Str, Str)]) {
+pub fn change_favorite(tab: BrowserTab, entries: [(Text, Text)]) {
   tab.click("Edit the favorite")
   fill(tab, entries)
   tab.click("Save")
@@ -163,7 +188,7 @@ pub fn change_favorite(tab: BrowserTab, entries: [(Str, Str)]) {
 
 // The line under a billet's name on its sheet.
 pub fn history_of(tab: BrowserTab, name: Str) -> Text {
-  tab.click(css("main :is(.finalist, li, tbody) .name", text: name))
+  open_sheet(tab, name)
   found = tab.texts(css(".history"))[0]
   tab.click("Close")
   found
@@ -180,4 +205,14 @@ pub fn is_readable_scale(tab: BrowserTab, numbers: Str) -> Bool {
   boxes = tab.bounding_boxes(numbers)
   gaps = List.filled_by(boxes.size - 1, i => boxes[i + 1].x - (boxes[i].x + boxes[i].width))
   gaps.min() is some(least) and least >= 6.0
+}
+
+// Takes steps in a copy of the tab's browser, and saves the outcome before the tab hears of it.
+pub fn behind_its_back(tab: BrowserTab, steps: fn(BrowserTab)) -> Text? {
+  other = open_with_anna_and_ben(browser: "other")
+  other.store(:local, "own workshop", tab.stored(:local, "own workshop"))
+  steps(other)
+  saved = other.stored(:local, "own workshop")
+  tab.store(:local, "own workshop", saved, is_heard: false)
+  saved
 }

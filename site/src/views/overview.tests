@@ -1,5 +1,5 @@
 import test_tabs { BrowserTab, css, open_tab }
-import ./helpers { finalists, open_name, open_with_anna_and_ben, set, switch_to }
+import ./helpers { finalists, open_name, open_with_anna_and_ben, set, switch_to, use_in }
 
 with test_tabs
 
@@ -117,13 +117,6 @@ test "an instrument that another tab has deleted can't be copied" {
   expect names(second) == ["Anna"]
 }
 
-fn use(tab: BrowserTab, billet: Str) {
-  helpers.set_aside_in(tab, billet)
-  tab.click(css(".chosen .name"))
-  tab.click("Mark as used")
-  tab.click("Close")
-}
-
 fn wood_of(tab: BrowserTab, row: Int) -> List<Text> {
   tab.click("Instruments")
   tab.texts(css("tbody tr:nth-child({row}) :is(.set-aside, .figure, .used)"))
@@ -131,7 +124,7 @@ fn wood_of(tab: BrowserTab, row: Int) -> List<Text> {
 
 test "a billet that went into an instrument is named as used, without figures, until it's put back" {
   tab = helpers.open_with_years()
-  use(tab, "B")
+  use_in(tab, "B")
   expect wood_of(tab, 1) == ["None", "Used B"] and wood_of(tab, 2) == ["None"]
 
   tab.click("Shortlist")
@@ -147,8 +140,8 @@ test "a billet that went into an instrument is named as used, without figures, u
 
 test "all of an instrument's used billets are named, but not for a later one of the same name" {
   tab = helpers.open_with_years()
-  use(tab, "C")
-  use(tab, "A")
+  use_in(tab, "C")
+  use_in(tab, "A")
   expect wood_of(tab, 1) == ["None", "Used A", "Used C"]
   delete_in(tab, "Anna")
   helpers.add_instrument(tab, "Anna")

@@ -1,7 +1,8 @@
 import test_tabs { BrowserTab, css, open_tab, wait }
 import ../rules/spreadsheet
 import ./helpers {
-  finalists, import_text, open_name, open_with_anna_and_ben, set, set_aside_in, switch_to, weights,
+  behind_its_back, change_billet, finalists, import_text, open_name, open_with_anna_and_ben, set,
+  set_aside_in, switch_to, use_in, weights,
 }
 
 with test_tabs
@@ -102,10 +103,7 @@ test "a billet that stops qualifying stays set aside, with a warning" {
 
 test "a tie outlasts renames, an import and a reload, and goes with its instrument" {
   tab = with_b_for_ben()
-  tab.click(css(".finalist .name", text: "B"))
-  tab.click("Edit")
-  tab.type("Name", "B2")
-  tab.click("Save")
+  change_billet(tab, "B", [("Name", "B2")])
   tab.click("Instruments")
   tab.click("Rename Ben")
   tab.type("Name", "Benedikt")
@@ -155,16 +153,6 @@ test "a tab stays on its instrument, and sees that another has taken its billet"
   expect second.texts(css(".outcome")) == ["Not on the shortlist. Set aside for Anna."]
 }
 
-// Takes steps in a copy of the tab's browser, and saves the outcome before the tab hears of it.
-fn behind_its_back(tab: BrowserTab, steps: fn(BrowserTab)) -> Text? {
-  other = open_with_anna_and_ben(browser: "other")
-  other.store(:local, "own workshop", tab.stored(:local, "own workshop"))
-  steps(other)
-  saved = other.stored(:local, "own workshop")
-  tab.store(:local, "own workshop", saved, is_heard: false)
-  saved
-}
-
 test "a billet that another tab has just taken can't be taken or removed" {
   tab = open_with_anna_and_ben()
   switch_to(tab, "Ben")
@@ -198,10 +186,7 @@ test "a billet that another tab has just changed or ruled out isn't set aside" {
   is_edited = each(true, false)
   saved = behind_its_back(tab, other => {
     if not is_edited { return other.click("Cello") }
-    other.click("A")
-    other.click("Edit")
-    other.type("Strip weight", "9")
-    other.click("Save")
+    change_billet(other, "A", [("Strip weight", "9")])
   })
 
   tab.click("Set aside for Anna")
@@ -226,16 +211,11 @@ test "a yes to putting a billet back doesn't free it from a newer tie" {
   expect marked(second) == ["B"]
 }
 
-fn with_b_used_for_anna() -> BrowserTab {
+test "a used billet keeps its readings, is listed for nobody, and leaves room for another" {
   tab = open_with_anna_and_ben()
   set_aside_in(tab, "B")
   tab.click(css(".chosen .name"))
   tab.click("Mark as used")
-  tab
-}
-
-test "a used billet keeps its readings, is listed for nobody, and leaves room for another" {
-  tab = with_b_used_for_anna()
   expect tab.is_focused(css("#tie"))
   expect tab.texts(css(".measured dd"))[7] == "8.45 g" and tab.is_disabled("Remove")
   tab.click("Close")
@@ -254,7 +234,9 @@ test "a used billet keeps its readings, is listed for nobody, and leaves room fo
 }
 
 test "a used billet's strip starts a new instrument, and it stays used when its own is deleted" {
-  tab = with_b_used_for_anna()
+  tab = open_with_anna_and_ben()
+  use_in(tab, "B")
+  tab.click("B")
   tab.click("Start an instrument from it")
   tab.type("Name", "Clara")
   tab.click("Save")
@@ -284,8 +266,10 @@ test "a used billet's strip starts a new instrument, and it stays used when its 
 
 test "a billet that another tab has just put back isn't marked as used, and starts nothing" {
   is_used = each(true, false)
-  tab = if is_used { with_b_used_for_anna() } else { with_b_for_ben() }
-  tab.click(if is_used { "Start an instrument from it" } else { css(".chosen .name") })
+  tab = if is_used { open_with_anna_and_ben() } else { with_b_for_ben() }
+  if is_used { use_in(tab, "B") }
+  helpers.open_sheet(tab, "B")
+  if is_used { tab.click("Start an instrument from it") }
   saved = behind_its_back(tab, other => {
     other.click("B")
     other.click("Put back")
@@ -296,59 +280,4 @@ test "a billet that another tab has just put back isn't marked as used, and star
   tab.click(if is_used { "Save" } else { "Mark as used" })
   expect tab.screen().contains("just changed what that billet is set aside or used for")
   expect tab.stored(:local, "own workshop") == saved
-}
-
-fn edit_in(tab: BrowserTab, billet: Str, label: Str, entry: Str) {
-  tab.click(billet)
-  tab.click("Edit")
-  tab.type(label, entry)
-  tab.click("Save")
-}
-
-fn strip_weight_of(tab: BrowserTab, billet: Str) -> Text {
-  tab.click(css(".finalist .name", text: billet))
-  tab.texts(css(".measured div", showing: "Strip weight"))[0]
-}
-
-const changed_since =
-  "Nothing was changed. That billet has just been changed, renamed or removed in another tab."
-
-test "a billet that another tab has just edited is only removed once the edit has shown" {
-  tab = open_with_anna_and_ben()
-  tab.click("A")
-  saved = behind_its_back(tab, other => edit_in(other, "A", "Strip weight", "7.9"))
-  tab.click("Remove")
-  expect tab.stored(:local, "own workshop") == saved
-  expect tab.is_visible(changed_since) and not tab.is_visible("Undo")
-
-  expect strip_weight_of(tab, "A") == "Strip weight 7.9 g"
-  tab.click("Remove")
-  expect finalists(tab) == ["B", "C"]
-  tab.click("Undo")
-  expect strip_weight_of(tab, "A") == "Strip weight 7.9 g"
-}
-
-test "a billet that another tab has just renamed or removed isn't called removed" {
-  tab = open_with_anna_and_ben()
-  tab.click("A")
-  is_renamed = each(true, false)
-  _ = behind_its_back(tab, other => {
-    if is_renamed { return edit_in(other, "A", "Name", "Z") }
-    other.click("A")
-    other.click("Remove")
-  })
-
-  tab.click("Remove")
-  expect tab.is_visible(changed_since) and not tab.is_visible("Undo")
-  expect finalists(tab) == if is_renamed { ["Z", "B", "C"] } else { ["B", "C"] }
-}
-
-test "another tab's edit of another billet doesn't stop a removal, and is kept" {
-  tab = open_with_anna_and_ben()
-  tab.click("A")
-  _ = behind_its_back(tab, other => edit_in(other, "B", "Strip weight", "8.5"))
-  tab.click("Remove")
-  expect finalists(tab) == ["B", "C"]
-  tab.click("Undo")
-  expect finalists(tab) == ["A", "B", "C"] and strip_weight_of(tab, "B") == "Strip weight 8.5 g"
 }

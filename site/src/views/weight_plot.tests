@@ -1,7 +1,7 @@
 // The figures in the page tests were worked out apart from this code, from closed formulas.
 import test_tabs { BoundingBox, BrowserTab, css, open_tab }
 import ./helpers {
-  add_like_offcut, change_favorite, open_with_offcut, open_with_twelve, set_aside_in,
+  add_like_offcut, change_billet, change_favorite, open_with_offcut, open_with_twelve, set_aside_in,
 }
 
 with test_tabs
@@ -142,11 +142,8 @@ fn open_scene(scene: Scene) -> BrowserTab {
   tab = open_with_offcut()
   helpers.import_like_offcut(tab, scene.strips.map(it => "2.95,{it},193"))
   set_aside_in(tab, "No. 0")
-  tab.click(css(".finalist .name", text: "No. 0"))
-  tab.click("Edit")
-  tab.type("Name", unbroken)
-  tab.click("Save")
-  change_favorite(tab, scene.favorite.map(it => (it.0[..], it.1[..])))
+  change_billet(tab, "No. 0", [("Name", unbroken)])
+  change_favorite(tab, scene.favorite)
   tab
 }
 
