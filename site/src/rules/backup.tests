@@ -37,9 +37,9 @@ test "a backup that's damaged, or breaks a rule, is refused with the reason" {
     (`"name":"C"`, `"name":"A"`, "It's damaged, or isn't a backup"),
     (`"C"`, `" "`, "A billet's name is blank"),
     (`"ben"`, `""`, "Ben has no id."),
-    ("2020-01-01", "0020-01-01", "C was cut before 1500."),
-    ("2020-01-01", "1499", "C.cut_on: must be a date or a year"),
-    ("2020-01-01", "2020-01", "C.cut_on: must be a date or a year"),
+    ("2015-01-01", "0015-01-01", "B was cut before 1500."),
+    ("2015-01-01", "1499", "B.cut_on: must be a date or a year"),
+    ("2015-01-01", "2015-01", "B.cut_on: must be a date or a year"),
     ("8.450", "-8.450", "stock.by_name.B.readings"),
     (`"years":10`, `"years":51`, "instruments.ben.years"),
     (`"thin_edge"`, `"density"`, "A has a measurement that isn't a billet's."),

@@ -71,11 +71,11 @@ fn favorite_of(values: [Reading]) -> Favorite {
   favorite
 }
 
-// Anna is a violin, and Ben a viola. A and B suit both, but C hasn't had Ben's 10 years.
+// The everyday workshop. Anna is a violin, and Ben a viola. A and B suit both, but C hasn't had
+// Ben's 10 years. B has a full cutting date, and the others a year alone.
 pub fn anna_and_ben() -> Workshop {
-  stock = Stock.of([
-    wedge("A", 8.2, "2015-01-01"), wedge("B", 8.45, "2015-01-01"), wedge("C", 8.7, "2020-01-01"),
-  ])
+  stock =
+    Stock.of([wedge("A", 8.2, "2012"), wedge("B", 8.45, "2015-01-01"), wedge("C", 8.7, "2020")])
   var both = Workshop(stock, Instrument {
     ..instruments.usual("Anna"),
     favorite: favorite_of([356, 208, 2.8, 64, 385, 12.2]),

@@ -86,7 +86,7 @@ test "a file that's damaged or breaks a rule is refused with a reason, and nothi
   (file, before) = (backup_from(tab), tab.stored(:local, "own workshop"))
   edits: List<(List<u8>, Text)> = [
     (
-      file.bytes[..file.size / 2],
+      file.cut_text(`"instruments"`).0.bytes,
       "It's damaged, or isn't a backup (the file: must be JSON, but ends too soon).",
     ),
     (file.replace(`"Ben"`, `"Anna"`).bytes, "Two instruments are called Anna."),
@@ -148,7 +148,7 @@ test "the made-up stock has no backup, and the CSV says what it leaves out" {
 }
 
 test "a year alone is still that after a restore" {
-  (home, away) = (helpers.open_with_years(), open_tab("/", browser: "away"))
+  (home, away) = (open_with_anna_and_ben(), open_tab("/", browser: "away"))
   choose(away, backup_from(home))
   away.click("Replace it")
   expect helpers.export_from(away) == helpers.export_from(home)

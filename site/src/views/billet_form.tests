@@ -1,7 +1,7 @@
 import test_tabs { css, open_tab, wait }
 import ./helpers {
-  begin_billet, begin_edit, change_billet, fill, finalists, history_of, open_with_years, switch_to,
-  weights,
+  begin_billet, begin_edit, change_billet, fill, finalists, history_of, open_with_anna_and_ben,
+  switch_to, weights,
 }
 
 with test_tabs
@@ -219,7 +219,7 @@ test "nor does it bring back a billet that another tab has renamed" {
 }
 
 test "a billet with a year alone is ranked, and seasons from the end of that year" {
-  tab = open_with_years()
+  tab = open_with_anna_and_ben()
   expect weights(tab) == ["A 61.7 g 60.9–62.5", "B 62.9 g 62.1–63.7", "C 64.2 g 63.3–65.0"]
   expect history_of(tab, "A") == "Wedge · cut in 2012 · at least 14 full years seasoned"
   expect history_of(tab, "B") == "Wedge · cut Jan 1, 2015 · 12 full years seasoned"
@@ -231,7 +231,7 @@ test "a billet with a year alone is ranked, and seasons from the end of that yea
 }
 
 test "a year outlasts an edit and a reload, and can be made a full date, cleared or entered" {
-  tab = open_with_years()
+  tab = open_with_anna_and_ben()
   change_billet(tab, "A", [("Origin", "Jura")])
   tab.reload()
   begin_edit(tab, "A")
@@ -251,7 +251,7 @@ test "a year outlasts an edit and a reload, and can be made a full date, cleared
 }
 
 test "what's neither a year nor a full date stops the save, with both ways of writing it" {
-  tab = open_with_years()
+  tab = open_with_anna_and_ben()
   before = tab.stored(:local, "own workshop")
   change_billet(tab, "A", [("Cut on", each("15", "1499", "2015-03"))])
   expect tab.is_focused("Cut on") and tab.stored(:local, "own workshop") == before
@@ -262,7 +262,7 @@ test "what's neither a year nor a full date stops the save, with both ways of wr
 }
 
 test "only a year that hasn't begun is said not to have come" {
-  tab = open_with_years()
+  tab = open_with_anna_and_ben()
   change_billet(tab, "A", [("Cut on", "2027")])
   expect tab.texts(css(".unseasoned p"))
     == ["Counting from the end of 2027, it will have had its 5 years on Dec 31, 2032."]

@@ -1,5 +1,7 @@
 import test_tabs { BrowserTab, css, role }
-import ./helpers { change_billet, change_favorite, fill, open_with_years, set_aside_in, switch_to }
+import ./helpers {
+  change_billet, change_favorite, fill, open_with_anna_and_ben, set_aside_in, switch_to,
+}
 
 with test_tabs
 
@@ -28,7 +30,7 @@ test "a favorite in the wrong unit is still ranked, with a warning on a phone an
     ("Stiffness", "1.77", "12.2", "32.4 g at 1.50 mm"),
     ("Density", "0.385", "385", "61675.6 g at 2.85 mm"),
   )
-  tab = open_with_years()
+  tab = open_with_anna_and_ben()
   tab.resize(390, 844)
   has_warned = is_questioned(tab, label, wrong)
   expect tab.has_text(css(".lightest"), "A would weigh about {top} thick")
@@ -51,7 +53,7 @@ test "a favorite in the wrong unit is still ranked, with a warning on a phone an
 }
 
 test "the overview warns on the row of the instrument whose favorite or billet is in doubt" {
-  tab = open_with_years()
+  tab = open_with_anna_and_ben()
   set_aside_in(tab, "A")
   switch_to(tab, "Ben")
   set_aside_in(tab, "B")
@@ -137,7 +139,7 @@ fn check_everywhere(tab: BrowserTab, slips: Slips, medium: Medium, showing_scree
 test "wherever a top is shown, just the wood that's in doubt is warned of beside it" {
   set_time_limit(120s)
   slips = each(all_slips)
-  tab = open_with_years()
+  tab = open_with_anna_and_ben()
   set_aside_in(tab, "A")
   tab.click("Edit the favorite")
   if slips.in_favorite == low_offcut { tab.click("I have a strip from its offcuts") }

@@ -1,6 +1,11 @@
+import json
 import test_tabs { BrowserTab, css, open_tab }
-import ../rules/spreadsheet
-import ./helpers { begin_billet, change_billet, import_text }
+import ../rules/helpers as rule_helpers { anna_and_ben }
+import ../rules/workshop { Workshop }
+import ./helpers {
+  begin_billet, change_billet, import_text, open_with_anna_and_ben, open_with_import, sheet_of,
+  wedge_row,
+}
 
 with test_tabs
 
@@ -111,8 +116,16 @@ test "1.200 in a European sheet isn't taken for 1.2 without a question" {
   expect tab.is_visible("1.2 × ? × ?/?")
 }
 
-test "an export has each year alone, and is the same after it's imported" {
-  tab = helpers.open_with_years()
+test "an export has each year alone that was imported, and is the same after it's imported again" {
+  tab = open_with_import([
+    wedge_row("A"),
+    wedge_row("B", cut_on: "2015-01-01", strip: "3,8.45,193"),
+    wedge_row("C", cut_on: "2020", strip: "3,8.7,193"),
+  ])
+
+  // So the tests that start from the everyday workshop hold of these imported billets too.
+  expect json.decode_saved<Workshop>(tab.stored(:local, "own workshop") else "") == anna_and_ben()
+
   file = helpers.export_from(tab)
   expect file.lines()[1..].map(line => "{line.split(',').list()[3]}")
     == ["2012", "2015-01-01", "2020"]
@@ -122,7 +135,7 @@ test "an export has each year alone, and is the same after it's imported" {
 }
 
 fn import_with_second_cut(cut_on: Str) -> BrowserTab {
-  helpers.open_with_import(helpers.sheet_of([("A", "2012", "8.2"), ("B", cut_on, "8.45")]))
+  open_with_import([wedge_row("A"), wedge_row("B", cut_on: cut_on)])
 }
 
 test "a cut_on that's neither a year nor a full date refuses the whole file" {
@@ -137,16 +150,15 @@ test "the earliest year is imported" {
   expect import_with_second_cut("1500").texts(css("tbody .name")) == ["A", "B"]
 }
 
-// E and F with these origins. `notes` go in an added last column.
-fn sheet_with(origins: (Str, Str), notes: Str? = none) -> Text {
-  (heading, note) = if notes is some(entry) { (",notes", ",{entry}") } else { ("", "") }
-  "{spreadsheet.headings().join(",")}{heading}\n"
-    + "E,{origins.0},wedge,2012,450,130,50,25,300,25,3,9.6,193{note}\n"
-    + "F,{origins.1},wedge,2012,450,130,50,25,300,25,3,7.9,193{note}\n"
+fn e_and_f(origins: (Str, Str)) -> List<Text> {
+  [
+    wedge_row("E", origin: origins.0, strip: "3,9.6,193"),
+    wedge_row("F", origin: origins.1, strip: "3,7.9,193"),
+  ]
 }
 
 fn import_beside_three(sheet: Str) -> BrowserTab {
-  tab = helpers.open_with_years()
+  tab = open_with_anna_and_ben()
   tab.click("Stock")
   import_text(tab, sheet)
   tab
@@ -160,14 +172,16 @@ fn ranked(tab: BrowserTab) -> Text {
 const one_row = "Lines 2 and 3 will be read as one row. A stray quotation mark, such as a ditto mark, can do this, and lose a billet or give it another's measurements."
 
 test "ditto marks don't join two rows without a question, and a no imports nothing" {
-  tab = import_beside_three(each(sheet_with((`"`, `"`)), sheet_with(("", ""), notes: `"`)))
+  tab = import_beside_three(
+    each(sheet_of(e_and_f((`"`, `"`))), sheet_of(e_and_f(("", "")), notes: `"`))
+  )
   expect tab.has_text(css("dialog"), one_row)
   tab.click("Cancel")
   expect tab.texts(css("tbody .name")) == ["A", "B", "C"]
 }
 
 test "a yes imports the joined rows as one billet" {
-  tab = import_beside_three(sheet_with((`"`, `"`)))
+  tab = import_beside_three(sheet_of(e_and_f((`"`, `"`))))
   tab.click("Import")
   expect ranked(tab) == "E 60.2, A 61.7, B 62.9, C 64.2"
 }
@@ -175,7 +189,7 @@ test "a yes imports the joined rows as one billet" {
 test "quotation marks on one line raise no question, but a cell of two lines does" {
   is_two_lines = each(false, true)
   origin = if is_two_lines { "\"Fiemme\nlot 4\"" } else { "Fiemme" }
-  tab = import_beside_three(sheet_with((origin, `"Fiemme, 18"" log"`)))
+  tab = import_beside_three(sheet_of(e_and_f((origin, `"Fiemme, 18"" log"`))))
   expect tab.texts(css("dialog p")) == if is_two_lines { [one_row] } else { [] }
   if is_two_lines { tab.click("Import") }
   expect ranked(tab) == "F 60.2, A 61.7, B 62.9, C 64.2, E 68.5"

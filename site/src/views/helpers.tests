@@ -1,7 +1,10 @@
+// The steps that page tests share. A test that needs no special wood starts with
+// `open_with_anna_and_ben`, or with `open_tab("/")` for the made-up stock.
 import json
 import test_tabs { BrowserTab, css, open_blank_tab, open_tab }
 import ../rules/helpers as rule_helpers { anna_and_ben }
 import ../rules/spreadsheet
+import ../rules/workshop { Workshop }
 
 pub fn finalists(tab: BrowserTab) -> List<Text> { tab.texts(css(".finalist .name")) }
 
@@ -67,16 +70,13 @@ pub fn add_like_offcut(tab: BrowserTab, name: Str, changes: [(Text, Text)]) {
   tab.click("Save")
 }
 
-// Imports such billets, named from "No. 0" on. Each is given as its strip's
-// "thickness,weight,pitch".
+// Imports such billets, named from "No. 0" on. Each is given by its strip, as in `wedge_row`.
 pub fn import_like_offcut(tab: BrowserTab, strips: [Text]) {
-  var sheet = spreadsheet.headings().join(",")
-  for i, strip in strips {
-    sheet.add("\nNo. {i},,wedge,2015-01-01,450,130,50,25,300,25,{strip}")
-  }
-
   tab.click("Stock")
-  import_text(tab, sheet)
+  import_text(
+    tab,
+    sheet_of(List.filled_by(strips.size, i => wedge_row("No. {i}", strip: strips[i]))),
+  )
   tab.click("Shortlist")
 }
 
@@ -86,12 +86,16 @@ pub fn weights(tab: BrowserTab) -> List<Text> {
   List.filled_by(figures.size, at => "{finalists(tab)[at]} {figures[at]}")
 }
 
-// Opens My stock at Anna, with Ben and the billets A, B and C.
-pub fn open_with_anna_and_ben(browser: Str = "tab") -> BrowserTab {
+fn open_saved(workshop: Workshop, browser: Str = "tab") -> BrowserTab {
   tab = open_blank_tab(browser: browser)
-  tab.store(:local, "own workshop", json.encode(anna_and_ben()))
+  tab.store(:local, "own workshop", json.encode(workshop))
   tab.visit("/")
   tab
+}
+
+// Opens the everyday workshop as My stock, at Anna, with Ben and the billets A, B and C.
+pub fn open_with_anna_and_ben(browser: Str = "tab") -> BrowserTab {
+  open_saved(anna_and_ben(), browser: browser)
 }
 
 pub fn switch_to(tab: BrowserTab, instrument: Str) { tab.type("Choosing wood for", instrument) }
@@ -141,41 +145,39 @@ pub fn use_in(tab: BrowserTab, billet: Str) {
   tab.click("Close")
 }
 
-// A sheet of wedges that are alike but for their names, cutting dates and strips' weights.
-pub fn sheet_of(wedges: [(Text, Text, Text)]) -> Text {
-  var sheet = spreadsheet.headings().join(",")
-  for (name, cut_on, weight) in wedges {
-    sheet.add("\n{name},,wedge,{cut_on},450,130,50,25,300,25,3,{weight},193")
-  }
-
-  sheet
+// A CSV row for a wedge that's like A but for what's given. `strip` is its strip's
+// "thickness,weight,pitch".
+pub fn wedge_row(
+  name: Str,
+  origin: Str = "",
+  cut_on: Str = "2012",
+  strip: Str = "3,8.2,193",
+) -> Text {
+  "{name},{origin},wedge,{cut_on},450,130,50,25,300,25,{strip}"
 }
 
-// Opens the Stock of Anna and Ben, and imports its only billets.
-pub fn open_with_import(sheet: Str) -> BrowserTab {
+// `notes` goes in an added last column, on every row.
+pub fn sheet_of(rows: [Text], notes: Str? = none) -> Text {
+  (heading, note) = if notes is some(entry) { (",notes", ",{entry}") } else { ("", "") }
+  "{spreadsheet.headings().join(",")}{heading}\n" + rows.map(row => "{row}{note}\n").join("")
+}
+
+// Opens the Stock of Anna and Ben, and imports these rows in place of A, B and C.
+pub fn open_with_import(rows: [Text]) -> BrowserTab {
   var bare = anna_and_ben()
   for billet in bare.stock.by_name.values() { bare.remove_billet(billet) }
-  tab = open_blank_tab()
-  tab.store(:local, "own workshop", json.encode(bare))
-  tab.visit("/")
+  tab = open_saved(bare)
   tab.click("Stock")
-  import_text(tab, sheet)
-  tab
-}
-
-// A was cut in 2012, B on 2015-01-01 and C in 2020.
-pub fn open_with_years() -> BrowserTab {
-  tab = open_with_import(sheet_of([
-    ("A", "2012", "8.2"), ("B", "2015-01-01", "8.45"), ("C", "2020", "8.7"),
-  ]))
-  tab.click("Shortlist")
+  import_text(tab, sheet_of(rows))
   tab
 }
 
 // Billets like A, with strips of 8.20 g, 8.22 g and so on.
 pub fn open_with_twelve(lightest: F64 = 8.2) -> BrowserTab {
-  strips = List.filled_by(12, i => (lightest + F64(i) * 0.02).to_fixed(2))
-  tab = open_with_import(sheet_of(List.filled_by(12, i => ("No. {i + 1}", "2012", strips[i]))))
+  tab = open_with_import(List.filled_by(12, i => {
+    wedge_row("No. {i + 1}", strip: "3,{(lightest + F64(i) * 0.02).to_fixed(2)},193")
+  }))
+
   tab.click("Shortlist")
   tab
 }

@@ -123,7 +123,7 @@ fn wood_of(tab: BrowserTab, row: Int) -> List<Text> {
 }
 
 test "a billet that went into an instrument is named as used, without figures, until it's put back" {
-  tab = helpers.open_with_years()
+  tab = open_with_anna_and_ben()
   use_in(tab, "B")
   expect wood_of(tab, 1) == ["None", "Used B"] and wood_of(tab, 2) == ["None"]
 
@@ -139,7 +139,7 @@ test "a billet that went into an instrument is named as used, without figures, u
 }
 
 test "all of an instrument's used billets are named, but not for a later one of the same name" {
-  tab = helpers.open_with_years()
+  tab = open_with_anna_and_ben()
   use_in(tab, "C")
   use_in(tab, "A")
   expect wood_of(tab, 1) == ["None", "Used A", "Used C"]

@@ -28,7 +28,7 @@ test "sorting by density puts the unknown last, and a name opens its billet" {
 }
 
 test "a year is shown alone, and sorts ahead of that year's full dates" {
-  tab = helpers.open_with_years()
+  tab = helpers.open_with_anna_and_ben()
   for (name, cut_on) in [("D", "2015"), ("E", "2014-12-31"), ("Blank", "")] {
     helpers.begin_billet(tab, name)
     tab.type("Cut on", cut_on)
@@ -45,7 +45,7 @@ test "a year is shown alone, and sorts ahead of that year's full dates" {
 }
 
 test "the search finds a year or a date as it's shown, and no day in a year alone" {
-  tab = helpers.open_with_years()
+  tab = helpers.open_with_anna_and_ben()
   tab.click("Stock")
   searches: List<(Text, List<Text>)> = [
     ("2012", ["A"]),

@@ -1,5 +1,4 @@
 import test_tabs { BrowserTab, css, open_tab, wait }
-import ../rules/spreadsheet
 import ./helpers {
   behind_its_back, change_billet, finalists, import_text, open_name, open_with_anna_and_ben, set,
   set_aside_in, switch_to, use_in, weights,
@@ -56,6 +55,7 @@ test "choosing another billet asks first, and frees the former" {
 
 test "being spoken for comes ahead of any other reason" {
   tab = open_with_anna_and_ben()
+  change_billet(tab, "C", [("Cut on", "2020-01-01")])
   switch_to(tab, "Ben")
   tab.click("C")
   expect tab.count(css("dialog .set-aside")) == 0
@@ -109,10 +109,7 @@ test "a tie outlasts renames, an import and a reload, and goes with its instrume
   tab.type("Name", "Benedikt")
   tab.click("Save")
   tab.click("Stock")
-  import_text(
-    tab,
-    "{spreadsheet.headings().join(",")}\nB2,,wedge,2015-01-01,450,130,50,25,300,25,3,8.2,193",
-  )
+  import_text(tab, helpers.sheet_of([helpers.wedge_row("B2")]))
   tab.click("Import")
   tab.reload()
   expect open_name(tab) == "Benedikt" and marked(tab) == ["B2"]
