@@ -103,6 +103,16 @@ test "a file that's damaged or breaks a rule is refused with a reason, and nothi
   expect tab.stored(:local, "own workshop") == before
 }
 
+test "a backup whose instruments have all been taken out is refused" {
+  tab = open_with_anna_and_ben()
+  (file, before) = (backup_from(tab), tab.stored(:local, "own workshop"))
+  (head, _) = file.cut_text(`"instruments":`)
+  (_, some(tail)) = file.cut_text(`,"ties":`) else panic("a backup has ties")
+  choose(tab, head + `"instruments":{},"ties":` + tail)
+  expect tab.is_visible("Nothing was restored. It has no instruments.")
+  expect tab.stored(:local, "own workshop") == before
+}
+
 test "a restore doesn't erase what another tab saves while it's asking" {
   (first, second) = (open_with_anna_and_ben(), open_tab("/"))
   choose(first, backup_from(first))

@@ -7,6 +7,15 @@ with test_tabs
 
 const of_favorite = "The favorite's figures aren't like spruce."
 const of_billet = "This billet's figures aren't like spruce."
+const advice = "Check the units, and that any pitch is the strip's lowest note."
+
+// A's own strip rings at 193 Hz.
+fn offcut_like_a(pitch: Str) -> List<(Text, Text)> {
+  [
+    ("Strip length", "300"), ("Strip width", "25"), ("Strip thickness", "3"),
+    ("Strip weight", "8.2"), ("Ringing pitch", pitch),
+  ]
+}
 
 // Types a figure into the favorite's form on a phone, and returns whether the form warned of it.
 fn is_questioned(tab: BrowserTab, label: Str, figure: Str) -> Bool {
@@ -52,6 +61,38 @@ test "a favorite in the wrong unit is still ranked, with a warning on a phone an
   expect not tab.has_text(css("body"), "like spruce")
 }
 
+test "the favorite's form warns of typed figures just outside spruce's limits, once both are in" {
+  tab = open_with_anna_and_ben()
+  tab.click("Edit the favorite")
+  for (density, stiffness) in [("250", "8"), ("650", "20"), ("400", "4.91"), ("400", "20.7")] {
+    fill(tab, [("Density", density), ("Stiffness", stiffness)])
+    expect not tab.has_text(css("dialog"), "like spruce")
+  }
+
+  for (density, stiffness) in [("249", "8"), ("651", "20"), ("400", "4.89"), ("400", "20.8")] {
+    fill(tab, [("Density", density), ("Stiffness", stiffness)])
+    expect tab.texts(css("dialog .doubt")) == ["{of_favorite} {advice}"]
+  }
+
+  fill(tab, [("Density", "0.385"), ("Stiffness", "")])
+  expect not tab.has_text(css("dialog"), "like spruce")
+}
+
+test "an offcut that's an octave high casts doubt on the favorite, and on no billet" {
+  tab = open_with_anna_and_ben()
+  tab.click("Edit the favorite")
+  tab.click("I have a strip from its offcuts")
+  fill(tab, offcut_like_a("386"))
+  expect tab.texts(css(".preview p > *")) == [
+    "364 kg/m³ · 46.3 GPa · 11270 m/s",
+    "These figures aren't like spruce. Check the units, and that the pitch is the strip's lowest note.",
+  ]
+  tab.click("Save")
+  expect tab.texts(css(".finalist .name, .finalist .weight b"))[..2] == ["A", "101.6 g"]
+  expect tab.texts(css(".favorite-card .doubt")) == ["{of_favorite} {advice}"]
+  expect not tab.has_text(css("body"), of_billet)
+}
+
 test "the overview warns on the row of the instrument whose favorite or billet is in doubt" {
   tab = open_with_anna_and_ben()
   set_aside_in(tab, "A")
@@ -83,11 +124,8 @@ data Slips {
   thickness: Text,
 }
 
-// The favorite's offcut is like A's strip, but for a pitch that's an octave low.
-const low_offcut: List<(Text, Text)> = [
-  ("Strip length", "300"), ("Strip width", "25"), ("Strip thickness", "3"), ("Strip weight", "8.2"),
-  ("Ringing pitch", "96.5"),
-]
+// This is an octave low.
+const low_offcut = offcut_like_a("96.5")
 
 const all_slips: List<Slips> = [
   Slips { weight: "61.7", thickness: "2.85" },

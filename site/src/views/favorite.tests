@@ -138,6 +138,19 @@ test "a density in the wrong unit and an outline of another size are both pointe
   expect tab.has_text(css(".size-caution"), "top is 356 mm long.")
 }
 
+test "an outline is of another size once its length is over a twentieth from the favorite's" {
+  (length, weight, is_cautioned) = each(
+    ("373", "64.6 g", false),
+    ("339", "58.7 g", false),
+    ("374", "64.8 g", true),
+    ("338", "58.6 g", true),
+  )
+  tab = helpers.open_with_anna_and_ben()
+  helpers.set(tab, "Body length", length)
+  expect finalists(tab)[0] == "A" and tab.texts(css(".finalist .weight b"))[0] == weight
+  expect tab.has_text(css("main"), "The favorite's top is 356 mm long.") == is_cautioned
+}
+
 test "discarding the form leaves the favorite as it was" {
   tab = open_tab("/")
   tab.click("Edit the favorite")

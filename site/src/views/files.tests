@@ -207,3 +207,27 @@ test "every joined line is named, however many there are, and the question can b
   tab.click("Import")
   expect tab.is_visible("Imported 301 billets.")
 }
+
+test "one question gives all four cautions, in order" {
+  tab = import_beside_three(
+    "name;form;length_mm;strip_weight_g;notes\nA;wedge;1.200;8,5;\"dry\nshelf 2\"\n"
+  )
+  expect tab.texts(css("dialog p")) == [
+    "{one_row} This replaces all that you have for A. These columns won't be read: notes. "
+      + "The point in 1.200 is read as a decimal point. If it marks thousands, take it out of the file first.",
+  ]
+  tab.click("Cancel")
+  expect ranked(tab) == "A 61.7, B 62.9, C 64.2"
+}
+
+test "an empty stock exports only its headings, which can't be imported" {
+  tab = open_tab("/")
+  tab.click("My stock")
+  file = helpers.export_from(tab)
+  expect tab.downloads()[0].name == "billets.csv"
+  expect file
+    == "\u{feff}name,origin,form,cut_on,length_mm,width_mm,thick_edge_mm,thin_edge_mm,"
+      + "strip_length_mm,strip_width_mm,strip_thickness_mm,strip_weight_g,strip_pitch_hz\r\n"
+  import_text(tab, file)
+  expect tab.is_visible("Nothing was imported. It has no billets in it.")
+}

@@ -1,4 +1,4 @@
-import test_tabs { css, open_tab }
+import test_tabs { css, open_tab, role }
 import ./helpers
 
 with test_tabs
@@ -57,4 +57,14 @@ test "the search finds a year or a date as it's shown, and no day in a year alon
     tab.type("Search", typed)
     expect tab.texts(css("tbody .name")) == found
   }
+}
+
+test "the filter by standing counts the billets as they stand for the open instrument" {
+  tab = helpers.open_with_anna_and_ben()
+  helpers.switch_to(tab, "Ben")
+  tab.click("Stock")
+  tab.click("Filter by Standing")
+  expect tab.texts(css("label:has([type=checkbox])")) == ["Shortlisted 2", "Still seasoning 1"]
+  tab.click(role(:checkbox, "Still seasoning"))
+  expect tab.texts(css("tbody .name")) == ["C"]
 }

@@ -230,6 +230,10 @@ test "a used billet keeps its readings, is listed for nobody, and leaves room fo
   expect tab.texts(css(".used h3, .used li")) == ["Used 1", "B Used for Annika."]
 }
 
+const claras_top: List<(Text, Text)> = [
+  ("Top length", "356"), ("Top width", "208"), ("Top thickness", "2.9"), ("Top weight", "62"),
+]
+
 test "a used billet's strip starts a new instrument, and it stays used when its own is deleted" {
   tab = open_with_anna_and_ben()
   use_in(tab, "B")
@@ -242,9 +246,7 @@ test "a used billet's strip starts a new instrument, and it stays used when its 
   expect tab.texts(css(".favorite-card .warning, .start .warning")) == [needed, needed]
 
   tab.click("Describe the favorite")
-  helpers.fill(tab, [
-    ("Top length", "356"), ("Top width", "208"), ("Top thickness", "2.9"), ("Top weight", "62"),
-  ])
+  helpers.fill(tab, claras_top)
   tab.click("Save")
   expect weights(tab) == ["A 60.8 g 60.0–61.6", "C 63.2 g 62.4–64.0"]
   expect tab.texts(css(".finalist:has(.match) .name")) == ["A", "C"]
@@ -259,6 +261,26 @@ test "a used billet's strip starts a new instrument, and it stays used when its 
   tab.click("Put back")
   tab.click("Put it back")
   expect weights(tab)[1] == "B 62.0 g 61.2–62.8"
+}
+
+test "a billet that went into a deleted instrument starts one that takes nothing from the open one" {
+  tab = open_with_anna_and_ben()
+  use_in(tab, "B")
+  tab.click("Instruments")
+  tab.click("Delete Anna")
+  tab.click("Delete")
+  tab.click("Shortlist")
+  expect open_name(tab) == "Ben"
+  tab.click("B")
+  tab.click("Start an instrument from it")
+  tab.type("Name", "Clara")
+  tab.click("Save")
+  expect open_name(tab) == "Clara" and tab.texts(css(".favorite-card h2")) == ["Anna"]
+  expect tab.attribute("Violin", "aria-pressed") == "true" and tab.is_visible("at least 5 years")
+
+  helpers.change_favorite(tab, claras_top)
+  expect finalists(tab) == ["A", "C"]
+  expect tab.texts(css(".finalist .figure b")) == ["60.8 g", "2.93 mm", "63.2 g", "2.87 mm"]
 }
 
 test "a billet that another tab has just put back isn't marked as used, and starts nothing" {

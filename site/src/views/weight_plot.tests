@@ -34,6 +34,20 @@ test "the finalists whose ranges overlap are marked, and the rest aren't" {
   expect tab.texts(css(".finalist:not(.tied) .name")) == ["BC-02", "RI-14"]
 }
 
+test "the list folds to its first twelve, and a sheet names the first twenty of its close calls" {
+  names = List.filled_by(22, i => "T{(i + 1).zero_pad(2)}")
+  tab = helpers.open_with_import(names.map(name => helpers.wedge_row(name)))
+  tab.click("Shortlist")
+  expect helpers.finalists(tab) == names[..12]
+  tab.click("Show all 22 finalists")
+  expect helpers.finalists(tab) == names
+  tab.click("Show only the first 12")
+  expect helpers.finalists(tab) == names[..12]
+  helpers.open_sheet(tab, "T01")
+  expect tab.texts(css(".outcome"))
+    == ["Number 1 of 22. Too close to call with {names[1..21].join(", ")} and 1 more."]
+}
+
 test "a bar, its dot and the favorite's line stand at their weights on the axis" {
   tab = open_tab("/")
   expect tab.texts(css(".ticks .track span"))
