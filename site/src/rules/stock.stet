@@ -1,11 +1,7 @@
 // The billets on the shelves. Each is known by its name, which is what's penciled on its end.
 import json { Json }
 import ./billets { Billet }
-
-pub data NameTaken {}
-
-// The billet isn't as she saw it. `now` is none if it was removed or renamed.
-pub data BilletChanged { now: Billet? }
+import ./refusal { Refusal }
 
 pub type Stock { pub readonly by_name: Map<Text, Billet> = Map() }
   claim every name, billet in @by_name { billet.name == name }
@@ -23,7 +19,11 @@ pub fn Stock.of(billets: [Billet]) -> Stock {
 // Adds a billet, in place of any that has its name.
 fn Stock.put(edit self, billet: Billet) { @by_name[billet.name] = billet }
 
-// `seen` is the billet as it was last shown.
+// Every step that rests on a billet asks this first. `seen` is the billet as it was last shown.
+pub fn Stock.check_unchanged(self, seen: Billet) {
+  if @by_name.get(seen.name) != seen { fail Refusal.billet_changed(@by_name.get(seen.name)) }
+}
+
 pub fn Stock.remove(edit self, seen: Billet) {
   claim succeeds == ((old @by_name).get(seen.name) == seen)
   claim if fails { identical(self, old self) } else { not @by_name.has(seen.name) }
@@ -31,10 +31,7 @@ pub fn Stock.remove(edit self, seen: Billet) {
     other == seen.name or identical(@by_name.get(other), (old @by_name).get(other))
   }
 
-  // Nothing that she wrote down is lost, unless it's just what she saw.
-  claim every name, held in old @by_name { held == seen or @by_name.get(name) == held }
-
-  if @by_name.get(seen.name) != seen { fail BilletChanged { now: @by_name.get(seen.name) } }
+  @check_unchanged(seen)
   _ = @by_name.swap_remove(seen.name)
 }
 
@@ -61,8 +58,10 @@ pub fn Stock.add_all(edit self, billets: [Billet], may_replace: [Billet]) {
       or any later in at + 1..billets.size { billets[later].name == billets[at].name }
   }
 
-  if billets.any(it => @by_name.get(it.name) is some(held) and not may_replace.has(held)) {
-    fail NameTaken {}
+  for billet in billets {
+    if @by_name.get(billet.name) is some(held) and not may_replace.has(held) {
+      fail Refusal.billet_changed(copy held)
+    }
   }
 
   for billet in billets { @put(billet) }
@@ -85,7 +84,7 @@ pub fn Stock.save(edit self, billet: Billet, former: Billet?) {
     (old @by_name).has(seen.name) and (seen.name == billet.name or not @by_name.has(seen.name))
   }
 
-  if @by_name.has(billet.name) and former?.name != billet.name { fail NameTaken {} }
+  if @by_name.has(billet.name) and former?.name != billet.name { fail Refusal.billet_name_taken }
   if former is some(seen) { @remove(seen) }
   @put(billet)
 }

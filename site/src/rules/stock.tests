@@ -20,9 +20,9 @@ test "a stock agrees with a plain list" (steps: List<Step>) {
       :save(saved, former) => {
         (billet, seen) = (saved.billet(), former.map(it => it.billet()))
         if former?.name != saved.name and model.any(it => it.name == saved.name) {
-          expect stock.save(billet, seen) fails NameTaken {}
+          expect stock.save(billet, seen) fails Refusal.billet_name_taken
         } else if former is some(version) and not model.has(version) {
-          expect stock.save(billet, seen) fails BilletChanged { .. }
+          expect stock.save(billet, seen) fails Refusal.billet_changed(_)
         } else {
           stock.save(billet, seen)
           model.retain(it => former != it)
@@ -34,13 +34,13 @@ test "a stock agrees with a plain list" (steps: List<Step>) {
           stock.remove(seen.billet())
           model.retain(it => it != seen)
         } else {
-          expect stock.remove(seen.billet()) fails BilletChanged { .. }
+          expect stock.remove(seen.billet()) fails Refusal.billet_changed(_)
         }
       }
       :add_all(rows, agreed) => {
         (billets, may_replace) = (rows.map(it => it.billet()), agreed.map(it => it.billet()))
         if model.any(held => rows.any(it => it.name == held.name) and not agreed.has(held)) {
-          expect stock.add_all(billets, may_replace) fails NameTaken {}
+          expect stock.add_all(billets, may_replace) fails Refusal.billet_changed(some(_))
         } else {
           stock.add_all(billets, may_replace)
           for row in rows {

@@ -6,6 +6,7 @@ import ./billets { Billet, Favorite }
 import ./fit { Outline, Trim }
 import ./instruments { Id, Instrument, Name, Pattern }
 import ./ranking { Shortlist }
+import ./refusal { Refusal }
 import ./stock { Stock }
 import ./wood { Tools }
 
@@ -149,21 +150,6 @@ pub fn Workshop.from_parts(
   Workshop { stock, instruments: all, ties, trim, tools }
 }
 
-// Why a step wasn't taken. Most of these mean that another tab got there first.
-pub type Refusal =
-  | blank_name
-  | name_taken
-  | renamed(now: Name)
-  | instrument_gone
-  | instrument_changed
-  | last_instrument
-  | choice_changed
-  | billet_changed
-  | tie_changed
-  | tied(Hold)
-  | unqualified
-  | workshop_changed
-
 // Where a new instrument's favorite, outline and seasoning come from.
 pub type Start = usual | copy_of(Id) | offcut_of(Billet)
 
@@ -172,7 +158,7 @@ pub fn Workshop.add_instrument(edit self, id: Id, name: Name, start: Start) {
   claim @keeps_others(old self, id)
   claim if succeeds { @instruments.get(id)?.name == name }
 
-  if @instruments.any((_, other) => other.name == name) { fail Refusal.name_taken }
+  if @instruments.any((_, other) => other.name == name) { fail Refusal.instrument_name_taken }
   added = match start {
     :usual => instruments.usual(name)
     :copy_of(source) => Instrument {
@@ -180,7 +166,7 @@ pub fn Workshop.add_instrument(edit self, id: Id, name: Name, start: Start) {
       name,
     }
     :offcut_of(seen) => {
-      if @stock.by_name.get(seen.name) != seen { fail Refusal.billet_changed }
+      @stock.check_unchanged(seen)
       some(:used(made)) = @hold_on(seen.name) else fail Refusal.tie_changed
       Instrument { ..instruments.usual(name), favorite: seen.as_offcut(made) }
     }
@@ -200,7 +186,10 @@ pub fn Workshop.rename_instrument(edit self, id: Id, name: Name, former: Name) {
 
   instrument = @instruments.get(id) else fail Refusal.instrument_gone
   if instrument.name != former { fail Refusal.renamed(copy instrument.name) }
-  if @instruments.any((at, other) => at != id and other.name == name) { fail Refusal.name_taken }
+  if @instruments.any((at, other) => at != id and other.name == name) {
+    fail Refusal.instrument_name_taken
+  }
+
   @instruments[id].name = name
 }
 
@@ -302,7 +291,7 @@ pub fn Workshop.remove_billet(edit self, seen: Billet) {
   }
 
   if @hold_on(seen.name) is some(hold) { fail Refusal.tied(hold) }
-  @stock.remove(seen) catch _ { fail Refusal.billet_changed }
+  @stock.remove(seen)
 }
 
 // `former` is the billet that she agreed to free, or none if she saw that it had none.
@@ -330,7 +319,7 @@ pub fn Workshop.set_aside(edit self, seen: Billet, id: Id, former: Text?, today:
   }
 
   if not @instruments.has(id) { fail Refusal.instrument_gone }
-  if @stock.by_name.get(seen.name) != seen { fail Refusal.billet_changed }
+  @stock.check_unchanged(seen)
   if @hold_on(seen.name) is some(hold) { fail Refusal.tied(hold) }
   if @set_aside_for(id) != former { fail Refusal.choice_changed }
   if @assess(seen, id, today).standing() != :listed { fail Refusal.unqualified }
@@ -374,7 +363,7 @@ pub fn Workshop.restore(edit self, restored: Workshop, seen: Workshop) {
 
 // Fails unless the billet and its tie are both as she saw them.
 fn Workshop.check_tie(self, seen: Billet, tie: Tie) {
-  if @stock.by_name.get(seen.name) != seen { fail Refusal.billet_changed }
+  @stock.check_unchanged(seen)
   if @ties.get(seen.name) != tie { fail Refusal.tie_changed }
 }
 

@@ -7,10 +7,10 @@ import ../rules/billets { Billet, billet_measures }
 import ../rules/cutting
 import ../rules/fit { Form }
 import ../rules/readings
-import ../rules/stock { BilletChanged, NameTaken }
 import ../rules/wood
 import ./editor { Editor }
 import ./measure_fields { MeasureFields, StripPreview, focus_first_mistake }
+import ./refusals
 import ./words
 
 const new_billet = Billet { name: "", form: :wedge }
@@ -61,8 +61,8 @@ view BilletForm(original: Billet) {
       readings: entered,
     }
 
-    is_kept = await keep(billet, if @is_new { none } else { original }) catch NameTaken(_) {
-      return refuse_name("Another billet already has this name.")
+    is_kept = await keep(billet, if @is_new { none } else { original }) catch refusal {
+      return refuse_name(refusals.sentence(refusal))
     }
 
     if not is_kept { return }
@@ -112,15 +112,15 @@ view BilletForm(original: Billet) {
 // all.
 fn keep(billet: Billet, take former: Billet?) -> Bool {
   loop {
-    bench.save_billet(billet, former) catch BilletChanged(changed) {
-      is_agreed = if changed.now is some(newer) {
+    bench.save_billet(billet, former) catch :billet_changed(now) {
+      is_agreed = if now is some(newer) {
         await editor.confirm_overwrite(newer.name)
       } else {
         await confirm_adding(billet.name)
       }
 
       if not is_agreed { return false }
-      former = changed.now
+      former = now
       continue
     }
 

@@ -4,8 +4,9 @@ import ../bench
 import ../rules/billets { Favorite, Source, top_measures }
 import ../rules/instruments { Id }
 import ../rules/readings { Measure, Typed }
+import ../rules/refusal { Refusal }
 import ../rules/wood { Target }
-import ../rules/workshop { FavoriteChanged, Refusal }
+import ../rules/workshop { FavoriteChanged }
 import ./doubts { Doubts }
 import ./editor { Editor }
 import ./measure_fields { MeasureFields, StripPreview, focus_first_mistake }

@@ -3,6 +3,7 @@ import unicode
 import ../bench
 import ../rules/billets { Billet }
 import ../rules/instruments { Id, Name }
+import ../rules/refusal { Refusal }
 import ../rules/workshop { Start }
 import ./editor { Editor }
 import ./refusals
@@ -112,9 +113,7 @@ view RenamingForm(id: Id, original: Name) {
   </Editor>
 }
 
-fn read_name(typed: Str) -> Name {
-  Name.of(unicode.trim(typed)) else fail workshop.Refusal.blank_name
-}
+fn read_name(typed: Str) -> Name { Name.of(unicode.trim(typed)) else fail Refusal.blank_name }
 
 view NameField(edit typed: Text, problem: Text?) {
   <label>
