@@ -1,5 +1,5 @@
+import ./defaults { first_id }
 import ./helpers { anna_and_ben, day }
-import ./workshop { first_id }
 
 // A went into Anna, and B is set aside for Ben.
 fn sample() -> Workshop {

@@ -2,6 +2,7 @@ import time { Date }
 import ./assessment { Request }
 import ./billets { Billet, Favorite, billet_measures, top_measures }
 import ./cutting { Cut }
+import ./defaults
 import ./fit { Outline, Trim }
 import ./instruments { Instrument, Pattern }
 import ./readings { Number, Reading }
@@ -77,7 +78,7 @@ pub fn anna_and_ben() -> Workshop {
   stock =
     Stock.of([wedge("A", 8.2, "2012"), wedge("B", 8.45, "2015-01-01"), wedge("C", 8.7, "2020")])
   var both = Workshop(stock, Instrument {
-    ..instruments.usual("Anna"),
+    ..defaults.instrument("Anna"),
     favorite: favorite_of([356, 208, 2.8, 64, 385, 12.2]),
   })
 

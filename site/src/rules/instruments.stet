@@ -21,8 +21,3 @@ pub table Pattern | label: Str | outline: Outline {
   viola           | "Viola"    | Outline { length: 410, width: 242, arch: 18, rim: 4.5 }
   cello           | "Cello"    | Outline { length: 755, width: 440, arch: 26, rim: 5.5 }
 }
-
-// It has the usual outline and seasoning, and no favorite.
-pub fn usual(name: Name) -> Instrument {
-  Instrument { name, favorite: Favorite {}, outline: Pattern.violin.outline, years: 5 }
-}

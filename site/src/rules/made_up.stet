@@ -2,6 +2,7 @@
 import time { Date }
 import ./billets { Billet, Favorite, billet_measures, top_measures }
 import ./cutting { Cut }
+import ./defaults
 import ./fit { Form }
 import ./instruments { Instrument }
 import ./readings { Measure, Reading, Readings }
@@ -46,7 +47,7 @@ pub fn made_up_workshop(today: Date) -> Workshop {
 }
 
 pub const violin = Instrument {
-  ..instruments.usual("Marta's violin"),
+  ..defaults.instrument("Marta's violin"),
   favorite: Favorite {
     name: "Lucia",
     source: :figures,

@@ -3,8 +3,10 @@ import json { Json }
 import time { Date }
 import ./assessment { Assessment, Hold, Request }
 import ./billets { Billet, Favorite }
-import ./fit { Outline, Trim }
-import ./instruments { Id, Instrument, Name, Pattern }
+import ./defaults
+import ./fit { Trim }
+import ./instruments { Id, Instrument, Name }
+import ./old_saves { WorkshopV1 }
 import ./ranking { Shortlist }
 import ./refusal { Refusal }
 import ./stock { Stock }
@@ -72,45 +74,24 @@ pub Workshop is Json {
 
   fn upgrade(take old: WorkshopV1) -> Workshop {
     Request { outline, trim, years, tools } = old.request
-    only = Instrument { name: first_name, favorite: old.favorite, outline, years }
+    only = Instrument { name: defaults.first_name, favorite: old.favorite, outline, years }
     Workshop { ..Workshop(old.stock, only), trim, tools }
   }
 }
 
-// A workshop as it was saved before there were instruments.
-data WorkshopV1 {
-  stock: Stock = Stock(),
-  favorite: Favorite = Favorite {},
-  request: Request = usual_request,
-}
-
-pub WorkshopV1 is Json
-
-// This isn't random, since tabs that open a workshop before it's saved have to agree on it.
-pub const first_id: Id = "first"
-
-const first_name: Name = "Instrument 1"
-
-const usual_request = Request {
-  outline: Pattern.violin.outline,
-  trim: Trim { ends: 10, edges: 3, faces: 1, kerf: 2 },
-  years: 5,
-  tools: Tools { ruler: 0.5, calipers: 0.05, scale: 0.05, tuner: 1 },
-}
-
 pub fn Workshop.new(take stock: Stock, take first: Instrument) -> Workshop {
   var all = Map<Id, Instrument>()
-  all[first_id] = first
+  all[defaults.first_id] = first
   Workshop {
     stock,
     instruments: all,
     ties: Map(),
-    trim: usual_request.trim,
-    tools: usual_request.tools,
+    trim: defaults.request.trim,
+    tools: defaults.request.tools,
   }
 }
 
-pub fn Workshop.empty() -> Workshop { Workshop(Stock(), instruments.usual(first_name)) }
+pub fn Workshop.empty() -> Workshop { Workshop(Stock(), defaults.instrument(defaults.first_name)) }
 
 pub data BrokenRule { why: Text }
 
@@ -160,7 +141,7 @@ pub fn Workshop.add_instrument(edit self, id: Id, name: Name, start: Start) {
 
   if @instruments.any((_, other) => other.name == name) { fail Refusal.instrument_name_taken }
   added = match start {
-    :usual => instruments.usual(name)
+    :usual => defaults.instrument(name)
     :copy_of(source) => Instrument {
       ..(@instruments.get(source) else fail Refusal.instrument_gone),
       name,
@@ -168,7 +149,7 @@ pub fn Workshop.add_instrument(edit self, id: Id, name: Name, start: Start) {
     :offcut_of(seen) => {
       @stock.check_unchanged(seen)
       some(:used(made)) = @hold_on(seen.name) else fail Refusal.tie_changed
-      Instrument { ..instruments.usual(name), favorite: seen.as_offcut(made) }
+      Instrument { ..defaults.instrument(name), favorite: seen.as_offcut(made) }
     }
   }
 
