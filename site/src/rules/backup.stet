@@ -40,12 +40,9 @@ pub fn read(text: Str) -> Workshop fails BadFile {
     fail BadFile { why: "It's damaged: a part is missing or repeated." }
   }
 
-  found = Workshop.from_parts(
-    backup.stock, backup.instruments, backup.ties, backup.trim, backup.tools,
-  ) catch broken {
-    fail BadFile { why: broken.why }
-  }
-
+  if broken_rule(backup) is some(why) { fail BadFile { why } }
+  Backup { stock, instruments: all, ties, trim, tools } = backup
+  found = Workshop.from_parts(stock, all, ties, trim, tools)
   if bad_entry(found) is some(why) { fail BadFile { why } }
   found
 }
@@ -69,6 +66,38 @@ fn is_same_json(a: Str, b: Str) -> Bool {
 fn damage(error: json.Error) -> Text {
   place = if error.path.is_empty() { "the file" } else { error.path }
   "It's damaged, or isn't a backup ({place}: {error.reason})."
+}
+
+// Describes the first of a workshop's rules that its parts break.
+fn broken_rule(backup: Backup) -> Text? {
+  all = backup.instruments
+  if all.is_empty() { return "It has no instruments." }
+  for id, one in all {
+    if all.any((at, other) => at != id and other.name == one.name) {
+      return "Two instruments are called {one.name}."
+    }
+  }
+
+  for name, tie in backup.ties {
+    if not backup.stock.by_name.has(name) {
+      return "{name} is set aside or used, but isn't in its stock."
+    }
+
+    if tie is :used(id) and not all.has(id) {
+      return "{name} is used for an instrument that isn't there."
+    }
+
+    :set_aside(owner) = tie else continue
+    if not all.has(owner) {
+      return "{name} is set aside for an instrument that isn't there."
+    }
+
+    if backup.ties.any((at, other) => at != name and other == tie) {
+      return "{all[owner].name} has two billets set aside."
+    }
+  }
+
+  none
 }
 
 // Describes anything in it that no form or import would have let in.

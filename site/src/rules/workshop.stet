@@ -93,8 +93,7 @@ pub fn Workshop.new(take stock: Stock, take first: Instrument) -> Workshop {
 
 pub fn Workshop.empty() -> Workshop { Workshop(Stock(), defaults.instrument(defaults.first_name)) }
 
-pub data BrokenRule { why: Text }
-
+// The caller has to have checked that the parts keep a workshop's rules, as a restore does.
 pub fn Workshop.from_parts(
   stock: Stock,
   all: Map<Id, Instrument>,
@@ -102,30 +101,17 @@ pub fn Workshop.from_parts(
   trim: Trim,
   tools: Tools,
 ) -> Workshop {
-  if all.is_empty() { fail BrokenRule { why: "It has no instruments." } }
-  for id, one in all {
-    if all.any((at, other) => at != id and other.name == one.name) {
-      fail BrokenRule { why: "Two instruments are called {one.name}." }
-    }
+  proved require all.size > 0
+  proved require every a, one in all {
+    every b, other in all { a == b or one.name != other.name }
   }
 
-  for name, tie in ties {
-    if not stock.by_name.has(name) {
-      fail BrokenRule { why: "{name} is set aside or used, but isn't in its stock." }
-    }
-
-    if tie is :used(id) and not all.has(id) {
-      fail BrokenRule { why: "{name} is used for an instrument that isn't there." }
-    }
-
-    :set_aside(owner) = tie else continue
-    if not all.has(owner) {
-      fail BrokenRule { why: "{name} is set aside for an instrument that isn't there." }
-    }
-
-    if ties.any((at, other) => at != name and other == tie) {
-      fail BrokenRule { why: "{all[owner].name} has two billets set aside." }
-    }
+  proved require every name, tie in ties {
+    stock.by_name.has(name)
+      and (if tie is :set_aside(id) | :used(id) { all.has(id) })
+      and if tie is :set_aside(_) {
+        every b, other in ties { name == b or tie != other }
+      }
   }
 
   Workshop { stock, instruments: all, ties, trim, tools }
