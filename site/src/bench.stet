@@ -11,7 +11,7 @@ import ./rules/billets { Billet, Favorite }
 import ./rules/instruments { Id, Instrument, Name }
 import ./rules/likeness
 import ./rules/made_up { made_up_workshop }
-import ./rules/ranking
+import ./rules/offers
 import ./rules/workshop { Start, Tie, Workshop }
 import ./views/refusals
 
@@ -61,7 +61,7 @@ pub live favorite = @instrument.favorite
 pub live request = @open.request_for(@instrument)
 pub live target = @favorite.target(@request.tools)
 pub live favorite_name = if @favorite.name.is_empty() { "your favorite" } else { @favorite.name }
-pub live shortlist = @open.shortlist(@stock, @instrument_id, @today)
+pub live shortlist = offers.shortlist(@open, @stock, @instrument_id, @today)
 pub live favorite_weight = @target.map(it => it.own_weight(@request.outline))
 pub live offcut = @target?.offcut_estimate(@request.outline)
 
@@ -73,11 +73,11 @@ pub live most_alike = if @target is some(target) {
 
 pub live matches = likeness.match_names(@most_alike)
 
-pub fn assess(billet: Billet) -> Assessment { @open.assess(billet, @instrument_id, @today) }
+pub fn assess(billet: Billet) -> Assessment { offers.assess(@open, billet, @instrument_id, @today) }
 
 // The billet that's set aside for an instrument, as it stands for that one.
 pub fn set_aside_for(id: Id) -> Assessment? {
-  @open.assess(@open.stock.by_name[try @open.set_aside_for(id)], id, @today)
+  offers.assess(@open, @open.stock.by_name[try @open.set_aside_for(id)], id, @today)
 }
 
 pub live its_billet = set_aside_for(@instrument_id)

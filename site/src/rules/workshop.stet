@@ -1,13 +1,12 @@
 // All that's kept between visits, and the only ways in which it changes.
 import json { Json }
 import time { Date }
-import ./assessment { Assessment, Hold, Request }
+import ./assessment { Hold, Request }
 import ./billets { Billet, Favorite }
 import ./defaults
 import ./fit { Trim }
 import ./instruments { Id, Instrument, Name }
 import ./old_saves { WorkshopV1 }
-import ./ranking { Shortlist }
 import ./refusal { Refusal }
 import ./stock { Stock }
 import ./wood { Tools }
@@ -285,11 +284,13 @@ pub fn Workshop.set_aside(edit self, seen: Billet, id: Id, former: Text?, today:
     name == seen.name or former == name or @ties.get(name) == (old @ties).get(name)
   }
 
-  if not @instruments.has(id) { fail Refusal.instrument_gone }
+  instrument = @instruments.get(id) else fail Refusal.instrument_gone
   @stock.check_unchanged(seen)
   if @hold_on(seen.name) is some(hold) { fail Refusal.tied(hold) }
   if @set_aside_for(id) != former { fail Refusal.choice_changed }
-  if @assess(seen, id, today).standing() != :listed { fail Refusal.unqualified }
+  target = instrument.favorite.target(@tools)
+  found = assessment.assess(seen, none, @request_for(instrument), target, today)
+  if found.standing() != :listed { fail Refusal.unqualified }
   if former is some(name) { @ties.swap_remove(name) }
   @ties[seen.name] = :set_aside(id)
 }
@@ -359,65 +360,4 @@ pub fn Workshop.hold_on(self, name: Str) -> Hold? {
     :used(id) => :used(@instruments[id].name)
     :used_for_deleted(last_name) => :used(last_name)
   }
-}
-
-// Every tie holds a billet back from an instrument, but for that of its own billet.
-fn Workshop.hold_against(self, name: Str, id: Id) -> Hold? {
-  if @ties.get(name) == Tie.set_aside(id) { none } else { @hold_on(name) }
-}
-
-pub fn Workshop.assess(self, billet: Billet, id: Id, today: Date) -> Assessment {
-  instrument = @instruments[id]
-  target = instrument.favorite.target(@tools)
-  assessment.assess(billet, @hold_against(billet.name, id), @request_for(instrument), target, today)
-}
-
-// `billets` is the stock, in the order that's shown.
-pub fn Workshop.shortlist(self, billets: [Billet], id: Id, today: Date) -> Shortlist {
-  require @instruments.has(id)
-
-  // Nobody is offered wood that's promised to another instrument, or has been carved.
-  claim every finalist in result.finalists {
-    if @ties.get(finalist.billet.name) is some(tie) { tie == Tie.set_aside(id) }
-  }
-
-  // Being set aside excuses a billet from none of the rules, which are this instrument's.
-  claim every finalist in result.finalists {
-    assessment.is_suitable(finalist.billet, @request_for(@instruments[id]), today)
-  }
-
-  claim is_permutation(
-    result.finalists.map(it => it.billet) + result.left_out.map(it => it.billet),
-    billets,
-  )
-
-  // Any other billet that qualifies is listed, including its own.
-  claim every other in result.left_out {
-    (@ties.get(other.billet.name) is some(tie) and tie != Tie.set_aside(id))
-      or not assessment.qualifies(
-        other.billet,
-        @request_for(@instruments[id]),
-        @instruments[id].favorite.target(@tools),
-        today,
-      )
-  }
-
-  instrument = @instruments[id]
-  target = instrument.favorite.target(@tools)
-  ranking.shortlist(billets, @holds_against(id), @request_for(instrument), target, today)
-}
-
-fn Workshop.holds_against(self, id: Id) -> Map<Text, Hold> {
-  claim every name: Text { result.get(name) == @hold_against(name, id) }
-
-  var holds = Map<Text, Hold>()
-  for name, _ in @ties {
-    invariant every other: Text {
-      holds.get(other) == if _rest.has(other) { none } else { @hold_against(other, id) }
-    }
-
-    if @hold_against(name, id) is some(hold) { holds[name] = hold }
-  }
-
-  holds
 }

@@ -3,6 +3,7 @@ import ./backup
 import ./defaults { first_id }
 import ./helpers { cut, day, good_billet }
 import ./made_up
+import ./offers
 
 // With only three names for billets and three for instruments, steps often meet.
 type Letter = a | b | c
@@ -148,7 +149,7 @@ test "tabs that are behind leave each shortlist as the pencil marks say" (
 
 fn expect_marks(workshop: Workshop, id: Id, instrument: Str, marks: [Mark]) {
   billets = workshop.stock.by_name.values()
-  found = workshop.shortlist(billets, id, today)
+  found = offers.shortlist(workshop, billets, id, today)
   expect marks.filter(it => it.instrument == instrument and not it.is_used).map(it => it.billet)
     == [workshop.set_aside_for(id)].filter_map(it => it)
   for billet in billets {
