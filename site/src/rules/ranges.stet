@@ -63,10 +63,10 @@ pub fn Range.padded(self) -> Range {
 }
 
 // The decimal place that a figure is printed to.
-pub table Precision | per_unit: F64 {
-  whole             | 1.0
-  tenths            | 10.0
-  hundredths        | 100.0
+pub table Precision | places: Int | per_unit: F64 {
+  whole             | 0           | 1.0
+  tenths            | 1           | 10.0
+  hundredths        | 2           | 100.0
 }
 
 // Moves both ends outward to the decimal place that's printed. Ranges then overlap just when their

@@ -1,6 +1,7 @@
 // What a test strip says about its wood, and the top that the wood would make.
 import json { Json }
 import ./fit { Outline }
+import ./quantities { Quantity }
 import ./ranges { Range, is_under }
 import ./readings { Measure, Reading, Readings, floats_keep_order, is_reading }
 
@@ -149,6 +150,15 @@ pub data Estimate {
   suspects: List<Suspect>,
 }
 
+pub fn Estimate.range(self, quantity: Quantity) -> Range {
+  match quantity {
+    :weight => @weight
+    :thickness => @thickness
+    :density => @density
+    :stiffness => @stiffness
+  }
+}
+
 pub fn Estimate.wood(self) -> Wood { Wood { density: @density.best, stiffness: @stiffness.best } }
 
 // Each range covers every reading being off by its tool's full error, in the worst direction.
@@ -186,14 +196,17 @@ fn estimate_within(wood: Wood, extremes: [Wood], target: Target, outline: Outlin
   thicknesses = extremes.map(it => target.thickness_if(own.low, it))
     + extremes.map(it => target.thickness_if(own.high, it))
   thickness = ranges.spanning(target.thickness_in(wood), thicknesses).padded()
+  density = range_of(wood, extremes, it => it.density)
+  stiffness = range_of(wood, extremes, it => it.stiffness)
+  weight = range_of(wood, extremes, it => target.weight_in(it, outline))
   var suspects = List<Suspect>()
   if not target.wood.is_like_spruce() { suspects.push(:favorite) }
   if not wood.is_like_spruce() { suspects.push(:billet) }
   Estimate {
-    density: range_of(wood, extremes, it => it.density).widened_to(:whole),
-    stiffness: range_of(wood, extremes, it => it.stiffness).widened_to(:tenths),
-    thickness: thickness.widened_to(:hundredths),
-    weight: range_of(wood, extremes, it => target.weight_in(it, outline)).widened_to(:tenths),
+    density: density.widened_to(Quantity.density.precision),
+    stiffness: stiffness.widened_to(Quantity.stiffness.precision),
+    thickness: thickness.widened_to(Quantity.thickness.precision),
+    weight: weight.widened_to(Quantity.weight.precision),
     suspects,
   }
 }

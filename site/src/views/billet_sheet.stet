@@ -8,7 +8,7 @@ import ../drawing/layout { Layout }
 import ../rules/assessment { Assessment }
 import ../rules/billets { Billet }
 import ../rules/fit { Aspect }
-import ../rules/ranges
+import ../rules/quantities { Quantity }
 import ../rules/ranking
 import ../rules/readings { Measure, plain }
 import ../rules/seasoning
@@ -147,39 +147,23 @@ view Figures(estimate: Estimate, target: Target) {
 
   <Doubts suspects={estimate.suspects} class="alert"/>
   <dl class="figures">
-    <Figure label="Top weight" unit="g" range={estimate.weight} places={1} favorite={@own_weight}/>
-    <Figure
-      label="Top thickness"
-      unit="mm"
-      range={estimate.thickness}
-      places={2}
-      favorite={target.thickness}
-    />
-    <Figure
-      label="Density"
-      unit="kg/m³"
-      range={estimate.density}
-      places={0}
-      favorite={target.wood.density}
-    />
-    <Figure
-      label="Stiffness"
-      unit="GPa"
-      range={estimate.stiffness}
-      places={1}
-      favorite={target.wood.stiffness}
-    />
+    <Comparison quantity={:weight} estimate={estimate} favorite={@own_weight}/>
+    <Comparison quantity={:thickness} estimate={estimate} favorite={target.thickness}/>
+    <Comparison quantity={:density} estimate={estimate} favorite={target.wood.density}/>
+    <Comparison quantity={:stiffness} estimate={estimate} favorite={target.wood.stiffness}/>
   </dl>
   <p class="speed muted">
     "Percentages compare it with {bench.favorite_name}. Sound runs along its grain at about {words.speed(estimate.wood())}."
   </p>
 }
 
-view Figure(label: Str, unit: Str, range: ranges.Range, places: Int, favorite: F64) {
+view Comparison(quantity: Quantity, estimate: Estimate, favorite: F64) {
+  range = estimate.range(quantity)
+
   <div>
-    <dt>{label}</dt>
-    <dd><b>{range.best.to_fixed(places)}</b> " {unit}"</dd>
-    <dd class="muted">"{words.span(range, places)} · {words.change(range.best, favorite)}"</dd>
+    <dt>{quantity.label()}</dt>
+    <dd><b>{quantity.number(range.best)}</b> " {quantity.unit()}"</dd>
+    <dd class="muted">"{quantity.span(range)} · {words.change(range.best, favorite)}"</dd>
   </div>
 }
 

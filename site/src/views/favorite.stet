@@ -3,6 +3,7 @@ import unicode
 import ../bench
 import ../rules/billets { Favorite, Source, top_measures }
 import ../rules/instruments { Id }
+import ../rules/quantities { Quantity }
 import ../rules/readings { Measure, Typed }
 import ../rules/refusal { Refusal }
 import ../rules/wood { Target }
@@ -59,20 +60,23 @@ pub view CoarseTools() {
 
 view Summary(target: Target) {
   <dl>
-    <div><dt>"Weight"</dt><dd>"{target.weight.to_fixed(1)} g"</dd></div>
-    <div><dt>"Thickness"</dt><dd>"{target.thickness.to_fixed(2)} mm"</dd></div>
-    <div>
-      <dt>"Density"</dt>
-      <dd>"{target.wood.density.to_fixed(0)} kg/m³"</dd>
-      if bench.offcut is some(own) { <dd class="range">"{words.span(own.density, 0)} kg/m³"</dd> }
-    </div>
-    <div>
-      <dt>"Stiffness"</dt>
-      <dd>"{target.wood.stiffness.to_fixed(1)} GPa"</dd>
-      if bench.offcut is some(own) { <dd class="range">"{words.span(own.stiffness, 1)} GPa"</dd> }
-    </div>
+    <div><dt>"Weight"</dt><dd>{Quantity.weight.with_unit(target.weight)}</dd></div>
+    <div><dt>"Thickness"</dt><dd>{Quantity.thickness.with_unit(target.thickness)}</dd></div>
+    <WoodFact quantity={:density} value={target.wood.density}/>
+    <WoodFact quantity={:stiffness} value={target.wood.stiffness}/>
   </dl>
   if not target.wood.is_like_spruce() { <Doubts suspects={[:favorite]}/> }
+}
+
+// It has a range if it's known from an offcut.
+view WoodFact(quantity: Quantity, value: F64) {
+  <div>
+    <dt>{quantity.label()}</dt>
+    <dd>{quantity.with_unit(value)}</dd>
+    if bench.offcut is some(own) {
+      <dd class="range">{quantity.span_with_unit(own.range(quantity))}</dd>
+    }
+  </div>
 }
 
 pub view FavoriteDialog() {

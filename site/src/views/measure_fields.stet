@@ -1,4 +1,5 @@
 // The fields for a group of measurements, which the billet's and the favorite's forms share.
+import ../rules/quantities { Quantity }
 import ../rules/readings { Measure, Typed }
 import ../rules/wood
 import ./ringing { RingButton }
@@ -42,7 +43,7 @@ pub view StripPreview(typed: Typed) {
       found = strip.wood()
       <p>
         <b>
-          "{found.density.to_fixed(0)} kg/m³ · {found.stiffness.to_fixed(1)} GPa · {words.speed(found)}"
+          "{Quantity.density.with_unit(found.density)} · {Quantity.stiffness.with_unit(found.stiffness)} · {words.speed(found)}"
         </b>
         if not found.is_like_spruce() { <span class="danger">" {words.unlike_spruce}"</span> }
       </p>

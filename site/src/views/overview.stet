@@ -6,14 +6,13 @@ import widgets/dialog
 import ../bench
 import ../rules/assessment { Assessment, Standing }
 import ../rules/instruments { Id, Instrument }
-import ../rules/ranges { Range }
+import ../rules/quantities { Quantity }
 import ../rules/wood { Estimate }
 import ./billet_sheet { BilletLink }
 import ./doubts { Doubts }
 import ./instrument_form { add_instrument, rename_instrument }
 import ./reasons
 import ./refusals
-import ./words
 
 pub data InstrumentRow { id: Text, name: Text, billet: Text?, weight: F64?, thickness: F64? }
 
@@ -41,8 +40,8 @@ pub view Overview() {
   live columns = [
     data_table.column("name", "Instrument"),
     data_table.column("billet", "Billet set aside"),
-    data_table.column("weight", "Top weight"),
-    data_table.column("thickness", "Top thickness"),
+    data_table.column("weight", Quantity.weight.label()),
+    data_table.column("thickness", Quantity.thickness.label()),
     data_table.actions_column("Changes", width: 180),
   ]
   live table = data_table.table(@rows, row => row.id, @columns)
@@ -62,8 +61,8 @@ pub view Overview() {
             <SetAside found={found}/>
             <Used names={bench.used_for(row.id)}/>
           </div>
-          "weight" => <Figure range={listed_top(found)?.weight} places={1} unit="g"/>
-          "thickness" => <Figure range={listed_top(found)?.thickness} places={2} unit="mm"/>
+          "weight" => <TopCell quantity={:weight} top={listed_top(found)}/>
+          "thickness" => <TopCell quantity={:thickness} top={listed_top(found)}/>
           else => <Changes id={row.id} instrument={instrument}/>
         }
       }
@@ -99,13 +98,13 @@ view Used(names: [Text]) {
   }
 }
 
-view Figure(range: Range?, places: Int, unit: Str) {
-  known = range else return
+view TopCell(quantity: Quantity, top: Estimate?) {
+  range = top?.range(quantity) else return
 
   <span class="figure">
-    <b>"{known.best.to_fixed(places)} {unit}"</b>
+    <b>{quantity.with_unit(range.best)}</b>
     " "
-    <span class="muted">"({words.span(known, places)})"</span>
+    <span class="muted">"({quantity.span(range)})"</span>
   </span>
 }
 

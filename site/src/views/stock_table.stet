@@ -7,6 +7,7 @@ import ../bench
 import ../rules/assessment { Standing }
 import ../rules/billets { Billet }
 import ../rules/cutting { Cut }
+import ../rules/quantities { Quantity }
 import ../rules/readings { plain }
 import ../rules/wood
 import ./billet_sheet { BilletLink }
@@ -50,8 +51,8 @@ pub view StockTable() {
     data_table.column("origin", "Origin", filter: true),
     data_table.column("cut_on", "Cut on", also_shows: ["cut_day"]),
     data_table.column("size", "Size, mm", sortable: false),
-    data_table.column("density", "Density, kg/m³", searchable: false),
-    data_table.column("stiffness", "Stiffness, GPa", searchable: false),
+    data_table.column("density", Quantity.density.heading(), searchable: false),
+    data_table.column("stiffness", Quantity.stiffness.heading(), searchable: false),
   ]
   live table = data_table.table(@rows, row => row.name, @columns, default_sort: "name")
 
@@ -72,17 +73,17 @@ pub view StockTable() {
           some(:in_year(year)) => "{year}"
           none => <span class="warning">"no date"</span>
         }
-        "density" => <Derived value={row.density} places={0}/>
-        "stiffness" => <Derived value={row.stiffness} places={1}/>
+        "density" => <Derived quantity={:density} value={row.density}/>
+        "stiffness" => <Derived quantity={:stiffness} value={row.stiffness}/>
         else => "{@table.cell_text(row, field)}"
       }
     }
   </DataTable>
 }
 
-view Derived(value: F64?, places: Int) {
+view Derived(quantity: Quantity, value: F64?) {
   match value {
-    some(number) => "{number.to_fixed(places)}"
+    some(number) => "{quantity.number(number)}"
     none => <span class="warning">"unknown"</span>
   }
 }

@@ -2,6 +2,7 @@
 import ../bench
 import ../drawing/layout { Layout }
 import ../rules/likeness { Likeness }
+import ../rules/quantities { Quantity }
 import ../rules/ranking { Finalist }
 import ../rules/wood { Target, Wood }
 import ./billet_drawings { Plan }
@@ -36,8 +37,9 @@ pub view Verdict(finalists: List<Finalist>, target: Target, favorite_weight: F64
 }
 
 view Lightest(leader: Finalist, rivals: List<Text>, favorite_weight: F64) {
-  live weight = leader.estimate.weight.best.to_fixed(1)
-  live thickness = leader.estimate.thickness.best.to_fixed(2)
+  live weight = Quantity.weight.with_unit(leader.estimate.weight.best)
+  live thickness = Quantity.thickness.with_unit(leader.estimate.thickness.best)
+  live own_weight = Quantity.weight.with_unit(favorite_weight)
 
   <div class="lightest">
     <h2>"Lightest top"</h2>
@@ -46,7 +48,7 @@ view Lightest(leader: Finalist, rivals: List<Text>, favorite_weight: F64) {
       if not rivals.is_empty() { <span class="badge warning">"too close to call"</span> }
     </p>
     <p class="why">
-      "{leader.billet.name} would weigh about {@weight} g at {@thickness} mm thick, against {favorite_weight.to_fixed(1)} g in the wood of {bench.favorite_name}."
+      "{leader.billet.name} would weigh about {@weight} at {@thickness} thick, against {@own_weight} in the wood of {bench.favorite_name}."
     </p>
     <Doubts suspects={leader.estimate.suspects}/>
   </div>

@@ -1,8 +1,10 @@
 // The finalists in order, each with a bar for the weights that its top could really have.
 import ../bench
 import ../drawing/axis { Axis }
+import ../rules/quantities { Quantity }
 import ../rules/ranges { Range }
 import ../rules/ranking { Finalist }
+import ../rules/wood { Estimate }
 import ./billet_sheet { BilletLink }
 import ./doubts { Doubts }
 import ./scale { Scale }
@@ -25,7 +27,7 @@ pub view WeightPlot(finalists: List<Finalist>, favorite_weight: F64) {
       <span class="who">"Billet"</span>
       <span class="track">
         <Flag percent={@scale.percent(favorite_weight)}>
-          grams = "{favorite_weight.to_fixed(1)} g"
+          grams = Quantity.weight.with_unit(favorite_weight)
           <span class="name" style.max-width="calc(100cqw - {grams.size}ch)">
             {bench.favorite_name}
           </span>
@@ -41,7 +43,7 @@ pub view WeightPlot(finalists: List<Finalist>, favorite_weight: F64) {
         <span class="track">
           <Stretch class="own-band" scale={@scale} range={range}/>
           <Flag percent={@scale.percent(favorite_weight)}>
-            "Its strip: {words.span(range, 1)} g"
+            "Its strip: {Quantity.weight.span_with_unit(range)}"
           </Flag>
         </span>
       </div>
@@ -63,8 +65,8 @@ pub view WeightPlot(finalists: List<Finalist>, favorite_weight: F64) {
             favorite_weight={favorite_weight}
             own={@own}
           />
-          <Figure class="weight" range={finalist.estimate.weight} places={1} unit="g"/>
-          <Figure class="thickness" range={finalist.estimate.thickness} places={2} unit="mm"/>
+          <RowFigure quantity={:weight} estimate={finalist.estimate}/>
+          <RowFigure quantity={:thickness} estimate={finalist.estimate}/>
         </li>
       }
     </ol>
@@ -74,7 +76,7 @@ pub view WeightPlot(finalists: List<Finalist>, favorite_weight: F64) {
     </div>
     if @own is some(range) and bench.target?.weight_shift() is some(shift) {
       <p class="own-note">
-        "The dotted band, {words.span(range, 1)} g, is the range that the strip of {bench.favorite_name} would get as a billet. That strip's error could move every weight by up to {shift.to_fixed(1)}%. It moves them all by the same share, so it never makes a close call."
+        "The dotted band, {Quantity.weight.span_with_unit(range)}, is the range that the strip of {bench.favorite_name} would get as a billet. That strip's error could move every weight by up to {shift.to_fixed(1)}%. It moves them all by the same share, so it never makes a close call."
       </p>
     }
     if finalists.size > rows_at_first {
@@ -138,9 +140,11 @@ view Stretch(scale: Axis, range: Range, ...i) {
   ></i>
 }
 
-view Figure(range: Range, places: Int, unit: Str, ...div) {
-  <div class="figure" ...>
-    <b>"{range.best.to_fixed(places)} {unit}"</b>
-    <small>{words.span(range, places)}</small>
+view RowFigure(quantity: Quantity, estimate: Estimate) {
+  range = estimate.range(quantity)
+
+  <div class="figure {quantity.name}">
+    <b>{quantity.with_unit(range.best)}</b>
+    <small>{quantity.span(range)}</small>
   </div>
 }

@@ -2,6 +2,7 @@
 import ../bench
 import ../drawing/axis { Axis }
 import ../drawing/labels { Spot }
+import ../rules/quantities { Quantity }
 import ../rules/ranking { Finalist }
 import ../rules/wood { Estimate, Wood }
 import ./billet_sheet { open_billet }
@@ -40,7 +41,7 @@ pub view WoodMap(finalists: List<Finalist>, favorite: Wood) {
     labels.arrange(@points[..min(@points.size, most_labeled)], @ring, @name_width, @map_width)
 
   <div class="map">
-    <span class="title">"Stiffness, GPa"</span>
+    <span class="title">{Quantity.stiffness.heading()}</span>
     <div class="field">
       <svg viewBox="0 0 100 100" preserveAspectRatio="none" aria-hidden="true">
         curve = same_weight_curve(favorite, @across, @up)
@@ -92,7 +93,7 @@ pub view WoodMap(finalists: List<Finalist>, favorite: Wood) {
         {bench.favorite_name}
       </b>
     </div>
-    <span class="title last">"Density, kg/m³"</span>
+    <span class="title last">{Quantity.density.heading()}</span>
   </div>
 }
 
@@ -156,8 +157,9 @@ view Cross(estimate: Estimate, across: Axis, up: Axis) {
 
 // A number that has no room on its point leaves a dot there.
 view Point(place: Int, finalist: Finalist, spot: Spot, label_spot: Spot) {
-  own = finalist.estimate.wood()
-  label = "{finalist.billet.name}: {own.density.to_fixed(0)} kg/m³, {own.stiffness.to_fixed(1)} GPa"
+  density = Quantity.density.with_unit(finalist.estimate.density.best)
+  stiffness = Quantity.stiffness.with_unit(finalist.estimate.stiffness.best)
+  label = "{finalist.billet.name}: {density}, {stiffness}"
 
   if label_spot != spot {
     <Leader from={spot} to={label_spot}/>
