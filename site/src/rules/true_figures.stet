@@ -44,7 +44,9 @@ pub proof fn same_wood_is_a_match(
 
   if wood.could_match(strip, tools, target) returns could { prove could }
   if target.offcut_estimate(outline) returns own {
-    prove identical(own, wood.estimate(offcut, tools, target, outline))
+    prove own is some(hers)
+      and wood.estimate(offcut, tools, target, outline) is some(found)
+      and identical(hers, wood.Estimate { ..found, suspects: hers.suspects })
   }
 }
 

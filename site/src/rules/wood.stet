@@ -80,8 +80,16 @@ pub fn Strip.wood(self) -> Wood {
 pub fn Wood.sound_speed(self) -> F64 { (@stiffness * 1e9 / @density).sqrt() }
 
 // These limits are well outside real spruce, so they catch a wrong unit or a pitch an octave out.
-pub fn Wood.is_like_spruce(self) -> Bool {
+fn Wood.is_like_spruce(self) -> Bool {
   250.0 <= @density <= 650.0 and 3500.0 <= @sound_speed() <= 7200.0
+}
+
+// Whose wood is unlike spruce. `strip` is one that's still being typed into a form.
+pub type Suspect = favorite | billet | strip
+
+// What to warn of beside this wood's figures, which is nothing if it's like spruce.
+pub fn Wood.suspects_as(self, suspect: Suspect) -> List<Suspect> {
+  if @is_like_spruce() { [] } else { [suspect] }
 }
 
 // The favorite's top, in millimeters and grams. If its wood is known from an offcut, `extremes` has
@@ -94,6 +102,8 @@ pub data Target {
   thickness: F64,
   weight: F64,
 }
+
+pub fn Target.suspects(self) -> List<Suspect> { @wood.suspects_as(:favorite) }
 
 // The least and the most that a figure of the favorite's own wood could really be.
 fn Target.limits(self, figure: fn(Wood) -> F64) -> Range {
@@ -137,9 +147,6 @@ pub fn Target.weight_shift(self) -> F64? {
   ranges.rounded_up(100.0 * max(share.high - 1.0, 1.0 - share.low), :tenths)
 }
 
-// Whose wood is unlike spruce.
-pub type Suspect = favorite | billet
-
 // `thickness` and `weight` are those of the matching top. They come from two woods, and aren't to
 // be shown without a warning of each that's in `suspects`.
 pub data Estimate {
@@ -182,16 +189,29 @@ pub fn estimate(strip: Strip, tools: Tools, target: Target, outline: Outline) ->
       and found.suspects.has(:billet) != strip.wood().is_like_spruce()
   }
 
-  estimate_within(strip.wood(), try extreme_woods(strip, tools), target, outline)
+  extremes = try extreme_woods(strip, tools)
+  suspects = target.suspects() + strip.wood().suspects_as(:billet)
+  estimate_within(strip.wood(), extremes, target, outline, suspects)
 }
 
 // The ranges that the favorite's own strip would get as a billet. It's none for typed figures.
 pub fn Target.offcut_estimate(self, outline: Outline) -> Estimate? {
+  // Its only wood is the favorite's, so no billet is in doubt.
+  claim if result is some(own) {
+    own.suspects.has(:favorite) != @wood.is_like_spruce() and not own.suspects.has(:billet)
+  }
+
   if @extremes.is_empty() { return none }
-  estimate_within(@wood, @extremes, self, outline)
+  estimate_within(@wood, @extremes, self, outline, @suspects())
 }
 
-fn estimate_within(wood: Wood, extremes: [Wood], target: Target, outline: Outline) -> Estimate {
+fn estimate_within(
+  wood: Wood,
+  extremes: [Wood],
+  target: Target,
+  outline: Outline,
+  take suspects: List<Suspect>,
+) -> Estimate {
   own = target.stiffness()
   thicknesses = extremes.map(it => target.thickness_if(own.low, it))
     + extremes.map(it => target.thickness_if(own.high, it))
@@ -199,9 +219,6 @@ fn estimate_within(wood: Wood, extremes: [Wood], target: Target, outline: Outlin
   density = range_of(wood, extremes, it => it.density)
   stiffness = range_of(wood, extremes, it => it.stiffness)
   weight = range_of(wood, extremes, it => target.weight_in(it, outline))
-  var suspects = List<Suspect>()
-  if not target.wood.is_like_spruce() { suspects.push(:favorite) }
-  if not wood.is_like_spruce() { suspects.push(:billet) }
   Estimate {
     density: density.widened_to(Quantity.density.precision),
     stiffness: stiffness.widened_to(Quantity.stiffness.precision),

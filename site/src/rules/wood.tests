@@ -299,6 +299,11 @@ test "the favorite's own ranges are those that her strip would get as a billet" 
   expect target.offcut_estimate(pattern.outline) is none and target.weight_shift() is none
 }
 
+test "the favorite's own strip is never doubted as a billet" {
+  hers = with_offcut(Strip { ..strip, pitch: 376.0 }, tools)
+  expect hers.offcut_estimate(violin)?.suspects == some([Suspect.favorite])
+}
+
 test "the shift is the most that her strip's error moves a weight, rounded up to a tenth" (
   errors: [u8; 4],
 ) {

@@ -7,7 +7,7 @@ with test_tabs
 
 const of_favorite = "The favorite's figures aren't like spruce."
 const of_billet = "This billet's figures aren't like spruce."
-const advice = "Check the units, and that any pitch is the strip's lowest note."
+const what_to_check = "Check the units, and that any pitch is the strip's lowest note."
 
 // A's own strip rings at 193 Hz.
 fn offcut_like_a(pitch: Str) -> List<(Text, Text)> {
@@ -71,7 +71,7 @@ test "the favorite's form warns of typed figures just outside spruce's limits, o
 
   for (density, stiffness) in [("249", "8"), ("651", "20"), ("400", "4.89"), ("400", "20.8")] {
     fill(tab, [("Density", density), ("Stiffness", stiffness)])
-    expect tab.texts(css("dialog .doubt")) == ["{of_favorite} {advice}"]
+    expect tab.texts(css("dialog .doubt")) == ["{of_favorite} {what_to_check}"]
   }
 
   fill(tab, [("Density", "0.385"), ("Stiffness", "")])
@@ -89,7 +89,7 @@ test "an offcut that's an octave high casts doubt on the favorite, and on no bil
   ]
   tab.click("Save")
   expect tab.texts(css(".finalist .name, .finalist .weight b"))[..2] == ["A", "101.6 g"]
-  expect tab.texts(css(".favorite-card .doubt")) == ["{of_favorite} {advice}"]
+  expect tab.texts(css(".favorite-card .doubt")) == ["{of_favorite} {what_to_check}"]
   expect not tab.has_text(css("body"), of_billet)
 }
 

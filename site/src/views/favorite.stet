@@ -6,7 +6,7 @@ import ../rules/instruments { Id }
 import ../rules/quantities { Quantity }
 import ../rules/readings { Measure, Typed }
 import ../rules/refusal { Refusal }
-import ../rules/wood { Target }
+import ../rules/wood { Target, Wood }
 import ../rules/workshop { FavoriteChanged }
 import ./doubts { Doubts }
 import ./editor { Editor }
@@ -65,7 +65,7 @@ view Summary(target: Target) {
     <WoodFact quantity={:density} value={target.wood.density}/>
     <WoodFact quantity={:stiffness} value={target.wood.stiffness}/>
   </dl>
-  if not target.wood.is_like_spruce() { <Doubts suspects={[:favorite]}/> }
+  <Doubts suspects={target.suspects()}/>
 }
 
 // It has a range if it's known from an offcut.
@@ -171,8 +171,8 @@ view FavoriteForm() {
       />
       if @draft.source == :offcut {
         <StripPreview typed={@typed}/>
-      } else if are_unlike_spruce(@typed) {
-        <Doubts suspects={[:favorite]}/>
+      } else if wood_in(@typed) is some(found) {
+        <Doubts suspects={found.suspects_as(:favorite)}/>
       }
     </fieldset>
     if not @strays.is_empty() {
@@ -185,9 +185,9 @@ view FavoriteForm() {
   </Editor>
 }
 
-fn are_unlike_spruce(typed: Typed) -> Bool {
-  figures = readings.read_all(typed, Source.figures.measures()) catch _ { return false }
-  billets.wood_by_figures(figures) is some(found) and not found.is_like_spruce()
+fn wood_in(typed: Typed) -> Wood? {
+  figures = readings.read_all(typed, Source.figures.measures()) catch _ { return none }
+  billets.wood_by_figures(figures)
 }
 
 // Returns false if the instrument has gone, or if its favorite has changed since it was `former`

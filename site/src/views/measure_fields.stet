@@ -2,6 +2,7 @@
 import ../rules/quantities { Quantity }
 import ../rules/readings { Measure, Typed }
 import ../rules/wood
+import ./doubts { InlineDoubts }
 import ./ringing { RingButton }
 import ./words
 
@@ -45,7 +46,7 @@ pub view StripPreview(typed: Typed) {
         <b>
           "{Quantity.density.with_unit(found.density)} · {Quantity.stiffness.with_unit(found.stiffness)} · {words.speed(found)}"
         </b>
-        if not found.is_like_spruce() { <span class="danger">" {words.unlike_spruce}"</span> }
+        <InlineDoubts suspects={found.suspects_as(:strip)}/>
       </p>
       <RingButton pitch={strip.pitch}/>
     } else {

@@ -3,8 +3,6 @@ import ../rules/wood { Wood }
 
 pub const strip_hint = "Cut it along the grain. Hold it lightly, 22% of the way from one end, and tap its middle for its lowest note."
 
-pub const unlike_spruce = "These figures aren't like spruce. Check the units, and that the pitch is the strip's lowest note."
-
 pub fn speed(wood: Wood) -> Text {
   "{((wood.sound_speed() / 10.0).round() * 10.0).to_fixed(0)} m/s"
 }
