@@ -42,7 +42,7 @@ test "a large stock shows its first twelve, whose close calls count those out of
   expect tab.count(css(".point:not(.minor)")) == 12
   expect tab.has_text(css("main"), "Those past the first 12 are only dots.")
   tab.click("Show all 200 finalists")
-  expect tab.count(css(".finalist.tied")) == 200
+  expect tab.count(css(".finalist.too-close")) == 200
 }
 
 test "absurd measurements are drawn without a panic" {

@@ -63,7 +63,7 @@ pub live target = @favorite.target(@request.tools)
 pub live favorite_name = if @favorite.name.is_empty() { "your favorite" } else { @favorite.name }
 pub live shortlist = offers.shortlist(@open, @stock, @instrument_id, @today)
 pub live favorite_weight = @target.map(it => it.own_weight(@request.outline))
-pub live offcut = @target?.offcut_estimate(@request.outline)
+pub live offcut_estimate = @target?.offcut_estimate(@request.outline)
 
 pub live most_alike = if @target is some(target) {
   likeness.most_alike(@shortlist.finalists, target, @request)
@@ -71,19 +71,22 @@ pub live most_alike = if @target is some(target) {
   none
 }
 
-pub live matches = likeness.match_names(@most_alike)
+pub live match_names = likeness.match_names(@most_alike)
 
 pub fn assess(billet: Billet) -> Assessment { offers.assess(@open, billet, @instrument_id, @today) }
 
+pub fn name_set_aside_for(id: Id) -> Text? { @open.name_set_aside_for(id) }
+
 // The billet that's set aside for an instrument, as it stands for that one.
-pub fn set_aside_for(id: Id) -> Assessment? {
-  offers.assess(@open, @open.stock.by_name[try @open.set_aside_for(id)], id, @today)
+pub fn assess_set_aside(id: Id) -> Assessment? {
+  offers.assess(@open, @open.stock.by_name[try name_set_aside_for(id)], id, @today)
 }
 
-pub live its_billet = set_aside_for(@instrument_id)
+// This is the open instrument's.
+pub live set_aside_name = name_set_aside_for(@instrument_id)
 
-pub fn used_for(id: Id) -> List<Text> {
-  var names = @open.used_for(id)
+pub fn names_used_for(id: Id) -> List<Text> {
+  var names = @open.names_used_for(id)
   locale.sort_by(edit names, it => it)
   names
 }

@@ -6,7 +6,7 @@ import ./ranking { Finalist }
 import ./wood { Estimate, Target, Wood }
 
 // Whether the measurements can't tell it from the favorite's wood.
-pub fn is_twin(finalist: Finalist, target: Target, request: Request) -> Bool {
+pub fn is_match(finalist: Finalist, target: Target, request: Request) -> Bool {
   // A maker is never told of a match that the plots beside it rule out.
   claim if result {
     match target.offcut_estimate(request.outline) {
@@ -35,39 +35,39 @@ fn meets_on_plots(estimate: Estimate, target: Target, outline: Outline) -> Bool 
   }
 }
 
-pub type Likeness = twins(List<Finalist>) | nearest(Finalist)
+pub type Likeness = matches(List<Finalist>) | nearest(Finalist)
 
-// Every twin, nearest first. If there's none, it's the one finalist that comes nearest.
+// Every match, nearest first. If there's none, it's the one finalist that comes nearest.
 pub fn most_alike(finalists: [Finalist], target: Target, request: Request) -> Likeness? {
   claim (result is none) == finalists.is_empty()
-  claim if result is some(:twins(twins)) {
-    not twins.is_empty()
-      and is_permutation(twins, finalists.filter(it => is_twin(it, target, request)))
-      and every twin in twins { is_twin(twin, target, request) }
+  claim if result is some(:matches(matches)) {
+    not matches.is_empty()
+      and is_permutation(matches, finalists.filter(it => is_match(it, target, request)))
+      and every finalist in matches { is_match(finalist, target, request) }
   }
 
   claim if result is some(:nearest(_)) {
-    every finalist in finalists { not is_twin(finalist, target, request) }
+    every finalist in finalists { not is_match(finalist, target, request) }
   }
 
-  var twins = finalists.filter(finalist => is_twin(finalist, target, request))
-  if twins.is_empty() {
+  var matches = finalists.filter(finalist => is_match(finalist, target, request))
+  if matches.is_empty() {
     return :nearest(try finalists.min_by(it => distance(it.estimate.wood(), target.wood)))
   }
 
-  twins.sort_by(twin => distance(twin.estimate.wood(), target.wood))
-  :twins(twins)
+  matches.sort_by(it => distance(it.estimate.wood(), target.wood))
+  :matches(matches)
 }
 
 // The names of the matches. A billet that's only the nearest isn't one.
 pub fn match_names(alike: Likeness?) -> Set<Text> {
   claim every name: Text {
     result.has(name)
-      == (alike is some(:twins(all)) and any twin in all { twin.billet.name == name })
+      == (alike is some(:matches(all)) and any finalist in all { finalist.billet.name == name })
   }
 
-  some(:twins(twins)) = alike else return Set()
-  Set.of(twins.map(twin => twin.billet.name))
+  some(:matches(matches)) = alike else return Set()
+  Set.of(matches.map(it => it.billet.name))
 }
 
 // Being a tenth off counts the same in density as in stiffness.

@@ -13,18 +13,19 @@ fn finalist(name: Str, weight: Reading, pitch: Reading) -> Finalist {
 
 fn verdict(finalists: [Finalist]) -> Text {
   match most_alike(finalists, target, request) {
-    some(:twins(twins)) => "twins: {twins.map(it => it.billet.name).join(", ")}"
+    some(:matches(matches)) => "matches: {matches.map(it => it.billet.name).join(", ")}"
     some(:nearest(nearest)) => "nearest: {nearest.billet.name}"
     none => "nothing"
   }
 }
 
-test "every twin is named, nearest first, and a twin has to match in both ways" {
+test "every match is named, nearest first, and a match has to be alike in both ways" {
   near_misses = [finalist("dense", 9.3, 184.6), finalist("stiff", 9, 196)]
-  expect verdict(near_misses + [finalist("a", 9.1, 189), finalist("b", 9, 187.7)]) == "twins: b, a"
+  expect verdict(near_misses + [finalist("a", 9.1, 189), finalist("b", 9, 187.7)])
+    == "matches: b, a"
 }
 
-test "with no twin, density and stiffness both count toward the nearest" {
+test "with no match, density and stiffness both count toward the nearest" {
   // These are a fifth denser, a fifth stiffer, and a twentieth more of each.
   expect verdict([
     finalist("dense", 10.8, 171.3), finalist("stiff", 9, 205.6), finalist("between", 9.45, 187.7),
@@ -32,16 +33,16 @@ test "with no twin, density and stiffness both count toward the nearest" {
   expect verdict([]) == "nothing"
 }
 
-test "density and stiffness that are each in range don't make a twin" {
+test "density and stiffness that are each in range don't make a match" {
   heavy = finalist("heavy", 9.2, 180)
   expect heavy.estimate.density.has(400.0) and heavy.estimate.stiffness.has(12.0)
-  expect not heavy.estimate.weight.has(64.0) and not is_twin(heavy, target, request)
+  expect not heavy.estimate.weight.has(64.0) and not is_match(heavy, target, request)
 }
 
 test "nor does a weight in range too, if sound is too fast in the strip" {
   fast = finalist("fast", 9.1, 193)
   expect fast.estimate.density.has(400.0) and fast.estimate.stiffness.has(12.0)
-  expect fast.estimate.weight.has(64.0) and not is_twin(fast, target, request)
+  expect fast.estimate.weight.has(64.0) and not is_match(fast, target, request)
 }
 
 // A strip as it was really cut, and how far off each of its five readings is.
@@ -79,7 +80,7 @@ fn compare(offcut: Readings, strip: Readings, tools: Tools) -> (wood.Estimate, B
     (Request { ..request, tools }, Billet { name: "A", form: :wedge, readings: strip })
   hers = favorite.target(tools) else panic("the favorite is complete")
   estimate = assessment.estimate(billet, asked, hers) else panic("the strip is measurable")
-  (estimate, most_alike([Finalist { billet, estimate }], hers, asked) is some(:twins(_)))
+  (estimate, most_alike([Finalist { billet, estimate }], hers, asked) is some(:matches(_)))
 }
 
 test "two strips of one wood are a match, however the tools err on each" (
@@ -89,8 +90,8 @@ test "two strips of one wood are a match, however the tools err on each" (
   errors: [u8; 4],
 ) {
   (real, tools) = (spruce(figures), tools_of(errors))
-  (_, is_match) = compare(misread(offcut, real, tools), misread(strip, real, tools), tools)
-  expect is_match
+  (_, is_called_a_match) = compare(misread(offcut, real, tools), misread(strip, real, tools), tools)
+  expect is_called_a_match
 }
 
 test "a thickness range holds the true figure, however the tools err on each strip" (
@@ -117,8 +118,8 @@ test "both hold in each of the 1,024 ways for all ten readings to be at their li
 
   for offcut in worst {
     for strip in worst {
-      (found, is_match) = compare(offcut, strip, tools)
-      expect is_match and found.thickness.has(2.8)
+      (found, is_called_a_match) = compare(offcut, strip, tools)
+      expect is_called_a_match and found.thickness.has(2.8)
     }
   }
 }

@@ -1,4 +1,5 @@
-// A made-up workshop to try the page on. It has a billet for each way of missing the shortlist.
+// A made-up workshop to try the page on. Six of its billets miss the shortlist, for being too
+// small, too young, undated or not fully measured.
 import time { Date }
 import ./billets { Billet, Favorite, billet_measures, top_measures }
 import ./cutting { Cut }

@@ -30,7 +30,7 @@ pub proof fn same_wood_is_a_match(
   require target.is_from(offcut, tools) and is_sensible_reading(offcut, tools)
   require is_sensible_reading(strip, tools) and is_sensible_top(target) and cube_roots_are_right()
 
-  claim if likeness.is_twin(finalist, target, request) returns is_match { is_match }
+  claim if likeness.is_match(finalist, target, request) returns matched { matched }
 
   // Both strips' ranges and fences hold the one true wood, so they all overlap.
   ranges_hold_the_truth(strip, tools, target, outline, truth, target.wood.stiffness)

@@ -182,7 +182,7 @@ pub fn Workshop.delete_instrument(edit self, id: Id, seen: Instrument, freed: Te
   instrument = @instruments.get(id) else fail Refusal.instrument_gone
   if instrument != seen { fail Refusal.instrument_changed }
   if @instruments.size == 1 { fail Refusal.last_instrument }
-  if @set_aside_for(id) != freed { fail Refusal.choice_changed }
+  if @name_set_aside_for(id) != freed { fail Refusal.choice_changed }
   if freed is some(name) { @ties.swap_remove(name) }
   for _, edit tie in @ties {
     if tie == :used(id) { tie = :used_for_deleted(seen.name) }
@@ -266,7 +266,7 @@ pub fn Workshop.set_aside(edit self, seen: Billet, id: Id, former: Text?, today:
     == ((old @instruments).get(id) is some(instrument)
       and (old @stock).by_name.get(seen.name) == seen
       and not (old @ties).has(seen.name)
-      and (old self).set_aside_for(id) == former
+      and (old self).name_set_aside_for(id) == former
       and assessment.qualifies(
         seen,
         (old self).request_for(instrument),
@@ -287,7 +287,7 @@ pub fn Workshop.set_aside(edit self, seen: Billet, id: Id, former: Text?, today:
   instrument = @instruments.get(id) else fail Refusal.instrument_gone
   @stock.check_unchanged(seen)
   if @hold_on(seen.name) is some(hold) { fail Refusal.tied(hold) }
-  if @set_aside_for(id) != former { fail Refusal.choice_changed }
+  if @name_set_aside_for(id) != former { fail Refusal.choice_changed }
   target = instrument.favorite.target(@tools)
   found = assessment.assess(seen, none, @request_for(instrument), target, today)
   if found.standing() != :listed { fail Refusal.unqualified }
@@ -335,8 +335,8 @@ fn Workshop.check_tie(self, seen: Billet, tie: Tie) {
   if @ties.get(seen.name) != tie { fail Refusal.tie_changed }
 }
 
-// The name of the billet that's set aside for an instrument.
-pub fn Workshop.set_aside_for(self, id: Id) -> Text? {
+// An instrument has one such billet at most.
+pub fn Workshop.name_set_aside_for(self, id: Id) -> Text? {
   claim every name: Text { (result == name) == (@ties.get(name) == Tie.set_aside(id)) }
 
   for name, tie in @ties {
@@ -347,7 +347,7 @@ pub fn Workshop.set_aside_for(self, id: Id) -> Text? {
 }
 
 // The names of the billets that went into an instrument.
-pub fn Workshop.used_for(self, id: Id) -> List<Text> {
+pub fn Workshop.names_used_for(self, id: Id) -> List<Text> {
   claim every name: Text { result.has(name) == (@ties.get(name) == Tie.used(id)) }
 
   @ties.filter((_, tie) => tie == :used(id)).keys()

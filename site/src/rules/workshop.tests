@@ -47,7 +47,7 @@ fn take_step(edit now: Workshop, seen: Workshop, step: Step, new_id: Id) -> ()? 
       now.rename_instrument(try id_of(seen, name), name_of(to), name_of(name))
     :delete_instrument(name) => {
       id = try id_of(seen, name)
-      now.delete_instrument(id, seen.instruments[id], seen.set_aside_for(id))
+      now.delete_instrument(id, seen.instruments[id], seen.name_set_aside_for(id))
     }
     :add_billet(name) => now.save_billet(billet_called(name), none)
     :rename_billet(name, to) => {
@@ -59,7 +59,7 @@ fn take_step(edit now: Workshop, seen: Workshop, step: Step, new_id: Id) -> ()? 
     :remove_billet(name) => now.remove_billet(try seen.stock.by_name.get(name.name))
     :set_aside(name, instrument) => {
       id = try id_of(seen, instrument)
-      now.set_aside(try seen.stock.by_name.get(name.name), id, seen.set_aside_for(id), today)
+      now.set_aside(try seen.stock.by_name.get(name.name), id, seen.name_set_aside_for(id), today)
     }
     :mark_used(name) => {
       :set_aside(id) = try seen.ties.get(name.name) else return none
@@ -72,8 +72,8 @@ fn take_step(edit now: Workshop, seen: Workshop, step: Step, new_id: Id) -> ()? 
   some(())
 }
 
-// The ticket's words, as pencil marks on the billets. `instrument` is a name, which a deleted
-// instrument's mark keeps.
+// A model of what's set aside or used, as pencil marks on the billets. `instrument` is a name,
+// which a deleted instrument's mark keeps.
 data Mark { billet: Text, instrument: Text, is_used: Bool = false, is_deleted: Bool = false }
 
 // What a step that was taken does to the marks. `names` has the instruments' names now, by those
@@ -151,7 +151,7 @@ fn expect_marks(workshop: Workshop, id: Id, instrument: Str, marks: [Mark]) {
   billets = workshop.stock.by_name.values()
   found = offers.shortlist(workshop, billets, id, today)
   expect marks.filter(it => it.instrument == instrument and not it.is_used).map(it => it.billet)
-    == [workshop.set_aside_for(id)].filter_map(it => it)
+    == [workshop.name_set_aside_for(id)].filter_map(it => it)
   for billet in billets {
     first_reason = found.left_out.first_where(it => it.billet == billet)?.reasons.first()
     match marks.filter(it => it.billet == billet.name)[..] {

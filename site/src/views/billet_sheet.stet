@@ -132,7 +132,7 @@ view Outcome(found: Assessment) {
     >
       "Number {at + 1} of {@finalists.size}. {words.call(rivals, most: 20)}."
     </p>
-    if bench.matches.has(found.billet.name) {
+    if bench.match_names.has(found.billet.name) {
       <p class="match alert">
         "Matches {bench.favorite_name} in both density and stiffness, to within measuring error."
       </p>

@@ -73,7 +73,7 @@ view WoodFact(quantity: Quantity, value: F64) {
   <div>
     <dt>{quantity.label()}</dt>
     <dd>{quantity.with_unit(value)}</dd>
-    if bench.offcut is some(own) {
+    if bench.offcut_estimate is some(own) {
       <dd class="range">{quantity.span_with_unit(own.range(quantity))}</dd>
     }
   </div>

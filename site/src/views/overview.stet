@@ -19,7 +19,7 @@ pub data InstrumentRow { id: Text, name: Text, billet: Text?, weight: F64?, thic
 pub InstrumentRow is fields.Fields
 
 fn row_for(id: Id, instrument: Instrument) -> InstrumentRow {
-  found = bench.set_aside_for(id)
+  found = bench.assess_set_aside(id)
   top = listed_top(found)
   InstrumentRow {
     id,
@@ -54,12 +54,12 @@ pub view Overview() {
     <data_table.Table table={@table} label="Instruments">
       view cell(row, field) {
         instrument = bench.instruments.get(row.id) else return
-        found = bench.set_aside_for(row.id)
+        found = bench.assess_set_aside(row.id)
         match field {
           "name" => <Opener id={row.id} name={row.name}/>
           "billet" => <div>
             <SetAside found={found}/>
-            <Used names={bench.used_for(row.id)}/>
+            <Used names={bench.names_used_for(row.id)}/>
           </div>
           "weight" => <TopCell quantity={:weight} top={listed_top(found)}/>
           "thickness" => <TopCell quantity={:thickness} top={listed_top(found)}/>
@@ -131,7 +131,7 @@ view Changes(id: Id, instrument: Instrument) {
 action delete(id: Id, seen: Instrument) {
   skip if running
 
-  freed = bench.set_aside_for(id)?.billet.name
+  freed = bench.name_set_aside_for(id)
   frees = if freed is some(name) { "This frees {name}." } else { "It has no billet set aside." }
   detail =
     "{frees} Any that were used for it stay used. Its favorite, outline and seasoning go with it."

@@ -26,7 +26,7 @@ pub view Results() {
 }
 
 view Chosen() {
-  found = bench.its_billet else return
+  found = bench.assess_set_aside(bench.instrument_id) else return
   is_listed = found.standing() == :listed
 
   <p class="alert chosen" class.success={is_listed} class.warning={not is_listed}>
@@ -97,12 +97,12 @@ view Finalists(target: Target, favorite_weight: F64) {
       <h2>"The wood itself"</h2>
       <p>
         "Each finalist by its place, with its measuring error. Any wood on the dashed line would match the weight of {bench.favorite_name}."
-        if bench.offcut is not none {
+        if bench.offcut_estimate is not none {
           " The dotted lines are the edges of its band. A match's box always meets the favorite's, but that alone doesn't make a match."
         }
         if @finalists.size > most_labeled {
           " Those past the first {most_labeled} are only dots."
-          if @finalists[most_labeled..].any(it => bench.matches.has(it.billet.name)) {
+          if @finalists[most_labeled..].any(it => bench.match_names.has(it.billet.name)) {
             " A match among them keeps its bars."
           }
         }

@@ -16,9 +16,11 @@ pub data StockRow {
   name: Text,
   origin: Text,
   standing: Text,
-  // This sorts as its text does, which puts a year ahead of that year's full dates.
+  // The column sorts by this, as a Date can't hold a year alone. It goes by its text, such as
+  // 2015-01-01, which puts a year ahead of that year's full dates.
   cut_on: Cut?,
-  // The search finds this as it's shown.
+  // A full date is here again only for the search. The table looks for a Cut by that same text, but
+  // for a Date as the cell shows it, such as Jan 1, 2015.
   cut_day: Date?,
   size: Text,
   density: F64?,
@@ -61,7 +63,7 @@ pub view StockTable() {
       match field {
         "name" => {
           <BilletLink name={row.name}/>
-          if bench.its_billet?.billet.name == row.name {
+          if bench.set_aside_name == row.name {
             " " <span class="badge aside">"Set aside"</span>
           }
         }

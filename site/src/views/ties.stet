@@ -38,7 +38,7 @@ action set_aside(billet: Billet) {
   skip if running
 
   (id, instrument) = (bench.instrument_id, bench.instrument.name)
-  former = bench.set_aside_for(id)?.billet.name
+  former = bench.name_set_aside_for(id)
   if former is some(name)
       and not await dialog.confirm(
         "Set {billet.name} aside for {instrument} instead?",

@@ -58,9 +58,9 @@ view MostAlike(alike: Likeness, favorite: Wood) {
   <div class="alike">
     <h2>"Most like {bench.favorite_name}"</h2>
     match alike {
-      :twins(twins) => {
+      :matches(matches) => {
         <p class="names">
-          <strong>{words.listing(twins.map(it => it.billet.name), most: 3)}</strong>
+          <strong>{words.listing(matches.map(it => it.billet.name), most: 3)}</strong>
         </p>
         <p class="why">"Both density and stiffness match, to within measuring error."</p>
       }

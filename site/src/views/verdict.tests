@@ -18,7 +18,7 @@ test "no winner is named while the lightest is too close to call" {
   expect tab.is_visible("Your outline on VF-11, to scale")
 }
 
-test "the billet most like the favorite is a twin if there is one, and otherwise the nearest" {
+test "the billet most like the favorite is a match if there is one, and otherwise the nearest" {
   tab = open_tab("/")
   expect tab.texts(css(".alike p"))
     == ["BG-01", "Both density and stiffness match, to within measuring error."]
@@ -36,7 +36,7 @@ test "a billet isn't called a match when the plot rules out the favorite's weigh
   expect finalists(tab)[6] == "T" and tab.texts(css(".finalist .weight small"))[6] == "66.3–68.0"
   expect tab.is_visible("Lucia 64.0 g") and tab.texts(css(".alike strong")) == ["BG-01"]
 
-  // BG-01 has had only nine years, so this leaves no real twin.
+  // BG-01 has had only nine years, so this leaves no real match.
   tab.type("Years of seasoning", "10")
   expect finalists(tab).has("T")
     and tab.texts(css(".alike .why"))[0].starts_with("None is a match.")

@@ -14,7 +14,7 @@ ol { margin: 0; padding: 0; list-style: none; border-block: 1px solid var(--bord
 .finalist + .finalist { border-top: 1px solid color-mix(in srgb, var(--border) 55%, transparent) }
 .finalist { --tone: var(--clear); break-inside: avoid }
 .finalist:hover { background: color-mix(in srgb, var(--spruce) 18%, transparent) }
-.finalist.tied { --tone: var(--close) }
+.finalist.too-close { --tone: var(--close) }
 
 .who { display: flex; gap: 0.7rem; align-items: center; min-width: 0; overflow-wrap: anywhere }
 .finalist .who { padding-block: 0.4rem; line-height: 1.3 }
@@ -47,7 +47,7 @@ ol { margin: 0; padding: 0; list-style: none; border-block: 1px solid var(--bord
 .plot .own-note { margin-top: 0.5rem; font-size: 0.85rem; color: var(--muted-foreground) }
 
 .bar { top: 50%; height: 12px; translate: 0 -50%; border-radius: 2px; background: var(--tone) }
-.tied .bar {
+.too-close .bar {
   background: repeating-linear-gradient(135deg, var(--tone) 0 2px, color-mix(in srgb, var(--tone) 25%, var(--card)) 2px 5px);
   box-shadow: inset 0 0 0 1px var(--tone);
 }

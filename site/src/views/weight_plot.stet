@@ -18,7 +18,7 @@ pub view WeightPlot(finalists: List<Finalist>, favorite_weight: F64) {
 
   live shown = if @shows_all { finalists.size } else { min(finalists.size, rows_at_first) }
   live weights = finalists[..@shown].map(it => it.estimate.weight)
-  live own = bench.offcut?.weight
+  live own = bench.offcut_estimate?.weight
   live own_ends = [@own?.low else favorite_weight, @own?.high else favorite_weight]
   live scale = axis.covering(@weights.flat_map(it => [it.low, it.high]) + @own_ends, 8)
 
@@ -53,7 +53,7 @@ pub view WeightPlot(finalists: List<Finalist>, favorite_weight: F64) {
         rivals = ranking.rival_names(finalists, at)
         <li
           class="line finalist"
-          class.tied={not rivals.is_empty()}
+          class.too-close={not rivals.is_empty()}
           on.pointerenter={@pointed_at = at}
           on.focusin={@pointed_at = at}
         >
@@ -106,11 +106,11 @@ view Who(place: Int, finalist: Finalist, rivals: List<Text>) {
       " "
       <span class="muted">{finalist.billet.origin}</span>
       " "
-      if bench.its_billet?.billet.name == finalist.billet.name {
+      if bench.set_aside_name == finalist.billet.name {
         <span class="badge success aside">"Set aside"</span>
         " "
       }
-      if bench.matches.has(finalist.billet.name) {
+      if bench.match_names.has(finalist.billet.name) {
         <span class="badge primary match">"Matches the favorite"</span>
       }
       <small class="call">{words.call(rivals, most: 2)}</small>

@@ -31,7 +31,7 @@ test "the finalists whose ranges overlap are marked, and the rest aren't" {
     "Too close to call with CA-21",
     "Too close to call with LA-08",
   ]
-  expect tab.texts(css(".finalist:not(.tied) .name")) == ["BC-02", "RI-14"]
+  expect tab.texts(css(".finalist:not(.too-close) .name")) == ["BC-02", "RI-14"]
 }
 
 test "the list folds to its first twelve, and a sheet names the first twenty of its close calls" {

@@ -45,5 +45,5 @@ line, polyline, rect { fill: none; vector-effect: non-scaling-stroke }
 .dot { z-index: 2; width: 7px; height: 7px; translate: -50% 50%; border-radius: 50%; background: var(--foreground); box-shadow: 0 0 0 1px var(--card); cursor: pointer }
 
 /* The favorite is a ring, so that it still shows when a finalist lies on top of it. */
-.star { width: 32px; height: 32px; translate: -50% 50%; border: 2.5px solid var(--primary-text); border-radius: 50%; pointer-events: none }
-.star-name { z-index: 3; padding-inline: 4px; border-radius: 4px; overflow: hidden; text-overflow: ellipsis; white-space: nowrap; font-size: 0.85rem; line-height: 20px; color: var(--primary-text); background: color-mix(in srgb, var(--card) 80%, transparent); pointer-events: none }
+.favorite-ring { width: 32px; height: 32px; translate: -50% 50%; border: 2.5px solid var(--primary-text); border-radius: 50%; pointer-events: none }
+.favorite-name { z-index: 3; padding-inline: 4px; border-radius: 4px; overflow: hidden; text-overflow: ellipsis; white-space: nowrap; font-size: 0.85rem; line-height: 20px; color: var(--primary-text); background: color-mix(in srgb, var(--card) 80%, transparent); pointer-events: none }

@@ -25,7 +25,7 @@ task follow_the_window {
 }
 
 pub view WoodMap(finalists: List<Finalist>, favorite: Wood) {
-  live estimates = finalists.map(it => it.estimate) + [bench.offcut].filter_map(it => it)
+  live estimates = finalists.map(it => it.estimate) + [bench.offcut_estimate].filter_map(it => it)
   live across = axis.covering(
     @estimates.flat_map(it => [it.density.low, it.density.high]) + [favorite.density],
     7,
@@ -61,11 +61,11 @@ pub view WoodMap(finalists: List<Finalist>, favorite: Wood) {
         <polyline class="same-weight" points={curve}/>
         for at, finalist in finalists key finalist.billet.name {
           // A bare dot beside the favorite would seem to rule out a match.
-          if at < most_labeled or bench.matches.has(finalist.billet.name) {
+          if at < most_labeled or bench.match_names.has(finalist.billet.name) {
             <Cross estimate={finalist.estimate} across={@across} up={@up}/>
           }
         }
-        if bench.offcut is some(own) { <Offcut own={own} across={@across} up={@up}/> }
+        if bench.offcut_estimate is some(own) { <Offcut own={own} across={@across} up={@up}/> }
       </svg>
       <Scale class="across" axis={@across}/>
       for i, tick in @up.ticks() key i {
@@ -81,10 +81,10 @@ pub view WoodMap(finalists: List<Finalist>, favorite: Wood) {
           label_spot={@placed.numbers.get(at) else @points[at]}
         />
       }
-      <span class="star" style.left="{@ring.x}%" style.bottom="{@ring.y}%"></span>
+      <span class="favorite-ring" style.left="{@ring.x}%" style.bottom="{@ring.y}%"></span>
       <Leader from={labels.ring_edge(@ring, @placed.name)} to={@placed.name}/>
       <b
-        class="star-name"
+        class="favorite-name"
         style.left="{@placed.name.x}%"
         style.bottom="{@placed.name.y}%"
         style.translate="{-@placed.name.x}% 50%"
@@ -129,7 +129,7 @@ view Cross(estimate: Estimate, across: Axis, up: Axis) {
   (x, y) = (across.percent(density.best), 100.0 - up.percent(stiffness.best))
 
   // A match's bars can miss the favorite's, but the boxes that they span always meet.
-  if bench.offcut is not none {
+  if bench.offcut_estimate is not none {
     <rect
       class="span"
       x={across.percent(density.low)}

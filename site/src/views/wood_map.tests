@@ -16,7 +16,7 @@ test "each mark stands at its wood's density and stiffness" {
   expect tab.texts(css(".map .x")).join(" ") == "320 340 360 380 400 420 440 460"
   expect tab.texts(css(".map .y")).join(" ") == "8 9 10 11 12 13 14 15 16"
   expect position_of(tab, css(".point", text: "5")) == "412, 14.3"
-  expect position_of(tab, css(".star")) == "385, 12.2"
+  expect position_of(tab, css(".favorite-ring")) == "385, 12.2"
 
   // At 320 kg/m³, the same weight needs 12.2 × (320 / 385)³ = 7.005 GPa, which is below the map.
   expect tab.attribute(css(".same-weight"), "points") is some(curve) and curve.contains(",112.43 2")
@@ -112,7 +112,7 @@ test "each of the twelve numbers and the favorite's name can be read, on any scr
   // The map is narrow on a phone, and again at 896, where the controls move to its side.
   for width in [1280, 896, 390, 320] {
     tab.resize(width, 800)
-    boxes = [tab.bounding_box(css(".star-name"))]
+    boxes = [tab.bounding_box(css(".favorite-name"))]
       + List.filled_by(12, i => tab.bounding_box(css(".point", text: "{i + 1}")))
     for at, box in boxes {
       expect 0.0 <= box.x and box.x + box.width <= F64(width)
@@ -124,7 +124,7 @@ test "each of the twelve numbers and the favorite's name can be read, on any scr
       }
     }
 
-    expect not tab.overflows_horizontally(css(".star-name"))
+    expect not tab.overflows_horizontally(css(".favorite-name"))
   }
 }
 
