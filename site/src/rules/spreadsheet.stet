@@ -2,22 +2,14 @@
 import csv
 import unicode
 import ./billets { Billet, billet_measures }
+import ./cautions { Cautions, Row }
 import ./cutting { Cut, earliest_year }
 import ./fit { Form }
 import ./readings { Measure, Readings, plain }
 
 pub data BadFile { why: Text }
 
-// `ignored` has the headings that mean nothing here, since one may be a misspelled measurement. A
-// column that has entries and no heading is there too, by its number.
-// `doubtful` has the entries that were read with a decimal point, but may have meant thousands.
-// `joined` has the first and last line of each row that runs over several.
-pub data Contents {
-  billets: List<Billet>,
-  ignored: List<Text>,
-  doubtful: List<Text> = [],
-  joined: List<(Int, Int)> = [],
-}
+pub data Contents { billets: List<Billet>, cautions: Cautions = Cautions {} }
 
 fn heading(measure: Measure) -> Text { "{measure.name}_{measure.unit.lower_ascii()}" }
 
@@ -63,11 +55,12 @@ fn read_rows(text: Str) -> Contents {
     else fail BadFile { why: "Its first row needs the headings “name” and “form”." }
   repaired = csv.repair(text, separator)
   var rows = csv.named_reader(repaired, separator)
+  var typed: List<Row> = [Row { line: rows.line, cells: rows.names }]
   rows.rename_columns(as_heading)
 
-  var found = List<Billet>(), names = Set<Text>(), filled_columns = Set<Int>()
-  var numbers = List<Text>()
+  var found = List<Billet>(), names = Set<Text>()
   while rows.next() {
+    typed.push(Row { line: rows.line, cells: rows.row })
     if rows.row.all(it => it.is_blank()) { continue }
     billet = read_billet(rows)
     if names.has(billet.name) {
@@ -76,46 +69,21 @@ fn read_rows(text: Str) -> Contents {
 
     names.add(billet.name)
     found.push(billet)
-    numbers.append(billet_measures.map(it => cell(rows, heading(it))))
-    for column, entry in rows.row {
-      if not entry.is_blank() { filled_columns.add(column) }
-    }
   }
 
   if found.is_empty() { fail BadFile { why: "It has no billets in it." } }
-  var ignored = rows.names.filter(name => not name.is_empty() and not headings().has(name))
-  for column, name in rows.names {
-    if name.is_empty() and filled_columns.has(column) { ignored.push("column {column + 1}") }
-  }
-
-  Contents {
-    billets: found,
-    ignored,
-    doubtful: doubtful_among(numbers),
-    joined: joined_lines(text, separator),
-  }
+  Contents { billets: found, cautions: cautions_for(rows.names, typed) }
 }
 
-// A stray quotation mark opens a cell that runs on to the next one, and swallows the rows between.
-// That can't be told from a cell that's meant, so this finds both, in the headings too.
-fn joined_lines(text: Str, separator: csv.Separator) -> List<(Int, Int)> {
-  // The reader doesn't count a lone CR in a cell as a line, though an old Mac ends its lines so.
-  lines = text.replace("\r\r\n", "\n").replace("\r\n", "\n").replace("\r", "\n")
-  var rows = csv.reader(lines, separator), found = List<(Int, Int)>()
-  while rows.next() {
-    breaks = rows.row.sum(entry => entry.bytes.count(it => it == '\n'))
-    if breaks > 0 { found.push((rows.line, rows.line + breaks)) }
+// `typed` starts with the row of headings, which can run over several lines as any other can.
+fn cautions_for(columns: [Text], typed: [Row]) -> Cautions {
+  measured = billet_measures.filter_map(it => columns.find(heading(it)))
+  numbers = typed[1..].flat_map(row => measured.map(column => entry_in(row.cells[column])))
+  Cautions {
+    joined_rows: cautions.joined_rows(typed),
+    unread_columns: cautions.unread_columns(columns, headings(), typed[1..]),
+    unclear_points: cautions.unclear_points(numbers),
   }
-
-  found
-}
-
-// Much of Europe writes 1200 as 1.200. So such a point is only trusted in a sheet that has a
-// decimal point elsewhere, and no decimal comma.
-fn doubtful_among(numbers: [Text]) -> List<Text> {
-  shows_points = numbers.any(it => it.has('.') and not readings.could_be_thousands(it, mark: '.'))
-  if shows_points and not numbers.any(it => it.has(',')) { return [] }
-  numbers.filter(it => readings.could_be_thousands(it, mark: '.'))
 }
 
 fn read_billet(rows: csv.Reader) -> Billet {
@@ -125,12 +93,11 @@ fn read_billet(rows: csv.Reader) -> Billet {
     }
   }
 
-  claim if succeeds { (result.cut_on is none) == cell(rows, "cut_on").is_empty() }
-  claim if succeeds and result.cut_on is some(cut) {
-    Cut.read(cell(rows, "cut_on")) == cut and cut.year() >= earliest_year
+  // A blank stays blank, and a year or a date is kept as it was typed.
+  claim if succeeds {
+    cutting.written(result.cut_on) == cell(rows, "cut_on")
+      and if result.cut_on is some(cut) { cut.year() >= earliest_year }
   }
-
-  claim if succeeds { cutting.written(result.cut_on) == cell(rows, "cut_on") }
 
   name = cell(rows, "name")
   if name.is_empty() { fail bad_cell(rows, "name", "Every billet needs a name.") }
@@ -155,9 +122,9 @@ fn read_date(rows: csv.Reader) -> Cut? {
   }
 }
 
-fn cell(rows: csv.Reader, column: Str) -> Text {
-  unicode.trim(csv.unescape_formula(rows.get(column) else ""))
-}
+fn cell(rows: csv.Reader, column: Str) -> Text { entry_in(rows.get(column) else "") }
+
+fn entry_in(typed: Str) -> Text { unicode.trim(csv.unescape_formula(typed)) }
 
 fn bad_cell(rows: csv.Reader, column: Str, advice: Str) -> BadFile {
   BadFile { why: "Line {rows.line}, {column}: {advice}" }

@@ -1,3 +1,4 @@
+import ./cautions { Lines }
 import ./helpers { day, good_billet }
 import ./made_up { made_up_workshop }
 
@@ -8,7 +9,7 @@ fn refusal(text: Str) -> Text {
 
 test "a stock reads back as it was written, gaps and all" {
   stock = made_up_workshop(day("2026-06-15")).stock.by_name.values()
-  expect read(write(stock)) == Contents { billets: stock, ignored: [] }
+  expect read(write(stock)) == Contents { billets: stock }
 }
 
 test "any name reads back" (typed: Text) {
@@ -23,7 +24,7 @@ test "names that a spreadsheet would run or convert read back" {
 
 test "a European sheet is read, and columns that aren't known are named" {
   found = read("Name;Form;Strip weight g;Pitch\nA;Pair;8,5;190\n;;;\n")
-  expect found.ignored == ["pitch"] and found.billets.size == 1
+  expect found.cautions.unread_columns == ["pitch"] and found.billets.size == 1
   expect found.billets[0].form == :pair and found.billets[0].cut_on is none
   expect found.billets[0].readings.keys() == [:strip_weight]
     and found.billets[0].readings.get(:strip_weight) == 8.5
@@ -64,12 +65,14 @@ test "each heading is read as the measure that it names" {
       + "thin_edge_mm,thick_edge_mm,width_mm,length_mm,cut_on,form,name\n"
       + "1,188,9,3,25,300,22,48,125,450,2015-01-01,wedge,A"
   )
-  expect found == Contents { billets: [good_billet("A")], ignored: ["ringing"] }
+  expect found
+    == Contents { billets: [good_billet("A")], cautions: Cautions { unread_columns: ["ringing"] } }
 }
 
 test "an entry under no heading isn't dropped in silence" {
-  expect read("name,form,strip_weight_g,,\nA,wedge,8,,\nB,wedge,8,5,").ignored == ["column 4"]
-  expect read("name,form,strip_weight_g,,\nA,wedge,8,, ").ignored.is_empty()
+  expect read("name,form,strip_weight_g,,\nA,wedge,8,,\nB,wedge,8,5,").cautions.unread_columns
+    == ["column 4"]
+  expect read("name,form,strip_weight_g,,\nA,wedge,8,, ").cautions.unread_columns.is_empty()
 }
 
 test "an export reads back when an origin has several lines with semicolons" {
@@ -97,8 +100,9 @@ test "every export reads back, whatever is in its names and origins" (
     })
 
     found = read(write(stock))
-    expect found == Contents { billets: stock, ignored: [], joined: found.joined }
-    expect found.joined.size
+    joined_rows = found.cautions.joined_rows
+    expect found == Contents { billets: stock, cautions: Cautions { joined_rows } }
+    expect joined_rows.size
       == stock.count(it => (it.name + it.origin).bytes.any(byte => byte is '\n' | '\r'))
   }
 }
@@ -152,16 +156,17 @@ test "however a country writes its numbers, each is read as it was meant, refuse
       }
 
       for i, billet in found.billets {
-        expect billet.readings.get(:length) == meant[i] or found.doubtful.has(cells[i])
+        expect billet.readings.get(:length) == meant[i]
+          or found.cautions.unclear_points.has(cells[i])
       }
     }
   }
 }
 
-test "three decimals raise no doubt in a sheet that plainly has decimal points" {
+test "three decimals raise no question in a sheet that plainly has decimal points" {
   headings = "name;form;strip_thickness_mm;strip_weight_g;length_mm\n"
-  expect read("{headings}A;pair;2.987;8.5;450").doubtful.is_empty()
-  expect read("{headings}A;pair;2.987;8.5;450,5").doubtful == ["2.987"]
+  expect read("{headings}A;pair;2.987;8.5;450").cautions.unclear_points.is_empty()
+  expect read("{headings}A;pair;2.987;8.5;450,5").cautions.unclear_points == ["2.987"]
 }
 
 test "a year alone is written as that year, and reads back" (year: cutting.Year) {
@@ -183,12 +188,12 @@ table Typing      | text: Str                         | is_stray: Bool {
 }
 
 // A row goes on to the next line for as long as a quotation mark is open.
-fn long_rows(lines: [Str]) -> List<(Int, Int)> {
-  var found = List<(Int, Int)>(), first = 1, marks = 0
+fn long_rows(lines: [Str]) -> List<Lines> {
+  var found = List<Lines>(), first = 1, marks = 0
   for at, line in lines {
     marks += line.bytes.count(it => it == '"')
     if marks % 2 == 1 { continue }
-    if first <= at { found.push((first, at + 1)) }
+    if first <= at { found.push(Lines { first, last: at + 1 }) }
     first = at + 2
   }
 
@@ -209,12 +214,12 @@ fn check_typed(last_heading: Str, rows: [Typing], ending: Str) {
     return
   }
 
-  expect found.joined == long_rows(text.lines())
+  expect found.cautions.joined_rows == long_rows(text.lines())
 
   // Each billet arrives with its own strip, unless its line is one that she's asked about.
   for at, row in rows {
     expect not row.text.has('#')
-      or found.joined.any(((first, last)) => first <= starts[at] <= last)
+      or found.cautions.joined_rows.any(it => it.first <= starts[at] <= it.last)
       or found.billets.any(
         it => it.name == "{at + 1}" and it.readings.get(:strip_weight).map(plain) == it.name
       )
@@ -230,4 +235,11 @@ test "however a file is typed, it's refused, or just the lines that are joined a
       }
     }
   }
+}
+
+test "a cell's line ends count alike, whether or not they're those of the file" {
+  (ending, in_cell) = (each("\n", "\r\n", "\r"), each("\n", "\r\n", "\r", "\r\r\n"))
+  text = "\nname,form,origin\nA,pair,\"a#b\"\n\nB,pair,\"a#b#c\"\n"
+  expect read(text.replace("\n", ending).replace("#", in_cell)).cautions.joined_rows
+    == [Lines { first: 3, last: 4 }, Lines { first: 6, last: 8 }]
 }

@@ -5,7 +5,8 @@ import uploads
 import widgets/dialog
 import widgets/toasts
 import ../bench
-import ../rules/spreadsheet { Contents }
+import ../rules/cautions { Cautions, Lines }
+import ../rules/spreadsheet
 import ./words
 
 pub view FileBar() {
@@ -36,7 +37,7 @@ action bring_in(file: File) {
   contents = spreadsheet.read(text) catch problem { return refuse(problem.why) }
   count = contents.billets.size.with_noun("billet", "billets")
   replaced = contents.billets.filter_map(it => bench.own_billet(it.name))
-  warnings = cautions(replaced.map(it => it.name), contents)
+  warnings = warnings_for(replaced.map(it => it.name), contents.cautions)
   if not warnings.is_empty()
       and not await dialog.confirm(
         "Import {count}?",
@@ -59,11 +60,11 @@ action bring_in(file: File) {
   }
 }
 
-fn cautions(replaced: [Text], contents: Contents) -> List<Text> {
+fn warnings_for(replaced: [Text], noticed: Cautions) -> List<Text> {
   var found = List<Text>()
-  if contents.joined.first() is some(first) {
+  if noticed.joined_rows.first() is some(first) {
     // Each is named, since the one that's a mistake could come last.
-    spans = contents.joined[1..].map(it => "lines {line_span(it)}")
+    spans = noticed.joined_rows[1..].map(it => "lines {line_span(it)}")
     also = if spans.is_empty() { "" } else { ", as will {spans.join("; ")}" }
     found.push(
       "Lines {line_span(first)} will be read as one row{also}. A stray quotation mark, such as a ditto mark, can do this, and lose a billet or give it another's measurements."
@@ -74,21 +75,21 @@ fn cautions(replaced: [Text], contents: Contents) -> List<Text> {
     found.push("This replaces all that you have for {words.listing(replaced)}.")
   }
 
-  if not contents.ignored.is_empty() {
-    found.push("These columns won't be read: {words.listing(contents.ignored, most: 12)}.")
+  if not noticed.unread_columns.is_empty() {
+    found.push("These columns won't be read: {words.listing(noticed.unread_columns, most: 12)}.")
   }
 
-  if not contents.doubtful.is_empty() {
+  if not noticed.unclear_points.is_empty() {
     found.push(
-      "The point in {words.listing(contents.doubtful)} is read as a decimal point. If it marks thousands, take it out of the file first."
+      "The point in {words.listing(noticed.unclear_points)} is read as a decimal point. If it marks thousands, take it out of the file first."
     )
   }
 
   found
 }
 
-fn line_span(lines: (Int, Int)) -> Text {
-  (first, last) = lines
+fn line_span(lines: Lines) -> Text {
+  Lines { first, last } = lines
   "{first} {if last == first + 1 { "and" } else { "to" }} {last}"
 }
 
