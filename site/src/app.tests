@@ -6,6 +6,7 @@ import ./rules/made_up
 import ./rules/readings { Reading }
 import ./rules/stock { Stock }
 import ./rules/workshop { Workshop }
+import ./views/helpers as steps
 
 with test_tabs
 
@@ -13,6 +14,37 @@ fn open_with(all: [Billet]) -> BrowserTab {
   tab = open_tab("/")
   tab.store(:local, "made-up workshop", json.encode(Workshop(Stock.of(all), made_up.violin)))
   tab
+}
+
+const readme_file = """
+  name,form,cut_on,length_mm,width_mm,thick_edge_mm,thin_edge_mm,strip_length_mm,strip_width_mm,strip_thickness_mm,strip_weight_g,strip_pitch_hz
+  A,wedge,2012,450,130,50,25,300,25,3,8.2,193
+  B,wedge,2015-01-01,450,130,50,25,300,25,3,8.7,193
+  C,wedge,2020,450,130,50,25,300,25,3,8.9,193
+  D,wedge,2012,370,130,50,25,300,25,3,8,193
+  E,wedge,2012,450,130,50,25,300,25,3,8.4,
+  """
+
+test "the example in README.md runs as it's shown" {
+  tab = open_tab("/")
+  tab.click("My stock")
+  tab.click("Stock")
+  steps.import_text(tab, readme_file)
+  tab.click("Shortlist")
+  tab.click("Describe the favorite")
+  steps.fill(tab, [
+    ("Top length", "356"), ("Top width", "208"), ("Top thickness", "2.8"), ("Top weight", "64"),
+  ])
+  tab.click("I know its density and stiffness")
+  steps.fill(tab, [("Density", "385"), ("Stiffness", "12.2")])
+  tab.click("Save")
+  expect tab.texts(css(".finalist, .group li")) == [
+    "1 A Clear of the others 61.7 g 60.9–62.5 2.85 mm 2.78–2.93",
+    "2 B Matches the favorite Too close to call with C 64.2 g 63.3–65.0 2.79 mm 2.72–2.87",
+    "3 C Too close to call with B 65.1 g 64.3–66.0 2.77 mm 2.70–2.85",
+    "D Too short: it trims to 350 mm, and needs 356.",
+    "E Not measured: ringing pitch.",
+  ]
 }
 
 test "every screen fits a phone, where the controls unfold from a button" {

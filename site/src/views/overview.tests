@@ -117,6 +117,16 @@ test "an instrument that another tab has deleted can't be copied" {
   expect names(second) == ["Anna"]
 }
 
+test "a copy is of the instrument as it stands at the save" {
+  (first, second) = two_at_the_overview()
+  first.click("Add instrument")
+  first.type("Name", "Clara")
+  first.type("Start with", "A copy of Anna")
+  set(second, "Body length", "360")
+  first.click("Save")
+  expect open_name(first) == "Clara" and first.value("Body length") == "360"
+}
+
 fn wood_of(tab: BrowserTab, row: Int) -> List<Text> {
   tab.click("Instruments")
   tab.texts(css("tbody tr:nth-child({row}) :is(.set-aside, .figure, .used)"))

@@ -230,6 +230,14 @@ test "a used billet keeps its readings, is listed for nobody, and leaves room fo
   expect tab.texts(css(".used h3, .used li")) == ["Used 1", "B Used for Annika."]
 }
 
+test "a billet can be marked as used while another instrument is open" {
+  tab = with_b_for_ben()
+  switch_to(tab, "Anna")
+  tab.click("B")
+  tab.click("Mark as used")
+  expect tab.texts(css(".tie b")) == ["Used for Ben."]
+}
+
 const claras_top: List<(Text, Text)> = [
   ("Top length", "356"), ("Top width", "208"), ("Top thickness", "2.9"), ("Top weight", "62"),
 ]
